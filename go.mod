@@ -1,0 +1,3 @@
+module invconv
+
+go 1.23

@@ -1,0 +1,23 @@
+// The calls to Go's go/types and go/format, which golang.go answers. It's handed the text of every
+// file, so its sandbox is granted no folder.
+
+pub data SourceFile { name: Text, contents: List<u8> }
+
+pub data Package {
+  path: Text,
+  files: List<SourceFile>,
+  is_standard: Bool = false,
+  go_version: Text = "",                // from its go.mod, if it has one
+  import_map: Map<Text, Text> = Map(),  // imports that stand for another path, as vendored ones may
+}
+
+// The three packages of a job, by import path, and all that they import. They needn't differ.
+// `output` is where the converters go, and leaves out the file that's about to be replaced.
+pub data Sources { packages: List<Package>, from: Text, to: Text, output: Text }
+
+pub data GoError { message: Text }
+
+pub port Go {
+  // Formats `code`, and type-checks the output package with it as the file `name`.
+  format_and_check(sources: Sources, name: Str, code: Str) readonly -> Text fails GoError
+}
