@@ -2,10 +2,49 @@
 package main
 
 import (
+	"fmt"
 	"go/format"
+	"go/types"
+	"reflect"
+	"regexp"
+	"slices"
+	"strconv"
+	"strings"
 
 	"invconv/src/loader"
 )
+
+func Describe(sources Sources) (Model, error) {
+	packages := loader.New(loaderPackages(sources))
+	var loaded [3]*types.Package
+	for i, path := range []string{sources.From, sources.To, sources.Output} {
+		var err error
+		if loaded[i], err = packages.Load(path); err != nil {
+			return Model{}, GoError{Message: err.Error()}
+		}
+	}
+	from, to, output := loaded[0], loaded[1], loaded[2]
+
+	d := describer{
+		output:   output,
+		standard: map[string]bool{},
+		aliases:  map[*types.Package]string{},
+		taken:    map[string]bool{},
+	}
+	for _, each := range sources.Packages {
+		d.standard[each.Path] = each.IsStandard
+	}
+	if from != to && from.Name() == to.Name() {
+		d.alias(from, "from"+from.Name())
+		d.alias(to, "to"+to.Name())
+	}
+
+	model := Model{OutputName: output.Name(), OutputDeclarations: output.Scope().Names()}
+	model.FromTypes = d.declaredTypes(from)
+	model.ToTypes = d.declaredTypes(to)
+	model.Types = d.described
+	return model, nil
+}
 
 func FormatAndCheck(sources Sources, name string, code string) (string, error) {
 	formatted, err := format.Source([]byte(code))
@@ -42,4 +81,258 @@ func loaderPackages(sources Sources) map[string]loader.Package {
 		packages[given.Path] = each
 	}
 	return packages
+}
+
+type describer struct {
+	output      *types.Package
+	standard    map[string]bool // by import path
+	aliases     map[*types.Package]string
+	taken       map[string]bool // the aliases in use
+	ids         numbering
+	underlyings numbering
+	described   []GoType // by id
+}
+
+func (d *describer) declaredTypes(in *types.Package) map[string]Int {
+	ids := map[string]Int{}
+	for _, name := range in.Scope().Names() {
+		if declared, ok := in.Scope().Lookup(name).(*types.TypeName); ok {
+			if generic, ok := declared.Type().(*types.Named); !ok || generic.TypeParams().Len() == 0 {
+				ids[name] = d.describe(declared.Type(), name)
+			}
+		}
+	}
+	return ids
+}
+
+// describe returns the id of t. If t is or holds a struct with no name, that's called `place`.
+func (d *describer) describe(t types.Type, place string) Int {
+	t = types.Unalias(t)
+	id, isNew := d.ids.number(t)
+	if !isNew {
+		return id
+	}
+
+	described := GoType{IsNameable: d.isNameable(t)}
+	described.Spelling = types.TypeString(t, func(in *types.Package) string {
+		if in == d.output {
+			return ""
+		}
+		alias, declaration := d.alias(in, in.Name()), strconv.Quote(in.Path())
+		if !strings.HasSuffix("/"+in.Path(), "/"+alias) || alias != in.Name() {
+			declaration = alias + " " + declaration
+		}
+		described.Imports = append(described.Imports, declaration)
+		return alias
+	})
+	switch t := t.(type) {
+	case *types.Named:
+		described.Name, place = t.Obj().Name(), t.Obj().Name()
+	case *types.Struct:
+		described.Name = place
+	}
+
+	// The entry is added before its shape is known, since the shape may lead back to it.
+	d.described = append(d.described, described)
+	shape := d.shape(t, place)
+	d.described[id].Shape = shape
+	return id
+}
+
+func (d *describer) shape(t types.Type, place string) Shape {
+	switch underlying := t.Underlying().(type) {
+	case *types.Basic:
+		name := types.Typ[underlying.Kind()].Name() // byte and rune become uint8 and int32
+		switch {
+		case name == "bool":
+			return ShapeBoolean{}
+		case name == "string":
+			return ShapeString{}
+		case slices.Contains(IntegerCases(), Integer(name)):
+			return ShapeInteger{Value: Integer(name)}
+		case slices.Contains(FloatCases(), Float(name)):
+			return ShapeFloat{Value: Float(name)}
+		}
+	case *types.Pointer:
+		if !isEndless(t) {
+			return ShapePointer{Value: d.describe(underlying.Elem(), place)}
+		}
+	case *types.Slice:
+		if !isEndless(t) {
+			return ShapeSlice{Value: d.describe(underlying.Elem(), place)}
+		}
+	case *types.Array:
+		if !isEndless(t) {
+			item := d.describe(underlying.Elem(), place)
+			return ShapeArray{Value: Array{Size: Int(underlying.Len()), Item: item}}
+		}
+	case *types.Struct:
+		// The fields of a type such as sql.NullInt64 only mean something together.
+		if named, ok := t.(*types.Named); ok && d.standard[named.Obj().Pkg().Path()] {
+			break
+		}
+		fields := d.fields(t, underlying, nil, place)
+		if len(fields) == 0 || slices.ContainsFunc(fields, func(f Field) bool { return f.IsAccessible }) {
+			return ShapeRecord{Value: fields}
+		}
+	}
+	number, _ := d.underlyings.number(t.Underlying())
+	return ShapeOpaque{Value: number}
+}
+
+// isEndless reports whether t holds itself with no struct between, as `type Tree []Tree` does.
+func isEndless(t types.Type) bool {
+	var seen numbering
+	for {
+		if _, isNew := seen.number(t); !isNew {
+			return true
+		}
+		holder, ok := t.Underlying().(interface{ Elem() types.Type })
+		if !ok {
+			return false
+		}
+		t = holder.Elem()
+	}
+}
+
+// fields lists the fields of `in`, which `owner` embeds through the fields named in `through`. An
+// embedded struct that can't be named is replaced by its own fields, since Go promotes them.
+func (d *describer) fields(owner types.Type, in *types.Struct, through []string, place string) []Field {
+	var fields []Field
+	for i := range in.NumFields() {
+		field := in.Field(i)
+		if field.Name() == "_" {
+			continue
+		}
+		path := append(slices.Clone(through), field.Name())
+		found, _, _ := types.LookupFieldOrMethod(owner, true, d.output, field.Name())
+		if inner, ok := field.Type().Underlying().(*types.Struct); ok && field.Embedded() && found != field {
+			fields = append(fields, d.fields(owner, inner, path, place)...)
+			continue
+		}
+
+		described := Field{
+			Name:         field.Name(),
+			TypeID:       d.describe(field.Type(), place+"_"+field.Name()),
+			Tags:         tagNames(reflect.StructTag(in.Tag(i))),
+			IsEmbedded:   field.Embedded(),
+			IsAccessible: found == field,
+		}
+		if !described.IsAccessible {
+			described.Name = strings.Join(path, ".")
+		}
+		fields = append(fields, described)
+	}
+	return fields
+}
+
+// tagNames only reads the keys that name a field, and not one such as `validate:"required"`.
+func tagNames(tag reflect.StructTag) []string {
+	var names []string
+	for _, key := range []string{"xml", "json", "yaml", "toml", "bson", "db"} {
+		name, _, _ := strings.Cut(tag.Get(key), ",")
+		if key == "xml" {
+			name = name[strings.LastIndex(name, " ")+1:] // after any namespace
+		}
+		if name != "" && name != "-" && !slices.Contains(names, name) {
+			names = append(names, name)
+		}
+	}
+	return names
+}
+
+func (d *describer) isNameable(t types.Type) bool {
+	isVisible := func(object types.Object) bool {
+		return object.Pkg() == nil || object.Pkg() == d.output ||
+			object.Exported() && loader.CanImport(d.output.Path(), object.Pkg())
+	}
+	switch t := t.(type) {
+	case *types.Basic:
+		return t.Kind() != types.Invalid
+	case *types.Alias:
+		return isVisible(t.Obj()) && d.areNameable(t.TypeArgs())
+	case *types.Named:
+		return isVisible(t.Obj()) && d.areNameable(t.TypeArgs())
+	case *types.Map:
+		return d.isNameable(t.Key()) && d.isNameable(t.Elem())
+	case interface{ Elem() types.Type }:
+		return d.isNameable(t.Elem())
+	case *types.Struct:
+		for i := range t.NumFields() {
+			field := t.Field(i)
+			if !field.Exported() && field.Pkg() != d.output || !d.isNameable(field.Type()) {
+				return false
+			}
+		}
+		return true
+	case *types.Interface:
+		return t.Empty()
+	}
+	return false // No conversion needs to spell out a function's type.
+}
+
+func (d *describer) areNameable(list *types.TypeList) bool {
+	for i := range list.Len() {
+		if !d.isNameable(list.At(i)) {
+			return false
+		}
+	}
+	return true
+}
+
+// The names that the generated code uses for its own variables and imports.
+var reservedName = regexp.MustCompile(`^(dst|src|err|i[0-9]*|fmt|math)$`)
+
+// alias returns the name by which the generated file refers to a package.
+func (d *describer) alias(of *types.Package, wanted string) string {
+	if _, ok := d.aliases[of]; !ok {
+		alias := wanted
+		for n := 2; d.taken[alias] || reservedName.MatchString(alias) ||
+			d.output.Scope().Lookup(alias) != nil || types.Universe.Lookup(alias) != nil; n++ {
+			alias = fmt.Sprintf("%s_%d", wanted, n)
+		}
+		d.aliases[of], d.taken[alias] = alias, true
+	}
+	return d.aliases[of]
+}
+
+// A numbering gives identical types the same number, counting from 0.
+type numbering struct {
+	types   []types.Type
+	buckets map[string][]int
+}
+
+func (n *numbering) number(t types.Type) (number int, isNew bool) {
+	key := roughKey(t)
+	for _, known := range n.buckets[key] {
+		// Two types that failed to load look identical, though nothing is known about them.
+		if types.Identical(n.types[known], t) && !strings.HasSuffix(key, "invalid type") {
+			return known, false
+		}
+	}
+	if n.buckets == nil {
+		n.buckets = map[string][]int{}
+	}
+	n.buckets[key] = append(n.buckets[key], len(n.types))
+	n.types = append(n.types, t)
+	return len(n.types) - 1, true
+}
+
+// roughKey is the same for identical types, and seldom for others.
+func roughKey(t types.Type) string {
+	switch t := types.Unalias(t).(type) {
+	case *types.Basic:
+		return types.Typ[t.Kind()].Name()
+	case *types.Named:
+		return t.Obj().Name()
+	case interface{ Elem() types.Type }:
+		return "[]" + roughKey(t.Elem())
+	case *types.Struct:
+		key := "struct"
+		for i := range t.NumFields() {
+			key += " " + t.Field(i).Name()
+		}
+		return key
+	}
+	return ""
 }

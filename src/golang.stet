@@ -1,5 +1,6 @@
 // The calls to Go's go/types and go/format, which golang.go answers. It's handed the text of every
 // file, so its sandbox is granted no folder.
+import ./model { Model }
 
 pub data SourceFile { name: Text, contents: List<u8> }
 
@@ -18,6 +19,9 @@ pub data Sources { packages: List<Package>, from: Text, to: Text, output: Text }
 pub data GoError { message: Text }
 
 pub port Go {
+  // Loads the two families, and describes every type that they declare or refer to.
+  describe(sources: Sources) readonly -> Model fails GoError
+
   // Formats `code`, and type-checks the output package with it as the file `name`.
   format_and_check(sources: Sources, name: Str, code: Str) readonly -> Text fails GoError
 }

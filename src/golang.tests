@@ -1,3 +1,4 @@
+import ./model { Field, GoType, Model }
 import ./samples { go_package, sources }
 
 fn problem_with(job: Sources, code: Str) -> Text {
@@ -30,4 +31,65 @@ test "an import that the go command would refuse is refused" {
   expect problem_with(job, `import _ "shop/missing"`).contains("wasn't found")
   expect problem_with(job, `import _ "shop/v3"`)
     .starts_with("import cycle: shop/conv -> shop/v3 -> shop/conv")
+}
+
+// The fields of the struct T in the package v3.
+fn fields_in(found: Model) -> List<Field> {
+  :record(fields) = found.shape(found.from_types["T"]) else panic("T isn't a struct")
+  fields
+}
+
+fn types_in(code: Str) -> List<GoType> {
+  found = Go.describe(sources(code, ""))
+  fields_in(found).map(field => found.types[field.type_id])
+}
+
+test "identical types share an id, however they're spelled" {
+  code = `type B = byte; type N uint8; type T struct { A []uint8; B []B; C []N }`
+  [a, b, c] = fields_in(Go.describe(sources(code, ""))) else panic("expected three fields")
+  expect a.type_id == b.type_id and a.type_id != c.type_id
+}
+
+test "only the tags that name a field are read" {
+  code = `type T struct { A int "xml:\"urn:nfe vNF,attr\" json:\"total\" db:\"-\" validate:\"required\"" }`
+  expect fields_in(Go.describe(sources(code, "")))[0].tags == ["vNF", "total"]
+}
+
+test "the fields of a hidden embedded struct are promoted, unless they're shadowed" {
+  code = `type base struct { ID, N, x int }; type T struct { base; N string; _ int; y int }`
+  expect fields_in(Go.describe(sources(code, ""))).map(each => "{each.name} {each.is_accessible}")
+    == ["ID true", "base.N false", "base.x false", "N true", "y false"]
+}
+
+test "some types are never taken apart" {
+  code = """
+    import ("time"; "database/sql")
+    type Date time.Time
+    type Tree []Tree
+    type T struct \{ A time.Time; B Date; C sql.NullString; D Tree; E map[string]int; F uintptr }
+    """
+  found = types_in(code)
+  expect found.all(each => each.shape is :opaque(_))
+  expect found[0].shape == found[1].shape and found[0].shape != found[2].shape
+}
+
+test "a type is spelled as the output package has to write it" {
+  found = types_in(
+    `type G[X any] struct { V X }; type h int; type T struct { A []*T; B G[h]; C struct { D int } }`
+  )
+  expect found.map(each => each.spelling) == ["[]*v3.T", "v3.G[v3.h]", `struct{D int}`]
+  expect found.map(each => each.is_nameable) == [true, false, true]
+  expect found[0].imports == [`"shop/v3"`] and found[2].name == "T_C"
+}
+
+test "a package's name gives way to the output package's own names" {
+  found = Go.describe(sources(`type T struct{}`, "", output: "var v3 int"))
+  expect found.types[0].spelling == "v3_2.T" and found.types[0].imports == [`v3_2 "shop/v3"`]
+}
+
+test "a family has to be sound, but the output package may still lack its converters" {
+  expect Go.describe(sources("", "", output: "var f = ConvertT")).output_declarations == ["f"]
+  expect Go.describe(sources("type T Missing", "")) fails GoError {
+    message: "v3.go:2:8: undefined: Missing",
+  }
 }

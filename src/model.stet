@@ -1,0 +1,60 @@
+// What go/types found in the two families, as plain data.
+import ./numbers { Float, Integer }
+
+// A position in `Model.types`. Two types have the same id exactly when Go calls them identical.
+pub type TypeId = Size
+
+// What a type is made of, whatever it's called.
+pub type Shape =
+  | boolean
+  | string
+  | integer(Integer)
+  | float(Float)
+  | pointer(TypeId)
+  | slice(TypeId)
+  | array(Array)
+  | record(List<Field>)
+  // A type that's never taken apart, such as a map or a time.Time. Types with the same underlying
+  // type have the same number here.
+  | opaque(Int)
+
+pub data Array { size: Int, item: TypeId }
+
+pub data Field {
+  name: Text,
+  type_id: TypeId,
+  tags: List<Text>,  // the names that its struct tags give it in XML, JSON and so on
+  is_embedded: Bool,
+  is_accessible: Bool,  // by code in the output package
+}
+
+pub data GoType {
+  name: Text,           // as declared. A struct with no name gets one such as NFe_Total
+  spelling: Text,       // as the output package writes it
+  imports: List<Text>,  // the import declarations that its spelling needs
+  is_nameable: Bool,    // whether the output package may write it at all
+  shape: Shape,
+}
+
+pub data Model {
+  types: List<GoType>,
+  from_types: Map<Text, TypeId>,
+  to_types: Map<Text, TypeId>,
+  output_name: Text,
+  output_declarations: List<Text>,
+}
+
+pub fn Model.shape(self, id: TypeId) -> read Shape { @types[id].shape }
+
+// A short name for messages, since the spelling of a struct with no name lists all of its fields.
+pub fn Model.label(self, id: TypeId) -> Text {
+  described = @types[id]
+  if not described.spelling.contains("struct\{") { return described.spelling }
+  match described.shape {
+    :record(_) => described.name
+    :pointer(item) => "*{@label(item)}"
+    :slice(item) => "[]{@label(item)}"
+    :array(array) => "[{array.size}]{@label(array.item)}"
+    else => described.spelling
+  }
+}
