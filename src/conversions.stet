@@ -1,0 +1,141 @@
+// Decides how a value of one type becomes a value of another, or why it mustn't.
+import ./model { Model, Shape, TypeId }
+import ./numbers { RangeCheck }
+
+pub type Conversion =
+  | assign                  // the types are identical
+  | cast                    // every value fits
+  | checked(RangeCheck)     // a cast between integers, which fails if the value doesn't fit
+  | record                  // calls the converter for this pair of structs
+  | if_present(Conversion)  // follows a pointer, and leaves the target alone if it's nil
+  | required(Conversion)    // follows a pointer, and fails if it's nil
+  | allocate(Conversion)    // makes a pointer to the result
+  | each(Conversion)        // converts a list's items, in order
+  | single(Conversion)      // makes a list of the one result
+
+// What a nil in the source means. Only the user can choose one of the last two.
+pub type Absence = must_be_kept | is_error | is_zero
+
+pub table Refusal | explanation: Str {
+  loses_precision | "some values would be rounded"
+  loses_absence   | "a missing value would look like a zero"
+  loses_items     | "some items could be left out"
+  invents_items   | "the list would be padded with zeros"
+  unnameable      | "the output package can't name the type"
+  unrelated       | "no conversion between these types is known to be safe"
+}
+
+// Whether a type has a nil, which can stand for a missing value.
+pub fn can_be_absent(shape: Shape) -> Bool { shape is :pointer(_) | :slice(_) }
+
+spec fn item_of(shape: Shape) -> TypeId? {
+  match shape {
+    :slice(item) => item
+    :array(array) => array.item
+    else => none
+  }
+}
+
+spec fn has_room(source: Shape, target: Shape) -> Bool {
+  target is :slice(_) or source is :array(a) and target is :array(b) and a.size == b.size
+}
+
+spec fn every_value_fits(source: Shape, target: Shape) -> Bool {
+  match (source, target) {
+    (:integer(a), :integer(b)) => not numbers.can_go_under(a, b) and not numbers.can_go_over(a, b)
+    (:integer(a), :float(b)) => numbers.is_exact_in(a, b)
+    (:float(a), :float(b)) => a == :float32 or b == :float64
+    (:boolean, :boolean) | (:string, :string) => true
+    (:opaque(a), :opaque(b)) => a == b
+    else => false
+  }
+}
+
+// Whether every value arrives whole or raises an error, at any depth of lists and pointers. A
+// struct's fields are left to its own converter.
+pub spec fn loses_nothing(
+  model: Model,
+  from: TypeId,
+  to: TypeId,
+  absence: Absence,
+  how: Conversion,
+) -> Bool {
+  if from >= model.types.size or to >= model.types.size { return false }
+  source = model.types[from].shape
+  target = model.types[to].shape
+  match how {
+    :assign => from == to
+    :cast => every_value_fits(source, target)
+    :checked(check) => source is :integer(a)
+      and target is :integer(b)
+      and check.low == numbers.can_go_under(a, b)
+      and check.high == numbers.can_go_over(a, b)
+    :record => source is :record(_) and target is :record(_)
+    :if_present(inner) => (target is :pointer(_) | :slice(_) or absence == :is_zero)
+      and source is :pointer(item)
+      and loses_nothing(model, item, to, absence, inner)
+    :required(inner) => source is :pointer(item) and loses_nothing(model, item, to, absence, inner)
+    :allocate(inner) =>
+      target is :pointer(item) and loses_nothing(model, from, item, absence, inner)
+    :each(inner) => has_room(source, target)
+      and item_of(source) is some(a)
+      and item_of(target) is some(b)
+      and loses_nothing(model, a, b, absence, inner)
+    :single(inner) => target is :slice(item) and loses_nothing(model, from, item, absence, inner)
+  }
+}
+
+pub fn find(model: Model, from: TypeId, to: TypeId, absence: Absence) -> Conversion fails Refusal {
+  claim if succeeds { loses_nothing(model, from, to, absence, result) }
+
+  source = model.types[from]
+  target = model.types[to]
+  if source.shape is :pointer(item) and absence == :is_error {
+    return :required(find(model, item, to, absence))
+  }
+
+  // A list that's assigned whole could hide a nil that has to be an error.
+  if from == to and not (absence == :is_error and source.shape is :slice(_) | :array(_)) {
+    return :assign
+  }
+
+  if not target.is_nameable { fail Refusal.unnameable }
+  match (source.shape, target.shape) {
+    (:pointer(item), _) => {
+      inner = find(model, item, to, absence)
+      if not can_be_absent(target.shape) and absence != :is_zero { fail Refusal.loses_absence }
+      :if_present(inner)
+    }
+    (_, :pointer(item)) => {
+      if not model.types[item].is_nameable { fail Refusal.unnameable }
+      :allocate(find(model, from, item, absence))
+    }
+    (:slice(a), :slice(b)) => :each(find(model, a, b, absence))
+    (:array(a), :slice(b)) => :each(find(model, a.item, b, absence))
+    (:array(a), :array(b)) if a.size == b.size => :each(find(model, a.item, b.item, absence))
+    (:array(a), :array(b)) if a.size < b.size => fail Refusal.invents_items
+    (:slice(_) | :array(_), _) => fail Refusal.loses_items
+    (_, :slice(item)) => :single(find(model, from, item, absence))
+    (:record(_), :record(_)) => if source.is_nameable { :record } else { fail Refusal.unnameable }
+    else => between_scalars(source.shape, target.shape)
+  }
+}
+
+fn between_scalars(source: Shape, target: Shape) -> Conversion fails Refusal {
+  // Two integers always convert, and so does anything that fits.
+  claim succeeds
+    == (every_value_fits(source, target) or source is :integer(_) and target is :integer(_))
+
+  match (source, target) {
+    (:integer(a), :integer(b)) => {
+      check = numbers.range_check(a, b)
+      if check.low or check.high { :checked(check) } else { :cast }
+    }
+    (:integer(a), :float(b)) if b.holds_every(a) => :cast
+    (:float(a), :float(b)) if a.significand_bits <= b.significand_bits => :cast
+    (:integer(_) | :float(_), :integer(_) | :float(_)) => fail Refusal.loses_precision
+    (:boolean, :boolean) | (:string, :string) => :cast
+    (:opaque(a), :opaque(b)) if a == b => :cast
+    else => fail Refusal.unrelated
+  }
+}

@@ -1,0 +1,46 @@
+import ./golang { Go }
+import ./samples
+
+fn between(from: Str, to: Str, absence: Absence = :must_be_kept) -> Conversion {
+  prelude =
+    `import "time"; type Code string; type Date time.Time; type Item struct{}; type hidden int`
+  found = Go.describe(samples.sources("{prelude}; type T = {from}", "{prelude}; type T = {to}"))
+  find(found, found.from_types["T"], found.to_types["T"], absence)
+}
+
+const both_ends = RangeCheck { low: true, high: true }
+
+test between {
+  "[]string", "[]string" => :assign
+  "string", "Code"       => :cast
+  "time.Time", "Date"    => :cast
+  "int32", "float64"     => :cast
+  "int64", "int32"       => :checked(both_ends)
+  "Item", "*Item"        => :allocate(:record)
+  "Item", "[]Item"       => :single(:record)
+  "*Item", "[]Item"      => :if_present(:single(:record))
+  "[2]Code", "[]string"  => :each(:cast)
+  "[]*int", "[]*int8"    => :each(:if_present(:allocate(:checked(both_ends))))
+}
+
+test "what could lose data is refused, with the reason" {
+  expect between("float64", "float32") fails :loses_precision
+  expect between("int64", "float64") fails :loses_precision
+  expect between("[]float32", "[]int64") fails :loses_precision
+  expect between("*string", "string") fails :loses_absence
+  expect between("[]*Item", "[]Item") fails :loses_absence
+  expect between("[]Item", "*Item") fails :loses_items
+  expect between("[3]int", "[2]int") fails :loses_items
+  expect between("[2]int", "[3]int") fails :invents_items
+  expect between("int", "string") fails :unrelated
+  expect between("string", "[]byte") fails :unrelated
+  expect between("string", "time.Time") fails :unrelated
+  expect between("int", "hidden") fails :unnameable
+}
+
+test "the user can say what a nil means" {
+  expect between("*string", "string", :is_zero) == :if_present(:assign)
+  expect between("*string", "string", :is_error) == :required(:assign)
+  expect between("*string", "*string", :is_error) == :required(:allocate(:assign))
+  expect between("[]*int", "[]*int", :is_error) == :each(:required(:allocate(:assign)))
+}
