@@ -1,0 +1,93 @@
+// Divides a struct into parts that leave out no field and hold none twice. The lists of filled and
+// unfilled fields are made from such parts, and so is the list of dropped ones.
+import ./model { Field, Model, TypeId }
+
+// The way to a nested field: its position in each struct on the way.
+pub type Route = List<Size>
+
+pub fn fields_of(model: Model, record: TypeId) -> [Field] {
+  if model.types.get(record) is some(described) and described.shape is :record(fields) {
+    fields
+  } else {
+    []
+  }
+}
+
+// If a field of this type is a group of other fields, returns the struct that has them. A group is
+// optional if it's reached by a pointer, and then the generated code has to be able to make one.
+pub fn group_in(model: Model, id: TypeId) -> TypeId? {
+  if not fields_of(model, id).is_empty() { return id }
+  :pointer(item) = (try model.types.get(id)).shape else return none
+  if (try model.types.get(item)).is_nameable and not fields_of(model, item).is_empty() {
+    item
+  } else {
+    none
+  }
+}
+
+// Whether `route` leads through groups to a field that isn't one.
+pub spec fn is_leaf(model: Model, record: TypeId, route: [Size]) -> Bool {
+  if route.size == 0 or route[0] >= fields_of(model, record).size { return false }
+  inner = group_in(model, fields_of(model, record)[route[0]].type_id) else return route.size == 1
+  is_leaf(model, inner, route[1..])
+}
+
+// Whether the field at `inner` is the one at `outer`, or is nested in it.
+pub spec fn holds(outer: [Size], inner: [Size]) -> Bool {
+  outer.size <= inner.size and every i in 0..outer.size { outer[i] == inner[i] }
+}
+
+pub spec fn leaves_nothing_out(model: Model, record: TypeId, parts: [Route]) -> Bool {
+  every leaf: [Size] {
+    if is_leaf(model, record, leaf) {
+      any part in parts { holds(part, leaf) }
+    }
+  }
+}
+
+pub spec fn holds_nothing_twice(parts: [Route]) -> Bool {
+  every i in 0..parts.size {
+    every j in 0..parts.size { i == j or not holds(parts[i], parts[j]) }
+  }
+}
+
+// Returns the struct's fields in order. A group is replaced by its own fields if one of `wanted`
+// lies inside it, unless the whole group is wanted too.
+pub fn divide(model: Model, record: TypeId, wanted: [Route]) -> List<Route> {
+  claim leaves_nothing_out(model, record, result)
+  claim holds_nothing_twice(result)
+
+  var opened = Set<Route>()
+  for route in wanted {
+    for size in 1..route.size { opened.add(copy route[..size]) }
+  }
+
+  for route in wanted { _ = opened.swap_remove(route) }
+  divide_below(model, record, [], opened)
+}
+
+// The parts that it returns start at `record`, which is the group at `above`.
+fn divide_below(model: Model, record: TypeId, above: Route, opened: Set<Route>) -> List<Route> {
+  claim leaves_nothing_out(model, record, result)
+  claim holds_nothing_twice(result)
+
+  var parts = List<Route>()
+  for at, field in fields_of(model, record) {
+    invariant every part in parts { part.size > 0 and part[0] < at }
+    invariant holds_nothing_twice(parts)
+    invariant every leaf: [Size] {
+      if is_leaf(model, record, leaf) and leaf[0] < at {
+        any part in parts { holds(part, leaf) }
+      }
+    }
+
+    route = copy above + [at]
+    if opened.has(route) and group_in(model, field.type_id) is some(inner) {
+      parts.append(divide_below(model, inner, route, opened).map(rest => [at] + rest))
+    } else {
+      parts.push([at])
+    }
+  }
+
+  parts
+}
