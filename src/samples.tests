@@ -37,3 +37,12 @@ pub fn sources(from: Str, to: Str, output: Str = "") -> Sources {
   packages.push(go_package("shop/conv", output))
   Sources { packages, from: "shop/v3", to: "shop/v4", output: "shop/conv" }
 }
+
+// Describes two families whose struct T has these fields, with ' in place of each backtick. The
+// declarations in `shared` are made in both.
+pub fn families(from: Str, to: Str, shared: Str = "", output: Str = "") -> Sources {
+  [old_code, new_code] = [from, to].map(
+    fields => "{shared}\ntype T struct \{ {fields} }".replace("'", "`")
+  ) else panic("two were given")
+  sources(old_code, new_code, output)
+}

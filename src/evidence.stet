@@ -1,0 +1,55 @@
+// The reasons to believe that two fields hold the same thing, and how strong each is.
+import ./model { Model, TypeId }
+import ./paths { FieldPath, Step }
+
+// A name and a tag rank the same, so when they point at different fields the user has to choose.
+// An inferred match is one that the report asks the user to look over.
+pub table Evidence     | rank: u8 | is_inferred: Bool | explanation: Str {
+  name_and_tag         | 6        | false             | "by name and tag"
+  similar_name_and_tag | 5        | false             | "by name and tag"
+  same_name            | 4        | false             | "by name"
+  tag                  | 4        | false             | "by tag"
+  similar_name         | 3        | false             | "by name"
+  record_type          | 2        | true              | "by type alone"
+}
+
+fn by_name_or_tag(target: Step, source: Step) -> Evidence? {
+  has_tags = not target.field.tags.is_empty() or not source.field.tags.is_empty()
+  shares_tag = has_tags and target.wire_keys.any(key => source.wire_keys.has(key))
+  strength(target.field.name == source.field.name, target.key == source.key, shares_tag)
+}
+
+table strength(is_same_name: Bool, is_similar_name: Bool, shares_tag: Bool) -> Evidence? {
+  true  | _     | true  => :name_and_tag
+  true  | _     | false => :same_name
+  false | true  | true  => :similar_name_and_tag
+  false | true  | false => :similar_name
+  false | false | true  => :tag
+  false | false | false => none
+}
+
+// The name of the struct that a type is, points to or lists. A number or a text says too little
+// about a field's meaning to be matched by its type.
+pub fn record_name(model: Model, id: TypeId) -> Text? {
+  match model.shape(id) {
+    :record(_) => model.types[id].name
+    :pointer(item) | :slice(item) => record_name(model, item)
+    :array(array) => record_name(model, array.item)
+    else => none
+  }
+}
+
+// Compares a field of each of two structs that have been paired.
+pub fn side_by_side(model: Model, target: FieldPath, source: FieldPath) -> Evidence? {
+  if by_name_or_tag(target.last(), source.last()) is some(found) { return found }
+  name = try record_name(model, target.type_id())
+  if record_name(model, source.type_id()) == name { :record_type } else { none }
+}
+
+// Two fields have no evidence between them unless they share one of these, so others needn't be
+// compared.
+pub fn clues(model: Model, path: FieldPath) -> List<Text> {
+  var found = path.last().wire_keys + [path.last().key]
+  if record_name(model, path.type_id()) is some(name) { found.push("type {name}") }
+  found
+}

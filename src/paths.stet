@@ -1,0 +1,46 @@
+// A field along with the groups that it's nested in, and the forms in which its names are compared.
+import text_search
+import ./model { Field, Model, TypeId }
+import ./routes { Route }
+
+pub data Step {
+  field: Field,
+  key: Text,
+  wire_keys: List<Text>,  // the keys of its tags, or else of its name, which encoders fall back on
+}
+
+// A path with no steps stands for the struct itself.
+pub data FieldPath { route: Route = [], steps: List<Step> = [] }
+
+// Drops what spellings of one name differ in, so that Endereço, endereco and ENDE_RECO are alike.
+pub fn name_key(name: Str) -> Text {
+  text_search.fold(name).replace("_", "").replace("-", "").replace(">", "")
+}
+
+fn Step.new(field: Field) -> Step {
+  key = name_key(field.name)
+  wire_keys: List<Text> = if field.tags.is_empty() {
+    [key]
+  } else {
+    field.tags.map(tag => name_key(tag))
+  }
+
+  Step { field, key, wire_keys }
+}
+
+// The fields of `record`, which is the group at this path.
+pub fn FieldPath.children(self, model: Model, record: TypeId) -> List<FieldPath> {
+  fields = routes.fields_of(model, record)
+  List.filled_by(fields.size, at => @child(at, fields[at]))
+}
+
+pub fn FieldPath.child(self, at: Size, field: Field) -> FieldPath {
+  FieldPath { route: @route + [at], steps: @steps + [Step(field)] }
+}
+
+pub fn FieldPath.last(self) -> read Step { @steps[@steps.size - 1] }
+pub fn FieldPath.type_id(self) -> TypeId { @last().field.type_id }
+pub fn FieldPath.is_accessible(self) -> Bool { @steps.all(step => step.field.is_accessible) }
+pub fn FieldPath.dotted(self) -> Text { @steps.map(step => step.field.name).join(".") }
+
+expect name_key("Endereço_Fiscal") == name_key("enderecoFISCAL")
