@@ -10,7 +10,9 @@ pub table Evidence     | rank: u8 | is_inferred: Bool | explanation: Str {
   same_name            | 4        | false             | "by name"
   tag                  | 4        | false             | "by tag"
   similar_name         | 3        | false             | "by name"
+  joined_name          | 3        | true              | "by its joined name"
   record_type          | 2        | true              | "by type alone"
+  moved                | 1        | true              | "by name or tag, at another depth"
 }
 
 fn by_name_or_tag(target: Step, source: Step) -> Evidence? {
@@ -46,10 +48,49 @@ pub fn side_by_side(model: Model, target: FieldPath, source: FieldPath) -> Evide
   if record_name(model, source.type_id()) == name { :record_type } else { none }
 }
 
+// Compares fields that may be nested to different depths. Groups may have been added or removed,
+// but not swapped for others, so CEP matches Entrega.CEP and Retirada.CEP doesn't.
+pub fn across_groups(target: FieldPath, source: FieldPath) -> Evidence? {
+  in_target = named_groups(target)
+  in_source = named_groups(source)
+  own = by_name_or_tag(target.last(), source.last())
+  is_moved = own is not none and (is_among(in_target, in_source) or is_among(in_source, in_target))
+  if is_moved and in_target.size == in_source.size { return own }
+
+  is_nested = target.steps.size > 1 or source.steps.size > 1
+  source_names = joined_names(source)
+  if is_nested and joined_names(target).any(name => source_names.has(name)) { return :joined_name }
+  if is_moved { :moved } else { none }
+}
+
+// An embedded struct's name is left out, since Go promotes its fields.
+fn named_groups(path: FieldPath) -> List<Step> {
+  path.steps[..path.steps.size - 1].filter(step => not step.field.is_embedded)
+}
+
+// Whether each of `some_groups` has a match in `all_groups`, in the same order.
+fn is_among(some_groups: [Step], all_groups: [Step]) -> Bool {
+  var matched = 0
+  for group in all_groups {
+    if some_groups.get(matched) is some(wanted) and by_name_or_tag(wanted, group) is not none {
+      matched += 1
+    }
+  }
+
+  matched == some_groups.size
+}
+
+// Entrega.CEP may be flattened to EntregaCEP or, in Portuguese order, to CEPEntrega.
+fn joined_names(path: FieldPath) -> List<Text> {
+  if path.steps is [only] { return only.wire_keys + [only.key] }
+  keys = path.steps.map(step => step.key)
+  [keys.join(""), keys.reversed().join("")]
+}
+
 // Two fields have no evidence between them unless they share one of these, so others needn't be
 // compared.
 pub fn clues(model: Model, path: FieldPath) -> List<Text> {
-  var found = path.last().wire_keys + [path.last().key]
+  var found = path.last().wire_keys + [path.last().key] + joined_names(path)
   if record_name(model, path.type_id()) is some(name) { found.push("type {name}") }
   found
 }

@@ -21,13 +21,37 @@ data Round { decisions: List<Decision>, spare: Fields }
 pub fn pair_fields(model: Model, records: RecordPair) -> List<Decision> {
   top = FieldPath {}
   fields = Fields {
-    targets: top.children(model, records.to).filter(path => path.is_accessible()),
-    sources: top.children(model, records.from).filter(path => path.is_accessible()),
+    targets: accessible_fields(model, top, records.to),
+    sources: accessible_fields(model, top, records.from),
   }
 
-  round =
+  direct =
     hold_round(model, fields, (target, source) => evidence.side_by_side(model, target, source))
-  round.decisions.map(decision => doubt_common_type(model, records, decision))
+
+  // Only the groups that found no partner are searched for fields that have moved.
+  inner_fields = Fields {
+    targets: direct.spare.targets.flat_map(path => leaves(model, path, [records.to])),
+    sources: direct.spare.sources.flat_map(path => leaves(model, path, [records.from])),
+  }
+
+  nested = hold_round(model, inner_fields, evidence.across_groups)
+  direct.decisions.map(decision => doubt_common_type(model, records, decision)) + nested.decisions
+}
+
+// The number of paths can grow exponentially with their length, and a field seldom moves far.
+const max_groups_searched = 3
+
+// The fields in the group at `path`, or just `path` if it isn't one. `around` has the structs that
+// it's nested in, which aren't entered a second time.
+fn leaves(model: Model, path: FieldPath, around: List<TypeId>) -> List<FieldPath> {
+  group = routes.group_in(model, path.type_id()) else return [path]
+  if around.has(group) or around.size > max_groups_searched { return [path] }
+  inside = around + [group]
+  accessible_fields(model, path, group).flat_map(child => leaves(model, child, inside))
+}
+
+fn accessible_fields(model: Model, path: FieldPath, record: TypeId) -> List<FieldPath> {
+  path.children(model, record).filter(child => child.is_accessible())
 }
 
 // A type only identifies a field if it's the one field of that type. Otherwise a pickup address
@@ -36,9 +60,8 @@ fn doubt_common_type(model: Model, records: RecordPair, decision: Decision) -> D
   :paired(source, :record_type) = decision.choice else return decision
   name = evidence.record_name(model, source.type_id())
   is_common = [records.from, records.to].any(record => {
-    routes.fields_of(model, record)
-        .count(field => evidence.record_name(model, field.type_id) == name)
-      > 1
+    fields = routes.fields_of(model, record)
+    fields.count(field => evidence.record_name(model, field.type_id) == name) > 1
   })
 
   if is_common { Decision { ..decision, choice: :too_close([source]) } } else { decision }

@@ -50,3 +50,36 @@ test "a struct's type pairs its field only if it's the one field of that type" {
   expect pairs("Home, Pickup Place", "Home, Delivery Place") == "Home=Home Delivery?Pickup"
   expect pairs("Home Place", "Home, Delivery Place") == "Home=Home"
 }
+
+test "a field is followed into and out of a group" {
+  expect pairs("CEP string", "Home *Place") == "Home.CEP=CEP"
+  expect pairs("Home Place", "CEP string") == "CEP=Home.CEP"
+  expect pairs(`All struct { Home, Work Place }`, "Work, Home Place")
+    == "Work.CEP=All.Work.CEP Home.CEP=All.Home.CEP"
+}
+
+test "a field doesn't jump to an unrelated group, or leave one that's paired" {
+  expect pairs("Pickup Place", `Delivery struct { CEP string }`) == ""
+  expect pairs("Home Place", "Home Place; CEP string") == "Home=Home"
+}
+
+test "a group's name may be joined to its fields' names" {
+  expect pairs("HomeCEP, CEPWork, CEP string", "Home, Work Place")
+    == "Home.CEP=HomeCEP Work.CEP=CEPWork"
+  expect pairs("Home Place", `Zip string 'xml:"home>CEP"'`) == "Zip=Home.CEP"
+}
+
+test "a field that could have come from two groups is left to the user, however deep they are" {
+  expect pairs(`Home Place; All struct { Work Place }`, "CEP string") == "CEP?Home.CEP|All.Work.CEP"
+  expect pairs("CEP string", "Home, Work Place") == "Home.CEP?CEP Work.CEP?CEP"
+}
+
+test "the fields of an embedded struct count as the outer struct's own" {
+  expect pairs(`Place; Work struct { CEP string }`, "CEP string") == "CEP=Place.CEP"
+}
+
+test "the search stops at a struct that holds itself, and three groups down" {
+  expect pairs("Next *T; Home Place", "CEP string") == "CEP=Home.CEP"
+  expect pairs(`A struct { B struct { C Place } }`, "CEP string") == "CEP=A.B.C.CEP"
+  expect pairs(`A struct { B struct { C struct { D Place } } }`, "CEP string") == ""
+}
