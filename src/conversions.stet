@@ -13,6 +13,15 @@ pub type Conversion =
   | each(Conversion)        // converts a list's items, in order
   | single(Conversion)      // makes a list of the one result
 
+// What's done to each value, once the pointers and lists around it are dealt with.
+pub fn Conversion.innermost(self) -> Conversion {
+  match self {
+    :if_present(inner) | :required(inner) | :allocate(inner) | :each(inner) | :single(inner) =>
+      inner.innermost()
+    :assign | :cast | :checked(_) | :record => self
+  }
+}
+
 // What a nil in the source means. Only the user can choose one of the last two.
 pub type Absence = must_be_kept | is_error | is_zero
 

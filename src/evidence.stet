@@ -30,16 +30,8 @@ table strength(is_same_name: Bool, is_similar_name: Bool, shares_tag: Bool) -> E
   false | false | false => none
 }
 
-// The name of the struct that a type is, points to or lists. A number or a text says too little
-// about a field's meaning to be matched by its type.
-pub fn record_name(model: Model, id: TypeId) -> Text? {
-  match model.shape(id) {
-    :record(_) => model.types[id].name
-    :pointer(item) | :slice(item) => record_name(model, item)
-    :array(array) => record_name(model, array.item)
-    else => none
-  }
-}
+// Only a struct counts. A number or a text says too little about a field's meaning.
+pub fn record_name(model: Model, id: TypeId) -> Text? { model.types[try model.record_in(id)].name }
 
 // Compares a field of each of two structs that have been paired.
 pub fn side_by_side(model: Model, target: FieldPath, source: FieldPath) -> Evidence? {

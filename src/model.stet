@@ -46,6 +46,16 @@ pub data Model {
 
 pub fn Model.shape(self, id: TypeId) -> read Shape { @types[id].shape }
 
+// The struct that a type is, points to or lists.
+pub fn Model.record_in(self, id: TypeId) -> TypeId? {
+  match @shape(id) {
+    :record(_) => id
+    :pointer(item) | :slice(item) => @record_in(item)
+    :array(array) => @record_in(array.item)
+    else => none
+  }
+}
+
 // A short name for messages, since the spelling of a struct with no name lists all of its fields.
 pub fn Model.label(self, id: TypeId) -> Text {
   described = @types[id]

@@ -28,6 +28,19 @@ fn Step.new(field: Field) -> Step {
   Step { field, key, wire_keys }
 }
 
+pub fn FieldPath.at(model: Model, record: TypeId, route: Route) -> FieldPath {
+  claim result.route == route
+
+  var steps = List<Step>(), group: TypeId? = record
+  for at in route {
+    field = routes.fields_of(model, group else panic("a route only leads through groups"))[at]
+    steps.push(Step(field))
+    group = routes.group_in(model, field.type_id)
+  }
+
+  FieldPath { route, steps }
+}
+
 // The fields of `record`, which is the group at this path.
 pub fn FieldPath.children(self, model: Model, record: TypeId) -> List<FieldPath> {
   fields = routes.fields_of(model, record)
@@ -42,5 +55,22 @@ pub fn FieldPath.last(self) -> read Step { @steps[@steps.size - 1] }
 pub fn FieldPath.type_id(self) -> TypeId { @last().field.type_id }
 pub fn FieldPath.is_accessible(self) -> Bool { @steps.all(step => step.field.is_accessible) }
 pub fn FieldPath.dotted(self) -> Text { @steps.map(step => step.field.name).join(".") }
+
+// Whether `inner` is this field, or is nested in it.
+pub fn FieldPath.holds(self, inner: FieldPath) -> Bool {
+  inner.route.first_items(@route.size) == @route
+}
+
+// The groups around this field that are reached by a pointer, outermost first.
+pub fn FieldPath.optional_groups(self, model: Model) -> List<FieldPath> {
+  var groups = List<FieldPath>()
+  for size in 1..@steps.size {
+    if model.shape(@steps[size - 1].field.type_id) is :pointer(_) {
+      groups.push(FieldPath { route: copy @route[..size], steps: copy @steps[..size] })
+    }
+  }
+
+  groups
+}
 
 expect name_key("Endereço_Fiscal") == name_key("enderecoFISCAL")

@@ -1,0 +1,146 @@
+// Settles what becomes of every field. The code and the report are both written from this plan.
+import ./conversions { Conversion, Refusal }
+import ./evidence { Evidence }
+import ./model { Model }
+import ./pairing { Choice, Decision, RecordPair }
+import ./paths { FieldPath }
+import ./routes { Route }
+
+pub data Fill { source: FieldPath, evidence: Evidence, conversion: Conversion }
+
+pub type Gap =
+  | no_match
+  | hidden  // the output package can't reach the field
+  | too_close(List<FieldPath>)
+  | refused(FieldPath, Refusal)
+
+pub type Outcome = filled(Fill) | unfilled(Gap)
+pub data Entry { target: FieldPath, outcome: Outcome }
+
+pub type Converter {
+  pub readonly records: RecordPair,
+  pub readonly entries: List<Entry>,
+  pub readonly dropped: List<FieldPath>,
+}
+
+// Plans a converter for each of `roots`, and then for each pair of structs that those need.
+pub fn plan(model: Model, roots: [RecordPair]) -> List<Converter> {
+  var wanted = List<RecordPair>(), converters = List<Converter>()
+  for root in roots { wanted.push_unique(root) }
+  while converters.size < wanted.size {
+    converter = plan_converter(model, wanted[converters.size])
+    for entry in converter.entries {
+      if records_needed(model, entry) is some(records) { wanted.push_unique(records) }
+    }
+
+    converters.push(converter)
+  }
+
+  converters
+}
+
+fn records_needed(model: Model, entry: Entry) -> RecordPair? {
+  :filled(fill) = entry.outcome else return none
+  if fill.conversion.innermost() is not :record { return none }
+  RecordPair {
+    from: model.record_in(fill.source.type_id()) else panic("a struct is converted"),
+    to: model.record_in(entry.target.type_id()) else panic("a struct is converted"),
+  }
+}
+
+fn plan_converter(model: Model, records: RecordPair) -> Converter {
+  // **Every target field has exactly one entry,** its own or that of a group that it's in.
+  claim routes.leaves_nothing_out(
+    model,
+    records.to,
+    result.entries.map(entry => entry.target.route),
+  )
+  claim routes.holds_nothing_twice(result.entries.map(entry => entry.target.route))
+
+  // **Every source field is read or listed as dropped.**
+  claim every leaf: [Size] {
+    if routes.is_leaf(model, records.from, leaf) {
+      (any entry in result.entries {
+        entry.outcome is :filled(fill) and routes.holds(fill.source.route, leaf)
+      }) or any path in result.dropped { routes.holds(path.route, leaf) }
+    }
+  }
+
+  // **No field is filled by a conversion that could lose data.**
+  claim every entry in result.entries {
+    if entry.outcome is :filled(fill) {
+      conversions.loses_nothing(
+        model,
+        fill.source.type_id(),
+        entry.target.type_id(),
+        :must_be_kept,
+        fill.conversion,
+      )
+    }
+  }
+
+  decisions = pairing.pair_fields(model, records)
+  choices = Map.of(decisions, decision => (decision.target.route, decision.choice))
+  entries = routes.divide(model, records.to, choices.keys()).map(route => {
+    target = FieldPath.at(model, records.to, route)
+    Entry { target, outcome: outcome_for(model, target, choices.get(route), decisions) }
+  })
+
+  used = entries.filter_map(route_read)
+  unread = routes.divide(model, records.from, used).filter(route => not used.has(route))
+  Converter {
+    records,
+    entries,
+    dropped: unread.map(route => FieldPath.at(model, records.from, route)),
+  }
+}
+
+fn route_read(entry: Entry) -> Route? {
+  if entry.outcome is :filled(fill) { fill.source.route } else { none }
+}
+
+fn outcome_for(
+  model: Model,
+  target: FieldPath,
+  choice: read Choice?,
+  decisions: [Decision],
+) -> Outcome {
+  match choice {
+    none => :unfilled(if target.is_accessible() { :no_match } else { :hidden })
+    some(:too_close(rivals)) => :unfilled(:too_close(rivals))
+    some(:paired(source, evidence)) => {
+      conversion = conversions.find(
+        model,
+        source.type_id(),
+        target.type_id(),
+        :must_be_kept,
+      ) catch refusal {
+        return :unfilled(:refused(source, refusal))
+      }
+
+      if hides_absence(model, source, target, decisions) {
+        return :unfilled(:refused(source, :loses_absence))
+      }
+
+      :filled(Fill { source, evidence, conversion })
+    }
+  }
+}
+
+// Whether the source's group may be missing with nothing in the target to show it. The target shows
+// it by being nil, or by being in an optional group that only that source group fills.
+fn hides_absence(
+  model: Model,
+  source: FieldPath,
+  target: FieldPath,
+  decisions: [Decision],
+) -> Bool {
+  source_group = source.optional_groups(model).pop() else return false
+  if conversions.can_be_absent(model.shape(target.type_id())) { return false }
+  target_group = target.optional_groups(model).pop() else return true
+  decisions.any(other => {
+    other.choice is :paired(other_source, _)
+      and target_group.holds(other.target)
+      and not source_group.holds(other_source)
+  })
+}
