@@ -1,0 +1,131 @@
+import ./golang { Go, Sources }
+import ./samples
+
+// The file for T, which has passed type checking.
+fn checked_file(job: Sources) -> Text {
+  found = Go.describe(job)
+  records = RecordPair { from: found.from_types["T"], to: found.to_types["T"] }
+  roots = [Root { records, function_name: "ConvertT" }]
+  Go.format_and_check(job, "gen.go", write(found, roots, plan.plan(found, [records])))
+}
+
+test "nested records, lists and optional groups" {
+  job = samples.families(
+    `Items []Item; Old *struct { A, B int8 }`,
+    `Items []*Item; New int; All struct { Old *struct { A, B int } }`,
+    shared: `type Item struct { N int }`,
+  )
+
+  expect checked_file(job).replace("\t", "  ").ends_with("""
+    func fillT(dst *v4.T, src *v3.T) (err error) \{
+      if src.Items != nil \{
+        dst.Items = make([]*v4.Item, len(src.Items))
+        for i := range src.Items \{
+          dst.Items[i] = new(v4.Item)
+          if err = fillItem(dst.Items[i], &src.Items[i]); err != nil \{
+            return fmt.Errorf("Items[%d].%w", i, err)
+          }
+        }
+      }
+      // dst.New is left unfilled.
+      if src.Old != nil \{
+        if dst.All.Old == nil \{
+          dst.All.Old = new(struct \{
+            A int
+            B int
+          })
+        }
+        dst.All.Old.A = int(src.Old.A)
+        dst.All.Old.B = int(src.Old.B)
+      }
+      return nil
+    }
+
+    func fillItem(dst *v4.Item, src *v3.Item) (err error) \{
+      dst.N = src.N
+      return nil
+    }
+
+    """)
+}
+
+test "a function's name gives way to the package's own" {
+  file = checked_file(samples.families("A int", "A int", output: "var fillT, fillT2 int"))
+  expect file.contains("func fillT3(")
+}
+
+test "the converters can go in either family's own package, where hidden fields can be reached" {
+  var job = samples.families("Code, Secret int", "Code, secret int")
+  job.output = "shop/v4"
+  expect checked_file(job).contains("func fillT(dst *T, src *v3.T)")
+  expect checked_file(job).contains("dst.secret = src.Secret")
+  job.output = "shop/v3"
+  expect checked_file(job).contains("// dst.secret is left unfilled.")
+}
+
+const awkward_declarations = """
+  import "time"
+  type Item struct \{ N int; Next *Item }
+  type Items []Item
+  type Ref *Item
+  type Box[X any] struct \{ V X }
+  type Date time.Time
+  type Tree []Tree
+  type Feed <-chan int
+  type hidden struct \{ N int }
+  type Hiding struct \{ hidden }
+  type Shown = hidden
+  """
+
+const awkward_types: List<Text> = [
+  "int",
+  "uint8",
+  "int64",
+  "uint",
+  "float64",
+  "string",
+  "*int8",
+  "**int",
+  "[]int",
+  "[2]uint",
+  "*[]int16",
+  "[][]uint64",
+  "Item",
+  "*Item",
+  "[]*Item",
+  "Items",
+  "Ref",
+  "Box[int]",
+  "Box[*Item]",
+  "Date",
+  "time.Time",
+  "*time.Time",
+  "time.Duration",
+  "Tree",
+  "Feed",
+  "<-chan int",
+  "hidden",
+  "[]hidden",
+  "*hidden",
+  "Hiding",
+  "[]Shown",
+  "any",
+  "error",
+  "func()",
+  "map[string]Item",
+  `struct { N int8 'xml:"n"' }`,
+  `*struct { N uint; x int }`,
+  `struct{}`,
+]
+
+test "the code for any two types passes type checking, side by side or in a group" {
+  from = each(awkward_types)
+  var old_fields = "", new_fields = ""
+  for at, to in awkward_types {
+    old_fields.add("A{at} {from}; B{at} *struct \{ C{at} {from} }; D{at} {from}\n")
+    new_fields.add("A{at} {to}; C{at} {to}; E{at} *struct \{ D{at} {to} }\n")
+  }
+
+  expect checked_file(samples.families(old_fields, new_fields, awkward_declarations))
+    .starts_with(marker)
+}
