@@ -1,0 +1,80 @@
+// Tells the user what wasn't carried over, and which matches are worth a second look.
+import unicode
+import ./model { Model }
+import ./paths { FieldPath }
+import ./plan { Converter, Entry, Gap }
+
+// Whether the tool found a match that it wouldn't act on, which a hint has to settle.
+pub fn needs_a_hint(entry: Entry) -> Bool {
+  entry.outcome is :unfilled(:too_close(_) | :refused(_, _))
+}
+
+pub fn write(model: Model, converters: [Converter]) -> Text {
+  var text = ""
+  for converter in converters {
+    rows = rows_for(model, converter)
+    if rows.is_empty() { continue }
+    text.add("{model.label(converter.records.from)} -> {model.label(converter.records.to)}\n")
+    for line in unicode.format_table(rows, []).lines() { text.add("  {line.trim_end()}\n") }
+    text.add("\n")
+  }
+
+  text + totals(converters)
+}
+
+// Fields are named as a hint would name them.
+fn rows_for(model: Model, converter: Converter) -> List<List<Text>> {
+  from = model.types[converter.records.from].name
+  to = model.types[converter.records.to].name
+  var rows = List<List<Text>>()
+  for entry in converter.entries {
+    target = "{to}.{entry.target.dotted()}"
+    match entry.outcome {
+      :unfilled(gap) => rows.push(["unfilled", target, explain(model, from, entry.target, gap)])
+      :filled(fill) => if fill.evidence.is_inferred {
+        rows.push([
+          "inferred",
+          target,
+          "from {from}.{fill.source.dotted()}, {fill.evidence.explanation}",
+        ])
+      }
+    }
+  }
+
+  for path in converter.dropped {
+    reason = if path.is_accessible() {
+      "nothing reads this {model.label(path.type_id())}"
+    } else {
+      hidden
+    }
+
+    rows.push(["dropped", "{from}.{path.dotted()}", reason])
+  }
+
+  rows
+}
+
+const hidden = "the output package can't reach it"
+
+fn explain(model: Model, from: Str, target: FieldPath, gap: Gap) -> Text {
+  match gap {
+    :no_match => "no match for this {model.label(target.type_id())}"
+    :hidden => hidden
+    :too_close(rivals) =>
+      "too close to call: may be {rivals.map(path => "{from}.{path.dotted()}").join(" or ")}"
+    :refused(source, refusal) => {
+      types = "{model.label(source.type_id())} to {model.label(target.type_id())}"
+      "refused {from}.{source.dotted()}, {types}: {refusal.explanation}"
+    }
+  }
+}
+
+fn totals(converters: [Converter]) -> Text {
+  outcomes = converters.flat_map(converter => converter.entries.map(entry => entry.outcome))
+  filled = outcomes.count(outcome => outcome is :filled(_))
+  too_close = outcomes.count(outcome => outcome is :unfilled(:too_close(_)))
+  refused = outcomes.count(outcome => outcome is :unfilled(:refused(_, _)))
+  dropped = converters.sum(converter => converter.dropped.size)
+  "{converters.size.with_noun("converter", "converters")}: {filled} filled, {outcomes.size - filled} unfilled "
+    + "({too_close} too close to call, {refused} refused), {dropped} dropped\n"
+}
