@@ -68,7 +68,7 @@ func FormatAndCheck(sources Sources, name string, code string) (string, error) {
 func loaderPackages(sources Sources) map[string]loader.Package {
 	packages := map[string]loader.Package{}
 	for _, given := range sources.Packages {
-		each := loader.Package{ImportMap: given.ImportMap}
+		each := loader.Package{Name: given.Name, ImportMap: given.ImportMap}
 		if given.GoVersion != "" {
 			each.GoVersion = "go" + given.GoVersion
 		}

@@ -6,6 +6,7 @@ pub data SourceFile { name: Text, contents: List<u8> }
 
 pub data Package {
   path: Text,
+  name: Text,
   files: List<SourceFile>,
   is_standard: Bool = false,
   go_version: Text = "",                // from its go.mod, if it has one

@@ -6,7 +6,7 @@ pub fn go_package(path: Str, code: Str) -> Package {
   (whole, last) = path.cut_last('/')
   name = last else whole
   contents = concat(["package {name}\n{code}\n"])
-  Package { path, files: [SourceFile { name: "{name}.go", contents }] }
+  Package { path, name, files: [SourceFile { name: "{name}.go", contents }] }
 }
 
 // Just as much of the standard library as the samples and their converters use.

@@ -18,6 +18,7 @@ type File struct {
 }
 
 type Package struct {
+	Name      string
 	Files     []File
 	GoVersion string
 	ImportMap map[string]string
@@ -91,9 +92,12 @@ func (l *Loader) load(path string) (*types.Package, error) {
 			}
 		},
 	}
-	// Check's error is the first of those that config.Error was given.
-	l.checked[path], _ = config.Check(path, l.fileSet, l.parse(source), nil)
-	return l.checked[path], nil
+	// The name is given here, since the package may have no files left to say it.
+	loaded := types.NewPackage(path, source.Name)
+	// This error is the first of those that config.Error was given.
+	_ = types.NewChecker(&config, l.fileSet, loaded, nil).Files(l.parse(source))
+	l.checked[path] = loaded
+	return loaded, nil
 }
 
 func (l *Loader) parse(source Package) []*ast.File {
