@@ -1,0 +1,74 @@
+#!/bin/sh
+# Runs the built program on a real module: its exit codes, and what it leaves on disk.
+set -eu
+mkdir work && cd work  # Go ignores a go.mod at the top of the temporary folder.
+
+# Runs the program, saves what it prints in out and err, and checks its exit code.
+expect_exit() {
+  expected=$1
+  shift
+  code=0
+  "$PROGRAM" "$@" > out 2> err || code=$?
+  [ "$code" = "$expected" ] || { echo "$*: exit code $code, not $expected"; cat out err; exit 1; }
+}
+
+expect_text() {
+  grep -qF -- "$2" "$1" || { echo "expected '$2' in $1, but got:"; cat "$1"; exit 1; }
+}
+
+# Both families are called nfe, and use a type from another module.
+mkdir -p old/nfe new/nfe conv money
+printf 'module shop\ngo 1.21\nrequire money v0.0.0\nreplace money => ./money\n' > go.mod
+echo 'module money' > money/go.mod
+echo 'package money; type Amount struct { cents int64 }' > money/money.go
+cat > old/nfe/nfe.go <<'GO'
+package nfe
+import ("money"; "time")
+type Nota struct { Total money.Amount; At time.Time; N int64 }
+type Lote struct { Peso float64 }
+type Code string
+GO
+sed 's/int64/int16/; s/float64/float32/; s/Nota/Invoice/' old/nfe/nfe.go > new/nfe/nfe.go
+printf '//go:build ignore\n\npackage main\n' > old/nfe/ignored.go
+echo 'package conv' > conv/doc.go
+job='--from ./old/nfe --to shop/new/nfe --out conv/gen.go'
+
+expect_exit 0 $job Nota=Invoice
+expect_text out '1 converter: 3 filled, 0 unfilled'
+expect_text conv/gen.go 'func ConvertNotaToInvoice(src *fromnfe.Nota) (*tonfe.Invoice, error)'
+go vet ./conv
+[ -z "$(gofmt -l conv)" ]
+
+# A second run gives the same file, even if the old one is damaged and is all that the package has.
+cp conv/gen.go first
+echo 'func broken(' >> conv/gen.go
+rm conv/doc.go
+expect_exit 0 $job Nota=Invoice
+cmp first conv/gen.go
+
+# A run that fails leaves the old file as it was.
+expect_exit 2 $job Missing
+expect_text err 'the source package has no type Missing'
+expect_exit 2 $job Code
+expect_text err "fromnfe.Code isn't a struct"
+expect_exit 2 --from ./nowhere --to ./new/nfe --out conv/gen.go Lote
+expect_text err "can't load ./nowhere"
+echo 'package conv; func ConvertLote() {}' > conv/mine.go
+expect_exit 2 $job Lote
+expect_text err 'ConvertLote redeclared'
+cmp first conv/gen.go
+
+# A refusal still writes the rest.
+expect_exit 1 $job --prefix Upgrade Lote
+expect_text out 'some values would be rounded'
+expect_text conv/gen.go 'func UpgradeLote('
+go vet ./conv
+
+# A file that was written by hand is left alone.
+cp conv/mine.go first
+expect_exit 2 --from ./old/nfe --to ./new/nfe --out conv/mine.go Lote
+expect_text err "wasn't written by invconv"
+cmp first conv/mine.go
+
+expect_exit 0 --help
+expect_text out usage
