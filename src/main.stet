@@ -4,9 +4,8 @@ import io
 import json
 import system
 import ./golang { Go, GoError }
-import ./model { Model, TypeId }
+import ./model { Model, RecordPair, TypeId }
 import ./packages { PackageError }
-import ./pairing { RecordPair }
 import ./plan { Converter }
 import ./report
 import ./writer { Root }

@@ -4,6 +4,8 @@ import ./numbers { Float, Integer }
 // A position in `Model.types`. Two types have the same id exactly when Go calls them identical.
 pub type TypeId = Size
 
+pub data RecordPair { from: TypeId, to: TypeId }
+
 // What a type is made of, whatever it's called.
 pub type Shape =
   | boolean

@@ -1,9 +1,10 @@
 // Settles what becomes of every field. The code and the report are both written from this plan.
 import ./conversions { Conversion, Refusal }
 import ./evidence { Evidence }
-import ./model { Model }
-import ./pairing { Choice, Decision, RecordPair }
+import ./model { Model, RecordPair }
+import ./pairing
 import ./paths { FieldPath }
+import ./rounds { Choice, Decision }
 import ./routes { Route }
 
 pub data Fill { source: FieldPath, evidence: Evidence, conversion: Conversion }

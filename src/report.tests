@@ -1,5 +1,5 @@
 import ./golang { Go }
-import ./pairing { RecordPair }
+import ./model { RecordPair }
 import ./samples
 
 fn reported(from: Str, to: Str) -> Text {

@@ -1,8 +1,7 @@
 // Writes the Go statements that carry out one conversion. go/format indents them afterwards.
 import ./conversions { Conversion }
-import ./model { Model, TypeId }
+import ./model { Model, RecordPair, TypeId }
 import ./numbers { RangeCheck }
-import ./pairing { RecordPair }
 
 // An addressable Go expression, and its type.
 pub data Place { code: Text, type_id: TypeId }

@@ -1,7 +1,6 @@
 // Writes the Go file: a function that fills each planned struct, and an exported one for each root.
 import unicode
-import ./model { Model }
-import ./pairing { RecordPair }
+import ./model { Model, RecordPair }
 import ./paths { FieldPath }
 import ./plan { Converter, Entry, Fill }
 import ./statements { Code, Place, Position }
