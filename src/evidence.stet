@@ -5,6 +5,7 @@ import ./paths { FieldPath, Step }
 // A name and a tag rank the same, so when they point at different fields the user has to choose.
 // An inferred match is one that the report asks the user to look over.
 pub table Evidence     | rank: u8 | is_inferred: Bool | explanation: Str {
+  hint                 | 7        | false             | "by a hint"
   name_and_tag         | 6        | false             | "by name and tag"
   similar_name_and_tag | 5        | false             | "by name and tag"
   same_name            | 4        | false             | "by name"

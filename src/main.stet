@@ -4,6 +4,7 @@ import io
 import json
 import system
 import ./golang { Go, GoError }
+import ./hints { HintError }
 import ./model { Model, RecordPair, TypeId }
 import ./packages { PackageError }
 import ./plan { Converter }
@@ -25,6 +26,7 @@ data Options {
   from: Text,                // the source package, as a folder such as ./v3 or an import path
   to: Text,                  // the destination package
   out: cli.File,             // the Go file to write, in a package that exists
+  hints: cli.File?,          // a file of hints, one to a line
   prefix: Text = "Convert",  // how the names of the exported functions begin
   types: TypeNames,          // the structs to convert, each as Name or OldName=NewName
 }
@@ -40,10 +42,11 @@ data UsageError { message: Text }
 // Returns the plan that the file was written from, and the types that it refers to.
 fn generate(options: Options) -> (Model, List<Converter>) {
   (folder, name) = split_output(options.out.text())
+  advice = if options.hints is some(file) { hints.parse(io.read_text(file.path())) } else { [] }
   sources = packages.read_sources(options.from, options.to, folder, name)
   model = Go.describe(sources)
   roots = options.types.map(argument => find_root(model, argument, options.prefix))
-  converters = plan.plan(model, roots.map(root => root.records))
+  converters = plan.plan(model, advice, roots.map(root => root.records))
   code = Go.format_and_check(
     sources,
     options.out.text(),
@@ -119,6 +122,7 @@ fn main() -> u8 {
   (model, converters) = generate(options) catch e {
     return match e {
       UsageError(problem) => stop(problem.message)
+      HintError(problem) => stop("hint on line {problem.line}: {problem.message}")
       PackageError(problem) => stop(problem.message)
       GoError(problem) => stop(problem.message)
       json.Error(problem) => stop("can't understand go list: {problem}")

@@ -1,45 +1,155 @@
 // Decides which source field, if any, belongs with each field of a target struct.
 import ./evidence
+import ./guide { Guide }
+import ./hints { Hint }
 import ./model { Model, RecordPair, TypeId }
 import ./paths { FieldPath }
 import ./rounds { Decision, Fields }
 import ./routes
 
-// A target that has no decision has no match.
-pub fn pair_fields(model: Model, records: RecordPair) -> List<Decision> {
-  top = FieldPath {}
+pub type Pairing {
+  records: RecordPair,
+  pub readonly guide: Guide,
+  pub readonly decisions: List<Decision> = [],  // a target that has none has no match
+  spare: Fields = Fields {},
+}
+
+pub fn pair_fields(model: Model, hints: [Hint], records: RecordPair) -> Pairing {
+  var pairing = Pairing { records, guide: Guide(records) }
+  pairing.pair_groups(model, hints, FieldPath {}, FieldPath {})
+  pairing.pair_spares(model, hints)
+  pairing.guide.check_obeyed(pairing.decisions)
+  pairing
+}
+
+// Pairs the fields of two groups that belong together: first by hints, and then side by side.
+fn Pairing.pair_groups(
+  edit self,
+  model: Model,
+  hints: [Hint],
+  target: FieldPath,
+  source: FieldPath,
+) {
+  hinted = @guide.enter_pair(model, hints, target, source)
   fields = Fields {
-    targets: accessible_fields(model, top, records.to),
-    sources: accessible_fields(model, top, records.from),
+    targets: @open_target(model, hints, target),
+    sources: @open_source(model, hints, source),
   }
 
-  direct =
-    rounds.hold(model, fields, (target, source) => evidence.side_by_side(model, target, source))
+  round = rounds.hold(model, fields, (to, from) => evidence.side_by_side(model, to, from))
+  @spare.targets.extend(round.spare.targets)
+  @spare.sources.extend(round.spare.sources)
 
-  // Only the groups that found no partner are searched for fields that have moved.
-  inner_fields = Fields {
-    targets: direct.spare.targets.flat_map(path => leaves(model, path, [records.to])),
-    sources: direct.spare.sources.flat_map(path => leaves(model, path, [records.from])),
+  groups = RecordPair {
+    from: source.group(model, @records.from) else panic("only groups are paired"),
+    to: target.group(model, @records.to) else panic("only groups are paired"),
   }
 
-  nested = rounds.hold(model, inner_fields, evidence.across_groups)
-  direct.decisions.map(decision => doubt_common_type(model, records, decision)) + nested.decisions
+  for decision in hinted + round.decisions {
+    @decide(model, hints, doubt_common_type(model, groups, decision))
+  }
+}
+
+// Paired groups are left to a converter of their own, unless a hint reaches into either. Then both
+// are taken apart here, so that no field is filled first by that converter and again by the hint.
+fn Pairing.decide(edit self, model: Model, hints: [Hint], decision: Decision) {
+  target = decision.target
+  if decision.choice is :paired(source, _)
+      and (@guide.reaches_into_target(target) or @guide.reaches_into_source(source))
+      and target.group(model, @records.to) is not none
+      and source.group(model, @records.from) is not none {
+    return @pair_groups(model, hints, target, source)
+  }
+
+  if decision.choice is :paired(_, found)
+      and found != :hint
+      and @guide.reaches_into_target(target) {
+    @spare.targets.push(target)  // Its match isn't a group, and the hint overrules it.
+  } else {
+    @decisions.push(decision)
+  }
+}
+
+// Only the groups that found no partner are searched for fields that have moved.
+fn Pairing.pair_spares(edit self, model: Model, hints: [Hint]) {
+  spare = replace(edit @spare, Fields {})
+  var leaves = Fields {}
+  for path in spare.targets {
+    @add_target_leaves(model, hints, path, 0, edit leaves.targets)
+  }
+
+  for path in spare.sources {
+    @add_source_leaves(model, hints, path, 0, edit leaves.sources)
+  }
+
+  @decisions.extend(rounds.hold(model, leaves, evidence.across_groups).decisions)
 }
 
 // The number of paths can grow exponentially with their length, and a field seldom moves far.
 const max_groups_searched = 3
 
-// The fields in the group at `path`, or just `path` if it isn't one. `around` has the structs that
-// it's nested in, which aren't entered a second time.
-fn leaves(model: Model, path: FieldPath, around: List<TypeId>) -> List<FieldPath> {
-  group = routes.group_in(model, path.type_id()) else return [path]
-  if around.has(group) or around.size > max_groups_searched { return [path] }
-  inside = around + [group]
-  accessible_fields(model, path, group).flat_map(child => leaves(model, child, inside))
+fn is_searched(model: Model, top: TypeId, path: FieldPath, depth: Int) -> Bool {
+  depth < max_groups_searched
+    and path.group(model, top) is not none
+    and not path.is_recursive(model, top)
 }
 
-fn accessible_fields(model: Model, path: FieldPath, record: TypeId) -> List<FieldPath> {
-  path.children(model, record).filter(child => child.is_accessible())
+fn Pairing.add_target_leaves(
+  edit self,
+  model: Model,
+  hints: [Hint],
+  path: FieldPath,
+  depth: Int,
+  edit leaves: List<FieldPath>,
+) {
+  if not is_searched(model, @records.to, path, depth) and not @guide.reaches_into_target(path) {
+    return leaves.push(path)
+  }
+
+  for child in @open_target(model, hints, path) {
+    @add_target_leaves(model, hints, child, depth + 1, edit leaves)
+  }
+}
+
+fn Pairing.add_source_leaves(
+  edit self,
+  model: Model,
+  hints: [Hint],
+  path: FieldPath,
+  depth: Int,
+  edit leaves: List<FieldPath>,
+) {
+  if not is_searched(model, @records.from, path, depth) and not @guide.reaches_into_source(path) {
+    return leaves.push(path)
+  }
+
+  for child in @open_source(model, hints, path) {
+    @add_source_leaves(model, hints, child, depth + 1, edit leaves)
+  }
+}
+
+// These two take in the hints about a group, and return its fields that are still to be matched.
+fn Pairing.open_target(
+  edit self,
+  model: Model,
+  hints: [Hint],
+  group: FieldPath,
+) -> List<FieldPath> {
+  skipped = @guide.enter_target(model, hints, group)
+  @decisions.append(skipped)
+  group.children(model, @records.to)
+    .filter(path => path.is_accessible() and not @guide.has_target(path))
+}
+
+fn Pairing.open_source(
+  edit self,
+  model: Model,
+  hints: [Hint],
+  group: FieldPath,
+) -> List<FieldPath> {
+  @guide.enter_source(model, hints, group)
+  group.children(model, @records.from)
+    .filter(path => path.is_accessible() and not @guide.has_source(path))
 }
 
 // A type only identifies a field if it's the one field of that type. Otherwise a pickup address

@@ -6,9 +6,10 @@ fn pairs(from: Str, to: Str) -> Text {
   shared = `type Place struct { CEP string }; type Item struct { N int }`
   found = Go.describe(samples.families(from, to, shared))
   records = RecordPair { from: found.from_types["T"], to: found.to_types["T"] }
-  pair_fields(found, records)
+  pair_fields(found, [], records).decisions
     .map(decision => match decision.choice {
       :paired(source, _) => "{decision.target.dotted()}={source.dotted()}"
+      :skipped => panic("there are no hints")
       :too_close(rivals) =>
         "{decision.target.dotted()}?{rivals.map(each => each.dotted()).join("|")}"
     })

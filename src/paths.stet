@@ -41,14 +41,25 @@ pub fn FieldPath.at(model: Model, record: TypeId, route: Route) -> FieldPath {
   FieldPath { route, steps }
 }
 
-// The fields of `record`, which is the group at this path.
-pub fn FieldPath.children(self, model: Model, record: TypeId) -> List<FieldPath> {
-  fields = routes.fields_of(model, record)
+// The struct at this path, if there's a group here. `top` is the struct that the path starts from.
+pub fn FieldPath.group(self, model: Model, top: TypeId) -> TypeId? {
+  if @steps.is_empty() { top } else { routes.group_in(model, @type_id()) }
+}
+
+// Whether the group here is nested in another of the same type.
+pub fn FieldPath.is_recursive(self, model: Model, top: TypeId) -> Bool {
+  groups = @steps.filter_map(step => routes.group_in(model, step.field.type_id))
+  own = @group(model, top) else return false
+  (groups + [top]).count(group => group == own) > 1
+}
+
+pub fn FieldPath.children(self, model: Model, top: TypeId) -> List<FieldPath> {
+  fields = routes.fields_of(model, @group(model, top) else return [])
   List.filled_by(fields.size, at => @child(at, fields[at]))
 }
 
 pub fn FieldPath.child(self, at: Size, field: Field) -> FieldPath {
-  FieldPath { route: @route + [at], steps: @steps + [Step(field)] }
+  FieldPath { route: copy @route + [at], steps: copy @steps + [Step(field)] }
 }
 
 pub fn FieldPath.last(self) -> read Step { @steps[@steps.size - 1] }
@@ -56,9 +67,9 @@ pub fn FieldPath.type_id(self) -> TypeId { @last().field.type_id }
 pub fn FieldPath.is_accessible(self) -> Bool { @steps.all(step => step.field.is_accessible) }
 pub fn FieldPath.dotted(self) -> Text { @steps.map(step => step.field.name).join(".") }
 
-// Whether `inner` is this field, or is nested in it.
-pub fn FieldPath.holds(self, inner: FieldPath) -> Bool {
-  inner.route.first_items(@route.size) == @route
+// Whether `inner` is nested in this field.
+pub fn FieldPath.encloses(self, inner: FieldPath) -> Bool {
+  inner.route.size > @route.size and inner.route.first_items(@route.size) == @route
 }
 
 // The groups around this field that are reached by a pointer, outermost first.

@@ -1,8 +1,10 @@
 // Settles what becomes of every field. The code and the report are both written from this plan.
 import ./conversions { Conversion, Refusal }
 import ./evidence { Evidence }
+import ./guide { Guide }
+import ./hints { Hint, HintError }
 import ./model { Model, RecordPair }
-import ./pairing
+import ./pairing { Pairing }
 import ./paths { FieldPath }
 import ./rounds { Choice, Decision }
 import ./routes { Route }
@@ -11,7 +13,8 @@ pub data Fill { source: FieldPath, evidence: Evidence, conversion: Conversion }
 
 pub type Gap =
   | no_match
-  | hidden  // the output package can't reach the field
+  | hidden   // the output package can't reach the field
+  | skipped  // by a hint
   | too_close(List<FieldPath>)
   | refused(FieldPath, Refusal)
 
@@ -22,19 +25,31 @@ pub type Converter {
   pub readonly records: RecordPair,
   pub readonly entries: List<Entry>,
   pub readonly dropped: List<FieldPath>,
+  pub readonly guide: Guide,
 }
 
 // Plans a converter for each of `roots`, and then for each pair of structs that those need.
-pub fn plan(model: Model, roots: [RecordPair]) -> List<Converter> {
+pub fn plan(model: Model, hints: [Hint], roots: [RecordPair]) -> List<Converter> {
   var wanted = List<RecordPair>(), converters = List<Converter>()
   for root in roots { wanted.push_unique(root) }
   while converters.size < wanted.size {
-    converter = plan_converter(model, wanted[converters.size])
+    next = wanted[converters.size]
+    converter = plan_converter(model, next, pairing.pair_fields(model, hints, next))
     for entry in converter.entries {
       if records_needed(model, entry) is some(records) { wanted.push_unique(records) }
     }
 
     converters.push(converter)
+  }
+
+  // A hint that does nothing is probably misspelled, or left over from an earlier revision.
+  for hint in hints {
+    if not converters.any(converter => converter.guide.lines_used.has(hint.line)) {
+      fail HintError {
+        line: hint.line,
+        message: "this hint doesn't apply to anything that's converted",
+      }
+    }
   }
 
   converters
@@ -49,7 +64,7 @@ fn records_needed(model: Model, entry: Entry) -> RecordPair? {
   }
 }
 
-fn plan_converter(model: Model, records: RecordPair) -> Converter {
+fn plan_converter(model: Model, records: RecordPair, paired: Pairing) -> Converter {
   // **Every target field has exactly one entry,** its own or that of a group that it's in.
   claim routes.leaves_nothing_out(
     model,
@@ -80,7 +95,7 @@ fn plan_converter(model: Model, records: RecordPair) -> Converter {
     }
   }
 
-  decisions = pairing.pair_fields(model, records)
+  decisions = paired.decisions
   choices = Map.of(decisions, decision => (decision.target.route, decision.choice))
   entries = routes.divide(model, records.to, choices.keys()).map(route => {
     target = FieldPath.at(model, records.to, route)
@@ -93,6 +108,7 @@ fn plan_converter(model: Model, records: RecordPair) -> Converter {
     records,
     entries,
     dropped: unread.map(route => FieldPath.at(model, records.from, route)),
+    guide: paired.guide,
   }
 }
 
@@ -108,6 +124,7 @@ fn outcome_for(
 ) -> Outcome {
   match choice {
     none => :unfilled(if target.is_accessible() { :no_match } else { :hidden })
+    some(:skipped) => :unfilled(:skipped)
     some(:too_close(rivals)) => :unfilled(:too_close(rivals))
     some(:paired(source, evidence)) => {
       conversion = conversions.find(
@@ -141,7 +158,7 @@ fn hides_absence(
   target_group = target.optional_groups(model).pop() else return true
   decisions.any(other => {
     other.choice is :paired(other_source, _)
-      and target_group.holds(other.target)
-      and not source_group.holds(other_source)
+      and target_group.encloses(other.target)
+      and not source_group.encloses(other_source)
   })
 }

@@ -11,10 +11,12 @@ fn summary(entry: Entry) -> Text {
 }
 
 // A line for each converter, with its entries and then, after a minus, what it drops.
-fn planned(from: Str, to: Str) -> List<Text> {
+fn planned(from: Str, to: Str, hinted: Str = "") -> List<Text> {
   shared = `type Place struct { CEP string; n int }`
   found = Go.describe(samples.families(from, to, shared))
-  converters = plan(found, [RecordPair { from: found.from_types["T"], to: found.to_types["T"] }])
+  converters = plan(found, hints.parse(hinted), [
+    RecordPair { from: found.from_types["T"], to: found.to_types["T"] },
+  ])
   converters.map(
     each => (each.entries.map(summary) + each.dropped.map(path => "-{path.dotted()}")).join(" ")
   )
@@ -44,4 +46,69 @@ test "a field from an optional group needs a target that can show its absence" {
     == ["Old2.Old.A=Old.A Old2.Old.B:no_match"]
   expect planned("{group}; B int", `Old2 struct { Old *struct { A, B int } }`)
     == ["Old2.Old.A:loses_absence Old2.Old.B=B -Old"]
+}
+
+test "any of three hints settles a tie" {
+  expect planned("VBC, Vbc int", "VBc int", each("pair T.VBc = T.Vbc", "drop T.VBC"))
+    == ["VBc=Vbc -VBC"]
+  expect planned("VBc int", "VBC, Vbc int", "skip T.VBC") == ["VBC:skipped Vbc=VBc"]
+}
+
+test "a hint overrules names, and may use a source twice, but can't force a lossy conversion" {
+  expect planned("A, B int", "A, B int", "pair T.A = T.B") == ["A=B B:no_match -A"]
+  expect planned("A int", "A, B int", "pair T.A = T.A\npair T.B = T.A") == ["A=A B=A"]
+  expect planned("A float32", "B int", "pair T.B = T.A") == ["B:loses_precision -A"]
+}
+
+test "a hint that reaches into paired groups has them filled in place" {
+  expect planned("Home Place; Zip string", "Home Place", "pair T.Home.CEP = T.Zip")
+    == ["Home.CEP=Zip Home.n:hidden -Home"]
+  expect planned(
+    `G struct { A, B int; P Place }`,
+    `B int; G struct { A int; P Place }`,
+    "pair T.B = T.G.B",
+  ) == ["B=G.B G.A=G.A G.P=G.P", "CEP=CEP n:hidden -n"]
+  expect planned(
+    `G struct { A int }; B int`,
+    `H struct { A, C int }`,
+    "pair T.H = T.G\npair T.H.C = T.B",
+  ) == ["H.A=G.A H.C=B"]
+  expect planned("Home, Zip string", "Home Place", "pair T.Home.CEP = T.Zip")
+    == ["Home.CEP=Zip Home.n:hidden -Home"]
+}
+
+test "a struct's hints hold where it's taken apart, unless an outer one overrules them" {
+  (from, to) = (`G struct { A, B int }; C int`, `G struct { X, Y int }`)
+  expect planned(from, to, "pair T_G.X = T_G.A\npair T_G.Y = T_G.B\npair T.G.Y = T.C")
+    == ["G.X=G.A G.Y=C -G.B"]
+  expect planned("CEP string", "Home Place", "skip Place.CEP")
+    == ["Home.CEP:skipped Home.n:hidden -CEP"]
+  expect planned("Home Place", "CEP string", "drop Place.CEP") == ["CEP:no_match -Home"]
+}
+
+test "a hint may reach into a struct that holds itself" {
+  expect planned("A int; Next *T", "A int; Next *T", "skip T.Next.A")
+    == ["A=A Next.A:skipped Next.Next=Next.Next -Next.A"]
+}
+
+fn hint_problem(hinted: Str) -> Text {
+  _ = planned(
+    "A, b int; P Place; L []Place",
+    "A int; P []Place; Q Place",
+    hinted,
+  ) catch HintError(e) {
+    return "{e.line}: {e.message}"
+  }
+
+  ""
+}
+
+test hint_problem {
+  "skip T.Z"                 => "1: T has no field Z"
+  "drop T.b"                 => "1: the output package can't reach T.b"
+  "drop T.L.CEP"             => "1: T.L isn't a struct or a pointer to one"
+  "pair T.A = U.A"           => "1: this hint doesn't apply to anything that's converted"
+  "pair T.A = T.A\nskip T.A" => "2: line 1 also decides A"
+  "skip T.Q\nskip T.Q.CEP"   => "2: Q.CEP is inside Q, which is skipped, too close to call or converted as a whole"
+  "drop T.P.CEP"             => "1: P.CEP is inside P, which is skipped, too close to call or converted as a whole"
 }

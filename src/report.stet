@@ -42,24 +42,29 @@ fn rows_for(model: Model, converter: Converter) -> List<List<Text>> {
   }
 
   for path in converter.dropped {
-    reason = if path.is_accessible() {
-      "nothing reads this {model.label(path.type_id())}"
-    } else {
-      hidden
-    }
-
-    rows.push(["dropped", "{from}.{path.dotted()}", reason])
+    rows.push(["dropped", "{from}.{path.dotted()}", explain_drop(model, converter, path)])
   }
 
   rows
 }
 
+fn explain_drop(model: Model, converter: Converter, path: FieldPath) -> Text {
+  if not path.is_accessible() { return hidden }
+  if converter.guide.drops(path) {
+    hinted
+  } else {
+    "nothing reads this {model.label(path.type_id())}"
+  }
+}
+
+const hinted = "as a hint asks"
 const hidden = "the output package can't reach it"
 
 fn explain(model: Model, from: Str, target: FieldPath, gap: Gap) -> Text {
   match gap {
     :no_match => "no match for this {model.label(target.type_id())}"
     :hidden => hidden
+    :skipped => hinted
     :too_close(rivals) =>
       "too close to call: may be {rivals.map(path => "{from}.{path.dotted()}").join(" or ")}"
     :refused(source, refusal) => {

@@ -4,9 +4,10 @@ import ./samples
 
 fn reported(from: Str, to: Str) -> Text {
   found = Go.describe(samples.families(from, to))
-  write(found, plan.plan(found, [
-    RecordPair { from: found.from_types["T"], to: found.to_types["T"] },
-  ]))
+  write(
+    found,
+    plan.plan(found, [], [RecordPair { from: found.from_types["T"], to: found.to_types["T"] }]),
+  )
 }
 
 test "a clean conversion has only its totals" {

@@ -8,6 +8,7 @@ import ./paths { FieldPath }
 pub type Choice =
   | paired(FieldPath, Evidence)
   | too_close(List<FieldPath>)  // the sources that the user has to choose among
+  | skipped
 
 pub data Decision { target: FieldPath, choice: Choice }
 

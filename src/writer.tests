@@ -6,7 +6,7 @@ fn checked_file(job: Sources) -> Text {
   found = Go.describe(job)
   records = RecordPair { from: found.from_types["T"], to: found.to_types["T"] }
   roots = [Root { records, function_name: "ConvertT" }]
-  Go.format_and_check(job, "gen.go", write(found, roots, plan.plan(found, [records])))
+  Go.format_and_check(job, "gen.go", write(found, roots, plan.plan(found, [], [records])))
 }
 
 test "nested records, lists and optional groups" {

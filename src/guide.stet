@@ -1,0 +1,143 @@
+// The hints that bear on one converter, with their names resolved to paths from its two structs.
+// A hint about a struct also counts where that struct is a group that's taken apart.
+import ./hints { FieldName, Hint, HintError }
+import ./model { Model, RecordPair, TypeId }
+import ./paths { FieldPath }
+import ./rounds { Choice, Decision }
+import ./routes
+
+// `depth` is that of the group whose struct the hint names.
+data Mark { line: Int, depth: Size, path: FieldPath }
+
+pub type Guide {
+  records: RecordPair,
+  targets: List<Mark> = [],  // paired or skipped
+  paired_sources: List<Mark> = [],
+  dropped: List<Mark> = [],
+  pub readonly lines_used: Set<Int> = Set(),
+}
+
+pub fn Guide.new(records: RecordPair) -> Guide { Guide { records } }
+
+// Takes in the hints about the target group at `at`, and returns the fields that they skip.
+pub fn Guide.enter_target(edit self, model: Model, hints: [Hint], at: FieldPath) -> List<Decision> {
+  var decisions = List<Decision>()
+  for hint in hints {
+    :skip(name) = hint.advice else continue
+    mark = resolve(model, @records.to, at, name, hint.line) else continue
+    if @claim_target(mark) {
+      decisions.push(Decision { target: mark.path, choice: :skipped })
+    }
+  }
+
+  decisions
+}
+
+pub fn Guide.enter_source(edit self, model: Model, hints: [Hint], at: FieldPath) {
+  for hint in hints {
+    :drop(name) = hint.advice else continue
+    @dropped.push(resolve(model, @records.from, at, name, hint.line) else continue)
+    @lines_used.add(hint.line)
+  }
+}
+
+// Takes in the hints about two groups that are paired, and returns the pairs that they make.
+pub fn Guide.enter_pair(
+  edit self,
+  model: Model,
+  hints: [Hint],
+  target: FieldPath,
+  source: FieldPath,
+) -> List<Decision> {
+  var decisions = List<Decision>()
+  for hint in hints {
+    :pair(pair) = hint.advice else continue
+    if not names_group(model, @records.from, source, pair.source) { continue }
+    to = resolve(model, @records.to, target, pair.target, hint.line) else continue
+    from = resolve(model, @records.from, source, pair.source, hint.line) else continue
+    if @claim_target(to) {
+      decisions.push(Decision { target: to.path, choice: :paired(from.path, :hint) })
+      @paired_sources.push(from)
+    }
+  }
+
+  decisions
+}
+
+// Returns false if a hint on an outer struct, which is more specific, has decided this field.
+fn Guide.claim_target(edit self, mark: Mark) -> Bool {
+  @lines_used.add(mark.line)
+  if @targets.first_where(other => other.path.route == mark.path.route) is some(earlier) {
+    if earlier.depth != mark.depth { return false }
+    fail HintError {
+      line: mark.line,
+      message: "line {earlier.line} also decides {mark.path.dotted()}",
+    }
+  }
+
+  @targets.push(mark)
+  true
+}
+
+pub fn Guide.has_target(self, path: FieldPath) -> Bool {
+  @targets.any(mark => mark.path.route == path.route)
+}
+
+pub fn Guide.has_source(self, path: FieldPath) -> Bool {
+  @drops(path) or @paired_sources.any(mark => mark.path.route == path.route)
+}
+
+pub fn Guide.drops(self, path: FieldPath) -> Bool {
+  @dropped.any(mark => mark.path.route == path.route)
+}
+
+pub fn Guide.reaches_into_target(self, group: FieldPath) -> Bool {
+  @targets.any(mark => group.encloses(mark.path))
+}
+
+pub fn Guide.reaches_into_source(self, group: FieldPath) -> Bool {
+  [@paired_sources, @dropped].any(marks => marks.any(mark => group.encloses(mark.path)))
+}
+
+// Fails if a hint about a field would be ignored, because the group around it is dealt with whole.
+pub fn Guide.check_obeyed(self, decisions: [Decision]) {
+  for decision in decisions {
+    fail_if_inside(decision.target, @targets)
+    if decision.choice is :paired(source, _) { fail_if_inside(source, @dropped) }
+  }
+}
+
+fn fail_if_inside(group: FieldPath, marks: [Mark]) {
+  mark = marks.first_where(each => group.encloses(each.path)) else return
+  fail HintError {
+    line: mark.line,
+    message: "{mark.path.dotted()} is inside {group.dotted()}, which is skipped, too close to call or converted as a whole",
+  }
+}
+
+fn names_group(model: Model, top: TypeId, at: FieldPath, name: FieldName) -> Bool {
+  at.group(model, top) is some(record) and model.types[record].name == name.record
+}
+
+// Returns none if the hint isn't about the group at `at`. In a struct that holds itself, a hint
+// with a longer path would take apart every level in turn, so it only counts for the first.
+fn resolve(model: Model, top: TypeId, at: FieldPath, name: FieldName, line: Int) -> Mark? {
+  if not names_group(model, top, at, name) { return none }
+  if name.path.size > 1 and at.is_recursive(model, top) { return none }
+
+  var path = copy at, written = copy name.record
+  for part in name.path {
+    group = path.group(model, top)
+      else fail HintError { line, message: "{written} isn't a struct or a pointer to one" }
+    fields = routes.fields_of(model, group)
+    position = fields.find_where(field => field.name == part)
+      else fail HintError { line, message: "{written} has no field {part}" }
+    written.add(".{part}")
+    path = path.child(position, fields[position])
+    if not path.is_accessible() {
+      fail HintError { line, message: "the output package can't reach {written}" }
+    }
+  }
+
+  Mark { line, depth: at.steps.size, path }
+}
