@@ -1,5 +1,6 @@
 // The hints that bear on one converter, with their names resolved to paths from its two structs.
 // A hint about a struct also counts where that struct is a group that's taken apart.
+import ./conversions { Absence }
 import ./hints { FieldName, Hint, HintError }
 import ./model { Model, RecordPair, TypeId }
 import ./paths { FieldPath }
@@ -8,12 +9,14 @@ import ./routes
 
 // `depth` is that of the group whose struct the hint names.
 data Mark { line: Int, depth: Size, path: FieldPath }
+data Absent { mark: Mark, absence: Absence }
 
 pub type Guide {
   records: RecordPair,
   targets: List<Mark> = [],  // paired or skipped
   paired_sources: List<Mark> = [],
   dropped: List<Mark> = [],
+  absences: List<Absent> = [],
   pub readonly lines_used: Set<Int> = Set(),
 }
 
@@ -35,8 +38,17 @@ pub fn Guide.enter_target(edit self, model: Model, hints: [Hint], at: FieldPath)
 
 pub fn Guide.enter_source(edit self, model: Model, hints: [Hint], at: FieldPath) {
   for hint in hints {
-    :drop(name) = hint.advice else continue
-    @dropped.push(resolve(model, @records.from, at, name, hint.line) else continue)
+    match hint.advice {
+      :drop(name) => @dropped.push(resolve(model, @records.from, at, name, hint.line) else continue)
+      :absent(name, absence) => {
+        mark = resolve(model, @records.from, at, name, hint.line) else continue
+        if is_first(@absences.map(each => each.mark), mark) {
+          @absences.push(Absent { mark, absence })
+        }
+      }
+      :pair(_) | :skip(_) => continue
+    }
+
     @lines_used.add(hint.line)
   }
 }
@@ -64,19 +76,21 @@ pub fn Guide.enter_pair(
   decisions
 }
 
-// Returns false if a hint on an outer struct, which is more specific, has decided this field.
 fn Guide.claim_target(edit self, mark: Mark) -> Bool {
   @lines_used.add(mark.line)
-  if @targets.first_where(other => other.path.route == mark.path.route) is some(earlier) {
-    if earlier.depth != mark.depth { return false }
-    fail HintError {
-      line: mark.line,
-      message: "line {earlier.line} also decides {mark.path.dotted()}",
-    }
-  }
-
+  if not is_first(@targets, mark) { return false }
   @targets.push(mark)
   true
+}
+
+// Returns false if a hint on an outer struct, which is more specific, has decided this field.
+fn is_first(marks: [Mark], mark: Mark) -> Bool {
+  earlier = marks.first_where(other => other.path.route == mark.path.route) else return true
+  if earlier.depth != mark.depth { return false }
+  fail HintError {
+    line: mark.line,
+    message: "line {earlier.line} also decides {mark.path.dotted()}",
+  }
 }
 
 pub fn Guide.has_target(self, path: FieldPath) -> Bool {
@@ -91,19 +105,26 @@ pub fn Guide.drops(self, path: FieldPath) -> Bool {
   @dropped.any(mark => mark.path.route == path.route)
 }
 
+pub fn Guide.absence(self, source: FieldPath) -> Absence {
+  @absences.first_where(each => each.mark.path.route == source.route)?.absence else :must_be_kept
+}
+
 pub fn Guide.reaches_into_target(self, group: FieldPath) -> Bool {
   @targets.any(mark => group.encloses(mark.path))
 }
 
 pub fn Guide.reaches_into_source(self, group: FieldPath) -> Bool {
   [@paired_sources, @dropped].any(marks => marks.any(mark => group.encloses(mark.path)))
+    or @absences.any(each => group.encloses(each.mark.path))
 }
 
 // Fails if a hint about a field would be ignored, because the group around it is dealt with whole.
 pub fn Guide.check_obeyed(self, decisions: [Decision]) {
+  // A field that a hint pairs is read by itself, even if its group is converted as well.
+  unread = @absences.map(each => each.mark).filter(mark => not @has_source(mark.path)) + @dropped
   for decision in decisions {
     fail_if_inside(decision.target, @targets)
-    if decision.choice is :paired(source, _) { fail_if_inside(source, @dropped) }
+    if decision.choice is :paired(source, _) { fail_if_inside(source, unread) }
   }
 }
 

@@ -1,4 +1,5 @@
 // Reads the user's hints, one to a line. README.md lists them.
+import ./conversions { Absence }
 
 // A struct's name and the way from it to a field, as in NFe.Ide.DhEmi.
 pub data FieldName { record: Text, path: List<Text> }
@@ -7,8 +8,9 @@ pub data Pair { target: FieldName, source: FieldName }
 
 pub type Advice =
   | pair(Pair)
-  | skip(FieldName)  // leave this target unfilled
-  | drop(FieldName)  // don't look for a match for this source
+  | skip(FieldName)             // leave this target unfilled
+  | drop(FieldName)             // don't look for a match for this source
+  | absent(FieldName, Absence)  // what a nil in this source means
 
 pub data Hint { line: Int, advice: Advice }
 pub data HintError { line: Int, message: Text }
@@ -31,15 +33,19 @@ fn parse_advice(words: [Str], line: Int) -> Advice {
       :pair(Pair { target: parse_name(target, line), source: parse_name(source, line) })
     ["skip", target] => :skip(parse_name(target, line))
     ["drop", source] => :drop(parse_name(source, line))
+    ["require", source] => :absent(parse_name(source, line), :is_error)
+    ["zero", source] => :absent(parse_name(source, line), :is_zero)
     else => fail HintError { line, message: "expected {form_of(words[0])}" }
   }
 }
 
 table form_of(first_word: Str) -> Str {
-  "pair" => "pair NewType.Field = OldType.Field"
-  "skip" => "skip NewType.Field"
-  "drop" => "drop OldType.Field"
-  else   => "pair, skip or drop"
+  "pair"    => "pair NewType.Field = OldType.Field"
+  "skip"    => "skip NewType.Field"
+  "drop"    => "drop OldType.Field"
+  "require" => "require OldType.Field"
+  "zero"    => "zero OldType.Field"
+  else      => "pair, skip, drop, require or zero"
 }
 
 fn parse_name(word: Str, line: Int) -> FieldName {

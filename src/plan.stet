@@ -6,7 +6,7 @@ import ./hints { Hint, HintError }
 import ./model { Model, RecordPair }
 import ./pairing { Pairing }
 import ./paths { FieldPath }
-import ./rounds { Choice, Decision }
+import ./rounds { Choice }
 import ./routes { Route }
 
 pub data Fill { source: FieldPath, evidence: Evidence, conversion: Conversion }
@@ -89,17 +89,16 @@ fn plan_converter(model: Model, records: RecordPair, paired: Pairing) -> Convert
         model,
         fill.source.type_id(),
         entry.target.type_id(),
-        :must_be_kept,
+        paired.guide.absence(fill.source),
         fill.conversion,
       )
     }
   }
 
-  decisions = paired.decisions
-  choices = Map.of(decisions, decision => (decision.target.route, decision.choice))
+  choices = Map.of(paired.decisions, decision => (decision.target.route, decision.choice))
   entries = routes.divide(model, records.to, choices.keys()).map(route => {
     target = FieldPath.at(model, records.to, route)
-    Entry { target, outcome: outcome_for(model, target, choices.get(route), decisions) }
+    Entry { target, outcome: outcome_for(model, target, choices.get(route), paired) }
   })
 
   used = entries.filter_map(route_read)
@@ -116,12 +115,7 @@ fn route_read(entry: Entry) -> Route? {
   if entry.outcome is :filled(fill) { fill.source.route } else { none }
 }
 
-fn outcome_for(
-  model: Model,
-  target: FieldPath,
-  choice: read Choice?,
-  decisions: [Decision],
-) -> Outcome {
+fn outcome_for(model: Model, target: FieldPath, choice: read Choice?, paired: Pairing) -> Outcome {
   match choice {
     none => :unfilled(if target.is_accessible() { :no_match } else { :hidden })
     some(:skipped) => :unfilled(:skipped)
@@ -131,12 +125,12 @@ fn outcome_for(
         model,
         source.type_id(),
         target.type_id(),
-        :must_be_kept,
+        paired.guide.absence(source),
       ) catch refusal {
         return :unfilled(:refused(source, refusal))
       }
 
-      if hides_absence(model, source, target, decisions) {
+      if hides_absence(model, source, target, paired) {
         return :unfilled(:refused(source, :loses_absence))
       }
 
@@ -147,16 +141,13 @@ fn outcome_for(
 
 // Whether the source's group may be missing with nothing in the target to show it. The target shows
 // it by being nil, or by being in an optional group that only that source group fills.
-fn hides_absence(
-  model: Model,
-  source: FieldPath,
-  target: FieldPath,
-  decisions: [Decision],
-) -> Bool {
-  source_group = source.optional_groups(model).pop() else return false
+fn hides_absence(model: Model, source: FieldPath, target: FieldPath, paired: Pairing) -> Bool {
+  groups = source.optional_groups(model)
+  source_group =
+    groups.last_where(group => paired.guide.absence(group) == :must_be_kept) else return false
   if conversions.can_be_absent(model.shape(target.type_id())) { return false }
   target_group = target.optional_groups(model).pop() else return true
-  decisions.any(other => {
+  paired.decisions.any(other => {
     other.choice is :paired(other_source, _)
       and target_group.encloses(other.target)
       and not source_group.encloses(other_source)

@@ -91,6 +91,16 @@ test "a hint may reach into a struct that holds itself" {
     == ["A=A Next.A:skipped Next.Next=Next.Next -Next.A"]
 }
 
+test "a hint settles the absence of just the field or group that it names" {
+  from = `G *struct { A int; B *int }`
+  expect planned(from, "A, B int", each("zero T.G", "require T.G"))
+    == ["A=G.A B:loses_absence -G.B"]
+  expect planned(from, "A, B int", "zero T_G.B") == ["A:loses_absence B:loses_absence -G"]
+  expect planned(from, "A, B int", "zero T.G\nrequire T.G.B") == ["A=G.A B=G.B"]
+  expect planned(from, `G *struct { A, B int }`, "zero T.G.B") == ["G.A=G.A G.B=G.B"]
+  expect planned(from, "A int", "zero T.G\nrequire T.G") fails HintError { line: 2, .. }
+}
+
 fn hint_problem(hinted: Str) -> Text {
   _ = planned(
     "A, b int; P Place; L []Place",

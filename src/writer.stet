@@ -1,5 +1,6 @@
 // Writes the Go file: a function that fills each planned struct, and an exported one for each root.
 import unicode
+import ./guide { Guide }
 import ./model { Model, RecordPair }
 import ./paths { FieldPath }
 import ./plan { Converter, Entry, Fill }
@@ -74,7 +75,7 @@ fn write_filler(edit code: Code, model: Model, converter: Converter, name: Str) 
   to = code.spell(model, converter.records.to)
   code.line("\nfunc {name}(dst *{to}, src *{from}) (err error) \{")
   for run in converter.entries.chunks_by(entry => groups_of(model, entry)) {
-    write_run(edit code, model, run)
+    write_run(edit code, model, converter.guide, run)
   }
 
   code.line("return nil\n}")
@@ -91,12 +92,16 @@ fn groups_of(model: Model, entry: Entry) -> List<List<Text>> {
 
 // Writes entries that are all in the same optional groups. The target's groups are only made once
 // the source's are known to be there.
-fn write_run(edit code: Code, model: Model, run: [Entry]) {
+fn write_run(edit code: Code, model: Model, guide: Guide, run: [Entry]) {
   var open_blocks = 0
   if run[0].outcome is :filled(fill) {
     for group in fill.source.optional_groups(model) {
-      code.line("if src.{group.dotted()} != nil \{")
-      open_blocks += 1
+      if guide.absence(group) == :is_error {
+        code.fail_if_missing(place("src", group).code, Position { format: group.dotted() })
+      } else {
+        code.line("if src.{group.dotted()} != nil \{")
+        open_blocks += 1
+      }
     }
 
     for group in run[0].target.optional_groups(model) {

@@ -1,12 +1,15 @@
 import ./golang { Go, Sources }
+import ./hints
 import ./samples
 
 // The file for T, which has passed type checking.
-fn checked_file(job: Sources) -> Text {
+fn checked_file(job: Sources, hinted: Str = "") -> Text {
   found = Go.describe(job)
   records = RecordPair { from: found.from_types["T"], to: found.to_types["T"] }
   roots = [Root { records, function_name: "ConvertT" }]
-  Go.format_and_check(job, "gen.go", write(found, roots, plan.plan(found, [], [records])))
+  Go.format_and_check(job, "gen.go", write(found, roots, plan.plan(found, hints.parse(hinted), [
+    records,
+  ])))
 }
 
 test "nested records, lists and optional groups" {
@@ -61,6 +64,26 @@ test "the converters can go in either family's own package, where hidden fields 
   expect checked_file(job).contains("dst.secret = src.Secret")
   job.output = "shop/v3"
   expect checked_file(job).contains("// dst.secret is left unfilled.")
+}
+
+test "a required value or group fails if it's missing, and a zeroed one doesn't" {
+  job = samples.families(`A, B *int; G *struct { C int }`, "A, B, C int")
+  expect checked_file(job, "require T.A\nzero T.B\nrequire T.G").replace("\t", "  ").ends_with("""
+      if src.A == nil \{
+        return fmt.Errorf("A: is missing")
+      }
+      dst.A = *src.A
+      if src.B != nil \{
+        dst.B = *src.B
+      }
+      if src.G == nil \{
+        return fmt.Errorf("G: is missing")
+      }
+      dst.C = src.G.C
+      return nil
+    }
+
+    """)
 }
 
 const awkward_declarations = """
