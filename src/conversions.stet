@@ -1,5 +1,5 @@
 // Decides how a value of one type becomes a value of another, or why it mustn't.
-import ./model { Model, Shape, TypeId }
+import ./model { Function, Model, Shape, TypeId }
 import ./numbers { RangeCheck }
 
 pub type Conversion =
@@ -7,6 +7,7 @@ pub type Conversion =
   | cast                    // every value fits
   | checked(RangeCheck)     // a cast between integers, which fails if the value doesn't fit
   | record                  // calls the converter for this pair of structs
+  | call(Function)          // a function of the user's
   | if_present(Conversion)  // follows a pointer, and leaves the target alone if it's nil
   | required(Conversion)    // follows a pointer, and fails if it's nil
   | allocate(Conversion)    // makes a pointer to the result
@@ -18,12 +19,15 @@ pub fn Conversion.innermost(self) -> Conversion {
   match self {
     :if_present(inner) | :required(inner) | :allocate(inner) | :each(inner) | :single(inner) =>
       inner.innermost()
-    :assign | :cast | :checked(_) | :record => self
+    :assign | :cast | :checked(_) | :record | :call(_) => self
   }
 }
 
 // What a nil in the source means. Only the user can choose one of the last two.
 pub type Absence = must_be_kept | is_error | is_zero
+
+// What the user's hints say about one conversion. The first function that fits is used.
+pub data Rules { absence: Absence = :must_be_kept, functions: List<Function> = [] }
 
 pub table Refusal | explanation: Str {
   loses_precision | "some values would be rounded"
@@ -61,12 +65,12 @@ spec fn every_value_fits(source: Shape, target: Shape) -> Bool {
 }
 
 // Whether every value arrives whole or raises an error, at any depth of lists and pointers. A
-// struct's fields are left to its own converter.
+// struct's fields are left to its own converter, and a function that the user named is trusted.
 pub spec fn loses_nothing(
   model: Model,
   from: TypeId,
   to: TypeId,
-  absence: Absence,
+  rules: Rules,
   how: Conversion,
 ) -> Bool {
   if from >= model.types.size or to >= model.types.size { return false }
@@ -80,54 +84,65 @@ pub spec fn loses_nothing(
       and check.low == numbers.can_go_under(a, b)
       and check.high == numbers.can_go_over(a, b)
     :record => source is :record(_) and target is :record(_)
-    :if_present(inner) => (target is :pointer(_) | :slice(_) or absence == :is_zero)
+    :call(function) => rules.functions.has(function) and function.from == from and function.to == to
+    :if_present(inner) => (target is :pointer(_) | :slice(_) or rules.absence == :is_zero)
       and source is :pointer(item)
-      and loses_nothing(model, item, to, absence, inner)
-    :required(inner) => source is :pointer(item) and loses_nothing(model, item, to, absence, inner)
-    :allocate(inner) =>
-      target is :pointer(item) and loses_nothing(model, from, item, absence, inner)
+      and loses_nothing(model, item, to, rules, inner)
+    :required(inner) => source is :pointer(item) and loses_nothing(model, item, to, rules, inner)
+    :allocate(inner) => target is :pointer(item) and loses_nothing(model, from, item, rules, inner)
     :each(inner) => has_room(source, target)
       and item_of(source) is some(a)
       and item_of(target) is some(b)
-      and loses_nothing(model, a, b, absence, inner)
-    :single(inner) => target is :slice(item) and loses_nothing(model, from, item, absence, inner)
+      and loses_nothing(model, a, b, rules, inner)
+    :single(inner) => target is :slice(item) and loses_nothing(model, from, item, rules, inner)
   }
 }
 
-pub fn find(model: Model, from: TypeId, to: TypeId, absence: Absence) -> Conversion fails Refusal {
-  claim if succeeds { loses_nothing(model, from, to, absence, result) }
+pub fn find(model: Model, from: TypeId, to: TypeId, rules: Rules) -> Conversion fails Refusal {
+  claim if succeeds { loses_nothing(model, from, to, rules, result) }
 
   source = model.types[from]
   target = model.types[to]
-  if source.shape is :pointer(item) and absence == :is_error {
-    return :required(find(model, item, to, absence))
+  if rules.functions.first_where(each => each.from == from and each.to == to) is some(function) {
+    return :call(function)
   }
 
-  // A list that's assigned whole could hide a nil that has to be an error.
-  if from == to and not (absence == :is_error and source.shape is :slice(_) | :array(_)) {
-    return :assign
+  if source.shape is :pointer(item) and rules.absence == :is_error {
+    return :required(find(model, item, to, rules))
   }
 
+  if from == to and not has_work_inside(model, from, rules) { return :assign }
   if not target.is_nameable { fail Refusal.unnameable }
   match (source.shape, target.shape) {
     (:pointer(item), _) => {
-      inner = find(model, item, to, absence)
-      if not can_be_absent(target.shape) and absence != :is_zero { fail Refusal.loses_absence }
+      inner = find(model, item, to, rules)
+      if not can_be_absent(target.shape) and rules.absence != :is_zero {
+        fail Refusal.loses_absence
+      }
+
       :if_present(inner)
     }
     (_, :pointer(item)) => {
       if not model.types[item].is_nameable { fail Refusal.unnameable }
-      :allocate(find(model, from, item, absence))
+      :allocate(find(model, from, item, rules))
     }
-    (:slice(a), :slice(b)) => :each(find(model, a, b, absence))
-    (:array(a), :slice(b)) => :each(find(model, a.item, b, absence))
-    (:array(a), :array(b)) if a.size == b.size => :each(find(model, a.item, b.item, absence))
+    (:slice(a), :slice(b)) => :each(find(model, a, b, rules))
+    (:array(a), :slice(b)) => :each(find(model, a.item, b, rules))
+    (:array(a), :array(b)) if a.size == b.size => :each(find(model, a.item, b.item, rules))
     (:array(a), :array(b)) if a.size < b.size => fail Refusal.invents_items
     (:slice(_) | :array(_), _) => fail Refusal.loses_items
-    (_, :slice(item)) => :single(find(model, from, item, absence))
+    (_, :slice(item)) => :single(find(model, from, item, rules))
     (:record(_), :record(_)) => if source.is_nameable { :record } else { fail Refusal.unnameable }
     else => between_scalars(source.shape, target.shape)
   }
+}
+
+// Whether assigning a pointer or a list whole would get round one of the rules.
+fn has_work_inside(model: Model, id: TypeId, rules: Rules) -> Bool {
+  item = model.item_of(id) else return false
+  model.shape(id) is :pointer(_) and rules.absence == :is_error
+    or rules.functions.any(each => each.from == item and each.to == item)
+    or has_work_inside(model, item, rules)
 }
 
 fn between_scalars(source: Shape, target: Shape) -> Conversion fails Refusal {

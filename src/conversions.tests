@@ -5,7 +5,7 @@ fn between(from: Str, to: Str, absence: Absence = :must_be_kept) -> Conversion {
   prelude =
     `import "time"; type Code string; type Date time.Time; type Item struct{}; type hidden int`
   found = Go.describe(samples.sources("{prelude}; type T = {from}", "{prelude}; type T = {to}"))
-  find(found, found.from_types["T"], found.to_types["T"], absence)
+  find(found, found.from_types["T"], found.to_types["T"], Rules { absence })
 }
 
 const both_ends = RangeCheck { low: true, high: true }

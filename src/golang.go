@@ -42,6 +42,7 @@ func Describe(sources Sources) (Model, error) {
 	model := Model{OutputName: output.Name(), OutputDeclarations: output.Scope().Names()}
 	model.FromTypes = d.declaredTypes(from)
 	model.ToTypes = d.declaredTypes(to)
+	model.Functions = d.functions()
 	model.Types = d.described
 	return model, nil
 }
@@ -103,6 +104,28 @@ func (d *describer) declaredTypes(in *types.Package) map[string]Int {
 		}
 	}
 	return ids
+}
+
+// functions lists those of the output package that could convert a value.
+func (d *describer) functions() []Function {
+	var functions []Function
+	for _, name := range d.output.Scope().Names() {
+		declared, ok := d.output.Scope().Lookup(name).(*types.Func)
+		if !ok {
+			continue
+		}
+		signature := declared.Type().(*types.Signature)
+		results := signature.Results()
+		canFail := results.Len() == 2 &&
+			types.Identical(results.At(1).Type(), types.Universe.Lookup("error").Type())
+		takesOne := signature.Params().Len() == 1 && !signature.Variadic()
+		if takesOne && signature.TypeParams().Len() == 0 && (results.Len() == 1 || canFail) {
+			from := d.describe(signature.Params().At(0).Type(), name)
+			to := d.describe(results.At(0).Type(), name)
+			functions = append(functions, Function{Name: name, From: from, To: to, CanFail: canFail})
+		}
+	}
+	return functions
 }
 
 // describe returns the id of t. If t is or holds a struct with no name, that's called `place`.

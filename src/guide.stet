@@ -1,11 +1,11 @@
 // The hints that bear on one converter, with their names resolved to paths from its two structs.
 // A hint about a struct also counts where that struct is a group that's taken apart.
-import ./conversions { Absence }
+import ./conversions { Absence, Rules }
 import ./hints { FieldName, Hint, HintError }
-import ./model { Model, RecordPair, TypeId }
+import ./model { Function, Model, RecordPair, TypeId }
 import ./paths { FieldPath }
-import ./rounds { Choice, Decision }
-import ./routes
+import ./rounds { Decision }
+import ./routes { Route }
 
 // `depth` is that of the group whose struct the hint names.
 data Mark { line: Int, depth: Size, path: FieldPath }
@@ -17,10 +17,46 @@ pub type Guide {
   paired_sources: List<Mark> = [],
   dropped: List<Mark> = [],
   absences: List<Absent> = [],
+  vias: Map<Route, Function> = Map(),  // by target
+  pub readonly functions: List<Function> = [],
   pub readonly lines_used: Set<Int> = Set(),
 }
 
-pub fn Guide.new(records: RecordPair) -> Guide { Guide { records } }
+pub fn Guide.new(model: Model, hints: [Hint], records: RecordPair) -> Guide {
+  var guide = Guide { records }
+  for hint in hints {
+    :use_function(name) = hint.advice else continue
+    function = find_function(model, name, hint.line)
+    if guide.functions.first_where(each => each.from == function.from and each.to == function.to)
+        is some(other) {
+      fail HintError { line: hint.line, message: "{other.name} already converts the same types" }
+    }
+
+    guide.functions.push(function)
+    guide.lines_used.add(hint.line)
+  }
+
+  guide
+}
+
+fn find_function(model: Model, name: Str, line: Int) -> Function {
+  model.functions.first_where(function => function.name == name) else fail HintError {
+    line,
+    message: "package {model.output_name} has no func {name}(A) B or func {name}(A) (B, error)",
+  }
+}
+
+// A `via` may be for the fields' own types, or for what they point to or list.
+fn check_fit(model: Model, function: Function, from: TypeId, to: TypeId, line: Int) {
+  rules = Rules { absence: :is_zero, functions: [function] }
+  is_called = (conversions.find(model, from, to, rules).innermost() is :call(_)) catch _ { false }
+  if not is_called {
+    fail HintError {
+      line,
+      message: "{function.name} doesn't convert {model.label(from)} to {model.label(to)}",
+    }
+  }
+}
 
 // Takes in the hints about the target group at `at`, and returns the fields that they skip.
 pub fn Guide.enter_target(edit self, model: Model, hints: [Hint], at: FieldPath) -> List<Decision> {
@@ -46,7 +82,7 @@ pub fn Guide.enter_source(edit self, model: Model, hints: [Hint], at: FieldPath)
           @absences.push(Absent { mark, absence })
         }
       }
-      :pair(_) | :skip(_) => continue
+      :pair(_) | :skip(_) | :use_function(_) => continue
     }
 
     @lines_used.add(hint.line)
@@ -67,10 +103,15 @@ pub fn Guide.enter_pair(
     if not names_group(model, @records.from, source, pair.source) { continue }
     to = resolve(model, @records.to, target, pair.target, hint.line) else continue
     from = resolve(model, @records.from, source, pair.source, hint.line) else continue
-    if @claim_target(to) {
-      decisions.push(Decision { target: to.path, choice: :paired(from.path, :hint) })
-      @paired_sources.push(from)
+    if not @claim_target(to) { continue }
+    if pair.via is some(name) {
+      function = find_function(model, name, hint.line)
+      check_fit(model, function, from.path.type_id(), to.path.type_id(), hint.line)
+      @vias[to.path.route] = function
     }
+
+    decisions.push(Decision { target: to.path, choice: :paired(from.path, :hint) })
+    @paired_sources.push(from)
   }
 
   decisions
@@ -107,6 +148,14 @@ pub fn Guide.drops(self, path: FieldPath) -> Bool {
 
 pub fn Guide.absence(self, source: FieldPath) -> Absence {
   @absences.first_where(each => each.mark.path.route == source.route)?.absence else :must_be_kept
+}
+
+pub fn Guide.has_via(self, target: FieldPath) -> Bool { @vias.has(target.route) }
+
+pub fn Guide.rules(self, target: FieldPath, source: FieldPath) -> Rules {
+  var functions = copy @functions
+  if @vias.get(target.route) is some(via) { functions.insert(0, via) }
+  Rules { absence: @absence(source), functions }
 }
 
 pub fn Guide.reaches_into_target(self, group: FieldPath) -> Bool {

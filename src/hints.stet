@@ -4,13 +4,14 @@ import ./conversions { Absence }
 // A struct's name and the way from it to a field, as in NFe.Ide.DhEmi.
 pub data FieldName { record: Text, path: List<Text> }
 
-pub data Pair { target: FieldName, source: FieldName }
+pub data Pair { target: FieldName, source: FieldName, via: Text? = none }
 
 pub type Advice =
   | pair(Pair)
   | skip(FieldName)             // leave this target unfilled
   | drop(FieldName)             // don't look for a match for this source
   | absent(FieldName, Absence)  // what a nil in this source means
+  | use_function(Text)          // wherever its types fit
 
 pub data Hint { line: Int, advice: Advice }
 pub data HintError { line: Int, message: Text }
@@ -31,6 +32,12 @@ fn parse_advice(words: [Str], line: Int) -> Advice {
   match words {
     ["pair", target, "=", source] =>
       :pair(Pair { target: parse_name(target, line), source: parse_name(source, line) })
+    ["pair", target, "=", source, "via", function] => :pair(Pair {
+      target: parse_name(target, line),
+      source: parse_name(source, line),
+      via: function,
+    })
+    ["use", function] => :use_function(function)
     ["skip", target] => :skip(parse_name(target, line))
     ["drop", source] => :drop(parse_name(source, line))
     ["require", source] => :absent(parse_name(source, line), :is_error)
@@ -40,12 +47,13 @@ fn parse_advice(words: [Str], line: Int) -> Advice {
 }
 
 table form_of(first_word: Str) -> Str {
-  "pair"    => "pair NewType.Field = OldType.Field"
+  "pair"    => "pair NewType.Field = OldType.Field, and perhaps via function"
   "skip"    => "skip NewType.Field"
   "drop"    => "drop OldType.Field"
   "require" => "require OldType.Field"
   "zero"    => "zero OldType.Field"
-  else      => "pair, skip, drop, require or zero"
+  "use"     => "use function"
+  else      => "pair, skip, drop, require, zero or use"
 }
 
 fn parse_name(word: Str, line: Int) -> FieldName {

@@ -38,24 +38,32 @@ pub data GoType {
   shape: Shape,
 }
 
+// A function of the output package that takes one value and returns one, perhaps with an error.
+pub data Function { name: Text, from: TypeId, to: TypeId, can_fail: Bool }
+
 pub data Model {
   types: List<GoType>,
   from_types: Map<Text, TypeId>,
   to_types: Map<Text, TypeId>,
+  functions: List<Function>,
   output_name: Text,
   output_declarations: List<Text>,
 }
 
 pub fn Model.shape(self, id: TypeId) -> read Shape { @types[id].shape }
 
-// The struct that a type is, points to or lists.
-pub fn Model.record_in(self, id: TypeId) -> TypeId? {
+// What a type points to or lists.
+pub fn Model.item_of(self, id: TypeId) -> TypeId? {
   match @shape(id) {
-    :record(_) => id
-    :pointer(item) | :slice(item) => @record_in(item)
-    :array(array) => @record_in(array.item)
+    :pointer(item) | :slice(item) => item
+    :array(array) => array.item
     else => none
   }
+}
+
+// The struct that a type is, points to or lists.
+pub fn Model.record_in(self, id: TypeId) -> TypeId? {
+  if @shape(id) is :record(_) { id } else { @record_in(try @item_of(id)) }
 }
 
 // A short name for messages, since the spelling of a struct with no name lists all of its fields.

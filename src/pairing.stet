@@ -15,7 +15,7 @@ pub type Pairing {
 }
 
 pub fn pair_fields(model: Model, hints: [Hint], records: RecordPair) -> Pairing {
-  var pairing = Pairing { records, guide: Guide(records) }
+  var pairing = Pairing { records, guide: Guide(model, hints, records) }
   pairing.pair_groups(model, hints, FieldPath {}, FieldPath {})
   pairing.pair_spares(model, hints)
   pairing.guide.check_obeyed(pairing.decisions)
@@ -36,7 +36,12 @@ fn Pairing.pair_groups(
     sources: @open_source(model, hints, source),
   }
 
-  round = rounds.hold(model, fields, (to, from) => evidence.side_by_side(model, to, from))
+  round = rounds.hold(
+    model,
+    @guide.functions,
+    fields,
+    (to, from) => evidence.side_by_side(model, to, from),
+  )
   @spare.targets.extend(round.spare.targets)
   @spare.sources.extend(round.spare.sources)
 
@@ -56,6 +61,7 @@ fn Pairing.decide(edit self, model: Model, hints: [Hint], decision: Decision) {
   target = decision.target
   if decision.choice is :paired(source, _)
       and (@guide.reaches_into_target(target) or @guide.reaches_into_source(source))
+      and not @guide.has_via(target)
       and target.group(model, @records.to) is not none
       and source.group(model, @records.from) is not none {
     return @pair_groups(model, hints, target, source)
@@ -82,7 +88,7 @@ fn Pairing.pair_spares(edit self, model: Model, hints: [Hint]) {
     @add_source_leaves(model, hints, path, 0, edit leaves.sources)
   }
 
-  @decisions.extend(rounds.hold(model, leaves, evidence.across_groups).decisions)
+  @decisions.extend(rounds.hold(model, @guide.functions, leaves, evidence.across_groups).decisions)
 }
 
 // The number of paths can grow exponentially with their length, and a field seldom moves far.

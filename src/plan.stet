@@ -89,7 +89,7 @@ fn plan_converter(model: Model, records: RecordPair, paired: Pairing) -> Convert
         model,
         fill.source.type_id(),
         entry.target.type_id(),
-        paired.guide.absence(fill.source),
+        paired.guide.rules(entry.target, fill.source),
         fill.conversion,
       )
     }
@@ -125,7 +125,7 @@ fn outcome_for(model: Model, target: FieldPath, choice: read Choice?, paired: Pa
         model,
         source.type_id(),
         target.type_id(),
-        paired.guide.absence(source),
+        paired.guide.rules(target, source),
       ) catch refusal {
         return :unfilled(:refused(source, refusal))
       }

@@ -1,8 +1,8 @@
 // Scores every plausible match between some target and source fields, and has them judged.
 import ./contest { Match }
-import ./conversions
+import ./conversions { Rules }
 import ./evidence { Evidence }
-import ./model { Model }
+import ./model { Function, Model }
 import ./paths { FieldPath }
 
 pub type Choice =
@@ -18,8 +18,13 @@ pub data Round { decisions: List<Decision>, spare: Fields }
 data Candidate { entry: Match, evidence: Evidence }
 
 // Lets all of these fields compete. Those that are neither paired nor tied are spare.
-pub fn hold(model: Model, fields: Fields, compare: fn(FieldPath, FieldPath) -> Evidence?) -> Round {
-  var candidates = find_candidates(model, fields, compare)
+pub fn hold(
+  model: Model,
+  functions: [Function],
+  fields: Fields,
+  compare: fn(FieldPath, FieldPath) -> Evidence?,
+) -> Round {
+  var candidates = find_candidates(model, functions, fields, compare)
   candidates.sort_by(candidate => -Int(candidate.entry.score))
   verdicts = contest.judge(candidates.map(candidate => candidate.entry))
 
@@ -54,6 +59,7 @@ pub fn hold(model: Model, fields: Fields, compare: fn(FieldPath, FieldPath) -> E
 
 fn find_candidates(
   model: Model,
+  functions: [Function],
   fields: Fields,
   compare: fn(FieldPath, FieldPath) -> Evidence?,
 ) -> List<Candidate> {
@@ -62,6 +68,8 @@ fn find_candidates(
     for clue in evidence.clues(model, source) { sources_by_clue.get_or_insert(clue, []).push(at) }
   }
 
+  // Being optional doesn't count against a source, since a hint can settle that.
+  rules = Rules { absence: :is_zero, functions: copy functions }
   var candidates = List<Candidate>()
   for target_at, target in fields.targets {
     var likely = Set<Size>()
@@ -75,7 +83,7 @@ fn find_candidates(
 
       // Types only choose between matches that are otherwise equal. So when the best match can't be
       // converted, it's refused, and a worse one doesn't take its place.
-      score = found.rank * 2 + if converts(model, source, target) { 1 } else { 0 }
+      score = found.rank * 2 + if converts(model, rules, source, target) { 1 } else { 0 }
       entry = Match { target: target_at, source: source_at, score }
       candidates.push(Candidate { entry, evidence: found })
     }
@@ -84,8 +92,7 @@ fn find_candidates(
   candidates
 }
 
-// Being optional doesn't count against a source, since a hint can settle that.
-fn converts(model: Model, source: FieldPath, target: FieldPath) -> Bool {
-  _ = conversions.find(model, source.type_id(), target.type_id(), :is_zero) catch _ { return false }
+fn converts(model: Model, rules: Rules, source: FieldPath, target: FieldPath) -> Bool {
+  _ = conversions.find(model, source.type_id(), target.type_id(), rules) catch _ { return false }
   true
 }

@@ -45,6 +45,11 @@ pub fn Code.convert(
       name = @function_names[RecordPair { from: src.type_id, to: dst.type_id }]
       @fail_if("err = {name}({dst.address()}, {src.address()}); err != nil", at, ".%w", ["err"])
     }
+    :call(function) => if function.can_fail {
+      @fail_if("{dst.code}, err = {function.name}({src.code}); err != nil", at, ": %w", ["err"])
+    } else {
+      @line("{dst.code} = {function.name}({src.code})")
+    }
     :if_present(inner) => {
       @line("if {src.code} != nil \{")
       @convert(model, inner, dst, src.pointee(model), at)
@@ -148,12 +153,7 @@ fn Place.pointee(self, model: Model) -> Place {
 }
 
 fn Place.item(self, model: Model, index: Str) -> Place {
-  type_id = match model.shape(@type_id) {
-    :slice(item) => item
-    :array(array) => array.item
-    else => panic("only a list has items")
-  }
-
+  type_id = model.item_of(@type_id) else panic("only a list has items")
   Place {
     code: if @code.starts_with("*") { "({@code})[{index}]" } else { "{@code}[{index}]" },
     type_id,

@@ -6,7 +6,7 @@ fn written(from: Str, to: Str) -> Text {
   found = Go.describe(samples.sources("type T = {from}", "type T = {to}"))
   src = Place { code: "src", type_id: found.from_types["T"] }
   dst = Place { code: "dst", type_id: found.to_types["T"] }
-  how = conversions.find(found, src.type_id, dst.type_id, :must_be_kept)
+  how = conversions.find(found, src.type_id, dst.type_id, conversions.Rules {})
   var code = Code(Map())
   code.convert(found, how, dst, src, Position { format: "F" })
   code.body.lines().join(" ")

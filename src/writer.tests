@@ -86,6 +86,42 @@ test "a required value or group fails if it's missing, and a zeroed one doesn't"
     """)
 }
 
+const own_functions = """
+  func parse(s string) (int, error) \{ return len(s), nil }
+  func count(s string) int \{ return len(s) }
+  func trim(s string) string \{ return s }
+  func both(a, b string) int \{ return 0 }
+  """
+
+test "the user's functions are called wherever they fit, and a via comes first" {
+  job = samples.families(
+    "A, C string; B *string; D []string",
+    "A, C int; B *int; D []string",
+    output: own_functions,
+  )
+  file = checked_file(job, "use parse\npair T.C = T.C via count\npair T.D = T.D via trim")
+  expect file.contains(
+    "if dst.A, err = parse(src.A); err != nil \{\n\t\treturn fmt.Errorf(\"A: %w\", err)"
+  )
+  expect file.contains("if *dst.B, err = parse(*src.B); err != nil")
+  expect file.contains("dst.C = count(src.C)")
+  expect file.contains("dst.D[i] = trim(src.D[i])")
+}
+
+test "a function that's missing, doesn't fit or has a rival is refused" {
+  job = samples.families("A int8", "A int", output: own_functions)
+  expect checked_file(job, each("use absent", "use both")) fails hints.HintError { line: 1, .. }
+  expect checked_file(job, "pair T.A = T.A via count") fails hints.HintError {
+    line: 1,
+    message: "count doesn't convert int8 to int",
+  }
+
+  expect checked_file(job, "use parse\nuse count") fails hints.HintError {
+    line: 2,
+    message: "parse already converts the same types",
+  }
+}
+
 const awkward_declarations = """
   import "time"
   type Item struct \{ N int; Next *Item }
