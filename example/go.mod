@@ -1,0 +1,3 @@
+module example.com/notas
+
+go 1.21
