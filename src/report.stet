@@ -30,7 +30,8 @@ fn rows_for(model: Model, converter: Converter) -> List<List<Text>> {
   for entry in converter.entries {
     target = "{to}.{entry.target.dotted()}"
     match entry.outcome {
-      :unfilled(gap) => rows.push(["unfilled", target, explain(model, from, entry.target, gap)])
+      :unfilled(gap) =>
+        rows.push(["unfilled", target, explain(model, converter, entry.target, gap)])
       :filled(fill) => if fill.evidence.is_inferred {
         rows.push([
           "inferred",
@@ -60,18 +61,38 @@ fn explain_drop(model: Model, converter: Converter, path: FieldPath) -> Text {
 const hinted = "as a hint asks"
 const hidden = "the output package can't reach it"
 
-fn explain(model: Model, from: Str, target: FieldPath, gap: Gap) -> Text {
+fn explain(model: Model, converter: Converter, target: FieldPath, gap: Gap) -> Text {
+  from = model.types[converter.records.from].name
   match gap {
     :no_match => "no match for this {model.label(target.type_id())}"
     :hidden => hidden
     :skipped => hinted
-    :too_close(rivals) =>
-      "too close to call: may be {rivals.map(path => "{from}.{path.dotted()}").join(" or ")}"
+    :too_close(sources) => "too close to call: {explain_tie(model, converter, target, sources)}"
     :refused(source, refusal) => {
       types = "{model.label(source.type_id())} to {model.label(target.type_id())}"
       "refused {from}.{source.dotted()}, {types}: {refusal.explanation}"
     }
   }
+}
+
+fn explain_tie(
+  model: Model,
+  converter: Converter,
+  target: FieldPath,
+  sources: [FieldPath],
+) -> Text {
+  from = model.types[converter.records.from].name
+  choices = sources.map(path => "{from}.{path.dotted()}").join(" or ")
+  [source] = sources else return "may be {choices}"
+
+  // With one source, the doubt is over which target it's for, or else only its type matches.
+  rival = converter.entries.first_where(entry => {
+    entry.outcome is :unfilled(:too_close(others))
+      and entry.target.route != target.route
+      and others.any(other => other.route == source.route)
+  }) else return "may be {choices}, but other fields have its type too"
+
+  "may be {choices}, which suits {model.types[converter.records.to].name}.{rival.target.dotted()} just as well"
 }
 
 fn totals(converters: [Converter]) -> Text {

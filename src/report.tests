@@ -3,7 +3,7 @@ import ./model { RecordPair }
 import ./samples
 
 fn reported(from: Str, to: Str) -> Text {
-  found = Go.describe(samples.families(from, to))
+  found = Go.describe(samples.families(from, to, `type Place struct{}`))
   write(
     found,
     plan.plan(found, [], [RecordPair { from: found.from_types["T"], to: found.to_types["T"] }]),
@@ -36,4 +36,11 @@ test "each kind of line" {
     2 converters: 2 filled, 4 unfilled (1 too close to call, 1 refused), 5 dropped
 
     """
+}
+
+test "a tie over one source says where the doubt lies" {
+  expect reported("VBc int", "VBC, Vbc int")
+    .contains("T.VBC  too close to call: may be T.VBc, which suits T.Vbc just as well")
+  expect reported("Home, Pickup Place", "Home, Delivery Place")
+    .contains("may be T.Pickup, but other fields have its type too")
 }
