@@ -101,6 +101,7 @@ fn totals(converters: [Converter]) -> Text {
   too_close = outcomes.count(outcome => outcome is :unfilled(:too_close(_)))
   refused = outcomes.count(outcome => outcome is :unfilled(:refused(_, _)))
   dropped = converters.sum(converter => converter.dropped.size)
-  "{converters.size.with_noun("converter", "converters")}: {filled} filled, {outcomes.size - filled} unfilled "
+  noun = if converters.size == 1 { "converter" } else { "converters" }
+  "{converters.size} {noun}: {filled} filled, {outcomes.size - filled} unfilled "
     + "({too_close} too close to call, {refused} refused), {dropped} dropped\n"
 }

@@ -1,0 +1,53 @@
+#!/usr/bin/env python3
+"""Runs the program on families far larger than any invoice layout: many, wide and deep."""
+import os
+import subprocess
+import time
+from pathlib import Path
+
+# Go ignores a go.mod at the top of the temporary folder.
+for folder in ["old", "next", "conv"]:
+    os.makedirs(f"work/{folder}")
+os.chdir("work")
+Path("go.mod").write_text("module large\ngo 1.21\n")
+Path("conv/doc.go").write_text("package conv\n")
+
+
+def struct(name, fields):
+    return f"type {name} struct {{\n" + "".join(f"{field}\n" for field in fields) + "}\n"
+
+
+def check(title, old, new, totals, hints=""):
+    Path("old/types.go").write_text(f"package old\n{old}")
+    Path("next/types.go").write_text(f"package next\n{new}")
+    Path("hints").write_text(hints)
+    options = "--from ./old --to ./next --hints hints --out conv/gen.go T0".split()
+    start = time.monotonic()
+    run = subprocess.run([os.environ["PROGRAM"], *options], capture_output=True, text=True, timeout=120)
+    print(f"{title}: {time.monotonic() - start:.1f} s")
+    assert run.returncode == 0 and run.stdout.splitlines()[-1].startswith(totals), run.stderr + run.stdout[-200:]
+
+
+def chain(number, renamed):
+    fields = [f"F{n} {number}" for n in range(20)] + [f"{renamed} string"]
+    return "".join(struct(f"T{n}", fields + [f"Next []T{(n + 1) % 2000}"]) for n in range(2000))
+
+
+hints = "".join(f"pair T{n}.New = T{n}.Old\n" for n in range(2000))
+check("2,000 structs", chain("int64", "Old"), chain("int32", "New"), "2000 converters: 44000 filled, 0 ", hints)
+
+flat = [f"F{n} int" for n in range(5000)]
+grouped = struct("T0", ["G *Group"]) + struct("Group", flat)
+moved = struct("T0", ["H Outer"]) + struct("Outer", ["G *Group"]) + struct("Group", flat)
+check("5,000 moved fields", grouped, moved, "1 converter: 5000 filled, 0 ")
+
+alike = struct("T0", [f"F{n} *Money" for n in range(1000)]) + struct("Money", ["Cents int64"])
+check("1,000 fields of one type", alike, alike, "2 converters: 1001 filled, 0 ")
+
+
+def bushy(prefix):
+    levels = [struct(f"{prefix}{n}", [f"{prefix}{m} *{prefix}{n + 1}" for m in range(8)]) for n in range(30)]
+    return struct("T0", [f"{prefix} {prefix}0"]) + "".join(levels) + struct(f"{prefix}30", ["V int"])
+
+
+check("8^30 paths that don't match", bushy("A"), bushy("B"), "1 converter: 0 filled, 1 unfilled")
