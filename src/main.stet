@@ -1,5 +1,6 @@
 // The command: loads two families of Go structs, writes their converters and prints the report.
 import cli
+import exec
 import io
 import json
 import system
@@ -17,6 +18,9 @@ claim before io.save(_, code, _) {
 }
 
 claim before io.save(path, _, _) { last is_replaceable(path) returned true }
+
+// The limits only let it run go list.
+claim never uses files except [files.read, io.save, exec.run]
 
 // Pairs the fields of two families of Go structs, writes the functions that convert one to the
 // other, and reports what was dropped, left unfilled or too close to call.
@@ -45,7 +49,7 @@ fn generate(options: Options) -> (Model, List<Converter>) {
   advice = if options.hints is some(file) { hints.parse(io.read_text(file.path())) } else { [] }
   sources = packages.read_sources(options.from, options.to, folder, name)
   model = Go.describe(sources)
-  roots = options.types.map(argument => find_root(model, argument, options.prefix))
+  roots = Set.of(options.types).map(argument => find_root(model, argument, options.prefix))
   converters = plan.plan(model, advice, roots.map(root => root.records))
   code = Go.format_and_check(
     sources,
@@ -125,6 +129,7 @@ fn main() -> u8 {
       HintError(problem) => stop("hint on line {problem.line}: {problem.message}")
       PackageError(problem) => stop(problem.message)
       GoError(problem) => stop(problem.message)
+      exec.RunError(problem) => stop("can't run the go command: {problem}")
       json.Error(problem) => stop("can't understand go list: {problem}")
       else => stop("{e}")
     }

@@ -39,6 +39,9 @@ expect_text conv/gen.go 'func ConvertNotaToInvoice(src *fromnfe.Nota) (*tonfe.In
 go vet ./conv
 [ -z "$(gofmt -l conv)" ]
 
+# A type that's named twice gets one function.
+expect_exit 0 $job Nota=Invoice Nota=Invoice
+
 # A second run gives the same file, even if the old one is damaged and is all that the package has.
 cp conv/gen.go first
 echo 'func broken(' >> conv/gen.go
@@ -56,6 +59,8 @@ expect_text err "can't load ./nowhere"
 echo 'package conv; func ConvertLote() {}' > conv/mine.go
 expect_exit 2 $job Lote
 expect_text err 'ConvertLote redeclared'
+(PATH=/nowhere "$PROGRAM" $job Lote 2> err) && exit 1
+expect_text err "can't run the go command"
 cmp first conv/gen.go
 
 # A refusal still writes the rest.
