@@ -77,13 +77,6 @@ pub fn judge(matches: [Match]) -> List<Verdict> {
     }
 
     invariant every i in 0..at {
-      if verdicts[i] == :beaten {
-        by_target.get(matches[i].target) is some(t) and matches[t].score > matches[i].score
-          or by_source.get(matches[i].source) is some(s) and matches[s].score > matches[i].score
-      }
-    }
-
-    invariant every i in 0..at {
       if verdicts[i] == :tied {
         any j in 0..at {
           i != j

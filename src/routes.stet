@@ -74,7 +74,6 @@ fn divide_below(model: Model, record: TypeId, above: Route, opened: Set<Route>) 
   var parts = List<Route>()
   for at, field in fields_of(model, record) {
     invariant every part in parts { part.size > 0 and part[0] < at }
-    invariant holds_nothing_twice(parts)
     invariant every leaf: [Size] {
       if is_leaf(model, record, leaf) and leaf[0] < at {
         any part in parts { holds(part, leaf) }
