@@ -11,6 +11,7 @@ fn between(from: Str, to: Str, absence: Absence = :must_be_kept) -> Conversion {
 const both_ends = RangeCheck { low: true, high: true }
 
 test between {
+  "float32", "float64"   => :cast
   "[]string", "[]string" => :assign
   "string", "Code"       => :cast
   "time.Time", "Date"    => :cast

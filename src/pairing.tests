@@ -38,12 +38,17 @@ test "equally good matches are left to the user" {
 
 test "a name and a tag together beat either alone" {
   expect pairs(`A int 'xml:"x"'; B int 'xml:"x"'`, `A int 'xml:"x"'`) == "A=A"
+  expect pairs(`Ab int 'xml:"x"'; AB int 'xml:"y"'`, `AB int 'xml:"x"'`) == "AB=Ab"
 }
 
 test "types choose between equal matches, but don't promote a worse one" {
   expect pairs("VBC float64; Vbc int", "VBc int") == "VBc=Vbc"
   expect pairs("VBC *int; Vbc int", "VBc int") == "VBc?VBC|Vbc"
   expect pairs("VBC float64; Vbc int", "VBC int") == "VBC=VBC"
+}
+
+test "structs of different types aren't paired by type" {
+  expect pairs("Old Item", "New Place") == ""
 }
 
 test "a struct's type pairs its field only if it's the one field of that type" {

@@ -44,3 +44,7 @@ test "a tie over one source says where the doubt lies" {
   expect reported("Home, Pickup Place", "Home, Delivery Place")
     .contains("may be T.Pickup, but other fields have its type too")
 }
+
+test "a struct with no name is shown by its place" {
+  expect reported(`A []*struct { N int }`, "B int").contains("nothing reads this []*T_A\n")
+}

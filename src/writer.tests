@@ -130,6 +130,7 @@ const awkward_declarations = """
   type Box[X any] struct \{ V X }
   type Date time.Time
   type Tree []Tree
+  type Loop *Loop
   type Feed <-chan int
   type hidden struct \{ N int }
   type Hiding struct \{ hidden }
@@ -161,6 +162,7 @@ const awkward_types: List<Text> = [
   "*time.Time",
   "time.Duration",
   "Tree",
+  "Loop",
   "Feed",
   "<-chan int",
   "hidden",
