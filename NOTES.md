@@ -5,6 +5,10 @@
   are, with those fields unfilled, and the command exits with 1 so that a build can stop.
 - Is it "losing data" to turn an absent value into a zero? It's taken to be, so `*T` to `T` is
   refused until a hint says what absence means.
+- How far should a type alone pair two fields? Only for a struct type that's unique on both sides.
+  Two leftover strings or numbers are never paired by their type.
+- Named constants aren't compared. If a revision renumbers a code, its values are carried over
+  unchanged unless a `use` or `via` hint maps them. Should that be refused?
 
 ## What must always hold
 1. Every field of my new structs is filled exactly once, or the report lists it as unfilled.
@@ -14,3 +18,25 @@
 4. Every field of my old structs is read, or the report lists it as dropped.
 5. The code that's written passes type checking.
 6. A file that I wrote by hand is never overwritten.
+
+## Other rules
+- The tags that name a field are xml, json, yaml, toml, bson and db, and any may match any other. A
+  field with none is taken to have its own name as its tag.
+- When a field's best match can't be converted, it's refused, and a weaker one doesn't replace it.
+- A moved field is looked for only in groups that found no partner, up to three groups down, and
+  never in a list. It doesn't jump from one group to an unrelated one. A hint can go further, though
+  not into a list.
+- The fields of an embedded struct count as the outer struct's own when they're looked for as moved.
+- A group that's wholly unfilled or dropped gets one line in the report. Fields named `_` get none.
+- The report goes converter by converter. If a hint reads a field from inside a group that also has
+  its own converter, that converter may still list the field as dropped.
+- Values of identical types are assigned, so the result may share slices, maps and pointers with
+  the source, and hints about such a type's fields don't apply.
+- Maps, interfaces, the standard library's structs and structs with no reachable field are never
+  taken apart. They convert only to the same underlying type, or by a function of the user's.
+- A nil list stays nil, and an empty one stays empty. A new optional group is always made if it's
+  filled from fields that aren't in an optional group themselves, even if they're all empty.
+- A value whose pointers form a cycle makes its converter recurse until the stack overflows.
+- A struct with no name is called after the first place that it's found, as in `NFe_Total`.
+- A hint on an outer struct overrules one on a nested struct, where it takes that struct apart.
+- Packages are loaded for the current GOOS, GOARCH and GOFLAGS, and nothing is downloaded.
