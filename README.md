@@ -70,7 +70,8 @@ the fields point to or list.
 ## What's proved
 The code and the report are both written from a plan, which has a part for each pair of structs.
 - In each part, every destination field has exactly one entry, which is filled or unfilled. Every
-  source field is read or listed as dropped.
+  source field is read or listed as dropped. A nested struct may count as one field, and that it
+  then gets a part of its own is only tested.
 - Of the scored matches that compete for a field, one is chosen only if all the others have been
   beaten by better ones, and a tie is only declared between equals. Finding and scoring the matches,
   and applying hints, are only tested.
@@ -78,8 +79,8 @@ The code and the report are both written from a plan, which has a part for each 
   zero without a `zero` hint. An integer is range-checked at just the ends that it could pass, on
   32-bit and 64-bit machines. Your own functions are trusted. That a missing *group* of fields isn't
   turned into zeros is only tested.
-- The tool saves only text that has just passed go/types, and only after looking for its marker in
-  any file that it would replace.
+- The tool saves only text that has just passed its type check, and only where its check for a
+  hand-written file has just passed. Those two checks are themselves only tested.
 
 ## What's checked as it runs, or only tested
 - That the generated code passes type checking is checked on every run, along with the rest of its
