@@ -1,14 +1,7 @@
 # Notes
 
 ## Open questions about the spec
-- Should converters be written while some matches are still too close to call, or refused? They
-  are, with those fields unfilled, and the command exits with 1 so that a build can stop.
-- Is it "losing data" to turn an absent value into a zero? It's taken to be, so `*T` to `T` is
-  refused until a hint says what absence means.
-- How far should a type alone pair two fields? Only for a struct type that's unique on both sides.
-  Two leftover strings or numbers are never paired by their type.
-- Named constants aren't compared. If a revision renumbers a code, its values are carried over
-  unchanged unless a `use` or `via` hint maps them. Should that be refused?
+None.
 
 ## What must always hold
 1. Every field of my new structs is filled exactly once, or the report lists it as unfilled.

@@ -50,6 +50,10 @@ list. A narrowed integer is checked as the converter runs, with an error such as
 `Det[1].CFOP: 70000 doesn't fit in uint16`. These are refused: rounding, a list to a single value,
 an optional value to a required one, and unrelated types such as a string and a number.
 
+**Codes are carried over by value, even if a revision renumbers them.** Named constants aren't
+compared, so an old number keeps its value and takes on its new meaning, and the report says nothing.
+Map such a code with a `use` or a `via` hint.
+
 ## Hints
 Write one to a line, naming fields as the report does. `#` starts a comment. A path may go through
 nested structs, as in `NFe.Ide.DEmi`. A hint that's mistaken or applies to nothing is an error.
