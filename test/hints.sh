@@ -1,0 +1,58 @@
+#!/bin/sh
+# Runs the built program with hints that do nothing, and with some that only just apply.
+set -eu
+mkdir work && cd work  # Go ignores a go.mod at the top of the temporary folder.
+mkdir v3 v4 conv
+printf 'module notas\ngo 1.21\n' > go.mod
+
+# Takes the old Nota's fields, the new one's, and the output package's own code.
+given() {
+  echo "package v3; type Frete int; type Nota struct { $1 }" > v3/nota.go
+  echo "package v4; type Frete int; type Nota struct { $2 }" > v4/nota.go
+  echo "package conv; ${3-}" > conv/conv.go
+}
+
+# Takes the hints, the exit code, the whole report and the whole message.
+expect_run() {
+  printf "$1\n" > hints.txt
+  code=0
+  "$PROGRAM" --from ./v3 --to ./v4 --hints hints.txt --out conv/gen.go Nota > out 2> err || code=$?
+  [ "$code" = "$2" ] && [ "$(cat out)" = "$3" ] && [ "$(cat err)" = "${4-}" ] ||
+    { echo "$1: exit code $code, with:"; cat out err; exit 1; }
+}
+
+expect_error() {
+  cp conv/gen.go before
+  expect_run "$1" 2 '' "invconv: hint on line $2"
+  cmp before conv/gen.go
+}
+
+fields='ModFrete Frete; Nome string'
+given "$fields" "$fields" 'import ("notas/v3"; "notas/v4")
+  func mapFrete(code v3.Frete) v4.Frete { return v4.Frete(code + 1) }'
+expect_run 'use mapFrete' 0 '1 converter: 2 filled, 0 unfilled (0 too close to call, 0 refused), 0 dropped'
+given "$fields" "$fields" 'func mapFrete(code int) int { return code + 1 }'
+expect_error 'use mapFrete' '1: mapFrete converts int to int, which suits no pair of matched fields'
+
+fields='Nome string; Serie *int; Obs []string'
+given "$fields" "$fields"
+expect_error 'require Nota.Serie\nrequire Nota.Nome' "2: Nota.Nome has type string, which isn't a pointer or a list of pointers"
+expect_error 'zero Nota.Obs' "1: Nota.Obs has type []string, which isn't a pointer or a list of pointers"
+given "$fields" 'Nome string; Obs []string'
+expect_error 'require Nota.Serie' '1: Nota.Serie has no match, and nor has any field inside it'
+
+# A match that's refused or too close to call counts, so that the report can settle it.
+given "$fields" 'Nome string; Serie string; Obs []string' 'import "strconv"
+  func digits(n int) string { return strconv.Itoa(n) }'
+expect_run 'use digits' 1 'v3.Nota -> v4.Nota
+  unfilled  Nota.Serie  refused Nota.Serie, *int to string: a missing value would look like a zero
+  dropped   Nota.Serie  nothing reads this *int
+
+1 converter: 2 filled, 1 unfilled (0 too close to call, 1 refused), 1 dropped'
+given 'CEP, C_ep *int' 'Cep int'
+expect_run 'require Nota.CEP' 1 'v3.Nota -> v4.Nota
+  unfilled  Nota.Cep   too close to call: may be Nota.CEP or Nota.C_ep
+  dropped   Nota.CEP   nothing reads this *int
+  dropped   Nota.C_ep  nothing reads this *int
+
+1 converter: 0 filled, 1 unfilled (1 too close to call, 0 refused), 2 dropped'
