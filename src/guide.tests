@@ -1,0 +1,70 @@
+import ./golang { Go, Sources }
+import ./plan
+import ./samples
+import ./writer
+
+// The generated code, or else the hint error's line and message.
+fn outcome(job: Sources, hinted: Str) -> Text {
+  found = Go.describe(job)
+  records = RecordPair { from: found.from_types["T"], to: found.to_types["T"] }
+  converters = plan.plan(found, hints.parse(hinted), [records]) catch HintError(e) {
+    return "{e.line}: {e.message}"
+  }
+
+  writer.write(found, [], converters)
+}
+
+fn is_accepted(outcome: Str) -> Bool { outcome.starts_with(writer.marker) }
+
+// What can become of the old field G.Ab, whose type is Y on each side.
+table Fate   | has_match: Bool | from: Str    | to: Str                  | hint: Str {
+  paired     | true            | `G Group`    | `G Group`                | ""
+  hinted     | true            | `G Group`    | `Z Y`                    | "pair T.Z = T.G.Ab"
+  moved      | true            | `G Group`    | `Ab Y`                   | ""
+  listed     | true            | `G []Group`  | `G []Group`              | ""
+  one_of_two | true            | `H, G Group` | `H Rest; G Group`        | ""
+  tied       | true            | `G Group`    | `G struct { AB, A_b Y }` | ""
+  removed    | false           | `G Group`    | `G Rest`                 | ""
+  dropped    | false           | `G Group`    | `G Group`                | "drop T.G.Ab"
+  skipped    | false           | `G Group`    | `G Group`                | "skip T.G.Ab"
+}
+
+// Gives Y as `old_type` and `new_type`, and puts `hint` on line 1. Each side has its own Code.
+fn Fate.outcome(self, old_type: Str, new_type: Str, hint: Str, output: Str = "") -> Text {
+  shared = `type Code int; type Group struct { N int; Ab Y }; type Rest struct { N int }`
+  job = samples.sources(
+    "{shared}; type Y = {old_type}; type T struct \{ {@from} }",
+    "{shared}; type Y = {new_type}; type T struct \{ {@to} }",
+    `import ("shop/v3"; "shop/v4"); ` + output,
+  )
+  outcome(job, "{hint}\n{@hint}")
+}
+
+test "a require or a zero is accepted just where a pointer has a match" {
+  fate = each(Fate.all)
+  old_type = each("string", "[]string", "map[int]*int", "*int", "[][2]*int")
+  is_refused = each(false, true)
+  word = each("require", "zero")
+  got = fate.outcome(old_type, if is_refused { "bool" } else { old_type }, "{word} Group.Ab")
+  if fate.has_match and old_type is "*int" | "[][2]*int" {
+    expect is_accepted(got)
+    expect got.contains(": is missing") == (word == "require" and not is_refused and fate != :tied)
+  } else {
+    expect got.starts_with("1: ")
+  }
+}
+
+test "a use is accepted just where its function suits a match" {
+  fate = each(Fate.all)
+  (old_type, new_type) =
+    each(("Code", "Code"), ("*Code", "[]Code"), ("[]*Code", "[]Code"), ("[]Code", "Code"))
+  is_refused = old_type == "[]*Code"  // until a hint says what a nil means
+  signature = each("(v3.Code) v4.Code", "(v4.Code) v3.Code", "(int) v4.Code")
+  got = fate.outcome(old_type, new_type, "use f", "func f{signature}")
+  if fate.has_match and signature == "(v3.Code) v4.Code" and old_type != "[]Code" {
+    expect is_accepted(got)
+    expect got.contains(" = f(") == (not is_refused and fate != :tied)
+  } else {
+    expect got.starts_with("1: ")
+  }
+}
