@@ -1,7 +1,8 @@
 # Notes
 
 ## Open questions about the spec
-None.
+- Should a hint be an error if it has a match, but a more specific hint overrules it everywhere, as
+  a `via` does a `use`? It's accepted, since it meets the rule in README.md.
 
 ## What must always hold
 1. Every field of my new structs is filled exactly once, or the report lists it as unfilled.
@@ -11,6 +12,7 @@ None.
 4. Every field of my old structs is read, or the report lists it as dropped.
 5. The code that's written passes type checking.
 6. A file that I wrote by hand is never overwritten.
+7. A hint that applies to nothing is never accepted.
 
 ## Other rules
 - The tags that name a field are xml, json, yaml, toml, bson and db, and any may match any other. A
@@ -32,4 +34,6 @@ None.
 - A value whose pointers form a cycle makes its converter recurse until the stack overflows.
 - A struct with no name is called after the first place that it's found, as in `NFe_Total`.
 - A hint on an outer struct overrules one on a nested struct, where it takes that struct apart.
+- Groups that a hint takes apart no longer count as a match, so a `use` for just those is an error.
+  The fields inside a group that's refused or too close to call have no match until that's settled.
 - Packages are loaded for the current GOOS, GOARCH and GOFLAGS, and nothing is downloaded.

@@ -71,6 +71,10 @@ nested structs, as in `NFe.Ide.DEmi`. A hint that's mistaken or applies to nothi
 `f` is yours, in the output package: a `func(A) B` or a `func(A) (B, error)`. It may be for what
 the fields point to or list.
 
+A `use` has to suit the types of some match. A `require` or a `zero` has to name a pointer, or a list
+with pointers among its layers, and that field or one inside it has to have a match. A match counts
+even if it's refused or too close to call, and one converter is enough.
+
 ## What's proved
 The code and the report are both written from a plan, which has a part for each pair of structs.
 - In each part, every destination field has exactly one entry, which is filled or unfilled. Every

@@ -16,6 +16,7 @@ pub type Guide {
   targets: List<Mark> = [],  // paired or skipped
   paired_sources: List<Mark> = [],
   dropped: List<Mark> = [],
+  nil_marks: List<Mark> = [],  // required or zeroed, even if another hint overrules that
   absences: List<Absent> = [],
   vias: Map<Route, Function> = Map(),  // by target
   pub readonly functions: List<Function> = [],
@@ -33,7 +34,6 @@ pub fn Guide.new(model: Model, hints: [Hint], records: RecordPair) -> Guide {
     }
 
     guide.functions.push(function)
-    guide.lines_used.add(hint.line)
   }
 
   guide
@@ -46,11 +46,15 @@ fn find_function(model: Model, name: Str, line: Int) -> Function {
   }
 }
 
-// A `via` may be for the fields' own types, or for what they point to or list.
+// A function may be for the fields' own types, or for what they point to or list. Being optional
+// doesn't count against a source, since a hint can settle that.
+fn suits(model: Model, function: Function, from: TypeId, to: TypeId, is_required: Bool) -> Bool {
+  rules = Rules { absence: if is_required { :is_error } else { :is_zero }, functions: [function] }
+  (conversions.find(model, from, to, rules).innermost() is :call(_)) catch _ { false }
+}
+
 fn check_fit(model: Model, function: Function, from: TypeId, to: TypeId, line: Int) {
-  rules = Rules { absence: :is_zero, functions: [function] }
-  is_called = (conversions.find(model, from, to, rules).innermost() is :call(_)) catch _ { false }
-  if not is_called {
+  if not suits(model, function, from, to, is_required: false) {
     fail HintError {
       line,
       message: "{function.name} doesn't convert {model.label(from)} to {model.label(to)}",
@@ -75,17 +79,19 @@ pub fn Guide.enter_target(edit self, model: Model, hints: [Hint], at: FieldPath)
 pub fn Guide.enter_source(edit self, model: Model, hints: [Hint], at: FieldPath) {
   for hint in hints {
     match hint.advice {
-      :drop(name) => @dropped.push(resolve(model, @records.from, at, name, hint.line) else continue)
+      :drop(name) => {
+        @dropped.push(resolve(model, @records.from, at, name, hint.line) else continue)
+        @lines_used.add(hint.line)
+      }
       :absent(name, absence) => {
         mark = resolve(model, @records.from, at, name, hint.line) else continue
+        @nil_marks.push(mark)
         if is_first(@absences.map(each => each.mark), mark) {
           @absences.push(Absent { mark, absence })
         }
       }
-      :pair(_) | :skip(_) | :use_function(_) => continue
+      :pair(_) | :skip(_) | :use_function(_) => {}
     }
-
-    @lines_used.add(hint.line)
   }
 }
 
@@ -115,6 +121,56 @@ pub fn Guide.enter_pair(
   }
 
   decisions
+}
+
+// Notes each `use`, `require` and `zero` that applies to one of these matches. One that's too close
+// to call or will be refused counts, since the user needs the report to settle it.
+pub fn Guide.enter_matches(edit self, model: Model, hints: [Hint], decisions: [Decision]) {
+  var matched = Set<Route>()  // the sources, and the groups around them
+  var types = Set<(TypeId, TypeId, Bool)>()
+  for decision in decisions {
+    for source in decision.choice.sources() {
+      for size in 1..=source.route.size { matched.add(copy source.route[..size]) }
+      types.add((source.type_id(), decision.target.type_id(), @absence(source) == :is_error))
+    }
+  }
+
+  for mark in @nil_marks {
+    if model.holds_pointer(mark.path.type_id()) and matched.has(mark.path.route) {
+      @lines_used.add(mark.line)
+    }
+  }
+
+  for hint in hints {
+    :use_function(name) = hint.advice else continue
+    function = find_function(model, name, hint.line)
+    if types.any(((from, to, is_required)) => suits(model, function, from, to, is_required)) {
+      @lines_used.add(hint.line)
+    }
+  }
+}
+
+// Says why an unused hint does nothing here, if its function or field was at least found.
+pub fn Guide.why_unused(self, model: Model, hint: Hint) -> Text? {
+  match hint.advice {
+    :use_function(name) => {
+      function = try @functions.first_where(each => each.name == name)
+      types = "{model.label(function.from)} to {model.label(function.to)}"
+      is_for_groups = routes.group_in(model, function.from) is not none
+      "{name} converts {types}, which suits no pair of matched fields"
+        + if is_for_groups { " (groups that a hint takes apart don't count)" } else { "" }
+    }
+    :absent(name, _) => {
+      type_id = (try @nil_marks.first_where(mark => mark.line == hint.line)).path.type_id()
+      field = "{name.record}.{name.path.join(".")}"
+      if model.holds_pointer(type_id) {
+        "{field} has no match, and nor has any field inside it"
+      } else {
+        "{field} has type {model.label(type_id)}, which isn't a pointer or a list of pointers"
+      }
+    }
+    :pair(_) | :skip(_) | :drop(_) => none
+  }
 }
 
 fn Guide.claim_target(edit self, mark: Mark) -> Bool {

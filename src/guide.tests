@@ -68,3 +68,32 @@ test "a use is accepted just where its function suits a match" {
     expect got.starts_with("1: ")
   }
 }
+
+test "a match inside a pointer counts for it, and a match around it doesn't" {
+  job = samples.families(`G, H *struct { A int; B *int }`, `A int; H struct { C int }`)
+  expect is_accepted(outcome(job, "require T.G"))
+  expect outcome(job, "require T.G.B") == "1: T.G.B has no match, and nor has any field inside it"
+  expect outcome(job, "zero T.H.B") == "1: T.H.B has no match, and nor has any field inside it"
+}
+
+test "a use for a group does nothing once a hint takes that group apart" {
+  output = `import ("shop/v3"; "shop/v4"); func f(v3.Group) v4.Group`
+  job = samples.families("G Group", "G Group", `type Group struct { A *int }`, output)
+  expect outcome(job, "use f").contains("dst.G = f(src.G)")
+  expect outcome(job, "use f\nrequire T.G.A")
+    == "1: f converts v3.Group to v4.Group, which suits no pair of matched fields "
+      + "(groups that a hint takes apart don't count)"
+}
+
+test "a use that only suits a required pointer needs the require" {
+  job = samples.families("A *int", "A *int", output: "func f(int) *int")
+  expect outcome(job, "use f\nrequire T.A").contains("dst.A = f(*src.A)")
+  expect outcome(job, "use f").starts_with("1: f converts int to *int")
+}
+
+test "a hint that a more specific one overrules still applies" {
+  group = `G struct { A *int }`
+  job = samples.families(group + "; B int", "A, B int", output: "func f(int) int; func g(int) int")
+  expect outcome(job, "zero T_G.A\nrequire T.G.A").contains("G.A: is missing")
+  expect outcome(job, "use f\ndrop T.G\npair T.B = T.B via g").contains("dst.B = g(src.B)")
+}

@@ -61,6 +61,11 @@ pub fn Model.item_of(self, id: TypeId) -> TypeId? {
   }
 }
 
+// Whether a type is a pointer, or a list with pointers among its layers.
+pub fn Model.holds_pointer(self, id: TypeId) -> Bool {
+  @shape(id) is :pointer(_) or @item_of(id) is some(item) and @holds_pointer(item)
+}
+
 // The struct that a type is, points to or lists.
 pub fn Model.record_in(self, id: TypeId) -> TypeId? {
   if @shape(id) is :record(_) { id } else { @record_in(try @item_of(id)) }

@@ -45,9 +45,10 @@ pub fn plan(model: Model, hints: [Hint], roots: [RecordPair]) -> List<Converter>
   // A hint that does nothing is probably misspelled, or left over from an earlier revision.
   for hint in hints {
     if not converters.any(converter => converter.guide.lines_used.has(hint.line)) {
+      reasons = converters.filter_map(converter => converter.guide.why_unused(model, hint))
       fail HintError {
         line: hint.line,
-        message: "this hint doesn't apply to anything that's converted",
+        message: reasons.first() else "this hint doesn't apply to anything that's converted",
       }
     }
   }

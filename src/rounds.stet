@@ -10,6 +10,14 @@ pub type Choice =
   | too_close(List<FieldPath>)  // the sources that the user has to choose among
   | skipped
 
+pub fn Choice.sources(self) -> List<FieldPath> {
+  match self {
+    :paired(source, _) => [source]
+    :too_close(sources) => sources
+    :skipped => []
+  }
+}
+
 pub data Decision { target: FieldPath, choice: Choice }
 
 pub data Fields { targets: List<FieldPath> = [], sources: List<FieldPath> = [] }
