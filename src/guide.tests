@@ -97,3 +97,13 @@ test "a hint that a more specific one overrules still applies" {
   expect outcome(job, "zero T_G.A\nrequire T.G.A").contains("G.A: is missing")
   expect outcome(job, "use f\ndrop T.G\npair T.B = T.B via g").contains("dst.B = g(src.B)")
 }
+
+test "a via for what a field points to comes before a use for the pointer" {
+  job = samples.families("A, B *int", "A, B *string", output: """
+    func digits(int) string
+    func text(*int) *string
+    """)
+  code = outcome(job, "use text\npair T.A = T.A via digits")
+  expect code.contains("*dst.A = digits(*src.A)")
+  expect code.contains("dst.B = text(src.B)")
+}
