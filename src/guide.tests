@@ -107,3 +107,13 @@ test "a via for what a field points to comes before a use for the pointer" {
   expect code.contains("*dst.A = digits(*src.A)")
   expect code.contains("dst.B = text(src.B)")
 }
+
+test "a via is called, whichever layers it and a use are for" {
+  layers = ["[]*[]", "*[]", "[]", ""]
+  (via, used) = (each(layers), each(layers))
+  output = "func chosen({via}int) {via}string; func other({used}int) {used}string"
+  job = samples.families("A []*[]int", "A []*[]string", output: output)
+  absence = each("", "require T.A", "zero T.A")
+  code = outcome(job, "use other\npair T.A = T.A via chosen\n{absence}")
+  expect code.contains(" = chosen(") and not code.contains(" = other(")
+}
