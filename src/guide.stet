@@ -209,8 +209,7 @@ pub fn Guide.absence(self, source: FieldPath) -> Absence {
 pub fn Guide.has_via(self, target: FieldPath) -> Bool { @vias.has(target.route) }
 
 pub fn Guide.rules(self, target: FieldPath, source: FieldPath) -> Rules {
-  var functions = copy @functions
-  if @vias.get(target.route) is some(via) { functions.insert(0, via) }
+  functions: List<Function> = if @vias.get(target.route) is some(via) { [via] } else { @functions }
   Rules { absence: @absence(source), functions }
 }
 
