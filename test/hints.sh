@@ -56,3 +56,26 @@ expect_run 'require Nota.CEP' 1 'v3.Nota -> v4.Nota
   dropped   Nota.C_ep  nothing reads this *int
 
 1 converter: 0 filled, 1 unfilled (1 too close to call, 0 refused), 2 dropped'
+
+# A required nil fails before it reaches a function that takes the pointer, which would panic.
+given "$fields" 'Nome string; Serie string; Obs []string' 'import "strconv"
+  func serieText(n *int) string { return strconv.Itoa(*n) }'
+cat > conv/conv_test.go <<'GO'
+package conv
+
+import ("notas/v3"; "testing")
+
+func TestSerie(t *testing.T) {
+	if _, err := ConvertNota(&v3.Nota{}); err == nil || err.Error() != "Serie: is missing" {
+		t.Error("nil gave", err)
+	}
+	serie := 7
+	if nota, err := ConvertNota(&v3.Nota{Serie: &serie}); err != nil || nota.Serie != "7" {
+		t.Error("7 gave", nota, err)
+	}
+}
+GO
+for hint in 'pair Nota.Serie = Nota.Serie via serieText' 'use serieText'; do
+  expect_run "require Nota.Serie\n$hint" 0 '1 converter: 3 filled, 0 unfilled (0 too close to call, 0 refused), 0 dropped'
+  go test ./conv
+done
