@@ -1,5 +1,5 @@
 // Decides how a value of one type becomes a value of another, or why it mustn't.
-import ./model { Function, Model, Shape, TypeId }
+import ./model { Function, Model, Shape, TypeId, has_pointer_at }
 import ./numbers { RangeCheck }
 
 pub type Conversion =
@@ -98,8 +98,25 @@ pub spec fn loses_nothing(
   }
 }
 
+// Whether a conversion fails on a nil that's `depth` pointers and lists into its source.
+spec fn fails_on_nil_at(how: Conversion, depth: Size) -> Bool {
+  match how {
+    :required(inner) => depth == 0 or fails_on_nil_at(inner, depth - 1)
+    :if_present(inner) | :each(inner) => depth > 0 and fails_on_nil_at(inner, depth - 1)
+    :allocate(inner) | :single(inner) => fails_on_nil_at(inner, depth)
+    :assign | :cast | :checked(_) | :record | :call(_) => false
+  }
+}
+
+pub spec fn fails_on_every_nil(model: Model, from: TypeId, how: Conversion) -> Bool {
+  every depth: Size {
+    if has_pointer_at(model, from, depth) { fails_on_nil_at(how, depth) }
+  }
+}
+
 pub fn find(model: Model, from: TypeId, to: TypeId, rules: Rules) -> Conversion fails Refusal {
   claim if succeeds { loses_nothing(model, from, to, rules, result) }
+  claim if succeeds and rules.absence == :is_error { fails_on_every_nil(model, from, result) }
 
   source = model.types[from]
   target = model.types[to]
@@ -139,6 +156,10 @@ pub fn find(model: Model, from: TypeId, to: TypeId, rules: Rules) -> Conversion 
 
 // Whether assigning a pointer or a list whole would get round one of the rules.
 fn has_work_inside(model: Model, id: TypeId, rules: Rules) -> Bool {
+  claim every depth: Size {
+    if rules.absence == :is_error and has_pointer_at(model, id, depth) { result }
+  }
+
   item = model.item_of(id) else return false
   model.shape(id) is :pointer(_) and rules.absence == :is_error
     or rules.functions.any(each => each.from == item and each.to == item)

@@ -61,6 +61,17 @@ pub fn Model.item_of(self, id: TypeId) -> TypeId? {
   }
 }
 
+// Whether a pointer is found after going into `depth` of a type's pointers and lists.
+pub spec fn has_pointer_at(model: Model, id: TypeId, depth: Size) -> Bool {
+  if id >= model.types.size { return false }
+  match model.types[id].shape {
+    :pointer(item) => depth == 0 or has_pointer_at(model, item, depth - 1)
+    :slice(item) => depth > 0 and has_pointer_at(model, item, depth - 1)
+    :array(array) => depth > 0 and has_pointer_at(model, array.item, depth - 1)
+    else => false
+  }
+}
+
 // Whether a type is a pointer, or a list with pointers among its layers.
 pub fn Model.holds_pointer(self, id: TypeId) -> Bool {
   @shape(id) is :pointer(_) or @item_of(id) is some(item) and @holds_pointer(item)

@@ -96,6 +96,13 @@ fn plan_converter(model: Model, records: RecordPair, paired: Pairing) -> Convert
     }
   }
 
+  // **A nil pointer in a required field always fails the conversion that reads it.**
+  claim every entry in result.entries {
+    if entry.outcome is :filled(fill) and paired.guide.absence(fill.source) == :is_error {
+      conversions.fails_on_every_nil(model, fill.source.type_id(), fill.conversion)
+    }
+  }
+
   choices = Map.of(paired.decisions, decision => (decision.target.route, decision.choice))
   entries = routes.divide(model, records.to, choices.keys()).map(route => {
     target = FieldPath.at(model, records.to, route)
