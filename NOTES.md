@@ -13,6 +13,7 @@
 5. The code that's written passes type checking.
 6. A file that I wrote by hand is never overwritten.
 7. A hint that applies to nothing is never accepted.
+8. When a field is read and I required it, a nil there always makes the conversion fail.
 
 ## Other rules
 - The tags that name a field are xml, json, yaml, toml, bson and db, and any may match any other. A

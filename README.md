@@ -69,7 +69,7 @@ nested structs, as in `NFe.Ide.DEmi`. A hint that's mistaken or applies to nothi
 | `zero Old.Field` | A nil pointer there may become a zero. |
 
 `f` is yours, in the output package: a `func(A) B` or a `func(A) (B, error)`. It may be for what
-the fields point to or list.
+the fields point to or list. A nil in a required field fails the conversion before `f` is called.
 
 A `use` has to suit the types of some match. A `require` or a `zero` has to name a pointer, or a list
 with pointers among its layers, and that field or one inside it has to have a match. A match counts
@@ -87,6 +87,9 @@ The code and the report are both written from a plan, which has a part for each 
   zero without a `zero` hint. An integer is range-checked at just the ends that it could pass, on
   32-bit and 64-bit machines. Your own functions are trusted. That a missing *group* of fields isn't
   turned into zeros is only tested.
+- Once a field is known to be required, its planned conversion fails on a nil pointer in any of its
+  layers, even if a function of yours takes it. Finding the required fields, and checking a required
+  *group* that's taken apart, are only tested.
 - The tool saves only text that has just passed its type check, and only where its check for a
   hand-written file has just passed. Those two checks are themselves only tested.
 

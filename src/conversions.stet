@@ -10,6 +10,7 @@ pub type Conversion =
   | call(Function)          // a function of the user's
   | if_present(Conversion)  // follows a pointer, and leaves the target alone if it's nil
   | required(Conversion)    // follows a pointer, and fails if it's nil
+  | screened(Conversion)    // fails if a pointer in any layer is nil, and then converts the whole
   | allocate(Conversion)    // makes a pointer to the result
   | each(Conversion)        // converts a list's items, in order
   | single(Conversion)      // makes a list of the one result
@@ -17,8 +18,8 @@ pub type Conversion =
 // What's done to each value, once the pointers and lists around it are dealt with.
 pub fn Conversion.innermost(self) -> Conversion {
   match self {
-    :if_present(inner) | :required(inner) | :allocate(inner) | :each(inner) | :single(inner) =>
-      inner.innermost()
+    :if_present(inner) | :required(inner) | :screened(inner) => inner.innermost()
+    :allocate(inner) | :each(inner) | :single(inner) => inner.innermost()
     :assign | :cast | :checked(_) | :record | :call(_) => self
   }
 }
@@ -89,6 +90,7 @@ pub spec fn loses_nothing(
       and source is :pointer(item)
       and loses_nothing(model, item, to, rules, inner)
     :required(inner) => source is :pointer(item) and loses_nothing(model, item, to, rules, inner)
+    :screened(inner) => loses_nothing(model, from, to, rules, inner)
     :allocate(inner) => target is :pointer(item) and loses_nothing(model, from, item, rules, inner)
     :each(inner) => has_room(source, target)
       and item_of(source) is some(a)
@@ -101,6 +103,7 @@ pub spec fn loses_nothing(
 // Whether a conversion fails on a nil that's `depth` pointers and lists into its source.
 spec fn fails_on_nil_at(how: Conversion, depth: Size) -> Bool {
   match how {
+    :screened(_) => true
     :required(inner) => depth == 0 or fails_on_nil_at(inner, depth - 1)
     :if_present(inner) | :each(inner) => depth > 0 and fails_on_nil_at(inner, depth - 1)
     :allocate(inner) | :single(inner) => fails_on_nil_at(inner, depth)
@@ -121,7 +124,11 @@ pub fn find(model: Model, from: TypeId, to: TypeId, rules: Rules) -> Conversion 
   source = model.types[from]
   target = model.types[to]
   if rules.functions.first_where(each => each.from == from and each.to == to) is some(function) {
-    return :call(function)
+    return if has_required_pointer(model, from, rules) {
+      :screened(:call(function))
+    } else {
+      :call(function)
+    }
   }
 
   if source.shape is :pointer(item) and rules.absence == :is_error {
@@ -154,6 +161,10 @@ pub fn find(model: Model, from: TypeId, to: TypeId, rules: Rules) -> Conversion 
   }
 }
 
+fn has_required_pointer(model: Model, id: TypeId, rules: Rules) -> Bool {
+  rules.absence == :is_error and model.holds_pointer(id)
+}
+
 // Whether assigning a pointer or a list whole would get round one of the rules.
 fn has_work_inside(model: Model, id: TypeId, rules: Rules) -> Bool {
   claim every depth: Size {
@@ -161,7 +172,7 @@ fn has_work_inside(model: Model, id: TypeId, rules: Rules) -> Bool {
   }
 
   item = model.item_of(id) else return false
-  model.shape(id) is :pointer(_) and rules.absence == :is_error
+  has_required_pointer(model, id, rules)
     or rules.functions.any(each => each.from == item and each.to == item)
     or has_work_inside(model, item, rules)
 }

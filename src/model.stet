@@ -74,6 +74,10 @@ pub spec fn has_pointer_at(model: Model, id: TypeId, depth: Size) -> Bool {
 
 // Whether a type is a pointer, or a list with pointers among its layers.
 pub fn Model.holds_pointer(self, id: TypeId) -> Bool {
+  claim every depth: Size {
+    if has_pointer_at(self, id, depth) { result }
+  }
+
   @shape(id) is :pointer(_) or @item_of(id) is some(item) and @holds_pointer(item)
 }
 

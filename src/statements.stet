@@ -59,6 +59,10 @@ pub fn Code.convert(
       @fail_if_missing(src.code, at)
       @convert(model, inner, dst, src.pointee(model), at)
     }
+    :screened(inner) => {
+      @fail_if_any_missing(model, src, at)
+      @convert(model, inner, dst, src, at)
+    }
     :allocate(inner) => {
       @allocate(model, dst)
       @convert(model, inner, dst.pointee(model), src, at)
@@ -79,6 +83,18 @@ pub fn Code.allocate(edit self, model: Model, pointer: Place) {
 
 pub fn Code.fail_if_missing(edit self, pointer: Str, at: Position) {
   @fail_if("{pointer} == nil", at, ": is missing", [])
+}
+
+// Tests the pointers in every layer of a value.
+fn Code.fail_if_any_missing(edit self, model: Model, src: Place, at: Position) {
+  if model.shape(src.type_id) is :pointer(_) {
+    @fail_if_missing(src.code, at)
+    @fail_if_any_missing(model, src.pointee(model), at)
+  } else if model.holds_pointer(src.type_id) {
+    (index, inside) = @open_loop(src, at)
+    @fail_if_any_missing(model, src.item(model, index), inside)
+    @line("}")
+  }
 }
 
 fn Code.fail_if(edit self, condition: Str, at: Position, message: Str, values: List<Text>) {
@@ -135,12 +151,17 @@ fn Code.convert_items(
     @line("{dst.code} = make({list}, len({src.code}))")
   }
 
-  index = if at.indexes.is_empty() { "i" } else { "i{at.indexes.size + 1}" }
-  inside = Position { format: "{at.format}[%d]", indexes: at.indexes + [index] }
-  @line("for {index} := range {src.code} \{")
+  (index, inside) = @open_loop(src, at)
   @convert(model, how, dst.item(model, index), src.item(model, index), inside)
   @line("}")
   if may_be_nil { @line("}") }
+}
+
+// Begins a loop over a list, and returns its variable and the position of its item.
+fn Code.open_loop(edit self, list: Place, at: Position) -> (Text, Position) {
+  index: Text = if at.indexes.is_empty() { "i" } else { "i{at.indexes.size + 1}" }
+  @line("for {index} := range {list.code} \{")
+  (index, Position { format: "{at.format}[%d]", indexes: at.indexes + [index] })
 }
 
 fn Place.address(self) -> Text {

@@ -108,6 +108,25 @@ test "the user's functions are called wherever they fit, and a via comes first" 
   expect file.contains("dst.D[i] = trim(src.D[i])")
 }
 
+test "every layer of a required field is tested before a function gets it whole" {
+  job = samples.families("A, B *[]*int", "A, B int", output: `func sum(*[]*int) int { return 0 }`)
+  expect checked_file(job, "use sum\nrequire T.A").replace("\t", "  ").ends_with("""
+      if src.A == nil \{
+        return fmt.Errorf("A: is missing")
+      }
+      for i := range *src.A \{
+        if (*src.A)[i] == nil \{
+          return fmt.Errorf("A[%d]: is missing", i)
+        }
+      }
+      dst.A = sum(src.A)
+      dst.B = sum(src.B)
+      return nil
+    }
+
+    """)
+}
+
 test "a function that's missing, doesn't fit or has a rival is refused" {
   job = samples.families("A int8", "A int", output: own_functions)
   expect checked_file(job, each("use absent", "use both")) fails hints.HintError { line: 1, .. }
