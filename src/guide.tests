@@ -117,3 +117,21 @@ test "a via is called, whichever layers it and a use are for" {
   code = outcome(job, "use other\npair T.A = T.A via chosen\n{absence}")
   expect code.contains(" = chosen(") and not code.contains(" = other(")
 }
+
+const needy = `type Group struct { A *int }`
+
+test "a struct's require holds for a field that a hint reads from a dropped group" {
+  job = samples.families("G, H Group", "Z *int; H Group", needy)
+  expect outcome(job, "require Group.A\ndrop T.G\npair T.Z = T.G.A").contains(`"G.A: is missing"`)
+}
+
+test "a require holds inside a group that's converted whole, even if its own pair is refused" {
+  job = samples.families("G Group", "G []Group; Z bool", needy)
+  expect outcome(job, "require T.G.A\npair T.Z = T.G.A").contains(`"G.A: is missing"`)
+}
+
+test "a require with a path holds where a struct that holds itself is taken apart" {
+  fields = "N int; G Group; Next *T"
+  code = outcome(samples.families(fields, fields, needy), "require T.G.A\nskip T.Next.N")
+  expect code.contains(`"Next.G.A: is missing"`)
+}
