@@ -1,0 +1,105 @@
+#!/usr/bin/env python3
+"""Runs the generated code with a nil in each place that a `require` covers, one at a time.
+
+The cases cross where the field is, the layers of its type, and which of those layers a function of
+the user's takes. A full value has to convert. A nil has to fail with its path, and no function may
+see it.
+"""
+import os
+import subprocess
+from pathlib import Path
+
+LAYERS = [["*"], ["*", "*"], ["[]", "*"], ["*", "[]"], ["*", "[2]", "[]", "*"]]
+
+# The old T's fields, the new T's, the hints, and how the path of each required field ends. The field
+# Need has type Y, and @ stands for the case's number.
+PLACES = [
+    ("Need Y@", "Need Y@", "require T@.Need", "Need"),
+    ("G []Group@", "G []*Group@", "require Group@.Need", "Need"),
+    ("G *Group@", "G *Group@", "require T@.G.Need", "Need"),
+    ("G *Group@", "Need Y@", "require Group@.Need; require T@.G", "Need|G"),
+    ("G, H Group@", "Z Y@; H Group@", "require Group@.Need; drop T@.G; pair T@.Z = T@.G.Need", "Need"),
+    ("O Outer@", "Z Y@", "require Outer@.G; require Group@.Need; drop T@.O; pair T@.Z = T@.O.G.Need", "Need|G"),
+    ("G Group@", "G []Group@; Z Y@", "require T@.G.Need; pair T@.Z = T@.G.Need", "Need"),
+    ("G *Group@", "G []Group@; Z bool", "require T@.G.Need; pair T@.Z = T@.G.Need", "Need"),
+    ("N int; G *Group@; Next *T@", None, "require T@.G.Need; skip T@.Next.N", "Need"),
+    ("G *Group@; Next *T@", None, "require T@.G.Need; skip T@.Next.G.N", "Need"),
+    ("Need Y@; Next *T@", None, "require T@.Next.Need", "Next.Need"),
+]
+
+DRIVER = """package main
+import ("fmt"; "log"; "reflect"; "regexp"; "strings"; "required/next"; "required/old")
+// walk calls visit for each pointer, before it follows it. A chain ends after five links.
+func walk(path string, v reflect.Value, visit func(string, reflect.Value)) {
+	if strings.Count(path, "Next") > 5 { return }
+	switch v.Kind() {
+	case reflect.Pointer:
+		visit(path, v)
+		walk(path, v.Elem(), visit)
+	case reflect.Slice, reflect.Array:
+		if v.Len() == 0 { v.Set(reflect.MakeSlice(v.Type(), 2, 2)) }
+		for i := 0; i < v.Len(); i++ { walk(fmt.Sprintf("%s[%d]", path, i), v.Index(i), visit) }
+	case reflect.Struct:
+		for i := 0; i < v.NumField(); i++ { walk(path+"."+v.Type().Field(i).Name, v.Field(i), visit) }
+	}
+}
+func refuseNil(given any) {
+	walk("", reflect.ValueOf(given), func(_ string, p reflect.Value) { if p.IsNil() { panic("a function got nil") } })
+}
+func try(converter any, ending string) {
+	convert := reflect.ValueOf(converter)
+	src := reflect.New(convert.Type().In(0).Elem())
+	run := func() string { return fmt.Sprint(convert.Call([]reflect.Value{src})[1]) }
+	walk("", src.Elem(), func(_ string, p reflect.Value) { p.Set(reflect.New(p.Type().Elem())) })
+	if got := run(); got != "<nil>" { log.Fatalln(src.Type(), "is full, but gave", got) }
+
+	required, tried := regexp.MustCompile(`\\.(`+ending+`)(\\[\\d\\])*$`), 0
+	walk("", src.Elem(), func(path string, p reflect.Value) {
+		if !required.MatchString(path) { return }
+		was := p.Elem().Addr()
+		p.SetZero()
+		if got := run(); got != path[1:]+": is missing" { log.Fatalln(src.Type(), "has nil at", path[1:], "but gave", got) }
+		p.Set(was)
+		tried++
+	})
+	if tried == 0 { log.Fatalln(src.Type(), "has nothing at", ending) }
+}
+"""
+
+
+def family(fields, layers):
+    return f"""type Leaf@ int; type Y@ = {"".join(layers)}Leaf@; type T@ struct {{ {fields} }}
+type Group@ struct {{ N int; Need Y@ }}; type Outer@ struct {{ G *Group@ }}\n"""
+
+
+old, new, driver, hints, calls = "package old\n", "package next\n", DRIVER, "", []
+for old_fields, new_fields, hinted, ending in PLACES:
+    for layers in LAYERS:
+        for kept in [None, *range(len(layers) + 1)]:  # the layers that a function doesn't take
+            number = str(len(calls))
+            old += family(old_fields, layers).replace("@", number)
+            new_layers = layers if kept is None else [layer for layer in layers[:kept] if layer != "*"]
+            new += family(new_fields or old_fields, new_layers).replace("@", number)
+            hints += hinted.replace("; ", "\n").replace("@", number) + "\n"
+            calls.append(f'try(ConvertT{number}, "{ending}")')
+            if kept is not None:
+                taken = "".join(layers[kept:])
+                driver += f"func f{number}(v {taken}old.Leaf{number}) next.Leaf{number} {{ refuseNil(v); return 1 }}\n"
+                hints += f"use f{number}\n"
+
+# Go ignores a go.mod at the top of the temporary folder.
+for folder in ["old", "next", "conv"]:
+    os.makedirs(f"work/{folder}")
+os.chdir("work")
+Path("go.mod").write_text("module required\ngo 1.21\n")
+Path("old/types.go").write_text(old)
+Path("next/types.go").write_text(new)
+Path("conv/main.go").write_text(driver + "func main() {\n" + "\n".join(calls) + "\n}\n")
+Path("hints").write_text(hints)
+
+options = "--from ./old --to ./next --hints hints --out conv/gen.go".split()
+roots = [f"T{number}" for number in range(len(calls))]
+run = subprocess.run([os.environ["PROGRAM"], *options, *roots], capture_output=True, text=True)
+assert run.returncode == 1, run.stderr  # Some pairs are meant to be refused.
+subprocess.run(["go", "run", "./conv"], check=True)
+print(run.stdout.splitlines()[-1])
