@@ -3,6 +3,9 @@
 ## Open questions about the spec
 - Should a hint be an error if it has a match, but a more specific hint overrules it everywhere, as
   a `via` does a `use`? It's accepted, since it meets the rule in README.md.
+- Should `require Local.CEP` be checked where a function of the user's takes a whole `Local`? It
+  isn't: the converter doesn't read CEP there, and can't tell whether the function does. If that's
+  all that happens to `Local`, the hint is an error, but one converter that matches CEP is enough.
 
 ## What must always hold
 1. Every field of my new structs is filled exactly once, or the report lists it as unfilled.

@@ -70,6 +70,7 @@ nested structs, as in `NFe.Ide.DEmi`. A hint that's mistaken or applies to nothi
 
 `f` is yours, in the output package: a `func(A) B` or a `func(A) (B, error)`. It may be for what
 the fields point to or list. A nil in a required field fails the conversion before `f` is called.
+Hints about a struct's own fields don't apply where `f` takes the whole struct.
 
 A `use` has to suit the types of some match. A `require` or a `zero` has to name a pointer, or a list
 with pointers among its layers, and that field or one inside it has to have a match. A match counts
@@ -88,8 +89,8 @@ The code and the report are both written from a plan, which has a part for each 
   32-bit and 64-bit machines. Your own functions are trusted. That a missing *group* of fields isn't
   turned into zeros is only tested.
 - Once a field is known to be required, its planned conversion fails on a nil pointer in any of its
-  layers, even if a function of yours takes it. Finding the required fields, and checking a required
-  *group* that's taken apart, are only tested.
+  layers, even if a function of yours takes it. Finding the required fields, and the checks on a
+  required *group* that's taken apart or on a field inside a group that isn't, are only tested.
 - The tool saves only text that has just passed its type check, and only where its check for a
   hand-written file has just passed. Those two checks are themselves only tested.
 
@@ -97,6 +98,7 @@ The code and the report are both written from a plan, which has a part for each 
 - That the generated code passes type checking is checked on every run, along with the rest of its
   package. If it doesn't, nothing is written.
 - Reading types from Go, and turning the plan into code and a report, are only tested. The scripts in
-  test/ run the generated code: for every pair of integer types around every limit, and on random
-  revisions, where the report is compared with what really arrives. A family of 2,000 structs and
-  44,000 fields takes about three seconds.
+  test/ run the generated code: for every pair of integer types around every limit, with a nil in
+  each kind of required place, and on random revisions, where the report is compared with what really
+  arrives. A family of 2,000 structs and 44,000 fields takes about three seconds.
+- That a hint which applies to nothing is an error is only tested.

@@ -16,8 +16,8 @@ pub type Guide {
   targets: List<Mark> = [],  // paired or skipped
   paired_sources: List<Mark> = [],
   dropped: List<Mark> = [],
-  nil_marks: List<Mark> = [],  // required or zeroed, even if another hint overrules that
-  absences: List<Absent> = [],
+  nil_marks: List<Mark> = [],  // required or zeroed, by the hints of groups that are taken apart
+  absences: List<Absent> = [],  // by the hints of every group that has a match inside it
   vias: Map<Route, Function> = Map(),  // by target
   pub readonly functions: List<Function> = [],
   pub readonly lines_used: Set<Int> = Set(),
@@ -83,13 +83,8 @@ pub fn Guide.enter_source(edit self, model: Model, hints: [Hint], at: FieldPath)
         @dropped.push(resolve(model, @records.from, at, name, hint.line) else continue)
         @lines_used.add(hint.line)
       }
-      :absent(name, absence) => {
-        mark = resolve(model, @records.from, at, name, hint.line) else continue
-        @nil_marks.push(mark)
-        if is_first(@absences.map(each => each.mark), mark) {
-          @absences.push(Absent { mark, absence })
-        }
-      }
+      :absent(name, _) =>
+        @nil_marks.push(resolve(model, @records.from, at, name, hint.line) else continue)
       :pair(_) | :skip(_) | :use_function(_) => {}
     }
   }
@@ -123,21 +118,44 @@ pub fn Guide.enter_pair(
   decisions
 }
 
-// Notes each `use`, `require` and `zero` that applies to one of these matches. One that's too close
-// to call or will be refused counts, since the user needs the report to settle it.
+// Takes in each `require`, `zero` and `use` that applies to one of these matches. One that's too
+// close to call or will be refused counts, since the user needs the report to settle it.
 pub fn Guide.enter_matches(edit self, model: Model, hints: [Hint], decisions: [Decision]) {
-  var matched = Set<Route>()  // the sources, and the groups around them
-  var types = Set<(TypeId, TypeId, Bool)>()
+  @enter_absences(model, hints, decisions)
+  @enter_uses(model, hints, decisions)
+}
+
+// This goes by the sources that are matched, and not by the groups that were taken apart, since a
+// `pair` can read a field from any group.
+fn Guide.enter_absences(edit self, model: Model, hints: [Hint], decisions: [Decision]) {
+  var groups = Set<Route>(), sources = Set<Route>()  // A group comes before those inside it.
   for decision in decisions {
     for source in decision.choice.sources() {
-      for size in 1..=source.route.size { matched.add(copy source.route[..size]) }
-      types.add((source.type_id(), decision.target.type_id(), @absence(source) == :is_error))
+      sources.add(source.route)
+      for size in 0..source.route.size { groups.add(copy source.route[..size]) }
     }
   }
 
-  for mark in @nil_marks {
-    if model.holds_pointer(mark.path.type_id()) and matched.has(mark.path.route) {
-      @lines_used.add(mark.line)
+  for route in groups {
+    at = FieldPath.at(model, @records.from, route)
+    for hint in hints {
+      :absent(name, absence) = hint.advice else continue
+      if not names_group(model, @records.from, at, name) { continue }
+      mark = follow(model, @records.from, at, name, hint.line)
+      if not model.holds_pointer(mark.path.type_id()) { continue }
+      if sources.has(mark.path.route) or groups.has(mark.path.route) { @lines_used.add(hint.line) }
+      if is_first(@absences.map(each => each.mark), mark) {
+        @absences.push(Absent { mark, absence })
+      }
+    }
+  }
+}
+
+fn Guide.enter_uses(edit self, model: Model, hints: [Hint], decisions: [Decision]) {
+  var types = Set<(TypeId, TypeId, Bool)>()
+  for decision in decisions {
+    for source in decision.choice.sources() {
+      types.add((source.type_id(), decision.target.type_id(), @absence(source) == :is_error))
     }
   }
 
@@ -206,6 +224,13 @@ pub fn Guide.absence(self, source: FieldPath) -> Absence {
   @absences.first_where(each => each.mark.path.route == source.route)?.absence else :must_be_kept
 }
 
+// The required fields inside a group. The group's own conversion may know nothing of them.
+pub fn Guide.required_inside(self, group: FieldPath) -> List<FieldPath> {
+  @absences
+    .filter(each => each.absence == :is_error and group.encloses(each.mark.path))
+    .map(each => each.mark.path)
+}
+
 pub fn Guide.has_via(self, target: FieldPath) -> Bool { @vias.has(target.route) }
 
 pub fn Guide.rules(self, target: FieldPath, source: FieldPath) -> Rules {
@@ -218,14 +243,13 @@ pub fn Guide.reaches_into_target(self, group: FieldPath) -> Bool {
 }
 
 pub fn Guide.reaches_into_source(self, group: FieldPath) -> Bool {
-  [@paired_sources, @dropped].any(marks => marks.any(mark => group.encloses(mark.path)))
-    or @absences.any(each => group.encloses(each.mark.path))
+  [@paired_sources, @dropped, @nil_marks].any(marks => marks.any(mark => group.encloses(mark.path)))
 }
 
 // Fails if a hint about a field would be ignored, because the group around it is dealt with whole.
 pub fn Guide.check_obeyed(self, decisions: [Decision]) {
   // A field that a hint pairs is read by itself, even if its group is converted as well.
-  unread = @absences.map(each => each.mark).filter(mark => not @has_source(mark.path)) + @dropped
+  unread = @nil_marks.filter(mark => not @has_source(mark.path)) + @dropped
   for decision in decisions {
     fail_if_inside(decision.target, @targets)
     if decision.choice is :paired(source, _) { fail_if_inside(source, unread) }
@@ -245,11 +269,14 @@ fn names_group(model: Model, top: TypeId, at: FieldPath, name: FieldName) -> Boo
 }
 
 // Returns none if the hint isn't about the group at `at`. In a struct that holds itself, a hint
-// with a longer path would take apart every level in turn, so it only counts for the first.
+// with a longer path would take apart every level in turn, so it only does that to the first.
 fn resolve(model: Model, top: TypeId, at: FieldPath, name: FieldName, line: Int) -> Mark? {
   if not names_group(model, top, at, name) { return none }
   if name.path.size > 1 and at.is_recursive(model, top) { return none }
+  follow(model, top, at, name, line)
+}
 
+fn follow(model: Model, top: TypeId, at: FieldPath, name: FieldName, line: Int) -> Mark {
   var path = copy at, written = copy name.record
   for part in name.path {
     group = path.group(model, top)

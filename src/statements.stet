@@ -86,7 +86,7 @@ pub fn Code.fail_if_missing(edit self, pointer: Str, at: Position) {
 }
 
 // Tests the pointers in every layer of a value.
-fn Code.fail_if_any_missing(edit self, model: Model, src: Place, at: Position) {
+pub fn Code.fail_if_any_missing(edit self, model: Model, src: Place, at: Position) {
   if model.shape(src.type_id) is :pointer(_) {
     @fail_if_missing(src.code, at)
     @fail_if_any_missing(model, src.pointee(model), at)

@@ -113,7 +113,7 @@ fn write_run(edit code: Code, model: Model, guide: Guide, run: [Entry]) {
 
   for entry in run {
     match entry.outcome {
-      :filled(fill) => write_fill(edit code, model, entry.target, fill)
+      :filled(fill) => write_fill(edit code, model, guide, entry.target, fill)
       :unfilled(_) => code.line("// dst.{entry.target.dotted()} is left unfilled.")
     }
   }
@@ -121,7 +121,14 @@ fn write_run(edit code: Code, model: Model, guide: Guide, run: [Entry]) {
   for _ in 0..open_blocks { code.line("}") }
 }
 
-fn write_fill(edit code: Code, model: Model, target: FieldPath, fill: Fill) {
+fn write_fill(edit code: Code, model: Model, guide: Guide, target: FieldPath, fill: Fill) {
+  for path in guide.required_inside(fill.source) {
+    groups = path.optional_groups(model).filter(group => not group.encloses(fill.source))
+    for group in groups { code.line("if src.{group.dotted()} != nil \{") }
+    code.fail_if_any_missing(model, place("src", path), Position { format: path.dotted() })
+    for _ in groups { code.line("}") }
+  }
+
   at = Position { format: fill.source.dotted() }
   code.convert(model, fill.conversion, place("dst", target), place("src", fill.source), at)
 }
