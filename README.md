@@ -70,7 +70,7 @@ nested structs, as in `NFe.Ide.DEmi`. A hint that's mistaken or applies to nothi
 
 `f` is yours, in the output package: a `func(A) B` or a `func(A) (B, error)`. It may be for what
 the fields point to or list. A nil in a required field fails the conversion before `f` is called.
-Hints about a struct's own fields don't apply where `f` takes the whole struct.
+But `require Local.CEP` isn't checked where `f` takes a whole `Local`.
 
 A `use` has to suit the types of some match. A `require` or a `zero` has to name a pointer, or a list
 with pointers among its layers, and that field or one inside it has to have a match. A match counts
