@@ -23,7 +23,7 @@ from collections import Counter
 from pathlib import Path
 
 FAMILIES = 150
-TRIALS = 60  # for each family
+TRIALS = 100  # for each family
 LEAVES = ["Cep", "CEP", "Nome", "Valor", "Uf", "Qtd"]
 GROUPS = ["Emit", "Dest", "Local", "Total"]
 WRAPPERS = ["", "", "", "*", "*", "[]", "[]*"]
@@ -173,18 +173,28 @@ for root in list(old)[::2]:
         hints[f"pair {target} = {source}"] = (target, source)
 
 
-# Returns the report. A hint into a group that's too close to call or is converted whole is rightly
-# refused, and is then taken out. Every other hint has to be accepted.
+# Whether a hint was rightly refused. It may be about a group that's too close to call or converted
+# whole. Or a `require` or a `zero` may have taken a group of its family apart, whose leftover fields
+# then compete with those around it, so that its field no longer has a match.
+def is_rightly_refused(line, message):
+    if " is inside " in message:
+        return True
+    root = hints[line][0].split(".")[0]
+    is_regrouped = any(re.match(rf"(require|zero) {root}(_\w+)?\.\w+\.", other) for other in hints)
+    return is_regrouped and not line.startswith("pair") and re.search("has no match|doesn't apply", message)
+
+
+# Returns the report, once the hints that are rightly refused have been taken out.
 def generate():
     while True:
         Path("hints").write_text("".join(f"{line}\n" for line in hints))
         options = "--from ./old --to ./next --hints hints --out conv/gen.go".split()
         run = subprocess.run([os.environ["PROGRAM"], *options, *old], capture_output=True, text=True)
-        refused = re.match(r"invconv: hint on line (\d+): \S+ is inside ", run.stderr)
-        if not refused:
-            assert run.returncode == 1, run.stderr
+        if run.returncode == 1:
             return run.stdout
-        del hints[list(hints)[int(refused[1]) - 1]]
+        refused = re.match(r"invconv: hint on line (\d+): (.*)", run.stderr)
+        assert refused and is_rightly_refused(line := list(hints)[int(refused[1]) - 1], refused[2]), run.stderr
+        del hints[line]
 
 
 def listed(report, pattern):
