@@ -1,3 +1,4 @@
+import random { Rng }
 import ./golang { Go }
 import ./samples
 
@@ -121,4 +122,82 @@ test hint_problem {
   "pair T.A = T.A\nskip T.A" => "2: line 1 also decides A"
   "skip T.Q\nskip T.Q.CEP"   => "2: Q.CEP is inside Q, which is skipped, too close to call or converted as a whole"
   "drop T.P.CEP"             => "1: P.CEP is inside P, which is skipped, too close to call or converted as a whole"
+}
+
+// A field of a random struct. Its type is a struct with no name if it has `inner` fields.
+data Sample { name: Text, type_name: Text, inner: List<Sample> = [], tag: Text = "" }
+
+// The names are few, so that fields often compete, and by every kind of evidence.
+const sample_names: List<Text> = [
+  "Cep", "CEP", "Uf", "UF", "Home", "HOME", "Work", "HomeCep", "CepWork",
+]
+
+const sample_types: List<Text> = ["int", "int8", "*int", "string", "Place", "*Place", "[]Place"]
+
+fn random_fields(edit rng: Rng, depth: Int) -> List<Sample> {
+  var fields = List<Sample>()
+  for name in rng.sample(sample_names, 4 - depth) {
+    var field = Sample { name, type_name: sample_types[rng.below(sample_types.size)] }
+    if depth < 2 and rng.chance(0.3) {
+      field = Sample { name, type_name: if rng.chance(0.5) { "*" } else { "" } }
+      field.inner = random_fields(edit rng, depth + 1)
+    }
+
+    if rng.chance(0.2) { field.tag = sample_names[rng.below(sample_names.size)] }
+    fields.push(field)
+  }
+
+  // Two fields may have one type, as in `Home, Work struct { … }`.
+  if rng.chance(0.5) { fields[1] = Sample { ..fields[0], name: fields[1].name } }
+  fields
+}
+
+// Declares the fields in the order that their names have in `order`.
+fn declared(fields: [Sample], order: [Text]) -> Text {
+  fields
+    .sorted_by(field => order.find(field.name) else -1)
+    .map(field => {
+      inner = if field.inner.is_empty() { "" } else { "struct \{ {declared(field.inner, order)} }" }
+      "{field.name} {field.type_name}{inner} 'xml:\"{field.tag}\"'"
+    })
+    .join("; ")
+}
+
+fn sorted_plan(from: Str, to: Str) -> List<List<Text>> {
+  planned(from, to).map(line => line.split(' ').map(word => "{word}").sorted()).sorted()
+}
+
+test "the order of the fields makes no difference" (seed: u64) {
+  var rng = random.new(seed), order = copy sample_names
+  for _ in 0..10 {
+    (from, to) = (random_fields(edit rng, 0), random_fields(edit rng, 0))
+    rng.shuffle(edit order)
+    expect sorted_plan(declared(from, order), declared(to, order))
+      == sorted_plan(declared(from, sample_names), declared(to, sample_names))
+  }
+}
+
+// Spells one field in two ways that the other family never uses, so nothing can tell them apart.
+fn with_twins(edit rng: Rng, take fields: List<Sample>) -> List<Sample> {
+  at = rng.below(fields.size)
+  if not fields[at].inner.is_empty() and rng.chance(0.5) {
+    fields[at].inner = with_twins(edit rng, fields[at].inner)
+  } else {
+    fields.push(Sample { ..fields[at], name: "{fields[at].name}__" })
+    fields[at].name.add("_")
+  }
+
+  fields
+}
+
+test "neither of two fields that are alike is ever picked" (seed: u64) {
+  var rng = random.new(seed), order = copy sample_names
+  for _ in 0..10 {
+    twins = declared(with_twins(edit rng, random_fields(edit rng, 0)), order)
+    rng.shuffle(edit order)
+    other = declared(random_fields(edit rng, 0), order)
+    for entry in (planned(twins, other) + planned(other, twins)).join(" ").words() {
+      expect not (entry.contains("=") and entry.contains("_"))
+    }
+  }
 }
