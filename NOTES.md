@@ -9,7 +9,8 @@
 
 ## What must always hold
 1. Every field of my new structs is filled exactly once, or the report lists it as unfilled.
-2. When two matches are equally good, the tool never picks one for me.
+2. When two matches are equally good, the tool never picks one for me. Nor does the order of the
+   fields decide a match.
 3. An integer is never narrowed without a check, on a 32-bit or a 64-bit machine, and no other
    conversion that could lose data is written unless I ask for it.
 4. Every field of my old structs is read, or the report lists it as dropped.
@@ -36,7 +37,8 @@
 - A nil list stays nil, and an empty one stays empty. A new optional group is always made if it's
   filled from fields that aren't in an optional group themselves, even if they're all empty.
 - A value whose pointers form a cycle makes its converter recurse until the stack overflows.
-- A struct with no name is called after the first place that it's found, as in `NFe_Total`.
+- A struct with no name is called after the first place that it's found, as in `NFe_Total`. That
+  name doesn't pair it by type. Only an identical struct does, or the name of a list type around it.
 - A hint on an outer struct overrules one on a nested struct, where it takes that struct apart.
 - When a hint takes a group apart, its leftover fields compete with the outer struct's. So even a
   `require` or a `zero` with a long path can change a match.

@@ -31,8 +31,18 @@ table strength(is_same_name: Bool, is_similar_name: Bool, shares_tag: Bool) -> E
   false | false | false => none
 }
 
-// Only a struct counts. A number or a text says too little about a field's meaning.
-pub fn record_name(model: Model, id: TypeId) -> Text? { model.types[try model.record_in(id)].name }
+// Only a struct counts. A number or a text says too little about a field's meaning. A struct with
+// no name goes by a named list or pointer around it, or else matches only itself. The place that
+// it's called after won't do, since which place is found first depends on the order of the fields.
+pub fn record_name(model: Model, id: TypeId) -> Text? {
+  described = model.types[id]
+  if described.shape is :record(_) {
+    return if described.spelling.starts_with("struct\{") { "#{id}" } else { described.name }
+  }
+
+  inner = try record_name(model, try model.item_of(id))
+  if inner.starts_with("#") and not described.name.is_empty() { described.name } else { inner }
+}
 
 // Compares a field of each of two structs that have been paired.
 pub fn side_by_side(model: Model, target: FieldPath, source: FieldPath) -> Evidence? {

@@ -1,10 +1,14 @@
-import ./golang { Go }
+import ./golang { Go, Sources }
 import ./samples
 
 // Lists each decision as Target=Source, or for a tie as Target?Source|Source.
 fn pairs(from: Str, to: Str) -> Text {
   shared = `type Place struct { CEP string }; type Item struct { N int }`
-  found = Go.describe(samples.families(from, to, shared))
+  pairs_in(samples.families(from, to, shared))
+}
+
+fn pairs_in(job: Sources) -> Text {
+  found = Go.describe(job)
   records = RecordPair { from: found.from_types["T"], to: found.to_types["T"] }
   pair_fields(found, [], records).decisions
     .map(decision => match decision.choice {
@@ -55,6 +59,15 @@ test "a struct's type pairs its field only if it's the one field of that type" {
   expect pairs("Det []Item; N int", "Itens []*Item; M int") == "Itens=Det"
   expect pairs("Home, Pickup Place", "Home, Delivery Place") == "Home=Home Delivery?Pickup"
   expect pairs("Home Place", "Home, Delivery Place") == "Home=Home"
+}
+
+test "a struct with no name is paired by type with itself, or by the name of its list" {
+  expect pairs(`Det struct { N int }`, `Itens []struct { N int }`) == "Itens=Det"
+  job = samples.sources(
+    `type List []struct { A int }; type T struct { Det List }`,
+    `type List []struct { B int }; type T struct { Itens *List }`,
+  )
+  expect pairs_in(job) == "Itens=Det"
 }
 
 test "a field is followed into and out of a group" {

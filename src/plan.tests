@@ -201,3 +201,10 @@ test "neither of two fields that are alike is ever picked" (seed: u64) {
     }
   }
 }
+
+test "a struct with no name isn't paired by the first place that it's found" {
+  (x, y, both) = (`struct { X int }`, `struct { Y int }`, `struct { X, Y int }`)
+  from = "A {x}; B {y}; G struct \{ C {x}; D {y} }"
+  first = each("A, B", "B, A")
+  expect planned(from, "{first} {both}; G struct \{ E {both} }").has("E:no_match -C -D")
+}
