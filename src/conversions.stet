@@ -100,6 +100,40 @@ pub spec fn loses_nothing(
   }
 }
 
+// Whether README.md promises a conversion, for types that have at most `layers` pointers and lists
+// between them. Without this, refusing everything would lose nothing.
+pub spec fn is_promised(model: Model, from: TypeId, to: TypeId, rules: Rules, layers: Size) -> Bool {
+  if from >= model.types.size or to >= model.types.size { return false }
+  if rules.functions.any(each => each.from == from and each.to == to) { return true }
+  if from == to and rules.absence != :is_error and rules.functions.is_empty() { return true }
+  if not model.types[from].is_nameable or not model.types[to].is_nameable { return false }
+
+  source = model.types[from].shape
+  target = model.types[to].shape
+  if source is :pointer(item) {
+    (target is :pointer(_) | :slice(_) or rules.absence != :must_be_kept)
+      and layers > 0
+      and is_promised(model, item, to, rules, layers - 1)
+  } else if target is :pointer(item) {
+    item < model.types.size
+      and model.types[item].is_nameable
+      and layers > 0
+      and is_promised(model, from, item, rules, layers - 1)
+  } else if item_of(target) is some(b) {
+    has_room(source, target)
+      and layers > 0
+      and is_promised(model, item_of(source) else from, b, rules, layers - 1)
+  } else {
+    source is :record(_) and target is :record(_)
+      or source is :integer(_) and target is :integer(_)
+      or every_value_fits(source, target)
+  }
+}
+
+pub spec fn must_convert(model: Model, from: TypeId, to: TypeId, rules: Rules) -> Bool {
+  any layers: Size { is_promised(model, from, to, rules, layers) }
+}
+
 // Whether a conversion fails on a nil that's `depth` pointers and lists into its source.
 spec fn fails_on_nil_at(how: Conversion, depth: Size) -> Bool {
   match how {
@@ -120,6 +154,7 @@ pub spec fn fails_on_every_nil(model: Model, from: TypeId, how: Conversion) -> B
 pub fn find(model: Model, from: TypeId, to: TypeId, rules: Rules) -> Conversion fails Refusal {
   claim if succeeds { loses_nothing(model, from, to, rules, result) }
   claim if succeeds and rules.absence == :is_error { fails_on_every_nil(model, from, result) }
+  claim if must_convert(model, from, to, rules) { succeeds }
 
   source = model.types[from]
   target = model.types[to]
@@ -170,6 +205,8 @@ fn has_work_inside(model: Model, id: TypeId, rules: Rules) -> Bool {
   claim every depth: Size {
     if rules.absence == :is_error and has_pointer_at(model, id, depth) { result }
   }
+
+  claim if result { rules.absence == :is_error or not rules.functions.is_empty() }
 
   item = model.item_of(id) else return false
   has_required_pointer(model, id, rules)

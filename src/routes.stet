@@ -32,6 +32,14 @@ pub spec fn is_leaf(model: Model, record: TypeId, route: [Size]) -> Bool {
   is_leaf(model, inner, route[1..])
 }
 
+// Whether `route` leads through groups to a field, which may be a group too.
+pub spec fn is_field(model: Model, record: TypeId, route: [Size]) -> Bool {
+  if route.size == 0 or route[0] >= fields_of(model, record).size { return false }
+  route.size == 1
+    or group_in(model, fields_of(model, record)[route[0]].type_id) is some(inner)
+      and is_field(model, inner, route[1..])
+}
+
 // Whether the field at `inner` is the one at `outer`, or is nested in it.
 pub spec fn holds(outer: [Size], inner: [Size]) -> Bool {
   outer.size <= inner.size and every i in 0..outer.size { outer[i] == inner[i] }
@@ -51,18 +59,54 @@ pub spec fn holds_nothing_twice(parts: [Route]) -> Bool {
   }
 }
 
+// Whether none of `routes` is a group around `route`.
+pub spec fn is_outermost(route: [Size], routes: [Route]) -> Bool {
+  every size in 1..route.size { not routes.has(route[..size]) }
+}
+
+// Whether the groups on the way from `above` down `route` are opened, and its own field isn't.
+spec fn is_reached(above: [Size], route: [Size], opened: Set<Route>) -> Bool {
+  not opened.has(above + route) and every size in 1..route.size { opened.has(above + route[..size]) }
+}
+
 // Returns the struct's fields in order. A group is replaced by its own fields if one of `wanted`
 // lies inside it, unless the whole group is wanted too.
 pub fn divide(model: Model, record: TypeId, wanted: [Route]) -> List<Route> {
   claim leaves_nothing_out(model, record, result)
   claim holds_nothing_twice(result)
-
-  var opened = Set<Route>()
-  for route in wanted {
-    for size in 1..route.size { opened.add(copy route[..size]) }
+  claim every route in wanted {
+    if is_field(model, record, route) and is_outermost(route, wanted) { result.has(route) }
   }
 
-  for route in wanted { _ = opened.swap_remove(route) }
+  var opened = Set<Route>()
+  for at, route in wanted {
+    invariant every done in wanted[..at] {
+      every size in 1..done.size { opened.has(done[..size]) }
+    }
+
+    for size in 1..route.size {
+      invariant every done in wanted[..at] {
+        every shorter in 1..done.size { opened.has(done[..shorter]) }
+      }
+
+      invariant every shorter in 1..size { opened.has(route[..shorter]) }
+      opened.add(copy route[..size])
+    }
+  }
+
+  for at, route in wanted {
+    invariant every done in wanted[..at] { not opened.has(done) }
+    invariant every each in wanted {
+      every size in 1..each.size { opened.has(each[..size]) or wanted.has(each[..size]) }
+    }
+
+    _ = opened.swap_remove(route)
+  }
+
+  prove every route in wanted {
+    if is_outermost(route, wanted) { is_reached([], route, opened) }
+  }
+
   divide_below(model, record, [], opened)
 }
 
@@ -70,6 +114,9 @@ pub fn divide(model: Model, record: TypeId, wanted: [Route]) -> List<Route> {
 fn divide_below(model: Model, record: TypeId, above: Route, opened: Set<Route>) -> List<Route> {
   claim leaves_nothing_out(model, record, result)
   claim holds_nothing_twice(result)
+  claim every wanted: [Size] {
+    if is_field(model, record, wanted) and is_reached(above, wanted, opened) { result.has(wanted) }
+  }
 
   var parts = List<Route>()
   for at, field in fields_of(model, record) {
@@ -80,13 +127,44 @@ fn divide_below(model: Model, record: TypeId, above: Route, opened: Set<Route>) 
       }
     }
 
+    invariant every wanted: [Size] {
+      if is_field(model, record, wanted) and is_reached(above, wanted, opened) and wanted[0] < at {
+        parts.has(wanted)
+      }
+    }
+
     route = copy above + [at]
     if opened.has(route) and group_in(model, field.type_id) is some(inner) {
-      parts.append(divide_below(model, inner, route, opened).map(rest => [at] + rest))
+      below = divide_below(model, inner, route, opened)
+      prove every wanted: [Size] {
+        if is_field(model, record, wanted) and is_reached(above, wanted, opened) and wanted[0] == at {
+          below.has(wanted[1..]) and wanted == [at] + wanted[1..]
+        }
+      } by { is_reached_below(above, wanted, opened) }
+
+      parts.append(below.map(rest => [at] + rest))
     } else {
+      prove every wanted: [Size] {
+        if is_field(model, record, wanted) and is_reached(above, wanted, opened) and wanted[0] == at {
+          wanted == [at]
+        }
+      } by { is_reached_below(above, wanted, opened) }
+
       parts.push([at])
     }
   }
 
   parts
+}
+
+proof fn is_reached_below(above: [Size], route: [Size], opened: Set<Route>) {
+  require route.size > 0, is_reached(above, route, opened)
+  claim opened.has(above + [route[0]]) == (route.size > 1)
+  claim is_reached(above + [route[0]], route[1..], opened)
+
+  prove route[..1] == [route[0]]
+  prove above + [route[0]] + route[1..] == above + route
+  prove every size in 1..route.size - 1 {
+    above + [route[0]] + route[1..][..size] == above + route[..size + 1]
+  }
 }
