@@ -102,7 +102,13 @@ pub spec fn loses_nothing(
 
 // Whether README.md promises a conversion, for types that have at most `layers` pointers and lists
 // between them. Without this, refusing everything would lose nothing.
-pub spec fn is_promised(model: Model, from: TypeId, to: TypeId, rules: Rules, layers: Size) -> Bool {
+pub spec fn is_promised(
+  model: Model,
+  from: TypeId,
+  to: TypeId,
+  rules: Rules,
+  layers: Size,
+) -> Bool {
   if from >= model.types.size or to >= model.types.size { return false }
   if rules.functions.any(each => each.from == from and each.to == to) { return true }
   if from == to and rules.absence != :is_error and rules.functions.is_empty() { return true }

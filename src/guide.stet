@@ -155,7 +155,7 @@ fn Guide.enter_uses(edit self, model: Model, hints: [Hint], decisions: [Decision
   var types = Set<(TypeId, TypeId, Bool)>()
   for decision in decisions {
     for source in decision.choice.sources() {
-      types.add((source.type_id(), decision.target.type_id(), @absence(source) == :is_error))
+      types.add((source.type_id(), decision.target.type_id(), @absence(source.route) == :is_error))
     }
   }
 
@@ -220,8 +220,8 @@ pub fn Guide.drops(self, path: FieldPath) -> Bool {
   @dropped.any(mark => mark.path.route == path.route)
 }
 
-pub fn Guide.absence(self, source: FieldPath) -> Absence {
-  @absences.first_where(each => each.mark.path.route == source.route)?.absence else :must_be_kept
+pub fn Guide.absence(self, source: [Size]) -> Absence {
+  @absences.first_where(each => each.mark.path.route == source)?.absence else :must_be_kept
 }
 
 // The required fields inside a group. The group's own conversion may know nothing of them.
@@ -235,7 +235,7 @@ pub fn Guide.has_via(self, target: FieldPath) -> Bool { @vias.has(target.route) 
 
 pub fn Guide.rules(self, target: FieldPath, source: FieldPath) -> Rules {
   functions: List<Function> = if @vias.get(target.route) is some(via) { [via] } else { @functions }
-  Rules { absence: @absence(source), functions }
+  Rules { absence: @absence(source.route), functions }
 }
 
 pub fn Guide.reaches_into_target(self, group: FieldPath) -> Bool {

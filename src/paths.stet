@@ -10,7 +10,7 @@ pub data Step {
 }
 
 // A path with no steps stands for the struct itself.
-pub data FieldPath { route: Route = [], steps: List<Step> = [] }
+pub data FieldPath { route: Route = [], steps: List<Step> = [] } where route.size == steps.size
 
 // Drops what spellings of one name differ in, so that Endereço, endereco and ENDE_RECO are alike.
 pub fn name_key(name: Str) -> Text {
@@ -69,13 +69,42 @@ pub fn FieldPath.dotted(self) -> Text { @steps.map(step => step.field.name).join
 
 // Whether `inner` is nested in this field.
 pub fn FieldPath.encloses(self, inner: FieldPath) -> Bool {
+  claim result == routes.is_inside(inner.route, @route)
+
   inner.route.size > @route.size and inner.route.first_items(@route.size) == @route
+}
+
+// Whether the first `size` steps of a path lead to a group around it that's reached by a pointer.
+pub spec fn is_optional_group(model: Model, path: FieldPath, size: Int) -> Bool {
+  0 < size < path.steps.size
+    and model.types.get(path.steps[size - 1].field.type_id) is some(described)
+    and described.shape is :pointer(_)
+}
+
+pub spec fn leads_to(group: FieldPath, path: FieldPath) -> Bool {
+  group.steps.size <= path.steps.size
+    and group.route == path.route[..group.steps.size]
+    and group.steps == path.steps[..group.steps.size]
 }
 
 // The groups around this field that are reached by a pointer, outermost first.
 pub fn FieldPath.optional_groups(self, model: Model) -> List<FieldPath> {
+  claim every group in result {
+    leads_to(group, self) and is_optional_group(model, self, group.steps.size)
+  }
+
+  claim every size in 1..@steps.size {
+    if is_optional_group(model, self, size) { result.any(group => group.steps.size == size) }
+  }
+
+  claim every i in 0..result.size {
+    every j in 0..i { result[j].steps.size < result[i].steps.size }
+  }
+
   var groups = List<FieldPath>()
   for size in 1..@steps.size {
+    invariant every group in groups { group.steps.size < size }
+
     if model.shape(@steps[size - 1].field.type_id) is :pointer(_) {
       groups.push(FieldPath { route: copy @route[..size], steps: copy @steps[..size] })
     }

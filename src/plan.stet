@@ -6,7 +6,7 @@ import ./hints { Hint, HintError }
 import ./model { Model, RecordPair }
 import ./pairing { Pairing }
 import ./paths { FieldPath }
-import ./rounds { Choice }
+import ./rounds { Choice, Decision }
 import ./routes { Route }
 
 pub data Fill { source: FieldPath, evidence: Evidence, conversion: Conversion }
@@ -65,6 +65,47 @@ fn records_needed(model: Model, entry: Entry) -> RecordPair? {
   }
 }
 
+// Whether a decision is about a real field, and no other is about that field or a group around it.
+spec fn stands_alone(
+  model: Model,
+  records: RecordPair,
+  decision: Decision,
+  paired: Pairing,
+) -> Bool {
+  routes.is_field(model, records.to, decision.target.route) and every other in paired.decisions {
+    other == decision or not routes.holds(other.target.route, decision.target.route)
+  }
+}
+
+// Whether nothing in the target group is paired with a field outside the source group.
+spec fn is_only_filled_from(target: [Size], source: [Size], paired: Pairing) -> Bool {
+  every other in paired.decisions {
+    if other.choice is :paired(from, _) and routes.is_inside(other.target.route, target) {
+      routes.is_inside(from.route, source)
+    }
+  }
+}
+
+// Whether the target, or a group around it, stays nil whenever a group around the source is nil.
+spec fn keeps_absence(model: Model, source: FieldPath, target: FieldPath, paired: Pairing) -> Bool {
+  every size in 1..source.steps.size {
+    if paths.is_optional_group(model, source, size)
+        and paired.guide.absence(source.route[..size]) == :must_be_kept {
+      model.shape(target.type_id()) is :pointer(_) | :slice(_)
+        or any around in 1..target.steps.size {
+          paths.is_optional_group(model, target, around)
+            and is_only_filled_from(target.route[..around], source.route[..size], paired)
+        }
+    }
+  }
+}
+
+spec fn must_fill(model: Model, source: FieldPath, target: FieldPath, paired: Pairing) -> Bool {
+  rules = paired.guide.rules(target, source)
+  conversions.must_convert(model, source.type_id(), target.type_id(), rules)
+    and keeps_absence(model, source, target, paired)
+}
+
 fn plan_converter(model: Model, records: RecordPair, paired: Pairing) -> Converter {
   // **Every target field has exactly one entry,** its own or that of a group that it's in.
   claim routes.leaves_nothing_out(
@@ -98,8 +139,33 @@ fn plan_converter(model: Model, records: RecordPair, paired: Pairing) -> Convert
 
   // **A nil pointer in a required field always fails the conversion that reads it.**
   claim every entry in result.entries {
-    if entry.outcome is :filled(fill) and paired.guide.absence(fill.source) == :is_error {
+    if entry.outcome is :filled(fill) and paired.guide.absence(fill.source.route) == :is_error {
       conversions.fails_on_every_nil(model, fill.source.type_id(), fill.conversion)
+    }
+  }
+
+  // **A field is only filled from the source that it was paired with.**
+  claim every entry in result.entries {
+    if entry.outcome is :filled(fill) {
+      any decision in paired.decisions {
+        decision.target.route == entry.target.route
+          and decision.choice == :paired(fill.source, fill.evidence)
+      }
+    }
+  }
+
+  // **A missing group never becomes zeros,** unless a hint says what its nil means.
+  claim every entry in result.entries {
+    if entry.outcome is :filled(fill) { keeps_absence(model, fill.source, entry.target, paired) }
+  }
+
+  // **A pair is never refused without cause.**
+  claim every decision in paired.decisions {
+    if decision.choice is :paired(source, _) and stands_alone(model, records, decision, paired) {
+      any entry in result.entries {
+        entry.target.route == decision.target.route
+          and (entry.outcome is :filled(_) or not must_fill(model, source, entry.target, paired))
+      }
     }
   }
 
@@ -150,9 +216,11 @@ fn outcome_for(model: Model, target: FieldPath, choice: read Choice?, paired: Pa
 // Whether the source's group may be missing with nothing in the target to show it. The target shows
 // it by being nil, or by being in an optional group that only that source group fills.
 fn hides_absence(model: Model, source: FieldPath, target: FieldPath, paired: Pairing) -> Bool {
+  claim result == not keeps_absence(model, source, target, paired)
+
   groups = source.optional_groups(model)
   source_group =
-    groups.last_where(group => paired.guide.absence(group) == :must_be_kept) else return false
+    groups.last_where(group => paired.guide.absence(group.route) == :must_be_kept) else return false
   if conversions.can_be_absent(model.shape(target.type_id())) { return false }
   target_group = target.optional_groups(model).pop() else return true
   paired.decisions.any(other => {

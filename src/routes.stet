@@ -45,6 +45,10 @@ pub spec fn holds(outer: [Size], inner: [Size]) -> Bool {
   outer.size <= inner.size and every i in 0..outer.size { outer[i] == inner[i] }
 }
 
+pub spec fn is_inside(inner: [Size], group: [Size]) -> Bool {
+  group.size < inner.size and holds(group, inner)
+}
+
 pub spec fn leaves_nothing_out(model: Model, record: TypeId, parts: [Route]) -> Bool {
   every leaf: [Size] {
     if is_leaf(model, record, leaf) {
@@ -66,7 +70,8 @@ pub spec fn is_outermost(route: [Size], routes: [Route]) -> Bool {
 
 // Whether the groups on the way from `above` down `route` are opened, and its own field isn't.
 spec fn is_reached(above: [Size], route: [Size], opened: Set<Route>) -> Bool {
-  not opened.has(above + route) and every size in 1..route.size { opened.has(above + route[..size]) }
+  not opened.has(above + route)
+    and every size in 1..route.size { opened.has(above + route[..size]) }
 }
 
 // Returns the struct's fields in order. A group is replaced by its own fields if one of `wanted`
@@ -90,6 +95,7 @@ pub fn divide(model: Model, record: TypeId, wanted: [Route]) -> List<Route> {
       }
 
       invariant every shorter in 1..size { opened.has(route[..shorter]) }
+
       opened.add(copy route[..size])
     }
   }
@@ -137,18 +143,26 @@ fn divide_below(model: Model, record: TypeId, above: Route, opened: Set<Route>) 
     if opened.has(route) and group_in(model, field.type_id) is some(inner) {
       below = divide_below(model, inner, route, opened)
       prove every wanted: [Size] {
-        if is_field(model, record, wanted) and is_reached(above, wanted, opened) and wanted[0] == at {
+        if is_field(model, record, wanted)
+            and is_reached(above, wanted, opened)
+            and wanted[0] == at {
           below.has(wanted[1..]) and wanted == [at] + wanted[1..]
         }
-      } by { is_reached_below(above, wanted, opened) }
+      } by {
+        is_reached_below(above, wanted, opened)
+      }
 
       parts.append(below.map(rest => [at] + rest))
     } else {
       prove every wanted: [Size] {
-        if is_field(model, record, wanted) and is_reached(above, wanted, opened) and wanted[0] == at {
+        if is_field(model, record, wanted)
+            and is_reached(above, wanted, opened)
+            and wanted[0] == at {
           wanted == [at]
         }
-      } by { is_reached_below(above, wanted, opened) }
+      } by {
+        is_reached_below(above, wanted, opened)
+      }
 
       parts.push([at])
     }

@@ -96,7 +96,7 @@ fn write_run(edit code: Code, model: Model, guide: Guide, run: [Entry]) {
   var open_blocks = 0
   if run[0].outcome is :filled(fill) {
     for group in fill.source.optional_groups(model) {
-      if guide.absence(group) == :is_error {
+      if guide.absence(group.route) == :is_error {
         code.fail_if_missing(place("src", group).code, Position { format: group.dotted() })
       } else {
         code.line("if src.{group.dotted()} != nil \{")
