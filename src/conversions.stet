@@ -17,10 +17,20 @@ pub type Conversion =
 
 // What's done to each value, once the pointers and lists around it are dealt with.
 pub fn Conversion.innermost(self) -> Conversion {
+  claim every last: Conversion { ends_in(self, last) == (result == last) }
+
   match self {
     :if_present(inner) | :required(inner) | :screened(inner) => inner.innermost()
     :allocate(inner) | :each(inner) | :single(inner) => inner.innermost()
     :assign | :cast | :checked(_) | :record | :call(_) => self
+  }
+}
+
+pub spec fn ends_in(how: Conversion, last: Conversion) -> Bool {
+  match how {
+    :if_present(inner) | :required(inner) | :screened(inner) => ends_in(inner, last)
+    :allocate(inner) | :each(inner) | :single(inner) => ends_in(inner, last)
+    :assign | :cast | :checked(_) | :record | :call(_) => how == last
   }
 }
 

@@ -81,8 +81,25 @@ pub fn Model.holds_pointer(self, id: TypeId) -> Bool {
   @shape(id) is :pointer(_) or @item_of(id) is some(item) and @holds_pointer(item)
 }
 
+// Whether the struct `record` is found after going into `depth` of a type's pointers and lists.
+pub spec fn has_record_at(model: Model, id: TypeId, depth: Size, record: TypeId) -> Bool {
+  if id >= model.types.size { return false }
+  match model.types[id].shape {
+    :record(_) => depth == 0 and id == record
+    :pointer(item) | :slice(item) => depth > 0 and has_record_at(model, item, depth - 1, record)
+    :array(array) => depth > 0 and has_record_at(model, array.item, depth - 1, record)
+    else => false
+  }
+}
+
 // The struct that a type is, points to or lists.
 pub fn Model.record_in(self, id: TypeId) -> TypeId? {
+  claim every depth: Size {
+    every record: TypeId {
+      if has_record_at(self, id, depth, record) { result == record }
+    }
+  }
+
   if @shape(id) is :record(_) { id } else { @record_in(try @item_of(id)) }
 }
 

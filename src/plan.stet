@@ -3,7 +3,7 @@ import ./conversions { Conversion, Refusal }
 import ./evidence { Evidence }
 import ./guide { Guide }
 import ./hints { Hint, HintError }
-import ./model { Model, RecordPair }
+import ./model { Model, RecordPair, has_record_at }
 import ./pairing { Pairing }
 import ./paths { FieldPath }
 import ./rounds { Choice, Decision }
@@ -28,14 +28,63 @@ pub type Converter {
   pub readonly guide: Guide,
 }
 
+// Whether an entry leaves the fields inside it to the converter for `nested`.
+spec fn leaves_to(model: Model, entry: Entry, nested: RecordPair) -> Bool {
+  entry.outcome is :filled(fill)
+    and conversions.ends_in(fill.conversion, :record)
+    and (any depth: Size {
+      has_record_at(model, fill.source.type_id(), depth, nested.from)
+    })
+    and any depth: Size {
+      has_record_at(model, entry.target.type_id(), depth, nested.to)
+    }
+}
+
 // Plans a converter for each of `roots`, and then for each pair of structs that those need.
 pub fn plan(model: Model, hints: [Hint], roots: [RecordPair]) -> List<Converter> {
+  // **Each struct that's asked for or nested has exactly one converter.**
+  claim if succeeds {
+    every root in roots { result.any(converter => converter.records == root) }
+  }
+
+  claim if succeeds {
+    every converter in result {
+      every entry in converter.entries {
+        every nested: RecordPair {
+          if leaves_to(model, entry, nested) { result.any(other => other.records == nested) }
+        }
+      }
+    }
+  }
+
+  claim if succeeds { result.all_distinct(converter => converter.records) }
+
   var wanted = List<RecordPair>(), converters = List<Converter>()
   for root in roots { wanted.push_unique(root) }
   while converters.size < wanted.size {
+    invariant converters.size <= wanted.size
+    invariant wanted.all_distinct(records => records)
+    invariant every root in roots { wanted.has(root) }
+    invariant every at, converter in converters { converter.records == wanted[at] }
+    invariant every converter in converters {
+      every entry in converter.entries {
+        every nested: RecordPair {
+          if leaves_to(model, entry, nested) { wanted.has(nested) }
+        }
+      }
+    }
+
     next = wanted[converters.size]
     converter = plan_converter(model, next, pairing.pair_fields(model, hints, next))
-    for entry in converter.entries {
+    spec earlier = wanted
+    for at, entry in converter.entries {
+      invariant earlier.is_prefix_of(wanted) and wanted.all_distinct(records => records)
+      invariant every done in converter.entries[..at] {
+        every nested: RecordPair {
+          if leaves_to(model, done, nested) { wanted.has(nested) }
+        }
+      }
+
       if records_needed(model, entry) is some(records) { wanted.push_unique(records) }
     }
 
@@ -57,6 +106,10 @@ pub fn plan(model: Model, hints: [Hint], roots: [RecordPair]) -> List<Converter>
 }
 
 fn records_needed(model: Model, entry: Entry) -> RecordPair? {
+  claim every nested: RecordPair {
+    if leaves_to(model, entry, nested) { result == nested }
+  }
+
   :filled(fill) = entry.outcome else return none
   if fill.conversion.innermost() is not :record { return none }
   RecordPair {
@@ -107,6 +160,8 @@ spec fn must_fill(model: Model, source: FieldPath, target: FieldPath, paired: Pa
 }
 
 fn plan_converter(model: Model, records: RecordPair, paired: Pairing) -> Converter {
+  claim result.records == records
+
   // **Every target field has exactly one entry,** its own or that of a group that it's in.
   claim routes.leaves_nothing_out(
     model,
