@@ -224,8 +224,16 @@ pub fn Guide.absence(self, source: [Size]) -> Absence {
   @absences.first_where(each => each.mark.path.route == source)?.absence else :must_be_kept
 }
 
+pub spec fn Guide.requires(self, path: FieldPath) -> Bool {
+  @absences.any(each => each.absence == :is_error and each.mark.path == path)
+}
+
 // The required fields inside a group. The group's own conversion may know nothing of them.
 pub fn Guide.required_inside(self, group: FieldPath) -> List<FieldPath> {
+  claim every path: FieldPath {
+    if @requires(path) and routes.is_inside(path.route, group.route) { result.has(path) }
+  }
+
   @absences
     .filter(each => each.absence == :is_error and group.encloses(each.mark.path))
     .map(each => each.mark.path)

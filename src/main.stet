@@ -17,6 +17,13 @@ claim before io.save(_, code, _) {
   last Go.format_and_check returned checked and checked.bytes == code
 }
 
+// What's checked is the writer's text, and that's written from the plan.
+claim before Go.format_and_check(_, _, code) { last writer.write returned text and text == code }
+
+claim before writer.write(_, _, converters) {
+  last plan.plan returned planned and identical(planned, converters)
+}
+
 claim before io.save(path, _, _) { last is_replaceable(path) returned true }
 
 // The limits only let it run go list.

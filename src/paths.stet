@@ -65,7 +65,20 @@ pub fn FieldPath.child(self, at: Size, field: Field) -> FieldPath {
 pub fn FieldPath.last(self) -> read Step { @steps[@steps.size - 1] }
 pub fn FieldPath.type_id(self) -> TypeId { @last().field.type_id }
 pub fn FieldPath.is_accessible(self) -> Bool { @steps.all(step => step.field.is_accessible) }
-pub fn FieldPath.dotted(self) -> Text { @steps.map(step => step.field.name).join(".") }
+
+// What `type_id` returns, for claims that need a value even if the path has no steps.
+pub spec fn type_of(path: FieldPath) -> TypeId { path.steps.last()?.field.type_id else 0 }
+
+pub spec fn dotted_names(steps: [Step]) -> [u8] {
+  opaque
+  steps.map(step => step.field.name).join(".")
+}
+
+pub fn FieldPath.dotted(self) -> Text {
+  claim result == dotted_names(@steps)
+
+  @steps.map(step => step.field.name).join(".")
+}
 
 // Whether `inner` is nested in this field.
 pub fn FieldPath.encloses(self, inner: FieldPath) -> Bool {

@@ -1,4 +1,5 @@
 // Writes the Go statements that carry out one conversion. go/format indents them afterwards.
+import ./checks { Value, adds, extends }
 import ./conversions { Conversion }
 import ./model { Model, RecordPair, TypeId }
 import ./numbers { RangeCheck }
@@ -10,6 +11,10 @@ pub data Place { code: Text, type_id: TypeId }
 // variables that fill it.
 pub data Position { format: Text, indexes: List<Text> = [] }
 
+pub spec fn value_at(place: Place, at: Position) -> Value {
+  Value { code: place.code, type_id: place.type_id, loops: at.indexes.size }
+}
+
 pub type Code {
   function_names: Map<RecordPair, Text>,
   pub readonly body: Text = "",
@@ -18,7 +23,18 @@ pub type Code {
 
 pub fn Code.new(take function_names: Map<RecordPair, Text>) -> Code { Code { function_names } }
 
-pub fn Code.line(edit self, text: Str) { @body.add("{text}\n") }
+pub fn Code.line(edit self, text: Str) {
+  claim extends(old @body, @body)
+  claim adds(old @body, @body, text + "\n")
+
+  @body.add("{text}\n")
+}
+
+pub fn Code.close_blocks(edit self, count: Int) {
+  claim extends(old @body, @body)
+
+  for _ in 0..count { @line("}") }
+}
 
 // Returns a type's spelling, and notes the imports that it needs.
 pub fn Code.spell(edit self, model: Model, id: TypeId) -> Text {
@@ -34,6 +50,15 @@ pub fn Code.convert(
   src: Place,
   at: Position,
 ) {
+  claim extends(old @body, @body)
+
+  // **Every check that's planned is written.**
+  claim every line: [u8] {
+    if checks.is_check(model, how, value_at(src, at), dst.type_id, line) {
+      adds(old @body, @body, line)
+    }
+  }
+
   match how {
     :assign => @line("{dst.code} = {src.code}")
     :cast => @cast(model, dst, src)
@@ -43,10 +68,10 @@ pub fn Code.convert(
     }
     :record => {
       name = @function_names[RecordPair { from: src.type_id, to: dst.type_id }]
-      @fail_if("err = {name}({dst.address()}, {src.address()}); err != nil", at, ".%w", ["err"])
+      @call_or_fail("err = {name}({dst.address()}, ", src.address(), at, ".%w")
     }
     :call(function) => if function.can_fail {
-      @fail_if("{dst.code}, err = {function.name}({src.code}); err != nil", at, ": %w", ["err"])
+      @call_or_fail("{dst.code}, err = {function.name}(", src.code, at, ": %w")
     } else {
       @line("{dst.code} = {function.name}({src.code})")
     }
@@ -77,16 +102,28 @@ pub fn Code.convert(
 }
 
 pub fn Code.allocate(edit self, model: Model, pointer: Place) {
+  claim extends(old @body, @body)
+
   item = @spell(model, pointer.pointee(model).type_id)
   @line("{pointer.code} = new({item})")
 }
 
 pub fn Code.fail_if_missing(edit self, pointer: Str, at: Position) {
+  claim extends(old @body, @body)
+  claim adds(old @body, @body, checks.fails_if_nil(pointer))
+
   @fail_if("{pointer} == nil", at, ": is missing", [])
 }
 
 // Tests the pointers in every layer of a value.
 pub fn Code.fail_if_any_missing(edit self, model: Model, src: Place, at: Position) {
+  claim extends(old @body, @body)
+  claim every line: [u8] {
+    every depth: Size {
+      if checks.screens(model, value_at(src, at), depth, line) { adds(old @body, @body, line) }
+    }
+  }
+
   if model.shape(src.type_id) is :pointer(_) {
     @fail_if_missing(src.code, at)
     @fail_if_any_missing(model, src.pointee(model), at)
@@ -98,12 +135,32 @@ pub fn Code.fail_if_any_missing(edit self, model: Model, src: Place, at: Positio
 }
 
 fn Code.fail_if(edit self, condition: Str, at: Position, message: Str, values: List<Text>) {
+  claim extends(old @body, @body)
+  claim adds(old @body, @body, checks.returns_error_if(condition))
+
   @imports.add(`"fmt"`)
   arguments = (at.indexes + values).map(argument => ", {argument}").join("")
   @line("if {condition} \{\nreturn fmt.Errorf(\"{at.format}{message}\"{arguments})\n}")
 }
 
+// `start` is a call that sets err, as far as its last argument.
+fn Code.call_or_fail(edit self, start: Str, argument: Str, at: Position, message: Str) {
+  claim extends(old @body, @body)
+  claim adds(old @body, @body, checks.passes_error_on(argument))
+
+  condition = "{start}{argument}); err != nil"
+  @fail_if(condition, at, message, ["err"])
+  proof checks.adds_its_end(
+    old @body,
+    @body,
+    checks.returns_error_if(condition),
+    checks.passes_error_on(argument),
+  )
+}
+
 fn Code.cast(edit self, model: Model, dst: Place, src: Place) {
+  claim extends(old @body, @body)
+
   target = @spell(model, dst.type_id)
   needs_parentheses = target.starts_with("*") or target.starts_with("<-")
   @line("{dst.code} = {if needs_parentheses { "({target})" } else { target }}({src.code})")
@@ -119,6 +176,13 @@ fn Code.check_range(
   src: Place,
   at: Position,
 ) {
+  claim extends(old @body, @body)
+  claim every line: [u8] {
+    if checks.is_check(model, :checked(check), value_at(src, at), dst.type_id, line) {
+      adds(old @body, @body, line)
+    }
+  }
+
   (:integer(from), :integer(to)) =
     (model.shape(src.type_id), model.shape(dst.type_id)) else panic("only integers are checked")
   wide = if from.is_signed and to.is_signed { "int64({src.code})" } else { "uint64({src.code})" }
@@ -144,6 +208,13 @@ fn Code.convert_items(
   src: Place,
   at: Position,
 ) {
+  claim extends(old @body, @body)
+  claim every line: [u8] {
+    if checks.is_check(model, :each(how), value_at(src, at), dst.type_id, line) {
+      adds(old @body, @body, line)
+    }
+  }
+
   may_be_nil = model.shape(src.type_id) is :slice(_)
   if may_be_nil { @line("if {src.code} != nil \{") }
   if model.shape(dst.type_id) is :slice(_) {
@@ -159,6 +230,11 @@ fn Code.convert_items(
 
 // Begins a loop over a list, and returns its variable and the position of its item.
 fn Code.open_loop(edit self, list: Place, at: Position) -> (Text, Position) {
+  claim extends(old @body, @body)
+  claim adds(old @body, @body, checks.loops_over(value_at(list, at)))
+  claim result.0 == checks.index_in(at.indexes.size)
+    and result.1.indexes.size == at.indexes.size + 1
+
   index: Text = if at.indexes.is_empty() { "i" } else { "i{at.indexes.size + 1}" }
   @line("for {index} := range {list.code} \{")
   (index, Position { format: "{at.format}[%d]", indexes: at.indexes + [index] })

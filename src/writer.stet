@@ -1,10 +1,12 @@
 // Writes the Go file: a function that fills each planned struct, and an exported one for each root.
 import unicode
+import ./checks { Value, adds, extends }
 import ./guide { Guide }
 import ./model { Model, RecordPair }
-import ./paths { FieldPath }
+import ./paths { FieldPath, Step }
 import ./plan { Converter, Entry, Fill }
 import ./statements { Code, Place, Position }
+import ./routes
 
 // The first line of every file that this tool writes, in the form that Go's tools look for.
 pub const marker = "// Code generated by invconv. DO NOT EDIT."
@@ -12,11 +14,73 @@ pub const marker = "// Code generated by invconv. DO NOT EDIT."
 // A pair of structs that the user asked for, and the name of its exported function.
 pub data Root { records: RecordPair, function_name: Text }
 
+spec fn source_value(path: FieldPath) -> Value {
+  Value { code: "src." + paths.dotted_names(path.steps), type_id: paths.type_of(path), loops: 0 }
+}
+
+// Whether `line` is a check that an entry needs: for its own conversion, for an optional group
+// around its source, or for a required field inside its source.
+spec fn needs(model: Model, guide: Guide, entry: Entry, line: [u8]) -> Bool {
+  entry.outcome is :filled(fill)
+    and (checks.is_check(
+      model,
+      fill.conversion,
+      source_value(fill.source),
+      paths.type_of(entry.target),
+      line,
+    )
+      or guards_group(model, guide, fill.source, line)
+      or screens_inside(model, guide, fill.source, line))
+}
+
+spec fn guards_group(model: Model, guide: Guide, source: FieldPath, line: [u8]) -> Bool {
+  any size in 1..source.steps.size {
+    paths.is_optional_group(model, source, size)
+      and line == group_check(guide, source.route[..size], source.steps[..size])
+  }
+}
+
+spec fn group_check(guide: Guide, route: [Size], steps: [Step]) -> [u8] {
+  group = "src." + paths.dotted_names(steps)
+  if guide.absence(route) == :is_error {
+    checks.fails_if_nil(group)
+  } else {
+    checks.skips_if_nil(group)
+  }
+}
+
+spec fn screens_inside(model: Model, guide: Guide, source: FieldPath, line: [u8]) -> Bool {
+  any path: FieldPath {
+    guide.requires(path)
+      and routes.is_inside(path.route, source.route)
+      and any depth: Size { checks.screens(model, source_value(path), depth, line) }
+  }
+}
+
+spec fn any_needs(model: Model, guide: Guide, entries: [Entry], line: [u8]) -> Bool {
+  any entry in entries { needs(model, guide, entry, line) }
+}
+
 pub fn write(model: Model, roots: [Root], converters: [Converter]) -> Text {
+  // **The file has every check that's planned.**
+  claim every converter in converters {
+    every line: [u8] {
+      if any_needs(model, converter.guide, converter.entries, line) { result.bytes.contains(line) }
+    }
+  }
+
   names = filler_names(model, roots, converters)
   var code = Code(names)
   for root in roots { write_root(edit code, model, root, names[root.records]) }
-  for converter in converters {
+  spec start = code.body
+  for at, converter in converters {
+    invariant extends(start, code.body)
+    invariant every done in converters[..at] {
+      every line: [u8] {
+        if any_needs(model, done.guide, done.entries, line) { adds(start, code.body, line) }
+      }
+    }
+
     write_filler(edit code, model, converter, names[converter.records])
   }
 
@@ -71,31 +135,84 @@ fn write_root(edit code: Code, model: Model, root: Root, filler: Str) {
 }
 
 fn write_filler(edit code: Code, model: Model, converter: Converter, name: Str) {
+  claim extends(old code.body, code.body)
+
+  // **Each converter's own function has its checks.**
+  claim every line: [u8] {
+    if any_needs(model, converter.guide, converter.entries, line) {
+      adds(old code.body, code.body, line)
+    }
+  }
+
   from = code.spell(model, converter.records.from)
   to = code.spell(model, converter.records.to)
   code.line("\nfunc {name}(dst *{to}, src *{from}) (err error) \{")
-  for run in converter.entries.chunks_by(entry => groups_of(model, entry)) {
+  runs = runs_of(model, converter.entries)
+  for at, run in runs {
+    invariant extends(old code.body, code.body)
+    invariant every done in runs[..at] {
+      every line: [u8] {
+        if any_needs(model, converter.guide, done, line) { adds(old code.body, code.body, line) }
+      }
+    }
+
     write_run(edit code, model, converter.guide, run)
   }
 
   code.line("return nil\n}")
 }
 
+// Neighbors that are in the same optional groups share the tests for those.
+fn runs_of(model: Model, entries: [Entry]) -> List<[Entry]> {
+  claim every entry in entries {
+    any run in result { run.has(entry) }
+  }
+
+  claim every run in result {
+    every entry in run { shares_groups(model, run[0], entry) }
+  }
+
+  runs = entries.chunks_by(entry => groups_of(model, entry))
+  prove identical(runs.flat_map(run => run), entries)
+  runs
+}
+
 // The optional groups around an entry's source and around its target.
-fn groups_of(model: Model, entry: Entry) -> List<List<Text>> {
-  :filled(fill) = entry.outcome else return []
-  [
-    fill.source.optional_groups(model).map(group => group.dotted()),
-    entry.target.optional_groups(model).map(group => group.dotted()),
-  ]
+fn groups_of(model: Model, entry: Entry) -> (List<FieldPath>, List<FieldPath>)? {
+  :filled(fill) = entry.outcome else return none
+  (fill.source.optional_groups(model), entry.target.optional_groups(model))
+}
+
+// Whether each optional group around `entry`'s source is around `first`'s too.
+spec fn shares_groups(model: Model, first: Entry, entry: Entry) -> Bool {
+  :filled(fill) = entry.outcome else return true
+  first.outcome is :filled(other) and every size in 1..fill.source.steps.size {
+    if paths.is_optional_group(model, fill.source, size) {
+      paths.is_optional_group(model, other.source, size)
+        and other.source.route[..size] == fill.source.route[..size]
+        and other.source.steps[..size] == fill.source.steps[..size]
+    }
+  }
 }
 
 // Writes entries that are all in the same optional groups. The target's groups are only made once
 // the source's are known to be there.
 fn write_run(edit code: Code, model: Model, guide: Guide, run: [Entry]) {
+  proved require every entry in run { shares_groups(model, run[0], entry) }
+  claim extends(old code.body, code.body)
+  claim every line: [u8] {
+    if any_needs(model, guide, run, line) { adds(old code.body, code.body, line) }
+  }
+
   var open_blocks = 0
   if run[0].outcome is :filled(fill) {
-    for group in fill.source.optional_groups(model) {
+    groups = fill.source.optional_groups(model)
+    for at, group in groups {
+      invariant extends(old code.body, code.body)
+      invariant every done in groups[..at] {
+        adds(old code.body, code.body, group_check(guide, done.route, done.steps))
+      }
+
       if guide.absence(group.route) == :is_error {
         code.fail_if_missing(place("src", group).code, Position { format: group.dotted() })
       } else {
@@ -104,29 +221,74 @@ fn write_run(edit code: Code, model: Model, guide: Guide, run: [Entry]) {
       }
     }
 
+    spec guarded = code.body
     for group in run[0].target.optional_groups(model) {
+      invariant extends(guarded, code.body)
+
       code.line("if dst.{group.dotted()} == nil \{")
       code.allocate(model, place("dst", group))
       code.line("}")
     }
   }
 
-  for entry in run {
+  for at, entry in run {
+    invariant extends(old code.body, code.body)
+    invariant every line: [u8] {
+      if run[0].outcome is :filled(fill) and guards_group(model, guide, fill.source, line) {
+        adds(old code.body, code.body, line)
+      }
+    }
+
+    invariant every line: [u8] {
+      if any_needs(model, guide, run[..at], line) { adds(old code.body, code.body, line) }
+    }
+
     match entry.outcome {
       :filled(fill) => write_fill(edit code, model, guide, entry.target, fill)
       :unfilled(_) => code.line("// dst.{entry.target.dotted()} is left unfilled.")
     }
   }
 
-  for _ in 0..open_blocks { code.line("}") }
+  code.close_blocks(open_blocks)
 }
 
 fn write_fill(edit code: Code, model: Model, guide: Guide, target: FieldPath, fill: Fill) {
-  for path in guide.required_inside(fill.source) {
+  claim extends(old code.body, code.body)
+  claim every line: [u8] {
+    if checks.is_check(
+      model,
+      fill.conversion,
+      source_value(fill.source),
+      paths.type_of(target),
+      line,
+    ) or screens_inside(model, guide, fill.source, line) {
+      adds(old code.body, code.body, line)
+    }
+  }
+
+  required = guide.required_inside(fill.source)
+  for done, path in required {
+    invariant extends(old code.body, code.body)
+    invariant every earlier in required[..done] {
+      every line: [u8] {
+        every depth: Size {
+          if checks.screens(model, source_value(earlier), depth, line) {
+            adds(old code.body, code.body, line)
+          }
+        }
+      }
+    }
+
     groups = path.optional_groups(model).filter(group => not group.encloses(fill.source))
-    for group in groups { code.line("if src.{group.dotted()} != nil \{") }
+    spec before = code.body
+    for group in groups {
+      invariant extends(before, code.body)
+
+      code.line("if src.{group.dotted()} != nil \{")
+    }
+
     code.fail_if_any_missing(model, place("src", path), Position { format: path.dotted() })
-    for _ in groups { code.line("}") }
+    code.close_blocks(groups.size)
   }
 
   at = Position { format: fill.source.dotted() }
