@@ -16,10 +16,22 @@ pub table Evidence     | rank: u8 | is_inferred: Bool | explanation: Str {
   moved                | 1        | true              | "by name or tag, at another depth"
 }
 
+spec fn has_key(step: Step, key: Text) -> Bool {
+  opaque
+  step.key == key or step.wire_keys.has(key)
+}
+
 fn by_name_or_tag(target: Step, source: Step) -> Evidence? {
+  claim if result is not none {
+    any key: Text { has_key(target, key) and has_key(source, key) }
+  }
+
+  prove has_key(target, target.key)
+  prove every key in target.wire_keys { has_key(target, key) }
   has_tags = not target.field.tags.is_empty() or not source.field.tags.is_empty()
   shares_tag = has_tags and target.wire_keys.any(key => source.wire_keys.has(key))
-  strength(target.field.name == source.field.name, target.key == source.key, shares_tag)
+  is_similar_name = target.key == source.key
+  strength(is_similar_name and target.field.name == source.field.name, is_similar_name, shares_tag)
 }
 
 table strength(is_same_name: Bool, is_similar_name: Bool, shares_tag: Bool) -> Evidence? {
@@ -44,8 +56,21 @@ pub fn record_name(model: Model, id: TypeId) -> Text? {
   if inner.starts_with("#") and not described.name.is_empty() { described.name } else { inner }
 }
 
+pub type Comparison = side_by_side | across_groups
+
+pub fn compare(model: Model, how: Comparison, target: FieldPath, source: FieldPath) -> Evidence? {
+  claim if result is not none { share_a_clue(model, target, source) }
+
+  match how {
+    :side_by_side => side_by_side(model, target, source)
+    :across_groups => across_groups(target, source)
+  }
+}
+
 // Compares a field of each of two structs that have been paired.
-pub fn side_by_side(model: Model, target: FieldPath, source: FieldPath) -> Evidence? {
+fn side_by_side(model: Model, target: FieldPath, source: FieldPath) -> Evidence? {
+  claim if result is not none { share_a_clue(model, target, source) }
+
   if by_name_or_tag(target.last(), source.last()) is some(found) { return found }
   name = try record_name(model, target.type_id())
   if record_name(model, source.type_id()) == name { :record_type } else { none }
@@ -53,7 +78,11 @@ pub fn side_by_side(model: Model, target: FieldPath, source: FieldPath) -> Evide
 
 // Compares fields that may be nested to different depths. Groups may have been added or removed,
 // but not swapped for others, so CEP matches Entrega.CEP and Retirada.CEP doesn't.
-pub fn across_groups(target: FieldPath, source: FieldPath) -> Evidence? {
+fn across_groups(target: FieldPath, source: FieldPath) -> Evidence? {
+  claim if result is not none {
+    any clue: Text { is_name_of(target, clue) and is_name_of(source, clue) }
+  }
+
   in_target = named_groups(target)
   in_source = named_groups(source)
   own = by_name_or_tag(target.last(), source.last())
@@ -84,16 +113,44 @@ fn is_among(some_groups: [Step], all_groups: [Step]) -> Bool {
 }
 
 // Entrega.CEP may be flattened to EntregaCEP or, in Portuguese order, to CEPEntrega.
+spec fn is_joined_name(path: FieldPath, name: [u8]) -> Bool {
+  if path.steps is [only] {
+    return only.wire_keys.any(key => key == name) or name == only.key
+  }
+
+  keys = path.steps.map(step => step.key)
+  name == keys.join("") or name == keys.reversed().join("")
+}
+
 fn joined_names(path: FieldPath) -> List<Text> {
+  claim every name: Text { result.has(name) == is_joined_name(path, name) }
+
   if path.steps is [only] { return only.wire_keys + [only.key] }
   keys = path.steps.map(step => step.key)
   [keys.join(""), keys.reversed().join("")]
 }
 
+spec fn is_name_of(path: FieldPath, clue: Text) -> Bool {
+  path.steps.last() is some(step) and has_key(step, clue) or is_joined_name(path, clue)
+}
+
+pub spec fn is_clue(model: Model, path: FieldPath, clue: Text) -> Bool {
+  is_name_of(path, clue) or record_name(model, paths.type_of(path)) == clue
+}
+
+pub spec fn share_a_clue(model: Model, target: FieldPath, source: FieldPath) -> Bool {
+  (any clue: Text { is_name_of(target, clue) and is_name_of(source, clue) })
+    or record_name(model, paths.type_of(target)) is some(name) and is_clue(model, source, name)
+}
+
 // Two fields have no evidence between them unless they share one of these, so others needn't be
 // compared.
 pub fn clues(model: Model, path: FieldPath) -> List<Text> {
+  claim every clue: Text {
+    if is_clue(model, path, clue) { result.has(clue) }
+  }
+
   var found = path.last().wire_keys + [path.last().key] + joined_names(path)
-  if record_name(model, path.type_id()) is some(name) { found.push("type {name}") }
+  if record_name(model, path.type_id()) is some(name) { found.push(name) }
   found
 }

@@ -37,12 +37,7 @@ fn Pairing.pair_groups(
     sources: @open_source(model, hints, source),
   }
 
-  round = rounds.hold(
-    model,
-    @guide.functions,
-    fields,
-    (to, from) => evidence.side_by_side(model, to, from),
-  )
+  round = rounds.hold(model, @guide.functions, fields, :side_by_side)
   @spare.targets.extend(round.spare.targets)
   @spare.sources.extend(round.spare.sources)
 
@@ -89,7 +84,7 @@ fn Pairing.pair_spares(edit self, model: Model, hints: [Hint]) {
     @add_source_leaves(model, hints, path, 0, edit leaves.sources)
   }
 
-  @decisions.extend(rounds.hold(model, @guide.functions, leaves, evidence.across_groups).decisions)
+  @decisions.extend(rounds.hold(model, @guide.functions, leaves, :across_groups).decisions)
 }
 
 // The number of paths can grow exponentially with their length, and a field seldom moves far.
