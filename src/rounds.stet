@@ -1,5 +1,5 @@
 // Scores every plausible match between some target and source fields, and has them judged.
-import ./contest { Match }
+import ./contest { Match, Verdict }
 import ./conversions { Rules }
 import ./evidence { Comparison, Evidence, is_clue }
 import ./model { Function, Model }
@@ -26,14 +26,217 @@ pub data Round { decisions: List<Decision>, spare: Fields }
 data Weight { score: u8, evidence: Evidence }
 data Candidate { entry: Match, evidence: Evidence }
 
+// All that a round depends on. Claims know its fields by their positions.
+pub spec data Lineup { model: Model, functions: List<Function>, fields: Fields, how: Comparison }
+
+spec fn Lineup.weight(self, target: Int, source: Int) -> Weight? {
+  weigh(@model, @functions, @how, try @fields.targets.get(target), try @fields.sources.get(source))
+}
+
+// Two fields with no reason to be paired score -1.
+spec fn Lineup.score(self, target: Int, source: Int) -> Int {
+  opaque
+  if @weight(target, source) is some(weight) { weight.score } else { -1 }
+}
+
+spec fn names(choice: Choice, source: FieldPath) -> Bool {
+  choice is :paired(only, _) and only == source or choice is :too_close(all) and all.has(source)
+}
+
+spec fn pairs(decisions: [Decision], target: FieldPath, source: FieldPath) -> Bool {
+  decisions.any(
+    each => each.target == target and each.choice is :paired(only, _) and only == source
+  )
+}
+
+// Whether two fields are paired, or the user is asked about them.
+spec fn Lineup.stands(self, decisions: [Decision], target: Size, source: Size) -> Bool {
+  opaque
+  target < @fields.targets.size and source < @fields.sources.size and decisions.any(each => {
+    each.target == @fields.targets[target] and names(each.choice, @fields.sources[source])
+  })
+}
+
+spec fn Lineup.has_better_target(self, decisions: [Decision], target: Size, source: Size) -> Bool {
+  opaque
+  any other: Size {
+    @score(other, source) > @score(target, source) and @stands(decisions, other, source)
+  }
+}
+
+spec fn Lineup.has_better_source(self, decisions: [Decision], target: Size, source: Size) -> Bool {
+  opaque
+  any other: Size {
+    @score(target, other) > @score(target, source) and @stands(decisions, target, other)
+  }
+}
+
+// Whether every field that suits one of these two as well as they suit each other has gone to a
+// better match of its own.
+spec fn Lineup.has_no_equal(self, decisions: [Decision], target: Size, source: Size) -> Bool {
+  (every rival in 0..@fields.sources.size {
+    rival == source
+      or @score(target, rival) < @score(target, source)
+      or @has_better_target(decisions, target, rival)
+  })
+    and every rival in 0..@fields.targets.size {
+      rival == target
+        or @score(rival, source) < @score(target, source)
+        or @has_better_source(decisions, rival, source)
+    }
+}
+
+pub spec fn Lineup.breaks_no_tie(self, decisions: [Decision]) -> Bool {
+  opaque
+  every decision in decisions {
+    if decision.choice is :paired(paired, _) {
+      any target in 0..@fields.targets.size {
+        any source in 0..@fields.sources.size {
+          decision.target == @fields.targets[target]
+            and paired == @fields.sources[source]
+            and @score(target, source) >= 0
+            and @has_no_equal(decisions, target, source)
+        }
+      }
+    }
+  }
+}
+
+// Whether two fields suit each other better than either suits any other.
+spec fn Lineup.is_clear(self, target: Size, source: Size) -> Bool {
+  @score(target, source) >= 0
+    and (every rival: Size {
+      rival == source or @score(target, rival) < @score(target, source)
+    })
+    and every rival: Size {
+      rival == target or @score(rival, source) < @score(target, source)
+    }
+}
+
+// Whether the candidates are the matches that comparing every two fields would give, each once.
+spec fn Lineup.gives(self, candidates: [Candidate]) -> Bool {
+  (every each in candidates {
+    each.entry.score == @score(each.entry.target, each.entry.source)
+      and each.entry.target < @fields.targets.size
+      and each.entry.source < @fields.sources.size
+  })
+    and candidates.all_distinct(each => (each.entry.target, each.entry.source))
+    and every target: Size {
+      every source: Size {
+        if @score(target, source) >= 0 { lists(candidates, target, source) }
+      }
+    }
+}
+
 // Lets all of these fields compete. Those that are neither paired nor tied are spare.
 pub fn hold(model: Model, functions: [Function], fields: Fields, how: Comparison) -> Round {
+  spec lineup = Lineup { model, functions, fields, how }
+
+  // **No tie is broken.**
+  claim lineup.breaks_no_tie(result.decisions)
+
+  // **A clear winner is always paired.**
+  claim every target in 0..fields.targets.size {
+    every source in 0..fields.sources.size {
+      if lineup.is_clear(target, source) {
+        pairs(result.decisions, fields.targets[target], fields.sources[source])
+      }
+    }
+  }
+
   var candidates = find_candidates(model, functions, fields, how)
   candidates.sort_by(candidate => -Int(candidate.entry.score))
+  prove lineup.gives(candidates)
   verdicts = contest.judge(candidates.map(candidate => candidate.entry))
+  round = settle(fields, candidates, verdicts)
+
+  prove every at, each in candidates {
+    if verdicts[at] != :beaten {
+      lineup.stands(round.decisions, each.entry.target, each.entry.source)
+    }
+  }
+
+  prove every at, each in candidates {
+    every i, rival in candidates {
+      if verdicts[at] == :chosen and i != at and rival.entry.score >= each.entry.score {
+        (rival.entry.target != each.entry.target
+            or lineup.has_better_target(round.decisions, rival.entry.target, rival.entry.source))
+          and (rival.entry.source != each.entry.source
+            or lineup.has_better_source(round.decisions, rival.entry.target, rival.entry.source))
+      }
+    }
+  }
+
+  prove every at, each in candidates {
+    if verdicts[at] == :chosen {
+      lineup.has_no_equal(round.decisions, each.entry.target, each.entry.source)
+    }
+  }
+
+  prove every at, each in candidates {
+    if lineup.is_clear(each.entry.target, each.entry.source) { verdicts[at] == :chosen }
+  }
+
+  round
+}
+
+fn settle(fields: Fields, candidates: [Candidate], verdicts: [Verdict]) -> Round {
+  proved require verdicts.size == candidates.size
+  proved require every each in candidates {
+    each.entry.target < fields.targets.size and each.entry.source < fields.sources.size
+  }
+
+  proved require every i in 0..candidates.size {
+    every j in 0..candidates.size {
+      if verdicts[i] == :chosen
+          and i != j
+          and candidates[i].entry.target == candidates[j].entry.target {
+        verdicts[j] == :beaten
+      }
+    }
+  }
+
+  claim every at, each in candidates {
+    if verdicts[at] != :beaten {
+      result.decisions.any(
+        decision => decision.target == fields.targets[each.entry.target]
+          and names(decision.choice, fields.sources[each.entry.source])
+      )
+    }
+  }
+
+  claim every at, each in candidates {
+    if verdicts[at] == :chosen {
+      pairs(result.decisions, fields.targets[each.entry.target], fields.sources[each.entry.source])
+    }
+  }
+
+  claim every decision in result.decisions {
+    if decision.choice is :paired(source, _) {
+      any at in 0..candidates.size {
+        verdicts[at] == :chosen
+          and decision.target == fields.targets[candidates[at].entry.target]
+          and source == fields.sources[candidates[at].entry.source]
+      }
+    }
+  }
 
   var choices = Map<Size, Choice>(), held_sources = Set<Size>()
   for at, candidate in candidates {
+    invariant every i, each in candidates[..at] {
+      if verdicts[i] != :beaten {
+        choices.get(each.entry.target) is some(choice)
+          and names(choice, fields.sources[each.entry.source])
+          and (choice is :paired(_, _)) == (verdicts[i] == :chosen)
+      }
+    }
+
+    invariant every target, _ in choices {
+      any i in 0..at {
+        candidates[i].entry.target == target and verdicts[i] != :beaten
+      }
+    }
+
     if verdicts[at] == :beaten { continue }
     source = fields.sources[candidate.entry.source]
     held_sources.add(candidate.entry.source)
@@ -47,6 +250,18 @@ pub fn hold(model: Model, functions: [Function], fields: Fields, how: Comparison
 
   var round = Round { decisions: [], spare: Fields {} }
   for at, target in fields.targets {
+    invariant every done in 0..at {
+      if choices.get(done) is some(choice) {
+        round.decisions.any(each => each.target == fields.targets[done] and each.choice == choice)
+      }
+    }
+
+    invariant every each in round.decisions {
+      any done in 0..at {
+        each.target == fields.targets[done] and choices.get(done) == each.choice
+      }
+    }
+
     if choices.get(at) is some(choice) {
       round.decisions.push(Decision { target, choice })
     } else {
@@ -79,26 +294,8 @@ fn weigh(
   Weight { score, evidence: found }
 }
 
-spec fn weight_at(
-  model: Model,
-  functions: [Function],
-  fields: Fields,
-  how: Comparison,
-  target: Int,
-  source: Int,
-) -> Weight? {
-  weigh(model, functions, how, try fields.targets.get(target), try fields.sources.get(source))
-}
-
-spec fn is_real(
-  model: Model,
-  functions: [Function],
-  fields: Fields,
-  how: Comparison,
-  candidate: Candidate,
-) -> Bool {
-  weight_at(model, functions, fields, how, candidate.entry.target, candidate.entry.source)
-      is some(weight)
+spec fn is_real(lineup: Lineup, candidate: Candidate) -> Bool {
+  lineup.weight(candidate.entry.target, candidate.entry.source) is some(weight)
     and weight.score == candidate.entry.score
     and weight.evidence == candidate.evidence
 }
@@ -113,44 +310,47 @@ fn find_candidates(
   fields: Fields,
   how: Comparison,
 ) -> List<Candidate> {
-  claim every candidate in result { is_real(model, functions, fields, how, candidate) }
+  spec lineup = Lineup { model, functions, fields, how }
+  claim every candidate in result { is_real(lineup, candidate) }
+
+  claim result.all_distinct(each => (each.entry.target, each.entry.source))
 
   // **The index hides no rival.** It finds all that comparing every two fields would.
   claim every target in 0..fields.targets.size {
     every source in 0..fields.sources.size {
-      if weight_at(model, functions, fields, how, target, source) is not none {
-        lists(result, target, source)
-      }
+      if lineup.weight(target, source) is not none { lists(result, target, source) }
     }
   }
 
   sources_by_clue = index_by_clue(model, fields.sources)
   var candidates = List<Candidate>()
   for target_at, target in fields.targets {
-    invariant every candidate in candidates { is_real(model, functions, fields, how, candidate) }
+    invariant every candidate in candidates { is_real(lineup, candidate) }
+    invariant every each in candidates { each.entry.target < target_at }
+    invariant candidates.all_distinct(each => (each.entry.target, each.entry.source))
     invariant every done in 0..target_at {
       every source in 0..fields.sources.size {
-        if weight_at(model, functions, fields, how, done, source) is not none {
-          lists(candidates, done, source)
-        }
+        if lineup.weight(done, source) is not none { lists(candidates, done, source) }
       }
     }
 
     likely = sharing_a_clue(model, sources_by_clue, target)
     prove every source in 0..fields.sources.size {
-      if weight_at(model, functions, fields, how, target_at, source) is not none {
-        likely.has(source)
-      }
+      if lineup.weight(target_at, source) is not none { likely.has(source) }
     }
 
     spec earlier = candidates
     for at, source_at in likely {
       invariant earlier.is_prefix_of(candidates)
-      invariant every candidate in candidates { is_real(model, functions, fields, how, candidate) }
+      invariant every each in candidates {
+        each.entry.target < target_at
+          or each.entry.target == target_at and likely[..at].has(each.entry.source)
+      }
+
+      invariant candidates.all_distinct(each => (each.entry.target, each.entry.source))
+      invariant every candidate in candidates { is_real(lineup, candidate) }
       invariant every source in likely[..at] {
-        if weight_at(model, functions, fields, how, target_at, source) is not none {
-          lists(candidates, target_at, source)
-        }
+        if lineup.weight(target_at, source) is not none { lists(candidates, target_at, source) }
       }
 
       weight = weigh(model, functions, how, target, fields.sources[source_at]) else continue
@@ -202,6 +402,7 @@ fn index_by_clue(model: Model, sources: [FieldPath]) -> Index {
 }
 
 fn sharing_a_clue(model: Model, index: Index, target: FieldPath) -> List<Size> {
+  claim result.all_distinct(at => at)
   claim every clue: Text {
     every at: Size {
       if is_clue(model, target, clue) and is_filed(index, clue, at) { result.has(at) }
