@@ -2,7 +2,7 @@
 // A hint about a struct also counts where that struct is a group that's taken apart.
 import ./conversions { Absence, Rules }
 import ./hints { FieldName, Hint, HintError }
-import ./model { Function, Model, RecordPair, TypeId }
+import ./model { Function, Model, RecordPair, TypeId, has_pointer_at }
 import ./paths { FieldPath }
 import ./rounds { Decision }
 import ./routes { Route }
@@ -21,6 +21,72 @@ pub type Guide {
   vias: Map<Route, Function> = Map(),  // by target
   pub readonly functions: List<Function> = [],
   pub readonly lines_used: Set<Int> = Set(),
+}
+
+// Whether a hint's name starts with the struct of the group at `group`.
+spec fn is_about(model: Model, top: TypeId, name: FieldName, group: [Size]) -> Bool {
+  routes.group_at(model, top, group) is some(record)
+    and model.types.get(record) is some(described)
+    and described.name == name.record
+}
+
+// Whether a name in a hint stands for the field at `route`.
+pub spec fn names(model: Model, top: TypeId, name: FieldName, route: [Size]) -> Bool {
+  opaque
+  any group: [Size] {
+    is_about(model, top, name, group) and routes.by_names(model, top, group, name.path) == route
+  }
+}
+
+spec fn can_be_nil(model: Model, top: TypeId, route: [Size]) -> Bool {
+  routes.field_at(model, top, route) is some(field)
+    and any depth: Size { has_pointer_at(model, field.type_id, depth) }
+}
+
+// Whether each absence comes from a hint that names its field, and no `require` or `zero` was
+// missed in a group that has a match inside it.
+pub spec fn Guide.knows_absences(self, model: Model, hints: [Hint], decisions: [Decision]) -> Bool {
+  opaque
+  (every each in @absences { is_hinted(model, @records.from, hints, each) })
+    and every group: [Size] {
+      if encloses_match(decisions, group) {
+        every hint in hints { is_entered(model, @records.from, @absences, group, hint) }
+      }
+    }
+}
+
+spec fn encloses_match(decisions: [Decision], group: [Size]) -> Bool {
+  opaque
+  any decision in decisions {
+    any source: FieldPath {
+      rounds.offers(decision.choice, source) and routes.is_inside(source.route, group)
+    }
+  }
+}
+
+spec fn is_hinted(model: Model, top: TypeId, hints: [Hint], absent: Absent) -> Bool {
+  any hint in hints {
+    hint.advice is :absent(name, absence)
+      and absence == absent.absence
+      and names(model, top, name, absent.mark.path.route)
+  }
+}
+
+spec fn is_entered(
+  model: Model,
+  top: TypeId,
+  absences: [Absent],
+  group: [Size],
+  hint: Hint,
+) -> Bool {
+  if hint.advice is :absent(name, _)
+      and is_about(model, top, name, group)
+      and routes.by_names(model, top, group, name.path) is some(route)
+      and can_be_nil(model, top, route) {
+    absences.any(each => each.mark.path.route == route)
+  } else {
+    true
+  }
 }
 
 pub fn Guide.new(model: Model, hints: [Hint], records: RecordPair) -> Guide {
@@ -101,7 +167,7 @@ pub fn Guide.enter_pair(
   var decisions = List<Decision>()
   for hint in hints {
     :pair(pair) = hint.advice else continue
-    if not names_group(model, @records.from, source, pair.source) { continue }
+    if not names_group(model, @records.from, source.route, pair.source) { continue }
     to = resolve(model, @records.to, target, pair.target, hint.line) else continue
     from = resolve(model, @records.from, source, pair.source, hint.line) else continue
     if not @claim_target(to) { continue }
@@ -121,6 +187,8 @@ pub fn Guide.enter_pair(
 // Takes in each `require`, `zero` and `use` that applies to one of these matches. One that's too
 // close to call or will be refused counts, since the user needs the report to settle it.
 pub fn Guide.enter_matches(edit self, model: Model, hints: [Hint], decisions: [Decision]) {
+  claim if succeeds { @knows_absences(model, hints, decisions) }
+
   @enter_absences(model, hints, decisions)
   @enter_uses(model, hints, decisions)
 }
@@ -128,20 +196,29 @@ pub fn Guide.enter_matches(edit self, model: Model, hints: [Hint], decisions: [D
 // This goes by the sources that are matched, and not by the groups that were taken apart, since a
 // `pair` can read a field from any group.
 fn Guide.enter_absences(edit self, model: Model, hints: [Hint], decisions: [Decision]) {
-  var groups = Set<Route>(), sources = Set<Route>()  // A group comes before those inside it.
-  for decision in decisions {
-    for source in decision.choice.sources() {
-      sources.add(source.route)
-      for size in 0..source.route.size { groups.add(copy source.route[..size]) }
-    }
-  }
+  claim if succeeds { @knows_absences(model, hints, decisions) }
 
-  for route in groups {
-    at = FieldPath.at(model, @records.from, route)
-    for hint in hints {
+  @absences = []
+  sources = matched_sources(decisions)
+  groups = groups_around(sources.keys())
+  ordered = groups.keys()
+  for done, group in ordered {
+    invariant every each in @absences { is_hinted(model, @records.from, hints, each) }
+    invariant every earlier in ordered[..done] {
+      every hint in hints { is_entered(model, @records.from, @absences, earlier, hint) }
+    }
+
+    spec before = @absences
+    for count, hint in hints {
+      invariant before.is_prefix_of(@absences)
+      invariant every each in @absences { is_hinted(model, @records.from, hints, each) }
+      invariant every earlier in hints[..count] {
+        is_entered(model, @records.from, @absences, group, earlier)
+      }
+
       :absent(name, absence) = hint.advice else continue
-      if not names_group(model, @records.from, at, name) { continue }
-      mark = follow(model, @records.from, at, name, hint.line)
+      if not names_group(model, @records.from, group, name) { continue }
+      mark = follow(model, @records.from, group, name, hint.line)
       if not model.holds_pointer(mark.path.type_id()) { continue }
       if sources.has(mark.path.route) or groups.has(mark.path.route) { @lines_used.add(hint.line) }
       if is_first(@absences.map(each => each.mark), mark) {
@@ -149,6 +226,43 @@ fn Guide.enter_absences(edit self, model: Model, hints: [Hint], decisions: [Deci
       }
     }
   }
+}
+
+fn matched_sources(decisions: [Decision]) -> Set<Route> {
+  claim every route: [Size] {
+    result.has(route) == any decision in decisions {
+      any source: FieldPath {
+        rounds.offers(decision.choice, source) and source.route == route
+      }
+    }
+  }
+
+  Set.of(decisions.flat_map(decision => decision.choice.sources().map(source => source.route)))
+}
+
+// A group comes before those inside it.
+fn groups_around(fields: [Route]) -> Set<Route> {
+  claim every group: [Size] {
+    result.has(group) == any route in fields { routes.is_inside(route, group) }
+  }
+
+  var groups = Set<Route>()
+  for done, route in fields {
+    invariant every group: [Size] {
+      groups.has(group) == any earlier in fields[..done] { routes.is_inside(earlier, group) }
+    }
+
+    spec before = groups
+    for size in 0..route.size {
+      invariant every group: [Size] {
+        groups.has(group) == (before.has(group) or group.size < size and routes.holds(group, route))
+      }
+
+      groups.add(copy route[..size])
+    }
+  }
+
+  groups
 }
 
 fn Guide.enter_uses(edit self, model: Model, hints: [Hint], decisions: [Decision]) {
@@ -221,6 +335,12 @@ pub fn Guide.drops(self, path: FieldPath) -> Bool {
 }
 
 pub fn Guide.absence(self, source: [Size]) -> Absence {
+  claim if @absences.any(each => each.mark.path.route == source) {
+    @absences.any(each => each.mark.path.route == source and each.absence == result)
+  } else {
+    result == :must_be_kept
+  }
+
   @absences.first_where(each => each.mark.path.route == source)?.absence else :must_be_kept
 }
 
@@ -242,6 +362,8 @@ pub fn Guide.required_inside(self, group: FieldPath) -> List<FieldPath> {
 pub fn Guide.has_via(self, target: FieldPath) -> Bool { @vias.has(target.route) }
 
 pub fn Guide.rules(self, target: FieldPath, source: FieldPath) -> Rules {
+  claim result.absence == @absence(source.route)
+
   functions: List<Function> = if @vias.get(target.route) is some(via) { [via] } else { @functions }
   Rules { absence: @absence(source.route), functions }
 }
@@ -272,22 +394,37 @@ fn fail_if_inside(group: FieldPath, marks: [Mark]) {
   }
 }
 
-fn names_group(model: Model, top: TypeId, at: FieldPath, name: FieldName) -> Bool {
-  at.group(model, top) is some(record) and model.types[record].name == name.record
+fn names_group(model: Model, top: TypeId, at: [Size], name: FieldName) -> Bool {
+  claim result == is_about(model, top, name, at)
+
+  routes.find_group(model, top, at) is some(record) and model.types[record].name == name.record
 }
 
 // Returns none if the hint isn't about the group at `at`. In a struct that holds itself, a hint
 // with a longer path would take apart every level in turn, so it only does that to the first.
 fn resolve(model: Model, top: TypeId, at: FieldPath, name: FieldName, line: Int) -> Mark? {
-  if not names_group(model, top, at, name) { return none }
+  claim if succeeds and result is some(mark) {
+    mark.line == line and names(model, top, name, mark.path.route)
+  }
+
+  if not names_group(model, top, at.route, name) { return none }
   if name.path.size > 1 and at.is_recursive(model, top) { return none }
-  follow(model, top, at, name, line)
+  follow(model, top, at.route, name, line)
 }
 
-fn follow(model: Model, top: TypeId, at: FieldPath, name: FieldName, line: Int) -> Mark {
-  var path = copy at, written = copy name.record
-  for part in name.path {
-    group = path.group(model, top)
+fn follow(model: Model, top: TypeId, at: Route, name: FieldName, line: Int) -> Mark {
+  claim if succeeds {
+    result.line == line
+      and paths.is_real(model, top, result.path)
+      and routes.by_names(model, top, at, name.path) == result.path.route
+  }
+
+  var path = FieldPath.at(model, top, at), written = copy name.record
+  for done, part in name.path {
+    invariant paths.is_real(model, top, path)
+    invariant routes.by_names(model, top, at, name.path[..done]) == path.route
+
+    group = routes.find_group(model, top, path.route)
       else fail HintError { line, message: "{written} isn't a struct or a pointer to one" }
     fields = routes.fields_of(model, group)
     position = fields.find_where(field => field.name == part)
@@ -299,5 +436,5 @@ fn follow(model: Model, top: TypeId, at: FieldPath, name: FieldName, line: Int) 
     }
   }
 
-  Mark { line, depth: at.steps.size, path }
+  Mark { line, depth: at.size, path }
 }

@@ -15,6 +15,9 @@ pub type Pairing {
 }
 
 pub fn pair_fields(model: Model, hints: [Hint], records: RecordPair) -> Pairing {
+  // **No `require` is missed, and no nil becomes a zero without a `zero` that names its field.**
+  claim if succeeds { result.guide.knows_absences(model, hints, result.decisions) }
+
   var pairing = Pairing { records, guide: Guide(model, hints, records) }
   pairing.pair_groups(model, hints, FieldPath {}, FieldPath {})
   pairing.pair_spares(model, hints)

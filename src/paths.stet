@@ -28,11 +28,19 @@ fn Step.new(field: Field) -> Step {
   Step { field, key, wire_keys }
 }
 
+// Whether a path ends in the field that its route leads to from `top`.
+pub spec fn is_real(model: Model, top: TypeId, path: FieldPath) -> Bool {
+  path.steps.last()?.field == routes.field_at(model, top, path.route)
+}
+
 pub fn FieldPath.at(model: Model, record: TypeId, route: Route) -> FieldPath {
-  claim result.route == route
+  claim result.route == route and is_real(model, record, result)
 
   var steps = List<Step>(), group: TypeId? = record
-  for at in route {
+  for size, at in route {
+    invariant steps.size == size and group == routes.group_at(model, record, route[..size])
+    invariant steps.last()?.field == routes.field_at(model, record, route[..size])
+
     field = routes.fields_of(model, group else panic("a route only leads through groups"))[at]
     steps.push(Step(field))
     group = routes.group_in(model, field.type_id)

@@ -10,7 +10,13 @@ pub type Choice =
   | too_close(List<FieldPath>)  // the sources that the user has to choose among
   | skipped
 
+pub spec fn offers(choice: Choice, source: FieldPath) -> Bool {
+  choice is :paired(only, _) and only == source or choice is :too_close(all) and all.has(source)
+}
+
 pub fn Choice.sources(self) -> List<FieldPath> {
+  claim every source: FieldPath { result.has(source) == offers(self, source) }
+
   match self {
     :paired(source, _) => [source]
     :too_close(sources) => sources
@@ -39,10 +45,6 @@ spec fn Lineup.score(self, target: Int, source: Int) -> Int {
   if @weight(target, source) is some(weight) { weight.score } else { -1 }
 }
 
-spec fn names(choice: Choice, source: FieldPath) -> Bool {
-  choice is :paired(only, _) and only == source or choice is :too_close(all) and all.has(source)
-}
-
 spec fn pairs(decisions: [Decision], target: FieldPath, source: FieldPath) -> Bool {
   decisions.any(
     each => each.target == target and each.choice is :paired(only, _) and only == source
@@ -53,7 +55,7 @@ spec fn pairs(decisions: [Decision], target: FieldPath, source: FieldPath) -> Bo
 spec fn Lineup.stands(self, decisions: [Decision], target: Size, source: Size) -> Bool {
   opaque
   target < @fields.targets.size and source < @fields.sources.size and decisions.any(each => {
-    each.target == @fields.targets[target] and names(each.choice, @fields.sources[source])
+    each.target == @fields.targets[target] and offers(each.choice, @fields.sources[source])
   })
 }
 
@@ -200,7 +202,7 @@ fn settle(fields: Fields, candidates: [Candidate], verdicts: [Verdict]) -> Round
     if verdicts[at] != :beaten {
       result.decisions.any(
         decision => decision.target == fields.targets[each.entry.target]
-          and names(decision.choice, fields.sources[each.entry.source])
+          and offers(decision.choice, fields.sources[each.entry.source])
       )
     }
   }
@@ -226,7 +228,7 @@ fn settle(fields: Fields, candidates: [Candidate], verdicts: [Verdict]) -> Round
     invariant every i, each in candidates[..at] {
       if verdicts[i] != :beaten {
         choices.get(each.entry.target) is some(choice)
-          and names(choice, fields.sources[each.entry.source])
+          and offers(choice, fields.sources[each.entry.source])
           and (choice is :paired(_, _)) == (verdicts[i] == :chosen)
       }
     }

@@ -25,6 +25,34 @@ pub fn group_in(model: Model, id: TypeId) -> TypeId? {
   }
 }
 
+// The struct of the group at `route`. An empty route stands for `top` itself.
+pub spec fn group_at(model: Model, top: TypeId, route: [Size]) -> TypeId? {
+  last = route.last() else return top
+  fields = fields_of(model, try group_at(model, top, route[..route.size - 1]))
+  group_in(model, (try fields.get(last)).type_id)
+}
+
+pub spec fn field_at(model: Model, top: TypeId, route: [Size]) -> Field? {
+  last = try route.last()
+  fields_of(model, try group_at(model, top, route[..route.size - 1])).get(last)
+}
+
+// Where some names of fields lead, from the group at `start`.
+pub spec fn by_names(model: Model, top: TypeId, start: [Size], names: [Text]) -> List<Size>? {
+  last = names.last() else return start
+  group = try by_names(model, top, start, names[..names.size - 1])
+  fields = fields_of(model, try group_at(model, top, group))
+  group + [try fields.find_where(field => field.name == last)]
+}
+
+pub fn find_group(model: Model, top: TypeId, route: [Size]) -> TypeId? {
+  claim result == group_at(model, top, route)
+
+  last = route.last() else return top
+  fields = fields_of(model, try find_group(model, top, route[..route.size - 1]))
+  group_in(model, (try fields.get(last)).type_id)
+}
+
 // Whether `route` leads through groups to a field that isn't one.
 pub spec fn is_leaf(model: Model, record: TypeId, route: [Size]) -> Bool {
   if route.size == 0 or route[0] >= fields_of(model, record).size { return false }
