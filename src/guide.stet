@@ -1,8 +1,8 @@
 // The hints that bear on one converter, with their names resolved to paths from its two structs.
 // A hint about a struct also counts where that struct is a group that's taken apart.
-import ./conversions { Absence, Rules }
+import ./conversions { Absence, Conversion, Rules }
 import ./hints { FieldName, Hint, HintError }
-import ./model { Function, Model, RecordPair, TypeId, has_pointer_at }
+import ./model { Function, Model, RecordPair, TypeId, has_pointer, has_pointer_at }
 import ./paths { FieldPath }
 import ./rounds { Decision }
 import ./routes { Route }
@@ -12,7 +12,7 @@ data Mark { line: Int, depth: Size, path: FieldPath }
 data Absent { mark: Mark, absence: Absence }
 
 pub type Guide {
-  records: RecordPair,
+  pub readonly records: RecordPair,
   targets: List<Mark> = [],  // paired or skipped
   paired_sources: List<Mark> = [],
   dropped: List<Mark> = [],
@@ -89,7 +89,72 @@ spec fn is_entered(
   }
 }
 
+// Whether a `skip`, `pair` or `drop` names a field that this converter has set aside.
+spec fn Guide.is_marked(self, model: Model, hint: Hint) -> Bool {
+  match hint.advice {
+    :skip(name) => @targets.any(mark => names(model, @records.to, name, mark.path.route))
+    :pair(pair) => @targets.any(mark => names(model, @records.to, pair.target, mark.path.route))
+      and any source: [Size] { names(model, @records.from, pair.source, source) }
+    :drop(name) => @dropped.any(mark => names(model, @records.from, name, mark.path.route))
+    :absent(_, _) | :use_function(_) => false
+  }
+}
+
+// Whether a function can do the last part of a conversion that loses nothing.
+spec fn can_serve(model: Model, function: Function, from: TypeId, to: TypeId) -> Bool {
+  opaque
+  any how: Conversion {
+    any rules: Rules {
+      conversions.ends_in(how, :call(function))
+        and conversions.loses_nothing(model, from, to, rules, how)
+    }
+  }
+}
+
+// Whether a `require` or a `zero` names a pointer that has a match, or has one inside it, or a
+// `use` names a function that suits a match.
+spec fn bears_on(model: Model, top: TypeId, hint: Hint, decisions: [Decision]) -> Bool {
+  opaque
+  any decision in decisions {
+    any source: FieldPath {
+      rounds.offers(decision.choice, source) and match hint.advice {
+        :absent(name, _) => any route: [Size] {
+          names(model, top, name, route)
+            and routes.holds(route, source.route)
+            and routes.field_at(model, top, route) is some(field)
+            and has_pointer(model, field.type_id)
+        }
+        :use_function(name) => any function in model.functions {
+          function.name == name
+            and can_serve(model, function, paths.type_of(source), paths.type_of(decision.target))
+        }
+        :pair(_) | :skip(_) | :drop(_) => false
+      }
+    }
+  }
+}
+
+pub spec fn Guide.applies(self, model: Model, hint: Hint, decisions: [Decision]) -> Bool {
+  @is_marked(model, hint) or bears_on(model, @records.from, hint, decisions)
+}
+
+// Whether each line that counts as used has a hint that applies.
+pub spec fn Guide.counts_fairly(self, model: Model, hints: [Hint], decisions: [Decision]) -> Bool {
+  every line in @lines_used {
+    any hint in hints { hint.line == line and @applies(model, hint, decisions) }
+  }
+}
+
+// The same, while the fields are still being paired.
+pub spec fn Guide.counts_only_marks(self, model: Model, hints: [Hint]) -> Bool {
+  every line in @lines_used {
+    any hint in hints { hint.line == line and @is_marked(model, hint) }
+  }
+}
+
 pub fn Guide.new(model: Model, hints: [Hint], records: RecordPair) -> Guide {
+  claim if succeeds { result.records == records and result.lines_used.is_empty() }
+
   var guide = Guide { records }
   for hint in hints {
     :use_function(name) = hint.advice else continue
@@ -115,8 +180,10 @@ fn find_function(model: Model, name: Str, line: Int) -> Function {
 // A function may be for the fields' own types, or for what they point to or list. Being optional
 // doesn't count against a source, since a hint can settle that.
 fn suits(model: Model, function: Function, from: TypeId, to: TypeId, is_required: Bool) -> Bool {
+  claim if result { can_serve(model, function, from, to) }
+
   rules = Rules { absence: if is_required { :is_error } else { :is_zero }, functions: [function] }
-  (conversions.find(model, from, to, rules).innermost() is :call(_)) catch _ { false }
+  (conversions.find(model, from, to, rules).innermost() == :call(function)) catch _ { false }
 }
 
 fn check_fit(model: Model, function: Function, from: TypeId, to: TypeId, line: Int) {
@@ -130,8 +197,13 @@ fn check_fit(model: Model, function: Function, from: TypeId, to: TypeId, line: I
 
 // Takes in the hints about the target group at `at`, and returns the fields that they skip.
 pub fn Guide.enter_target(edit self, model: Model, hints: [Hint], at: FieldPath) -> List<Decision> {
+  proved require @counts_only_marks(model, hints)
+  claim if succeeds { @counts_only_marks(model, hints) }
+
   var decisions = List<Decision>()
   for hint in hints {
+    invariant @counts_only_marks(model, hints)
+
     :skip(name) = hint.advice else continue
     mark = resolve(model, @records.to, at, name, hint.line) else continue
     if @claim_target(mark) {
@@ -143,7 +215,12 @@ pub fn Guide.enter_target(edit self, model: Model, hints: [Hint], at: FieldPath)
 }
 
 pub fn Guide.enter_source(edit self, model: Model, hints: [Hint], at: FieldPath) {
+  proved require @counts_only_marks(model, hints)
+  claim if succeeds { @counts_only_marks(model, hints) }
+
   for hint in hints {
+    invariant @counts_only_marks(model, hints)
+
     match hint.advice {
       :drop(name) => {
         @dropped.push(resolve(model, @records.from, at, name, hint.line) else continue)
@@ -164,8 +241,13 @@ pub fn Guide.enter_pair(
   target: FieldPath,
   source: FieldPath,
 ) -> List<Decision> {
+  proved require @counts_only_marks(model, hints)
+  claim if succeeds { @counts_only_marks(model, hints) }
+
   var decisions = List<Decision>()
   for hint in hints {
+    invariant @counts_only_marks(model, hints)
+
     :pair(pair) = hint.advice else continue
     if not names_group(model, @records.from, source.route, pair.source) { continue }
     to = resolve(model, @records.to, target, pair.target, hint.line) else continue
@@ -187,6 +269,8 @@ pub fn Guide.enter_pair(
 // Takes in each `require`, `zero` and `use` that applies to one of these matches. One that's too
 // close to call or will be refused counts, since the user needs the report to settle it.
 pub fn Guide.enter_matches(edit self, model: Model, hints: [Hint], decisions: [Decision]) {
+  proved require @counts_only_marks(model, hints)
+  claim if succeeds { @counts_fairly(model, hints, decisions) }
   claim if succeeds { @knows_absences(model, hints, decisions) }
 
   @enter_absences(model, hints, decisions)
@@ -196,6 +280,8 @@ pub fn Guide.enter_matches(edit self, model: Model, hints: [Hint], decisions: [D
 // This goes by the sources that are matched, and not by the groups that were taken apart, since a
 // `pair` can read a field from any group.
 fn Guide.enter_absences(edit self, model: Model, hints: [Hint], decisions: [Decision]) {
+  proved require @counts_fairly(model, hints, decisions)
+  claim if succeeds { @counts_fairly(model, hints, decisions) }
   claim if succeeds { @knows_absences(model, hints, decisions) }
 
   @absences = []
@@ -203,6 +289,7 @@ fn Guide.enter_absences(edit self, model: Model, hints: [Hint], decisions: [Deci
   groups = groups_around(sources.keys())
   ordered = groups.keys()
   for done, group in ordered {
+    invariant @counts_fairly(model, hints, decisions)
     invariant every each in @absences { is_hinted(model, @records.from, hints, each) }
     invariant every earlier in ordered[..done] {
       every hint in hints { is_entered(model, @records.from, @absences, earlier, hint) }
@@ -210,6 +297,7 @@ fn Guide.enter_absences(edit self, model: Model, hints: [Hint], decisions: [Deci
 
     spec before = @absences
     for count, hint in hints {
+      invariant @counts_fairly(model, hints, decisions)
       invariant before.is_prefix_of(@absences)
       invariant every each in @absences { is_hinted(model, @records.from, hints, each) }
       invariant every earlier in hints[..count] {
@@ -220,7 +308,12 @@ fn Guide.enter_absences(edit self, model: Model, hints: [Hint], decisions: [Deci
       if not names_group(model, @records.from, group, name) { continue }
       mark = follow(model, @records.from, group, name, hint.line)
       if not model.holds_pointer(mark.path.type_id()) { continue }
-      if sources.has(mark.path.route) or groups.has(mark.path.route) { @lines_used.add(hint.line) }
+      if sources.has(mark.path.route) or groups.has(mark.path.route) {
+        prove names(model, @records.from, name, mark.path.route)
+        prove bears_on(model, @records.from, hint, decisions)
+        @lines_used.add(hint.line)
+      }
+
       if is_first(@absences.map(each => each.mark), mark) {
         @absences.push(Absent { mark, absence })
       }
@@ -266,20 +359,41 @@ fn groups_around(fields: [Route]) -> Set<Route> {
 }
 
 fn Guide.enter_uses(edit self, model: Model, hints: [Hint], decisions: [Decision]) {
-  var types = Set<(TypeId, TypeId, Bool)>()
-  for decision in decisions {
-    for source in decision.choice.sources() {
-      types.add((source.type_id(), decision.target.type_id(), @absence(source.route) == :is_error))
-    }
-  }
+  proved require @counts_fairly(model, hints, decisions)
+  claim if succeeds { @counts_fairly(model, hints, decisions) }
 
+  types = @matched_types(decisions)
   for hint in hints {
+    invariant @counts_fairly(model, hints, decisions)
+
     :use_function(name) = hint.advice else continue
     function = find_function(model, name, hint.line)
     if types.any(((from, to, is_required)) => suits(model, function, from, to, is_required)) {
+      prove bears_on(model, @records.from, hint, decisions)
       @lines_used.add(hint.line)
     }
   }
+}
+
+// The source's type and the target's for each match, and whether the source is required.
+fn Guide.matched_types(self, decisions: [Decision]) -> Set<(TypeId, TypeId, Bool)> {
+  claim every types in result {
+    any decision in decisions {
+      any source: FieldPath {
+        rounds.offers(decision.choice, source)
+          and types.0 == paths.type_of(source)
+          and types.1 == paths.type_of(decision.target)
+      }
+    }
+  }
+
+  Set.of(
+    decisions.flat_map(
+      decision => decision.choice.sources().map(
+        source => (source.type_id(), decision.target.type_id(), @absence(source.route) == :is_error)
+      )
+    )
+  )
 }
 
 // Says why an unused hint does nothing here, if its function or field was at least found.

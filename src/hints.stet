@@ -17,8 +17,12 @@ pub data Hint { line: Int, advice: Advice }
 pub data HintError { line: Int, message: Text }
 
 pub fn parse(text: Str) -> List<Hint> {
+  claim if succeeds { result.all_distinct(hint => hint.line) }
+
   var hints = List<Hint>()
   for at, whole_line in text.trim_prefix("\u{feff}").lines() {
+    invariant every hint in hints { hint.line <= at }
+
     line = at + 1
     spaced = whole_line.cut('#').0.replace("=", " = ")
     words = spaced.words().list()

@@ -62,20 +62,39 @@ pub fn Model.item_of(self, id: TypeId) -> TypeId? {
 }
 
 // Whether a pointer is found after going into `depth` of a type's pointers and lists.
-pub spec fn has_pointer_at(model: Model, id: TypeId, depth: Size) -> Bool {
+pub spec fn has_pointer_at(model: Model, id: TypeId, depth: Int) -> Bool {
   if id >= model.types.size { return false }
   match model.types[id].shape {
-    :pointer(item) => depth == 0 or has_pointer_at(model, item, depth - 1)
+    :pointer(item) => depth == 0 or depth > 0 and has_pointer_at(model, item, depth - 1)
     :slice(item) => depth > 0 and has_pointer_at(model, item, depth - 1)
     :array(array) => depth > 0 and has_pointer_at(model, array.item, depth - 1)
     else => false
   }
 }
 
+pub spec data Depth { layers: Int }  // It has no limit, as an `any depth: Size` would.
+
+pub spec fn has_pointer(model: Model, id: TypeId) -> Bool {
+  any depth: Depth { has_pointer_at(model, id, depth.layers) }
+}
+
+proof fn has_pointer_somewhere(model: Model, id: TypeId, depth: Depth) {
+  claim if has_pointer_at(model, id, depth.layers) { has_pointer(model, id) }
+}
+
 // Whether a type is a pointer, or a list with pointers among its layers.
 pub fn Model.holds_pointer(self, id: TypeId) -> Bool {
   claim every depth: Size {
     if has_pointer_at(self, id, depth) { result }
+  }
+
+  claim if result { has_pointer(self, id) }
+
+  proof has_pointer_somewhere(self, id, Depth { layers: 0 })
+  prove every depth: Depth {
+    if has_pointer_at(self, id, depth.layers + 1) { has_pointer(self, id) }
+  } by {
+    has_pointer_somewhere(self, id, Depth { layers: depth.layers + 1 })
   }
 
   @shape(id) is :pointer(_) or @item_of(id) is some(item) and @holds_pointer(item)

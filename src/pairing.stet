@@ -15,6 +15,10 @@ pub type Pairing {
 }
 
 pub fn pair_fields(model: Model, hints: [Hint], records: RecordPair) -> Pairing {
+  claim if succeeds {
+    result.guide.records == records and result.guide.counts_fairly(model, hints, result.decisions)
+  }
+
   // **No `require` is missed, and no nil becomes a zero without a `zero` that names its field.**
   claim if succeeds { result.guide.knows_absences(model, hints, result.decisions) }
 
@@ -34,6 +38,9 @@ fn Pairing.pair_groups(
   target: FieldPath,
   source: FieldPath,
 ) {
+  proved require @guide.counts_only_marks(model, hints)
+  claim if succeeds { @guide.counts_only_marks(model, hints) }
+
   hinted = @guide.enter_pair(model, hints, target, source)
   fields = Fields {
     targets: @open_target(model, hints, target),
@@ -50,6 +57,8 @@ fn Pairing.pair_groups(
   }
 
   for decision in hinted + round.decisions {
+    invariant @guide.counts_only_marks(model, hints)
+
     @decide(model, hints, doubt_common_type(model, groups, decision))
   }
 }
@@ -57,6 +66,9 @@ fn Pairing.pair_groups(
 // Paired groups are left to a converter of their own, unless a hint reaches into either. Then both
 // are taken apart here, so that no field is filled first by that converter and again by the hint.
 fn Pairing.decide(edit self, model: Model, hints: [Hint], decision: Decision) {
+  proved require @guide.counts_only_marks(model, hints)
+  claim if succeeds { @guide.counts_only_marks(model, hints) }
+
   target = decision.target
   if decision.choice is :paired(source, _)
       and (@guide.reaches_into_target(target) or @guide.reaches_into_source(source))
@@ -77,13 +89,20 @@ fn Pairing.decide(edit self, model: Model, hints: [Hint], decision: Decision) {
 
 // Only the groups that found no partner are searched for fields that have moved.
 fn Pairing.pair_spares(edit self, model: Model, hints: [Hint]) {
+  proved require @guide.counts_only_marks(model, hints)
+  claim if succeeds { @guide.counts_only_marks(model, hints) }
+
   spare = replace(edit @spare, Fields {})
   var leaves = Fields {}
   for path in spare.targets {
+    invariant @guide.counts_only_marks(model, hints)
+
     @add_target_leaves(model, hints, path, 0, edit leaves.targets)
   }
 
   for path in spare.sources {
+    invariant @guide.counts_only_marks(model, hints)
+
     @add_source_leaves(model, hints, path, 0, edit leaves.sources)
   }
 
@@ -107,11 +126,16 @@ fn Pairing.add_target_leaves(
   depth: Int,
   edit leaves: List<FieldPath>,
 ) {
+  proved require @guide.counts_only_marks(model, hints)
+  claim if succeeds { @guide.counts_only_marks(model, hints) }
+
   if not is_searched(model, @records.to, path, depth) and not @guide.reaches_into_target(path) {
     return leaves.push(path)
   }
 
   for child in @open_target(model, hints, path) {
+    invariant @guide.counts_only_marks(model, hints)
+
     @add_target_leaves(model, hints, child, depth + 1, edit leaves)
   }
 }
@@ -124,11 +148,16 @@ fn Pairing.add_source_leaves(
   depth: Int,
   edit leaves: List<FieldPath>,
 ) {
+  proved require @guide.counts_only_marks(model, hints)
+  claim if succeeds { @guide.counts_only_marks(model, hints) }
+
   if not is_searched(model, @records.from, path, depth) and not @guide.reaches_into_source(path) {
     return leaves.push(path)
   }
 
   for child in @open_source(model, hints, path) {
+    invariant @guide.counts_only_marks(model, hints)
+
     @add_source_leaves(model, hints, child, depth + 1, edit leaves)
   }
 }
@@ -140,6 +169,9 @@ fn Pairing.open_target(
   hints: [Hint],
   group: FieldPath,
 ) -> List<FieldPath> {
+  proved require @guide.counts_only_marks(model, hints)
+  claim if succeeds { @guide.counts_only_marks(model, hints) }
+
   skipped = @guide.enter_target(model, hints, group)
   @decisions.append(skipped)
   group.children(model, @records.to)
@@ -152,6 +184,9 @@ fn Pairing.open_source(
   hints: [Hint],
   group: FieldPath,
 ) -> List<FieldPath> {
+  proved require @guide.counts_only_marks(model, hints)
+  claim if succeeds { @guide.counts_only_marks(model, hints) }
+
   @guide.enter_source(model, hints, group)
   group.children(model, @records.from)
     .filter(path => path.is_accessible() and not @guide.has_source(path))

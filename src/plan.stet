@@ -26,6 +26,7 @@ pub type Converter {
   pub readonly entries: List<Entry>,
   pub readonly dropped: List<FieldPath>,
   pub readonly guide: Guide,
+  decisions: ProofOnly<List<Decision>>,  // the matches that the entries were made from
 }
 
 // Whether an entry leaves the fields inside it to the converter for `nested`.
@@ -42,6 +43,15 @@ spec fn leaves_to(model: Model, entry: Entry, nested: RecordPair) -> Bool {
 
 // Plans a converter for each of `roots`, and then for each pair of structs that those need.
 pub fn plan(model: Model, hints: [Hint], roots: [RecordPair]) -> List<Converter> {
+  proved require hints.all_distinct(hint => hint.line)
+
+  // **A hint that applies to nothing is never accepted.**
+  claim if succeeds {
+    every hint in hints {
+      result.any(converter => converter.guide.applies(model, hint, converter.decisions))
+    }
+  }
+
   // **Each struct that's asked for or nested has exactly one converter.**
   claim if succeeds {
     every root in roots { result.any(converter => converter.records == root) }
@@ -64,6 +74,10 @@ pub fn plan(model: Model, hints: [Hint], roots: [RecordPair]) -> List<Converter>
   while converters.size < wanted.size {
     invariant converters.size <= wanted.size
     invariant wanted.all_distinct(records => records)
+    invariant every converter in converters {
+      converter.guide.counts_fairly(model, hints, converter.decisions)
+    }
+
     invariant every root in roots { wanted.has(root) }
     invariant every at, converter in converters { converter.records == wanted[at] }
     invariant every converter in converters {
@@ -92,7 +106,11 @@ pub fn plan(model: Model, hints: [Hint], roots: [RecordPair]) -> List<Converter>
   }
 
   // A hint that does nothing is probably misspelled, or left over from an earlier revision.
-  for hint in hints {
+  for at, hint in hints {
+    invariant every done in hints[..at] {
+      converters.any(converter => converter.guide.lines_used.has(done.line))
+    }
+
     if not converters.any(converter => converter.guide.lines_used.has(hint.line)) {
       reasons = converters.filter_map(converter => converter.guide.why_unused(model, hint))
       fail HintError {
@@ -161,6 +179,7 @@ spec fn must_fill(model: Model, source: FieldPath, target: FieldPath, paired: Pa
 
 fn plan_converter(model: Model, records: RecordPair, paired: Pairing) -> Converter {
   claim result.records == records
+  claim identical(result.guide, paired.guide) and identical(result.decisions, paired.decisions)
 
   // **Every target field has exactly one entry,** its own or that of a group that it's in.
   claim routes.leaves_nothing_out(
@@ -237,6 +256,7 @@ fn plan_converter(model: Model, records: RecordPair, paired: Pairing) -> Convert
     entries,
     dropped: unread.map(route => FieldPath.at(model, records.from, route)),
     guide: paired.guide,
+    decisions: proof_only(paired.decisions),
   }
 }
 
