@@ -199,6 +199,7 @@ fn check_fit(model: Model, function: Function, from: TypeId, to: TypeId, line: I
 pub fn Guide.enter_target(edit self, model: Model, hints: [Hint], at: FieldPath) -> List<Decision> {
   proved require @counts_only_marks(model, hints)
   claim if succeeds { @counts_only_marks(model, hints) }
+  claim if succeeds { result.all(decision => decision.choice is :skipped) }
 
   var decisions = List<Decision>()
   for hint in hints {
@@ -233,6 +234,22 @@ pub fn Guide.enter_source(edit self, model: Model, hints: [Hint], at: FieldPath)
   }
 }
 
+// Whether a `pair` hint names both of these fields.
+pub spec fn asks_for(
+  model: Model,
+  hints: [Hint],
+  records: RecordPair,
+  target: [Size],
+  source: [Size],
+) -> Bool {
+  opaque
+  any hint in hints {
+    hint.advice is :pair(pair)
+      and names(model, records.to, pair.target, target)
+      and names(model, records.from, pair.source, source)
+  }
+}
+
 // Takes in the hints about two groups that are paired, and returns the pairs that they make.
 pub fn Guide.enter_pair(
   edit self,
@@ -243,10 +260,20 @@ pub fn Guide.enter_pair(
 ) -> List<Decision> {
   proved require @counts_only_marks(model, hints)
   claim if succeeds { @counts_only_marks(model, hints) }
+  claim if succeeds {
+    every decision in result {
+      decision.choice is :paired(from, _)
+        and asks_for(model, hints, @records, decision.target.route, from.route)
+    }
+  }
 
   var decisions = List<Decision>()
   for hint in hints {
     invariant @counts_only_marks(model, hints)
+    invariant every decision in decisions {
+      decision.choice is :paired(named, _)
+        and asks_for(model, hints, @records, decision.target.route, named.route)
+    }
 
     :pair(pair) = hint.advice else continue
     if not names_group(model, @records.from, source.route, pair.source) { continue }

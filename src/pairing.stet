@@ -1,10 +1,10 @@
 // Decides which source field, if any, belongs with each field of a target struct.
-import ./evidence
+import ./evidence { Comparison }
 import ./guide { Guide }
 import ./hints { Hint }
 import ./model { Model, RecordPair, TypeId }
 import ./paths { FieldPath }
-import ./rounds { Decision, Fields }
+import ./rounds { Decision, Fields, Lineup, Round }
 import ./routes
 
 pub type Pairing {
@@ -12,11 +12,36 @@ pub type Pairing {
   pub readonly guide: Guide,
   pub readonly decisions: List<Decision> = [],  // a target that has none has no match
   spare: Fields = Fields {},
+  held: ProofOnly<List<Held>> = proof_only([]),
+}
+
+// A round that was held: who took part, and what came of it.
+spec data Held { lineup: Lineup, decisions: List<Decision> }
+
+// Whether a decision pairs two fields only as a hint asks, or as a round that broke no tie did.
+pub spec fn Pairing.is_no_guess(self, model: Model, hints: [Hint], decision: Decision) -> Bool {
+  :paired(source, _) = decision.choice else return true
+  guide.asks_for(model, hints, @records, decision.target.route, source.route)
+    or any round in @held {
+      round.decisions.has(decision)
+        and identical(round.lineup.model, model)
+        and round.lineup.breaks_no_tie(round.decisions)
+    }
+}
+
+spec fn Pairing.is_sound(self, model: Model, hints: [Hint]) -> Bool {
+  @guide.records == @records
+    and @guide.counts_only_marks(model, hints)
+    and every decision in @decisions { @is_no_guess(model, hints, decision) }
 }
 
 pub fn pair_fields(model: Model, hints: [Hint], records: RecordPair) -> Pairing {
   claim if succeeds {
     result.guide.records == records and result.guide.counts_fairly(model, hints, result.decisions)
+  }
+
+  claim if succeeds {
+    every decision in result.decisions { result.is_no_guess(model, hints, decision) }
   }
 
   // **No `require` is missed, and no nil becomes a zero without a `zero` that names its field.**
@@ -30,6 +55,13 @@ pub fn pair_fields(model: Model, hints: [Hint], records: RecordPair) -> Pairing 
   pairing
 }
 
+fn Pairing.hold(edit self, model: Model, fields: Fields, how: Comparison) -> Round {
+  round = rounds.hold(model, @guide.functions, fields, how)
+  spec lineup = Lineup { model, functions: @guide.functions, fields, how }
+  @held = proof_only(@held + [Held { lineup, decisions: round.decisions }])
+  round
+}
+
 // Pairs the fields of two groups that belong together: first by hints, and then side by side.
 fn Pairing.pair_groups(
   edit self,
@@ -38,8 +70,8 @@ fn Pairing.pair_groups(
   target: FieldPath,
   source: FieldPath,
 ) {
-  proved require @guide.counts_only_marks(model, hints)
-  claim if succeeds { @guide.counts_only_marks(model, hints) }
+  proved require @is_sound(model, hints)
+  claim if succeeds { @is_sound(model, hints) and (old @held).is_prefix_of(@held) }
 
   hinted = @guide.enter_pair(model, hints, target, source)
   fields = Fields {
@@ -47,7 +79,7 @@ fn Pairing.pair_groups(
     sources: @open_source(model, hints, source),
   }
 
-  round = rounds.hold(model, @guide.functions, fields, :side_by_side)
+  round = @hold(model, fields, :side_by_side)
   @spare.targets.extend(round.spare.targets)
   @spare.sources.extend(round.spare.sources)
 
@@ -56,8 +88,10 @@ fn Pairing.pair_groups(
     to: target.group(model, @records.to) else panic("only groups are paired"),
   }
 
+  spec entered = @held
   for decision in hinted + round.decisions {
-    invariant @guide.counts_only_marks(model, hints)
+    invariant entered.is_prefix_of(@held)
+    invariant @is_sound(model, hints) and (old @held).is_prefix_of(@held)
 
     @decide(model, hints, doubt_common_type(model, groups, decision))
   }
@@ -66,8 +100,8 @@ fn Pairing.pair_groups(
 // Paired groups are left to a converter of their own, unless a hint reaches into either. Then both
 // are taken apart here, so that no field is filled first by that converter and again by the hint.
 fn Pairing.decide(edit self, model: Model, hints: [Hint], decision: Decision) {
-  proved require @guide.counts_only_marks(model, hints)
-  claim if succeeds { @guide.counts_only_marks(model, hints) }
+  proved require @is_sound(model, hints) and @is_no_guess(model, hints, decision)
+  claim if succeeds { @is_sound(model, hints) and (old @held).is_prefix_of(@held) }
 
   target = decision.target
   if decision.choice is :paired(source, _)
@@ -89,24 +123,25 @@ fn Pairing.decide(edit self, model: Model, hints: [Hint], decision: Decision) {
 
 // Only the groups that found no partner are searched for fields that have moved.
 fn Pairing.pair_spares(edit self, model: Model, hints: [Hint]) {
-  proved require @guide.counts_only_marks(model, hints)
-  claim if succeeds { @guide.counts_only_marks(model, hints) }
+  proved require @is_sound(model, hints)
+  claim if succeeds { @is_sound(model, hints) and (old @held).is_prefix_of(@held) }
 
   spare = replace(edit @spare, Fields {})
   var leaves = Fields {}
   for path in spare.targets {
-    invariant @guide.counts_only_marks(model, hints)
+    invariant @is_sound(model, hints) and (old @held).is_prefix_of(@held)
 
     @add_target_leaves(model, hints, path, 0, edit leaves.targets)
   }
 
   for path in spare.sources {
-    invariant @guide.counts_only_marks(model, hints)
+    invariant @is_sound(model, hints) and (old @held).is_prefix_of(@held)
 
     @add_source_leaves(model, hints, path, 0, edit leaves.sources)
   }
 
-  @decisions.extend(rounds.hold(model, @guide.functions, leaves, :across_groups).decisions)
+  round = @hold(model, leaves, :across_groups)
+  @decisions.extend(round.decisions)
 }
 
 // The number of paths can grow exponentially with their length, and a field seldom moves far.
@@ -126,15 +161,15 @@ fn Pairing.add_target_leaves(
   depth: Int,
   edit leaves: List<FieldPath>,
 ) {
-  proved require @guide.counts_only_marks(model, hints)
-  claim if succeeds { @guide.counts_only_marks(model, hints) }
+  proved require @is_sound(model, hints)
+  claim if succeeds { @is_sound(model, hints) and (old @held).is_prefix_of(@held) }
 
   if not is_searched(model, @records.to, path, depth) and not @guide.reaches_into_target(path) {
     return leaves.push(path)
   }
 
   for child in @open_target(model, hints, path) {
-    invariant @guide.counts_only_marks(model, hints)
+    invariant @is_sound(model, hints) and (old @held).is_prefix_of(@held)
 
     @add_target_leaves(model, hints, child, depth + 1, edit leaves)
   }
@@ -148,15 +183,15 @@ fn Pairing.add_source_leaves(
   depth: Int,
   edit leaves: List<FieldPath>,
 ) {
-  proved require @guide.counts_only_marks(model, hints)
-  claim if succeeds { @guide.counts_only_marks(model, hints) }
+  proved require @is_sound(model, hints)
+  claim if succeeds { @is_sound(model, hints) and (old @held).is_prefix_of(@held) }
 
   if not is_searched(model, @records.from, path, depth) and not @guide.reaches_into_source(path) {
     return leaves.push(path)
   }
 
   for child in @open_source(model, hints, path) {
-    invariant @guide.counts_only_marks(model, hints)
+    invariant @is_sound(model, hints) and (old @held).is_prefix_of(@held)
 
     @add_source_leaves(model, hints, child, depth + 1, edit leaves)
   }
@@ -169,8 +204,8 @@ fn Pairing.open_target(
   hints: [Hint],
   group: FieldPath,
 ) -> List<FieldPath> {
-  proved require @guide.counts_only_marks(model, hints)
-  claim if succeeds { @guide.counts_only_marks(model, hints) }
+  proved require @is_sound(model, hints)
+  claim if succeeds { @is_sound(model, hints) and (old @held).is_prefix_of(@held) }
 
   skipped = @guide.enter_target(model, hints, group)
   @decisions.append(skipped)
@@ -184,8 +219,8 @@ fn Pairing.open_source(
   hints: [Hint],
   group: FieldPath,
 ) -> List<FieldPath> {
-  proved require @guide.counts_only_marks(model, hints)
-  claim if succeeds { @guide.counts_only_marks(model, hints) }
+  proved require @is_sound(model, hints)
+  claim if succeeds { @is_sound(model, hints) and (old @held).is_prefix_of(@held) }
 
   @guide.enter_source(model, hints, group)
   group.children(model, @records.from)

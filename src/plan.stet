@@ -26,7 +26,7 @@ pub type Converter {
   pub readonly entries: List<Entry>,
   pub readonly dropped: List<FieldPath>,
   pub readonly guide: Guide,
-  decisions: ProofOnly<List<Decision>>,  // the matches that the entries were made from
+  paired: ProofOnly<Pairing>,  // what the entries were made from
 }
 
 // Whether an entry leaves the fields inside it to the converter for `nested`.
@@ -41,6 +41,20 @@ spec fn leaves_to(model: Model, entry: Entry, nested: RecordPair) -> Bool {
     }
 }
 
+// Whether each field is filled from a source that a hint names, or that won a round with no tie.
+spec fn guesses_nothing(model: Model, hints: [Hint], converter: Converter) -> Bool {
+  opaque
+  every entry in converter.entries {
+    if entry.outcome is :filled(fill) {
+      any decision in converter.paired.decisions {
+        decision.target.route == entry.target.route
+          and decision.choice == :paired(fill.source, fill.evidence)
+          and converter.paired.is_no_guess(model, hints, decision)
+      }
+    }
+  }
+}
+
 // Plans a converter for each of `roots`, and then for each pair of structs that those need.
 pub fn plan(model: Model, hints: [Hint], roots: [RecordPair]) -> List<Converter> {
   proved require hints.all_distinct(hint => hint.line)
@@ -48,8 +62,13 @@ pub fn plan(model: Model, hints: [Hint], roots: [RecordPair]) -> List<Converter>
   // **A hint that applies to nothing is never accepted.**
   claim if succeeds {
     every hint in hints {
-      result.any(converter => converter.guide.applies(model, hint, converter.decisions))
+      result.any(converter => converter.guide.applies(model, hint, converter.paired.decisions))
     }
+  }
+
+  // **No tie is broken.**
+  claim if succeeds {
+    every converter in result { guesses_nothing(model, hints, converter) }
   }
 
   // **Each struct that's asked for or nested has exactly one converter.**
@@ -75,9 +94,10 @@ pub fn plan(model: Model, hints: [Hint], roots: [RecordPair]) -> List<Converter>
     invariant converters.size <= wanted.size
     invariant wanted.all_distinct(records => records)
     invariant every converter in converters {
-      converter.guide.counts_fairly(model, hints, converter.decisions)
+      converter.guide.counts_fairly(model, hints, converter.paired.decisions)
     }
 
+    invariant every converter in converters { guesses_nothing(model, hints, converter) }
     invariant every root in roots { wanted.has(root) }
     invariant every at, converter in converters { converter.records == wanted[at] }
     invariant every converter in converters {
@@ -179,7 +199,7 @@ spec fn must_fill(model: Model, source: FieldPath, target: FieldPath, paired: Pa
 
 fn plan_converter(model: Model, records: RecordPair, paired: Pairing) -> Converter {
   claim result.records == records
-  claim identical(result.guide, paired.guide) and identical(result.decisions, paired.decisions)
+  claim identical(result.guide, paired.guide) and identical(result.paired, paired)
 
   // **Every target field has exactly one entry,** its own or that of a group that it's in.
   claim routes.leaves_nothing_out(
@@ -256,7 +276,7 @@ fn plan_converter(model: Model, records: RecordPair, paired: Pairing) -> Convert
     entries,
     dropped: unread.map(route => FieldPath.at(model, records.from, route)),
     guide: paired.guide,
-    decisions: proof_only(paired.decisions),
+    paired: proof_only(paired),
   }
 }
 

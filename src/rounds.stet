@@ -33,7 +33,7 @@ data Weight { score: u8, evidence: Evidence }
 data Candidate { entry: Match, evidence: Evidence }
 
 // All that a round depends on. Claims know its fields by their positions.
-pub spec data Lineup { model: Model, functions: List<Function>, fields: Fields, how: Comparison }
+pub data Lineup { model: Model, functions: List<Function>, fields: Fields, how: Comparison }
 
 spec fn Lineup.weight(self, target: Int, source: Int) -> Weight? {
   weigh(@model, @functions, @how, try @fields.targets.get(target), try @fields.sources.get(source))
