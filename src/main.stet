@@ -94,6 +94,14 @@ fn split_output(path: Str) -> (Text, Text) {
 
 // Git may have changed the file's line ends, so only the start of its first line is compared.
 fn is_replaceable(path: Path) -> Bool {
+  // **A file that was written by hand is never replaced,** nor is one that couldn't be read.
+  claim if succeeds and result {
+    (last io.read(from, _) returned found
+        and from == path
+        and found.starts_with("// Code generated by invconv."))
+      or io.read(path) failed io.Error { reason: :missing, .. }
+  }
+
   contents = io.read(path) catch io.Error { reason: :missing, .. } { return true }
   contents.starts_with(writer.marker)
 }

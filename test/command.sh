@@ -75,5 +75,13 @@ expect_exit 2 --from ./old/nfe --to ./new/nfe --out conv/mine.go Lote
 expect_text err "wasn't written by invconv"
 cmp first conv/mine.go
 
+# So is one that only quotes the tool's first line, or that another tool wrote.
+for start in "// Mine.\n$(head -n 1 conv/gen.go)" '// Code generated by stringer. DO NOT EDIT.'; do
+  printf "$start\npackage conv\n" | tee first > conv/mine.go
+  expect_exit 2 --from ./old/nfe --to ./new/nfe --out conv/mine.go Lote
+  expect_text err "wasn't written by invconv"
+  cmp first conv/mine.go
+done
+
 expect_exit 0 --help
 expect_text out usage
