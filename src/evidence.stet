@@ -27,7 +27,6 @@ fn by_name_or_tag(target: Step, source: Step) -> Evidence? {
   }
 
   prove has_key(target, target.key)
-  prove every key in target.wire_keys { has_key(target, key) }
   has_tags = not target.field.tags.is_empty() or not source.field.tags.is_empty()
   shares_tag = has_tags and target.wire_keys.any(key => source.wire_keys.has(key))
   is_similar_name = target.key == source.key

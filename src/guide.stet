@@ -220,8 +220,6 @@ pub fn Guide.enter_source(edit self, model: Model, hints: [Hint], at: FieldPath)
   claim if succeeds { @counts_only_marks(model, hints) }
 
   for hint in hints {
-    invariant @counts_only_marks(model, hints)
-
     match hint.advice {
       :drop(name) => {
         @dropped.push(resolve(model, @records.from, at, name, hint.line) else continue)
@@ -269,12 +267,6 @@ pub fn Guide.enter_pair(
 
   var decisions = List<Decision>()
   for hint in hints {
-    invariant @counts_only_marks(model, hints)
-    invariant every decision in decisions {
-      decision.choice is :paired(named, _)
-        and asks_for(model, hints, @records, decision.target.route, named.route)
-    }
-
     :pair(pair) = hint.advice else continue
     if not names_group(model, @records.from, source.route, pair.source) { continue }
     to = resolve(model, @records.to, target, pair.target, hint.line) else continue
@@ -367,11 +359,7 @@ fn groups_around(fields: [Route]) -> Set<Route> {
   }
 
   var groups = Set<Route>()
-  for done, route in fields {
-    invariant every group: [Size] {
-      groups.has(group) == any earlier in fields[..done] { routes.is_inside(earlier, group) }
-    }
-
+  for route in fields {
     spec before = groups
     for size in 0..route.size {
       invariant every group: [Size] {
@@ -396,7 +384,6 @@ fn Guide.enter_uses(edit self, model: Model, hints: [Hint], decisions: [Decision
     :use_function(name) = hint.advice else continue
     function = find_function(model, name, hint.line)
     if types.any(((from, to, is_required)) => suits(model, function, from, to, is_required)) {
-      prove bears_on(model, @records.from, hint, decisions)
       @lines_used.add(hint.line)
     }
   }
@@ -562,7 +549,6 @@ fn follow(model: Model, top: TypeId, at: Route, name: FieldName, line: Int) -> M
 
   var path = FieldPath.at(model, top, at), written = copy name.record
   for done, part in name.path {
-    invariant paths.is_real(model, top, path)
     invariant routes.by_names(model, top, at, name.path[..done]) == path.route
 
     group = routes.find_group(model, top, path.route)

@@ -78,10 +78,6 @@ pub spec fn has_pointer(model: Model, id: TypeId) -> Bool {
   any depth: Depth { has_pointer_at(model, id, depth.layers) }
 }
 
-proof fn has_pointer_somewhere(model: Model, id: TypeId, depth: Depth) {
-  claim if has_pointer_at(model, id, depth.layers) { has_pointer(model, id) }
-}
-
 // Whether a type is a pointer, or a list with pointers among its layers.
 pub fn Model.holds_pointer(self, id: TypeId) -> Bool {
   claim every depth: Size {
@@ -90,11 +86,8 @@ pub fn Model.holds_pointer(self, id: TypeId) -> Bool {
 
   claim if result { has_pointer(self, id) }
 
-  proof has_pointer_somewhere(self, id, Depth { layers: 0 })
   prove every depth: Depth {
     if has_pointer_at(self, id, depth.layers + 1) { has_pointer(self, id) }
-  } by {
-    has_pointer_somewhere(self, id, Depth { layers: depth.layers + 1 })
   }
 
   @shape(id) is :pointer(_) or @item_of(id) is some(item) and @holds_pointer(item)

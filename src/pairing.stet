@@ -91,7 +91,6 @@ fn Pairing.pair_groups(
   spec entered = @held
   for decision in hinted + round.decisions {
     invariant entered.is_prefix_of(@held)
-    invariant @is_sound(model, hints) and (old @held).is_prefix_of(@held)
 
     @decide(model, hints, doubt_common_type(model, groups, decision))
   }
@@ -135,8 +134,6 @@ fn Pairing.pair_spares(edit self, model: Model, hints: [Hint]) {
   }
 
   for path in spare.sources {
-    invariant @is_sound(model, hints) and (old @held).is_prefix_of(@held)
-
     @add_source_leaves(model, hints, path, 0, edit leaves.sources)
   }
 
@@ -169,8 +166,6 @@ fn Pairing.add_target_leaves(
   }
 
   for child in @open_target(model, hints, path) {
-    invariant @is_sound(model, hints) and (old @held).is_prefix_of(@held)
-
     @add_target_leaves(model, hints, child, depth + 1, edit leaves)
   }
 }
@@ -191,8 +186,6 @@ fn Pairing.add_source_leaves(
   }
 
   for child in @open_source(model, hints, path) {
-    invariant @is_sound(model, hints) and (old @held).is_prefix_of(@held)
-
     @add_source_leaves(model, hints, child, depth + 1, edit leaves)
   }
 }

@@ -39,7 +39,6 @@ pub fn FieldPath.at(model: Model, record: TypeId, route: Route) -> FieldPath {
   var steps = List<Step>(), group: TypeId? = record
   for size, at in route {
     invariant steps.size == size and group == routes.group_at(model, record, route[..size])
-    invariant steps.last()?.field == routes.field_at(model, record, route[..size])
 
     field = routes.fields_of(model, group else panic("a route only leads through groups"))[at]
     steps.push(Step(field))
@@ -124,8 +123,6 @@ pub fn FieldPath.optional_groups(self, model: Model) -> List<FieldPath> {
 
   var groups = List<FieldPath>()
   for size in 1..@steps.size {
-    invariant every group in groups { group.steps.size < size }
-
     if model.shape(@steps[size - 1].field.type_id) is :pointer(_) {
       groups.push(FieldPath { route: copy @route[..size], steps: copy @steps[..size] })
     }

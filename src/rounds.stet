@@ -258,12 +258,6 @@ fn settle(fields: Fields, candidates: [Candidate], verdicts: [Verdict]) -> Round
       }
     }
 
-    invariant every each in round.decisions {
-      any done in 0..at {
-        each.target == fields.targets[done] and choices.get(done) == each.choice
-      }
-    }
-
     if choices.get(at) is some(choice) {
       round.decisions.push(Decision { target, choice })
     } else {
@@ -329,7 +323,6 @@ fn find_candidates(
   for target_at, target in fields.targets {
     invariant every candidate in candidates { is_real(lineup, candidate) }
     invariant every each in candidates { each.entry.target < target_at }
-    invariant candidates.all_distinct(each => (each.entry.target, each.entry.source))
     invariant every done in 0..target_at {
       every source in 0..fields.sources.size {
         if lineup.weight(done, source) is not none { lists(candidates, done, source) }

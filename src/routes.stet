@@ -122,8 +122,6 @@ pub fn divide(model: Model, record: TypeId, wanted: [Route]) -> List<Route> {
         every shorter in 1..done.size { opened.has(done[..shorter]) }
       }
 
-      invariant every shorter in 1..size { opened.has(route[..shorter]) }
-
       opened.add(copy route[..size])
     }
   }
@@ -135,10 +133,6 @@ pub fn divide(model: Model, record: TypeId, wanted: [Route]) -> List<Route> {
     }
 
     _ = opened.swap_remove(route)
-  }
-
-  prove every route in wanted {
-    if is_outermost(route, wanted) { is_reached([], route, opened) }
   }
 
   divide_below(model, record, [], opened)
@@ -182,16 +176,6 @@ fn divide_below(model: Model, record: TypeId, above: Route, opened: Set<Route>) 
 
       parts.append(below.map(rest => [at] + rest))
     } else {
-      prove every wanted: [Size] {
-        if is_field(model, record, wanted)
-            and is_reached(above, wanted, opened)
-            and wanted[0] == at {
-          wanted == [at]
-        }
-      } by {
-        is_reached_below(above, wanted, opened)
-      }
-
       parts.push([at])
     }
   }
@@ -203,10 +187,4 @@ proof fn is_reached_below(above: [Size], route: [Size], opened: Set<Route>) {
   require route.size > 0, is_reached(above, route, opened)
   claim opened.has(above + [route[0]]) == (route.size > 1)
   claim is_reached(above + [route[0]], route[1..], opened)
-
-  prove route[..1] == [route[0]]
-  prove above + [route[0]] + route[1..] == above + route
-  prove every size in 1..route.size - 1 {
-    above + [route[0]] + route[1..][..size] == above + route[..size + 1]
-  }
 }

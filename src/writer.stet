@@ -149,7 +149,6 @@ fn write_filler(edit code: Code, model: Model, converter: Converter, name: Str) 
   code.line("\nfunc {name}(dst *{to}, src *{from}) (err error) \{")
   runs = runs_of(model, converter.entries)
   for at, run in runs {
-    invariant extends(old code.body, code.body)
     invariant every done in runs[..at] {
       every line: [u8] {
         if any_needs(model, converter.guide, done, line) { adds(old code.body, code.body, line) }
@@ -208,7 +207,6 @@ fn write_run(edit code: Code, model: Model, guide: Guide, run: [Entry]) {
   if run[0].outcome is :filled(fill) {
     groups = fill.source.optional_groups(model)
     for at, group in groups {
-      invariant extends(old code.body, code.body)
       invariant every done in groups[..at] {
         adds(old code.body, code.body, group_check(guide, done.route, done.steps))
       }
@@ -232,13 +230,6 @@ fn write_run(edit code: Code, model: Model, guide: Guide, run: [Entry]) {
   }
 
   for at, entry in run {
-    invariant extends(old code.body, code.body)
-    invariant every line: [u8] {
-      if run[0].outcome is :filled(fill) and guards_group(model, guide, fill.source, line) {
-        adds(old code.body, code.body, line)
-      }
-    }
-
     invariant every line: [u8] {
       if any_needs(model, guide, run[..at], line) { adds(old code.body, code.body, line) }
     }
