@@ -1,5 +1,7 @@
 // The hints that bear on one converter, with their names resolved to paths from its two structs.
 // A hint about a struct also counts where that struct is a group that's taken apart.
+part guide_terms
+
 import ./conversions { Absence, Conversion, Rules }
 import ./hints { FieldName, Hint, HintError }
 import ./model { Function, Model, RecordPair, TypeId, has_pointer, has_pointer_at }
@@ -21,135 +23,6 @@ pub type Guide {
   vias: Map<Route, Function> = Map(),  // by target
   pub readonly functions: List<Function> = [],
   pub readonly lines_used: Set<Int> = Set(),
-}
-
-// Whether a hint's name starts with the struct of the group at `group`.
-spec fn is_about(model: Model, top: TypeId, name: FieldName, group: [Size]) -> Bool {
-  routes.group_at(model, top, group) is some(record)
-    and model.types.get(record) is some(described)
-    and described.name == name.record
-}
-
-// Whether a name in a hint stands for the field at `route`.
-pub spec fn names(model: Model, top: TypeId, name: FieldName, route: [Size]) -> Bool {
-  opaque
-  any group: [Size] {
-    is_about(model, top, name, group) and routes.by_names(model, top, group, name.path) == route
-  }
-}
-
-spec fn can_be_nil(model: Model, top: TypeId, route: [Size]) -> Bool {
-  routes.field_at(model, top, route) is some(field)
-    and any depth: Size { has_pointer_at(model, field.type_id, depth) }
-}
-
-// Whether each absence comes from a hint that names its field, and no `require` or `zero` was
-// missed in a group that has a match inside it.
-pub spec fn Guide.knows_absences(self, model: Model, hints: [Hint], decisions: [Decision]) -> Bool {
-  opaque
-  (every each in @absences { is_hinted(model, @records.from, hints, each) })
-    and every group: [Size] {
-      if encloses_match(decisions, group) {
-        every hint in hints { is_entered(model, @records.from, @absences, group, hint) }
-      }
-    }
-}
-
-spec fn encloses_match(decisions: [Decision], group: [Size]) -> Bool {
-  opaque
-  any decision in decisions {
-    any source: FieldPath {
-      rounds.offers(decision.choice, source) and routes.is_inside(source.route, group)
-    }
-  }
-}
-
-spec fn is_hinted(model: Model, top: TypeId, hints: [Hint], absent: Absent) -> Bool {
-  any hint in hints {
-    hint.advice is :absent(name, absence)
-      and absence == absent.absence
-      and names(model, top, name, absent.mark.path.route)
-  }
-}
-
-spec fn is_entered(
-  model: Model,
-  top: TypeId,
-  absences: [Absent],
-  group: [Size],
-  hint: Hint,
-) -> Bool {
-  if hint.advice is :absent(name, _)
-      and is_about(model, top, name, group)
-      and routes.by_names(model, top, group, name.path) is some(route)
-      and can_be_nil(model, top, route) {
-    absences.any(each => each.mark.path.route == route)
-  } else {
-    true
-  }
-}
-
-// Whether a `skip`, `pair` or `drop` names a field that this converter has set aside.
-spec fn Guide.is_marked(self, model: Model, hint: Hint) -> Bool {
-  match hint.advice {
-    :skip(name) => @targets.any(mark => names(model, @records.to, name, mark.path.route))
-    :pair(pair) => @targets.any(mark => names(model, @records.to, pair.target, mark.path.route))
-      and any source: [Size] { names(model, @records.from, pair.source, source) }
-    :drop(name) => @dropped.any(mark => names(model, @records.from, name, mark.path.route))
-    :absent(_, _) | :use_function(_) => false
-  }
-}
-
-// Whether a function can do the last part of a conversion that loses nothing.
-spec fn can_serve(model: Model, function: Function, from: TypeId, to: TypeId) -> Bool {
-  opaque
-  any how: Conversion {
-    any rules: Rules {
-      conversions.ends_in(how, :call(function))
-        and conversions.loses_nothing(model, from, to, rules, how)
-    }
-  }
-}
-
-// Whether a `require` or a `zero` names a pointer that has a match, or has one inside it, or a
-// `use` names a function that suits a match.
-spec fn bears_on(model: Model, top: TypeId, hint: Hint, decisions: [Decision]) -> Bool {
-  opaque
-  any decision in decisions {
-    any source: FieldPath {
-      rounds.offers(decision.choice, source) and match hint.advice {
-        :absent(name, _) => any route: [Size] {
-          names(model, top, name, route)
-            and routes.holds(route, source.route)
-            and routes.field_at(model, top, route) is some(field)
-            and has_pointer(model, field.type_id)
-        }
-        :use_function(name) => any function in model.functions {
-          function.name == name
-            and can_serve(model, function, paths.type_of(source), paths.type_of(decision.target))
-        }
-        :pair(_) | :skip(_) | :drop(_) => false
-      }
-    }
-  }
-}
-
-pub spec fn Guide.applies(self, model: Model, hint: Hint, decisions: [Decision]) -> Bool {
-  @is_marked(model, hint) or bears_on(model, @records.from, hint, decisions)
-}
-
-// Whether each line that counts as used has a hint that applies.
-pub spec fn Guide.counts_fairly(self, model: Model, hints: [Hint], decisions: [Decision]) -> Bool {
-  every line in @lines_used {
-    any hint in hints { hint.line == line and @applies(model, hint, decisions) }
-  }
-}
-
-// The same, while the fields are still being paired.
-pub spec fn Guide.counts_only_marks(self, model: Model, hints: [Hint]) -> Bool {
-  every line in @lines_used {
-    any hint in hints { hint.line == line and @is_marked(model, hint) }
-  }
 }
 
 pub fn Guide.new(model: Model, hints: [Hint], records: RecordPair) -> Guide {
@@ -229,22 +102,6 @@ pub fn Guide.enter_source(edit self, model: Model, hints: [Hint], at: FieldPath)
         @nil_marks.push(resolve(model, @records.from, at, name, hint.line) else continue)
       :pair(_) | :skip(_) | :use_function(_) => {}
     }
-  }
-}
-
-// Whether a `pair` hint names both of these fields.
-pub spec fn asks_for(
-  model: Model,
-  hints: [Hint],
-  records: RecordPair,
-  target: [Size],
-  source: [Size],
-) -> Bool {
-  opaque
-  any hint in hints {
-    hint.advice is :pair(pair)
-      and names(model, records.to, pair.target, target)
-      and names(model, records.from, pair.source, source)
   }
 }
 

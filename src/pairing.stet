@@ -55,6 +55,7 @@ pub fn pair_fields(model: Model, hints: [Hint], records: RecordPair) -> Pairing 
   pairing
 }
 
+// Holds a round, and notes it for the claim that nothing is guessed.
 fn Pairing.hold(edit self, model: Model, fields: Fields, how: Comparison) -> Round {
   round = rounds.hold(model, @guide.functions, fields, how)
   spec lineup = Lineup { model, functions: @guide.functions, fields, how }
