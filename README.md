@@ -78,27 +78,59 @@ even if it's refused or too close to call, and one converter is enough.
 
 ## What's proved
 The code and the report are both written from a plan, which has a part for each pair of structs.
-- In each part, every destination field has exactly one entry, which is filled or unfilled. Every
-  source field is read or listed as dropped. A nested struct may count as one field, and that it
-  then gets a part of its own is only tested.
-- Of the scored matches that compete for a field, one is chosen only if all the others have been
-  beaten by better ones, and a tie is only declared between equals. Finding and scoring the matches,
-  and applying hints, are only tested.
-- No planned conversion changes a number, leaves out items of a list, or turns a field's nil into a
-  zero without a `zero` hint. An integer is range-checked at just the ends that it could pass, on
-  32-bit and 64-bit machines. Your own functions are trusted. That a missing *group* of fields isn't
-  turned into zeros is only tested.
-- Once a field is known to be required, its planned conversion fails on a nil pointer in any of its
-  layers, even if a function of yours takes it. Finding the required fields, and the checks on a
-  required *group* that's taken apart or on a field inside a group that isn't, are only tested.
-- The tool saves only text that has just passed its type check, and only where its check for a
-  hand-written file has just passed. Those two checks are themselves only tested.
+
+**Nothing is left out.** Each struct that you name gets exactly one part, and so does each nested
+pair of structs that's left to a converter. In each part, every destination field has exactly one
+entry, which is filled or unfilled, and every source field is read or listed as dropped.
+
+**No tie is broken.** A field is filled only from a source that a `pair` hint names, or that won a
+round. A match wins only if every rival that scores as well has gone to a better match of its own,
+and one that outscores all of its rivals always wins. The index that finds rivals misses none that
+comparing every two fields would find. The scores themselves, which fields take part in each round,
+and that the order of the fields makes no difference, are only tested.
+
+**Nothing is lost.** No planned conversion changes a number or leaves out items of a list. An integer
+is range-checked at just the ends that it could pass, on 32-bit and 64-bit machines. Your own
+functions are trusted. A nil pointer doesn't become a zero unless a `zero` hint names it. If a source
+is in an optional group that no hint settles, its target is a pointer or a list, or is in an optional
+group that nothing else fills. That the code makes such a group only when the source's is there is
+only tested.
+
+**What's safe is converted.** A pair of fields is filled if its types are among those that convert, as
+listed above, if the output package can name them, and if no missing group would be lost. That
+assumes that the pairing decided the field once, and not a group around it too, which is only tested.
+
+**A required nil fails.** Each `require` and `zero` is found, for the pointer that it names, in every
+group that has a match inside it. A required field's planned conversion fails on a nil in any of its
+layers, even if a function of yours takes it. Which hint wins, if a `require` and a `zero` name one
+field, is only tested.
+
+**The planned checks are written.** Each converter's function has the text of its range checks and nil
+checks, and of the lines that pass on an error from a nested converter or a function of yours. That
+includes the checks on a required group that's taken apart, and on a required field inside a group
+that isn't. The proof is about the text. That each check stands in the right place and does in Go
+what it should, and the assignments between the checks, are only tested.
+
+**A hint that applies to nothing is an error.** If the hints are accepted, then in some converter each
+`skip`, `drop` and `pair` names a field that was set aside for a hint, each `require` and `zero` names
+a pointer that has a match or has one inside it, and each `use` names a function that could convert a
+match. That a good hint is accepted, and that a `skip`, `drop`, `pair` or `use` is then obeyed, are
+only tested.
+
+**Your files are safe.** The tool saves only the plan's code, as Go formatted it, just after its type
+check has passed. It saves only where it has just found no file, or one that starts with the tool's
+own "Code generated" line. The type check itself is only tested.
+
+The proofs are about runs that don't crash, and take the types as they were read from Go.
 
 ## What's checked as it runs, or only tested
 - That the generated code passes type checking is checked on every run, along with the rest of its
   package. If it doesn't, nothing is written.
-- Reading types from Go, and turning the plan into code and a report, are only tested. The scripts in
-  test/ run the generated code: for every pair of integer types around every limit, with a nil in
-  each kind of required place, and on random revisions, where the report is compared with what really
-  arrives. A family of 2,000 structs and 44,000 fields takes about three seconds.
-- That a hint which applies to nothing is an error is only tested.
+- Reading types from Go, parsing hints and writing the report are only tested.
+- src/plan.tests plans random families with their fields in two orders, and with two fields that
+  nothing tells apart.
+- The scripts in test/ run the generated code: for every pair of integer types around every limit,
+  with a nil in each kind of required place, and on random revisions. Those have `pair`, `require`
+  and `zero` hints, values near every limit, and a mix of nil and set pointers. The report, the errors
+  and the values that arrive are all compared with what the rules say.
+- A family of 2,000 structs and 44,000 fields takes a few seconds.
