@@ -10,7 +10,7 @@
 ## What must always hold
 1. Every field of my new structs is filled exactly once, or the report lists it as unfilled.
 2. When two matches are equally good, the tool never picks one for me. Nor does the order of the
-   fields decide a match.
+   fields decide a match, except that Go counts it when it says whether two types are identical.
 3. An integer is never narrowed without a check, on a 32-bit or a 64-bit machine, and no other
    conversion that could lose data is written unless I ask for it.
 4. Every field of my old structs is read, or the report lists it as dropped.

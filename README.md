@@ -93,8 +93,8 @@ and that the order of the fields makes no difference, are only tested.
 is range-checked at just the ends that it could pass, on 32-bit and 64-bit machines. Your own
 functions are trusted. A nil pointer doesn't become a zero unless a `zero` hint names it. If a source
 is in an optional group that no hint settles, its target is a pointer or a list, or is in an optional
-group that nothing else fills. That the code makes such a group only when the source's is there is
-only tested.
+group that's filled only from the source's. That the code leaves such a group nil when the source's is
+missing is only tested.
 
 **What's safe is converted.** A pair of fields is filled if its types are among those that convert, as
 listed above, if the output package can name them, and if no missing group would be lost. That
