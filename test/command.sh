@@ -56,6 +56,8 @@ expect_exit 2 $job Code
 expect_text err "fromnfe.Code isn't a struct"
 expect_exit 2 --from ./nowhere --to ./new/nfe --out conv/gen.go Lote
 expect_text err "can't load ./nowhere"
+expect_exit 2 --from old/nfe/nfe.go --to ./new/nfe --out conv/gen.go Lote
+expect_text err "old/nfe/nfe.go is a file, so name its folder"
 echo 'package conv; func ConvertLote() {}' > conv/mine.go
 expect_exit 2 $job Lote
 expect_text err 'ConvertLote redeclared'
