@@ -33,6 +33,9 @@ Listing is Json {
 ModuleListing is Json { casing = :pascal }
 ListingError is Json { casing = :pascal }
 
+// The import path that the go command makes up when it's given files. Nothing can import it.
+const loose_files = "command-line-arguments"
+
 // The packages are named as for the go command. The file `replaced` of `output` is left out.
 pub fn read_sources(from: Str, to: Str, output: Str, replaced: Str) -> Sources {
   var listings = Map<Text, Listing>()
@@ -40,6 +43,7 @@ pub fn read_sources(from: Str, to: Str, output: Str, replaced: Str) -> Sources {
   to_path = list(to, edit listings)
   output_path = list(output, edit listings)
   _ = list("fmt", edit listings)  // The converters import fmt, and math, which fmt imports.
+  check_not_linked(listings[output_path], listings.values())
 
   var packages = List<Package>()
   for path, listing in listings {
@@ -60,10 +64,23 @@ pub fn read_sources(from: Str, to: Str, output: Str, replaced: Str) -> Sources {
   Sources { packages, from: from_path, to: to_path, output: output_path }
 }
 
-// These may be anywhere that the go command keeps source, such as GOROOT or the module cache.
-fn read_file(name: Text) -> SourceFile {
-  SourceFile { name, contents: io.read(system.any_path(name)) }
+// Go takes a link to a package's folder for a second package, so a file that's written there could
+// import the package that it's in.
+fn check_not_linked(output: Listing, listings: [Listing]) {
+  for other in listings {
+    if other.import_path == output.import_path or other.dir.is_empty() { continue }
+    if io.is_same_file(listed_path(other.dir), listed_path(output.dir)) {
+      fail PackageError {
+        message: "{output.import_path} and {other.import_path} are one folder, so give it one name",
+      }
+    }
+  }
 }
+
+fn read_file(name: Text) -> SourceFile { SourceFile { name, contents: io.read(listed_path(name)) } }
+
+// These may be anywhere that the go command keeps source, such as GOROOT or the module cache.
+fn listed_path(name: Str) -> Path { system.any_path(name) }
 
 // Adds the package and all that it imports to `listings`, and returns its import path.
 fn list(pattern: Str, edit listings: Map<Text, Listing>) -> Text {
@@ -76,6 +93,10 @@ fn list(pattern: Str, edit listings: Map<Text, Listing>) -> Text {
     else fail PackageError { message: "{pattern} has to name exactly one package" }
   if named.name.is_empty() {
     fail PackageError { message: "can't load {pattern}: {named.error.err}" }
+  }
+
+  if named.import_path == loose_files {
+    fail PackageError { message: "{pattern} is a file, so name its folder" }
   }
 
   for listing in found { listings[listing.import_path] = copy listing }
