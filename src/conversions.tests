@@ -45,3 +45,7 @@ test "the user can say what a nil means" {
   expect between("*string", "*string", :is_error) == :required(:allocate(:assign))
   expect between("[]*int", "[]*int", :is_error) == :each(:required(:allocate(:assign)))
 }
+
+test "a list isn't broken up to make a list of lists" {
+  expect between("[]byte", "[][]byte") fails _
+}
