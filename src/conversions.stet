@@ -110,6 +110,17 @@ pub spec fn loses_nothing(
   }
 }
 
+// Whether no item of a list is made into a list of its own. `is_item` says that this value is one.
+spec fn breaks_up_no_list(how: Conversion, is_item: Bool) -> Bool {
+  match how {
+    :single(inner) => not is_item and breaks_up_no_list(inner, is_item)
+    :each(inner) => breaks_up_no_list(inner, true)
+    :if_present(inner) | :required(inner) | :screened(inner) | :allocate(inner) =>
+      breaks_up_no_list(inner, is_item)
+    :assign | :cast | :checked(_) | :record | :call(_) => true
+  }
+}
+
 // Whether README.md promises a conversion, for types that have at most `layers` pointers and lists
 // between them. Without this, refusing everything would lose nothing.
 pub spec fn is_promised(
@@ -170,6 +181,7 @@ pub spec fn fails_on_every_nil(model: Model, from: TypeId, how: Conversion) -> B
 pub fn find(model: Model, from: TypeId, to: TypeId, rules: Rules) -> Conversion fails Refusal {
   claim if succeeds { loses_nothing(model, from, to, rules, result) }
   claim if succeeds and rules.absence == :is_error { fails_on_every_nil(model, from, result) }
+  claim if succeeds { breaks_up_no_list(result, false) }
   claim if must_convert(model, from, to, rules) { succeeds }
 
   source = model.types[from]
