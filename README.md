@@ -48,7 +48,8 @@ close to call. The report marks a match of kind 5 or 6 as `inferred`, for you to
 Structs, slices, arrays and pointers are converted at any depth, and a single value may become a
 list. A narrowed integer is checked as the converter runs, with an error such as
 `Det[1].CFOP: 70000 doesn't fit in uint16`. These are refused: rounding, a list to a single value,
-an optional value to a required one, and unrelated types such as a string and a number.
+a list to a deeper list, an optional value to a required one, and unrelated types such as a string
+and a number.
 
 **Codes are carried over by value, even if a revision renumbers them.** Named constants aren't
 compared, so an old number keeps its value and takes on its new meaning, and the report says nothing.
@@ -89,9 +90,9 @@ and one that outscores all of its rivals always wins. The index that finds rival
 comparing every two fields would find. The scores themselves, which fields take part in each round,
 and that the order of the fields makes no difference, are only tested.
 
-**Nothing is lost.** No planned conversion changes a number or leaves out items of a list. An integer
-is range-checked at just the ends that it could pass, on 32-bit and 64-bit machines. Your own
-functions are trusted. A nil pointer doesn't become a zero unless a `zero` hint names it. If a source
+**Nothing is lost.** No planned conversion changes a number, leaves out items of a list or makes each
+item a list of its own. An integer is range-checked at just the ends that it could pass, on 32-bit
+and 64-bit machines. Your own functions are trusted. A nil pointer doesn't become a zero unless a `zero` hint names it. If a source
 is in an optional group that no hint settles, its target is a pointer or a list, or is in an optional
 group that's filled only from the source's. That the code leaves such a group nil when the source's is
 missing is only tested.

@@ -45,6 +45,7 @@ pub table Refusal | explanation: Str {
   loses_absence   | "a missing value would look like a zero"
   loses_items     | "some items could be left out"
   invents_items   | "the list would be padded with zeros"
+  splits_list     | "either the whole list or each item could become an inner list"
   unnameable      | "the output package can't name the type"
   unrelated       | "no conversion between these types is known to be safe"
 }
@@ -128,6 +129,7 @@ pub spec fn is_promised(
   from: TypeId,
   to: TypeId,
   rules: Rules,
+  is_item: Bool,
   layers: Size,
 ) -> Bool {
   if from >= model.types.size or to >= model.types.size { return false }
@@ -140,16 +142,18 @@ pub spec fn is_promised(
   if source is :pointer(item) {
     (target is :pointer(_) | :slice(_) or rules.absence != :must_be_kept)
       and layers > 0
-      and is_promised(model, item, to, rules, layers - 1)
+      and is_promised(model, item, to, rules, is_item, layers - 1)
   } else if target is :pointer(item) {
     item < model.types.size
       and model.types[item].is_nameable
       and layers > 0
-      and is_promised(model, from, item, rules, layers - 1)
+      and is_promised(model, from, item, rules, is_item, layers - 1)
   } else if item_of(target) is some(b) {
+    is_list = item_of(source) is not none
     has_room(source, target)
+      and (is_list or not is_item)
       and layers > 0
-      and is_promised(model, item_of(source) else from, b, rules, layers - 1)
+      and is_promised(model, item_of(source) else from, b, rules, is_list, layers - 1)
   } else {
     source is :record(_) and target is :record(_)
       or source is :integer(_) and target is :integer(_)
@@ -157,8 +161,14 @@ pub spec fn is_promised(
   }
 }
 
-pub spec fn must_convert(model: Model, from: TypeId, to: TypeId, rules: Rules) -> Bool {
-  any layers: Size { is_promised(model, from, to, rules, layers) }
+pub spec fn must_convert(
+  model: Model,
+  from: TypeId,
+  to: TypeId,
+  rules: Rules,
+  is_item: Bool,
+) -> Bool {
+  any layers: Size { is_promised(model, from, to, rules, is_item, layers) }
 }
 
 // Whether a conversion fails on a nil that's `depth` pointers and lists into its source.
@@ -178,11 +188,18 @@ pub spec fn fails_on_every_nil(model: Model, from: TypeId, how: Conversion) -> B
   }
 }
 
-pub fn find(model: Model, from: TypeId, to: TypeId, rules: Rules) -> Conversion fails Refusal {
+// `is_item` says that the value is an item of a list.
+pub fn find(
+  model: Model,
+  from: TypeId,
+  to: TypeId,
+  rules: Rules,
+  is_item: Bool = false,
+) -> Conversion fails Refusal {
   claim if succeeds { loses_nothing(model, from, to, rules, result) }
   claim if succeeds and rules.absence == :is_error { fails_on_every_nil(model, from, result) }
-  claim if succeeds { breaks_up_no_list(result, false) }
-  claim if must_convert(model, from, to, rules) { succeeds }
+  claim if succeeds { breaks_up_no_list(result, is_item) }
+  claim if must_convert(model, from, to, rules, is_item) { succeeds }
 
   source = model.types[from]
   target = model.types[to]
@@ -195,14 +212,14 @@ pub fn find(model: Model, from: TypeId, to: TypeId, rules: Rules) -> Conversion 
   }
 
   if source.shape is :pointer(item) and rules.absence == :is_error {
-    return :required(find(model, item, to, rules))
+    return :required(find(model, item, to, rules, is_item))
   }
 
   if from == to and not has_work_inside(model, from, rules) { return :assign }
   if not target.is_nameable { fail Refusal.unnameable }
   match (source.shape, target.shape) {
     (:pointer(item), _) => {
-      inner = find(model, item, to, rules)
+      inner = find(model, item, to, rules, is_item)
       if not can_be_absent(target.shape) and rules.absence != :is_zero {
         fail Refusal.loses_absence
       }
@@ -211,14 +228,19 @@ pub fn find(model: Model, from: TypeId, to: TypeId, rules: Rules) -> Conversion 
     }
     (_, :pointer(item)) => {
       if not model.types[item].is_nameable { fail Refusal.unnameable }
-      :allocate(find(model, from, item, rules))
+      :allocate(find(model, from, item, rules, is_item))
     }
-    (:slice(a), :slice(b)) => :each(find(model, a, b, rules))
-    (:array(a), :slice(b)) => :each(find(model, a.item, b, rules))
-    (:array(a), :array(b)) if a.size == b.size => :each(find(model, a.item, b.item, rules))
+    (:slice(a), :slice(b)) => :each(find(model, a, b, rules, is_item: true))
+    (:array(a), :slice(b)) => :each(find(model, a.item, b, rules, is_item: true))
+    (:array(a), :array(b)) if a.size == b.size =>
+      :each(find(model, a.item, b.item, rules, is_item: true))
     (:array(a), :array(b)) if a.size < b.size => fail Refusal.invents_items
     (:slice(_) | :array(_), _) => fail Refusal.loses_items
-    (_, :slice(item)) => :single(find(model, from, item, rules))
+    (_, :slice(item)) => {
+      inner = find(model, from, item, rules)
+      if is_item { fail Refusal.splits_list }
+      :single(inner)
+    }
     (:record(_), :record(_)) => if source.is_nameable { :record } else { fail Refusal.unnameable }
     else => between_scalars(source.shape, target.shape)
   }

@@ -47,5 +47,7 @@ test "the user can say what a nil means" {
 }
 
 test "a list isn't broken up to make a list of lists" {
-  expect between("[]byte", "[][]byte") fails _
+  expect between("[]byte", "[][]byte") fails :splits_list
+  expect between("[][2]*int", "[][]*[]int") fails :splits_list
+  expect between("[][]int8", "[][]int") == :each(:each(:cast))
 }

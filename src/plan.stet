@@ -193,7 +193,7 @@ spec fn keeps_absence(model: Model, source: FieldPath, target: FieldPath, paired
 
 spec fn must_fill(model: Model, source: FieldPath, target: FieldPath, paired: Pairing) -> Bool {
   rules = paired.guide.rules(target, source)
-  conversions.must_convert(model, source.type_id(), target.type_id(), rules)
+  conversions.must_convert(model, source.type_id(), target.type_id(), rules, is_item: false)
     and keeps_absence(model, source, target, paired)
 }
 
