@@ -40,6 +40,7 @@ go vet ./conv
 [ -z "$(gofmt -l conv)" ]
 
 # A type that's named twice gets one function.
+expect_exit 1 $job Lote Lote=Lote
 expect_exit 0 $job Nota=Invoice Nota=Invoice
 
 # A second run gives the same file, even if the old one is damaged and is all that the package has.
