@@ -56,7 +56,7 @@ fn generate(options: Options) -> (Model, List<Converter>) {
   advice = if options.hints is some(file) { hints.parse(io.read_text(file.path())) } else { [] }
   sources = packages.read_sources(options.from, options.to, folder, name)
   model = Go.describe(sources)
-  roots = Set.of(options.types).map(argument => find_root(model, argument, options.prefix))
+  roots = Set.of(options.types.map(argument => find_root(model, argument, options.prefix))).keys()
   converters = plan.plan(model, advice, roots.map(root => root.records))
   code = Go.format_and_check(
     sources,
