@@ -209,3 +209,17 @@ test "the code for any two types passes type checking, side by side or in a grou
   expect checked_file(samples.families(old_fields, new_fields, awkward_declarations))
     .starts_with(marker)
 }
+
+test "a type that the output package can name isn't refused for the alias that it was written with" {
+  job = samples.families("A []cents; B []int32", "A []cents; B []int64", `type cents = int64`)
+  expect checked_file(job).contains("dst.B = make([]int64, len(src.B))")
+}
+
+test "a struct of an internal package is converted under the alias that its family exports" {
+  var job = samples.sources(
+    `type T struct { A *struct { N int } }`,
+    `import "shop/v4/internal/parts"; type Item = parts.Item; type T struct { A *Item }`,
+  )
+  job.packages.push(samples.go_package("shop/v4/internal/parts", `type Item struct { N int }`))
+  expect checked_file(job).contains("dst.A = new(v4.Item)")
+}
