@@ -223,3 +223,27 @@ test "a struct of an internal package is converted under the alias that its fami
   job.packages.push(samples.go_package("shop/v4/internal/parts", `type Item struct { N int }`))
   expect checked_file(job).contains("dst.A = new(v4.Item)")
 }
+
+// Ways to write one type. Each list starts with one that the output package can use.
+const synonyms: List<List<Text>> = [
+  ["int64", "Cents", "cents", "alsoCents"],
+  ["Shown", "alsoShown"],
+]
+
+test "how a type is written, and which way comes first, makes no difference to what's filled" {
+  ways = each(synonyms)
+  (first, second) = (each(ways), each(ways))
+  var old_fields = "", new_fields = ""
+  for at, form in ["@", "*@", "[]@", "*[][2]*@", "*Box[@]", `*struct { N @ }`, "*map[int]@"] {
+    if ways[0] == "Shown" and form.contains("map") { continue }  // Maps aren't taken apart.
+    old_type = if form.contains("map") { "map[int]int64" } else { form.replace("@", "int8") }
+    old_fields.add("A{at}, B{at} {old_type}\n")
+    new_fields.add("A{at} {form.replace("@", first)}; B{at} {form.replace("@", second)}\n")
+  }
+
+  shared = """
+    type Box[X any] struct \{ V X }; type hidden int64
+    type (Cents = int64; cents = int64; alsoCents = Cents; Shown = hidden; alsoShown = Shown)
+    """
+  expect not checked_file(samples.families(old_fields, new_fields, shared)).contains("unfilled")
+}
