@@ -1,11 +1,17 @@
 import ./golang { Go }
+import ./routes
 import ./samples
 
 fn between(from: Str, to: Str, absence: Absence = :must_be_kept) -> Conversion {
   prelude =
     `import "time"; type Code string; type Date time.Time; type Item struct{}; type hidden int`
-  found = Go.describe(samples.sources("{prelude}; type T = {from}", "{prelude}; type T = {to}"))
-  find(found, found.from_types["T"], found.to_types["T"], Rules { absence })
+  found = Go.describe(samples.families("V {from}", "V {to}", prelude))
+  find(
+    found,
+    routes.fields_of(found, found.from_types["T"])[0].type_id,
+    routes.fields_of(found, found.to_types["T"])[0].type_id,
+    Rules { absence },
+  )
 }
 
 const both_ends = RangeCheck { low: true, high: true }

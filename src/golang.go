@@ -129,15 +129,26 @@ func (d *describer) functions() []Function {
 }
 
 // describe returns the id of t. If t is or holds a struct with no name, that's called `place`.
-func (d *describer) describe(t types.Type, place string) Int {
-	t = types.Unalias(t)
+// A type that the output package couldn't name is described again if a way to do so turns up.
+func (d *describer) describe(written types.Type, place string) Int {
+	t := types.Unalias(written)
 	id, isNew := d.ids.number(t)
-	if !isNew {
+	if isNew {
+		d.described = append(d.described, GoType{})
+	} else if d.described[id].IsNameable {
 		return id
 	}
 
-	described := GoType{IsNameable: d.isNameable(t)}
-	described.Spelling = types.TypeString(t, func(in *types.Package) string {
+	spelled := d.withoutHiddenAliases(t)
+	if _, ok := t.(*types.Named); ok && !d.isNameable(spelled) {
+		spelled = d.withoutHiddenAliases(written)
+	}
+	described := GoType{IsNameable: d.isNameable(spelled)}
+	if !isNew && !described.IsNameable {
+		return id
+	}
+
+	described.Spelling = types.TypeString(spelled, func(in *types.Package) string {
 		if in == d.output {
 			return ""
 		}
@@ -155,8 +166,8 @@ func (d *describer) describe(t types.Type, place string) Int {
 		described.Name = place
 	}
 
-	// The entry is added before its shape is known, since the shape may lead back to it.
-	d.described = append(d.described, described)
+	// The entry is stored before its shape is known, since the shape may lead back to it.
+	d.described[id] = described
 	shape := d.shape(t, place)
 	d.described[id].Shape = shape
 	return id
@@ -262,6 +273,49 @@ func tagNames(tag reflect.StructTag) []string {
 		}
 	}
 	return names
+}
+
+// withoutHiddenAliases returns a type that's identical to t, in which each alias that the output
+// package can't name is replaced by what it stands for.
+func (d *describer) withoutHiddenAliases(t types.Type) types.Type {
+	if d.isNameable(t) {
+		return t
+	}
+	switch t := t.(type) {
+	case *types.Alias:
+		return d.withoutHiddenAliases(t.Rhs())
+	case *types.Pointer:
+		return types.NewPointer(d.withoutHiddenAliases(t.Elem()))
+	case *types.Slice:
+		return types.NewSlice(d.withoutHiddenAliases(t.Elem()))
+	case *types.Array:
+		return types.NewArray(d.withoutHiddenAliases(t.Elem()), t.Len())
+	case *types.Chan:
+		return types.NewChan(t.Dir(), d.withoutHiddenAliases(t.Elem()))
+	case *types.Map:
+		return types.NewMap(d.withoutHiddenAliases(t.Key()), d.withoutHiddenAliases(t.Elem()))
+	case *types.Struct:
+		fields, tags := make([]*types.Var, t.NumFields()), make([]string, t.NumFields())
+		for i := range fields {
+			fields[i], tags[i] = t.Field(i), t.Tag(i)
+			if field := fields[i]; !field.Embedded() { // An embedded field is named by its type.
+				plain := d.withoutHiddenAliases(field.Type())
+				fields[i] = types.NewField(field.Pos(), field.Pkg(), field.Name(), plain, false)
+			}
+		}
+		return types.NewStruct(fields, tags)
+	case *types.Named:
+		var arguments []types.Type
+		for i := range t.TypeArgs().Len() {
+			arguments = append(arguments, d.withoutHiddenAliases(t.TypeArgs().At(i)))
+		}
+		if len(arguments) > 0 {
+			// It can only fail if it's asked to validate the arguments.
+			instance, _ := types.Instantiate(nil, t.Origin(), arguments, false)
+			return instance
+		}
+	}
+	return t
 }
 
 func (d *describer) isNameable(t types.Type) bool {
