@@ -102,3 +102,12 @@ test "the search stops at a struct that holds itself, and three groups down" {
   expect pairs(`A struct { B struct { C Place } }`, "CEP string") == "CEP=A.B.C.CEP"
   expect pairs(`A struct { B struct { C struct { D Place } } }`, "CEP string") == ""
 }
+
+test "a joined name is found in an embedded struct" {
+  job = samples.families(
+    "Base; CEP string",
+    `Home struct { CEP string }`,
+    `type Base struct { HomeCEP string }`,
+  )
+  expect pairs_in(job) == "Home.CEP=Base.HomeCEP"
+}
