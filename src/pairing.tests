@@ -111,3 +111,34 @@ test "a joined name is found in an embedded struct" {
   )
   expect pairs_in(job) == "Home.CEP=Base.HomeCEP"
 }
+
+// Declares T, with the fields that are in brackets either in an embedded struct or left in place.
+fn family(fields: Str, is_embedded: Bool) -> Text {
+  code = fields.replace("'", "`")
+  (before, some(marked)) = code.cut('[') else panic("it has brackets")
+  (inside, some(after)) = marked.cut(']') else panic("it has brackets")
+  middle = if is_embedded { "Base" } else { inside }
+  "type Base struct \{ {inside} }; type T struct \{ {before}{middle}{after} }"
+}
+
+test "a moved field has the same match if it or its group is in an embedded struct" {
+  flat = each(
+    "[HomeCEP string]; CEP string",
+    "[CEPHome string]; CEP string",
+    `[Zip string 'xml:"home>CEP"']; CEP string`,
+    "HomeCEP string; [CEP string]",
+    "[HomeCEP, CEPHome string]",
+    "[CEP string]",
+    `[Zip string 'xml:"z"']`,
+  )
+  nested = each(
+    `[Home struct { CEP string }]`,
+    `Home *struct { [CEP string] }`,
+    `[Home, Work struct { CEP string }]`,
+    `[Z string 'xml:"y"']; Home struct { CEP string }`,
+  )
+  (from, to) = each((flat, nested), (nested, flat))
+  (in_from, in_to) = each((true, false), (false, true))
+  expect pairs_in(samples.sources(family(from, in_from), family(to, in_to))).replace("Base.", "")
+    == pairs_in(samples.sources(family(from, false), family(to, false)))
+}
