@@ -88,9 +88,13 @@ fn across_groups(target: FieldPath, source: FieldPath) -> Evidence? {
   is_moved = own is not none and (is_among(in_target, in_source) or is_among(in_source, in_target))
   if is_moved and in_target.size == in_source.size { return own }
 
-  is_nested = target.steps.size > 1 or source.steps.size > 1
-  source_names = joined_names(source)
-  if is_nested and joined_names(target).any(name => source_names.has(name)) { return :joined_name }
+  (target_names, source_names) = (joined_names(target), joined_names(source))
+  if target_names.any(name => source_names.has(name))
+      or in_target.is_empty() and goes_by_any(target.last(), source_names)
+      or in_source.is_empty() and goes_by_any(source.last(), target_names) {
+    return :joined_name
+  }
+
   if is_moved { :moved } else { none }
 }
 
@@ -111,22 +115,38 @@ fn is_among(some_groups: [Step], all_groups: [Step]) -> Bool {
   matched == some_groups.size
 }
 
-// Entrega.CEP may be flattened to EntregaCEP or, in Portuguese order, to CEPEntrega.
-spec fn is_joined_name(path: FieldPath, name: [u8]) -> Bool {
-  if path.steps is [only] {
-    return only.wire_keys.any(key => key == name) or name == only.key
+fn goes_by_any(step: Step, names: [Text]) -> Bool {
+  claim if result {
+    any name in names { has_key(step, name) }
   }
 
-  keys = path.steps.map(step => step.key)
-  name == keys.join("") or name == keys.reversed().join("")
+  names.any(name => step.key == name or step.wire_keys.has(name))
+}
+
+// Entrega.CEP may be flattened to EntregaCEP or, in Portuguese order, to CEPEntrega.
+spec fn is_join_of(steps: [Step], name: [u8]) -> Bool {
+  keys = steps.map(step => step.key)
+  steps.size > 1 and (name == keys.join("") or name == keys.reversed().join(""))
+}
+
+fn joins(steps: [Step]) -> List<Text> {
+  claim every name: Text { result.has(name) == is_join_of(steps, name) }
+
+  if steps.size < 2 { return [] }
+  keys = steps.map(step => step.key)
+  [keys.join(""), keys.reversed().join("")]
+}
+
+// The names of embedded structs may be left out.
+spec fn is_joined_name(path: FieldPath, name: [u8]) -> Bool {
+  is_join_of(path.steps, name)
+    or path.steps.last() is some(last) and is_join_of(named_groups(path) + [last], name)
 }
 
 fn joined_names(path: FieldPath) -> List<Text> {
   claim every name: Text { result.has(name) == is_joined_name(path, name) }
 
-  if path.steps is [only] { return only.wire_keys + [only.key] }
-  keys = path.steps.map(step => step.key)
-  [keys.join(""), keys.reversed().join("")]
+  joins(path.steps) + joins(named_groups(path) + [path.last()])
 }
 
 spec fn is_name_of(path: FieldPath, clue: Text) -> Bool {
