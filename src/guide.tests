@@ -135,3 +135,36 @@ test "a require with a path holds where a struct that holds itself is taken apar
   code = outcome(samples.families(fields, fields, needy), "require T.G.A\nskip T.Next.N")
   expect code.contains(`"Next.G.A: is missing"`)
 }
+
+const money = `type Money struct { N int; P *int }`
+
+const money_functions = """
+  import ("shop/v3"; "shop/v4")
+  func scale(int) int; func exchange(v3.Money) v4.Money
+  """
+
+test "a struct's pair or use isn't passed over where that struct has moved" {
+  job = samples.families("A, B Money", `A Money; All struct { B Money }`, money, money_functions)
+  for hint in ["pair Money.N = Money.N via scale", "use exchange"] {
+    expect outcome(job, hint).starts_with("1: All.B.N would be filled from B.N without this hint")
+    expect is_accepted(outcome(job, "{hint}\npair T.All.B = T.B"))
+  }
+}
+
+test "a require doesn't turn off a use" {
+  job = samples.families("A, B Money", "A, B Money", money, money_functions)
+  expect outcome(job, "use exchange\nrequire T.B.P")
+    .starts_with("1: B.N would be filled from B.N without this hint")
+}
+
+test "a pair with a path holds where a struct that holds itself is taken apart" {
+  fields = "N int; A Money; Next *T"
+  job = samples.families(fields, fields, money, money_functions)
+  expect outcome(job, "pair T.A.N = T.A.N via scale\nskip T.Next.N")
+    .contains("dst.Next.A.N = scale(src.Next.A.N)")
+}
+
+test "a drop isn't ignored in a group that an outer hint has paired already" {
+  job = samples.families("G Group", "G Group", money + `; type Group struct { A Money }`)
+  expect outcome(job, "pair T.G.A = T.G.A\nskip T.G.A.P\ndrop Group.A.N").starts_with("3: ")
+}
