@@ -1,0 +1,171 @@
+// Plans revisions whose structs are each used in several places, with random sets of hints.
+import random { Rng }
+import ./golang { Go }
+import ./hints { HintError }
+import ./model { Model, RecordPair, TypeId }
+import ./paths { FieldPath }
+import ./plan { Converter }
+import ./routes
+import ./samples
+
+const old_family = """
+  type T struct \{ N int; P *int; A Group; B *Group; M Money; Next *T }
+  type Group struct \{ N, X int; P *int; M Money }
+  type Money struct \{ N, X int; P *int }
+  """
+
+// The new T and the new Group each have one of these sets of fields.
+const new_tops: List<Text> = [
+  `N int; P *int; A Group; B *Group; M Money; Next *T`,
+  `N, X int; A Group; All struct { B *Group }; M Money; Next *T`,
+  `X int; P *int; A, C Group; All struct { M Money }`,
+]
+
+const new_groups: List<Text> = [
+  `N, X int; P *int; M Money`,
+  `N int; P *int; Inner struct { X int; M Money }`,
+  `P *int; M Money`,
+]
+
+fn revision_with(top: Str, group: Str) -> Model {
+  new_family = """
+    type T struct \{ {top} }
+    type Group struct \{ {group} }
+    type Money struct \{ N, X int; P *int }
+    """
+  output = `import ("shop/v3"; "shop/v4"); func exchange(v3.Money) v4.Money`
+  Go.describe(samples.sources(old_family, new_family, output))
+}
+
+fn random_revision(edit rng: Rng) -> Model {
+  revision_with(new_tops[rng.below(new_tops.size)], new_groups[rng.below(new_groups.size)])
+}
+
+// Returns a name such as Group.M.N, and the struct that it leads to, if any.
+fn random_name(edit rng: Rng, model: Model, record: TypeId) -> (Text, Text?) {
+  var name = copy model.types[record].name, group = record
+  loop {
+    field = rng.choice(routes.fields_of(model, group)) else panic("no struct is empty")
+    name.add(".{field.name}")
+    group = routes.group_in(model, field.type_id) else return (name, none)
+    if rng.chance(0.3) { return (name, model.types[group].name) }
+  }
+}
+
+fn random_hint(edit rng: Rng, model: Model, words: [Str]) -> Text {
+  word = words[rng.below(words.size)]
+  record = ["T", "T", "Group", "Money"][rng.below(4)]
+  loop {
+    (target, new_group) = random_name(edit rng, model, model.to_types[record])
+    (source, old_group) = random_name(edit rng, model, model.from_types[record])
+    match word {
+      "use" => return "use exchange"
+      "skip" => return "skip {target}"
+      "pair" => if new_group == old_group { return "pair {target} = {source}" }
+      else => return "{word} {source}"
+    }
+  }
+}
+
+// Returns none if the hints are refused.
+fn planned(model: Model, lines: [Text]) -> List<Converter>? {
+  root = RecordPair { from: model.from_types["T"], to: model.to_types["T"] }
+  plan.plan(model, hints.parse(lines.join("\n")), [root]) catch HintError(_) { return none }
+}
+
+// What a hint could call a field, starting from each struct around it, outermost first.
+fn names_of(model: Model, top: TypeId, path: FieldPath) -> List<Text> {
+  List.filled_by(path.steps.size, depth => {
+    record = routes.find_group(model, top, path.route[..depth]) else panic("it's in a group")
+    "{model.types[record].name}.{path.steps[depth..].map(step => step.field.name).join(".")}"
+  })
+}
+
+fn is_in(names: [Text], record: Str) -> Bool { names.any(name => name.starts_with("{record}.")) }
+
+// Finds the outermost of `names` that a hint names, or names a field inside.
+fn depth_named(names: [Text], named: Str) -> Size? {
+  names.find_where(name => "{named}.".starts_with("{name}."))
+}
+
+// How far in the struct of a hint is, if the hint has a say in filling one field from the other.
+fn depth_of_say(line: Str, targets: [Text], sources: [Text]) -> Size? {
+  match line.words().list() {
+    ["skip", target] => depth_named(targets, target)
+    ["drop", source] => depth_named(sources, source)
+    ["pair", target, "=", source] if is_in(sources, source.cut('.').0) =>
+      depth_named(targets, target)
+    ["use", _] if is_in(targets, "Money") and is_in(sources, "Money") => 0
+    else => none
+  }
+}
+
+// Lists the fields that are filled against a hint.
+fn faults(model: Model, lines: [Text], converter: Converter) -> List<Text> {
+  var found = List<Text>()
+  for entry in converter.entries {
+    targets = names_of(model, converter.records.to, entry.target)
+    :filled(fill) = entry.outcome else continue
+    sources = names_of(model, converter.records.from, fill.source)
+
+    // Only a pair can overrule another hint about its target, and only from further out.
+    own = targets.find_where(target => sources.any(source => lines.has("pair {target} = {source}")))
+    for line in lines {
+      depth = depth_of_say(line, targets, sources) else continue
+
+      // A path that leads back into its own struct only counts from the top, as NOTES.md says.
+      if depth > 0 and line.contains(".Next.") { continue }
+      is_overruled = fill.evidence == :hint
+        and own is some(own_depth)
+        and (own_depth <= depth or line.starts_with("drop") or line.starts_with("use"))
+      if not is_overruled {
+        found.push("{targets[0]} = {sources[0]}, despite {line}, in {lines}")
+      }
+    }
+  }
+
+  found
+}
+
+test "a hint that's accepted is obeyed wherever its struct is, unless another overrules it" (
+  seed: u64,
+) {
+  var rng = random.new(seed)
+  revision = random_revision(edit rng)
+  for _ in 0..3 {
+    var accepted = List<Text>()
+    for _ in 0..10 {
+      var lines = copy accepted
+      hint = random_hint(edit rng, revision, ["pair", "pair", "skip", "drop", "require", "use"])
+      lines.insert(rng.below(lines.size + 1), hint)
+      converters = planned(revision, lines) else continue
+      expect converters.flat_map(each => faults(revision, lines, each)) == []
+      accepted = lines
+    }
+  }
+}
+
+// Random hints seldom meet on one field, as these do, from each of the structs around it.
+const meeting_hints: List<Text> = [
+  "pair T.A.M = T.A.M",
+  "pair T.A = T.A",
+  "skip T.A.M.P",
+  "drop T.A",
+  "drop Group.M.N",
+  "skip Group.M.N",
+  "pair Group.M.N = Group.X",
+  "pair Money.N = Money.X",
+]
+
+test "hints that meet on one field are obeyed or refused, in any combination" {
+  revision = revision_with(new_tops[0], new_groups[0])
+  for chosen in 0..1 << meeting_hints.size {
+    var lines = List<Text>()
+    for at, hint in meeting_hints {
+      if ((chosen >> at) & 1) == 1 { lines.push(hint) }
+    }
+
+    converters = planned(revision, lines) else continue
+    expect converters.flat_map(each => faults(revision, lines, each)) == []
+  }
+}
