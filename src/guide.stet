@@ -385,16 +385,24 @@ fn names_group(model: Model, top: TypeId, at: [Size], name: FieldName) -> Bool {
   routes.find_group(model, top, at) is some(record) and model.types[record].name == name.record
 }
 
-// Returns none if the hint isn't about the group at `at`. In a struct that holds itself, a hint
-// with a longer path would take apart every level in turn, so it only does that to the first.
+// Returns none if the hint isn't about the group at `at`. A path that leads back into a struct
+// that it's in would take apart every level in turn, so it only does that to the first.
 fn resolve(model: Model, top: TypeId, at: FieldPath, name: FieldName, line: Int) -> Mark? {
   claim if succeeds and result is some(mark) {
     mark.line == line and names(model, top, name, mark.path.route)
   }
 
   if not names_group(model, top, at.route, name) { return none }
-  if name.path.size > 1 and at.is_recursive(model, top) { return none }
-  follow(model, top, at.route, name, line)
+  mark = follow(model, top, at.route, name, line)
+  if at.is_recursive(model, top) {
+    for size in at.route.size + 1..mark.path.route.size {
+      if FieldPath.at(model, top, copy mark.path.route[..size]).is_recursive(model, top) {
+        return none
+      }
+    }
+  }
+
+  mark
 }
 
 fn follow(model: Model, top: TypeId, at: Route, name: FieldName, line: Int) -> Mark {
