@@ -39,10 +39,12 @@
 - A value whose pointers form a cycle makes its converter recurse until the stack overflows.
 - A struct with no name is called after the first place that it's found, as in `NFe_Total`. That
   name doesn't pair it by type. Only an identical struct does, or the name of a list type around it.
-- A hint on an outer struct overrules one on a nested struct, where it takes that struct apart.
+- A hint on an outer struct overrules one on a nested struct, where it takes that struct apart. If a
+  `pair` has already had the nested struct's fields decided, the other hint is an error.
 - When a hint takes a group apart, its leftover fields compete with the outer struct's. So even a
   `require` or a `zero` with a long path can change a match.
 - A field with a `via` is converted by that function, even if a `use` suits it more closely.
 - Groups that a hint takes apart no longer count as a match, so a `use` for just those is an error.
-  The fields inside a group that's refused or too close to call have no match until that's settled.
+  So is one that's used elsewhere, unless every field that's filled between them has a `pair`.
+- The fields inside a group that's refused or too close to call have no match until that's settled.
 - Packages are loaded for the current GOOS, GOARCH and GOFLAGS, and nothing is downloaded.

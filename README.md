@@ -77,6 +77,10 @@ A `use` has to suit the types of some match. A `require` or a `zero` has to name
 with pointers among its layers, and that field or one inside it has to have a match. A match counts
 even if it's refused or too close to call, and one converter is enough.
 
+A hint is also an error if a field would be filled without it. Say that you `use` a function for
+`Money`, and one `Money` has moved into a group, so that its fields are matched one by one. Then pair
+it yourself, as in `pair NFe.Total.Frete = NFe.Frete`.
+
 ## What's proved
 The code and the report are both written from a plan, which has a part for each pair of structs.
 

@@ -3,7 +3,7 @@
 part guide_terms
 
 import ./conversions { Absence, Conversion, Rules }
-import ./hints { FieldName, Hint, HintError }
+import ./hints { FieldName, Hint, HintError, Pair }
 import ./model { Function, Model, RecordPair, TypeId, has_pointer, has_pointer_at }
 import ./paths { FieldPath }
 import ./rounds { Decision }
@@ -297,10 +297,11 @@ fn Guide.claim_target(edit self, mark: Mark) -> Bool {
   true
 }
 
-// Returns false if a hint on an outer struct, which is more specific, has decided this field.
+// Returns false if a hint on an outer struct, which is more specific, has decided this field. One
+// on an inner struct only comes first if a `pair` reached into its group, and it can't be undone.
 fn is_first(marks: [Mark], mark: Mark) -> Bool {
   earlier = marks.first_where(other => other.path.route == mark.path.route) else return true
-  if earlier.depth != mark.depth { return false }
+  if earlier.depth < mark.depth { return false }
   fail HintError {
     line: mark.line,
     message: "line {earlier.line} also decides {mark.path.dotted()}",
@@ -376,6 +377,75 @@ fn fail_if_inside(group: FieldPath, marks: [Mark]) {
   fail HintError {
     line: mark.line,
     message: "{mark.path.dotted()} is inside {group.dotted()}, which is skipped, too close to call or converted as a whole",
+  }
+}
+
+data Match { target: FieldPath, source: FieldPath, is_by_hint: Bool = false }
+
+// Fails if two fields are paired although a hint about the groups around them says otherwise. Those
+// groups may have moved, or another hint may have had the fields paired before this one was read.
+pub fn Guide.check_not_passed_over(self, model: Model, hints: [Hint], decisions: [Decision]) {
+  for (target, source), matches in @matches_between_groups(decisions) {
+    groups = Match {
+      target: FieldPath.at(model, @records.to, target),
+      source: FieldPath.at(model, @records.from, source),
+    }
+
+    for hint in hints {
+      found = @first_against(model, hint, groups, matches) else continue
+      fail HintError {
+        line: hint.line,
+        message: "{found.target.dotted()} would be filled from {found.source.dotted()} without this hint, "
+          + "so settle it or its group with a hint on {model.types[@records.to].name}",
+      }
+    }
+  }
+}
+
+// Files each match under every target group and source group around it. One that a hint made only
+// answers to the target groups outside that hint's own.
+fn Guide.matches_between_groups(self, decisions: [Decision]) -> Map<(Route, Route), List<Match>> {
+  hint_depths = Map.of(@targets, mark => (mark.path.route, mark.depth))
+  var between = Map<(Route, Route), List<Match>>()
+  for decision in decisions {
+    :paired(source, found) = decision.choice else continue
+    target = decision.target
+    is_by_hint = found == :hint
+    for target_size in 0..if is_by_hint { hint_depths[target.route] } else { target.route.size } {
+      for source_size in 0..source.route.size {
+        groups = (copy target.route[..target_size], copy source.route[..source_size])
+        between.get_or_insert(groups, []).push(Match { target, source, is_by_hint })
+      }
+    }
+  }
+
+  between
+}
+
+// Finds one that a hint has a say in, among the matches between the fields of two groups.
+fn Guide.first_against(self, model: Model, hint: Hint, groups: Match, matches: [Match]) -> Match? {
+  match hint.advice {
+    :pair(pair) if not names_group(model, @records.from, groups.source.route, pair.source) => none
+    :pair(Pair { target: name, .. }) | :skip(name) => {
+      mark = try resolve(model, @records.to, groups.target, name, hint.line)
+      matches.first_where(each => mark.path.route.starts_with(each.target.route))
+    }
+    :drop(name) => {
+      mark = try resolve(model, @records.from, groups.source, name, hint.line)
+      matches.first_where(
+        each => not each.is_by_hint and mark.path.route.starts_with(each.source.route)
+      )
+    }
+    :use_function(name) => {
+      // The converter's own two structs aren't a pair of fields.
+      if groups.target.steps.is_empty() and groups.source.steps.is_empty() { return none }
+      from = groups.source.steps.last()?.field.type_id else @records.from
+      to = groups.target.steps.last()?.field.type_id else @records.to
+      function = find_function(model, name, hint.line)
+      if not suits(model, function, from, to, is_required: false) { return none }
+      matches.first_where(each => not each.is_by_hint)
+    }
+    :absent(_, _) => none
   }
 }
 

@@ -81,6 +81,9 @@ test "a use for a group does nothing once a hint takes that group apart" {
   job = samples.families("G Group", "G Group", `type Group struct { A *int }`, output)
   expect outcome(job, "use f").contains("dst.G = f(src.G)")
   expect outcome(job, "use f\nrequire T.G.A")
+    == "1: G.A would be filled from G.A without this hint, "
+      + "so settle it or its group with a hint on T"
+  expect outcome(job, "use f\npair T.G.A = T.G.A")
     == "1: f converts v3.Group to v4.Group, which suits no pair of matched fields "
       + "(groups that a hint takes apart don't count)"
 }

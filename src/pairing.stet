@@ -51,6 +51,7 @@ pub fn pair_fields(model: Model, hints: [Hint], records: RecordPair) -> Pairing 
   pairing.pair_groups(model, hints, FieldPath {}, FieldPath {})
   pairing.pair_spares(model, hints)
   pairing.guide.check_obeyed(pairing.decisions)
+  pairing.guide.check_not_passed_over(model, hints, pairing.decisions)
   pairing.guide.enter_matches(model, hints, pairing.decisions)
   pairing
 }
