@@ -171,3 +171,19 @@ test "a drop isn't ignored in a group that an outer hint has paired already" {
   job = samples.families("G Group", "G Group", money + `; type Group struct { A Money }`)
   expect outcome(job, "pair T.G.A = T.G.A\nskip T.G.A.P\ndrop Group.A.N").starts_with("3: ")
 }
+
+test "a require doesn't let a field leave a group that's paired" {
+  job = samples.families(
+    `Emit struct { IE *int; CNPJ string }`,
+    `Emit struct { IE int }; CNPJ string`,
+  )
+  expect outcome(job, "require T.Emit.IE").contains("// dst.CNPJ is left unfilled.")
+}
+
+test "a require doesn't cost a field its match in a group that was renamed" {
+  job = samples.sources(
+    `type Firm struct { IE *int; CEP string }; type T struct { Emit Firm }`,
+    `type Firm struct { IE int; Home struct { CEP string } }; type T struct { Seller Firm }`,
+  )
+  expect outcome(job, "require T.Emit.IE").contains("dst.Seller.Home.CEP = src.Emit.CEP")
+}
