@@ -4,7 +4,7 @@ import ./golang { Go }
 import ./hints { HintError }
 import ./model { Model, RecordPair, TypeId }
 import ./paths { FieldPath }
-import ./plan { Converter }
+import ./plan { Converter, Fill }
 import ./routes
 import ./samples
 
@@ -19,6 +19,7 @@ const new_tops: List<Text> = [
   `N int; P *int; A Group; B *Group; M Money; Next *T`,
   `N, X int; A Group; All struct { B *Group }; M Money; Next *T`,
   `X int; P *int; A, C Group; All struct { M Money }`,
+  `X int; A Group; B *Group; Cash Money; Next *T`,
 ]
 
 const new_groups: List<Text> = [
@@ -167,5 +168,54 @@ test "hints that meet on one field are obeyed or refused, in any combination" {
 
     converters = planned(revision, lines) else continue
     expect converters.flat_map(each => faults(revision, lines, each)) == []
+  }
+}
+
+// Follows the plan into nested converters, and lists the sources that each field is matched with.
+// It stops at the third level of T. A match that's refused counts, since a hint may settle that.
+fn matches_in(
+  model: Model,
+  converters: [Converter],
+  records: RecordPair,
+  target: Str,
+  source: Str,
+) -> List<Text> {
+  converter = converters.first_where(each => each.records == records) else panic("it's planned")
+  converter.entries.flat_map(entry => {
+    to = "{target}.{entry.target.dotted()}"
+    if to.count("Next") > 2 { return [] }
+    match entry.outcome {
+      :filled(fill) if fill.conversion.innermost() is :record => {
+        nested = RecordPair {
+          from: model.record_in(fill.source.type_id()) else panic("it's a struct"),
+          to: model.record_in(entry.target.type_id()) else panic("it's a struct"),
+        }
+
+        matches_in(model, converters, nested, to, "{source}.{fill.source.dotted()}")
+      }
+      :filled(Fill { source: from, .. }) | :unfilled(:refused(from, _)) => [
+        "{to} = {source}.{from.dotted()}",
+      ]
+      :unfilled(:too_close(rivals)) => rivals.map(from => "{to} ? {source}.{from.dotted()}")
+      :unfilled(_) => []
+    }
+  })
+}
+
+fn all_matches(model: Model, lines: [Text]) -> List<Text>? {
+  converters = try planned(model, lines)
+  matches_in(model, converters, converters[0].records, "T", "T").sorted()
+}
+
+test "a require or a zero changes no match" (seed: u64) {
+  var rng = random.new(seed)
+  revision = random_revision(edit rng)
+  before = all_matches(revision, []) else panic("there are no hints")
+  var accepted = List<Text>()
+  for _ in 0..20 {
+    lines = accepted + [random_hint(edit rng, revision, ["require", "zero"])]
+    after = all_matches(revision, lines) else continue
+    expect after + lines == before + lines  // The hints are there to be shown if it fails.
+    accepted = lines
   }
 }

@@ -173,18 +173,7 @@ for root in list(old)[::2]:
         hints[f"pair {target} = {source}"] = (target, source)
 
 
-# Whether a hint was rightly refused. It may be about a group that's too close to call or converted
-# whole. Or a `require` or a `zero` may have taken a group of its family apart, whose leftover fields
-# then compete with those around it, so that its field no longer has a match.
-def is_rightly_refused(line, message):
-    if " is inside " in message:
-        return True
-    root = hints[line][0].split(".")[0]
-    is_regrouped = any(re.match(rf"(require|zero) {root}(_\w+)?\.\w+\.", other) for other in hints)
-    return is_regrouped and not line.startswith("pair") and re.search("has no match|doesn't apply", message)
-
-
-# Returns the report, once the hints that are rightly refused have been taken out.
+# Returns the report, without the hints about a group that's too close to call or converted whole.
 def generate():
     while True:
         Path("hints").write_text("".join(f"{line}\n" for line in hints))
@@ -192,9 +181,9 @@ def generate():
         run = subprocess.run([os.environ["PROGRAM"], *options, *old], capture_output=True, text=True)
         if run.returncode == 1:
             return run.stdout
-        refused = re.match(r"invconv: hint on line (\d+): (.*)", run.stderr)
-        assert refused and is_rightly_refused(line := list(hints)[int(refused[1]) - 1], refused[2]), run.stderr
-        del hints[line]
+        refused = re.match(r"invconv: hint on line (\d+): .* is inside ", run.stderr)
+        assert refused, run.stderr
+        del hints[list(hints)[int(refused[1]) - 1]]
 
 
 def listed(report, pattern):
