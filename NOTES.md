@@ -41,8 +41,8 @@
   name doesn't pair it by type. Only an identical struct does, or the name of a list type around it.
 - A hint on an outer struct overrules one on a nested struct, where it takes that struct apart. If a
   `pair` has already had the nested struct's fields decided, the other hint is an error.
-- When a hint takes a group apart, its leftover fields compete with the outer struct's. So even a
-  `require` or a `zero` with a long path can change a match.
+- When a `pair`, `skip` or `drop` takes a group apart, its leftover fields compete with the outer
+  struct's. A `require` or a `zero` changes no match.
 - A field with a `via` is converted by that function, even if a `use` suits it more closely.
 - Groups that a hint takes apart no longer count as a match, so a `use` for just those is an error.
   So is one that's used elsewhere, unless every field that's filled between them has a `pair`.

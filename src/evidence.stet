@@ -100,7 +100,7 @@ fn across_groups(target: FieldPath, source: FieldPath) -> Evidence? {
 
 // An embedded struct's name is left out, since Go promotes its fields.
 fn named_groups(path: FieldPath) -> List<Step> {
-  path.steps[..path.steps.size - 1].filter(step => not step.field.is_embedded)
+  path.steps[path.outer..path.steps.size - 1].filter(step => not step.field.is_embedded)
 }
 
 // Whether each of `some_groups` has a match in `all_groups`, in the same order.
@@ -139,14 +139,14 @@ fn joins(steps: [Step]) -> List<Text> {
 
 // The names of embedded structs may be left out.
 spec fn is_joined_name(path: FieldPath, name: [u8]) -> Bool {
-  is_join_of(path.steps, name)
-    or path.steps.last() is some(last) and is_join_of(named_groups(path) + [last], name)
+  is_join_of(path.inner_steps(), name)
+    or path.inner_steps().last() is some(last) and is_join_of(named_groups(path) + [last], name)
 }
 
 fn joined_names(path: FieldPath) -> List<Text> {
   claim every name: Text { result.has(name) == is_joined_name(path, name) }
 
-  joins(path.steps) + joins(named_groups(path) + [path.last()])
+  joins(path.inner_steps()) + joins(named_groups(path) + [path.last()])
 }
 
 spec fn is_name_of(path: FieldPath, clue: Text) -> Bool {

@@ -358,8 +358,13 @@ pub fn Guide.reaches_into_target(self, group: FieldPath) -> Bool {
   @targets.any(mark => group.encloses(mark.path))
 }
 
+// A `require` or a `zero` doesn't count, since it has no say in which fields are paired.
 pub fn Guide.reaches_into_source(self, group: FieldPath) -> Bool {
-  [@paired_sources, @dropped, @nil_marks].any(marks => marks.any(mark => group.encloses(mark.path)))
+  [@paired_sources, @dropped].any(marks => marks.any(mark => group.encloses(mark.path)))
+}
+
+pub fn Guide.settles_nil_inside(self, group: FieldPath) -> Bool {
+  @nil_marks.any(mark => group.encloses(mark.path))
 }
 
 // Fails if a hint about a field would be ignored, because the group around it is dealt with whole.

@@ -48,8 +48,7 @@ pub fn pair_fields(model: Model, hints: [Hint], records: RecordPair) -> Pairing 
   claim if succeeds { result.guide.knows_absences(model, hints, result.decisions) }
 
   var pairing = Pairing { records, guide: Guide(model, hints, records) }
-  pairing.pair_groups(model, hints, FieldPath {}, FieldPath {})
-  pairing.pair_spares(model, hints)
+  pairing.pair_alone(model, hints, FieldPath {}, FieldPath {})
   pairing.guide.check_obeyed(pairing.decisions)
   pairing.guide.check_not_passed_over(model, hints, pairing.decisions)
   pairing.guide.enter_matches(model, hints, pairing.decisions)
@@ -62,6 +61,26 @@ fn Pairing.hold(edit self, model: Model, fields: Fields, how: Comparison) -> Rou
   spec lineup = Lineup { model, functions: @guide.functions, fields, how }
   @held = proof_only(@held + [Held { lineup, decisions: round.decisions }])
   round
+}
+
+// Pairs the fields of two groups with each other only, as their own converter would.
+fn Pairing.pair_alone(
+  edit self,
+  model: Model,
+  hints: [Hint],
+  target: FieldPath,
+  source: FieldPath,
+) {
+  proved require @is_sound(model, hints)
+  claim if succeeds { @is_sound(model, hints) and (old @held).is_prefix_of(@held) }
+
+  outside = replace(edit @spare, Fields {})
+  @pair_groups(model, hints, target, source)
+  spare = replace(edit @spare, outside)
+  @pair_spares(model, hints, Fields {
+    targets: spare.targets.map(path => path.within(target)),
+    sources: spare.sources.map(path => path.within(source)),
+  })
 }
 
 // Pairs the fields of two groups that belong together: first by hints, and then side by side.
@@ -106,11 +125,14 @@ fn Pairing.decide(edit self, model: Model, hints: [Hint], decision: Decision) {
 
   target = decision.target
   if decision.choice is :paired(source, _)
-      and (@guide.reaches_into_target(target) or @guide.reaches_into_source(source))
       and not @guide.has_via(target)
       and target.group(model, @records.to) is not none
       and source.group(model, @records.from) is not none {
-    return @pair_groups(model, hints, target, source)
+    if @guide.reaches_into_target(target) or @guide.reaches_into_source(source) {
+      return @pair_groups(model, hints, target, source)
+    }
+
+    if @guide.settles_nil_inside(source) { return @pair_alone(model, hints, target, source) }
   }
 
   if decision.choice is :paired(_, found)
@@ -123,11 +145,10 @@ fn Pairing.decide(edit self, model: Model, hints: [Hint], decision: Decision) {
 }
 
 // Only the groups that found no partner are searched for fields that have moved.
-fn Pairing.pair_spares(edit self, model: Model, hints: [Hint]) {
+fn Pairing.pair_spares(edit self, model: Model, hints: [Hint], spare: Fields) {
   proved require @is_sound(model, hints)
   claim if succeeds { @is_sound(model, hints) and (old @held).is_prefix_of(@held) }
 
-  spare = replace(edit @spare, Fields {})
   var leaves = Fields {}
   for path in spare.targets {
     invariant @is_sound(model, hints) and (old @held).is_prefix_of(@held)
@@ -140,7 +161,12 @@ fn Pairing.pair_spares(edit self, model: Model, hints: [Hint]) {
   }
 
   round = @hold(model, leaves, :across_groups)
-  @decisions.extend(round.decisions)
+  spec entered = @held
+  for decision in round.decisions {
+    invariant entered.is_prefix_of(@held)
+
+    @decide(model, hints, decision)
+  }
 }
 
 // The number of paths can grow exponentially with their length, and a field seldom moves far.
@@ -149,7 +175,7 @@ const max_groups_searched = 3
 fn is_searched(model: Model, top: TypeId, path: FieldPath, depth: Int) -> Bool {
   depth < max_groups_searched
     and path.group(model, top) is not none
-    and not path.is_recursive(model, top)
+    and not path.is_recursive(model, top, skipped: path.outer)
 }
 
 fn Pairing.add_target_leaves(

@@ -9,8 +9,10 @@ pub data Step {
   wire_keys: List<Text>,  // the keys of its tags, or else of its name, which encoders fall back on
 }
 
-// A path with no steps stands for the struct itself.
-pub data FieldPath { route: Route = [], steps: List<Step> = [] } where route.size == steps.size
+// A path with no steps stands for the struct itself. If the field only competes with others of one
+// group, its first `outer` steps lead to that group.
+pub data FieldPath { route: Route = [], steps: List<Step> = [], outer: Size = 0 }
+  where route.size == steps.size and outer <= steps.size
 
 // Drops what spellings of one name differ in, so that Endereço, endereco and ENDE_RECO are alike.
 pub fn name_key(name: Str) -> Text {
@@ -53,11 +55,19 @@ pub fn FieldPath.group(self, model: Model, top: TypeId) -> TypeId? {
   if @steps.is_empty() { top } else { routes.group_in(model, @type_id()) }
 }
 
-// Whether the group here is nested in another of the same type.
-pub fn FieldPath.is_recursive(self, model: Model, top: TypeId) -> Bool {
-  groups = @steps.filter_map(step => routes.group_in(model, step.field.type_id))
+// The same field, to be compared as if `group` were the whole struct.
+pub fn FieldPath.within(self, group: FieldPath) -> FieldPath {
+  FieldPath { ..self, outer: group.steps.size }
+}
+
+pub fn FieldPath.inner_steps(self) -> [Step] { @steps[@outer..] }
+
+// Whether the group here is nested in another of the same type, leaving out the `skipped`
+// outermost.
+pub fn FieldPath.is_recursive(self, model: Model, top: TypeId, skipped: Size = 0) -> Bool {
   own = @group(model, top) else return false
-  (groups + [top]).count(group => group == own) > 1
+  groups = [top] + @steps.filter_map(step => routes.group_in(model, step.field.type_id))
+  groups[skipped..].count(group => group == own) > 1
 }
 
 pub fn FieldPath.children(self, model: Model, top: TypeId) -> List<FieldPath> {
@@ -66,7 +76,7 @@ pub fn FieldPath.children(self, model: Model, top: TypeId) -> List<FieldPath> {
 }
 
 pub fn FieldPath.child(self, at: Size, field: Field) -> FieldPath {
-  FieldPath { route: copy @route + [at], steps: copy @steps + [Step(field)] }
+  FieldPath { route: copy @route + [at], steps: copy @steps + [Step(field)], outer: @outer }
 }
 
 pub fn FieldPath.last(self) -> read Step { @steps[@steps.size - 1] }
