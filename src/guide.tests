@@ -187,3 +187,9 @@ test "a require doesn't cost a field its match in a group that was renamed" {
   )
   expect outcome(job, "require T.Emit.IE").contains("dst.Seller.Home.CEP = src.Emit.CEP")
 }
+
+test "a hint that leads back into its own struct isn't obeyed on every other level only" {
+  job = samples.families("N int; Next *T", "N int; Next *T", output: "func scale(int) int")
+  expect outcome(job, "pair T.Next.N = T.Next.N via scale")
+    .starts_with("1: Next.Next would be filled from Next.Next without this hint")
+}
