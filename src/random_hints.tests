@@ -70,8 +70,12 @@ fn random_hint(edit rng: Rng, model: Model, words: [Str]) -> Text {
 
 // Returns none if the hints are refused.
 fn planned(model: Model, lines: [Text]) -> List<Converter>? {
-  root = RecordPair { from: model.from_types["T"], to: model.to_types["T"] }
-  plan.plan(model, hints.parse(lines.join("\n")), [root]) catch HintError(_) { return none }
+  roots = ["T", "Group", "Money"].map(name => RecordPair {
+    from: model.from_types[name],
+    to: model.to_types[name],
+  })
+
+  plan.plan(model, hints.parse(lines.join("\n")), roots) catch HintError(_) { return none }
 }
 
 // What a hint could call a field, starting from each struct around it, outermost first.
@@ -96,6 +100,7 @@ fn depth_of_say(line: Str, targets: [Text], sources: [Text]) -> Size? {
     ["drop", source] => depth_named(sources, source)
     ["pair", target, "=", source] if is_in(sources, source.cut('.').0) =>
       depth_named(targets, target)
+    ["use", _] if targets.size == 1 and sources.size == 1 => none  // It's only for fields.
     ["use", _] if is_in(targets, "Money") and is_in(sources, "Money") => 0
     else => none
   }
@@ -113,9 +118,6 @@ fn faults(model: Model, lines: [Text], converter: Converter) -> List<Text> {
     own = targets.find_where(target => sources.any(source => lines.has("pair {target} = {source}")))
     for line in lines {
       depth = depth_of_say(line, targets, sources) else continue
-
-      // A path that leads back into its own struct only counts from the top, as NOTES.md says.
-      if depth > 0 and line.contains(".Next.") { continue }
       is_overruled = fill.evidence == :hint
         and own is some(own_depth)
         and (own_depth <= depth or line.starts_with("drop") or line.starts_with("use"))
@@ -185,17 +187,14 @@ fn matches_in(
     to = "{target}.{entry.target.dotted()}"
     if to.count("Next") > 2 { return [] }
     match entry.outcome {
-      :filled(fill) if fill.conversion.innermost() is :record => {
-        nested = RecordPair {
-          from: model.record_in(fill.source.type_id()) else panic("it's a struct"),
-          to: model.record_in(entry.target.type_id()) else panic("it's a struct"),
-        }
-
-        matches_in(model, converters, nested, to, "{source}.{fill.source.dotted()}")
+      :filled(Fill { source: path, .. }) | :unfilled(:refused(path, _)) => {
+        from = "{source}.{path.dotted()}"
+        (some(old_group), some(new_group)) = (
+          model.record_in(path.type_id()),
+          model.record_in(entry.target.type_id()),
+        ) else return ["{to} = {from}"]
+        matches_in(model, converters, RecordPair { from: old_group, to: new_group }, to, from)
       }
-      :filled(Fill { source: from, .. }) | :unfilled(:refused(from, _)) => [
-        "{to} = {source}.{from.dotted()}",
-      ]
       :unfilled(:too_close(rivals)) => rivals.map(from => "{to} ? {source}.{from.dotted()}")
       :unfilled(_) => []
     }
@@ -210,8 +209,13 @@ fn all_matches(model: Model, lines: [Text]) -> List<Text>? {
 test "a require or a zero changes no match" (seed: u64) {
   var rng = random.new(seed)
   revision = random_revision(edit rng)
-  before = all_matches(revision, []) else panic("there are no hints")
   var accepted = List<Text>()
+  for _ in 0..rng.below(4) {
+    lines = accepted + [random_hint(edit rng, revision, ["pair", "skip", "drop"])]
+    if planned(revision, lines) is not none { accepted = lines }
+  }
+
+  before = all_matches(revision, accepted) else panic("they were accepted")
   for _ in 0..20 {
     lines = accepted + [random_hint(edit rng, revision, ["require", "zero"])]
     after = all_matches(revision, lines) else continue
