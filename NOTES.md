@@ -43,6 +43,9 @@
   `pair` has already had the nested struct's fields decided, the other hint is an error.
 - When a `pair`, `skip` or `drop` takes a group apart, its leftover fields compete with the outer
   struct's. A `require` or a `zero` changes no match.
+- A `pair`, `skip` or `drop` whose path leads back into its own struct, as `skip T.Next.N` does, can't
+  be obeyed on every level. It's an error unless a hint settles the next one, as `skip T.Next.Next`
+  does. After `pair T.Next.Next = T.Next.Next`, the hints start again from there.
 - A field with a `via` is converted by that function, even if a `use` suits it more closely.
 - Groups that a hint takes apart no longer count as a match, so a `use` for just those is an error.
   So is one that's used elsewhere, unless every field that's filled between them has a `pair`.

@@ -432,11 +432,11 @@ fn Guide.first_against(self, model: Model, hint: Hint, groups: Match, matches: [
   match hint.advice {
     :pair(pair) if not names_group(model, @records.from, groups.source.route, pair.source) => none
     :pair(Pair { target: name, .. }) | :skip(name) => {
-      mark = try resolve(model, @records.to, groups.target, name, hint.line)
+      mark = try find_mark(model, @records.to, groups.target, name, hint.line)
       matches.first_where(each => mark.path.route.starts_with(each.target.route))
     }
     :drop(name) => {
-      mark = try resolve(model, @records.from, groups.source, name, hint.line)
+      mark = try find_mark(model, @records.from, groups.source, name, hint.line)
       matches.first_where(
         each => not each.is_by_hint and mark.path.route.starts_with(each.source.route)
       )
@@ -460,15 +460,20 @@ fn names_group(model: Model, top: TypeId, at: [Size], name: FieldName) -> Bool {
   routes.find_group(model, top, at) is some(record) and model.types[record].name == name.record
 }
 
-// Returns none if the hint isn't about the group at `at`. A path that leads back into a struct
-// that it's in would take apart every level in turn, so it only does that to the first.
+// Returns none if the hint isn't about the group at `at`.
+fn find_mark(model: Model, top: TypeId, at: FieldPath, name: FieldName, line: Int) -> Mark? {
+  if not names_group(model, top, at.route, name) { return none }
+  follow(model, top, at.route, name, line)
+}
+
+// The same, for a hint that's about to be acted on. A path that leads back into a struct that it's
+// in would take apart every level in turn, so it only does that to the first.
 fn resolve(model: Model, top: TypeId, at: FieldPath, name: FieldName, line: Int) -> Mark? {
   claim if succeeds and result is some(mark) {
     mark.line == line and names(model, top, name, mark.path.route)
   }
 
-  if not names_group(model, top, at.route, name) { return none }
-  mark = follow(model, top, at.route, name, line)
+  mark = try find_mark(model, top, at, name, line)
   if at.is_recursive(model, top) {
     for size in at.route.size + 1..mark.path.route.size {
       if FieldPath.at(model, top, copy mark.path.route[..size]).is_recursive(model, top) {

@@ -133,9 +133,11 @@ test "a require holds inside a group that's converted whole, even if its own pai
   expect outcome(job, "require T.G.A\npair T.Z = T.G.A").contains(`"G.A: is missing"`)
 }
 
+const skips_next = "skip T.Next.N\npair T.Next.Next = T.Next.Next"
+
 test "a require with a path holds where a struct that holds itself is taken apart" {
   fields = "N int; G Group; Next *T"
-  code = outcome(samples.families(fields, fields, needy), "require T.G.A\nskip T.Next.N")
+  code = outcome(samples.families(fields, fields, needy), "require T.G.A\n{skips_next}")
   expect code.contains(`"Next.G.A: is missing"`)
 }
 
@@ -163,7 +165,7 @@ test "a require doesn't turn off a use" {
 test "a pair with a path holds where a struct that holds itself is taken apart" {
   fields = "N int; A Money; Next *T"
   job = samples.families(fields, fields, money, money_functions)
-  expect outcome(job, "pair T.A.N = T.A.N via scale\nskip T.Next.N")
+  expect outcome(job, "pair T.A.N = T.A.N via scale\n{skips_next}")
     .contains("dst.Next.A.N = scale(src.Next.A.N)")
 }
 

@@ -87,8 +87,10 @@ test "a struct's hints hold where it's taken apart, unless an outer one overrule
   expect planned("Home Place", "CEP string", "drop Place.CEP") == ["CEP:no_match -Home"]
 }
 
-test "a hint may reach into a struct that holds itself" {
-  expect planned("A int; Next *T", "A int; Next *T", "skip T.Next.A")
+test "a hint may reach into a struct that holds itself, if another settles the next level" {
+  fields = "A int; Next *T"
+  expect planned(fields, fields, "skip T.Next.A") fails HintError { line: 1, .. }
+  expect planned(fields, fields, "skip T.Next.A\npair T.Next.Next = T.Next.Next")
     == ["A=A Next.A:skipped Next.Next=Next.Next -Next.A"]
 }
 

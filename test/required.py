@@ -22,8 +22,8 @@ PLACES = [
     ("O Outer@", "Z Y@", "require Outer@.G; require Group@.Need; drop T@.O; pair T@.Z = T@.O.G.Need", "Need|G"),
     ("G Group@", "G []Group@; Z Y@", "require T@.G.Need; pair T@.Z = T@.G.Need", "Need"),
     ("G *Group@", "G []Group@; Z bool", "require T@.G.Need; pair T@.Z = T@.G.Need", "Need"),
-    ("N int; G *Group@; Next *T@", None, "require T@.G.Need; skip T@.Next.N", "Need"),
-    ("G *Group@; Next *T@", None, "require T@.G.Need; skip T@.Next.G.N", "Need"),
+    ("N int; G *Group@; Next *T@", None, "require T@.G.Need; skip T@.Next.N; pair T@.Next.Next = T@.Next.Next", "Need"),
+    ("G *Group@; Next *T@", None, "require T@.G.Need; skip T@.Next.G.N; pair T@.Next.Next = T@.Next.Next", "Need"),
     ("Need Y@; Next *T@", None, "require T@.Next.Need", "Next.Need"),
 ]
 
