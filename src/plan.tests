@@ -210,3 +210,9 @@ test "a struct with no name isn't paired by the first place that it's found" {
   first = each("A, B", "B, A")
   expect planned(from, "{first} {both}; G struct \{ E {both} }").has("E:no_match -C -D")
 }
+
+test "a field doesn't tie with itself when its group fills two others" {
+  hinted = "pair T.X = T.G\npair T.Y = T.G\ndrop T.G.B"
+  expect planned(`G struct { A, B, C int }`, `X, Y struct { A int }; C int`, hinted)
+    == ["X.A=G.A Y.A=G.A C=G.C -G.B"]
+}
