@@ -57,6 +57,9 @@ pub fn pair_fields(model: Model, hints: [Hint], records: RecordPair) -> Pairing 
 
 // Holds a round, and notes it for the claim that nothing is guessed.
 fn Pairing.hold(edit self, model: Model, fields: Fields, how: Comparison) -> Round {
+  // No source is its own rival.
+  proved require fields.sources.all_distinct(path => path.route)
+
   round = rounds.hold(model, @guide.functions, fields, how)
   spec lineup = Lineup { model, functions: @guide.functions, fields, how }
   @held = proof_only(@held + [Held { lineup, decisions: round.decisions }])
