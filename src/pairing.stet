@@ -163,6 +163,8 @@ fn Pairing.pair_spares(edit self, model: Model, hints: [Hint], spare: Fields) {
     @add_source_leaves(model, hints, path, 0, edit leaves.sources)
   }
 
+  // Hints may have paired one group with several, which each left the same fields spare.
+  leaves.sources = Map.of(leaves.sources, path => (path.route, path)).values()
   round = @hold(model, leaves, :across_groups)
   spec entered = @held
   for decision in round.decisions {
