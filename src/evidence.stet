@@ -140,13 +140,17 @@ fn joins(steps: [Step]) -> List<Text> {
 // The names of embedded structs may be left out.
 spec fn is_joined_name(path: FieldPath, name: [u8]) -> Bool {
   is_join_of(path.inner_steps(), name)
-    or path.inner_steps().last() is some(last) and is_join_of(named_groups(path) + [last], name)
+    or path.inner_steps().any(step => step.field.is_embedded)
+      and path.inner_steps().last() is some(last)
+      and is_join_of(named_groups(path) + [last], name)
 }
 
 fn joined_names(path: FieldPath) -> List<Text> {
   claim every name: Text { result.has(name) == is_joined_name(path, name) }
 
-  joins(path.inner_steps()) + joins(named_groups(path) + [path.last()])
+  steps = path.inner_steps()
+  if not steps.any(step => step.field.is_embedded) { return joins(steps) }
+  joins(steps) + joins(named_groups(path) + [path.last()])
 }
 
 spec fn is_name_of(path: FieldPath, clue: Text) -> Bool {
