@@ -6,6 +6,21 @@
 - Should `require Local.CEP` be checked where a function of the user's takes a whole `Local`? It
   isn't: the converter doesn't read CEP there, and can't tell whether the function does. If that's
   all that happens to `Local`, the hint is an error, but one converter that matches CEP is enough.
+- Should hints about a struct's fields apply where both families use the very same type? They don't:
+  it's assigned whole. So if `require Local.CEP` is accepted for one field, a nil CEP still gets
+  through in another that stays a `Local`, and the same goes for `drop`, `skip`, `pair` and `use`.
+  Copying it field by field would obey them, but would lose its unexported fields.
+- Should a group that's there but empty stay distinct from one that's missing? It doesn't if it has
+  moved or a hint takes it apart, and all of its fields are in further optional groups that are nil.
+  A pointer to a nil pointer or a nil list may become a plain nil too. No value is lost.
+- Should a value whose pointers form a cycle, such as an item that points back to its invoice, be an
+  error? Its converter recurses until the stack overflows, which ends the caller's program. A depth
+  limit would catch it, but would also refuse a long chain. A `skip` on the back pointer avoids it.
+- Should structs that share a name be told apart? Those of two packages, or `Box[int]` and
+  `Box[string]`, pair by type, and a hint about one is about both. A path from an outer struct names
+  just one.
+- Should a `pair` or a `use` follow its struct when that moves? It's an error until the user pairs
+  the moved struct, since the tool has only matched the fields inside it.
 
 ## What must always hold
 1. Every field of my new structs is filled exactly once, or the report lists it as unfilled.
@@ -18,6 +33,10 @@
 6. A file that I wrote by hand is never overwritten.
 7. A hint that applies to nothing is never accepted.
 8. When a field is read and I required it, a nil there always makes the conversion fail.
+9. No field is filled against a hint that was accepted, unless a more specific one asks for it.
+
+Rules 8 and 9 don't reach into a struct that's assigned whole or given to my own function, as the
+open questions say.
 
 ## Other rules
 - The tags that name a field are xml, json, yaml, toml, bson and db, and any may match any other. A
@@ -36,18 +55,19 @@
   taken apart. They convert only to the same underlying type, or by a function of the user's.
 - A nil list stays nil, and an empty one stays empty. A new optional group is always made if it's
   filled from fields that aren't in an optional group themselves, even if they're all empty.
-- A value whose pointers form a cycle makes its converter recurse until the stack overflows.
 - A struct with no name is called after the first place that it's found, as in `NFe_Total`. That
   name doesn't pair it by type. Only an identical struct does, or the name of a list type around it.
+  A hint that starts with the name is about every place that has the struct.
 - A hint on an outer struct overrules one on a nested struct, where it takes that struct apart. If a
   `pair` has already had the nested struct's fields decided, the other hint is an error.
 - When a `pair`, `skip` or `drop` takes a group apart, its leftover fields compete with the outer
   struct's. A `require` or a `zero` changes no match.
-- A `pair`, `skip` or `drop` whose path leads back into its own struct, as `skip T.Next.N` does, can't
-  be obeyed on every level. It's an error unless a hint settles the next one, as `skip T.Next.Next`
-  does. After `pair T.Next.Next = T.Next.Next`, the hints start again from there.
+- A `pair`, `skip` or `drop` whose path leads back into its own struct, such as `skip T.Next.N`,
+  can't be obeyed on every level. It's an error unless a hint settles the next one, as
+  `skip T.Next.Next` does. After `pair T.Next.Next = T.Next.Next`, the hints start again from there.
 - A field with a `via` is converted by that function, even if a `use` suits it more closely.
 - Groups that a hint takes apart no longer count as a match, so a `use` for just those is an error.
   So is one that's used elsewhere, unless every field that's filled between them has a `pair`.
 - The fields inside a group that's refused or too close to call have no match until that's settled.
+- A package can't be named by one of its files, and the output's folder can't be a link to a family.
 - Packages are loaded for the current GOOS, GOARCH and GOFLAGS, and nothing is downloaded.

@@ -71,15 +71,16 @@ nested structs, as in `NFe.Ide.DEmi`. A hint that's mistaken or applies to nothi
 
 `f` is yours, in the output package: a `func(A) B` or a `func(A) (B, error)`. It may be for what
 the fields point to or list. A nil in a required field fails the conversion before `f` is called.
-But `require Local.CEP` isn't checked where `f` takes a whole `Local`.
+But a hint such as `require Local.CEP` isn't applied where `f` takes a whole `Local`, or where both
+fields have that very type, so that it's assigned whole.
 
 A `use` has to suit the types of some match. A `require` or a `zero` has to name a pointer, or a list
 with pointers among its layers, and that field or one inside it has to have a match. A match counts
 even if it's refused or too close to call, and one converter is enough.
 
-A hint is also an error if a field would be filled without it. Say that you `use` a function for
-`Money`, and one `Money` has moved into a group, so that its fields are matched one by one. Then pair
-it yourself, as in `pair NFe.Total.Frete = NFe.Frete`.
+It's also an error if a field would be filled without its hint. Say that you `use` a
+function for `Money`, and one `Money` has moved into a group, so that its fields are matched one by
+one. Then pair it yourself, as in `pair NFe.Total.Frete = NFe.Frete`.
 
 ## What's proved
 The code and the report are both written from a plan, which has a part for each pair of structs.
@@ -96,19 +97,20 @@ and that the order of the fields makes no difference, are only tested.
 
 **Nothing is lost.** No planned conversion changes a number, leaves out items of a list or makes each
 item a list of its own. An integer is range-checked at just the ends that it could pass, on 32-bit
-and 64-bit machines. Your own functions are trusted. A nil pointer doesn't become a zero unless a `zero` hint names it. If a source
-is in an optional group that no hint settles, its target is a pointer or a list, or is in an optional
-group that's filled only from the source's. That the code leaves such a group nil when the source's is
-missing is only tested.
+and 64-bit machines. Your own functions are trusted. A nil pointer doesn't become a zero unless a
+`zero` hint names it. If a source is in an optional group that no hint settles, its target is a
+pointer or a list, or is in an optional group that's filled only from the source's. That the code
+leaves such a group nil when the source's is missing is only tested.
 
 **What's safe is converted.** A pair of fields is filled if its types are among those that convert, as
 listed above, if the output package can name them, and if no missing group would be lost. That
 assumes that the pairing decided the field once, and not a group around it too, which is only tested.
+So is working out which types the output package can name.
 
 **A required nil fails.** Each `require` and `zero` is found, for the pointer that it names, in every
-group that has a match inside it. A required field's planned conversion fails on a nil in any of its
-layers, even if a function of yours takes it. Which hint wins, if a `require` and a `zero` name one
-field, is only tested.
+group that has a match inside it, which a struct that's assigned whole doesn't. A required field's
+planned conversion fails on a nil in any of its layers, even if a function of yours takes it. Which
+hint wins, if a `require` and a `zero` name one field, is only tested.
 
 **The planned checks are written.** Each converter's function has the text of its range checks and nil
 checks, and of the lines that pass on an error from a nested converter or a function of yours. That
@@ -130,7 +132,11 @@ The proofs are about runs that don't crash, and take the types as they were read
 
 ## What's checked as it runs, or only tested
 - That the generated code passes type checking is checked on every run, along with the rest of its
-  package. If it doesn't, nothing is written.
+  package, apart from tests and files for other systems. If it doesn't, nothing is written.
+  test/naming.sh has the go command build it too, for each way to name the packages.
+- That no match goes against a hint about the structs around it is checked on every run.
+  src/random_hints.tests tries that with random hints on structs that stay, move or hold themselves,
+  and tests that a `require` or a `zero` changes no match.
 - Reading types from Go, parsing hints and writing the report are only tested.
 - src/plan.tests plans random families with their fields in two orders, and with two fields that
   nothing tells apart.
@@ -138,4 +144,5 @@ The proofs are about runs that don't crash, and take the types as they were read
   with a nil in each kind of required place, and on random revisions. Those have `pair`, `require`
   and `zero` hints, values near every limit, and a mix of nil and set pointers. The report, the errors
   and the values that arrive are all compared with what the rules say.
-- A family of 2,000 structs and 44,000 fields takes a few seconds.
+- A family of 2,000 structs and 44,000 fields takes a few seconds. But a group that a hint takes apart
+  is written out in place, so hints with long paths on ten or more nested levels can take minutes.
