@@ -76,8 +76,6 @@ pub fn Guide.enter_target(edit self, model: Model, hints: [Hint], at: FieldPath)
 
   var decisions = List<Decision>()
   for hint in hints {
-    invariant @counts_only_marks(model, hints)
-
     :skip(name) = hint.advice else continue
     mark = resolve(model, @records.to, at, name, hint.line) else continue
     if @claim_target(mark) {

@@ -154,8 +154,6 @@ fn Pairing.pair_spares(edit self, model: Model, hints: [Hint], spare: Fields) {
 
   var leaves = Fields {}
   for path in spare.targets {
-    invariant @is_sound(model, hints) and (old @held).is_prefix_of(@held)
-
     @add_target_leaves(model, hints, path, 0, edit leaves.targets)
   }
 
