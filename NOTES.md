@@ -65,6 +65,7 @@ open questions say.
 - A `pair`, `skip` or `drop` whose path leads back into its own struct, such as `skip T.Next.N`,
   can't be obeyed on every level. It's an error unless a hint settles the next one, as
   `skip T.Next.Next` does. After `pair T.Next.Next = T.Next.Next`, the hints start again from there.
+  If only a `pair`'s source leads back, its target on the next level may just be listed as unfilled.
 - A field with a `via` is converted by that function, even if a `use` suits it more closely.
 - Groups that a hint takes apart no longer count as a match, so a `use` for just those is an error.
   So is one that's used elsewhere, unless every field that's filled between them has a `pair`.
