@@ -18,3 +18,25 @@ check() {
 
 check 2 conv/v3_to_js.go v3_to_js.go
 [ ! -e conv/v3_to_js.go ]
+
+# The go command says what's right: a name is accepted just if a file of that name gets built.
+check_name() {
+  echo 'package conv; func Probe() {}' > "conv/$1"
+  expected=2
+  if go build ./conv 2> /dev/null && go list -f '{{.GoFiles}}' ./conv | grep -qF -- "$1"; then expected=0; fi
+  rm "conv/$1"
+  if [ "$expected" = 0 ]; then check 0 "conv/$1"; rm "conv/$1"; else check 2 "conv/$1" "$1"; fi
+  [ ! -e "conv/$1" ]
+}
+
+os=$(go env GOOS) arch=$(go env GOARCH)
+for name in "a_$os" "a_$arch" "a_${os}_$arch" "a_${arch}_$os" "a_${os}_wasm" "a_plan9_$arch" a_plan9 \
+  a_wasm a_js.gen a.b_js a_js_b a_JS a_unix js a_test a_js_test _a .a +a -a @a 3a ção Conv; do
+  check_name "$name.go"
+done
+
+# The system is the one that Go is set to build for.
+for name in a_windows.go a_linux.go a_386.go a_arm64.go; do
+  (export GOOS=windows GOARCH=386; check_name "$name")
+done
+(export GOFLAGS=-tags=nfe,zos; check_name a_zos.go)
