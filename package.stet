@@ -3,6 +3,7 @@ stet 55 sha384:26ddffcae810c9e652173bd82c143449b901fbec22662ef3d37be99e9c436ea6b
 // All that this program may access. If its code needs more, stet check says what to add.
 limits src/main.stet
   may run go list -e -deps -json -- *
+  may run go list -e -f *
   // Go packages may be anywhere, such as in GOROOT or the module cache.
   may read anything
   may edit $--out

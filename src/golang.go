@@ -3,8 +3,10 @@ package main
 
 import (
 	"fmt"
+	"go/build"
 	"go/format"
 	"go/types"
+	"io"
 	"reflect"
 	"regexp"
 	"slices"
@@ -62,6 +64,15 @@ func FormatAndCheck(sources Sources, name string, code string) (string, error) {
 		return "", GoError{Message: err.Error()}
 	}
 	return string(formatted), nil
+}
+
+func IsBuiltFor(system System, name string) bool {
+	context := build.Context{GOOS: system.Os, GOARCH: system.Arch, BuildTags: system.Tags}
+	context.OpenFile = func(string) (io.ReadCloser, error) {
+		return io.NopCloser(strings.NewReader("package p")), nil
+	}
+	matches, _ := context.MatchFile("", name) // It can only fail on the file's contents.
+	return matches
 }
 
 // loaderPackages asks for sound declarations in the two families. The output package is let off,

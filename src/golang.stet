@@ -17,6 +17,9 @@ pub data Package {
 // `output` is where the converters go, and leaves out the file that's about to be replaced.
 pub data Sources { packages: List<Package>, from: Text, to: Text, output: Text }
 
+// What the go command builds for: GOOS, GOARCH and the tags in GOFLAGS.
+pub data System { os: Text, arch: Text, tags: List<Text> }
+
 pub data GoError { message: Text }
 
 pub port Go {
@@ -25,4 +28,7 @@ pub port Go {
 
   // Formats `code`, and type-checks the output package with it as the file `name`.
   format_and_check(sources: Sources, name: Str, code: Str) readonly -> Text fails GoError
+
+  // Whether a file of this name is built for a system, as far as its name decides that.
+  is_built_for(system: System, name: Str) readonly -> Bool
 }

@@ -53,6 +53,7 @@ data UsageError { message: Text }
 // Returns the plan that the file was written from, and the types that it refers to.
 fn generate(options: Options) -> (Model, List<Converter>) {
   (folder, name) = split_output(options.out.text())
+  check_built(name)
   advice = if options.hints is some(file) { hints.parse(io.read_text(file.path())) } else { [] }
   sources = packages.read_sources(options.from, options.to, folder, name)
   model = Go.describe(sources)
@@ -83,13 +84,24 @@ fn generate(options: Options) -> (Model, List<Converter>) {
 fn split_output(path: Str) -> (Text, Text) {
   (before, after) = path.cut_last('/')
   name = after else path
-  is_built = name.ends_with(".go") and not (name.ends_with("_test.go") or name[0] is '_' | '.')
+  is_built = name.ends_with(".go")
+    and not name.ends_with("_test.go")
+    and (name[0].is_letter() or name[0].is_digit() or name[0] > 0x7f)
   if not is_built {
     fail UsageError { message: "Go wouldn't build a file named {path}" }
   }
 
   if after is none { return (".", name) }
   (if path.starts_with("/") { "{before}/" } else { "./{before}" }, name)
+}
+
+fn check_built(name: Str) {
+  current = packages.current_system()
+  if not Go.is_built_for(current, name) {
+    fail UsageError {
+      message: "Go wouldn't build a file named {name} for {current.os}/{current.arch}",
+    }
+  }
 }
 
 // Git may have changed the file's line ends, so only the start of its first line is compared.

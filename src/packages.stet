@@ -4,7 +4,8 @@ import exec { any_argument }
 import io
 import json { Json }
 import system
-import ./golang { Package, SourceFile, Sources }
+import unicode
+import ./golang { Package, SourceFile, Sources, System }
 
 pub data PackageError { message: Text }
 
@@ -15,6 +16,9 @@ data Listing {
   dir: Text = "",
   go_files: List<Text> = [],
   cgo_files: List<Text> = [],
+  ignored_go_files: List<Text> = [],
+  test_go_files: List<Text> = [],
+  x_test_go_files: List<Text> = [],
   import_map: Map<Text, Text> = Map(),
   standard: Bool = false,
   dep_only: Bool = false,
@@ -44,6 +48,7 @@ pub fn read_sources(from: Str, to: Str, output: Str, replaced: Str) -> Sources {
   output_path = list(output, edit listings)
   _ = list("fmt", edit listings)  // The converters import fmt, and math, which fmt imports.
   check_not_linked(listings[output_path], listings.values())
+  check_no_twin(listings[output_path], replaced)
 
   var packages = List<Package>()
   for path, listing in listings {
@@ -77,18 +82,39 @@ fn check_not_linked(output: Listing, listings: [Listing]) {
   }
 }
 
+// Go won't build a package in which two files' names differ only in case.
+fn check_no_twin(output: Listing, name: Str) {
+  tests = output.test_go_files + output.x_test_go_files
+  for other in output.go_files + output.cgo_files + output.ignored_go_files + tests {
+    if other != name and unicode.lower(other) == unicode.lower(name) {
+      fail PackageError { message: "Go wouldn't build a file named {name} beside {other}" }
+    }
+  }
+}
+
 fn read_file(name: Text) -> SourceFile { SourceFile { name, contents: io.read(listed_path(name)) } }
 
 // These may be anywhere that the go command keeps source, such as GOROOT or the module cache.
 fn listed_path(name: Str) -> Path { system.any_path(name) }
 
+pub fn current_system() -> System {
+  printed =
+    run_go("go list -e -f \{\{context.GOOS}}/\{\{context.GOARCH}}/\{\{context.BuildTags}} unsafe")
+  [os, arch, tags] = printed.trim().split('/').list()
+    else fail PackageError { message: "can't understand go list: {printed}" }
+  System { os, arch, tags: tags.trim_prefix("[").trim_suffix("]").words().map(tag => "{tag}") }
+}
+
+fn run_go(command: Command) -> Text {
+  offline = exec.Start { settings: [exec.EnvVar { name: "GOPROXY", value: "off" }] }
+  run = exec.run(command, offline)
+  printed = run.output_if_ok() else fail PackageError { message: run.error.utf8_lossy().trim() }
+  printed.utf8_lossy()
+}
+
 // Adds the package and all that it imports to `listings`, and returns its import path.
 fn list(pattern: Str, edit listings: Map<Text, Listing>) -> Text {
-  offline = exec.Start { settings: [exec.EnvVar { name: "GOPROXY", value: "off" }] }
-  run = exec.run("go list -e -deps -json -- {any_argument(pattern)}", offline)
-  printed = run.output_if_ok() else fail PackageError { message: run.error.utf8_lossy().trim() }
-
-  found = decode_listings(printed.utf8_lossy())
+  found = decode_listings(run_go("go list -e -deps -json -- {any_argument(pattern)}"))
   [named] = found.filter(listing => not listing.dep_only)
     else fail PackageError { message: "{pattern} has to name exactly one package" }
   if named.name.is_empty() {
