@@ -11,7 +11,7 @@ echo 'package conv' > conv/conv.go
 # Takes the exit code that's expected, the output, and any text that the message has to have.
 check() {
   code=0
-  timeout 60 "$PROGRAM" --from ./v3 --to ./v4 --out "$2" Nota > out 2> err || code=$?
+  timeout 30 "$PROGRAM" --from ./v3 --to ./v4 --out "$2" Nota > out 2> err || code=$?
   [ "$code" = "$1" ] && { [ $# = 2 ] || grep -qF -- "$3" err; } ||
     { echo "$*: exit code $code"; cat out err; exit 1; }
 }
@@ -40,3 +40,7 @@ for name in a_windows.go a_linux.go a_386.go a_arm64.go; do
   (export GOOS=windows GOARCH=386; check_name "$name")
 done
 (export GOFLAGS=-tags=nfe,zos; check_name a_zos.go)
+
+mkfifo conv/pipe.go
+check 2 conv/pipe.go "conv/pipe.go isn't a regular file"
+rm conv/pipe.go
