@@ -25,7 +25,7 @@ With the example's hints, nothing is left to settle:
 Name as many structs as you like, with `Old=New` for one that was renamed. The output's folder has
 to hold a Go package already, and a file with just a `package` line will do. It may be either
 family's own. The file needs a name that Go builds for the current system, which `v3_to_js.go`
-isn't. `--prefix` replaces `Convert` in the functions' names.
+isn't, and can't be a pipe or a device. `--prefix` replaces `Convert` in the functions' names.
 
 | Exit code | Meaning |
 |-|-|

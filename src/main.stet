@@ -53,6 +53,13 @@ data UsageError { message: Text }
 // Returns the plan that the file was written from, and the types that it refers to.
 fn generate(options: Options) -> (Model, List<Converter>) {
   (folder, name) = split_output(options.out.text())
+  path = options.out.path()
+
+  // This comes before go list, which would wait on a pipe that's in the package's folder.
+  if io.stat(path) is some(found) and found.kind != :file {
+    fail UsageError { message: "{options.out.text()} isn't a regular file" }
+  }
+
   check_built(name)
   advice = if options.hints is some(file) { hints.parse(io.read_text(file.path())) } else { [] }
   sources = packages.read_sources(options.from, options.to, folder, name)
@@ -69,7 +76,6 @@ fn generate(options: Options) -> (Model, List<Converter>) {
     }
   }
 
-  path = options.out.path()
   if not is_replaceable(path) {
     fail UsageError {
       message: "{options.out.text()} wasn't written by invconv, so it's left alone",

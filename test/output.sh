@@ -44,3 +44,13 @@ done
 mkfifo conv/pipe.go
 check 2 conv/pipe.go "conv/pipe.go isn't a regular file"
 rm conv/pipe.go
+
+# Nor is anything else that isn't a regular file opened, even through a link.
+mkfifo pipe
+mkdir folder
+for target in ../pipe ../folder /dev/null /dev/zero; do
+  ln -s "$target" conv/gen.go
+  check 2 conv/gen.go "conv/gen.go isn't a regular file"
+  rm conv/gen.go
+done
+check 2 /dev/null /dev/null
