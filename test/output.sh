@@ -54,3 +54,10 @@ for target in ../pipe ../folder /dev/null /dev/zero; do
   rm conv/gen.go
 done
 check 2 /dev/null /dev/null
+
+echo 'package conv; func ConvertNota() {}' > conv/x_test.go
+check 2 conv/gen.go ConvertNota
+echo 'package conv; func fillNota() {}' > conv/x_test.go
+check 0 conv/gen.go
+go test ./conv > log
+rm conv/x_test.go conv/gen.go
