@@ -61,3 +61,40 @@ echo 'package conv; func fillNota() {}' > conv/x_test.go
 check 0 conv/gen.go
 go test ./conv > log
 rm conv/x_test.go conv/gen.go
+
+# Takes a file's name and its code, and prints the exit code and the file that's written.
+outcome_with() {
+  echo "package conv; $2" > "conv/$1"
+  "$PROGRAM" --from ./v3 --to ./v4 --out conv/gen.go Nota > out 2> err && cat conv/gen.go || echo $?
+  rm -f "conv/$1" conv/gen.go
+}
+
+# A name has the same effect in a test file as in any other, however it's declared.
+for code in 'var _, ConvertNota int' 'const (a = 1; fillNota; fillNota2)' 'type v3 int' \
+  'func fmt() {}' 'type new int' 'var err, src, i, min int' 'func init() {}' \
+  'type T int; func (T) ConvertNota() { var fillNota int; _ = fillNota }' \
+  'import ConvertNota "fmt"; var _ = ConvertNota.Sprint' 'import v3 "fmt"; var _ = v3.Sprint'; do
+  [ "$(outcome_with x_test.go "$code")" = "$(outcome_with x.go "$code")" ] ||
+    { echo "a test file differs with: $code"; exit 1; }
+done
+
+# Nothing else in a test file has any effect, and nor has a name in another package's test.
+check 0 conv/gen.go
+mv conv/gen.go plain
+for code in 'package conv; var _ = ConvertLote' 'package conv; import "notas/missing"' \
+  'package conv; var a, a int; func f( {' 'package conv; import (' 'not Go' \
+  'package other; func ConvertNota() {}' 'package conv_test; func ConvertNota() {}'; do
+  echo "$code" > conv/a_test.go
+  check 0 conv/gen.go
+  cmp plain conv/gen.go
+done
+
+# A mistake doesn't hide the file's names.
+printf 'package conv\nfunc f() { 1 + }\nfunc ConvertNota() {}\n' > conv/a_test.go
+check 2 conv/gen.go ConvertNota
+
+# The converters are built without the tests, so they can't call a function from one.
+echo 'package conv; func small(int) int8 { return 0 }' > conv/a_test.go
+echo 'use small' > hints
+"$PROGRAM" --from ./v3 --to ./v4 --hints hints --out conv/gen.go Nota 2> err && exit 1
+grep -q 'has no func small' err
