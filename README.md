@@ -133,8 +133,10 @@ The proofs are about runs that don't crash, and take the types as they were read
 
 ## What's checked as it runs, or only tested
 - That the generated code passes type checking is checked on every run, along with the rest of its
-  package, apart from tests and files for other systems. If it doesn't, nothing is written.
-  test/naming.sh has the go command build it too, for each way to name the packages.
+  package, apart from files for other systems. If it doesn't, nothing is written. Of the package's
+  own tests, only the top-level names count, so that the written ones don't clash with them.
+  test/naming.sh has the go command build it too, for each way to name the packages, and
+  test/output.sh compares the names that are accepted for the output with those that Go builds.
 - That no match goes against a hint about the structs around it is checked on every run.
   src/random_hints.tests tries that with random hints on structs that stay, move or hold themselves,
   and tests that a `require` or a `zero` changes no match.

@@ -7,6 +7,7 @@ import (
 	"go/format"
 	"go/types"
 	"io"
+	"maps"
 	"reflect"
 	"regexp"
 	"slices"
@@ -27,11 +28,18 @@ func Describe(sources Sources) (Model, error) {
 	}
 	from, to, output := loaded[0], loaded[1], loaded[2]
 
+	declarations := output.Scope().Names()
+	declarations = slices.AppendSeq(declarations, maps.Keys(testNames(sources, output).Declared))
+	slices.Sort(declarations)
+
 	d := describer{
 		output:   output,
 		standard: map[string]bool{},
 		aliases:  map[*types.Package]string{},
 		taken:    map[string]bool{},
+	}
+	for _, name := range declarations {
+		d.taken[name] = true
 	}
 	for _, each := range sources.Packages {
 		d.standard[each.Path] = each.IsStandard
@@ -41,7 +49,7 @@ func Describe(sources Sources) (Model, error) {
 		d.alias(to, "to"+to.Name())
 	}
 
-	model := Model{OutputName: output.Name(), OutputDeclarations: output.Scope().Names()}
+	model := Model{OutputName: output.Name(), OutputDeclarations: declarations}
 	model.FromTypes = d.declaredTypes(from)
 	model.ToTypes = d.declaredTypes(to)
 	model.Functions = d.functions()
@@ -57,13 +65,26 @@ func FormatAndCheck(sources Sources, name string, code string) (string, error) {
 
 	packages := loaderPackages(sources)
 	output := packages[sources.Output]
-	output.Files = append(output.Files, loader.File{Name: name, Contents: formatted})
+	file := loader.File{Name: name, Contents: formatted}
+	output.Files = append(output.Files, file)
 	output.Rigor = loader.Everything
 	packages[sources.Output] = output
-	if _, err := loader.New(packages).Load(sources.Output); err != nil {
+	loaded, err := loader.New(packages).Load(sources.Output)
+	if err == nil {
+		err = testNames(sources, loaded).CheckNoClash(file, loaded)
+	}
+	if err != nil {
 		return "", GoError{Message: err.Error()}
 	}
 	return string(formatted), nil
+}
+
+func testNames(sources Sources, output *types.Package) loader.Names {
+	var files []loader.File
+	for _, file := range sources.OutputTests {
+		files = append(files, loader.File(file))
+	}
+	return loader.ReadNames(output.Name(), files)
 }
 
 func IsBuiltFor(system System, name string) bool {
@@ -99,7 +120,7 @@ type describer struct {
 	output      *types.Package
 	standard    map[string]bool // by import path
 	aliases     map[*types.Package]string
-	taken       map[string]bool // the aliases in use
+	taken       map[string]bool // the aliases in use, and the output package's own names
 	ids         numbering
 	underlyings numbering
 	described   []GoType // by id
@@ -376,7 +397,7 @@ func (d *describer) alias(of *types.Package, wanted string) string {
 	if _, ok := d.aliases[of]; !ok {
 		alias := wanted
 		for n := 2; d.taken[alias] || reservedName.MatchString(alias) ||
-			d.output.Scope().Lookup(alias) != nil || types.Universe.Lookup(alias) != nil; n++ {
+			types.Universe.Lookup(alias) != nil; n++ {
 			alias = fmt.Sprintf("%s_%d", wanted, n)
 		}
 		d.aliases[of], d.taken[alias] = alias, true

@@ -14,8 +14,13 @@ pub data Package {
 }
 
 // The three packages of a job, by import path, and all that they import. They needn't differ.
-// `output` is where the converters go, and leaves out the file that's about to be replaced.
-pub data Sources { packages: List<Package>, from: Text, to: Text, output: Text }
+pub data Sources {
+  packages: List<Package>,
+  from: Text,
+  to: Text,
+  output: Text,  // where the converters go. It leaves out the file that's about to be replaced
+  output_tests: List<SourceFile> = [],  // only their names count
+}
 
 // What the go command builds for: GOOS, GOARCH and the tags in GOFLAGS.
 pub data System { os: Text, arch: Text, tags: List<Text> }
@@ -26,7 +31,8 @@ pub port Go {
   // Loads the two families, and describes every type that they declare or refer to.
   describe(sources: Sources) readonly -> Model fails GoError
 
-  // Formats `code`, and type-checks the output package with it as the file `name`.
+  // Formats `code`, and type-checks the output package with it as the file `name`. It also fails
+  // if a name in that file would clash with one in the package's tests.
   format_and_check(sources: Sources, name: Str, code: Str) readonly -> Text fails GoError
 
   // Whether a file of this name is built for a system, as far as its name decides that.

@@ -47,7 +47,7 @@ pub data Model {
   to_types: Map<Text, TypeId>,
   functions: List<Function>,
   output_name: Text,
-  output_declarations: List<Text>,
+  output_declarations: List<Text>,  // with those of its tests
 }
 
 pub fn Model.shape(self, id: TypeId) -> read Shape { @types[id].shape }

@@ -66,7 +66,9 @@ pub fn read_sources(from: Str, to: Str, output: Str, replaced: Str) -> Sources {
     })
   }
 
-  Sources { packages, from: from_path, to: to_path, output: output_path }
+  own = listings[output_path]
+  output_tests = own.test_go_files.map(name => read_file("{own.dir}/{name}"))
+  Sources { packages, from: from_path, to: to_path, output: output_path, output_tests }
 }
 
 // Go takes a link to a package's folder for a second package, so a file that's written there could

@@ -92,10 +92,15 @@ func (l *Loader) load(path string) (*types.Package, error) {
 			}
 		},
 	}
-	// The name is given here, since the package may have no files left to say it.
-	loaded := types.NewPackage(path, source.Name)
+	// The go command may have taken the name from a mistaken test, so it only counts if the package
+	// has no files left to say it.
+	files, name := l.parse(source), source.Name
+	if len(files) > 0 {
+		name = files[0].Name.Name
+	}
+	loaded := types.NewPackage(path, name)
 	// This error is the first of those that config.Error was given.
-	_ = types.NewChecker(&config, l.fileSet, loaded, nil).Files(l.parse(source))
+	_ = types.NewChecker(&config, l.fileSet, loaded, nil).Files(files)
 	l.checked[path] = loaded
 	return loaded, nil
 }
