@@ -1,0 +1,112 @@
+#!/usr/bin/env python3
+"""Runs the generated code on random graphs, in structs that hold themselves in every kind of way.
+
+A plain walk says what's right. If it comes back to a struct that it's still in, the converter has to
+fail with that path. Otherwise the whole value has to arrive, however many pointers share a part.
+"""
+import os
+import subprocess
+from pathlib import Path
+
+WRAPPERS = ["*", "**", "[]", "[]*", "[2]*", "*[]", "[][]"]
+
+# The structs of both families, and the hints. ~ stands for the wrapper, and @ for the case's number.
+CASES = [
+    ("type T@ struct { N int; A, B ~T@ }", ""),
+    ("type T@ struct { A []U@ }; type U@ struct { N int; Back ~T@; Next *U@ }", ""),
+    # A struct has the same address as its first field.
+    ("type T@ struct { First U@; A *U@ }; type U@ struct { Back ~T@; N int }", ""),
+    # T can't hold itself, and U and V each can, without the other.
+    ("type T@ struct { A, B *U@ }; type U@ struct { V *V@; Next ~U@ }; type V@ struct { N int; Next ~V@ }", ""),
+    ("type T@ struct { G U@ }; type U@ struct { N int; Back ~T@ }", "pair T@.G.N = T@.G.N"),
+    ("type T@ struct { A ~struct { N int; Back *T@ } }", ""),
+]
+
+DRIVER = """package main
+import ("encoding/json"; "fmt"; "log"; "math/rand"; "reflect"; "slices")
+var rng = rand.New(rand.NewSource(1))
+// A pointer or a slice is nil, new or one that was made before. A budget keeps the graph small.
+type maker struct { made map[reflect.Type][]reflect.Value; budget int }
+func (m *maker) fill(v reflect.Value) {
+	switch t := v.Type(); t.Kind() {
+	case reflect.Int:
+		v.SetInt(rng.Int63n(1000))
+	case reflect.Struct:
+		m.made[v.Addr().Type()] = append(m.made[v.Addr().Type()], v.Addr())
+		for i := 0; i < v.NumField(); i++ { m.fill(v.Field(i)) }
+	case reflect.Array:
+		for i := 0; i < v.Len(); i++ { m.fill(v.Index(i)) }
+	default:
+		if known := m.made[t]; len(known) > 0 && rng.Intn(5) == 0 {
+			v.Set(known[rng.Intn(len(known))])
+		} else if m.budget--; m.budget < 0 || rng.Intn(4) == 0 {
+			return
+		} else if t.Kind() == reflect.Pointer {
+			v.Set(reflect.New(t.Elem()))
+			m.fill(v.Elem())
+		} else {
+			v.Set(reflect.MakeSlice(t, 2, 2))
+			m.made[t] = append(m.made[t], v, v.Slice(1, 2))
+			m.fill(v.Index(0))
+			m.fill(v.Index(1))
+		}
+	}
+}
+// firstCycle returns the path at which a walk comes back to one of the structs that it's in.
+func firstCycle(path string, v reflect.Value, around []any) (found string) {
+	switch v.Kind() {
+	case reflect.Pointer:
+		return firstCycle(path, v.Elem(), around)
+	case reflect.Slice, reflect.Array:
+		for i := 0; i < v.Len() && found == ""; i++ { found = firstCycle(fmt.Sprintf("%s[%d]", path, i), v.Index(i), around) }
+	case reflect.Struct:
+		if slices.Contains(around, v.Addr().Interface()) { return path[1:] }
+		around = append(around, v.Addr().Interface())
+		for i := 0; i < v.NumField() && found == ""; i++ { found = firstCycle(path+"."+v.Type().Field(i).Name, v.Field(i), around) }
+	}
+	return found
+}
+func text(v reflect.Value) string {
+	encoded, err := json.Marshal(v.Interface())
+	if err != nil { log.Fatal(err) }
+	return string(encoded)
+}
+func try(converter any) {
+	convert, cycles := reflect.ValueOf(converter), 0
+	for trial := 0; trial < 500; trial++ {
+		src := reflect.New(convert.Type().In(0).Elem())
+		(&maker{map[reflect.Type][]reflect.Value{}, rng.Intn(12)}).fill(src.Elem())
+		got := convert.Call([]reflect.Value{src})
+		if path := firstCycle("", src, nil); path != "" {
+			if fmt.Sprint(got[1]) != path+": closes a cycle" { log.Fatalln(src.Type(), "has a cycle at", path, "but gave", got[1]) }
+			cycles++
+		} else if text(got[0]) != text(src) {
+			log.Fatalln(src.Type(), text(src), "gave", text(got[0]), got[1])
+		}
+	}
+	if cycles < 10 || cycles > 450 { log.Fatalln(convert.Type(), "had", cycles, "cycles") }
+}
+"""
+
+family, hints, roots = "", "", []
+for structs, hinted in CASES:
+    for wrapper in WRAPPERS:
+        number = str(len(roots))
+        family += structs.replace("~", wrapper).replace("@", number) + "\n"
+        hints += hinted.replace("@", number) + "\n"
+        roots.append(f"T{number}")
+
+# Go ignores a go.mod at the top of the temporary folder.
+for folder in ["old", "next", "conv"]:
+    os.makedirs(f"work/{folder}")
+os.chdir("work")
+Path("go.mod").write_text("module graphs\ngo 1.21\n")
+for package in ["old", "next"]:
+    Path(f"{package}/types.go").write_text(f"package {package}\n{family}")
+calls = "".join(f"try(Convert{root})\n" for root in roots)
+Path("conv/main.go").write_text(f"{DRIVER}func main() {{\n{calls}}}\n")
+Path("hints").write_text(hints)
+
+options = "--from ./old --to ./next --hints hints --out conv/gen.go".split()
+subprocess.run([os.environ["PROGRAM"], *options, *roots], check=True)
+subprocess.run(["go", "run", "./conv"], check=True)
