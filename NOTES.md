@@ -13,9 +13,6 @@
 - Should a group that's there but empty stay distinct from one that's missing? It doesn't if it has
   moved or a hint takes it apart, and all of its fields are in further optional groups that are nil.
   A pointer to a nil pointer or a nil list may become a plain nil too. No value is lost.
-- Should a value whose pointers form a cycle, such as an item that points back to its invoice, be an
-  error? Its converter recurses until the stack overflows, which ends the caller's program. A depth
-  limit would catch it, but would also refuse a long chain. A `skip` on the back pointer avoids it.
 - Should structs that share a name be told apart? Those of two packages, or `Box[int]` and
   `Box[string]`, pair by type, and a hint about one is about both. A path from an outer struct names
   just one.
@@ -34,6 +31,7 @@
 7. A hint that applies to nothing is never accepted.
 8. When a field is read and I required it, a nil there always makes the conversion fail.
 9. No field is filled against a hint that was accepted, unless a more specific one asks for it.
+10. A converter returns a result or an error, whatever cycles my data has.
 
 Rules 8 and 9 don't reach into a struct that's assigned whole or given to my own function, as the
 open questions say.
@@ -53,6 +51,8 @@ open questions say.
   the source, and hints about such a type's fields don't apply.
 - Maps, interfaces, the standard library's structs and structs with no reachable field are never
   taken apart. They convert only to the same underlying type, or by a function of the user's.
+- A cycle's path ends where a converter is called on a value that it's still in. So it can go past
+  the pointer that closes the cycle, if that leads to a group that a hint takes apart.
 - A nil list stays nil, and an empty one stays empty. A new optional group is always made if it's
   filled from fields that aren't in an optional group themselves, even if they're all empty.
 - A struct with no name is called after the first place that it's found, as in `NFe_Total`. That

@@ -52,6 +52,10 @@ list. A narrowed integer is checked as the converter runs, with an error such as
 a list to a deeper list, an optional value to a required one, and unrelated types such as a string
 and a number.
 
+A cycle in the data is an error too, such as `Det[0].Nota: closes a cycle`, if the written code would
+follow it. Two pointers to one value are no cycle, and each gets its own copy. Each link of a chain
+takes some stack, so Go's limit on that allows a few million.
+
 **Codes are carried over by value, even if a revision renumbers them.** Named constants aren't
 compared, so an old number keeps its value and takes on its new meaning, and the report says nothing.
 Map such a code with a `use` or a `via` hint.
@@ -147,5 +151,8 @@ The proofs are about runs that don't crash, and take the types as they were read
   with a nil in each kind of required place, and on random revisions. Those have `pair`, `require`
   and `zero` hints, values near every limit, and a mix of nil and set pointers. The report, the errors
   and the values that arrive are all compared with what the rules say.
+- That a cycle is an error, and that nothing else is taken for one, is only tested. test/graphs.py
+  runs the generated code on random graphs, and test/cycles.sh on 100,000 links and from several
+  goroutines at once.
 - A family of 2,000 structs and 44,000 fields takes a few seconds. But a group that a hint takes apart
   is written out in place, so hints with long paths on ten or more nested levels can take minutes.

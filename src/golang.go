@@ -390,7 +390,7 @@ func (d *describer) areNameable(list *types.TypeList) bool {
 }
 
 // The names that the generated code uses for its own variables and imports.
-var reservedName = regexp.MustCompile(`^(dst|src|err|i[0-9]*|fmt|math)$`)
+var reservedName = regexp.MustCompile(`^(dst|src|err|i[0-9]*|fmt|math|cycleGuard[0-9]*)$`)
 
 // alias returns the name by which the generated file refers to a package.
 func (d *describer) alias(of *types.Package, wanted string) string {

@@ -143,7 +143,7 @@ pub fn plan(model: Model, hints: [Hint], roots: [RecordPair]) -> List<Converter>
   converters
 }
 
-fn records_needed(model: Model, entry: Entry) -> RecordPair? {
+pub fn records_needed(model: Model, entry: Entry) -> RecordPair? {
   claim every nested: RecordPair {
     if leaves_to(model, entry, nested) { result == nested }
   }

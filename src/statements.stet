@@ -3,6 +3,7 @@ import ./checks { Value, adds, extends }
 import ./conversions { Conversion }
 import ./model { Model, RecordPair, TypeId }
 import ./numbers { RangeCheck }
+import ./routines { Routines }
 
 // An addressable Go expression, and its type.
 pub data Place { code: Text, type_id: TypeId }
@@ -16,18 +17,35 @@ pub spec fn value_at(place: Place, at: Position) -> Value {
 }
 
 pub type Code {
-  function_names: Map<RecordPair, Text>,
+  pub readonly routines: Routines,
+  ring: Size? = none,  // of the function that's being written
   pub readonly body: Text = "",
   pub readonly imports: Set<Text> = Set(),
 }
 
-pub fn Code.new(take function_names: Map<RecordPair, Text>) -> Code { Code { function_names } }
+pub fn Code.new(take routines: Routines) -> Code { Code { routines } }
 
 pub fn Code.line(edit self, text: Str) {
   claim extends(old @body, @body)
   claim adds(old @body, @body, text + "\n")
 
   @body.add("{text}\n")
+}
+
+pub fn Code.open_function(edit self, records: RecordPair, parameters: Str, arguments: Str) {
+  claim extends(old @body, @body)
+
+  routine = @routines.by_records[records]
+  @ring = routine.ring
+  @line(@routines.opening(routine, parameters, arguments))
+}
+
+pub fn Code.declare_guard(edit self, model: Model) {
+  claim extends(old @body, @body)
+
+  declaration = @routines.guard_declaration(model) else return
+  @imports.add(`"fmt"`)
+  @line(declaration)
 }
 
 pub fn Code.close_blocks(edit self, count: Int) {
@@ -67,7 +85,7 @@ pub fn Code.convert(
       @cast(model, dst, src)
     }
     :record => {
-      name = @function_names[RecordPair { from: src.type_id, to: dst.type_id }]
+      name = @routines.callee(@ring, RecordPair { from: src.type_id, to: dst.type_id })
       @call_or_fail("err = {name}({dst.address()}, ", src.address(), at, ".%w")
     }
     :call(function) => if function.can_fail {

@@ -7,7 +7,7 @@ fn written(from: Str, to: Str) -> Text {
   src = Place { code: "src", type_id: found.from_types["T"] }
   dst = Place { code: "dst", type_id: found.to_types["T"] }
   how = conversions.find(found, src.type_id, dst.type_id, conversions.Rules {})
-  var code = Code(Map())
+  var code = Code(Routines {})
   code.convert(found, how, dst, src, Position { format: "F" })
   code.body.lines().join(" ")
 }

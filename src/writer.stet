@@ -1,5 +1,4 @@
 // Writes the Go file: a function that fills each planned struct, and an exported one for each root.
-import unicode
 import ./checks { Value, adds, extends }
 import ./guide { Guide }
 import ./model { Model, RecordPair }
@@ -7,6 +6,7 @@ import ./paths { FieldPath, Step }
 import ./plan { Converter, Entry, Fill }
 import ./statements { Code, Place, Position }
 import ./routes
+import ./routines
 
 // The first line of every file that this tool writes, in the form that Go's tools look for.
 pub const marker = "// Code generated by invconv. DO NOT EDIT."
@@ -69,9 +69,16 @@ pub fn write(model: Model, roots: [Root], converters: [Converter]) -> Text {
     }
   }
 
-  names = filler_names(model, roots, converters)
-  var code = Code(names)
-  for root in roots { write_root(edit code, model, root, names[root.records]) }
+  var code = Code(
+    routines.arrange(
+      model,
+      converters,
+      roots.map(root => root.records),
+      roots.map(root => root.function_name),
+    )
+  )
+
+  for root in roots { write_root(edit code, model, root) }
   spec start = code.body
   for at, converter in converters {
     invariant extends(start, code.body)
@@ -81,40 +88,18 @@ pub fn write(model: Model, roots: [Root], converters: [Converter]) -> Text {
       }
     }
 
-    write_filler(edit code, model, converter, names[converter.records])
+    write_filler(edit code, model, converter)
   }
+
+  code.declare_guard(model)
 
   imports = code.imports.keys().sorted().join("\n")
   declaration = if imports.is_empty() { "" } else { "import (\n{imports}\n)\n" }
   "{marker}\n\npackage {model.output_name}\n\n{declaration}{code.body}"
 }
 
-// The package may hold other generated files, so a name that's in use gets a number.
-fn filler_names(model: Model, roots: [Root], converters: [Converter]) -> Map<RecordPair, Text> {
-  var taken = Set.of(model.output_declarations), names = Map<RecordPair, Text>()
-  taken.extend(roots.map(root => root.function_name))
-  for converter in converters {
-    wanted = "fill{capitalized(model.types[converter.records.to].name)}"
-    var name = copy wanted, number = 1
-    while taken.has(name) {
-      number += 1
-      name = "{wanted}{number}"
-    }
-
-    taken.add(name)
-    names[converter.records] = name
-  }
-
-  names
-}
-
-fn capitalized(name: Str) -> Text {
-  var chars = name.char_list()
-  if edit chars.get(0) is some(first) { first = unicode.upper_char(first) }
-  chars.map(char => "{char}").join("")
-}
-
-fn write_root(edit code: Code, model: Model, root: Root, filler: Str) {
+fn write_root(edit code: Code, model: Model, root: Root) {
+  filler = code.routines.callee(none, root.records)
   from = code.spell(model, root.records.from)
   to = code.spell(model, root.records.to)
   code.line("""
@@ -134,7 +119,7 @@ fn write_root(edit code: Code, model: Model, root: Root, filler: Str) {
     """)
 }
 
-fn write_filler(edit code: Code, model: Model, converter: Converter, name: Str) {
+fn write_filler(edit code: Code, model: Model, converter: Converter) {
   claim extends(old code.body, code.body)
 
   // **Each converter's own function has its checks.**
@@ -146,7 +131,7 @@ fn write_filler(edit code: Code, model: Model, converter: Converter, name: Str) 
 
   from = code.spell(model, converter.records.from)
   to = code.spell(model, converter.records.to)
-  code.line("\nfunc {name}(dst *{to}, src *{from}) (err error) \{")
+  code.open_function(converter.records, "dst *{to}, src *{from}", "dst, src")
   runs = runs_of(model, converter.entries)
   for at, run in runs {
     invariant every done in runs[..at] {

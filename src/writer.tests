@@ -57,6 +57,22 @@ test "a function's name gives way to the package's own" {
   expect file.contains("func fillT3(")
 }
 
+test "only the structs that can hold themselves have a guard" {
+  links = `type Link struct { Next *Link; Leaf Leaf }; type Leaf struct { N int }`
+  file = checked_file(samples.families("A Link", "A Link", links))
+  expect file.contains("func fillT(dst *v4.T, src *v3.T) (err error) \{\n\tif err = fillLink(")
+  expect file.contains("func fillLeaf(dst *v4.Leaf, src *v3.Leaf) (err error) \{\n\tdst.N = ")
+  expect file.contains("err = cycleGuard.fillLink(dst.Next, src.Next)")
+  expect not checked_file(samples.families("A Link", "A Link", links), "skip Link.Next")
+    .contains("cycle")
+}
+
+test "the guard clashes with no name of the package's" {
+  name = each("cycleGuard", "guard", "g", "delete", "enter", "text")
+  job = samples.families("N int; Next *T", "N int; Next *T", output: "func {name}(int) int")
+  expect checked_file(job, "use {name}").contains("dst.N = {name}(src.N)")
+}
+
 test "the converters can go in either family's own package, where hidden fields can be reached" {
   var job = samples.families("Code, Secret int", "Code, secret int")
   job.output = "shop/v4"

@@ -1,0 +1,155 @@
+// Names the functions of the Go file, and finds those that could follow a cycle in the data.
+//
+// Functions that can call one another without end are a ring. They're written as methods of a
+// guard, which knows what they're in the middle of. Other code calls a plain function that makes a
+// guard.
+import graph
+import unicode
+import ./model { Model, RecordPair }
+import ./plan { Converter }
+
+pub data Routine {
+  name: Text,
+  ring: Size? = none,
+  is_entrance: Bool = false,  // whether it's called from outside its ring
+}
+
+pub data Routines { by_records: Map<RecordPair, Routine> = Map(), guard: Text = "" }
+
+// `exported` has the name of the function that's written for each of `roots`.
+pub fn arrange(
+  model: Model,
+  converters: [Converter],
+  roots: [RecordPair],
+  exported: [Text],
+) -> Routines {
+  var taken = Set.of(model.output_declarations), by_records = Map<RecordPair, Routine>()
+  taken.extend(exported)
+  var calls = List<(RecordPair, RecordPair)>()
+  for converter in converters {
+    wanted = "fill{capitalized(model.types[converter.records.to].name)}"
+    by_records[converter.records] = Routine { name: take_name(edit taken, wanted) }
+    for entry in converter.entries {
+      if plan.records_needed(model, entry) is some(nested) {
+        calls.push((converter.records, nested))
+      }
+    }
+  }
+
+  callers_of_themselves = Set.of(calls.filter(call => call.0 == call.1).map(call => call.0))
+  for ring, members in graph.strongly_connected_components(by_records.keys(), calls) {
+    if members.size == 1 and not callers_of_themselves.has(members[0]) { continue }
+    for member in members { by_records[member].ring = ring }
+  }
+
+  for root in roots { by_records[root].is_entrance = true }
+  for (caller, callee) in calls {
+    if by_records[caller].ring != by_records[callee].ring { by_records[callee].is_entrance = true }
+  }
+
+  Routines { by_records, guard: take_name(edit taken, "cycleGuard") }
+}
+
+// The package may hold other generated files, so a name that's in use gets a number.
+fn take_name(edit taken: Set<Text>, wanted: Str) -> Text {
+  var name: Text = wanted, number = 1
+  while taken.has(name) {
+    number += 1
+    name = "{wanted}{number}"
+  }
+
+  taken.add(name)
+  name
+}
+
+fn capitalized(name: Str) -> Text {
+  var chars = name.char_list()
+  if edit chars.get(0) is some(first) { first = unicode.upper_char(first) }
+  chars.map(char => "{char}").join("")
+}
+
+// How a function in the ring `from`, if any, calls another.
+pub fn Routines.callee(self, from: Size?, records: RecordPair) -> Text {
+  routine = @by_records[records]
+  if from is not none and routine.ring == from { "{@guard}.{routine.name}" } else { routine.name }
+}
+
+// The lines that begin a function whose parameters include src. A method's receiver is named after
+// its type, so that it hides no function or package that the body needs.
+pub fn Routines.opening(self, routine: Routine, parameters: Str, arguments: Str) -> Text {
+  signature = "{routine.name}({parameters}) (err error) \{"
+  if routine.ring is none { return "\nfunc {signature}" }
+
+  entrance = """
+
+    func {signature}
+    guard := {@guard}\{open: map[[2]interface\{}]bool\{}}
+    return guard.finish(guard.{routine.name}({arguments}))
+    }
+
+    """
+  method = """
+
+    func ({@guard} *{@guard}) {signature}
+    if err = {@guard}.enter("{routine.name}", src); err != nil \{
+    return err
+    }
+    defer {@guard}.leave("{routine.name}", src, &err)
+    """
+  if routine.is_entrance { entrance + method } else { method }
+}
+
+// The guard's type, if any function needs it.
+pub fn Routines.guard_declaration(self, model: Model) -> Text? {
+  if @by_records.all((_, routine) => routine.ring is none) { return none }
+
+  // It's a common name for a package's own function.
+  forget = if model.output_declarations.has("delete") {
+    `g.open[[2]interface{}{function, src}] = false`
+  } else {
+    `delete(g.open, [2]interface{}{function, src})`
+  }
+
+  """
+
+    // A {@guard} stops a conversion that comes back to a value that it's still in.
+    type {@guard} struct \{
+    open map[[2]interface\{}]bool // each function that's running, with its src
+    pieces []string // the text of an error, from its end
+    hasCycle bool
+    }
+
+    func (g *{@guard}) enter(function, src interface\{}) error \{
+    if g.open[[2]interface\{}\{function, src}] \{
+    g.hasCycle = true
+    return fmt.Errorf("")
+    }
+    g.open[[2]interface\{}\{function, src}] = true
+    return nil
+    }
+
+    // leave sets an error's text aside, or every link of a long chain would copy all of it.
+    func (g *{@guard}) leave(function, src interface\{}, err *error) \{
+    {forget}
+    if *err != nil \{
+    g.pieces = append(g.pieces, (*err).Error())
+    *err = fmt.Errorf("%.0w", *err)
+    }
+    }
+
+    // finish gives an error its text back.
+    func (g *{@guard}) finish(err error) error \{
+    if err == nil \{
+    return nil
+    }
+    var text []byte
+    for i := range g.pieces \{
+    text = append(text, g.pieces[len(g.pieces)-1-i]...)
+    }
+    if g.hasCycle \{
+    return fmt.Errorf("%s: closes a cycle", text[:len(text)-len(".")])
+    }
+    return fmt.Errorf("%s%.0w", text, err)
+    }
+    """
+}
