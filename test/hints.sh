@@ -79,3 +79,44 @@ for hint in 'pair Nota.Serie = Nota.Serie via serieText' 'use serieText'; do
   expect_run "require Nota.Serie\n$hint" 0 '1 converter: 3 filled, 0 unfilled (0 too close to call, 0 refused), 0 dropped'
   go test ./conv
 done
+rm conv/conv_test.go
+
+# Hints hold inside the structs that both revisions import. This takes the fields of both Notas, the
+# output package's code, and the body of a test.
+mkdir comum
+cat > comum/comum.go <<'GO'
+package comum
+type Centavos int64
+type Total struct { Valor Centavos; Moeda string }
+type Cambial struct { Valor Centavos; cambio int }
+type Local struct { CEP *string; Rua string }
+type Cartao struct { Numero, Bandeira string }
+GO
+given_shared() {
+  for package in v3 v4; do
+    echo "package $package; import \"notas/comum\"; type Nota struct { $1 }" > $package/nota.go
+  done
+  echo "package conv; ${2-}" > conv/conv.go
+}
+
+expect_go() {
+  echo "package conv; import (\"notas/comum\"; \"notas/v3\"; \"testing\")
+    func TestIt(t *testing.T) { $1 }" > conv/conv_test.go
+  go test ./conv
+}
+
+milesimos='import "notas/comum"; func milesimos(c comum.Centavos) comum.Centavos { return c * 10 }'
+given_shared 'Frete comum.Centavos; Total comum.Total; Entrega comum.Local' "$milesimos"
+expect_run 'use milesimos' 0 '2 converters: 5 filled, 0 unfilled (0 too close to call, 0 refused), 0 dropped'
+expect_go 'got, _ := ConvertNota(&v3.Nota{Frete: 1, Total: comum.Total{Valor: 2, Moeda: "BRL"}})
+  if got.Frete != 10 || got.Total != (comum.Total{Valor: 20, Moeda: "BRL"}) { t.Error(got) }'
+
+given_shared 'Frete comum.Centavos; Total comum.Cambial; Entrega comum.Local' "$milesimos"
+expect_error 'use milesimos' "1: comum.Cambial needs a converter of its own for this hint, but the output package can't reach Cambial.cambio"
+
+given_shared 'Nome string; Cartao *comum.Cartao'
+expect_run 'drop Cartao.Numero' 0 'comum.Cartao -> comum.Cartao
+  unfilled  Cartao.Numero  no match for this string
+  dropped   Cartao.Numero  as a hint asks
+
+2 converters: 3 filled, 1 unfilled (0 too close to call, 0 refused), 1 dropped'
