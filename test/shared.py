@@ -1,0 +1,141 @@
+#!/usr/bin/env python3
+"""Checks that sharing a struct changes nothing that a hint does, on random families.
+
+Each family is converted twice, with the same hints and the same values: once with its structs in a
+package that both revisions import, and once with a copy of them in each, which can only be converted
+field by field. The results have to be the same. And only the shared structs that have a hinted field
+somewhere inside them may get a converter.
+
+A number on the command line is the seed.
+"""
+import json
+import os
+import random
+import subprocess
+import sys
+from pathlib import Path
+
+FAMILIES = 200
+TRIALS = 20  # for each family
+WRAPPERS = ["", "", "*", "[]", "[]*", "[2]"]
+
+rng = random.Random(int(sys.argv[1]) if len(sys.argv) > 1 else 1)
+structs = {}  # For each name, a dict from each field's name to its wrapper and its type.
+unnamed = set()  # These are written as aliases, so Go knows them by their fields alone.
+hints, hinted = [], set()
+
+
+def new_struct(family, name, depth):
+    fields = structs[name] = {"A": ("", "int"), "B": ("", "int"), "P": (rng.choice(["*", "[]*"]), "int")}
+    if rng.random() < 0.3:
+        fields["Valor"] = (rng.choice(WRAPPERS), f"cents.C{family}")
+    for at in range(rng.randrange(3) if depth < 3 else 0):
+        fields[f"In{at}"] = (rng.choice(WRAPPERS), new_struct(family, f"{name}x{at}", depth + 1))
+    if rng.random() < 0.15:
+        fields["Back"] = (rng.choice(["*", "[]"]), f"S{family}")
+    if depth > 0 and rng.random() < 0.2:
+        unnamed.add(name)
+        fields[name] = ("", "int")  # No two are identical.
+    return name
+
+
+def within(name, found=frozenset()):
+    found = found | {name}
+    for _, kind in structs[name].values():
+        if kind in structs and kind not in found:
+            found = within(kind, found)
+    return found
+
+
+for family in range(FAMILIES):
+    names = sorted(within(new_struct(family, f"S{family}", 0)))
+    priced = {name for name in names if "Valor" in structs[name]}
+    if priced and rng.random() < 0.5:
+        hints.append(f"use scale{family}")
+        hinted |= priced
+    for name in [name for name in names if name not in unnamed]:
+        if rng.random() < 0.15:
+            hints.append(rng.choice(["skip @.A", "drop @.B", "pair @.A = @.B", "pair @.B = @.B via negate"]).replace("@", name))
+            hinted.add(name)
+
+
+def declarations(tag):
+    def members(name):
+        return "; ".join(f"{field} {wrapper}{kind} {tag}" for field, (wrapper, kind) in structs[name].items())
+
+    types = "".join(f"type {name} {'=' if name in unnamed else ''} struct {{ {members(name)} }}\n" for name in structs)
+    return f'import "shared/cents"\n{types}'
+
+
+def make(wrapper, kind, depth):
+    if wrapper.startswith("["):
+        size = 2 if wrapper[1] == "2" else rng.randrange(3) if depth < 5 else 0
+        return [make(wrapper.split("]")[1], kind, depth) for _ in range(size)]
+    if wrapper == "*" and (depth >= 5 or rng.random() < 0.1):
+        return None
+    if kind in structs:
+        return {name: make(*field, depth + 1) for name, field in structs[kind].items()}
+    return rng.randrange(1, 1000)
+
+
+DRIVER = """package main
+import ("encoding/json"; "io"; "log"; "os"; "reflect"; "shared/cents")
+func negate(n int) int { return -n }
+func main() {
+	converters := []any{CONVERTERS}
+	in, out := json.NewDecoder(os.Stdin), json.NewEncoder(os.Stdout)
+	for {
+		var family int
+		if in.Decode(&family) == io.EOF { return }
+		convert := reflect.ValueOf(converters[family])
+		src := reflect.New(convert.Type().In(0).Elem())
+		if err := in.Decode(src.Interface()); err != nil { log.Fatal(err) }
+		got := convert.Call([]reflect.Value{src})
+		if err, ok := got[1].Interface().(error); ok { out.Encode(err.Error()) } else { out.Encode(got[0].Interface()) }
+	}
+}
+"""
+
+
+def write_package(name, code):
+    os.makedirs(name, exist_ok=True)
+    Path(f"{name}/{name}.go").write_text(code if code.startswith("package") else f"package {name}\n{code}")
+
+
+def for_families(pattern):
+    return "".join(pattern.replace("@", str(family)) for family in range(FAMILIES))
+
+
+# Returns the number of converters, and the result for each case.
+def convert(old, new, cases):
+    write_package("old", old)
+    write_package("next", new)
+    options = "--from ./old --to ./next --hints hints --out conv/gen.go".split()
+    report = subprocess.check_output([os.environ["PROGRAM"], *options, *for_families("T@ ").split()], text=True)
+    given = "".join(f"{family} {json.dumps(value)}\n" for family, value in cases)
+    results = subprocess.check_output(["go", "run", "./conv"], input=given, text=True).splitlines()
+    assert len(results) == len(cases)
+    return int(report.splitlines()[-1].split()[0]), results
+
+
+# Go ignores a go.mod at the top of the temporary folder.
+os.mkdir("work")
+os.chdir("work")
+Path("go.mod").write_text("module shared\ngo 1.21\n")
+Path("hints").write_text("\n".join(hints))
+write_package("cents", for_families("type C@ int\n"))
+write_package("both", declarations(""))
+scales = for_families("func scale@(c cents.C@) cents.C@ { return c * 1000 }\n")
+write_package("conv", DRIVER.replace("CONVERTERS", for_families("ConvertT@, ")) + scales)
+
+cases = [(family, {"S": make("", f"S{family}", 0)}) for family in range(FAMILIES) for _ in range(TRIALS)]
+roots = for_families("type T@ struct { S S@ }\n")
+copied_count, expected = convert(declarations('`in:"old"`') + roots, declarations('`in:"new"`') + roots, cases)
+assert copied_count == FAMILIES + len(structs)
+
+roots = 'import "shared/both"\n' + for_families("type T@ struct { S both.S@ }\n")
+count, results = convert(roots, roots, cases)
+for case, result, wanted in zip(cases, results, expected):
+    assert result == wanted, (case, result, wanted)
+assert count == FAMILIES + sum(bool(within(name) & hinted) for name in structs) < copied_count
+print(len(hints), "hints,", count, "of", copied_count, "converters")
