@@ -6,10 +6,6 @@
 - Should `require Local.CEP` be checked where a function of the user's takes a whole `Local`? It
   isn't: the converter doesn't read CEP there, and can't tell whether the function does. If that's
   all that happens to `Local`, the hint is an error, but one converter that matches CEP is enough.
-- Should hints about a struct's fields apply where both families use the very same type? They don't:
-  it's assigned whole. So if `require Local.CEP` is accepted for one field, a nil CEP still gets
-  through in another that stays a `Local`, and the same goes for `drop`, `skip`, `pair` and `use`.
-  Copying it field by field would obey them, but would lose its unexported fields.
 - Should a group that's there but empty stay distinct from one that's missing? It doesn't if it has
   moved or a hint takes it apart, and all of its fields are in further optional groups that are nil.
   A pointer to a nil pointer or a nil list may become a plain nil too. No value is lost.
@@ -30,10 +26,11 @@
 6. A file that I wrote by hand is never overwritten.
 7. A hint that applies to nothing is never accepted.
 8. When a field is read and I required it, a nil there always makes the conversion fail.
-9. No field is filled against a hint that was accepted, unless a more specific one asks for it.
+9. No field is filled against a hint that was accepted, unless a more specific one asks for it. That
+   holds in a struct that both families share, too.
 10. A converter returns a result or an error, whatever cycles my data has.
 
-Rules 8 and 9 don't reach into a struct that's assigned whole or given to my own function, as the
+Rule 8 doesn't reach into a struct that's assigned whole or given to my own function, as the
 open questions say.
 
 ## Other rules
@@ -48,7 +45,10 @@ open questions say.
 - The report goes converter by converter. If a hint reads a field from inside a group that also has
   its own converter, that converter may still list the field as dropped.
 - Values of identical types are assigned, so the result may share slices, maps and pointers with
-  the source, and hints about such a type's fields don't apply.
+  the source.
+- A shared struct that needs a converter is refused if the output package can't name it. One that
+  you name on the command line, or that a `pair`, `skip` or `drop` takes apart by a path from an
+  outer struct, only has its unreachable fields listed in the report.
 - Maps, interfaces, the standard library's structs and structs with no reachable field are never
   taken apart. They convert only to the same underlying type, or by a function of the user's.
 - A cycle's path ends where a converter is called on a value that it's still in. So it can go past

@@ -79,6 +79,13 @@ the fields point to or list. A nil in a required field fails the conversion befo
 But a hint such as `require Local.CEP` isn't applied where `f` takes a whole `Local`, or where both
 fields have that very type, so that it's assigned whole.
 
+A struct that's the same type on both sides is assigned whole, unless a `use`, `pair`, `skip` or
+`drop` would apply to a field in it, at any depth. Then it gets a converter like any other. If it has
+a field that the output package can't reach, that's an error, unless `f` takes the struct.
+
+**No hint looks into a map, an interface, a struct of the standard library or a field that the output
+package can't reach.** What's in those is carried over as it is.
+
 A `use` has to suit the types of some match. A `require` or a `zero` has to name a pointer, or a list
 with pointers among its layers, and that field or one inside it has to have a match. A match counts
 even if it's refused or too close to call, and one converter is enough.

@@ -38,7 +38,11 @@ pub spec fn ends_in(how: Conversion, last: Conversion) -> Bool {
 pub type Absence = must_be_kept | is_error | is_zero
 
 // What the user's hints say about one conversion. The first function that fits is used.
-pub data Rules { absence: Absence = :must_be_kept, functions: List<Function> = [] }
+pub data Rules {
+  absence: Absence = :must_be_kept,
+  functions: List<Function> = [],
+  is_opened: Bool = false,  // whether a hint applies inside the struct that the source is or holds
+}
 
 pub table Refusal | explanation: Str {
   loses_precision | "some values would be rounded"
@@ -134,7 +138,8 @@ pub spec fn is_promised(
 ) -> Bool {
   if from >= model.types.size or to >= model.types.size { return false }
   if rules.functions.any(each => each.from == from and each.to == to) { return true }
-  if from == to and rules.absence != :is_error and rules.functions.is_empty() { return true }
+  has_no_work = rules.absence != :is_error and rules.functions.is_empty() and not rules.is_opened
+  if from == to and has_no_work { return true }
   if not model.types[from].is_nameable or not model.types[to].is_nameable { return false }
 
   source = model.types[from].shape
@@ -199,6 +204,7 @@ pub fn find(
   claim if succeeds { loses_nothing(model, from, to, rules, result) }
   claim if succeeds and rules.absence == :is_error { fails_on_every_nil(model, from, result) }
   claim if succeeds { breaks_up_no_list(result, is_item) }
+  claim if succeeds and rules.is_opened { not ends_in(result, :assign) }
   claim if must_convert(model, from, to, rules, is_item) { succeeds }
 
   source = model.types[from]
@@ -215,7 +221,10 @@ pub fn find(
     return :required(find(model, item, to, rules, is_item))
   }
 
-  if from == to and not has_work_inside(model, from, rules) { return :assign }
+  if from == to and not rules.is_opened and not has_work_inside(model, from, rules) {
+    return :assign
+  }
+
   if not target.is_nameable { fail Refusal.unnameable }
   match (source.shape, target.shape) {
     (:pointer(item), _) => {

@@ -15,7 +15,8 @@ data Absent { mark: Mark, absence: Absence }
 
 pub type Guide {
   pub readonly records: RecordPair,
-  targets: List<Mark> = [],  // paired or skipped
+  pub readonly opened: Frozen<Set<TypeId>>,  // as sharing.stet finds them
+  targets: List<Mark> = [],                  // paired or skipped
   paired_sources: List<Mark> = [],
   dropped: List<Mark> = [],
   nil_marks: List<Mark> = [],  // required or zeroed, by the hints of groups that are taken apart
@@ -25,10 +26,15 @@ pub type Guide {
   pub readonly lines_used: Set<Int> = Set(),
 }
 
-pub fn Guide.new(model: Model, hints: [Hint], records: RecordPair) -> Guide {
+pub fn Guide.new(
+  model: Model,
+  hints: [Hint],
+  opened: Frozen<Set<TypeId>>,
+  records: RecordPair,
+) -> Guide {
   claim if succeeds { result.records == records and result.lines_used.is_empty() }
 
-  var guide = Guide { records }
+  var guide = Guide { records, opened }
   for hint in hints {
     :use_function(name) = hint.advice else continue
     function = find_function(model, name, hint.line)
@@ -349,7 +355,7 @@ pub fn Guide.rules(self, target: FieldPath, source: FieldPath) -> Rules {
   claim result.absence == @absence(source.route)
 
   functions: List<Function> = if @vias.get(target.route) is some(via) { [via] } else { @functions }
-  Rules { absence: @absence(source.route), functions }
+  Rules { absence: @absence(source.route), functions, is_opened: @opened.has(source.type_id()) }
 }
 
 pub fn Guide.reaches_into_target(self, group: FieldPath) -> Bool {
@@ -464,8 +470,14 @@ fn find_mark(model: Model, top: TypeId, at: FieldPath, name: FieldName, line: In
   follow(model, top, at.route, name, line)
 }
 
-// The same, for a hint that's about to be acted on. A path that leads back into a struct that it's
-// in would take apart every level in turn, so it only does that to the first.
+// The field that a name stands for in this struct, if it has one that the output package can reach.
+pub fn field_named(model: Model, record: TypeId, name: FieldName) -> FieldPath? {
+  mark = find_mark(model, record, FieldPath {}, name, line: 0) catch _ { return none }
+  mark?.path
+}
+
+// Finds the mark for a hint that's about to be acted on. A path that leads back into a struct that
+// it's in would take apart every level in turn, so it only does that to the first.
 fn resolve(model: Model, top: TypeId, at: FieldPath, name: FieldName, line: Int) -> Mark? {
   claim if succeeds and result is some(mark) {
     mark.line == line and names(model, top, name, mark.path.route)

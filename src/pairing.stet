@@ -1,4 +1,5 @@
 // Decides which source field, if any, belongs with each field of a target struct.
+import ./conversions { Conversion, Rules }
 import ./evidence { Comparison }
 import ./guide { Guide }
 import ./hints { Hint }
@@ -6,6 +7,7 @@ import ./model { Model, RecordPair, TypeId }
 import ./paths { FieldPath }
 import ./rounds { Decision, Fields, Lineup, Round }
 import ./routes
+import ./sharing
 
 pub type Pairing {
   records: RecordPair,
@@ -35,7 +37,12 @@ spec fn Pairing.is_sound(self, model: Model, hints: [Hint]) -> Bool {
     and every decision in @decisions { @is_no_guess(model, hints, decision) }
 }
 
-pub fn pair_fields(model: Model, hints: [Hint], records: RecordPair) -> Pairing {
+pub fn pair_fields(
+  model: Model,
+  hints: [Hint],
+  opened: Frozen<Set<TypeId>>,
+  records: RecordPair,
+) -> Pairing {
   claim if succeeds {
     result.guide.records == records and result.guide.counts_fairly(model, hints, result.decisions)
   }
@@ -47,7 +54,7 @@ pub fn pair_fields(model: Model, hints: [Hint], records: RecordPair) -> Pairing 
   // **No `require` is missed, and no nil becomes a zero without a `zero` that names its field.**
   claim if succeeds { result.guide.knows_absences(model, hints, result.decisions) }
 
-  var pairing = Pairing { records, guide: Guide(model, hints, records) }
+  var pairing = Pairing { records, guide: Guide(model, hints, opened, records) }
   pairing.pair_alone(model, hints, FieldPath {}, FieldPath {})
   pairing.guide.check_obeyed(pairing.decisions)
   pairing.guide.check_not_passed_over(model, hints, pairing.decisions)
@@ -127,15 +134,19 @@ fn Pairing.decide(edit self, model: Model, hints: [Hint], decision: Decision) {
   claim if succeeds { @is_sound(model, hints) and (old @held).is_prefix_of(@held) }
 
   target = decision.target
-  if decision.choice is :paired(source, _)
-      and not @guide.has_via(target)
+  if decision.choice is :paired(source, _) {
+    can_take_apart = not @guide.has_via(target)
       and target.group(model, @records.to) is not none
-      and source.group(model, @records.from) is not none {
-    if @guide.reaches_into_target(target) or @guide.reaches_into_source(source) {
+      and source.group(model, @records.from) is not none
+    if can_take_apart
+        and (@guide.reaches_into_target(target) or @guide.reaches_into_source(source)) {
       return @pair_groups(model, hints, target, source)
     }
 
-    if @guide.settles_nil_inside(source) { return @pair_alone(model, hints, target, source) }
+    check_opened(model, hints, @guide, target, source)
+    if can_take_apart and @guide.settles_nil_inside(source) {
+      return @pair_alone(model, hints, target, source)
+    }
   }
 
   if decision.choice is :paired(_, found)
@@ -145,6 +156,27 @@ fn Pairing.decide(edit self, model: Model, hints: [Hint], decision: Decision) {
   } else {
     @decisions.push(decision)
   }
+}
+
+// Fails if a struct that both fields have would lose a field to its converter.
+fn check_opened(model: Model, hints: [Hint], guide: Guide, target: FieldPath, source: FieldPath) {
+  if not guide.opened.has(source.type_id()) { return }
+  record = model.record_in(source.type_id()) else panic("only structs are opened")
+  if model.record_in(target.type_id()) != record { return }
+
+  // The field's name says more than the refusal of a type that can't be named.
+  needs_converter = (handling(model, guide, target, source) == :record) catch refusal {
+    refusal == :unnameable and not model.types[record].is_nameable
+  }
+
+  if needs_converter { sharing.check_reachable(model, hints, record) }
+}
+
+// What's done with each value in a source. Being optional doesn't count against it, since a hint
+// can settle that.
+fn handling(model: Model, guide: Guide, target: FieldPath, source: FieldPath) -> Conversion {
+  rules = Rules { ..guide.rules(target, source), absence: :is_zero }
+  conversions.find(model, source.type_id(), target.type_id(), rules).innermost()
 }
 
 // Only the groups that found no partner are searched for fields that have moved.

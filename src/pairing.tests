@@ -10,7 +10,7 @@ fn pairs(from: Str, to: Str) -> Text {
 fn pairs_in(job: Sources) -> Text {
   found = Go.describe(job)
   records = RecordPair { from: found.from_types["T"], to: found.to_types["T"] }
-  pair_fields(found, [], records).decisions
+  pair_fields(found, [], Frozen.of(Set()), records).decisions
     .map(decision => match decision.choice {
       :paired(source, _) => "{decision.target.dotted()}={source.dotted()}"
       :skipped => panic("there are no hints")

@@ -8,6 +8,7 @@ import ./pairing { Pairing }
 import ./paths { FieldPath }
 import ./rounds { Choice, Decision }
 import ./routes { Route }
+import ./sharing
 
 pub data Fill { source: FieldPath, evidence: Evidence, conversion: Conversion }
 
@@ -88,6 +89,7 @@ pub fn plan(model: Model, hints: [Hint], roots: [RecordPair]) -> List<Converter>
 
   claim if succeeds { result.all_distinct(converter => converter.records) }
 
+  opened = Frozen.of(sharing.find_opened(model, hints))
   var wanted = List<RecordPair>(), converters = List<Converter>()
   for root in roots { wanted.push_unique(root) }
   while converters.size < wanted.size {
@@ -109,7 +111,7 @@ pub fn plan(model: Model, hints: [Hint], roots: [RecordPair]) -> List<Converter>
     }
 
     next = wanted[converters.size]
-    converter = plan_converter(model, next, pairing.pair_fields(model, hints, next))
+    converter = plan_converter(model, next, pairing.pair_fields(model, hints, opened, next))
     spec earlier = wanted
     for at, entry in converter.entries {
       invariant earlier.is_prefix_of(wanted) and wanted.all_distinct(records => records)
@@ -235,6 +237,13 @@ fn plan_converter(model: Model, records: RecordPair, paired: Pairing) -> Convert
   claim every entry in result.entries {
     if entry.outcome is :filled(fill) and paired.guide.absence(fill.source.route) == :is_error {
       conversions.fails_on_every_nil(model, fill.source.type_id(), fill.conversion)
+    }
+  }
+
+  // **A struct that's opened for a hint is never assigned whole.**
+  claim every entry in result.entries {
+    if entry.outcome is :filled(fill) and paired.guide.opened.has(fill.source.type_id()) {
+      not conversions.ends_in(fill.conversion, :assign)
     }
   }
 

@@ -1,0 +1,91 @@
+import ./golang { Go }
+import ./model { RecordPair }
+import ./plan
+import ./report
+import ./samples
+import ./writer
+
+const common = """
+  import "database/sql"
+  type Cents int
+  type Total struct \{ Value Cents; Note *string }
+  type Secret struct \{ Value Cents; Note *string; rate int }
+  type Opaque struct \{ M map[int]Total; I any; S sql.NullString; total Total; Name int }
+  type Outer struct \{ Total Total; Opaque Opaque }
+  type Unnamed struct \{ Inner struct \{ Value Cents; rate int } }
+  type unexported struct \{ Value Cents }
+  type Exposing struct \{ Inner unexported }
+  """
+
+const functions = """
+  import "shop/common"
+  func scale(common.Cents) common.Cents; func trim(string) string
+  func whole(common.Secret) common.Secret
+  """
+
+// The report and the code for two structs with these fields, or else the hint error's line and
+// message.
+fn outcome(fields: Str, hinted: Str) -> Text {
+  own = `import . "shop/common"`
+  var job = samples.families("Price Cents; {fields}", "Price Cents; {fields}", own, functions)
+  job.packages.push(samples.go_package("shop/common", common))
+  found = Go.describe(job)
+  records = RecordPair { from: found.from_types["T"], to: found.to_types["T"] }
+  planned = plan.plan(found, hints.parse(hinted), [records]) catch HintError(e) {
+    return "{e.line}: {e.message}"
+  }
+
+  report.write(found, planned)
+    + Go.format_and_check(job, "gen.go", writer.write(found, [], planned))
+}
+
+test "a shared struct gets a converter for a hint at any depth, and its neighbors don't" {
+  hint =
+    each("use scale", "use trim", "skip Total.Note", "pair Total.Value = Total.Value via scale")
+  got = outcome("A [][2]*Outer", hint)
+  expect got.contains("3 converters: ") and got.contains("dst.Opaque = src.Opaque")
+}
+
+test "a struct with no name takes hints under the name that it's given" {
+  expect outcome(`A []struct { N, X int }`, "skip T_A.N").contains("T_A.N  as a hint asks")
+}
+
+test "no hint looks into a map, an interface, a standard struct or a hidden field" {
+  expect outcome("A Opaque; S string", "use scale\nuse trim").starts_with("1 converter: ")
+  expect outcome("A Opaque", each("drop Total.Note", "drop Opaque.total", "drop NullString.Valid"))
+    == "1: this hint doesn't apply to anything that's converted"
+}
+
+test "a field that would be lost is an error, on the line of the hint that opens its struct" {
+  expect outcome(each("A Secret", "A []*Secret"), "skip T.Price\nuse scale")
+    == "2: common.Secret needs a converter of its own for this hint, "
+      + "but the output package can't reach Secret.rate"
+  expect outcome("A Unnamed", "use scale").ends_with("can't reach Unnamed_Inner.rate")
+  expect outcome("A Secret", "use scale\n{each("require", "zero")} T.A.Note")
+    .ends_with("can't reach Secret.rate")
+}
+
+test "a function may take a struct with a hidden field, and a path may take it apart" {
+  expect outcome("A []Secret", "use scale\n{each("use whole", "pair T.A = T.A via whole")}")
+    .contains("dst.A[i] = whole(src.A[i])")
+  got = outcome("A Secret", "use scale\nskip T.A.Note")
+  expect got.contains("T.A.rate  the output package can't") and got.contains("scale(src.A.Value)")
+}
+
+test "a struct that can't be named is refused, and not copied against a hint" {
+  expect outcome("A Exposing", "use scale").contains("the output package can't name the type")
+}
+
+test "a hint has no say in a shared struct that has its name but not its field" {
+  var job = samples.families(
+    "A Own; B common.Own",
+    "A Own; B common.Own",
+    """
+      import "shop/common"; type Own struct \{ N, X int }
+      """,
+  )
+  job.packages.push(samples.go_package("shop/common", `type Own struct { N int }`))
+  found = Go.describe(job)
+  expect not find_opened(found, hints.parse(each("drop Own.X", "pair Own.N = Own.X")))
+    .any(id => found.types[id].spelling == "common.Own")
+}
