@@ -120,3 +120,23 @@ expect_run 'drop Cartao.Numero' 0 'comum.Cartao -> comum.Cartao
   dropped   Cartao.Numero  as a hint asks
 
 2 converters: 3 filled, 1 unfilled (0 too close to call, 0 refused), 1 dropped'
+
+given_shared 'Nome string; Entregas []comum.Local'
+expect_run 'require Local.CEP' 0 '1 converter: 2 filled, 0 unfilled (0 too close to call, 0 refused), 0 dropped'
+
+given_shared 'Entrega, Retirada comum.Local'
+echo 'package v4; import "notas/comum"; type Local struct { CEP, Rua string }
+  type Nota struct { Entrega Local; Retirada comum.Local }' > v4/nota.go
+expect_run 'require Local.CEP' 0 '2 converters: 4 filled, 0 unfilled (0 too close to call, 0 refused), 0 dropped'
+expect_go '_, err := ConvertNota(&v3.Nota{Entrega: comum.Local{CEP: new(string)}})
+  if err == nil || err.Error() != "Retirada.CEP: is missing" { t.Error(err) }'
+
+echo 'package v3; type Local struct { CEP *string; Rua string }; type Nota struct { Nome string; Entrega Local }' > v3/nota.go
+echo 'package v4; type Local struct { Linha string }; type Nota struct { Nome string; Entrega Local }' > v4/nota.go
+echo 'package conv; import ("notas/v3"; "notas/v4")
+  func linha(l v3.Local) v4.Local { return v4.Local{Linha: l.Rua + ", " + *l.CEP} }' > conv/conv.go
+for name in Nota.Entrega.CEP Local.CEP; do
+  expect_run "use linha\nrequire $name" 0 '1 converter: 2 filled, 0 unfilled (0 too close to call, 0 refused), 0 dropped'
+  expect_go 'var _ comum.Local
+    if _, err := ConvertNota(&v3.Nota{}); err == nil || err.Error() != "Entrega.CEP: is missing" { t.Error(err) }'
+done
