@@ -26,7 +26,7 @@ const functions = """
 // The report and the code for two structs with these fields, or else the hint error's line and
 // message.
 fn outcome(fields: Str, hinted: Str) -> Text {
-  own = `import . "shop/common"`
+  own = `import . "shop/common"; type Own struct { N int; Outer Outer }`
   var job = samples.families("Price Cents; {fields}", "Price Cents; {fields}", own, functions)
   job.packages.push(samples.go_package("shop/common", common))
   found = Go.describe(job)
@@ -88,4 +88,24 @@ test "a hint has no say in a shared struct that has its name but not its field" 
   found = Go.describe(job)
   expect not find_opened(found, hints.parse(each("drop Own.X", "pair Own.N = Own.X")))
     .any(id => found.types[id].spelling == "common.Own")
+}
+
+const long_requires: List<Text> = [
+  "require Total.Note",
+  "require Outer.Total.Note",
+  "require T.A.Total.Note",
+  "require T.B.Outer.Total.Note",
+  "require Own.Outer.Total.Note",
+  "require T.C.Total.Note",
+  "require T.D.Note",
+]
+
+fn report_in(outcome: Str) -> Str { outcome.cut_text(writer.marker).0 }
+
+test "a require inside what's passed on whole is accepted, and changes nothing in the report" {
+  fields = "A Outer; B Own; C *Outer; D Secret"
+  other = each("", "use whole", "pair T.D = T.D via whole", "skip T.B.N", "zero T.C")
+  got = outcome(fields, "{other}\n{each(long_requires)}")
+  expect report_in(got) == report_in(outcome(fields, other))
+  expect got.contains("Note: is missing")
 }

@@ -2,8 +2,8 @@
 """Runs the generated code with a nil in each place that a `require` covers, one at a time.
 
 The cases cross where the field is, the layers of its type, and which of those layers a function of
-the user's takes. A full value has to convert. A nil has to fail with its path, and no function may
-see it.
+the user's takes, if it doesn't take a whole struct around the field. A full value has to convert. A
+nil has to fail with its path, and no function may see it.
 """
 import os
 import subprocess
@@ -25,6 +25,24 @@ PLACES = [
     ("N int; G *Group@; Next *T@", None, "require T@.G.Need; skip T@.Next.N; pair T@.Next.Next = T@.Next.Next", "Need"),
     ("G *Group@; Next *T@", None, "require T@.G.Need; skip T@.Next.G.N; pair T@.Next.Next = T@.Next.Next", "Need"),
     ("Need Y@; Next *T@", None, "require T@.Next.Need", "Next.Need"),
+]
+
+# The same for structs that are passed on whole, of which the new T has the old one's own. The hint
+# `use take@` gives each Group to a function, and ~ stands for the old package.
+WHOLE_PLACES = [
+    ("G ~Group@", None, "require Group@.Need", "Need"),
+    ("G *~Group@", None, "require T@.G.Need", "Need"),
+    ("G [][2]*~Outer@", None, "require Group@.Need; require Outer@.G", r"Need|\]\.G"),
+    ("G *[]~Outer@", None, "require Outer@.G.Need", "Need"),
+    ("O ~Outer@", "O []~Outer@", "require T@.O.G.Need", "Need"),
+    ("O ~Outer@", "O Outer@", "require T@.O.G.Need; use take@", "Need"),
+    ("O ~Outer@", "O []Outer@", "require T@.O.G.Need; use take@", "Need"),
+    ("G []*~Group@", "G []*Group@", "require Group@.Need; use take@", "Need"),
+    ("G ~Group@", "Z Group@", "require T@.G.Need; pair T@.Z = T@.G via take@", "Need"),
+    ("G ~Chain@", None, "require Group@.Need", "Need"),
+    ("G ~Chain@", None, "require Chain@.Next.G.Need", "Next.G.Need"),
+    ("G ~Hiding@", None, "require hidden@.Need; require Group@.Need", "Need"),
+    ("G *struct { Need ~Y@ }", None, "require T@_G.Need", "Need"),
 ]
 
 DRIVER = """package main
@@ -69,10 +87,12 @@ func try(converter any, ending string) {
 
 def family(fields, layers):
     return f"""type Leaf@ int; type Y@ = {"".join(layers)}Leaf@; type T@ struct {{ {fields} }}
-type Group@ struct {{ N int; Need Y@ }}; type Outer@ struct {{ G *Group@ }}\n"""
+type Group@ struct {{ N int; Need Y@ }}; type Outer@ struct {{ G *Group@ }}
+type Chain@ struct {{ G Group@; Next *Chain@ }}
+type Hiding@ struct {{ H []*hidden@ }}; type hidden@ struct {{ Need Y@; G *Group@ }}\n"""
 
 
-old, new, driver, hints, calls = "package old\n", "package next\n", DRIVER, "", []
+old, new, driver, hints, calls = "package old\n", 'package next\nimport "required/old"\n', DRIVER, "", []
 for old_fields, new_fields, hinted, ending in PLACES:
     for layers in LAYERS:
         for kept in [None, *range(len(layers) + 1)]:  # the layers that a function doesn't take
@@ -86,6 +106,15 @@ for old_fields, new_fields, hinted, ending in PLACES:
                 taken = "".join(layers[kept:])
                 driver += f"func f{number}(v {taken}old.Leaf{number}) next.Leaf{number} {{ refuseNil(v); return 1 }}\n"
                 hints += f"use f{number}\n"
+
+for old_fields, new_fields, hinted, ending in WHOLE_PLACES:
+    for layers in LAYERS:
+        number = str(len(calls))
+        old += family(old_fields.replace("~", ""), layers).replace("@", number)
+        new += family((new_fields or old_fields).replace("~", "old."), layers).replace("@", number)
+        hints += hinted.replace("; ", "\n").replace("@", number) + "\n"
+        calls.append(f"try(ConvertT{number}, `{ending}`)")
+        driver += "func take@(v old.Group@) next.Group@ { refuseNil(v); return next.Group@{} }\n".replace("@", number)
 
 # Go ignores a go.mod at the top of the temporary folder.
 for folder in ["old", "next", "conv"]:

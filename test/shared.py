@@ -3,8 +3,9 @@
 
 Each family is converted twice, with the same hints and the same values: once with its structs in a
 package that both revisions import, and once with a copy of them in each, which can only be converted
-field by field. The results have to be the same. And only the shared structs that have a hinted field
-somewhere inside them may get a converter.
+field by field. The results have to be the same, and a required nil has to fail with its path in both.
+Only the shared structs that have a field with a `use`, `pair`, `skip` or `drop` somewhere inside them
+may get a converter.
 
 A number on the command line is the seed.
 """
@@ -22,7 +23,7 @@ WRAPPERS = ["", "", "*", "[]", "[]*", "[2]"]
 rng = random.Random(int(sys.argv[1]) if len(sys.argv) > 1 else 1)
 structs = {}  # For each name, a dict from each field's name to its wrapper and its type.
 unnamed = set()  # These are written as aliases, so Go knows them by their fields alone.
-hints, hinted = [], set()
+hints, hinted, required = [], set(), set()
 
 
 def new_struct(family, name, depth):
@@ -57,6 +58,9 @@ for family in range(FAMILIES):
         if rng.random() < 0.15:
             hints.append(rng.choice(["skip @.A", "drop @.B", "pair @.A = @.B", "pair @.B = @.B via negate"]).replace("@", name))
             hinted.add(name)
+        if rng.random() < 0.2:
+            hints.append(f"require {name}.P")
+            required.add(name)
 
 
 def declarations(tag):
@@ -76,6 +80,18 @@ def make(wrapper, kind, depth):
     if kind in structs:
         return {name: make(*field, depth + 1) for name, field in structs[kind].items()}
     return rng.randrange(1, 1000)
+
+
+# The error for each nil that a hint requires.
+def missing(path, kind, value, is_required=False):
+    if isinstance(value, list):
+        for at, item in enumerate(value):
+            yield from missing(f"{path}[{at}]", kind, item, is_required)
+    elif isinstance(value, dict):
+        for name, inner in value.items():
+            yield from missing(f"{path}.{name}", structs[kind][name][1], inner, name == "P" and kind in required)
+    elif value is None and is_required:
+        yield f"{path}: is missing"
 
 
 DRIVER = """package main
@@ -135,7 +151,9 @@ assert copied_count == FAMILIES + len(structs)
 
 roots = 'import "shared/both"\n' + for_families("type T@ struct { S both.S@ }\n")
 count, results = convert(roots, roots, cases)
-for case, result, wanted in zip(cases, results, expected):
-    assert result == wanted, (case, result, wanted)
+for (family, value), result, wanted in zip(cases, results, expected):
+    errors = [json.dumps(error) for error in missing("S", f"S{family}", value["S"])]
+    assert (result in errors and wanted in errors) if errors else result == wanted, (value, result, wanted)
+assert sum("is missing" in result for result in results) > FAMILIES
 assert count == FAMILIES + sum(bool(within(name) & hinted) for name in structs) < copied_count
 print(len(hints), "hints,", count, "of", copied_count, "converters")
