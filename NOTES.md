@@ -1,19 +1,14 @@
 # Notes
 
 ## Open questions about the spec
-- Should a hint be an error if it has a match, but a more specific hint overrules it everywhere, as
-  a `via` does a `use`? It's accepted, since it meets the rule in README.md.
-- Should `require Local.CEP` be checked where a function of the user's takes a whole `Local`? It
-  isn't: the converter doesn't read CEP there, and can't tell whether the function does. If that's
-  all that happens to `Local`, the hint is an error, but one converter that matches CEP is enough.
-- Should a group that's there but empty stay distinct from one that's missing? It doesn't if it has
-  moved or a hint takes it apart, and all of its fields are in further optional groups that are nil.
-  A pointer to a nil pointer or a nil list may become a plain nil too. No value is lost.
-- Should structs that share a name be told apart? Those of two packages, or `Box[int]` and
-  `Box[string]`, pair by type, and a hint about one is about both. A path from an outer struct names
-  just one.
-- Should a `pair` or a `use` follow its struct when that moves? It's an error until the user pairs
-  the moved struct, since the tool has only matched the fields inside it.
+- Should a cycle be an error if only the check for a `require` follows it, inside a value that's passed
+  on whole? It is, since the written code follows it. The check could stop there and succeed instead.
+- Should a `require` be checked inside a struct that holds itself and that the output package can't
+  name, such as an unexported list node? The hint is an error, since no function can be declared for
+  that struct. Checking it would take reflection.
+- Should a chain of many millions of links convert? It overflows Go's stack at about four million on a
+  64-bit machine, and so does a cycle that long, in spite of rule 10. A limit on the depth would make
+  that an error, but the spec gives none.
 
 ## What must always hold
 1. Every field of my new structs is filled exactly once, or the report lists it as unfilled.
@@ -25,13 +20,13 @@
 5. The code that's written passes type checking.
 6. A file that I wrote by hand is never overwritten.
 7. A hint that applies to nothing is never accepted.
-8. When a field is read and I required it, a nil there always makes the conversion fail.
+8. When a field is read and I required it, a nil there always makes the conversion fail, also inside a
+   struct that's passed on whole.
 9. No field is filled against a hint that was accepted, unless a more specific one asks for it. That
    holds in a struct that both families share, too.
 10. A converter returns a result or an error, whatever cycles my data has.
 
-Rule 8 doesn't reach into a struct that's assigned whole or given to my own function, as the
-open questions say.
+Rules 8 and 9 stop at maps, interfaces, the standard library's structs and unreachable fields.
 
 ## Other rules
 - The tags that name a field are xml, json, yaml, toml, bson and db, and any may match any other. A
@@ -66,6 +61,9 @@ open questions say.
   can't be obeyed on every level. It's an error unless a hint settles the next one, as
   `skip T.Next.Next` does. After `pair T.Next.Next = T.Next.Next`, the hints start again from there.
   If only a `pair`'s source leads back, its target on the next level may just be listed as unfilled.
+- A `require` or a `zero` with a path takes the groups on that path apart, unless it's a `require`
+  that ends inside something that's passed on whole. That doesn't count as a reason to `use` a
+  function there, either, even one that only suits a required pointer.
 - A field with a `via` is converted by that function, even if a `use` suits it more closely.
 - Groups that a hint takes apart no longer count as a match, so a `use` for just those is an error.
   So is one that's used elsewhere, unless every field that's filled between them has a `pair`.

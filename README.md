@@ -76,19 +76,22 @@ nested structs, as in `NFe.Ide.DEmi`. A hint that's mistaken or applies to nothi
 
 `f` is yours, in the output package: a `func(A) B` or a `func(A) (B, error)`. It may be for what
 the fields point to or list. A nil in a required field fails the conversion before `f` is called.
-But a hint such as `require Local.CEP` isn't applied where `f` takes a whole `Local`, or where both
-fields have that very type, so that it's assigned whole.
 
 A struct that's the same type on both sides is assigned whole, unless a `use`, `pair`, `skip` or
 `drop` would apply to a field in it, at any depth. Then it gets a converter like any other. If it has
 a field that the output package can't reach, that's an error, unless `f` takes the struct.
+
+A `require` is also checked inside whatever is assigned whole or given to `f`, at any depth of structs,
+pointers and lists. That comes first, takes nothing apart and changes nothing in the report. A `zero`
+doesn't apply there.
 
 **No hint looks into a map, an interface, a struct of the standard library or a field that the output
 package can't reach.** What's in those is carried over as it is.
 
 A `use` has to suit the types of some match. A `require` or a `zero` has to name a pointer, or a list
 with pointers among its layers, and that field or one inside it has to have a match. A match counts
-even if it's refused or too close to call, and one converter is enough.
+even if it's refused or too close to call, and one converter is enough. For a `require`, so is one
+place where it's checked inside something that's passed on whole.
 
 It's also an error if a field would be filled without its hint. Say that you `use` a
 function for `Money`, and one `Money` has moved into a group, so that its fields are matched one by
@@ -120,9 +123,15 @@ assumes that the pairing decided the field once, and not a group around it too, 
 So is working out which types the output package can name.
 
 **A required nil fails.** Each `require` and `zero` is found, for the pointer that it names, in every
-group that has a match inside it, which a struct that's assigned whole doesn't. A required field's
-planned conversion fails on a nil in any of its layers, even if a function of yours takes it. Which
-hint wins, if a `require` and a `zero` name one field, is only tested.
+group that has a match inside it. A required field's planned conversion fails on a nil in any of its
+layers, even if a function of yours takes it. Which hint wins, if a `require` and a `zero` name one
+field, is only tested. So are the checks that are made inside a struct that's passed on whole, and
+that they change nothing in the report.
+
+**A shared struct isn't copied against a hint.** Once a `use`, `pair`, `skip` or `drop` is found to
+apply to a struct's own fields, every struct, pointer and list that holds it at any depth is marked,
+and nothing that's marked is assigned whole. Finding the structs that it applies to, handing the marks
+to each converter, and that no other struct is marked, are only tested.
 
 **The planned checks are written.** Each converter's function has the text of its range checks and nil
 checks, and of the lines that pass on an error from a nested converter or a function of yours. That
@@ -133,7 +142,8 @@ what it should, and the assignments between the checks, are only tested.
 **A hint that applies to nothing is an error.** If the hints are accepted, then in some converter each
 `skip`, `drop` and `pair` names a field that was set aside for a hint, each `require` and `zero` names
 a pointer that has a match or has one inside it, and each `use` names a function that could convert a
-match. That a good hint is accepted, and that a `skip`, `drop`, `pair` or `use` is then obeyed, are
+match. A `require` may instead name a pointer that's inside a match, and that this match passes it on
+whole is only tested. That a good hint is accepted, and that a `skip`, `drop`, `pair` or `use` is then obeyed, are
 only tested.
 
 **Your files are safe.** The tool saves only the plan's code, as Go formatted it, just after its type
@@ -158,6 +168,8 @@ The proofs are about runs that don't crash, and take the types as they were read
   with a nil in each kind of required place, and on random revisions. Those have `pair`, `require`
   and `zero` hints, values near every limit, and a mix of nil and set pointers. The report, the errors
   and the values that arrive are all compared with what the rules say.
+- test/shared.py converts random families with their structs shared and with a copy on each side, and
+  compares the results under every kind of hint but `zero`.
 - That a cycle is an error, and that nothing else is taken for one, is only tested. test/graphs.py
   runs the generated code on random graphs, and test/cycles.sh on 100,000 links and from several
   goroutines at once.

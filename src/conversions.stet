@@ -26,6 +26,9 @@ pub fn Conversion.innermost(self) -> Conversion {
   }
 }
 
+// Whether any struct in the source goes on as it is, with no converter to read its fields.
+pub fn Conversion.passes_on_whole(self) -> Bool { @innermost() is :assign | :call(_) }
+
 pub spec fn ends_in(how: Conversion, last: Conversion) -> Bool {
   match how {
     :if_present(inner) | :required(inner) | :screened(inner) => ends_in(inner, last)

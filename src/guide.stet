@@ -5,6 +5,7 @@ part guide_terms
 import ./conversions { Absence, Conversion, Rules }
 import ./hints { FieldName, Hint, HintError, Pair }
 import ./model { Function, Model, RecordPair, TypeId, has_pointer, has_pointer_at }
+import ./pairing
 import ./paths { FieldPath }
 import ./rounds { Decision }
 import ./routes { Route }
@@ -19,7 +20,7 @@ pub type Guide {
   targets: List<Mark> = [],                  // paired or skipped
   paired_sources: List<Mark> = [],
   dropped: List<Mark> = [],
-  nil_marks: List<Mark> = [],  // required or zeroed, by the hints of groups that are taken apart
+  nil_marks: List<Absent> = [],  // required or zeroed, by the hints of groups that are taken apart
   absences: List<Absent> = [],  // by the hints of every group that has a match inside it
   vias: Map<Route, Function> = Map(),  // by target
   pub readonly functions: List<Function> = [],
@@ -102,8 +103,10 @@ pub fn Guide.enter_source(edit self, model: Model, hints: [Hint], at: FieldPath)
         @dropped.push(resolve(model, @records.from, at, name, hint.line) else continue)
         @lines_used.add(hint.line)
       }
-      :absent(name, _) =>
-        @nil_marks.push(resolve(model, @records.from, at, name, hint.line) else continue)
+      :absent(name, absence) => {
+        mark = resolve(model, @records.from, at, name, hint.line) else continue
+        @nil_marks.push(Absent { mark, absence })
+      }
       :pair(_) | :skip(_) | :use_function(_) => {}
     }
   }
@@ -188,15 +191,16 @@ fn Guide.enter_absences(edit self, model: Model, hints: [Hint], decisions: [Deci
       if not names_group(model, @records.from, group, name) { continue }
       mark = follow(model, @records.from, group, name, hint.line)
       if not model.holds_pointer(mark.path.type_id()) { continue }
-      if sources.has(mark.path.route) or groups.has(mark.path.route) {
+      absent = Absent { mark, absence }
+      if sources.has(mark.path.route)
+          or groups.has(mark.path.route)
+          or decisions.any(decision => @checks_whole(model, hints, decision, absent)) {
         prove names(model, @records.from, name, mark.path.route)
         prove bears_on(model, @records.from, hint, decisions)
         @lines_used.add(hint.line)
       }
 
-      if is_first(@absences.map(each => each.mark), mark) {
-        @absences.push(Absent { mark, absence })
-      }
+      if is_first(@absences.map(each => each.mark), mark) { @absences.push(absent) }
     }
   }
 }
@@ -282,7 +286,8 @@ pub fn Guide.why_unused(self, model: Model, hint: Hint) -> Text? {
         + if is_for_groups { " (groups that a hint takes apart don't count)" } else { "" }
     }
     :absent(name, _) => {
-      type_id = (try @nil_marks.first_where(mark => mark.line == hint.line)).path.type_id()
+      type_id =
+        (try @nil_marks.first_where(each => each.mark.line == hint.line)).mark.path.type_id()
       field = "{name.record}.{name.path.join(".")}"
       if model.holds_pointer(type_id) {
         "{field} has no match, and nor has any field inside it"
@@ -367,17 +372,40 @@ pub fn Guide.reaches_into_source(self, group: FieldPath) -> Bool {
   [@paired_sources, @dropped].any(marks => marks.any(mark => group.encloses(mark.path)))
 }
 
-pub fn Guide.settles_nil_inside(self, group: FieldPath) -> Bool {
-  @nil_marks.any(mark => group.encloses(mark.path))
+// Whether a `require` or a `zero` needs a match's source taken apart.
+pub fn Guide.settles_nil_inside(self, model: Model, hints: [Hint], decision: Decision) -> Bool {
+  :paired(source, _) = decision.choice else return false
+  @nil_marks.any(each => {
+    source.encloses(each.mark.path) and not @checks_whole(model, hints, decision, each)
+  })
+}
+
+// Whether this is a `require` for a field inside something that a match passes on whole.
+fn Guide.checks_whole(
+  self,
+  model: Model,
+  hints: [Hint],
+  decision: Decision,
+  absent: Absent,
+) -> Bool {
+  absent.absence == :is_error
+    and decision.choice is :paired(source, _)
+    and source.encloses(absent.mark.path)
+    and pairing.passes_on_whole(model, hints, self, decision, absent.mark.path.route)
 }
 
 // Fails if a hint about a field would be ignored, because the group around it is dealt with whole.
-pub fn Guide.check_obeyed(self, decisions: [Decision]) {
+pub fn Guide.check_obeyed(self, model: Model, hints: [Hint], decisions: [Decision]) {
   // A field that a hint pairs is read by itself, even if its group is converted as well.
-  unread = @nil_marks.filter(mark => not @has_source(mark.path)) + @dropped
+  unread = @nil_marks.filter(each => not @has_source(each.mark.path))
   for decision in decisions {
     fail_if_inside(decision.target, @targets)
-    if decision.choice is :paired(source, _) { fail_if_inside(source, unread) }
+    :paired(source, _) = decision.choice else continue
+    for each in unread {
+      if not @checks_whole(model, hints, decision, each) { fail_if_inside(source, [each.mark]) }
+    }
+
+    fail_if_inside(source, @dropped)
   }
 }
 
@@ -472,6 +500,10 @@ fn find_mark(model: Model, top: TypeId, at: FieldPath, name: FieldName, line: In
 
 // The field that a name stands for in this struct, if it has one that the output package can reach.
 pub fn field_named(model: Model, record: TypeId, name: FieldName) -> FieldPath? {
+  claim if result is some(path) {
+    names(model, record, name, path.route) and paths.is_real(model, record, path)
+  }
+
   mark = find_mark(model, record, FieldPath {}, name, line: 0) catch _ { return none }
   mark?.path
 }

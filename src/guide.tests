@@ -7,11 +7,11 @@ import ./writer
 fn outcome(job: Sources, hinted: Str) -> Text {
   found = Go.describe(job)
   records = RecordPair { from: found.from_types["T"], to: found.to_types["T"] }
-  converters = plan.plan(found, hints.parse(hinted), [records]) catch HintError(e) {
+  planned = plan.plan(found, hints.parse(hinted), [records]) catch HintError(e) {
     return "{e.line}: {e.message}"
   }
 
-  writer.write(found, [], converters)
+  writer.write(found, [], planned)
 }
 
 fn is_accepted(outcome: Str) -> Bool { outcome.starts_with(writer.marker) }
@@ -80,7 +80,7 @@ test "a use for a group does nothing once a hint takes that group apart" {
   output = `import ("shop/v3"; "shop/v4"); func f(v3.Group) v4.Group`
   job = samples.families("G Group", "G Group", `type Group struct { A *int }`, output)
   expect outcome(job, "use f").contains("dst.G = f(src.G)")
-  expect outcome(job, "use f\nrequire T.G.A")
+  expect outcome(job, "use f\nzero T.G.A")
     == "1: G.A would be filled from G.A without this hint, "
       + "so settle it or its group with a hint on T"
   expect outcome(job, "use f\npair T.G.A = T.G.A")
@@ -156,9 +156,11 @@ test "a struct's pair or use isn't passed over where that struct has moved" {
   }
 }
 
-test "a require doesn't turn off a use" {
+test "a require or a zero doesn't turn off a use" {
   job = samples.families("A, B Money", "A, B Money", money, money_functions)
   expect outcome(job, "use exchange\nrequire T.B.P")
+    .contains("\"B.P: is missing\")\n}\ndst.B = exchange(src.B)")
+  expect outcome(job, "use exchange\nzero T.B.P")
     .starts_with("1: B.N would be filled from B.N without this hint")
 }
 

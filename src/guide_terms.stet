@@ -90,16 +90,17 @@ spec fn can_serve(model: Model, function: Function, from: TypeId, to: TypeId) ->
   }
 }
 
-// Whether a `require` or a `zero` names a pointer that has a match, or has one inside it, or a
-// `use` names a function that suits a match.
+// Whether a `require` or a `zero` names a pointer that has a match or has one inside it, a
+// `require` names one inside a match, or a `use` names a function that suits a match.
 spec fn bears_on(model: Model, top: TypeId, hint: Hint, decisions: [Decision]) -> Bool {
   opaque
   any decision in decisions {
     any source: FieldPath {
       rounds.offers(decision.choice, source) and match hint.advice {
-        :absent(name, _) => any route: [Size] {
+        :absent(name, absence) => any route: [Size] {
           names(model, top, name, route)
-            and routes.holds(route, source.route)
+            and (routes.holds(route, source.route)
+              or absence == :is_error and routes.is_inside(route, source.route))
             and routes.field_at(model, top, route) is some(field)
             and has_pointer(model, field.type_id)
         }

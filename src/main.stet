@@ -20,8 +20,8 @@ claim before io.save(_, code, _) {
 // What's checked is the writer's text, and that's written from the plan.
 claim before Go.format_and_check(_, _, code) { last writer.write returned text and text == code }
 
-claim before writer.write(_, _, converters) {
-  last plan.plan returned planned and identical(planned, converters)
+claim before writer.write(_, _, written) {
+  last plan.plan returned planned and identical(planned, written)
 }
 
 claim before io.save(path, _, _) { last is_replaceable(path) returned true }
@@ -65,11 +65,11 @@ fn generate(options: Options) -> (Model, List<Converter>) {
   sources = packages.read_sources(options.from, options.to, folder, name)
   model = Go.describe(sources)
   roots = Set.of(options.types.map(argument => find_root(model, argument, options.prefix))).keys()
-  converters = plan.plan(model, advice, roots.map(root => root.records))
+  planned = plan.plan(model, advice, roots.map(root => root.records))
   code = Go.format_and_check(
     sources,
     options.out.text(),
-    writer.write(model, roots, converters),
+    writer.write(model, roots, planned),
   ) catch e {
     fail GoError {
       message: "the output package wouldn't compile, so nothing was written:\n{e.message}",
@@ -83,7 +83,7 @@ fn generate(options: Options) -> (Model, List<Converter>) {
   }
 
   io.save(path, code)
-  (model, converters)
+  (model, planned.converters)
 }
 
 // Returns the output's folder as the go command wants it, and its name.

@@ -56,7 +56,7 @@ pub fn pair_fields(
 
   var pairing = Pairing { records, guide: Guide(model, hints, opened, records) }
   pairing.pair_alone(model, hints, FieldPath {}, FieldPath {})
-  pairing.guide.check_obeyed(pairing.decisions)
+  pairing.guide.check_obeyed(model, hints, pairing.decisions)
   pairing.guide.check_not_passed_over(model, hints, pairing.decisions)
   pairing.guide.enter_matches(model, hints, pairing.decisions)
   pairing
@@ -144,7 +144,7 @@ fn Pairing.decide(edit self, model: Model, hints: [Hint], decision: Decision) {
     }
 
     check_opened(model, hints, @guide, target, source)
-    if can_take_apart and @guide.settles_nil_inside(source) {
+    if can_take_apart and @guide.settles_nil_inside(model, hints, decision) {
       return @pair_alone(model, hints, target, source)
     }
   }
@@ -170,6 +170,41 @@ fn check_opened(model: Model, hints: [Hint], guide: Guide, target: FieldPath, so
   }
 
   if needs_converter { sharing.check_reachable(model, hints, record) }
+}
+
+// Whether the source field at `route` only arrives as a part of something that's assigned or given
+// to a function of the user's, here or in a nested converter, when no field is required.
+pub fn passes_on_whole(
+  model: Model,
+  hints: [Hint],
+  guide: Guide,
+  decision: Decision,
+  route: [Size],
+) -> Bool {
+  :paired(source, _) = decision.choice else return false
+  if route.size <= source.route.size { return false }
+  how = handling(model, guide, decision.target, source) catch _ { return false }
+  if how != :record { return how.passes_on_whole() }
+
+  rest = route[source.route.size..]
+  if rest.size == 1 { return false }  // It's one of the nested converter's own fields.
+  others = hints.filter(hint => hint.advice is not :absent(_, :is_error))
+  records = converted_records(model, decision.target, source)
+  nested = pair_fields(model, others, guide.opened, records) catch _ { return false }
+  readers = nested.decisions.filter(each => {
+    each.choice.sources().any(from => rest.starts_with(from.route) or from.route.starts_with(rest))
+  })
+
+  not readers.is_empty()
+    and readers.all(each => passes_on_whole(model, others, nested.guide, each, rest))
+}
+
+// The structs of two fields that are left to a converter.
+pub fn converted_records(model: Model, target: FieldPath, source: FieldPath) -> RecordPair {
+  RecordPair {
+    from: model.record_in(source.type_id()) else panic("a struct is converted"),
+    to: model.record_in(target.type_id()) else panic("a struct is converted"),
+  }
 }
 
 // What's done with each value in a source. Being optional doesn't count against it, since a hint

@@ -3,11 +3,12 @@ import ./conversions { Conversion, Refusal }
 import ./evidence { Evidence }
 import ./guide { Guide }
 import ./hints { Hint, HintError }
-import ./model { Model, RecordPair, has_record_at }
+import ./model { Model, RecordPair, TypeId, has_record_at }
 import ./pairing { Pairing }
 import ./paths { FieldPath }
 import ./rounds { Choice, Decision }
 import ./routes { Route }
+import ./screens { Screens }
 import ./sharing
 
 pub data Fill { source: FieldPath, evidence: Evidence, conversion: Conversion }
@@ -29,6 +30,8 @@ pub type Converter {
   pub readonly guide: Guide,
   paired: ProofOnly<Pairing>,  // what the entries were made from
 }
+
+pub data Plan { converters: List<Converter>, screens: Screens }
 
 // Whether an entry leaves the fields inside it to the converter for `nested`.
 spec fn leaves_to(model: Model, entry: Entry, nested: RecordPair) -> Bool {
@@ -57,37 +60,45 @@ spec fn guesses_nothing(model: Model, hints: [Hint], converter: Converter) -> Bo
 }
 
 // Plans a converter for each of `roots`, and then for each pair of structs that those need.
-pub fn plan(model: Model, hints: [Hint], roots: [RecordPair]) -> List<Converter> {
+pub fn plan(model: Model, hints: [Hint], roots: [RecordPair]) -> Plan {
   proved require hints.all_distinct(hint => hint.line)
 
   // **A hint that applies to nothing is never accepted.**
   claim if succeeds {
     every hint in hints {
-      result.any(converter => converter.guide.applies(model, hint, converter.paired.decisions))
+      result.converters.any(
+        converter => converter.guide.applies(model, hint, converter.paired.decisions)
+      ) or screens.applies(model, hint, types_passed_on(result.converters))
     }
   }
 
   // **No tie is broken.**
   claim if succeeds {
-    every converter in result { guesses_nothing(model, hints, converter) }
+    every converter in result.converters { guesses_nothing(model, hints, converter) }
   }
 
   // **Each struct that's asked for or nested has exactly one converter.**
   claim if succeeds {
-    every root in roots { result.any(converter => converter.records == root) }
+    every root in roots {
+      result.converters.any(converter => converter.records == root)
+    }
   }
 
   claim if succeeds {
-    every converter in result {
+    every converter in result.converters {
       every entry in converter.entries {
         every nested: RecordPair {
-          if leaves_to(model, entry, nested) { result.any(other => other.records == nested) }
+          if leaves_to(model, entry, nested) {
+            result.converters.any(other => other.records == nested)
+          }
         }
       }
     }
   }
 
-  claim if succeeds { result.all_distinct(converter => converter.records) }
+  claim if succeeds {
+    result.converters.all_distinct(converter => converter.records)
+  }
 
   opened = Frozen.of(sharing.find_opened(model, hints))
   var wanted = List<RecordPair>(), converters = List<Converter>()
@@ -127,12 +138,16 @@ pub fn plan(model: Model, hints: [Hint], roots: [RecordPair]) -> List<Converter>
     converters.push(converter)
   }
 
+  checked = screens.plan(model, hints, types_passed_on(converters))
+
   // A hint that does nothing is probably misspelled, or left over from an earlier revision.
   for at, hint in hints {
     invariant every done in hints[..at] {
-      converters.any(converter => converter.guide.lines_used.has(done.line))
+      checked.required_by.has(done.line)
+        or converters.any(converter => converter.guide.lines_used.has(done.line))
     }
 
+    if checked.required_by.has(hint.line) { continue }
     if not converters.any(converter => converter.guide.lines_used.has(hint.line)) {
       reasons = converters.filter_map(converter => converter.guide.why_unused(model, hint))
       fail HintError {
@@ -142,7 +157,17 @@ pub fn plan(model: Model, hints: [Hint], roots: [RecordPair]) -> List<Converter>
     }
   }
 
-  converters
+  Plan { converters, screens: checked }
+}
+
+fn types_passed_on(converters: [Converter]) -> List<TypeId> {
+  converters.flat_map(converter => converter.entries.filter_map(type_passed_on))
+}
+
+// The source's type, if an entry assigns what's in it or gives that to a function of the user's.
+pub fn type_passed_on(entry: Entry) -> TypeId? {
+  :filled(fill) = entry.outcome else return none
+  if fill.conversion.passes_on_whole() { fill.source.type_id() } else { none }
 }
 
 pub fn records_needed(model: Model, entry: Entry) -> RecordPair? {
@@ -152,10 +177,7 @@ pub fn records_needed(model: Model, entry: Entry) -> RecordPair? {
 
   :filled(fill) = entry.outcome else return none
   if fill.conversion.innermost() is not :record { return none }
-  RecordPair {
-    from: model.record_in(fill.source.type_id()) else panic("a struct is converted"),
-    to: model.record_in(entry.target.type_id()) else panic("a struct is converted"),
-  }
+  pairing.converted_records(model, entry.target, fill.source)
 }
 
 // Whether a decision is about a real field, and no other is about that field or a group around it.

@@ -17,7 +17,7 @@ fn planned(from: Str, to: Str, hinted: Str = "") -> List<Text> {
   found = Go.describe(samples.families(from, to, shared))
   converters = plan(found, hints.parse(hinted), [
     RecordPair { from: found.from_types["T"], to: found.to_types["T"] },
-  ])
+  ]).converters
   converters.map(
     each => (each.entries.map(summary) + each.dropped.map(path => "-{path.dotted()}")).join(" ")
   )

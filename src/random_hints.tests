@@ -75,7 +75,9 @@ fn planned(model: Model, lines: [Text]) -> List<Converter>? {
     to: model.to_types[name],
   })
 
-  plan.plan(model, hints.parse(lines.join("\n")), roots) catch HintError(_) { return none }
+  plan.plan(model, hints.parse(lines.join("\n")), roots).converters catch HintError(_) {
+    return none
+  }
 }
 
 // What a hint could call a field, starting from each struct around it, outermost first.

@@ -6,7 +6,11 @@ fn reported(from: Str, to: Str) -> Text {
   found = Go.describe(samples.families(from, to, `type Place struct{}`))
   write(
     found,
-    plan.plan(found, [], [RecordPair { from: found.from_types["T"], to: found.to_types["T"] }]),
+    plan.plan(
+      found,
+      [],
+      [RecordPair { from: found.from_types["T"], to: found.to_types["T"] }],
+    ).converters,
   )
 }
 

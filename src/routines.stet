@@ -5,8 +5,12 @@
 // guard.
 import graph
 import unicode
-import ./model { Model, RecordPair }
-import ./plan { Converter }
+import ./model { Model, RecordPair, TypeId }
+import ./plan { Plan }
+import ./screens { Screens }
+
+// What a function is for: converting a struct, or checking one that's passed on whole.
+pub type Task = fill(RecordPair) | check(TypeId)
 
 pub data Routine {
   name: Text,
@@ -14,40 +18,68 @@ pub data Routine {
   is_entrance: Bool = false,  // whether it's called from outside its ring
 }
 
-pub data Routines { by_records: Map<RecordPair, Routine> = Map(), guard: Text = "" }
+pub data Routines { by_task: Map<Task, Routine> = Map(), guard: Text = "" }
 
 // `exported` has the name of the function that's written for each of `roots`.
-pub fn arrange(
-  model: Model,
-  converters: [Converter],
-  roots: [RecordPair],
-  exported: [Text],
-) -> Routines {
-  var taken = Set.of(model.output_declarations), by_records = Map<RecordPair, Routine>()
+pub fn arrange(model: Model, planned: Plan, roots: [RecordPair], exported: [Text]) -> Routines {
+  var taken = Set.of(model.output_declarations), by_task = Map<Task, Routine>()
   taken.extend(exported)
-  var calls = List<(RecordPair, RecordPair)>()
-  for converter in converters {
-    wanted = "fill{capitalized(model.types[converter.records.to].name)}"
-    by_records[converter.records] = Routine { name: take_name(edit taken, wanted) }
+  var calls = List<(Task, Task)>()
+  for task, callees in callees_by_task(model, planned) {
+    wanted = match task {
+      :fill(records) => "fill{capitalized(model.types[records.to].name)}"
+      :check(record) => "check{capitalized(model.types[record].name)}"
+    }
+
+    by_task[task] = Routine { name: take_name(edit taken, wanted) }
+    calls.append(callees.map(callee => (task, callee)))
+  }
+
+  callers_of_themselves = Set.of(calls.filter(call => call.0 == call.1).map(call => call.0))
+  for ring, members in graph.strongly_connected_components(by_task.keys(), calls) {
+    if members.size == 1 and not callers_of_themselves.has(members[0]) { continue }
+    for member in members { by_task[member].ring = ring }
+  }
+
+  for root in roots { by_task[:fill(root)].is_entrance = true }
+  for (caller, callee) in calls {
+    if by_task[caller].ring != by_task[callee].ring { by_task[callee].is_entrance = true }
+  }
+
+  Routines { by_task, guard: take_name(edit taken, "cycleGuard") }
+}
+
+fn callees_by_task(model: Model, planned: Plan) -> Map<Task, List<Task>> {
+  var found = Map<Task, List<Task>>()
+  for converter in planned.converters {
+    edit callees = found.get_or_insert(:fill(converter.records), [])
     for entry in converter.entries {
-      if plan.records_needed(model, entry) is some(nested) {
-        calls.push((converter.records, nested))
+      if plan.records_needed(model, entry) is some(nested) { callees.push(:fill(nested)) }
+      if plan.type_passed_on(entry) is some(id)
+          and planned.screens.record_in(model, id) is some(record) {
+        callees.append(checkers(model, planned.screens, [record]))
       }
     }
   }
 
-  callers_of_themselves = Set.of(calls.filter(call => call.0 == call.1).map(call => call.0))
-  for ring, members in graph.strongly_connected_components(by_records.keys(), calls) {
-    if members.size == 1 and not callers_of_themselves.has(members[0]) { continue }
-    for member in members { by_records[member].ring = ring }
+  for record, _ in planned.screens.checks {
+    if model.types[record].is_nameable {
+      found[:check(record)] =
+        checkers(model, planned.screens, planned.screens.inner_records(model, record))
+    }
   }
 
-  for root in roots { by_records[root].is_entrance = true }
-  for (caller, callee) in calls {
-    if by_records[caller].ring != by_records[callee].ring { by_records[callee].is_entrance = true }
-  }
+  found
+}
 
-  Routines { by_records, guard: take_name(edit taken, "cycleGuard") }
+// The functions that are called to check these structs. One that can't be named has none of its
+// own.
+fn checkers(model: Model, screened: Screens, records: [TypeId]) -> List<Task> {
+  records.flat_map(record => if model.types[record].is_nameable {
+    [Task.check(record)]
+  } else {
+    checkers(model, screened, screened.inner_records(model, record))
+  })
 }
 
 // The package may hold other generated files, so a name that's in use gets a number.
@@ -69,8 +101,8 @@ fn capitalized(name: Str) -> Text {
 }
 
 // How a function in the ring `from`, if any, calls another.
-pub fn Routines.callee(self, from: Size?, records: RecordPair) -> Text {
-  routine = @by_records[records]
+pub fn Routines.callee(self, from: Size?, task: Task) -> Text {
+  routine = @by_task[task]
   if from is not none and routine.ring == from { "{@guard}.{routine.name}" } else { routine.name }
 }
 
@@ -101,7 +133,7 @@ pub fn Routines.opening(self, routine: Routine, parameters: Str, arguments: Str)
 
 // The guard's type, if any function needs it.
 pub fn Routines.guard_declaration(self, model: Model) -> Text? {
-  if @by_records.all((_, routine) => routine.ring is none) { return none }
+  if @by_task.all((_, routine) => routine.ring is none) { return none }
 
   // It's a common name for a package's own function.
   forget = if model.output_declarations.has("delete") {

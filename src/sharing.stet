@@ -3,7 +3,7 @@
 import graph
 import ./guide
 import ./hints { FieldName, Hint, HintError }
-import ./model { Model, TypeId }
+import ./model { Depth, Model, TypeId }
 import ./routes
 
 // Returns the opened structs, and the pointers and lists that lead to them.
@@ -19,19 +19,68 @@ pub fn find_opened(model: Model, hints: [Hint]) -> Set<TypeId> {
 }
 
 // What a type points to or lists, or the types of the fields that the output package can reach.
-pub fn parts_of(model: Model, id: TypeId) -> List<TypeId> {
+fn parts_of(model: Model, id: TypeId) -> List<TypeId> {
+  claim every part: TypeId { result.has(part) == has_part(model, id, part) }
+
   if model.item_of(id) is some(item) { return [item] }
   routes.fields_of(model, id).filter(field => field.is_accessible).map(field => field.type_id)
 }
 
 // Whether `outer` has `inner` as its item, or as a field that the output package can reach.
-pub spec fn has_part(model: Model, outer: TypeId, inner: TypeId) -> Bool {
+spec fn has_part(model: Model, outer: TypeId, inner: TypeId) -> Bool {
+  opaque
   match model.types.get(outer)?.shape {
     some(:pointer(item) | :slice(item)) => item == inner
     some(:array(array)) => array.item == inner
     some(:record(fields)) => fields.any(field => field.is_accessible and field.type_id == inner)
     else => false
   }
+}
+
+// Whether a type is found by going `depth` parts into one of `tops`.
+pub spec fn lies_at(model: Model, tops: [TypeId], depth: Int, id: TypeId) -> Bool {
+  if depth <= 0 { return tops.has(id) }
+  any outer: TypeId {
+    has_part(model, outer, id) and lies_at(model, tops, depth - 1, outer)
+  }
+}
+
+pub spec fn lies_in(model: Model, tops: [TypeId], id: TypeId) -> Bool {
+  any depth: Depth { depth.layers >= 0 and lies_at(model, tops, depth.layers, id) }
+}
+
+proof fn part_lies_in(model: Model, tops: [TypeId], outer: TypeId, inner: TypeId) {
+  require lies_in(model, tops, outer), has_part(model, outer, inner)
+  claim lies_in(model, tops, inner)
+
+  prove every depth: Depth {
+    if depth.layers >= 0 and lies_at(model, tops, depth.layers, outer) {
+      lies_at(model, tops, Depth { layers: depth.layers + 1 }.layers, inner)
+    }
+  }
+}
+
+// Returns these types, and all that they hold at any depth.
+pub fn with_parts(model: Model, tops: [TypeId]) -> Set<TypeId> {
+  claim every id in result { lies_in(model, tops, id) }
+
+  var found = Set.of(tops), waiting = found.keys()
+  while waiting.pop() is some(outer) {
+    invariant every id in found { lies_in(model, tops, id) }
+    invariant every id in waiting { found.has(id) }
+
+    for part in parts_of(model, outer) {
+      invariant every id in found { lies_in(model, tops, id) }
+      invariant every id in waiting { found.has(id) }
+
+      if found.has(part) { continue }
+      proof part_lies_in(model, tops, outer, part)
+      found.add(part)
+      waiting.push(part)
+    }
+  }
+
+  found
 }
 
 pub spec fn is_closed(model: Model, ids: Set<TypeId>) -> Bool {
@@ -47,12 +96,47 @@ pub fn with_holders(model: Model, held: [TypeId]) -> Set<TypeId> {
   claim every id in held { result.has(id) }
   claim is_closed(model, result)
 
-  var holders = List.filled(model.types.size, List<TypeId>())
-  for id in 0..model.types.size {
-    for part in parts_of(model, id) { holders[part].push(id) }
+  holders = find_holders(model)
+  graph.reachable(held, id => holders.get(id) else [])
+}
+
+// For each type that's a part of others, those others.
+type Holders = Map<TypeId, List<TypeId>>
+
+spec fn is_filed(holders: Holders, outer: TypeId, inner: TypeId) -> Bool {
+  holders.get(inner) is some(ids) and ids.has(outer)
+}
+
+fn find_holders(model: Model) -> Holders {
+  claim every outer: TypeId {
+    every inner: TypeId {
+      if has_part(model, outer, inner) { is_filed(result, outer, inner) }
+    }
   }
 
-  graph.reachable(held, id => holders[id])
+  var holders = Map<TypeId, List<TypeId>>()
+  for id in 0..model.types.size {
+    invariant every outer in 0..id {
+      every inner: TypeId {
+        if has_part(model, outer, inner) { is_filed(holders, outer, inner) }
+      }
+    }
+
+    parts = parts_of(model, id)
+    for at, part in parts {
+      invariant every outer in 0..id {
+        every inner: TypeId {
+          if has_part(model, outer, inner) { is_filed(holders, outer, inner) }
+        }
+      }
+
+      invariant every done in parts[..at] { is_filed(holders, id, done) }
+
+      holders.get_or_insert(part, []).push(id)
+    }
+  }
+
+  holders
 }
 
 // The structs in which a hint would apply to a field, if both sides had them.
@@ -74,7 +158,7 @@ fn hinted_structs(model: Model, hint: Hint) -> List<TypeId> {
 }
 
 // Structs may share a name, and a hint has no say in one that lacks its field.
-pub fn structs_with(model: Model, name: FieldName) -> List<TypeId> {
+fn structs_with(model: Model, name: FieldName) -> List<TypeId> {
   types_where(model, id => {
     model.types[id].name == name.record and guide.field_named(model, id, name) is not none
   })
@@ -97,7 +181,7 @@ fn has_layer(model: Model, id: TypeId, layer: TypeId) -> Bool {
 // Fails if an opened struct would lose a field by not being assigned whole.
 pub fn check_reachable(model: Model, hints: [Hint], record: TypeId) {
   hidden = routes.fields_of(model, record).first_where(field => not field.is_accessible) else return
-  inside = graph.reachable([record], id => parts_of(model, id))
+  inside = with_parts(model, [record])
   cause = hints.first_where(hint => inside.has_any(Set.of(hinted_structs(model, hint))))
     else panic("a struct is only opened for a hint")
   fail HintError {

@@ -15,6 +15,8 @@ const common = """
   type Unnamed struct \{ Inner struct \{ Value Cents; rate int } }
   type unexported struct \{ Value Cents }
   type Exposing struct \{ Inner unexported }
+  type link struct \{ Next *link; Total Total }
+  type Chain struct \{ First link }
   """
 
 const functions = """
@@ -35,7 +37,7 @@ fn outcome(fields: Str, hinted: Str) -> Text {
     return "{e.line}: {e.message}"
   }
 
-  report.write(found, planned)
+  report.write(found, planned.converters)
     + Go.format_and_check(job, "gen.go", writer.write(found, [], planned))
 }
 
@@ -52,8 +54,8 @@ test "a struct with no name takes hints under the name that it's given" {
 
 test "no hint looks into a map, an interface, a standard struct or a hidden field" {
   expect outcome("A Opaque; S string", "use scale\nuse trim").starts_with("1 converter: ")
-  expect outcome("A Opaque", each("drop Total.Note", "drop Opaque.total", "drop NullString.Valid"))
-    == "1: this hint doesn't apply to anything that's converted"
+  hint = each("drop Total.Note", "require Total.Note", "drop Opaque.total", "drop NullString.Valid")
+  expect outcome("A Opaque", hint) == "1: this hint doesn't apply to anything that's converted"
 }
 
 test "a field that would be lost is an error, on the line of the hint that opens its struct" {
@@ -108,4 +110,27 @@ test "a require inside what's passed on whole is accepted, and changes nothing i
   got = outcome(fields, "{other}\n{each(long_requires)}")
   expect report_in(got) == report_in(outcome(fields, other))
   expect got.contains("Note: is missing")
+}
+
+test "a require inside what's passed on whole still has to name a pointer that's read" {
+  expect outcome(
+    "A Outer",
+    each("require Total.Value", "require T.A.Total.Value", "require Total.N"),
+  ).starts_with("1: ")
+  expect outcome("A Outer", "require {each("Total", "T.A.Total")}.Note\nskip T.A")
+    .starts_with("1: ")
+  expect outcome("A Outer", "require Total.Note\ndrop Total.Note").starts_with("1: ")
+}
+
+test "a zero doesn't reach into what's passed on whole, and takes a group apart by its path" {
+  expect outcome("A Total", "zero Total.Note").starts_with("1: ")
+  expect outcome("A Total", "zero T.A.Note").contains("dst.A.Note = src.A.Note")
+  got = outcome("A, B Total", "zero T.A.Note\nrequire Total.Note")
+  expect got.contains("checkTotal(&src.B)") and not got.contains("&src.A")
+}
+
+test "a require that can't be written is an error" {
+  expect outcome("A Chain", "require Total.Note")
+    == "1: this can't be checked inside common.link, "
+      + "which holds itself and which the output package can't name"
 }

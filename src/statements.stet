@@ -3,7 +3,9 @@ import ./checks { Value, adds, extends }
 import ./conversions { Conversion }
 import ./model { Model, RecordPair, TypeId }
 import ./numbers { RangeCheck }
-import ./routines { Routines }
+import ./paths { FieldPath }
+import ./routines { Routines, Task }
+import ./screens { Screens }
 
 // An addressable Go expression, and its type.
 pub data Place { code: Text, type_id: TypeId }
@@ -32,10 +34,10 @@ pub fn Code.line(edit self, text: Str) {
   @body.add("{text}\n")
 }
 
-pub fn Code.open_function(edit self, records: RecordPair, parameters: Str, arguments: Str) {
+pub fn Code.open_function(edit self, task: Task, parameters: Str, arguments: Str) {
   claim extends(old @body, @body)
 
-  routine = @routines.by_records[records]
+  routine = @routines.by_task[task]
   @ring = routine.ring
   @line(@routines.opening(routine, parameters, arguments))
 }
@@ -85,7 +87,7 @@ pub fn Code.convert(
       @cast(model, dst, src)
     }
     :record => {
-      name = @routines.callee(@ring, RecordPair { from: src.type_id, to: dst.type_id })
+      name = @routines.callee(@ring, :fill(RecordPair { from: src.type_id, to: dst.type_id }))
       @call_or_fail("err = {name}({dst.address()}, ", src.address(), at, ".%w")
     }
     :call(function) => if function.can_fail {
@@ -149,6 +151,44 @@ pub fn Code.fail_if_any_missing(edit self, model: Model, src: Place, at: Positio
     (index, inside) = @open_loop(src, at)
     @fail_if_any_missing(model, src.item(model, index), inside)
     @line("}")
+  }
+}
+
+// Makes the checks of each struct that a value is, points to or lists.
+pub fn Code.screen(edit self, model: Model, screened: Screens, src: Place, at: Position) {
+  claim extends(old @body, @body)
+
+  if model.shape(src.type_id) is :pointer(_) {
+    @line("if {src.code} != nil \{")
+    @screen(model, screened, src.pointee(model), at)
+    @line("}")
+  } else if model.item_of(src.type_id) is not none {
+    (index, inside) = @open_loop(src, at)
+    @screen(model, screened, src.item(model, index), inside)
+    @line("}")
+  } else if model.types[src.type_id].is_nameable {
+    name = @routines.callee(@ring, :check(src.type_id))
+    @call_or_fail("err = {name}(", src.address(), at, ".%w")
+  } else {
+    @screen_fields(model, screened, src, at.followed_by("."))
+  }
+}
+
+// `at` is what comes before a field's name.
+pub fn Code.screen_fields(edit self, model: Model, screened: Screens, record: Place, at: Position) {
+  claim extends(old @body, @body)
+
+  for check in screened.checks[record.type_id] {
+    groups = check.path.optional_groups(model)
+    for group in groups { @line("if {record.field(group).code} != nil \{") }
+    inside = at.followed_by(check.path.dotted())
+    if check.is_required {
+      @fail_if_any_missing(model, record.field(check.path), inside)
+    } else {
+      @screen(model, screened, record.field(check.path), inside)
+    }
+
+    @close_blocks(groups.size)
   }
 }
 
@@ -258,6 +298,8 @@ fn Code.open_loop(edit self, list: Place, at: Position) -> (Text, Position) {
   (index, Position { format: "{at.format}[%d]", indexes: at.indexes + [index] })
 }
 
+fn Position.followed_by(self, text: Str) -> Position { Position { ..self, format: @format + text } }
+
 fn Place.address(self) -> Text {
   if @code.strip_prefix("*") is some(pointer) { pointer } else { "&{@code}" }
 }
@@ -269,8 +311,13 @@ fn Place.pointee(self, model: Model) -> Place {
 
 fn Place.item(self, model: Model, index: Str) -> Place {
   type_id = model.item_of(@type_id) else panic("only a list has items")
-  Place {
-    code: if @code.starts_with("*") { "({@code})[{index}]" } else { "{@code}[{index}]" },
-    type_id,
-  }
+  Place { code: "{@operand()}[{index}]", type_id }
+}
+
+fn Place.field(self, path: FieldPath) -> Place {
+  Place { code: "{@operand()}.{path.dotted()}", type_id: path.type_id() }
+}
+
+fn Place.operand(self) -> Text {
+  if @code.starts_with("*") { "({@code})" } else { @code }
 }

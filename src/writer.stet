@@ -1,12 +1,13 @@
 // Writes the Go file: a function that fills each planned struct, and an exported one for each root.
 import ./checks { Value, adds, extends }
 import ./guide { Guide }
-import ./model { Model, RecordPair }
+import ./model { Model, RecordPair, TypeId }
 import ./paths { FieldPath, Step }
-import ./plan { Converter, Entry, Fill }
+import ./plan { Converter, Entry, Fill, Plan }
 import ./statements { Code, Place, Position }
 import ./routes
 import ./routines
+import ./screens { Screens }
 
 // The first line of every file that this tool writes, in the form that Go's tools look for.
 pub const marker = "// Code generated by invconv. DO NOT EDIT."
@@ -61,9 +62,9 @@ spec fn any_needs(model: Model, guide: Guide, entries: [Entry], line: [u8]) -> B
   any entry in entries { needs(model, guide, entry, line) }
 }
 
-pub fn write(model: Model, roots: [Root], converters: [Converter]) -> Text {
+pub fn write(model: Model, roots: [Root], planned: Plan) -> Text {
   // **The file has every check that's planned.**
-  claim every converter in converters {
+  claim every converter in planned.converters {
     every line: [u8] {
       if any_needs(model, converter.guide, converter.entries, line) { result.bytes.contains(line) }
     }
@@ -72,7 +73,7 @@ pub fn write(model: Model, roots: [Root], converters: [Converter]) -> Text {
   var code = Code(
     routines.arrange(
       model,
-      converters,
+      planned,
       roots.map(root => root.records),
       roots.map(root => root.function_name),
     )
@@ -80,15 +81,22 @@ pub fn write(model: Model, roots: [Root], converters: [Converter]) -> Text {
 
   for root in roots { write_root(edit code, model, root) }
   spec start = code.body
-  for at, converter in converters {
+  for at, converter in planned.converters {
     invariant extends(start, code.body)
-    invariant every done in converters[..at] {
+    invariant every done in planned.converters[..at] {
       every line: [u8] {
         if any_needs(model, done.guide, done.entries, line) { adds(start, code.body, line) }
       }
     }
 
-    write_filler(edit code, model, converter)
+    write_filler(edit code, model, planned.screens, converter)
+  }
+
+  spec filled = code.body
+  for record, _ in planned.screens.checks {
+    invariant extends(filled, code.body)
+
+    if model.types[record].is_nameable { write_checker(edit code, model, planned.screens, record) }
   }
 
   code.declare_guard(model)
@@ -99,7 +107,7 @@ pub fn write(model: Model, roots: [Root], converters: [Converter]) -> Text {
 }
 
 fn write_root(edit code: Code, model: Model, root: Root) {
-  filler = code.routines.callee(none, root.records)
+  filler = code.routines.callee(none, :fill(root.records))
   from = code.spell(model, root.records.from)
   to = code.spell(model, root.records.to)
   code.line("""
@@ -119,7 +127,21 @@ fn write_root(edit code: Code, model: Model, root: Root) {
     """)
 }
 
-fn write_filler(edit code: Code, model: Model, converter: Converter) {
+fn write_checker(edit code: Code, model: Model, screened: Screens, record: TypeId) {
+  claim extends(old code.body, code.body)
+
+  from = code.spell(model, record)
+  code.open_function(:check(record), "src *{from}", "src")
+  code.screen_fields(
+    model,
+    screened,
+    Place { code: "src", type_id: record },
+    Position { format: "" },
+  )
+  code.line("return nil\n}")
+}
+
+fn write_filler(edit code: Code, model: Model, screened: Screens, converter: Converter) {
   claim extends(old code.body, code.body)
 
   // **Each converter's own function has its checks.**
@@ -131,7 +153,7 @@ fn write_filler(edit code: Code, model: Model, converter: Converter) {
 
   from = code.spell(model, converter.records.from)
   to = code.spell(model, converter.records.to)
-  code.open_function(converter.records, "dst *{to}, src *{from}", "dst, src")
+  code.open_function(:fill(converter.records), "dst *{to}, src *{from}", "dst, src")
   runs = runs_of(model, converter.entries)
   for at, run in runs {
     invariant every done in runs[..at] {
@@ -140,7 +162,7 @@ fn write_filler(edit code: Code, model: Model, converter: Converter) {
       }
     }
 
-    write_run(edit code, model, converter.guide, run)
+    write_run(edit code, model, screened, converter.guide, run)
   }
 
   code.line("return nil\n}")
@@ -181,7 +203,7 @@ spec fn shares_groups(model: Model, first: Entry, entry: Entry) -> Bool {
 
 // Writes entries that are all in the same optional groups. The target's groups are only made once
 // the source's are known to be there.
-fn write_run(edit code: Code, model: Model, guide: Guide, run: [Entry]) {
+fn write_run(edit code: Code, model: Model, screened: Screens, guide: Guide, run: [Entry]) {
   proved require every entry in run { shares_groups(model, run[0], entry) }
   claim extends(old code.body, code.body)
   claim every line: [u8] {
@@ -220,7 +242,7 @@ fn write_run(edit code: Code, model: Model, guide: Guide, run: [Entry]) {
     }
 
     match entry.outcome {
-      :filled(fill) => write_fill(edit code, model, guide, entry.target, fill)
+      :filled(fill) => write_fill(edit code, model, screened, guide, entry.target, fill)
       :unfilled(_) => code.line("// dst.{entry.target.dotted()} is left unfilled.")
     }
   }
@@ -228,7 +250,14 @@ fn write_run(edit code: Code, model: Model, guide: Guide, run: [Entry]) {
   code.close_blocks(open_blocks)
 }
 
-fn write_fill(edit code: Code, model: Model, guide: Guide, target: FieldPath, fill: Fill) {
+fn write_fill(
+  edit code: Code,
+  model: Model,
+  screened: Screens,
+  guide: Guide,
+  target: FieldPath,
+  fill: Fill,
+) {
   claim extends(old code.body, code.body)
   claim every line: [u8] {
     if checks.is_check(
@@ -268,6 +297,11 @@ fn write_fill(edit code: Code, model: Model, guide: Guide, target: FieldPath, fi
   }
 
   at = Position { format: fill.source.dotted() }
+  if fill.conversion.passes_on_whole()
+      and screened.record_in(model, fill.source.type_id()) is not none {
+    code.screen(model, screened, place("src", fill.source), at)
+  }
+
   code.convert(model, fill.conversion, place("dst", target), place("src", fill.source), at)
 }
 

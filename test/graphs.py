@@ -20,14 +20,22 @@ CASES = [
     ("type T@ struct { A, B *U@ }; type U@ struct { V *V@; Next ~U@ }; type V@ struct { N int; Next ~V@ }", ""),
     ("type T@ struct { G U@ }; type U@ struct { N int; Back ~T@ }", "pair T@.G.N = T@.G.N"),
     ("type T@ struct { A ~struct { N int; Back *T@ } }", ""),
+    # The revisions share these structs, but the code follows them to check or to obey a hint.
+    ("type T@ struct { A both.U@ }", "require U@.Need"),
+    ("type T@ struct { A both.U@; Next *T@ }", "require hidden@.Need"),
+    ("type T@ struct { A both.V@ }", "pair V@.N = V@.N"),
 ]
+SHARED = """type U@ struct { N int; Need *Set; In hidden@ }; type hidden@ struct { Need *Set; Next ~U@ }
+type V@ struct { N int; Next ~V@ }"""
 
 DRIVER = """package main
-import ("encoding/json"; "fmt"; "log"; "math/rand"; "reflect"; "slices")
+import ("encoding/json"; "fmt"; "graphs/both"; "log"; "math/rand"; "reflect"; "slices")
 var rng = rand.New(rand.NewSource(1))
-// A pointer or a slice is nil, new or one that was made before. A budget keeps the graph small.
+// A pointer or a slice is nil, new or one that was made before, but a *Set is never nil. A budget
+// keeps the graph small.
 type maker struct { made map[reflect.Type][]reflect.Value; budget int }
 func (m *maker) fill(v reflect.Value) {
+	if v.Type() == reflect.TypeOf(new(both.Set)) { v.Set(reflect.ValueOf(new(both.Set))); return }
 	switch t := v.Type(); t.Kind() {
 	case reflect.Int:
 		v.SetInt(rng.Int63n(1000))
@@ -88,21 +96,23 @@ func try(converter any) {
 }
 """
 
-family, hints, roots = "", "", []
+family, shared, hints, roots = 'import "graphs/both"\n', "type Set bool\n", "", []
 for structs, hinted in CASES:
     for wrapper in WRAPPERS:
         number = str(len(roots))
         family += structs.replace("~", wrapper).replace("@", number) + "\n"
+        shared += SHARED.replace("~", wrapper).replace("@", number) + "\n"
         hints += hinted.replace("@", number) + "\n"
         roots.append(f"T{number}")
 
 # Go ignores a go.mod at the top of the temporary folder.
-for folder in ["old", "next", "conv"]:
+for folder in ["old", "next", "both", "conv"]:
     os.makedirs(f"work/{folder}")
 os.chdir("work")
 Path("go.mod").write_text("module graphs\ngo 1.21\n")
 for package in ["old", "next"]:
     Path(f"{package}/types.go").write_text(f"package {package}\n{family}")
+Path("both/types.go").write_text(f"package both\n{shared}")
 calls = "".join(f"try(Convert{root})\n" for root in roots)
 Path("conv/main.go").write_text(f"{DRIVER}func main() {{\n{calls}}}\n")
 Path("hints").write_text(hints)
