@@ -50,9 +50,17 @@ Rules 8 and 9 stop at maps, interfaces, the standard library's structs and unrea
   the pointer that closes the cycle, if that leads to a group that a hint takes apart.
 - A nil list stays nil, and an empty one stays empty. A new optional group is always made if it's
   filled from fields that aren't in an optional group themselves, even if they're all empty.
+- A group that's there but empty may become nil, if it has moved or a hint takes it apart, and all of
+  its fields are in further optional groups that are nil. So may a pointer to a nil pointer or list.
 - A struct with no name is called after the first place that it's found, as in `NFe_Total`. That
   name doesn't pair it by type. Only an identical struct does, or the name of a list type around it.
   A hint that starts with the name is about every place that has the struct.
+- Structs that share a name, as those of two packages or `Box[int]` and `Box[string]` do, pair by type,
+  and a hint about one is about all. A path from an outer struct names just one. In a struct that
+  would otherwise be passed on whole, a hint that names no field of it is passed over.
+- A hint that has a match is accepted, even if a more specific one overrules it everywhere.
+- A `pair` or a `use` doesn't follow its struct when that moves. It's an error until the moved struct
+  is paired.
 - A hint on an outer struct overrules one on a nested struct, where it takes that struct apart. If a
   `pair` has already had the nested struct's fields decided, the other hint is an error.
 - When a `pair`, `skip` or `drop` takes a group apart, its leftover fields compete with the outer
@@ -69,4 +77,6 @@ Rules 8 and 9 stop at maps, interfaces, the standard library's structs and unrea
   So is one that's used elsewhere, unless every field that's filled between them has a `pair`.
 - The fields inside a group that's refused or too close to call have no match until that's settled.
 - A package can't be named by one of its files, and the output's folder can't be a link to a family.
+- A name in one of the output package's test files can't be used in a hint. Test files that Go leaves
+  out for the current system, and those of a `_test` package, don't count at all.
 - Packages are loaded for the current GOOS, GOARCH and GOFLAGS, and nothing is downloaded.
