@@ -46,8 +46,8 @@ Rules 8 and 9 stop at maps, interfaces, the standard library's structs and unrea
   outer struct, only has its unreachable fields listed in the report.
 - Maps, interfaces, the standard library's structs and structs with no reachable field are never
   taken apart. They convert only to the same underlying type, or by a function of the user's.
-- A cycle's path ends where a converter is called on a value that it's still in. So it can go past
-  the pointer that closes the cycle, if that leads to a group that a hint takes apart.
+- A cycle's path ends where a converter or a check is called on a value that it's still in. So it can
+  go past the pointer that closes the cycle, as when that leads to a group that a hint takes apart.
 - A nil list stays nil, and an empty one stays empty. A new optional group is always made if it's
   filled from fields that aren't in an optional group themselves, even if they're all empty.
 - A group that's there but empty may become nil, if it has moved or a hint takes it apart, and all of

@@ -226,6 +226,27 @@ test "the code for any two types passes type checking, side by side or in a grou
     .starts_with(marker)
 }
 
+test "the code for hints inside shared structs passes type checking, for any two types" {
+  from = each(awkward_types)
+  var old_fields = "Sure Item\n", new_fields = "Sure Item\n"
+  for at, to in awkward_types {
+    old_fields.add("A{at} {from}; B{at} []struct \{ C {from}; D Box[*Item] }\n")
+    new_fields.add("A{at} {to}; B{at} []struct \{ C {from}; D Box[*Item] }\n")
+  }
+
+  var job = samples.sources(
+    "{awkward_declarations}\ntype Old struct \{ {old_fields} }; type New struct \{ {new_fields} }".replace(
+      "'",
+      "`",
+    ),
+    `import "shop/v3"; type T = v3.New`,
+  )
+  job.packages.push(samples.go_package("shop/v2", `import "shop/v3"; type T = v3.Old`))
+  job.from = "shop/v2"
+  hinted = each("require Item.Next\nrequire Box.V", "skip Item.N")
+  expect checked_file(job, hinted).starts_with(marker)
+}
+
 test "a type that the output package can name isn't refused for the alias that it was written with" {
   job = samples.families("A []cents; B []int32", "A []cents; B []int64", `type cents = int64`)
   expect checked_file(job).contains("dst.B = make([]int64, len(src.B))")

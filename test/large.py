@@ -6,7 +6,7 @@ import time
 from pathlib import Path
 
 # Go ignores a go.mod at the top of the temporary folder.
-for folder in ["old", "next", "conv"]:
+for folder in ["old", "next", "both", "conv"]:
     os.makedirs(f"work/{folder}")
 os.chdir("work")
 Path("go.mod").write_text("module large\ngo 1.21\n")
@@ -51,3 +51,16 @@ def bushy(prefix):
 
 
 check("8^30 paths that don't match", bushy("A"), bushy("B"), "1 converter: 0 filled, 1 unfilled")
+
+fields = [f"F{n} int" for n in range(20)] + ["Need *int"]
+shared = "".join(struct(f"S{n}", fields + [f"Next []S{(n + 1) % 2000}"]) for n in range(2000))
+Path("both/types.go").write_text(f"package both\n{shared}{struct('Leaf', ['Need *int'])}")
+holder = 'import "large/both"\n' + struct("T0", ["S both.S0"])
+check("2,000 shared structs that are opened", holder, holder, "2001 converters: 44000 filled, 1 ", "skip S1999.F0")
+hints = "".join(f"require S{n}.Need\n" for n in range(2000))
+check("2,000 shared structs that are checked", holder, holder, "1 converter: 1 filled, 0 ", hints)
+
+levels = 'import "large/both"\n' + struct("T500", ["Leaf both.Leaf"])
+levels += "".join(struct(f"T{n}", ["Leaf both.Leaf", f"A, B *T{n + 1}"]) for n in range(500))
+hints = "".join(f"require T{n}.{path}.Leaf.Need\n" for n in range(499) for path in ["A.B", "B.A"])
+check("500 levels of paths into a shared struct", levels, levels, "501 converters: 1501 filled, 0 ", hints)
