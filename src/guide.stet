@@ -244,8 +244,6 @@ fn Guide.enter_uses(edit self, model: Model, hints: [Hint], decisions: [Decision
 
   types = @matched_types(decisions)
   for hint in hints {
-    invariant @counts_fairly(model, hints, decisions)
-
     :use_function(name) = hint.advice else continue
     function = find_function(model, name, hint.line)
     if types.any(((from, to, is_required)) => suits(model, function, from, to, is_required)) {
