@@ -1,14 +1,15 @@
 # Notes
 
 ## Open questions about the spec
-- Should a cycle be an error if only the check for a `require` follows it, inside a value that's passed
-  on whole? It is, since the written code follows it. The check could stop there and succeed instead.
+- Should a cycle be an error if only the check for a `require` follows it, inside a value that's
+  passed on whole? It is, since the written code follows it. The check could stop there and succeed
+  instead.
 - Should a `require` be checked inside a struct that holds itself and that the output package can't
   name, such as an unexported list node? The hint is an error, since no function can be declared for
   that struct. Checking it would take reflection.
-- Should a chain of many millions of links convert? It overflows Go's stack at about four million on a
-  64-bit machine, and so does a cycle that long, in spite of rule 10. A limit on the depth would make
-  that an error, but the spec gives none.
+- Should a chain of many millions of links convert? It overflows Go's stack, which held three
+  million small links but not five on a 64-bit machine, and so does a cycle that long, in spite of
+  rule 10. A limit on the depth would make that an error, but the spec gives none.
 
 ## What must always hold
 1. Every field of my new structs is filled exactly once, or the report lists it as unfilled.
@@ -20,8 +21,8 @@
 5. The code that's written passes type checking.
 6. A file that I wrote by hand is never overwritten.
 7. A hint that applies to nothing is never accepted.
-8. When a field is read and I required it, a nil there always makes the conversion fail, also inside a
-   struct that's passed on whole.
+8. When a field is read and I required it, a nil there always makes the conversion fail, also inside
+   a struct that's passed on whole.
 9. No field is filled against a hint that was accepted, unless a more specific one asks for it. That
    holds in a struct that both families share, too.
 10. A converter returns a result or an error, whatever cycles my data has.
@@ -46,21 +47,23 @@ Rules 8 and 9 stop at maps, interfaces, the standard library's structs and unrea
   outer struct, only has its unreachable fields listed in the report.
 - Maps, interfaces, the standard library's structs and structs with no reachable field are never
   taken apart. They convert only to the same underlying type, or by a function of the user's.
-- A cycle's path ends where a converter or a check is called on a value that it's still in. So it can
-  go past the pointer that closes the cycle, as when that leads to a group that a hint takes apart.
+- A cycle's path ends where a converter or a check is called on a value that it's still in. So it
+  can go past the pointer that closes the cycle, as when that leads to a group that a hint takes
+  apart.
 - A nil list stays nil, and an empty one stays empty. A new optional group is always made if it's
   filled from fields that aren't in an optional group themselves, even if they're all empty.
-- A group that's there but empty may become nil, if it has moved or a hint takes it apart, and all of
-  its fields are in further optional groups that are nil. So may a pointer to a nil pointer or list.
+- A group that's there but empty may become nil, if it has moved or a hint takes it apart, and all
+  of its fields are in further optional groups that are nil. So may a pointer to a nil pointer or
+  list.
 - A struct with no name is called after the first place that it's found, as in `NFe_Total`. That
   name doesn't pair it by type. Only an identical struct does, or the name of a list type around it.
   A hint that starts with the name is about every place that has the struct.
-- Structs that share a name, as those of two packages or `Box[int]` and `Box[string]` do, pair by type,
-  and a hint about one is about all. A path from an outer struct names just one. In a struct that
-  would otherwise be passed on whole, a hint that names no field of it is passed over.
+- Structs that share a name, as those of two packages or `Box[int]` and `Box[string]` do, pair by
+  type, and a hint about one is about all. A path from an outer struct names just one. In a struct
+  that would otherwise be passed on whole, a hint that names no field of it is passed over.
 - A hint that has a match is accepted, even if a more specific one overrules it everywhere.
-- A `pair` or a `use` doesn't follow its struct when that moves. It's an error until the moved struct
-  is paired.
+- A `pair` or a `use` doesn't follow its struct when that moves. It's an error until the moved
+  struct is paired.
 - A hint on an outer struct overrules one on a nested struct, where it takes that struct apart. If a
   `pair` has already had the nested struct's fields decided, the other hint is an error.
 - When a `pair`, `skip` or `drop` takes a group apart, its leftover fields compete with the outer
@@ -77,6 +80,6 @@ Rules 8 and 9 stop at maps, interfaces, the standard library's structs and unrea
   So is one that's used elsewhere, unless every field that's filled between them has a `pair`.
 - The fields inside a group that's refused or too close to call have no match until that's settled.
 - A package can't be named by one of its files, and the output's folder can't be a link to a family.
-- A name in one of the output package's test files can't be used in a hint. Test files that Go leaves
-  out for the current system, and those of a `_test` package, don't count at all.
+- A name in one of the output package's test files can't be used in a hint. Test files that Go
+  leaves out for the current system, and those of a `_test` package, don't count at all.
 - Packages are loaded for the current GOOS, GOARCH and GOFLAGS, and nothing is downloaded.

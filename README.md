@@ -52,9 +52,9 @@ list. A narrowed integer is checked as the converter runs, with an error such as
 a list to a deeper list, an optional value to a required one, and unrelated types such as a string
 and a number.
 
-A cycle in the data is an error too, such as `Det[0].Nota: closes a cycle`, if the written code would
-follow it. Two pointers to one value are no cycle, and each gets its own copy. Each link of a chain
-takes some stack, so Go's limit on that allows a few million.
+A cycle in the data is an error too, such as `Det[0].Nota: closes a cycle`, if the written code
+would follow it. Two pointers to one value are no cycle, and each gets its own copy. Each link of a
+chain takes some stack, so Go's limit on that allows a few million.
 
 **Codes are carried over by value, even if a revision renumbers them.** Named constants aren't
 compared, so an old number keeps its value and takes on its new meaning, and the report says nothing.
@@ -78,15 +78,15 @@ nested structs, as in `NFe.Ide.DEmi`. A hint that's mistaken or applies to nothi
 the fields point to or list. A nil in a required field fails the conversion before `f` is called.
 
 A struct that's the same type on both sides is assigned whole, unless a `use`, `pair`, `skip` or
-`drop` would apply to a field in it, at any depth. Then it gets a converter like any other. If it has
-a field that the output package can't reach, that's an error, unless `f` takes the struct.
+`drop` would apply to a field in it, at any depth. Then it gets a converter like any other. If it
+has a field that the output package can't reach, that's an error, unless `f` takes the struct.
 
-A `require` is also checked inside whatever is assigned whole or given to `f`, at any depth of structs,
-pointers and lists. That comes first, takes nothing apart and changes nothing in the report. A `zero`
-doesn't apply there.
+A `require` is also checked inside whatever is assigned whole or given to `f`, at any depth of
+structs, pointers and lists. That comes first, takes nothing apart and changes nothing in the
+report. A `zero` doesn't apply there.
 
-**No hint looks into a map, an interface, a struct of the standard library or a field that the output
-package can't reach.** What's in those is carried over as it is.
+**No hint looks into a map, an interface, a struct of the standard library or a field that the
+output package can't reach.** What's in those is carried over as it is.
 
 A `use` has to suit the types of some match. A `require` or a `zero` has to name a pointer, or a list
 with pointers among its layers, and that field or one inside it has to have a match. A match counts
@@ -130,8 +130,8 @@ that they change nothing in the report.
 
 **A shared struct isn't copied against a hint.** Once a `use`, `pair`, `skip` or `drop` is found to
 apply to a struct's own fields, every struct, pointer and list that holds it at any depth is marked,
-and nothing that's marked is assigned whole. Finding the structs that it applies to, handing the marks
-to each converter, and that no other struct is marked, are only tested.
+and nothing that's marked is assigned whole. Finding the structs that it applies to, handing the
+marks to each converter, and that no other struct is marked, are only tested.
 
 **The planned checks are written.** Each converter's function has the text of its range checks and nil
 checks, and of the lines that pass on an error from a nested converter or a function of yours. That
@@ -139,12 +139,12 @@ includes the checks on a required group that's taken apart, and on a required fi
 that isn't. The proof is about the text. That each check stands in the right place and does in Go
 what it should, and the assignments between the checks, are only tested.
 
-**A hint that applies to nothing is an error.** If the hints are accepted, then in some converter each
-`skip`, `drop` and `pair` names a field that was set aside for a hint, each `require` and `zero` names
-a pointer that has a match or has one inside it, and each `use` names a function that could convert a
-match. A `require` may instead name a pointer that's inside a match, and that this match passes it on
-whole is only tested. That a good hint is accepted, and that a `skip`, `drop`, `pair` or `use` is then obeyed, are
-only tested.
+**A hint that applies to nothing is an error.** If the hints are accepted, then in some converter
+each `skip`, `drop` and `pair` names a field that was set aside for a hint, each `require` and
+`zero` names a pointer that has a match or has one inside it, and each `use` names a function that
+could convert a match. A `require` may instead name a pointer that's inside a match, and that this
+match passes it on whole is only tested. That a good hint is accepted, and that a `skip`, `drop`,
+`pair` or `use` is then obeyed, are only tested.
 
 **Your files are safe.** The tool saves only the plan's code, as Go formatted it, just after its type
 check has passed. It saves only where it has just found no file, or one that starts with the tool's
@@ -168,10 +168,11 @@ The proofs are about runs that don't crash, and take the types as they were read
   with a nil in each kind of required place, and on random revisions. Those have `pair`, `require`
   and `zero` hints, values near every limit, and a mix of nil and set pointers. The report, the errors
   and the values that arrive are all compared with what the rules say.
-- test/shared.py converts random families with their structs shared and with a copy on each side, and
-  compares the results under every kind of hint but `zero`.
+- test/shared.py converts random families with their structs shared and with a copy on each side,
+  and compares the results under every kind of hint but `zero`.
 - That a cycle is an error, and that nothing else is taken for one, is only tested. test/graphs.py
   runs the generated code on random graphs, and test/cycles.sh on 100,000 links and from several
   goroutines at once.
 - A family of 2,000 structs and 44,000 fields takes a few seconds. But a group that a hint takes apart
   is written out in place, so hints with long paths on ten or more nested levels can take minutes.
+  So are the checks inside a struct that the output package can't name.
