@@ -89,6 +89,12 @@ for code in 'package conv; var _ = ConvertLote' 'package conv; import "notas/mis
   cmp plain conv/gen.go
 done
 
+# A test that was saved as UTF-16 makes go list give up on the package's imports.
+echo 'package conv; import "notas/v3"; var _ v3.Nota' > conv/uses.go
+printf '\377\376p\000a\000' > conv/a_test.go
+check 0 conv/gen.go
+cmp plain conv/gen.go
+
 # A mistake doesn't hide the file's names.
 printf 'package conv\nfunc f() { 1 + }\nfunc ConvertNota() {}\n' > conv/a_test.go
 check 2 conv/gen.go ConvertNota
