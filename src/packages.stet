@@ -127,7 +127,22 @@ fn list(pattern: Str, edit listings: Map<Text, Listing>) -> Text {
     fail PackageError { message: "{pattern} is a file, so name its folder" }
   }
 
-  for listing in found { listings[listing.import_path] = copy listing }
+  var missing = List<Text>()
+  for listing in found {
+    if listing.name.is_empty() {
+      if listings.has(listing.import_path) { continue }
+      missing.push(listing.import_path)
+    }
+
+    listings[listing.import_path] = copy listing
+  }
+
+  // The go command finds none of a package's imports if it can't read one of its tests. An import
+  // that's really missing is left for the type check to report.
+  for path in missing {
+    _ = list(path, edit listings) catch PackageError(_) { continue }
+  }
+
   named.import_path
 }
 
