@@ -1,15 +1,16 @@
 # Notes
 
 ## Open questions about the spec
-- Should a cycle be an error if only the check for a `require` follows it, inside a value that's
-  passed on whole? It is, since the written code follows it. The check could stop there and succeed
-  instead.
-- Should a `require` be checked inside a struct that holds itself and that the output package can't
-  name, such as an unexported list node? The hint is an error, since no function can be declared for
-  that struct. Checking it would take reflection.
-- Should a chain of many millions of links convert? It overflows Go's stack, which held three
-  million small links but not five on a 64-bit machine, and so does a cycle that long, in spite of
-  rule 10. A limit on the depth would make that an error, but the spec gives none.
+- Do constants of a plain type, such as `const Versao string`, make codes of it? Not between two
+  plain types, or one such constant would have every string refused. They count if either field's
+  type has a name of its own.
+- Is a nil slice missing, for a `default` on a field that a function of mine fills? It is, and an
+  empty one isn't. A nil map or interface isn't, since no hint looks into those.
+- Does a `default` or a `recode` on an outer struct overrule a `set` on a nested one? It does, so the
+  field is matched there, although those hints otherwise change no match. It doesn't overrule a
+  `skip`, and is an error for having no match.
+- Should an optional group stay nil when its partner is missing, if a `pair` also fills it from
+  outside that partner? It's made, or the paired value would be lost.
 
 ## What must always hold
 1. Every field of my new structs is filled exactly once, or the report lists it as unfilled.
@@ -26,8 +27,12 @@
 9. No field is filled against a hint that was accepted, unless a more specific one asks for it. That
    holds in a struct that both families share, too.
 10. A converter returns a result or an error, whatever cycles my data has.
+11. A value from a hint arrives exactly as I wrote it, and only where I asked: a default never
+    replaces a value that's there, and an unlisted code never arrives without `else keep`.
 
-Rules 8 and 9 stop at maps, interfaces, the standard library's structs and unreachable fields.
+Rules 8 and 9 stop at maps, interfaces, the standard library's structs and unreachable fields. Rule
+10 stops where Go's stack does: a chain or a cycle of many millions of links overflows it, and
+there's no limit on the depth.
 
 ## Other rules
 - The tags that name a field are xml, json, yaml, toml, bson and db, and any may match any other. A
@@ -43,13 +48,17 @@ Rules 8 and 9 stop at maps, interfaces, the standard library's structs and unrea
 - Values of identical types are assigned, so the result may share slices, maps and pointers with
   the source.
 - A shared struct that needs a converter is refused if the output package can't name it. One that
-  you name on the command line, or that a `pair`, `skip` or `drop` takes apart by a path from an
-  outer struct, only has its unreachable fields listed in the report.
+  you name on the command line, or that any hint but a `require` or a `zero` takes apart by a path
+  from an outer struct, only has its unreachable fields listed in the report.
 - Maps, interfaces, the standard library's structs and structs with no reachable field are never
   taken apart. They convert only to the same underlying type, or by a function of the user's.
 - A cycle's path ends where a converter or a check is called on a value that it's still in. So it
   can go past the pointer that closes the cycle, as when that leads to a group that a hint takes
   apart.
+- A cycle is an error even if only the check for a `require` follows it, inside a value that's passed
+  on whole.
+- A `require` is an error inside a struct that holds itself and that the output package can't name,
+  such as an unexported list node.
 - A nil list stays nil, and an empty one stays empty. A new optional group is always made if it's
   filled from fields that aren't in an optional group themselves, even if they're all empty.
 - A group that's there but empty may become nil, if it has moved or a hint takes it apart, and all
@@ -66,12 +75,13 @@ Rules 8 and 9 stop at maps, interfaces, the standard library's structs and unrea
   struct is paired.
 - A hint on an outer struct overrules one on a nested struct, where it takes that struct apart. If a
   `pair` has already had the nested struct's fields decided, the other hint is an error.
-- When a `pair`, `skip` or `drop` takes a group apart, its leftover fields compete with the outer
-  struct's. A `require` or a `zero` changes no match.
+- When a `pair`, `skip`, `set` or `drop` takes a group apart, its leftover fields compete with the
+  outer struct's. A `require` or a `zero` changes no match.
 - A `pair`, `skip` or `drop` whose path leads back into its own struct, such as `skip T.Next.N`,
   can't be obeyed on every level. It's an error unless a hint settles the next one, as
   `skip T.Next.Next` does. After `pair T.Next.Next = T.Next.Next`, the hints start again from there.
   If only a `pair`'s source leads back, its target on the next level may just be listed as unfilled.
+  A `set`, a `default` and a `recode` are like a `skip` in this.
 - A `require` or a `zero` with a path takes the groups on that path apart, unless it's a `require`
   that ends inside something that's passed on whole. That doesn't count as a reason to `use` a
   function there, either, even one that only suits a required pointer.
@@ -79,6 +89,23 @@ Rules 8 and 9 stop at maps, interfaces, the standard library's structs and unrea
 - Groups that a hint takes apart no longer count as a match, so a `use` for just those is an error.
   So is one that's used elsewhere, unless every field that's filled between them has a `pair`.
 - The fields inside a group that's refused or too close to call have no match until that's settled.
+- A string in a hint has Go's escapes. A number may have a sign, and leading zeros don't make it
+  octal. A constant with no type suits any field that holds it exactly, which 0.1 never is.
+- No value can be given to a `uintptr`, a complex number, or a pointer to a type that the output
+  package can't name.
+- A type's codes are the exported constants of that type in its own package and in the family's.
+  Types that don't convert at all are refused for that, and not for being renumbered.
+- A `set` reaches into a new group with no partner as far as a moved field is looked for, or further
+  by a path. It isn't applied to what a function of mine returns.
+- A `default` or a `recode` with a path takes the groups on that path apart, as a `zero` does.
+- A `default` looks at each pointer that leads to its source, and my function isn't called for a nil.
+- A struct that a `zero` leaves empty still gets what's set or defaulted in it. Otherwise a `default`
+  only counts the optional groups that are taken apart, and not one around its own converter.
+- An optional group with a value inside it is made when its partner is there, unless it has to stay
+  nil to show that some other group is missing. It never causes a group around it to be made.
+- A `recode` and a `via` by different paths are no error, and the one on the outer struct wins.
+- A `recode` has to suit the source in every place where it isn't overruled, or one of the sources
+  of a tie. A nil that a `zero` allows becomes a zero, and isn't recoded.
 - A package can't be named by one of its files, and the output's folder can't be a link to a family.
 - A name in one of the output package's test files can't be used in a hint. Test files that Go
   leaves out for the current system, and those of a `_test` package, don't count at all.
