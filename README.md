@@ -56,9 +56,10 @@ A cycle in the data is an error too, such as `Det[0].Nota: closes a cycle`, if t
 would follow it. Two pointers to one value are no cycle, and each gets its own copy. Each link of a
 chain takes some stack, so Go's limit on that allows a few million.
 
-**Codes are carried over by value, even if a revision renumbers them.** Named constants aren't
-compared, so an old number keeps its value and takes on its new meaning, and the report says nothing.
-Map such a code with a `use` or a `via` hint.
+**Renumbered codes are refused.** That's a match, also through pointers and lists, where an exported
+constant of the source's type has a namesake of the target's type with another value. The report
+gives the first by name, as in `Terceiros was 2 and is now 3`. A function of yours settles it. A code
+that has no constant, or whose constant was renamed, is still carried over by value.
 
 ## Hints
 Write one to a line, naming fields as the report does. `#` starts a comment. A path may go through

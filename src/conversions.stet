@@ -29,6 +29,9 @@ pub fn Conversion.innermost(self) -> Conversion {
 // Whether any struct in the source goes on as it is, with no converter to read its fields.
 pub fn Conversion.passes_on_whole(self) -> Bool { @innermost() is :assign | :call(_) }
 
+// Whether a code would arrive with the value that it had.
+pub fn Conversion.is_by_value(self) -> Bool { @innermost() is :assign | :cast | :checked(_) }
+
 pub spec fn ends_in(how: Conversion, last: Conversion) -> Bool {
   match how {
     :if_present(inner) | :required(inner) | :screened(inner) => ends_in(inner, last)

@@ -4,6 +4,7 @@ package main
 import (
 	"fmt"
 	"go/build"
+	"go/constant"
 	"go/format"
 	"go/types"
 	"io"
@@ -53,6 +54,8 @@ func Describe(sources Sources) (Model, error) {
 	model.FromTypes = d.declaredTypes(from)
 	model.ToTypes = d.declaredTypes(to)
 	model.Functions = d.functions()
+	model.FromCodes = d.codes(from)
+	model.ToCodes = d.codes(to)
 	model.Types = d.described
 	return model, nil
 }
@@ -158,6 +161,70 @@ func (d *describer) functions() []Function {
 		}
 	}
 	return functions
+}
+
+// codes lists each type's constants: those of its own package, and those that the family adds.
+func (d *describer) codes(family *types.Package) map[Int]map[string]string {
+	var homes []*types.Package
+	for _, t := range d.ids.types {
+		if home := homeOfBasic(t); home != nil && home != family && !slices.Contains(homes, home) {
+			homes = append(homes, home)
+		}
+	}
+
+	codes := map[Int]map[string]string{}
+	for _, in := range append(homes, family) {
+		for _, declared := range exportedConstants(in) {
+			if !isTyped(declared) || in != family && in != homeOfBasic(declared.Type()) {
+				continue
+			}
+			id := d.describe(declared.Type(), declared.Name())
+			if codes[id] == nil {
+				codes[id] = map[string]string{}
+			}
+			codes[id][declared.Name()] = showCode(declared.Val())
+		}
+	}
+	return codes
+}
+
+// homeOfBasic returns the package that declares t, if t is a named string, number or bool.
+func homeOfBasic(t types.Type) *types.Package {
+	if named, ok := types.Unalias(t).(*types.Named); ok {
+		if _, ok := named.Underlying().(*types.Basic); ok {
+			return named.Obj().Pkg()
+		}
+	}
+	return nil
+}
+
+// exportedConstants leaves out any that has a mistake, as a lenient package's may.
+func exportedConstants(in *types.Package) []*types.Const {
+	var constants []*types.Const
+	for _, name := range in.Scope().Names() {
+		declared, ok := in.Scope().Lookup(name).(*types.Const)
+		if ok && declared.Exported() && declared.Val().Kind() != constant.Unknown {
+			constants = append(constants, declared)
+		}
+	}
+	return constants
+}
+
+func isTyped(declared *types.Const) bool {
+	basic, ok := declared.Type().(*types.Basic)
+	return !ok || basic.Info()&types.IsUntyped == 0
+}
+
+// showCode writes a typed constant's value. A whole number looks the same in every type.
+func showCode(value constant.Value) string {
+	if whole := constant.ToInt(value); whole.Kind() == constant.Int {
+		return whole.ExactString()
+	}
+	if value.Kind() == constant.Float {
+		exact, _ := constant.Float64Val(value) // It was rounded to its type when it was declared.
+		return strconv.FormatFloat(exact, 'g', -1, 64)
+	}
+	return value.ExactString()
 }
 
 // describe returns the id of t. If t is or holds a struct with no name, that's called `place`.

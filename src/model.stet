@@ -41,10 +41,15 @@ pub data GoType {
 // A function of the output package that takes one value and returns one, perhaps with an error.
 pub data Function { name: Text, from: TypeId, to: TypeId, can_fail: Bool }
 
+// The exported constants of one type, by name. Two values are written alike just if they're equal.
+pub type Codes = Map<Text, Text>
+
 pub data Model {
   types: List<GoType>,
   from_types: Map<Text, TypeId>,
   to_types: Map<Text, TypeId>,
+  from_codes: Map<TypeId, Codes>,
+  to_codes: Map<TypeId, Codes>,
   functions: List<Function>,
   output_name: Text,
   output_declarations: List<Text>,  // with those of its tests
@@ -113,6 +118,27 @@ pub fn Model.record_in(self, id: TypeId) -> TypeId? {
   }
 
   if @shape(id) is :record(_) { id } else { @record_in(try @item_of(id)) }
+}
+
+// Whether `core` is what's left after going into all `depth` of a type's pointers and lists.
+pub spec fn has_core_at(model: Model, id: TypeId, depth: Size, core: TypeId) -> Bool {
+  if id >= model.types.size { return false }
+  match model.types[id].shape {
+    :pointer(item) | :slice(item) => depth > 0 and has_core_at(model, item, depth - 1, core)
+    :array(array) => depth > 0 and has_core_at(model, array.item, depth - 1, core)
+    else => depth == 0 and id == core
+  }
+}
+
+// A type without the pointers and lists around it.
+pub fn Model.core_of(self, id: TypeId) -> TypeId {
+  claim every depth: Size {
+    every core: TypeId {
+      if has_core_at(self, id, depth, core) { result == core }
+    }
+  }
+
+  @core_of(@item_of(id) else return id)
 }
 
 // A short name for messages, since the spelling of a struct with no name lists all of its fields.

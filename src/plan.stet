@@ -1,4 +1,5 @@
 // Settles what becomes of every field. The code and the report are both written from this plan.
+import ./codes { Change }
 import ./conversions { Conversion, Refusal }
 import ./evidence { Evidence }
 import ./guide { Guide }
@@ -19,6 +20,7 @@ pub type Gap =
   | skipped  // by a hint
   | too_close(List<FieldPath>)
   | refused(FieldPath, Refusal)
+  | renumbered(FieldPath, Change)  // also refused, though the types convert
 
 pub type Outcome = filled(Fill) | unfilled(Gap)
 pub data Entry { target: FieldPath, outcome: Outcome }
@@ -219,6 +221,7 @@ spec fn must_fill(model: Model, source: FieldPath, target: FieldPath, paired: Pa
   rules = paired.guide.rules(target, source)
   conversions.must_convert(model, source.type_id(), target.type_id(), rules, is_item: false)
     and keeps_absence(model, source, target, paired)
+    and codes.first_change(model, source.type_id(), target.type_id()) is none
 }
 
 fn plan_converter(model: Model, records: RecordPair, paired: Pairing) -> Converter {
@@ -252,6 +255,14 @@ fn plan_converter(model: Model, records: RecordPair, paired: Pairing) -> Convert
         paired.guide.rules(entry.target, fill.source),
         fill.conversion,
       )
+    }
+  }
+
+  // **A renumbered code is never carried over by value.**
+  claim every entry in result.entries {
+    if entry.outcome is :filled(fill)
+        and codes.is_renumbered(model, fill.source.type_id(), entry.target.type_id()) {
+      not fill.conversion.is_by_value()
     }
   }
 
@@ -327,9 +338,10 @@ fn outcome_for(model: Model, target: FieldPath, choice: read Choice?, paired: Pa
         target.type_id(),
         paired.guide.rules(target, source),
       ) catch refusal {
-        return :unfilled(:refused(source, refusal))
+        return :unfilled(gap_for(model, paired.guide, target, source, refusal))
       }
 
+      if renumbering(model, target, source, conversion) is some(gap) { return :unfilled(gap) }
       if hides_absence(model, source, target, paired) {
         return :unfilled(:refused(source, :loses_absence))
       }
@@ -337,6 +349,23 @@ fn outcome_for(model: Model, target: FieldPath, choice: read Choice?, paired: Pa
       :filled(Fill { source, evidence, conversion })
     }
   }
+}
+
+// A renumbered code is the better reason, if being optional is the only other one.
+fn gap_for(
+  model: Model,
+  guide: Guide,
+  target: FieldPath,
+  source: FieldPath,
+  refusal: Refusal,
+) -> Gap {
+  how = pairing.handling(model, guide, target, source) catch _ { return :refused(source, refusal) }
+  renumbering(model, target, source, how) else :refused(source, refusal)
+}
+
+fn renumbering(model: Model, target: FieldPath, source: FieldPath, how: Conversion) -> Gap? {
+  if not how.is_by_value() { return none }
+  :renumbered(source, try codes.first_change(model, source.type_id(), target.type_id()))
 }
 
 // Whether the source's group may be missing with nothing in the target to show it. The target shows

@@ -7,6 +7,7 @@ fn summary(entry: Entry) -> Text {
     :filled(fill) => "={fill.source.dotted()}"
     :unfilled(:refused(_, refusal)) => ":{refusal.name}"
     :unfilled(:too_close(_)) => ":too_close"
+    :unfilled(:renumbered(_, _)) => ":renumbered"
     :unfilled(gap) => ":{gap}"
   }
 }
