@@ -54,6 +54,8 @@ func Describe(sources Sources) (Model, error) {
 	model.FromTypes = d.declaredTypes(from)
 	model.ToTypes = d.declaredTypes(to)
 	model.Functions = d.functions()
+	model.FromConstants = d.constants(from)
+	model.ToConstants = d.constants(to)
 	model.FromCodes = d.codes(from)
 	model.ToCodes = d.codes(to)
 	model.Types = d.described
@@ -163,6 +165,40 @@ func (d *describer) functions() []Function {
 	return functions
 }
 
+func (d *describer) constants(family *types.Package) map[string]Constant {
+	constants := map[string]Constant{}
+	for _, declared := range exportedConstants(family) {
+		name := declared.Name()
+		described := Constant{Written: name, Value: scalar(declared.Val()), Spelling: name}
+		if alias := d.qualifier(&described.Imports)(family); alias != "" {
+			described.Spelling = alias + "." + name
+		}
+		if isTyped(declared) {
+			id := d.describe(declared.Type(), name)
+			described.TypeID = &id
+		}
+		constants[name] = described
+	}
+	return constants
+}
+
+func scalar(value constant.Value) Scalar {
+	switch value.Kind() {
+	case constant.Bool:
+		return ScalarBoolean{Value: constant.BoolVal(value)}
+	case constant.String:
+		return ScalarString{Value: []byte(constant.StringVal(value))}
+	}
+
+	// The numerator is unknown for a complex number, and for one far beyond the range of any type.
+	number := constant.ToFloat(value)
+	if constant.Num(number).Kind() == constant.Unknown {
+		return ScalarOther{}
+	}
+	fraction := constant.Num(number).ExactString() + "/" + constant.Denom(number).ExactString()
+	return ScalarNumber{Value: strings.TrimSuffix(fraction, "/1")}
+}
+
 // codes lists each type's constants: those of its own package, and those that the family adds.
 func (d *describer) codes(family *types.Package) map[Int]map[string]string {
 	var homes []*types.Package
@@ -247,17 +283,7 @@ func (d *describer) describe(written types.Type, place string) Int {
 		return id
 	}
 
-	described.Spelling = types.TypeString(spelled, func(in *types.Package) string {
-		if in == d.output {
-			return ""
-		}
-		alias, declaration := d.alias(in, in.Name()), strconv.Quote(in.Path())
-		if !strings.HasSuffix("/"+in.Path(), "/"+alias) || alias != in.Name() {
-			declaration = alias + " " + declaration
-		}
-		described.Imports = append(described.Imports, declaration)
-		return alias
-	})
+	described.Spelling = types.TypeString(spelled, d.qualifier(&described.Imports))
 	switch t := t.(type) {
 	case *types.Named:
 		described.Name, place = t.Obj().Name(), t.Obj().Name()
@@ -270,6 +296,21 @@ func (d *describer) describe(written types.Type, place string) Int {
 	shape := d.shape(t, place)
 	d.described[id].Shape = shape
 	return id
+}
+
+// qualifier names packages as the generated file does, and adds their declarations to imports.
+func (d *describer) qualifier(imports *[]string) types.Qualifier {
+	return func(in *types.Package) string {
+		if in == d.output {
+			return ""
+		}
+		alias, declaration := d.alias(in, in.Name()), strconv.Quote(in.Path())
+		if !strings.HasSuffix("/"+in.Path(), "/"+alias) || alias != in.Name() {
+			declaration = alias + " " + declaration
+		}
+		*imports = append(*imports, declaration)
+		return alias
+	}
 }
 
 func (d *describer) shape(t types.Type, place string) Shape {

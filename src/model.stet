@@ -41,6 +41,22 @@ pub data GoType {
 // A function of the output package that takes one value and returns one, perhaps with an error.
 pub data Function { name: Text, from: TypeId, to: TypeId, can_fail: Bool }
 
+// An exact value, whatever its type and however it's spelled.
+pub type Scalar =
+  | boolean(Bool)
+  | string(List<u8>)
+  | number(Text)  // in decimal and in lowest terms, as -12 or 1/10
+  | other         // one that no field can hold, such as an imaginary number
+
+// A constant of one of the families, or a value that a hint spells out.
+pub data Constant {
+  written: Text,  // as a hint writes it
+  value: Scalar,
+  type_id: TypeId? = none,
+  spelling: Text,
+  imports: List<Text> = [],
+}
+
 // The exported constants of one type, by name. Two values are written alike just if they're equal.
 pub type Codes = Map<Text, Text>
 
@@ -48,6 +64,8 @@ pub data Model {
   types: List<GoType>,
   from_types: Map<Text, TypeId>,
   to_types: Map<Text, TypeId>,
+  from_constants: Map<Text, Constant>,  // the exported ones
+  to_constants: Map<Text, Constant>,
   from_codes: Map<TypeId, Codes>,
   to_codes: Map<TypeId, Codes>,
   functions: List<Function>,

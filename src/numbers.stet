@@ -1,4 +1,5 @@
 // Go's number types, and what it takes to move a value from one to another without losing it.
+import big
 
 // `int` and `uint` are as wide as the machine's word, and generated code has to be right on both.
 pub type Word = bits32 | bits64
@@ -17,9 +18,11 @@ pub table Integer | is_signed: Bool | min_bits: Int | max_bits: Int | limit: Str
   uint            | false           | 32            | 64            | "Uint"
 }
 
-pub table Float | significand_bits: Int {
-  float32       | 24
-  float64       | 53
+// Every finite value is below 2 to the power of `max_exponent`, and is a multiple of 2 to the power
+// of `min_exponent`.
+pub table Float | significand_bits: Int | min_exponent: Int | max_exponent: Int {
+  float32       | 24                    | -149              | 128
+  float64       | 53                    | -1074             | 1024
 }
 
 // The ends of the target's range that a value has to be tested against before it's converted.
@@ -94,4 +97,25 @@ pub fn Float.holds_every(self, integer: Integer) -> Bool {
   claim result == is_exact_in(integer, self)
 
   integer.value_bits(:bits64) <= @significand_bits
+}
+
+pub spec fn is_in_range(integer: Integer, word: Word, value: Int) -> Bool {
+  lowest(integer, word) <= value <= highest(integer, word)
+}
+
+pub fn Integer.holds(self, value: i128) -> Bool {
+  claim result == (is_in_range(self, :bits32, value) and is_in_range(self, :bits64, value))
+
+  end = i128(1) << @value_bits(:bits32)
+  (if @is_signed { -end } else { 0 }) <= value < end
+}
+
+// The fraction is in its lowest terms.
+pub fn Float.holds(self, numerator: big.Nat, denominator: big.Nat) -> Bool {
+  zeros = numerator.trailing_zeros() else return true
+  scale = denominator.bit_length() - 1
+  denominator.count_ones() == 1
+    and numerator.bit_length() - zeros <= @significand_bits
+    and zeros - scale >= @min_exponent
+    and numerator.bit_length() - scale <= @max_exponent
 }
