@@ -74,6 +74,7 @@ nested structs, as in `NFe.Ide.DEmi`. A hint that's mistaken or applies to nothi
 | `drop Old.Field` | Looks for no match for it. |
 | `require Old.Field` | A nil pointer there is an error. |
 | `zero Old.Field` | A nil pointer there may become a zero. |
+| `set New.Field = value` | Fills it with the value, and looks for no match for it. |
 
 `f` is yours, in the output package: a `func(A) B` or a `func(A) (B, error)`. It may be for what
 the fields point to or list. A nil in a required field fails the conversion before `f` is called.

@@ -1,14 +1,15 @@
 // The hints that bear on one converter, with their names resolved to paths from its two structs.
 // A hint about a struct also counts where that struct is a group that's taken apart.
-part guide_terms
+part guide_terms, guide_values
 
 import ./conversions { Absence, Conversion, Rules }
 import ./hints { FieldName, Hint, HintError, Pair }
-import ./model { Function, Model, RecordPair, TypeId, has_pointer, has_pointer_at }
+import ./model { Constant, Function, Model, RecordPair, TypeId, has_pointer, has_pointer_at }
 import ./pairing
 import ./paths { FieldPath }
 import ./rounds { Decision }
 import ./routes { Route }
+import ./values { Literal, ValueError }
 
 // `depth` is that of the group whose struct the hint names.
 data Mark { line: Int, depth: Size, path: FieldPath }
@@ -17,7 +18,7 @@ data Absent { mark: Mark, absence: Absence }
 pub type Guide {
   pub readonly records: RecordPair,
   pub readonly opened: Frozen<Set<TypeId>>,  // as sharing.stet finds them
-  targets: List<Mark> = [],                  // paired or skipped
+  targets: List<Mark> = [],                  // paired, skipped or set
   paired_sources: List<Mark> = [],
   dropped: List<Mark> = [],
   nil_marks: List<Absent> = [],  // required or zeroed, by the hints of groups that are taken apart
@@ -75,18 +76,35 @@ fn check_fit(model: Model, function: Function, from: TypeId, to: TypeId, line: I
   }
 }
 
-// Takes in the hints about the target group at `at`, and returns the fields that they skip.
+// Takes in the hints about the target group at `at`, and returns the fields that they skip or set.
 pub fn Guide.enter_target(edit self, model: Model, hints: [Hint], at: FieldPath) -> List<Decision> {
   proved require @counts_only_marks(model, hints)
   claim if succeeds { @counts_only_marks(model, hints) }
-  claim if succeeds { result.all(decision => decision.choice is :skipped) }
+  claim if succeeds {
+    every decision in result {
+      decision.choice is :skipped
+        or decision.choice is :set(value)
+          and is_set_to(model, hints, @records.to, decision.target.route, value)
+    }
+  }
 
   var decisions = List<Decision>()
   for hint in hints {
-    :skip(name) = hint.advice else continue
-    mark = resolve(model, @records.to, at, name, hint.line) else continue
-    if @claim_target(mark) {
-      decisions.push(Decision { target: mark.path, choice: :skipped })
+    match hint.advice {
+      :skip(name) => {
+        mark = resolve(model, @records.to, at, name, hint.line) else continue
+        if @claim_target(mark) {
+          decisions.push(Decision { target: mark.path, choice: :skipped })
+        }
+      }
+      :set(name, literal) => {
+        mark = resolve(model, @records.to, at, name, hint.line) else continue
+        value = new_value(model, mark, literal)
+        if @claim_target(mark) {
+          decisions.push(Decision { target: mark.path, choice: :set(value) })
+        }
+      }
+      :pair(_) | :drop(_) | :absent(_, _) | :use_function(_) => {}
     }
   }
 
@@ -107,7 +125,7 @@ pub fn Guide.enter_source(edit self, model: Model, hints: [Hint], at: FieldPath)
         mark = resolve(model, @records.from, at, name, hint.line) else continue
         @nil_marks.push(Absent { mark, absence })
       }
-      :pair(_) | :skip(_) | :use_function(_) => {}
+      :pair(_) | :skip(_) | :use_function(_) | :set(_, _) => {}
     }
   }
 }
@@ -293,7 +311,7 @@ pub fn Guide.why_unused(self, model: Model, hint: Hint) -> Text? {
         "{field} has type {model.label(type_id)}, which isn't a pointer or a list of pointers"
       }
     }
-    :pair(_) | :skip(_) | :drop(_) => none
+    :pair(_) | :skip(_) | :drop(_) | :set(_, _) => none
   }
 }
 
@@ -461,7 +479,7 @@ fn Guide.matches_between_groups(self, decisions: [Decision]) -> Map<(Route, Rout
 fn Guide.first_against(self, model: Model, hint: Hint, groups: Match, matches: [Match]) -> Match? {
   match hint.advice {
     :pair(pair) if not names_group(model, @records.from, groups.source.route, pair.source) => none
-    :pair(Pair { target: name, .. }) | :skip(name) => {
+    :pair(Pair { target: name, .. }) | :skip(name) | :set(name, _) => {
       mark = try find_mark(model, @records.to, groups.target, name, hint.line)
       matches.first_where(each => mark.path.route.starts_with(each.target.route))
     }

@@ -68,10 +68,11 @@ spec fn is_entered(
   }
 }
 
-// Whether a `skip`, `pair` or `drop` names a field that this converter has set aside.
+// Whether a `skip`, `set`, `pair` or `drop` names a field that this converter has set aside.
 spec fn Guide.is_marked(self, model: Model, hint: Hint) -> Bool {
   match hint.advice {
-    :skip(name) => @targets.any(mark => names(model, @records.to, name, mark.path.route))
+    :skip(name) | :set(name, _) =>
+      @targets.any(mark => names(model, @records.to, name, mark.path.route))
     :pair(pair) => @targets.any(mark => names(model, @records.to, pair.target, mark.path.route))
       and any source: [Size] { names(model, @records.from, pair.source, source) }
     :drop(name) => @dropped.any(mark => names(model, @records.from, name, mark.path.route))
@@ -108,7 +109,7 @@ spec fn bears_on(model: Model, top: TypeId, hint: Hint, decisions: [Decision]) -
           function.name == name
             and can_serve(model, function, paths.type_of(source), paths.type_of(decision.target))
         }
-        :pair(_) | :skip(_) | :drop(_) => false
+        :pair(_) | :skip(_) | :drop(_) | :set(_, _) => false
       }
     }
   }
@@ -145,5 +146,21 @@ pub spec fn asks_for(
     hint.advice is :pair(pair)
       and names(model, records.to, pair.target, target)
       and names(model, records.from, pair.source, source)
+  }
+}
+
+// Whether a `set` hint names this field and this value.
+pub spec fn is_set_to(
+  model: Model,
+  hints: [Hint],
+  top: TypeId,
+  target: [Size],
+  value: Constant,
+) -> Bool {
+  opaque
+  any hint in hints {
+    hint.advice is :set(name, literal)
+      and names(model, top, name, target)
+      and values.stands_for(literal, model.to_constants, value)
   }
 }

@@ -1,5 +1,6 @@
 // Reads the user's hints, one to a line. README.md lists them.
 import ./conversions { Absence }
+import ./values { Literal, ValueError }
 
 // A struct's name and the way from it to a field, as in NFe.Ide.DhEmi.
 pub data FieldName { record: Text, path: List<Text> }
@@ -12,6 +13,7 @@ pub type Advice =
   | drop(FieldName)             // don't look for a match for this source
   | absent(FieldName, Absence)  // what a nil in this source means
   | use_function(Text)          // wherever its types fit
+  | set(FieldName, Literal)     // fill this target with a value, and look for no match for it
 
 pub data Hint { line: Int, advice: Advice }
 pub data HintError { line: Int, message: Text }
@@ -24,12 +26,70 @@ pub fn parse(text: Str) -> List<Hint> {
     invariant every hint in hints { hint.line <= at }
 
     line = at + 1
-    spaced = whole_line.cut('#').0.replace("=", " = ")
-    words = spaced.words().list()
+    words = split_words(whole_line)
     if not words.is_empty() { hints.push(Hint { line, advice: parse_advice(words, line) }) }
   }
 
+  check_no_clash(hints)
   hints
+}
+
+const blank = ascii_set(" \t\r\u{c}")
+
+// A string is one word, and so is an equals sign.
+fn split_words(line: Str) -> List<Str> {
+  var words = List<Str>(), start = 0
+  loop {
+    start = line.skip(start, blank)
+    if line.get(start) is none | some('#') { return words }
+    end = start + word_size(line[start..])
+    words.push(line[start..end])
+    start = end
+  }
+}
+
+fn word_size(rest: [u8]) -> Size {
+  if rest.starts_with("=") { return 1 }
+  var size = 1
+  if rest.starts_with("\"") {
+    while size < rest.size and rest[size] != '"' {
+      size += if rest[size] == '\\' { 2 } else { 1 }
+    }
+
+    return min(size + 1, rest.size)  // One that isn't closed takes the rest of the line.
+  }
+
+  while size < rest.size and not ends_word(rest[size..]) { size += 1 }
+  size
+}
+
+fn ends_word(rest: [u8]) -> Bool { blank.has(rest[0]) or rest[0] is '#' | '=' }
+
+// Hints that rule each other out are a mistake, even where a more specific one overrules both.
+fn check_no_clash(hints: [Hint]) {
+  var by_target = Map<FieldName, List<Hint>>()
+  for hint in hints {
+    target = hint.advice.target() else continue
+    edit earlier = by_target.get_or_insert(target, [])
+    if earlier.first_where(other => clashes(other.advice, hint.advice)) is some(other) {
+      fail HintError {
+        line: hint.line,
+        message: "line {other.line} also decides {target.path.join(".")}",
+      }
+    }
+
+    earlier.push(hint)
+  }
+}
+
+fn clashes(a: Advice, b: Advice) -> Bool { a is :set(_, _) or b is :set(_, _) }
+
+// The field of the new family that a hint names.
+pub fn Advice.target(self) -> FieldName? {
+  match self {
+    :pair(Pair { target: name, .. }) | :skip(name) | :set(name, _) => name
+    :drop(_) | :absent(_, _) | :use_function(_) => none
+  }
 }
 
 fn parse_advice(words: [Str], line: Int) -> Advice {
@@ -46,6 +106,7 @@ fn parse_advice(words: [Str], line: Int) -> Advice {
     ["drop", source] => :drop(parse_name(source, line))
     ["require", source] => :absent(parse_name(source, line), :is_error)
     ["zero", source] => :absent(parse_name(source, line), :is_zero)
+    ["set", target, "=", value] => :set(parse_name(target, line), parse_value(value, line))
     else => fail HintError { line, message: "expected {form_of(words[0])}" }
   }
 }
@@ -57,7 +118,8 @@ table form_of(first_word: Str) -> Str {
   "require" => "require OldType.Field"
   "zero"    => "zero OldType.Field"
   "use"     => "use function"
-  else      => "pair, skip, drop, require, zero or use"
+  "set"     => "set NewType.Field = value"
+  else      => "pair, skip, drop, require, zero, use or set"
 }
 
 fn parse_name(word: Str, line: Int) -> FieldName {
@@ -67,4 +129,8 @@ fn parse_name(word: Str, line: Int) -> FieldName {
   }
 
   FieldName { record: parts[0], path: copy parts[1..] }
+}
+
+fn parse_value(word: Str, line: Int) -> Literal {
+  values.parse(word) catch ValueError(e) { fail HintError { line, message: e.message } }
 }

@@ -19,3 +19,22 @@ test "a mistake is reported with the form that was expected" {
     ..,
   }
 }
+
+test "a string may hold anything that would end a word" {
+  string = `"a # b = \" c\\"`
+  [Hint { advice: :set(_, value), .. }] = parse("set A.B={string}# \"d") else panic("it's a set")
+  expect value.written == string
+  expect parse(
+    each(`set A.B = "a # b`, `set A.B = "a\`, `set A.B = "a" "b"`, "set A.B =")
+  ) fails HintError { line: 1, .. }
+}
+
+test "a set clashes with any other hint that names its field by the same path" {
+  other = each("set A.B.C = 1", "skip A.B.C", "pair A.B.C = D.E")
+  expect parse(each("set A.B.C = 1\n{other}", "{other}\nset A.B.C = 1")) fails HintError {
+    line: 2,
+    message: "line 1 also decides B.C",
+  }
+
+  expect parse("set A.B.C = 1\ndrop A.B.C\nskip B.C").size == 3
+}

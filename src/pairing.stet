@@ -6,13 +6,15 @@ import ./hints { Hint }
 import ./model { Model, RecordPair, TypeId }
 import ./paths { FieldPath }
 import ./rounds { Decision, Fields, Lineup, Round }
-import ./routes
+import ./routes { Route }
 import ./sharing
 
 pub type Pairing {
   records: RecordPair,
   pub readonly guide: Guide,
   pub readonly decisions: List<Decision> = [],  // a target that has none has no match
+  // of the target groups that are taken apart
+  pub readonly partners: Map<Route, FieldPath> = Map(),
   spare: Fields = Fields {},
   held: ProofOnly<List<Held>> = proof_only([]),
 }
@@ -20,8 +22,13 @@ pub type Pairing {
 // A round that was held: who took part, and what came of it.
 spec data Held { lineup: Lineup, decisions: List<Decision> }
 
-// Whether a decision pairs two fields only as a hint asks, or as a round that broke no tie did.
+// Whether a decision pairs two fields only as a hint asks, or as a round that broke no tie did,
+// and sets one only as a hint asks.
 pub spec fn Pairing.is_no_guess(self, model: Model, hints: [Hint], decision: Decision) -> Bool {
+  if decision.choice is :set(value) {
+    return guide.is_set_to(model, hints, @records.to, decision.target.route, value)
+  }
+
   :paired(source, _) = decision.choice else return true
   guide.asks_for(model, hints, @records, decision.target.route, source.route)
     or any round in @held {
@@ -104,6 +111,7 @@ fn Pairing.pair_groups(
   proved require @is_sound(model, hints)
   claim if succeeds { @is_sound(model, hints) and (old @held).is_prefix_of(@held) }
 
+  @partners[target.route] = copy source
   hinted = @guide.enter_pair(model, hints, target, source)
   fields = Fields {
     targets: @open_target(model, hints, target),
@@ -298,8 +306,8 @@ fn Pairing.open_target(
   proved require @is_sound(model, hints)
   claim if succeeds { @is_sound(model, hints) and (old @held).is_prefix_of(@held) }
 
-  skipped = @guide.enter_target(model, hints, group)
-  @decisions.append(skipped)
+  settled = @guide.enter_target(model, hints, group)
+  @decisions.append(settled)
   group.children(model, @records.to)
     .filter(path => path.is_accessible() and not @guide.has_target(path))
 }

@@ -13,7 +13,7 @@ fn pairs_in(job: Sources) -> Text {
   pair_fields(found, [], Frozen.of(Set()), records).decisions
     .map(decision => match decision.choice {
       :paired(source, _) => "{decision.target.dotted()}={source.dotted()}"
-      :skipped => panic("there are no hints")
+      :skipped | :set(_) => panic("there are no hints")
       :too_close(rivals) =>
         "{decision.target.dotted()}?{rivals.map(each => each.dotted()).join("|")}"
     })

@@ -2,9 +2,10 @@
 import ./codes { Change }
 import ./conversions { Conversion, Refusal }
 import ./evidence { Evidence }
+import ./groups { Made }
 import ./guide { Guide }
 import ./hints { Hint, HintError }
-import ./model { Model, RecordPair, TypeId, has_record_at }
+import ./model { Constant, Model, RecordPair, TypeId, has_record_at }
 import ./pairing { Pairing }
 import ./paths { FieldPath }
 import ./rounds { Choice, Decision }
@@ -22,13 +23,14 @@ pub type Gap =
   | refused(FieldPath, Refusal)
   | renumbered(FieldPath, Change)  // also refused, though the types convert
 
-pub type Outcome = filled(Fill) | unfilled(Gap)
+pub type Outcome = filled(Fill) | set(Constant) | unfilled(Gap)
 pub data Entry { target: FieldPath, outcome: Outcome }
 
 pub type Converter {
   pub readonly records: RecordPair,
   pub readonly entries: List<Entry>,
   pub readonly dropped: List<FieldPath>,
+  pub readonly made: List<Made>,
   pub readonly guide: Guide,
   paired: ProofOnly<Pairing>,  // what the entries were made from
 }
@@ -317,6 +319,7 @@ fn plan_converter(model: Model, records: RecordPair, paired: Pairing) -> Convert
     records,
     entries,
     dropped: unread.map(route => FieldPath.at(model, records.from, route)),
+    made: groups.made_for_values(model, entries, paired),
     guide: paired.guide,
     paired: proof_only(paired),
   }
@@ -330,6 +333,7 @@ fn outcome_for(model: Model, target: FieldPath, choice: read Choice?, paired: Pa
   match choice {
     none => :unfilled(if target.is_accessible() { :no_match } else { :hidden })
     some(:skipped) => :unfilled(:skipped)
+    some(:set(value)) => :set(value)
     some(:too_close(rivals)) => :unfilled(:too_close(rivals))
     some(:paired(source, evidence)) => {
       conversion = conversions.find(
@@ -373,9 +377,9 @@ fn renumbering(model: Model, target: FieldPath, source: FieldPath, how: Conversi
 fn hides_absence(model: Model, source: FieldPath, target: FieldPath, paired: Pairing) -> Bool {
   claim result == not keeps_absence(model, source, target, paired)
 
-  groups = source.optional_groups(model)
+  around = source.optional_groups(model)
   source_group =
-    groups.last_where(group => paired.guide.absence(group.route) == :must_be_kept) else return false
+    around.last_where(group => paired.guide.absence(group.route) == :must_be_kept) else return false
   if conversions.can_be_absent(model.shape(target.type_id())) { return false }
   target_group = target.optional_groups(model).pop() else return true
   paired.decisions.any(other => {

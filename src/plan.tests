@@ -5,6 +5,7 @@ import ./samples
 fn summary(entry: Entry) -> Text {
   entry.target.dotted() + match entry.outcome {
     :filled(fill) => "={fill.source.dotted()}"
+    :set(value) => "={value.written}"
     :unfilled(:refused(_, refusal)) => ":{refusal.name}"
     :unfilled(:too_close(_)) => ":too_close"
     :unfilled(:renumbered(_, _)) => ":renumbered"

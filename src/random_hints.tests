@@ -198,7 +198,7 @@ fn matches_in(
         matches_in(model, converters, RecordPair { from: old_group, to: new_group }, to, from)
       }
       :unfilled(:too_close(rivals)) => rivals.map(from => "{to} ? {source}.{from.dotted()}")
-      :unfilled(_) => []
+      :set(_) | :unfilled(_) => []
     }
   })
 }

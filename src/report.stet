@@ -15,7 +15,10 @@ pub fn write(model: Model, converters: [Converter]) -> Text {
     rows = rows_for(model, converter)
     if rows.is_empty() { continue }
     text.add("{model.label(converter.records.from)} -> {model.label(converter.records.to)}\n")
-    for line in unicode.format_table(rows, []).lines() { text.add("  {line.trim_end()}\n") }
+
+    // The last column is kept from format_table, which would change a tab in a hint's value.
+    table = unicode.format_table(rows.map(row => [row[0], row[1], "."]), [])
+    for at, line in table.lines() { text.add("  {line.trim_suffix(".")}{rows[at][2]}\n") }
     text.add("\n")
   }
 
@@ -32,6 +35,7 @@ fn rows_for(model: Model, converter: Converter) -> List<List<Text>> {
     match entry.outcome {
       :unfilled(gap) =>
         rows.push(["unfilled", target, explain(model, converter, entry.target, gap)])
+      :set(value) => rows.push(["set", target, "to {value.written}"])
       :filled(fill) => if fill.evidence.is_inferred {
         rows.push([
           "inferred",
@@ -100,7 +104,7 @@ fn explain_tie(
 
 fn totals(converters: [Converter]) -> Text {
   outcomes = converters.flat_map(converter => converter.entries.map(entry => entry.outcome))
-  filled = outcomes.count(outcome => outcome is :filled(_))
+  filled = outcomes.count(outcome => outcome is :filled(_) | :set(_))
   too_close = outcomes.count(outcome => outcome is :unfilled(:too_close(_)))
   refused = outcomes.count(outcome => outcome is :unfilled(:refused(_, _) | :renumbered(_, _)))
   dropped = converters.sum(converter => converter.dropped.size)

@@ -1,4 +1,5 @@
 import ./golang { Go }
+import ./hints
 import ./model { RecordPair }
 import ./samples
 
@@ -51,4 +52,12 @@ test "a tie over one source says where the doubt lies" {
 
 test "a struct with no name is shown by its place" {
   expect reported(`A []*struct { N int }`, "B int").contains("nothing reads this []*T_A\n")
+}
+
+test "a set's value is shown as it was written" {
+  found = Go.describe(samples.families("", "A string"))
+  records = RecordPair { from: found.from_types["T"], to: found.to_types["T"] }
+  value = "\"a\t\\t\u{200e}  \""
+  expect write(found, plan.plan(found, hints.parse("set T.A = {value}"), [records]).converters)
+    .contains("\n  set  T.A  to {value}\n")
 }

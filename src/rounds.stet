@@ -4,13 +4,14 @@ part rounds_terms
 import ./contest { Match, Verdict }
 import ./conversions { Rules }
 import ./evidence { Comparison, Evidence, is_clue }
-import ./model { Function, Model }
+import ./model { Constant, Function, Model }
 import ./paths { FieldPath }
 
 pub type Choice =
   | paired(FieldPath, Evidence)
   | too_close(List<FieldPath>)  // the sources that the user has to choose among
   | skipped
+  | set(Constant)
 
 pub spec fn offers(choice: Choice, source: FieldPath) -> Bool {
   choice is :paired(only, _) and only == source or choice is :too_close(all) and all.has(source)
@@ -22,7 +23,7 @@ pub fn Choice.sources(self) -> List<FieldPath> {
   match self {
     :paired(source, _) => [source]
     :too_close(sources) => sources
-    :skipped => []
+    :skipped | :set(_) => []
   }
 }
 
@@ -40,6 +41,8 @@ pub fn hold(model: Model, functions: [Function], fields: Fields, how: Comparison
 
   // **No tie is broken.**
   claim lineup.breaks_no_tie(result.decisions)
+
+  claim result.decisions.all(decision => decision.choice is not :set(_))
 
   // **A clear winner is always paired.**
   claim every target in 0..fields.targets.size {
@@ -103,6 +106,7 @@ fn settle(fields: Fields, candidates: [Candidate], verdicts: [Verdict]) -> Round
     }
   }
 
+  claim result.decisions.all(decision => decision.choice is not :set(_))
   claim every at, each in candidates {
     if verdicts[at] != :beaten {
       result.decisions.any(

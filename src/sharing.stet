@@ -1,5 +1,5 @@
-// Finds the structs that can't be assigned whole where both sides have them, because a `use`,
-// `pair`, `skip` or `drop` applies to a field somewhere inside. Those are *opened*.
+// Finds the structs that can't be assigned whole where both sides have them, because a hint other
+// than a `require` or a `zero` applies to a field somewhere inside. Those are *opened*.
 import graph
 import ./guide
 import ./hints { FieldName, Hint, HintError }
@@ -142,7 +142,7 @@ fn find_holders(model: Model) -> Holders {
 // The structs in which a hint would apply to a field, if both sides had them.
 fn hinted_structs(model: Model, hint: Hint) -> List<TypeId> {
   match hint.advice {
-    :skip(name) | :drop(name) => structs_with(model, name)
+    :skip(name) | :drop(name) | :set(name, _) => structs_with(model, name)
     :pair(pair) => structs_with(model, pair.target)
       .filter(record => guide.field_named(model, record, pair.source) is not none)
     :use_function(name) => {

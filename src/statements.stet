@@ -1,7 +1,7 @@
 // Writes the Go statements that carry out one conversion. go/format indents them afterwards.
 import ./checks { Value, adds, extends }
 import ./conversions { Conversion }
-import ./model { Model, RecordPair, TypeId }
+import ./model { Constant, Model, RecordPair, TypeId }
 import ./numbers { RangeCheck }
 import ./paths { FieldPath }
 import ./routines { Routines, Task }
@@ -119,6 +119,28 @@ pub fn Code.convert(
       @convert(model, inner, dst.item(model, "0"), src, at)
     }
   }
+}
+
+// A pointer gets a value of its own, so that no two results share one.
+pub fn Code.give(edit self, model: Model, dst: Place, value: Constant) {
+  claim extends(old @body, @body)
+
+  if model.shape(dst.type_id) is :pointer(_) {
+    @allocate(model, dst)
+    return @give(model, dst.pointee(model), value)
+  }
+
+  @imports.extend(value.imports)
+  @line("{dst.code} = {value.spelling}")
+}
+
+// Begins a block that runs if all of the tests pass, and returns the number of blocks to close.
+pub fn Code.open_if(edit self, tests: [Text]) -> Int {
+  claim extends(old @body, @body)
+
+  if tests.is_empty() { return 0 }
+  @line("if {tests.join(" && ")} \{")
+  1
 }
 
 pub fn Code.allocate(edit self, model: Model, pointer: Place) {

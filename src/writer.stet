@@ -1,5 +1,8 @@
 // Writes the Go file: a function that fills each planned struct, and an exported one for each root.
+part writer_values
+
 import ./checks { Value, adds, extends }
+import ./groups { Made }
 import ./guide { Guide }
 import ./model { Model, RecordPair, TypeId }
 import ./paths { FieldPath, Step }
@@ -165,6 +168,7 @@ fn write_filler(edit code: Code, model: Model, screened: Screens, converter: Con
     write_run(edit code, model, screened, converter.guide, run)
   }
 
+  write_values(edit code, model, converter)
   code.line("return nil\n}")
 }
 
@@ -243,6 +247,7 @@ fn write_run(edit code: Code, model: Model, screened: Screens, guide: Guide, run
 
     match entry.outcome {
       :filled(fill) => write_fill(edit code, model, screened, guide, entry.target, fill)
+      :set(_) => {}  // It waits until its groups have been made.
       :unfilled(_) => code.line("// dst.{entry.target.dotted()} is left unfilled.")
     }
   }

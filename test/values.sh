@@ -1,0 +1,135 @@
+#!/bin/sh
+# Runs the built program with hints that give values, and then runs the code that it writes.
+set -eu
+mkdir work && cd work  # Go ignores a go.mod at the top of the temporary folder.
+mkdir v3 v4 comum conv
+printf 'module notas\ngo 1.21\n' > go.mod
+echo 'package comum; type Local struct { Rua string; Pais uint16 }' > comum/comum.go
+echo 'package conv' > conv/conv.go
+
+# Takes the declarations of the two families.
+given() {
+  echo "package v3; $1" > v3/nota.go
+  echo "package v4; $2" > v4/nota.go
+}
+
+# Takes the hints, the exit code, the whole report and the whole message.
+expect_run() {
+  printf '%s\n' "$1" > hints.txt
+  code=0
+  "$PROGRAM" --from ./v3 --to ./v4 --hints hints.txt --out conv/gen.go NFe > out 2> err || code=$?
+  [ "$code" = "$2" ] && [ "$(cat out)" = "$3" ] && [ "$(cat err)" = "${4-}" ] ||
+    { echo "$1: exit code $code, with:"; cat out err; exit 1; }
+}
+
+cat > main.go <<'GO'
+package main
+
+import ("encoding/json"; "fmt"; "notas/conv"; "notas/v3"; "os")
+
+func main() {
+	for _, given := range os.Args[1:] {
+		var old v3.NFe
+		if err := json.Unmarshal([]byte(given), &old); err != nil {
+			panic(err)
+		}
+		if got, err := conv.ConvertNFe(&old); err != nil {
+			fmt.Println(err)
+		} else {
+			json.NewEncoder(os.Stdout).Encode(got)
+		}
+	}
+}
+GO
+
+# Reads lines of an old value as JSON, an arrow, and the new value or the error.
+expect_results() {
+  cat > cases
+  go build -o driver .
+  sed 's/ => .*//' cases | while read -r old; do echo "$old => $(./driver "$old")"; done > results
+  diff cases results
+}
+
+given 'type NFe struct { Versao string; Det []Det; Total Total }
+  type Det struct { Nome string }; type Total struct { VNF string }' \
+  'type Ambiente uint8; const (Producao Ambiente = 1; Homologacao Ambiente = 2)
+  type NFe struct { Versao string; Amb Ambiente; Det []Det; Total Total }
+  type Det struct { Nome string; Lote *string }; type Total struct { VFCP float64; VNF string }'
+expect_run 'set NFe.Versao = "4.00"
+set NFe.Amb = Producao
+set Det.Lote = "lote #1 = A" # until the ERP has lots
+set Total.VFCP = 0' 0 'v3.NFe -> v4.NFe
+  set      NFe.Versao  to "4.00"
+  set      NFe.Amb     to Producao
+  dropped  NFe.Versao  nothing reads this string
+
+v3.Det -> v4.Det
+  set  Det.Lote  to "lote #1 = A"
+
+v3.Total -> v4.Total
+  set  Total.VFCP  to 0
+
+3 converters: 8 filled, 0 unfilled (0 too close to call, 0 refused), 1 dropped'
+expect_results <<'CASES'
+{"Versao":"3.10","Det":[{}]} => {"Versao":"4.00","Amb":1,"Det":[{"Nome":"","Lote":"lote #1 = A"}],"Total":{"VFCP":0,"VNF":""}}
+CASES
+
+given 'import "notas/comum"; type NFe struct { Nome string; Entrega *comum.Local }' \
+  'import "notas/comum"; type NFe struct { Nome string; Entrega *comum.Local; RespTec *RespTec }
+  type RespTec struct { CNPJ string; Ativo bool; Fone *string }'
+expect_run 'set NFe.RespTec.CNPJ = "11222333000181"
+set NFe.RespTec.Ativo = true
+set Local.Pais = 1058' 0 'v3.NFe -> v4.NFe
+  set       NFe.RespTec.CNPJ   to "11222333000181"
+  set       NFe.RespTec.Ativo  to true
+  unfilled  NFe.RespTec.Fone   no match for this *string
+
+comum.Local -> comum.Local
+  set      Local.Pais  to 1058
+  dropped  Local.Pais  nothing reads this uint16
+
+2 converters: 6 filled, 1 unfilled (0 too close to call, 0 refused), 1 dropped'
+expect_results <<'CASES'
+{} => {"Nome":"","Entrega":null,"RespTec":{"CNPJ":"11222333000181","Ativo":true,"Fone":null}}
+{"Entrega":{"Rua":"A","Pais":1}} => {"Nome":"","Entrega":{"Rua":"A","Pais":1058},"RespTec":{"CNPJ":"11222333000181","Ativo":true,"Fone":null}}
+CASES
+
+given 'type NFe struct { Nome string }' 'type NFe struct { Nome string; NNF int }'
+expect_run 'set NFe.NNF = 2147483648' 2 '' \
+  "invconv: hint on line 1: int can't hold 2147483648 exactly on every machine"
+
+# A has a partner, B is filled from two groups, and C has to show whether the group in it was there.
+given 'type NFe struct { A *struct { Old int }; P *struct { X int }; Q *struct { Y int }; C *struct { In *struct { Z int } } }' \
+  'type NFe struct { A *struct { N int }; B *struct { N int; X, Y *int; In *struct { N int } }; C *struct { N, Z int } }'
+expect_run 'set NFe.A.N = 1
+set NFe.B.N = 2
+set NFe.B.In.N = 3
+pair NFe.B.X = NFe.P.X
+pair NFe.B.Y = NFe.Q.Y
+set NFe.C.N = 4' 0 'v3.NFe -> v4.NFe
+  set       NFe.A.N     to 1
+  set       NFe.B.N     to 2
+  set       NFe.B.In.N  to 3
+  set       NFe.C.N     to 4
+  inferred  NFe.C.Z     from NFe.C.In.Z, by name or tag, at another depth
+  dropped   NFe.A       nothing reads this *NFe_A
+
+1 converter: 7 filled, 0 unfilled (0 too close to call, 0 refused), 1 dropped'
+expect_results <<'CASES'
+{} => {"A":null,"B":null,"C":null}
+{"A":{},"C":{}} => {"A":{"N":1},"B":null,"C":null}
+{"Q":{"Y":5},"C":{"In":{"Z":6}}} => {"A":null,"B":{"N":2,"X":null,"Y":5,"In":{"N":3}},"C":{"N":4,"Z":6}}
+CASES
+
+codes='type Pag int; const (Dinheiro Pag = 1; Cheque Pag = 2)
+  type NFe struct { ModFrete Frete; Trechos []Frete; TPag Pag }'
+old_frete='type Frete int; const (Emitente Frete = iota; Terceiros; Destinatario)'
+new_frete='type Frete int; const (Emitente Frete = iota; Proprio; Terceiros; Destinatario)'
+given "$old_frete; $codes" "$new_frete; $codes; const Pix Pag = 17"
+expect_run '' 1 'v3.NFe -> v4.NFe
+  unfilled  NFe.ModFrete  refused NFe.ModFrete, v3.Frete to v4.Frete: Destinatario was 2 and is now 3
+  unfilled  NFe.Trechos   refused NFe.Trechos, []v3.Frete to []v4.Frete: Destinatario was 2 and is now 3
+  dropped   NFe.ModFrete  nothing reads this v3.Frete
+  dropped   NFe.Trechos   nothing reads this []v3.Frete
+
+1 converter: 1 filled, 2 unfilled (0 too close to call, 2 refused), 2 dropped'
