@@ -58,8 +58,8 @@ chain takes some stack, so Go's limit on that allows a few million.
 
 **Renumbered codes are refused.** That's a match, also through pointers and lists, where an exported
 constant of the source's type has a namesake of the target's type with another value. The report
-gives the first by name, as in `Terceiros was 2 and is now 3`. A function of yours settles it. A code
-that has no constant, or whose constant was renamed, is still carried over by value.
+gives the first by name, as in `Terceiros was 2 and is now 3`. A `recode` or a function of yours
+settles it. A code that has no constant, or whose constant was renamed, is still carried over by value.
 
 ## Hints
 Write one to a line, naming fields as the report does. `#` starts a comment. A path may go through
@@ -75,6 +75,8 @@ nested structs, as in `NFe.Ide.DEmi`. A hint that's mistaken or applies to nothi
 | `require Old.Field` | A nil pointer there is an error. |
 | `zero Old.Field` | A nil pointer there may become a zero. |
 | `set New.Field = value` | Fills it with the value, and looks for no match for it. |
+| `recode New.Field = a -> b, c -> d` | Replaces its source's values by the table. Any other is an error. |
+| `recode New.Field = a -> b else keep` | The same, but any other is carried over by value. |
 
 `f` is yours, in the output package: a `func(A) B` or a `func(A) (B, error)`. It may be for what
 the fields point to or list. A nil in a required field fails the conversion before `f` is called.

@@ -1,6 +1,6 @@
 // The lines of Go that the written code has to have, so that no planned check is left out. Only
 // claims use these. They're kept apart from the code that writes Go, so one slip can't change both.
-import ./conversions { Conversion }
+import ./conversions { Conversion, Row }
 import ./model { Model, TypeId, has_pointer_at }
 import ./numbers { Integer, RangeCheck }
 
@@ -24,6 +24,9 @@ pub spec fn fails_outside(check: RangeCheck, from: Integer, to: Integer, value: 
     (false, false) => ""
   })
 }
+
+pub spec fn recodes(row: Row) -> [u8] { "case " + row.from.spelling + ":\n" }
+pub spec fn fails_otherwise() -> [u8] { "default:\nreturn fmt.Errorf(" }
 
 // The end of a call whose last argument is `argument`, and whose error is returned.
 pub spec fn passes_error_on(argument: [u8]) -> [u8] { argument + "); err != nil" + error_branch() }
@@ -77,6 +80,13 @@ pub spec fn is_check(model: Model, how: Conversion, src: Value, to: TypeId, line
       and line == fails_outside(check, a, b, src.code)
     :record => line == passes_error_on(src.code.strip_prefix("*") else ("&" + src.code))
     :call(function) => function.can_fail and line == passes_error_on(src.code)
+    :recode(rows, kept) => line == "switch " + src.code + " \{\n"
+      or rows.any(row => line == recodes(row))
+      or if kept is some(inner) {
+        is_check(model, inner, src, to, line)
+      } else {
+        line == fails_otherwise()
+      }
     :if_present(inner) =>
       line == skips_if_nil(src.code) or is_check(model, inner, pointee(model, src), to, line)
     :required(inner) =>

@@ -1,19 +1,23 @@
 // Decides how a value of one type becomes a value of another, or why it mustn't.
-import ./model { Function, Model, Shape, TypeId, has_pointer_at }
+import ./model { Constant, Function, Model, Shape, TypeId, has_pointer_at }
 import ./numbers { RangeCheck }
 
 pub type Conversion =
-  | assign                  // the types are identical
-  | cast                    // every value fits
-  | checked(RangeCheck)     // a cast between integers, which fails if the value doesn't fit
-  | record                  // calls the converter for this pair of structs
-  | call(Function)          // a function of the user's
+  | assign  // the types are identical
+  | cast  // every value fits
+  | checked(RangeCheck)  // a cast between integers, which fails if the value doesn't fit
+  | record  // calls the converter for this pair of structs
+  | call(Function)  // a function of the user's
+  | recode(List<Row>, Conversion?)  // by a table. An unlisted value is converted, or else fails
   | if_present(Conversion)  // follows a pointer, and leaves the target alone if it's nil
-  | required(Conversion)    // follows a pointer, and fails if it's nil
-  | screened(Conversion)    // fails if a pointer in any layer is nil, and then converts the whole
-  | allocate(Conversion)    // makes a pointer to the result
-  | each(Conversion)        // converts a list's items, in order
-  | single(Conversion)      // makes a list of the one result
+  | required(Conversion)  // follows a pointer, and fails if it's nil
+  | screened(Conversion)  // fails if a pointer in any layer is nil, and then converts the whole
+  | allocate(Conversion)  // makes a pointer to the result
+  | each(Conversion)  // converts a list's items, in order
+  | single(Conversion)  // makes a list of the one result
+
+pub data Row { from: Constant, to: Constant }
+pub data Table { rows: List<Row>, keeps_unlisted: Bool }
 
 // What's done to each value, once the pointers and lists around it are dealt with.
 pub fn Conversion.innermost(self) -> Conversion {
@@ -22,7 +26,7 @@ pub fn Conversion.innermost(self) -> Conversion {
   match self {
     :if_present(inner) | :required(inner) | :screened(inner) => inner.innermost()
     :allocate(inner) | :each(inner) | :single(inner) => inner.innermost()
-    :assign | :cast | :checked(_) | :record | :call(_) => self
+    :assign | :cast | :checked(_) | :record | :call(_) | :recode(_, _) => self
   }
 }
 
@@ -36,7 +40,7 @@ pub spec fn ends_in(how: Conversion, last: Conversion) -> Bool {
   match how {
     :if_present(inner) | :required(inner) | :screened(inner) => ends_in(inner, last)
     :allocate(inner) | :each(inner) | :single(inner) => ends_in(inner, last)
-    :assign | :cast | :checked(_) | :record | :call(_) => how == last
+    :assign | :cast | :checked(_) | :record | :call(_) | :recode(_, _) => how == last
   }
 }
 
@@ -47,6 +51,7 @@ pub type Absence = must_be_kept | is_error | is_zero
 pub data Rules {
   absence: Absence = :must_be_kept,
   functions: List<Function> = [],
+  recoding: Table? = none,
   is_opened: Bool = false,  // whether a hint applies inside the struct that the source is or holds
 }
 
@@ -107,6 +112,10 @@ pub spec fn loses_nothing(
       and check.high == numbers.can_go_over(a, b)
     :record => source is :record(_) and target is :record(_)
     :call(function) => rules.functions.has(function) and function.from == from and function.to == to
+    :recode(rows, kept) => rules.recoding is some(given)
+      and rows == given.rows
+      and (kept is not none) == given.keeps_unlisted
+      and (if kept is some(inner) { loses_nothing(model, from, to, Rules {}, inner) } else { true })
     :if_present(inner) => (target is :pointer(_) | :slice(_) or rules.absence == :is_zero)
       and source is :pointer(item)
       and loses_nothing(model, item, to, rules, inner)
@@ -128,8 +137,12 @@ spec fn breaks_up_no_list(how: Conversion, is_item: Bool) -> Bool {
     :each(inner) => breaks_up_no_list(inner, true)
     :if_present(inner) | :required(inner) | :screened(inner) | :allocate(inner) =>
       breaks_up_no_list(inner, is_item)
-    :assign | :cast | :checked(_) | :record | :call(_) => true
+    :assign | :cast | :checked(_) | :record | :call(_) | :recode(_, _) => true
   }
+}
+
+spec fn has_no_layer(model: Model, id: TypeId) -> Bool {
+  model.types.get(id)?.shape is not some(:pointer(_) | :slice(_) | :array(_))
 }
 
 // Whether README.md promises a conversion, for types that have at most `layers` pointers and lists
@@ -144,8 +157,13 @@ pub spec fn is_promised(
 ) -> Bool {
   if from >= model.types.size or to >= model.types.size { return false }
   if rules.functions.any(each => each.from == from and each.to == to) { return true }
+  if rules.recoding is some(given) and has_no_layer(model, from) and has_no_layer(model, to) {
+    return not given.keeps_unlisted
+      or layers > 0 and is_promised(model, from, to, Rules {}, is_item, layers - 1)
+  }
+
   has_no_work = rules.absence != :is_error and rules.functions.is_empty() and not rules.is_opened
-  if from == to and has_no_work { return true }
+  if from == to and has_no_work and rules.recoding is none { return true }
   if not model.types[from].is_nameable or not model.types[to].is_nameable { return false }
 
   source = model.types[from].shape
@@ -189,7 +207,7 @@ spec fn fails_on_nil_at(how: Conversion, depth: Size) -> Bool {
     :required(inner) => depth == 0 or fails_on_nil_at(inner, depth - 1)
     :if_present(inner) | :each(inner) => depth > 0 and fails_on_nil_at(inner, depth - 1)
     :allocate(inner) | :single(inner) => fails_on_nil_at(inner, depth)
-    :assign | :cast | :checked(_) | :record | :call(_) => false
+    :assign | :cast | :checked(_) | :record | :call(_) | :recode(_, _) => false
   }
 }
 
@@ -211,6 +229,10 @@ pub fn find(
   claim if succeeds and rules.absence == :is_error { fails_on_every_nil(model, from, result) }
   claim if succeeds { breaks_up_no_list(result, is_item) }
   claim if succeeds and rules.is_opened { not ends_in(result, :assign) }
+  claim if succeeds and rules.recoding is not none and rules.functions.is_empty() {
+    result.innermost() is :recode(_, _)
+  }
+
   claim if must_convert(model, from, to, rules, is_item) { succeeds }
 
   source = model.types[from]
@@ -227,9 +249,13 @@ pub fn find(
     return :required(find(model, item, to, rules, is_item))
   }
 
-  if from == to and not rules.is_opened and not has_work_inside(model, from, rules) {
-    return :assign
+  if rules.recoding is some(given) and model.item_of(from) is none and model.item_of(to) is none {
+    if not given.keeps_unlisted { return :recode(copy given.rows, none) }
+    return :recode(copy given.rows, find(model, from, to, Rules {}, is_item))
   }
+
+  may_be_assigned = from == to and not rules.is_opened and rules.recoding is none
+  if may_be_assigned and not has_work_inside(model, from, rules) { return :assign }
 
   if not target.is_nameable { fail Refusal.unnameable }
   match (source.shape, target.shape) {

@@ -2,12 +2,14 @@
 // A hint about a struct also counts where that struct is a group that's taken apart.
 part guide_terms, guide_values
 
-import ./conversions { Absence, Conversion, Rules }
-import ./hints { FieldName, Hint, HintError, Pair }
-import ./model { Constant, Function, Model, RecordPair, TypeId, has_pointer, has_pointer_at }
+import ./conversions { Absence, Conversion, Row, Rules, Table }
+import ./hints { FieldName, Hint, HintError, Pair, Recode }
+import ./model {
+  Constant, Function, Model, RecordPair, Scalar, TypeId, has_pointer, has_pointer_at,
+}
 import ./pairing
 import ./paths { FieldPath }
-import ./rounds { Decision }
+import ./rounds { Choice, Decision }
 import ./routes { Route }
 import ./values { Literal, ValueError }
 
@@ -24,6 +26,8 @@ pub type Guide {
   nil_marks: List<Absent> = [],  // required or zeroed, by the hints of groups that are taken apart
   absences: List<Absent> = [],  // by the hints of every group that has a match inside it
   vias: Map<Route, Function> = Map(),  // by target
+  value_marks: List<Mark> = [],  // recoded, by the hints of groups that are taken apart
+  pub readonly tables: Map<Route, Table> = Map(),  // by target
   pub readonly functions: List<Function> = [],
   pub readonly lines_used: Set<Int> = Set(),
 }
@@ -100,10 +104,14 @@ pub fn Guide.enter_target(edit self, model: Model, hints: [Hint], at: FieldPath)
       :set(name, literal) => {
         mark = resolve(model, @records.to, at, name, hint.line) else continue
         value = new_value(model, mark, literal)
-        if @claim_target(mark) {
+        if @overrules_set(mark) {
+          @lines_used.add(hint.line)
+        } else if @claim_target(mark) {
           decisions.push(Decision { target: mark.path, choice: :set(value) })
         }
       }
+      :recode(Recode { target: name, .. }) =>
+        @value_marks.push(resolve(model, @records.to, at, name, hint.line) else continue)
       :pair(_) | :drop(_) | :absent(_, _) | :use_function(_) => {}
     }
   }
@@ -125,7 +133,7 @@ pub fn Guide.enter_source(edit self, model: Model, hints: [Hint], at: FieldPath)
         mark = resolve(model, @records.from, at, name, hint.line) else continue
         @nil_marks.push(Absent { mark, absence })
       }
-      :pair(_) | :skip(_) | :use_function(_) | :set(_, _) => {}
+      :pair(_) | :skip(_) | :use_function(_) | :set(_, _) | :recode(_) => {}
     }
   }
 }
@@ -167,13 +175,14 @@ pub fn Guide.enter_pair(
   decisions
 }
 
-// Takes in each `require`, `zero` and `use` that applies to one of these matches. One that's too
-// close to call or will be refused counts, since the user needs the report to settle it.
+// Takes in each `require`, `zero`, `use` and `recode` that applies to one of these matches. One
+// that's too close to call or will be refused counts, since the user needs the report to settle it.
 pub fn Guide.enter_matches(edit self, model: Model, hints: [Hint], decisions: [Decision]) {
   proved require @counts_only_marks(model, hints)
   claim if succeeds { @counts_fairly(model, hints, decisions) }
   claim if succeeds { @knows_absences(model, hints, decisions) }
 
+  @enter_values(model, hints, decisions)
   @enter_absences(model, hints, decisions)
   @enter_uses(model, hints, decisions)
 }
@@ -304,12 +313,17 @@ pub fn Guide.why_unused(self, model: Model, hint: Hint) -> Text? {
     :absent(name, _) => {
       type_id =
         (try @nil_marks.first_where(each => each.mark.line == hint.line)).mark.path.type_id()
-      field = "{name.record}.{name.path.join(".")}"
+      field = name.dotted()
       if model.holds_pointer(type_id) {
         "{field} has no match, and nor has any field inside it"
       } else {
         "{field} has type {model.label(type_id)}, which isn't a pointer or a list of pointers"
       }
+    }
+    :recode(Recode { target: name, .. }) => if @value_marks.any(mark => mark.line == hint.line) {
+      "{name.dotted()} has no match"
+    } else {
+      none
     }
     :pair(_) | :skip(_) | :drop(_) | :set(_, _) => none
   }
@@ -375,8 +389,21 @@ pub fn Guide.has_via(self, target: FieldPath) -> Bool { @vias.has(target.route) 
 pub fn Guide.rules(self, target: FieldPath, source: FieldPath) -> Rules {
   claim result.absence == @absence(source.route)
 
-  functions: List<Function> = if @vias.get(target.route) is some(via) { [via] } else { @functions }
-  Rules { absence: @absence(source.route), functions, is_opened: @opened.has(source.type_id()) }
+  recoding = copy @tables.get(target.route)
+  functions: List<Function> = if recoding is not none {
+    []
+  } else if @vias.get(target.route) is some(via) {
+    [via]
+  } else {
+    @functions
+  }
+
+  Rules {
+    absence: @absence(source.route),
+    functions,
+    recoding,
+    is_opened: @opened.has(source.type_id()),
+  }
 }
 
 pub fn Guide.reaches_into_target(self, group: FieldPath) -> Bool {
@@ -416,6 +443,7 @@ pub fn Guide.check_obeyed(self, model: Model, hints: [Hint], decisions: [Decisio
   unread = @nil_marks.filter(each => not @has_source(each.mark.path))
   for decision in decisions {
     fail_if_inside(decision.target, @targets)
+    fail_if_inside(decision.target, @value_marks)
     :paired(source, _) = decision.choice else continue
     for each in unread {
       if not @checks_whole(model, hints, decision, each) { fail_if_inside(source, [each.mark]) }
@@ -481,7 +509,12 @@ fn Guide.first_against(self, model: Model, hint: Hint, groups: Match, matches: [
     :pair(pair) if not names_group(model, @records.from, groups.source.route, pair.source) => none
     :pair(Pair { target: name, .. }) | :skip(name) | :set(name, _) => {
       mark = try find_mark(model, @records.to, groups.target, name, hint.line)
+      if hint.advice is :set(_, _) and @overrules_set(mark) { return none }
       matches.first_where(each => mark.path.route.starts_with(each.target.route))
+    }
+    :recode(Recode { target: name, .. }) => {
+      mark = try find_mark(model, @records.to, groups.target, name, hint.line)
+      matches.first_where(each => each.target.encloses(mark.path))
     }
     :drop(name) => {
       mark = try find_mark(model, @records.from, groups.source, name, hint.line)

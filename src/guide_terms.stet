@@ -71,12 +71,13 @@ spec fn is_entered(
 // Whether a `skip`, `set`, `pair` or `drop` names a field that this converter has set aside.
 spec fn Guide.is_marked(self, model: Model, hint: Hint) -> Bool {
   match hint.advice {
-    :skip(name) | :set(name, _) =>
-      @targets.any(mark => names(model, @records.to, name, mark.path.route))
+    :skip(name) => @targets.any(mark => names(model, @records.to, name, mark.path.route))
+    :set(name, _) => @targets.any(mark => names(model, @records.to, name, mark.path.route))
+      or @value_marks.any(mark => names(model, @records.to, name, mark.path.route))
     :pair(pair) => @targets.any(mark => names(model, @records.to, pair.target, mark.path.route))
       and any source: [Size] { names(model, @records.from, pair.source, source) }
     :drop(name) => @dropped.any(mark => names(model, @records.from, name, mark.path.route))
-    :absent(_, _) | :use_function(_) => false
+    :absent(_, _) | :use_function(_) | :recode(_) => false
   }
 }
 
@@ -109,14 +110,23 @@ spec fn bears_on(model: Model, top: TypeId, hint: Hint, decisions: [Decision]) -
           function.name == name
             and can_serve(model, function, paths.type_of(source), paths.type_of(decision.target))
         }
-        :pair(_) | :skip(_) | :drop(_) | :set(_, _) => false
+        :pair(_) | :skip(_) | :drop(_) | :set(_, _) | :recode(_) => false
       }
     }
   }
 }
 
+// Whether a `recode` names a field that has a match, or that another hint has decided.
+spec fn names_decided(model: Model, top: TypeId, hint: Hint, decisions: [Decision]) -> Bool {
+  opaque
+  hint.advice is :recode(Recode { target: name, .. })
+    and any decision in decisions { names(model, top, name, decision.target.route) }
+}
+
 pub spec fn Guide.applies(self, model: Model, hint: Hint, decisions: [Decision]) -> Bool {
-  @is_marked(model, hint) or bears_on(model, @records.from, hint, decisions)
+  @is_marked(model, hint)
+    or bears_on(model, @records.from, hint, decisions)
+    or names_decided(model, @records.to, hint, decisions)
 }
 
 // Whether each line that counts as used has a hint that applies.

@@ -1,6 +1,92 @@
 // The hints that give values, checked against the fields that they name.
 part of guide
 
+// Whether a `recode` needs this group taken apart. It has no say in which fields are paired.
+pub fn Guide.gives_value_inside(self, group: FieldPath) -> Bool {
+  @value_marks.any(mark => group.encloses(mark.path))
+}
+
+// Whether a hint on an outer struct needs a match for the field that a `set` names.
+fn Guide.overrules_set(self, mark: Mark) -> Bool {
+  @value_marks.any(other => other.path.route == mark.path.route and other.depth < mark.depth)
+}
+
+// Whether a hint on an outer struct pairs, skips or sets this field.
+fn Guide.has_outer_hint(self, mark: Mark) -> Bool {
+  @targets.any(other => other.path.route == mark.path.route and other.depth < mark.depth)
+}
+
+// This goes from the outermost group in, so the first hint about a field is the most specific.
+fn Guide.enter_values(edit self, model: Model, hints: [Hint], decisions: [Decision]) {
+  proved require @counts_fairly(model, hints, decisions)
+  claim if succeeds { @counts_fairly(model, hints, decisions) }
+
+  choices = Map.of(decisions, decision => (decision.target.route, decision.choice))
+  for group in groups_around(choices.keys()) {
+    for hint in hints {
+      :recode(recode) = hint.advice else continue
+      if not names_group(model, @records.to, group, recode.target) { continue }
+      mark = follow(model, @records.to, group, recode.target, hint.line)
+      choice = choices.get(mark.path.route) else continue
+      if choice is :skipped | :set(_) and not @has_outer_hint(mark) { continue }
+      @enter_recode(model, recode, mark, choice)
+      @lines_used.add(hint.line)
+    }
+  }
+}
+
+fn Guide.enter_recode(edit self, model: Model, recode: Recode, mark: Mark, choice: Choice) {
+  check_replacements(model, recode, mark)
+  route = mark.path.route
+  if @tables.has(route) or @vias.has(route) and @has_outer_hint(mark) { return }
+
+  // In a tie, it's enough that the user has a choice that would work.
+  sources = choice.sources()
+  for at, source in sources {
+    @tables[route] = table_for(model, recode, mark, source) catch HintError(e) {
+      if at + 1 < sources.size { continue }
+      fail e
+    }
+
+    return
+  }
+}
+
+// Finds the mistakes that don't depend on the source.
+fn check_replacements(model: Model, recode: Recode, mark: Mark) {
+  var listed = Map<Scalar, Text>()
+  for each in recode.replacements {
+    _ = new_value(model, mark, each.to)
+    written = each.from.written
+    value = each.from.scalar else (model.from_constants.get(written) else continue).value
+    if listed.get(value) is some(first) {
+      fail HintError { line: mark.line, message: "{written} is already listed, as {first}" }
+    }
+
+    listed[value] = written
+  }
+}
+
+fn table_for(model: Model, recode: Recode, mark: Mark, source: FieldPath) -> Table {
+  from = scalar_type(model, source, mark.line)
+  to = scalar_type(model, mark.path, mark.line)
+  rows = recode.replacements.map(each => Row {
+    from: value_of(model, model.from_constants, each.from, from, mark.line),
+    to: new_value(model, mark, each.to),
+  })
+
+  if recode.keeps_unlisted {
+    _ = conversions.find(model, from, to, Rules {}) catch refusal {
+      fail HintError {
+        line: mark.line,
+        message: "else keep can't carry {model.label(from)} over to {model.label(to)}: {refusal.explanation}",
+      }
+    }
+  }
+
+  Table { rows, keeps_unlisted: recode.keeps_unlisted }
+}
+
 // The value that a hint gives the target at `mark`.
 fn new_value(model: Model, mark: Mark, literal: Literal) -> Constant {
   claim if succeeds { values.stands_for(literal, model.to_constants, result) }
@@ -10,8 +96,18 @@ fn new_value(model: Model, mark: Mark, literal: Literal) -> Constant {
     fail HintError { line: mark.line, message: "the output package can't name {model.label(id)}" }
   }
 
-  values.resolve(model, model.to_constants, literal, id) catch ValueError(e) {
-    fail HintError { line: mark.line, message: e.message }
+  value_of(model, model.to_constants, literal, id, mark.line)
+}
+
+fn value_of(
+  model: Model,
+  constants: Map<Text, Constant>,
+  literal: Literal,
+  id: TypeId,
+  line: Int,
+) -> Constant {
+  values.resolve(model, constants, literal, id) catch ValueError(e) {
+    fail HintError { line, message: e.message }
   }
 }
 

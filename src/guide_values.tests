@@ -57,3 +57,70 @@ test "a set that would be passed over is an error" {
   expect converted("N int; Next *T", "N int; Next *T", "set T.Next.N = 1").starts_with("1: ")
   expect converted("", "", "set Place.Country = 1").starts_with("1: this hint doesn't apply")
 }
+
+// The code for one recoded field, or else its line in the report or the hint error.
+fn recoding(from: Str, to: Str, hinted: Str) -> Text {
+  got = converted("A {from}", "A {to}", "recode T.A = {hinted}")
+  if got.cut_text("refused T.A, ").1 is some(reason) { return reason.cut_text(" dropped").0 }
+  (got.cut_text(`(err error) { `).1 else got).trim_suffix(" return nil }")
+}
+
+test recoding {
+  "Code", "Code", "One -> 2, 2 -> One else keep" => `switch src.A { case v3.One: dst.A = 2 case 2: dst.A = v4.One default: dst.A = v4.Code(src.A) }`
+  "hidden", "hidden", "1 -> 2"                   => `switch src.A { case 1: dst.A = 2 default: return fmt.Errorf("A: %d isn't listed", src.A) }`
+  "*int", "*int", "1 -> 2 else keep"             => `if src.A != nil { dst.A = new(int) switch *src.A { case 1: *dst.A = 2 default: *dst.A = *src.A } }`
+  "*int", "string", `1 -> "a"`                   => "*int to string: a missing value would look like a zero"
+  "int8", "int", "128 -> 1"                      => "1: int8 can't hold 128 exactly"
+  "int", "int8", "1 -> 128"                      => "1: int8 can't hold 128 exactly"
+  "Code", "int", "01 -> 1, One -> 1"             => "1: One is already listed, as 01"
+  "string", "int", `"A" -> 1, "\x41" -> 2`       => `1: "\x41" is already listed, as "A"`
+  "float64", "int", "0 -> 1, -0 -> 2"            => "1: -0 is already listed, as 0"
+  "float64", "float32", "1 -> 2 else keep"       => "1: else keep can't carry float64 over to float32: some values would be rounded"
+  "[]int", "int", "1 -> 2"                       => "1: A has type []int, which isn't a string, a number, a bool or a pointer to one"
+  "int", "[]int", "1 -> 2"                       => "1: A has type []int, which isn't a string, a number, a bool or a pointer to one"
+}
+
+test "a recode needs a match, and settles no tie" {
+  hint = `recode T.VBc = 1 -> "a"`
+  expect converted("N int", "VBc string", hint) == "1: T.VBc has no match"
+  expect converted("VBc int", "VBc string", "{hint}\nskip T.VBc") == "1: T.VBc has no match"
+  expect converted(each("VBC int; Vbc bool", "VBC bool; Vbc int"), "VBc string", hint)
+    .contains("too close to call: may be T.VBC or T.Vbc")
+  expect converted("VBC, Vbc bool", "VBc string", hint) == "1: bool can't hold 1 exactly"
+}
+
+test "a recode overrules a use, and between it and a via or a set the outer one wins" {
+  fields = "A, B Place"
+  output = "func f(int) int"
+  inner = each(
+    "use f",
+    "pair Place.Country = Place.Country via f",
+    "set Place.Country = 5",
+    "recode Place.Country = 3 -> 4",
+  )
+  got = converted(fields, fields, "{inner}\nrecode T.A.Country = 1 -> 2 else keep", output)
+  expect got.contains(
+    `switch src.A.Country { case 1: dst.A.Country = 2 default: dst.A.Country = src.A.Country }`
+  )
+  outer = each("pair T.A.Country = T.A.Country via f", "set T.A.Country = 5")
+  overruled = converted(fields, fields, "{outer}\nrecode Place.Country = 1 -> 2", output)
+  expect overruled.contains("switch src.Country") and not overruled.contains("switch src.A")
+  expect converted("A Place", "A Place", "{outer}\nrecode Place.Country = 1 -> 2", output)
+    .contains("1 converter: 2 filled")
+}
+
+test "a recode follows its field into a group that has moved, or to the source of an outer pair" {
+  hint = "recode Place.Country = 1 -> 2"
+  expect converted("A Place", `All struct { A Place }`, hint).contains("switch src.A.Country")
+  expect converted("A Place; N int", "A Place", "{hint}\npair T.A.Country = T.N")
+    .contains("switch src.N")
+}
+
+test "a recode that would be passed over is an error" {
+  hint = "recode T.A.Country = 1 -> 2"
+  output = `import ("shop/v3"; "shop/v4"); func f(v3.Place) v4.Place`
+  whole = each("use f", "pair T.A = T.A via f", "skip T.A")
+  expect converted("A Place", "A Place", "{hint}\n{whole}", output).get(1) == ':'
+  expect converted("N int; Next *T", "N int; Next *T", "recode T.Next.N = 1 -> 2")
+    .starts_with("1: ")
+}

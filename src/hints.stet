@@ -5,7 +5,12 @@ import ./values { Literal, ValueError }
 // A struct's name and the way from it to a field, as in NFe.Ide.DhEmi.
 pub data FieldName { record: Text, path: List<Text> }
 
+pub fn FieldName.dotted(self) -> Text { "{@record}.{@path.join(".")}" }
+
 pub data Pair { target: FieldName, source: FieldName, via: Text? = none }
+
+pub data Replacement { from: Literal, to: Literal }
+pub data Recode { target: FieldName, replacements: List<Replacement>, keeps_unlisted: Bool }
 
 pub type Advice =
   | pair(Pair)
@@ -14,6 +19,7 @@ pub type Advice =
   | absent(FieldName, Absence)  // what a nil in this source means
   | use_function(Text)          // wherever its types fit
   | set(FieldName, Literal)     // fill this target with a value, and look for no match for it
+  | recode(Recode)
 
 pub data Hint { line: Int, advice: Advice }
 pub data HintError { line: Int, message: Text }
@@ -35,8 +41,9 @@ pub fn parse(text: Str) -> List<Hint> {
 }
 
 const blank = ascii_set(" \t\r\u{c}")
+const signs: List<Text> = ["=", ",", "->"]
 
-// A string is one word, and so is an equals sign.
+// A string is one word, and so is each of the `signs`.
 fn split_words(line: Str) -> List<Str> {
   var words = List<Str>(), start = 0
   loop {
@@ -49,7 +56,7 @@ fn split_words(line: Str) -> List<Str> {
 }
 
 fn word_size(rest: [u8]) -> Size {
-  if rest.starts_with("=") { return 1 }
+  if signs.first_where(sign => rest.starts_with(sign)) is some(sign) { return sign.size }
   var size = 1
   if rest.starts_with("\"") {
     while size < rest.size and rest[size] != '"' {
@@ -63,7 +70,9 @@ fn word_size(rest: [u8]) -> Size {
   size
 }
 
-fn ends_word(rest: [u8]) -> Bool { blank.has(rest[0]) or rest[0] is '#' | '=' }
+fn ends_word(rest: [u8]) -> Bool {
+  blank.has(rest[0]) or rest[0] == '#' or signs.any(sign => rest.starts_with(sign))
+}
 
 // Hints that rule each other out are a mistake, even where a more specific one overrules both.
 fn check_no_clash(hints: [Hint]) {
@@ -82,12 +91,19 @@ fn check_no_clash(hints: [Hint]) {
   }
 }
 
-fn clashes(a: Advice, b: Advice) -> Bool { a is :set(_, _) or b is :set(_, _) }
+fn clashes(a: Advice, b: Advice) -> Bool {
+  match (a, b) {
+    (:set(_, _), _) | (_, :set(_, _)) | (:recode(_), :recode(_)) => true
+    (:recode(_), :pair(pair)) | (:pair(pair), :recode(_)) => pair.via is not none
+    else => false
+  }
+}
 
 // The field of the new family that a hint names.
 pub fn Advice.target(self) -> FieldName? {
   match self {
     :pair(Pair { target: name, .. }) | :skip(name) | :set(name, _) => name
+    :recode(recode) => recode.target
     :drop(_) | :absent(_, _) | :use_function(_) => none
   }
 }
@@ -107,6 +123,7 @@ fn parse_advice(words: [Str], line: Int) -> Advice {
     ["require", source] => :absent(parse_name(source, line), :is_error)
     ["zero", source] => :absent(parse_name(source, line), :is_zero)
     ["set", target, "=", value] => :set(parse_name(target, line), parse_value(value, line))
+    ["recode", target, "=", ..] => :recode(parse_recode(parse_name(target, line), words[3..], line))
     else => fail HintError { line, message: "expected {form_of(words[0])}" }
   }
 }
@@ -119,7 +136,8 @@ table form_of(first_word: Str) -> Str {
   "zero"    => "zero OldType.Field"
   "use"     => "use function"
   "set"     => "set NewType.Field = value"
-  else      => "pair, skip, drop, require, zero, use or set"
+  "recode"  => "recode NewType.Field = old -> new, old -> new, and perhaps else keep"
+  else      => "pair, skip, drop, require, zero, use, set or recode"
 }
 
 fn parse_name(word: Str, line: Int) -> FieldName {
@@ -129,6 +147,17 @@ fn parse_name(word: Str, line: Int) -> FieldName {
   }
 
   FieldName { record: parts[0], path: copy parts[1..] }
+}
+
+fn parse_recode(target: FieldName, words: [Str], line: Int) -> Recode {
+  keeps_unlisted = words.last_items(2) is ["else", "keep"]
+  listed = if keeps_unlisted { words[..words.size - 2] } else { words }
+  replacements = listed.split_where(word => word == ",").map(row => {
+    [from, "->", to] = row else fail HintError { line, message: "expected {form_of("recode")}" }
+    Replacement { from: parse_value(from, line), to: parse_value(to, line) }
+  })
+
+  Recode { target, replacements, keeps_unlisted }
 }
 
 fn parse_value(word: Str, line: Int) -> Literal {

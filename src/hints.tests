@@ -38,3 +38,23 @@ test "a set clashes with any other hint that names its field by the same path" {
 
   expect parse("set A.B.C = 1\ndrop A.B.C\nskip B.C").size == 3
 }
+
+test "a table needs no spaces, and its strings may hold its signs" {
+  [Hint { advice: :recode(recode), .. }] =
+    parse(`recode A.B=-1->-2,"a,b"->"->",X->Y else keep`) else panic("it's a recode")
+  expect recode.replacements.map(each => "{each.from.written} {each.to.written}")
+    == ["-1 -2", `"a,b" "->"`, "X Y"]
+  expect recode.keeps_unlisted
+}
+
+test "a table that's malformed is an error" {
+  rows = each("", "else keep", "1 -> 2,", ", 1 -> 2", "1 -> 2 3 -> 4", "1 -> 2 else", "1, 2 -> 3")
+  expect parse("recode A.B = {rows}") fails HintError { line: 1, .. }
+}
+
+test "a recode clashes with a via, a set or another recode, but not with a plain pair" {
+  recode = "recode A.B = 1 -> 2"
+  other = each("pair A.B = C.D via f", "set A.B = 1", "recode A.B = 3 -> 4")
+  expect parse(each("{recode}\n{other}", "{other}\n{recode}")) fails HintError { line: 2, .. }
+  expect parse("{recode}\npair A.B = C.D").size == 2
+}

@@ -151,6 +151,10 @@ fn Pairing.decide(edit self, model: Model, hints: [Hint], decision: Decision) {
       return @pair_groups(model, hints, target, source)
     }
 
+    if can_take_apart and @guide.gives_value_inside(target) {
+      return @pair_alone(model, hints, target, source)
+    }
+
     check_opened(model, hints, @guide, target, source)
     if can_take_apart and @guide.settles_nil_inside(model, hints, decision) {
       return @pair_alone(model, hints, target, source)

@@ -143,6 +143,7 @@ fn find_holders(model: Model) -> Holders {
 fn hinted_structs(model: Model, hint: Hint) -> List<TypeId> {
   match hint.advice {
     :skip(name) | :drop(name) | :set(name, _) => structs_with(model, name)
+    :recode(recode) => structs_with(model, recode.target)
     :pair(pair) => structs_with(model, pair.target)
       .filter(record => guide.field_named(model, record, pair.source) is not none)
     :use_function(name) => {

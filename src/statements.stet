@@ -1,6 +1,6 @@
 // Writes the Go statements that carry out one conversion. go/format indents them afterwards.
 import ./checks { Value, adds, extends }
-import ./conversions { Conversion }
+import ./conversions { Conversion, Row }
 import ./model { Constant, Model, RecordPair, TypeId }
 import ./numbers { RangeCheck }
 import ./paths { FieldPath }
@@ -94,6 +94,17 @@ pub fn Code.convert(
       @call_or_fail("{dst.code}, err = {function.name}(", src.code, at, ": %w")
     } else {
       @line("{dst.code} = {function.name}({src.code})")
+    }
+    :recode(rows, kept) => {
+      @list_cases(model, rows, dst, src)
+      if kept is some(inner) {
+        @line("default:")
+        @convert(model, inner, dst, src, at)
+      } else {
+        @fail_as_unlisted(model, src, at)
+      }
+
+      @line("}")
     }
     :if_present(inner) => {
       @line("if {src.code} != nil \{")
@@ -218,9 +229,13 @@ fn Code.fail_if(edit self, condition: Str, at: Position, message: Str, values: L
   claim extends(old @body, @body)
   claim adds(old @body, @body, checks.returns_error_if(condition))
 
+  arguments = @error_arguments(at, message, values)
+  @line("if {condition} \{\nreturn fmt.Errorf({arguments})\n}")
+}
+
+fn Code.error_arguments(edit self, at: Position, message: Str, values: List<Text>) -> Text {
   @imports.add(`"fmt"`)
-  arguments = (at.indexes + values).map(argument => ", {argument}").join("")
-  @line("if {condition} \{\nreturn fmt.Errorf(\"{at.format}{message}\"{arguments})\n}")
+  "\"{at.format}{message}\"" + (at.indexes + values).map(argument => ", {argument}").join("")
 }
 
 // `start` is a call that sets err, as far as its last argument.
@@ -236,6 +251,38 @@ fn Code.call_or_fail(edit self, start: Str, argument: Str, at: Position, message
     checks.returns_error_if(condition),
     checks.passes_error_on(argument),
   )
+}
+
+// Begins a switch, so that no value is replaced twice.
+fn Code.list_cases(edit self, model: Model, rows: [Row], dst: Place, src: Place) {
+  claim extends(old @body, @body)
+  claim adds(old @body, @body, "switch " + src.code + " \{\n")
+  claim every row in rows { adds(old @body, @body, checks.recodes(row)) }
+
+  @line("switch {src.code} \{")
+  for at, row in rows {
+    invariant every done in rows[..at] { adds(old @body, @body, checks.recodes(done)) }
+
+    @imports.extend(row.from.imports)
+    @line("case {row.from.spelling}:")
+    @give(model, dst, row.to)
+  }
+}
+
+// The value is shown as a hint would list it, whatever String method its type has.
+fn Code.fail_as_unlisted(edit self, model: Model, src: Place, at: Position) {
+  claim extends(old @body, @body)
+  claim adds(old @body, @body, checks.fails_otherwise())
+
+  (verb, value): (Str, Text) = match model.shape(src.type_id) {
+    :string => ("%q", "string({src.code})")
+    :boolean => ("%t", src.code)
+    :float(_) => ("%g", src.code)
+    else => ("%d", src.code)
+  }
+
+  arguments = @error_arguments(at, ": {verb} isn't listed", [value])
+  @line("default:\nreturn fmt.Errorf({arguments})")
 }
 
 fn Code.cast(edit self, model: Model, dst: Place, src: Place) {

@@ -133,3 +133,41 @@ expect_run '' 1 'v3.NFe -> v4.NFe
   dropped   NFe.Trechos   nothing reads this []v3.Frete
 
 1 converter: 1 filled, 2 unfilled (0 too close to call, 2 refused), 2 dropped'
+
+given "$old_frete; type NFe struct { ModFrete Frete; Det []Det }; type Det struct { CEAN string; Escala bool }" \
+  "$new_frete; type NFe struct { ModFrete *Frete; Det []Det }; type Det struct { CEAN, Escala string }"
+expect_run 'recode NFe.ModFrete = Terceiros -> Terceiros, 2 -> Destinatario else keep
+recode Det.CEAN = "" -> "SEM GTIN" else keep
+recode Det.Escala = true -> "S", false -> "N"' 0 \
+  '2 converters: 4 filled, 0 unfilled (0 too close to call, 0 refused), 0 dropped'
+expect_results <<'CASES'
+{"ModFrete":1,"Det":[{},{"CEAN":"789","Escala":true}]} => {"ModFrete":2,"Det":[{"CEAN":"SEM GTIN","Escala":"N"},{"CEAN":"789","Escala":"S"}]}
+{"ModFrete":2} => {"ModFrete":3,"Det":null}
+{"ModFrete":9} => {"ModFrete":9,"Det":null}
+CASES
+
+fields='type NFe struct { Versao string; ModFrete Frete }'
+given "$old_frete; $fields" "$new_frete; $fields"
+expect_run 'set NFe.Versao = "4.00"
+recode NFe.ModFrete = 1 -> 2, Terceiros -> 3' 2 '' 'invconv: hint on line 2: Terceiros is already listed, as 1'
+
+# An unlisted value is shown as a hint would list it, and one that's kept is still checked.
+given 'type N int; type S string; func (N) String() string { return "?" }; func (S) String() string { return "?" }
+  type NFe struct { Transp Transp; Det []Det }; type Transp struct { ModFrete N }
+  type Det struct { S *S; B *bool; F *float32; K int }' \
+  'type NFe struct { Transp Transp; Det []Det }; type Transp struct { ModFrete int }
+  type Det struct { S, B, F *int; K int8 }'
+expect_run 'recode Transp.ModFrete = 0 -> 1, 1 -> 0
+recode Det.S = "a" -> 1
+recode Det.B = true -> 1
+recode Det.F = 2 -> 1
+recode Det.K = 1000 -> 1 else keep' 0 '3 converters: 7 filled, 0 unfilled (0 too close to call, 0 refused), 0 dropped'
+expect_results <<'CASES'
+{"Det":[{"S":"a","B":true,"F":2,"K":1000},{"K":5}]} => {"Transp":{"ModFrete":1},"Det":[{"S":1,"B":1,"F":1,"K":1},{"S":null,"B":null,"F":null,"K":5}]}
+{"Transp":{"ModFrete":1}} => {"Transp":{"ModFrete":0},"Det":null}
+{"Transp":{"ModFrete":7}} => Transp.ModFrete: 7 isn't listed
+{"Det":[{},{"S":""}]} => Det[1].S: "" isn't listed
+{"Det":[{"B":false}]} => Det[0].B: false isn't listed
+{"Det":[{"F":0.1}]} => Det[0].F: 0.1 isn't listed
+{"Det":[{"K":999}]} => Det[0].K: 999 doesn't fit in int8
+CASES
