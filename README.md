@@ -75,6 +75,7 @@ nested structs, as in `NFe.Ide.DEmi`. A hint that's mistaken or applies to nothi
 | `require Old.Field` | A nil pointer there is an error. |
 | `zero Old.Field` | A nil pointer there may become a zero. |
 | `set New.Field = value` | Fills it with the value, and looks for no match for it. |
+| `default New.Field = value` | Gives it the value when its source is nil or in a missing group. |
 | `recode New.Field = a -> b, c -> d` | Replaces its source's values by the table. Any other is an error. |
 | `recode New.Field = a -> b else keep` | The same, but any other is carried over by value. |
 

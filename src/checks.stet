@@ -93,6 +93,7 @@ pub spec fn is_check(model: Model, how: Conversion, src: Value, to: TypeId, line
       line == fails_if_nil(src.code) or is_check(model, inner, pointee(model, src), to, line)
     :screened(inner) => (any depth: Size { screens(model, src, depth, line) })
       or is_check(model, inner, src, to, line)
+    :unless_nil(inner) => is_check(model, inner, src, to, line)
     :allocate(inner) | :single(inner) => is_check(model, inner, src, inner_type(model, to), line)
     :each(inner) => line == loops_over(src)
       or is_check(model, inner, item(model, src), inner_type(model, to), line)

@@ -12,6 +12,7 @@ pub type Conversion =
   | if_present(Conversion)  // follows a pointer, and leaves the target alone if it's nil
   | required(Conversion)  // follows a pointer, and fails if it's nil
   | screened(Conversion)  // fails if a pointer in any layer is nil, and then converts the whole
+  | unless_nil(Conversion)  // converts the whole, unless it is or points to a nil
   | allocate(Conversion)  // makes a pointer to the result
   | each(Conversion)  // converts a list's items, in order
   | single(Conversion)  // makes a list of the one result
@@ -24,7 +25,8 @@ pub fn Conversion.innermost(self) -> Conversion {
   claim every last: Conversion { ends_in(self, last) == (result == last) }
 
   match self {
-    :if_present(inner) | :required(inner) | :screened(inner) => inner.innermost()
+    :if_present(inner) | :required(inner) | :screened(inner) | :unless_nil(inner) =>
+      inner.innermost()
     :allocate(inner) | :each(inner) | :single(inner) => inner.innermost()
     :assign | :cast | :checked(_) | :record | :call(_) | :recode(_, _) => self
   }
@@ -38,7 +40,8 @@ pub fn Conversion.is_by_value(self) -> Bool { @innermost() is :assign | :cast | 
 
 pub spec fn ends_in(how: Conversion, last: Conversion) -> Bool {
   match how {
-    :if_present(inner) | :required(inner) | :screened(inner) => ends_in(inner, last)
+    :if_present(inner) | :required(inner) | :screened(inner) | :unless_nil(inner) =>
+      ends_in(inner, last)
     :allocate(inner) | :each(inner) | :single(inner) => ends_in(inner, last)
     :assign | :cast | :checked(_) | :record | :call(_) | :recode(_, _) => how == last
   }
@@ -52,6 +55,7 @@ pub data Rules {
   absence: Absence = :must_be_kept,
   functions: List<Function> = [],
   recoding: Table? = none,
+  has_default: Bool = false,  // which the target gets afterwards, if the source is missing
   is_opened: Bool = false,  // whether a hint applies inside the struct that the source is or holds
 }
 
@@ -116,11 +120,14 @@ pub spec fn loses_nothing(
       and rows == given.rows
       and (kept is not none) == given.keeps_unlisted
       and (if kept is some(inner) { loses_nothing(model, from, to, Rules {}, inner) } else { true })
-    :if_present(inner) => (target is :pointer(_) | :slice(_) or rules.absence == :is_zero)
+    :if_present(inner) => (target is :pointer(_) | :slice(_)
+        or rules.absence == :is_zero
+        or rules.has_default)
       and source is :pointer(item)
       and loses_nothing(model, item, to, rules, inner)
     :required(inner) => source is :pointer(item) and loses_nothing(model, item, to, rules, inner)
     :screened(inner) => loses_nothing(model, from, to, rules, inner)
+    :unless_nil(inner) => rules.has_default and loses_nothing(model, from, to, rules, inner)
     :allocate(inner) => target is :pointer(item) and loses_nothing(model, from, item, rules, inner)
     :each(inner) => has_room(source, target)
       and item_of(source) is some(a)
@@ -135,8 +142,11 @@ spec fn breaks_up_no_list(how: Conversion, is_item: Bool) -> Bool {
   match how {
     :single(inner) => not is_item and breaks_up_no_list(inner, is_item)
     :each(inner) => breaks_up_no_list(inner, true)
-    :if_present(inner) | :required(inner) | :screened(inner) | :allocate(inner) =>
-      breaks_up_no_list(inner, is_item)
+    :if_present(inner)
+      | :required(inner)
+      | :screened(inner)
+      | :unless_nil(inner)
+      | :allocate(inner) => breaks_up_no_list(inner, is_item)
     :assign | :cast | :checked(_) | :record | :call(_) | :recode(_, _) => true
   }
 }
@@ -169,7 +179,7 @@ pub spec fn is_promised(
   source = model.types[from].shape
   target = model.types[to].shape
   if source is :pointer(item) {
-    (target is :pointer(_) | :slice(_) or rules.absence != :must_be_kept)
+    (target is :pointer(_) | :slice(_) or rules.absence != :must_be_kept or rules.has_default)
       and layers > 0
       and is_promised(model, item, to, rules, is_item, layers - 1)
   } else if target is :pointer(item) {
@@ -204,6 +214,7 @@ pub spec fn must_convert(
 spec fn fails_on_nil_at(how: Conversion, depth: Size) -> Bool {
   match how {
     :screened(_) => true
+    :unless_nil(_) => false
     :required(inner) => depth == 0 or fails_on_nil_at(inner, depth - 1)
     :if_present(inner) | :each(inner) => depth > 0 and fails_on_nil_at(inner, depth - 1)
     :allocate(inner) | :single(inner) => fails_on_nil_at(inner, depth)
@@ -238,11 +249,9 @@ pub fn find(
   source = model.types[from]
   target = model.types[to]
   if rules.functions.first_where(each => each.from == from and each.to == to) is some(function) {
-    return if has_required_pointer(model, from, rules) {
-      :screened(:call(function))
-    } else {
-      :call(function)
-    }
+    var call = Conversion.call(function)
+    if rules.has_default and can_be_absent(source.shape) { call = :unless_nil(call) }
+    return if has_required_pointer(model, from, rules) { :screened(call) } else { call }
   }
 
   if source.shape is :pointer(item) and rules.absence == :is_error {
@@ -261,7 +270,7 @@ pub fn find(
   match (source.shape, target.shape) {
     (:pointer(item), _) => {
       inner = find(model, item, to, rules, is_item)
-      if not can_be_absent(target.shape) and rules.absence != :is_zero {
+      if not can_be_absent(target.shape) and rules.absence != :is_zero and not rules.has_default {
         fail Refusal.loses_absence
       }
 

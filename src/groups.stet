@@ -19,7 +19,7 @@ pub fn made_for_values(model: Model, entries: [Entry], paired: Pairing) -> List<
   }
 
   holders = entries
-    .filter(entry => entry.outcome is :set(_))
+    .filter(entry => entry.hinted_value() is not none)
     .flat_map(entry => entry.target.optional_groups(model))
   Map
     .of(holders, group => (group.route, group))
@@ -35,7 +35,8 @@ fn allows(model: Model, guide: Guide, entry: Entry, made: Made) -> Bool {
   partner = made.partner else return false
   may_be_missing = fill.source.optional_groups(model)
     .any(group => partner.encloses(group) and guide.absence(group.route) == :must_be_kept)
-  shows_it = conversions.can_be_absent(model.shape(entry.target.type_id()))
+  shows_it = fill.fallback is not none
+    or conversions.can_be_absent(model.shape(entry.target.type_id()))
     or entry.target.optional_groups(model).any(group => made.group.encloses(group))
   partner.encloses(fill.source) and (shows_it or not may_be_missing)
 }

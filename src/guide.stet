@@ -26,10 +26,14 @@ pub type Guide {
   nil_marks: List<Absent> = [],  // required or zeroed, by the hints of groups that are taken apart
   absences: List<Absent> = [],  // by the hints of every group that has a match inside it
   vias: Map<Route, Function> = Map(),  // by target
-  value_marks: List<Mark> = [],  // recoded, by the hints of groups that are taken apart
-  pub readonly tables: Map<Route, Table> = Map(),  // by target
+  // defaulted or recoded, by the hints of groups that are taken apart
+  value_marks: List<Mark> = [],
+  pub readonly defaults: Map<Route, Constant> = Map(),  // by target
+  pub readonly tables: Map<Route, Table> = Map(),       // by target
   pub readonly functions: List<Function> = [],
   pub readonly lines_used: Set<Int> = Set(),
+  // the lines of those whose source could be missing
+  pub readonly defaults_needed: Set<Int> = Set(),
 }
 
 pub fn Guide.new(
@@ -110,7 +114,7 @@ pub fn Guide.enter_target(edit self, model: Model, hints: [Hint], at: FieldPath)
           decisions.push(Decision { target: mark.path, choice: :set(value) })
         }
       }
-      :recode(Recode { target: name, .. }) =>
+      :fallback(name, _) | :recode(Recode { target: name, .. }) =>
         @value_marks.push(resolve(model, @records.to, at, name, hint.line) else continue)
       :pair(_) | :drop(_) | :absent(_, _) | :use_function(_) => {}
     }
@@ -133,7 +137,7 @@ pub fn Guide.enter_source(edit self, model: Model, hints: [Hint], at: FieldPath)
         mark = resolve(model, @records.from, at, name, hint.line) else continue
         @nil_marks.push(Absent { mark, absence })
       }
-      :pair(_) | :skip(_) | :use_function(_) | :set(_, _) | :recode(_) => {}
+      :pair(_) | :skip(_) | :use_function(_) | :set(_, _) | :fallback(_, _) | :recode(_) => {}
     }
   }
 }
@@ -175,8 +179,9 @@ pub fn Guide.enter_pair(
   decisions
 }
 
-// Takes in each `require`, `zero`, `use` and `recode` that applies to one of these matches. One
-// that's too close to call or will be refused counts, since the user needs the report to settle it.
+// Takes in each `require`, `zero`, `use`, `default` and `recode` that applies to one of these
+// matches. One that's too close to call or will be refused counts, since the user needs the report
+// to settle it.
 pub fn Guide.enter_matches(edit self, model: Model, hints: [Hint], decisions: [Decision]) {
   proved require @counts_only_marks(model, hints)
   claim if succeeds { @counts_fairly(model, hints, decisions) }
@@ -320,7 +325,9 @@ pub fn Guide.why_unused(self, model: Model, hint: Hint) -> Text? {
         "{field} has type {model.label(type_id)}, which isn't a pointer or a list of pointers"
       }
     }
-    :recode(Recode { target: name, .. }) => if @value_marks.any(mark => mark.line == hint.line) {
+    :fallback(name, _) | :recode(Recode { target: name, .. }) => if @value_marks.any(
+      mark => mark.line == hint.line
+    ) {
       "{name.dotted()} has no match"
     } else {
       none
@@ -402,6 +409,7 @@ pub fn Guide.rules(self, target: FieldPath, source: FieldPath) -> Rules {
     absence: @absence(source.route),
     functions,
     recoding,
+    has_default: @defaults.has(target.route),
     is_opened: @opened.has(source.type_id()),
   }
 }
@@ -512,7 +520,7 @@ fn Guide.first_against(self, model: Model, hint: Hint, groups: Match, matches: [
       if hint.advice is :set(_, _) and @overrules_set(mark) { return none }
       matches.first_where(each => mark.path.route.starts_with(each.target.route))
     }
-    :recode(Recode { target: name, .. }) => {
+    :fallback(name, _) | :recode(Recode { target: name, .. }) => {
       mark = try find_mark(model, @records.to, groups.target, name, hint.line)
       matches.first_where(each => each.target.encloses(mark.path))
     }

@@ -77,7 +77,7 @@ spec fn Guide.is_marked(self, model: Model, hint: Hint) -> Bool {
     :pair(pair) => @targets.any(mark => names(model, @records.to, pair.target, mark.path.route))
       and any source: [Size] { names(model, @records.from, pair.source, source) }
     :drop(name) => @dropped.any(mark => names(model, @records.from, name, mark.path.route))
-    :absent(_, _) | :use_function(_) | :recode(_) => false
+    :absent(_, _) | :use_function(_) | :fallback(_, _) | :recode(_) => false
   }
 }
 
@@ -110,16 +110,17 @@ spec fn bears_on(model: Model, top: TypeId, hint: Hint, decisions: [Decision]) -
           function.name == name
             and can_serve(model, function, paths.type_of(source), paths.type_of(decision.target))
         }
-        :pair(_) | :skip(_) | :drop(_) | :set(_, _) | :recode(_) => false
+        :pair(_) | :skip(_) | :drop(_) | :set(_, _) | :fallback(_, _) | :recode(_) => false
       }
     }
   }
 }
 
-// Whether a `recode` names a field that has a match, or that another hint has decided.
+// Whether a `default` or a `recode` names a field that has a match, or that another hint has
+// decided.
 spec fn names_decided(model: Model, top: TypeId, hint: Hint, decisions: [Decision]) -> Bool {
   opaque
-  hint.advice is :recode(Recode { target: name, .. })
+  hint.advice is :fallback(name, _) | :recode(Recode { target: name, .. })
     and any decision in decisions { names(model, top, name, decision.target.route) }
 }
 

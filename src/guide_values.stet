@@ -1,7 +1,8 @@
 // The hints that give values, checked against the fields that they name.
 part of guide
 
-// Whether a `recode` needs this group taken apart. It has no say in which fields are paired.
+// Whether a `default` or a `recode` needs this group taken apart. Those have no say in which fields
+// are paired.
 pub fn Guide.gives_value_inside(self, group: FieldPath) -> Bool {
   @value_marks.any(mark => group.encloses(mark.path))
 }
@@ -24,15 +25,29 @@ fn Guide.enter_values(edit self, model: Model, hints: [Hint], decisions: [Decisi
   choices = Map.of(decisions, decision => (decision.target.route, decision.choice))
   for group in groups_around(choices.keys()) {
     for hint in hints {
-      :recode(recode) = hint.advice else continue
-      if not names_group(model, @records.to, group, recode.target) { continue }
-      mark = follow(model, @records.to, group, recode.target, hint.line)
+      if hint.advice is not :fallback(_, _) | :recode(_) { continue }
+      name = hint.advice.target() else panic("both name a target")
+      if not names_group(model, @records.to, group, name) { continue }
+      mark = follow(model, @records.to, group, name, hint.line)
       choice = choices.get(mark.path.route) else continue
       if choice is :skipped | :set(_) and not @has_outer_hint(mark) { continue }
-      @enter_recode(model, recode, mark, choice)
+      if hint.advice is :fallback(_, literal) { @enter_default(model, literal, mark, choice) }
+      if hint.advice is :recode(recode) { @enter_recode(model, recode, mark, choice) }
       @lines_used.add(hint.line)
     }
   }
+}
+
+fn Guide.enter_default(edit self, model: Model, literal: Literal, mark: Mark, choice: Choice) {
+  _ = @defaults.get_or_insert(mark.path.route, new_value(model, mark, literal))
+  if choice.sources().any(source => could_be_missing(model, source)) {
+    @defaults_needed.add(mark.line)
+  }
+}
+
+fn could_be_missing(model: Model, source: FieldPath) -> Bool {
+  conversions.can_be_absent(model.shape(source.type_id()))
+    or not source.optional_groups(model).is_empty()
 }
 
 fn Guide.enter_recode(edit self, model: Model, recode: Recode, mark: Mark, choice: Choice) {

@@ -10,6 +10,12 @@ fn converted(from: Str, to: Str, hinted: Str, output: Str = "") -> Text {
   outcomes.outcome(samples.families(from, to, declared, output), hinted)
 }
 
+// The statements of the one converter, or else the hint error.
+fn statements(from: Str, to: Str, hinted: Str, output: Str = "") -> Text {
+  got = converted(from, to, hinted, output)
+  (got.cut_text(`(err error) { `).1 else got).trim_suffix(" return nil }")
+}
+
 test "a set field takes part in no match, and counts as filled" {
   got = converted(
     "A string; VBc int",
@@ -24,8 +30,7 @@ test "a set field takes part in no match, and counts as filled" {
 }
 
 fn setting(type_name: Str, value: Str) -> Text {
-  got = converted("", "A {type_name}", "set T.A = {value}")
-  (got.cut_text(`(err error) { `).1 else got).trim_suffix(" return nil }")
+  statements("", "A {type_name}", "set T.A = {value}")
 }
 
 test setting {
@@ -123,4 +128,49 @@ test "a recode that would be passed over is an error" {
   expect converted("A Place", "A Place", "{hint}\n{whole}", output).get(1) == ':'
   expect converted("N int; Next *T", "N int; Next *T", "recode T.Next.N = 1 -> 2")
     .starts_with("1: ")
+}
+
+test "a default is given only if its source is nil, with or without a zero" {
+  hinted = "default T.A = 1\n{each("", "zero T.A")}"
+  expect statements("A *int", "A int", hinted)
+    == `if src.A != nil { dst.A = *src.A } if src.A == nil { dst.A = 1 }`
+  expect statements("A **int", "A *int", hinted)
+    .ends_with(`if src.A == nil || *src.A == nil { dst.A = new(int) *dst.A = 1 }`)
+}
+
+test "a require still fails, for the field or for its group" {
+  expect statements("A *int", "A int", "default T.A = 1\nrequire T.A")
+    .starts_with(`if src.A == nil { return fmt.Errorf("A: is missing") }`)
+  expect statements("G *Place", "CEP string", "default T.CEP = \"0\"\nrequire T.G")
+    .starts_with(`if src.G == nil { return fmt.Errorf("G: is missing") }`)
+}
+
+test "a function isn't called for a source that's missing" {
+  source = each("*int", "[]int")
+  expect statements("A {source}", "A int", "use f\ndefault T.A = 1", "func f({source}) int")
+    == `if src.A != nil { dst.A = f(src.A) } if src.A == nil { dst.A = 1 }`
+}
+
+test "a default needs a match whose source could be missing, in one place at least" {
+  hint = "default T.VBc = 1"
+  expect statements("VBc int", "VBc *int", hint)
+    == "1: T.VBc has no match whose source could be missing"
+  expect statements("N *int", "VBc int", hint) == "1: T.VBc has no match"
+  expect statements("VBc *int", "VBc int", "{hint}\ndrop T.VBc") == "1: T.VBc has no match"
+  expect statements("VBc *int", "VBc int", "{hint}\n{hint}") == "2: line 1 also decides VBc"
+  expect converted("VBC int; Vbc *int", "VBc int", hint).contains("too close to call: may be")
+  expect converted("VBc *string", "VBc int", hint).contains("refused T.VBc")
+  two = converted(`A Place; B struct { Country *int }`, "A, B Place", "default Place.Country = 1")
+  expect two.count("dst.Country = 1") == 1
+}
+
+test "a default on an outer struct overrules a default or a set on a nested one" {
+  from = `A, B struct { Country *int }`
+  got = converted(
+    from,
+    "A, B Place",
+    "{each("set", "default")} Place.Country = 1\ndefault T.A.Country = 2",
+  )
+  expect got.contains(`if src.A.Country == nil { dst.A.Country = 2 }`)
+  expect got.contains("dst.Country = 1") and not got.contains("dst.A.Country = 1")
 }

@@ -14,11 +14,12 @@ pub data Recode { target: FieldName, replacements: List<Replacement>, keeps_unli
 
 pub type Advice =
   | pair(Pair)
-  | skip(FieldName)             // leave this target unfilled
-  | drop(FieldName)             // don't look for a match for this source
-  | absent(FieldName, Absence)  // what a nil in this source means
-  | use_function(Text)          // wherever its types fit
-  | set(FieldName, Literal)     // fill this target with a value, and look for no match for it
+  | skip(FieldName)               // leave this target unfilled
+  | drop(FieldName)               // don't look for a match for this source
+  | absent(FieldName, Absence)    // what a nil in this source means
+  | use_function(Text)            // wherever its types fit
+  | set(FieldName, Literal)       // fill this target with a value, and look for no match for it
+  | fallback(FieldName, Literal)  // a `default`, for when this target's source is missing
   | recode(Recode)
 
 pub data Hint { line: Int, advice: Advice }
@@ -93,7 +94,8 @@ fn check_no_clash(hints: [Hint]) {
 
 fn clashes(a: Advice, b: Advice) -> Bool {
   match (a, b) {
-    (:set(_, _), _) | (_, :set(_, _)) | (:recode(_), :recode(_)) => true
+    (:set(_, _), _) | (_, :set(_, _)) => true
+    (:fallback(_, _), :fallback(_, _)) | (:recode(_), :recode(_)) => true
     (:recode(_), :pair(pair)) | (:pair(pair), :recode(_)) => pair.via is not none
     else => false
   }
@@ -102,7 +104,7 @@ fn clashes(a: Advice, b: Advice) -> Bool {
 // The field of the new family that a hint names.
 pub fn Advice.target(self) -> FieldName? {
   match self {
-    :pair(Pair { target: name, .. }) | :skip(name) | :set(name, _) => name
+    :pair(Pair { target: name, .. }) | :skip(name) | :set(name, _) | :fallback(name, _) => name
     :recode(recode) => recode.target
     :drop(_) | :absent(_, _) | :use_function(_) => none
   }
@@ -123,6 +125,7 @@ fn parse_advice(words: [Str], line: Int) -> Advice {
     ["require", source] => :absent(parse_name(source, line), :is_error)
     ["zero", source] => :absent(parse_name(source, line), :is_zero)
     ["set", target, "=", value] => :set(parse_name(target, line), parse_value(value, line))
+    ["default", target, "=", value] => :fallback(parse_name(target, line), parse_value(value, line))
     ["recode", target, "=", ..] => :recode(parse_recode(parse_name(target, line), words[3..], line))
     else => fail HintError { line, message: "expected {form_of(words[0])}" }
   }
@@ -136,8 +139,9 @@ table form_of(first_word: Str) -> Str {
   "zero"    => "zero OldType.Field"
   "use"     => "use function"
   "set"     => "set NewType.Field = value"
+  "default" => "default NewType.Field = value"
   "recode"  => "recode NewType.Field = old -> new, old -> new, and perhaps else keep"
-  else      => "pair, skip, drop, require, zero, use, set or recode"
+  else      => "pair, skip, drop, require, zero, use, set, default or recode"
 }
 
 fn parse_name(word: Str, line: Int) -> FieldName {

@@ -30,7 +30,7 @@ test "a string may hold anything that would end a word" {
 }
 
 test "a set clashes with any other hint that names its field by the same path" {
-  other = each("set A.B.C = 1", "skip A.B.C", "pair A.B.C = D.E")
+  other = each("set A.B.C = 1", "default A.B.C = 1", "skip A.B.C", "pair A.B.C = D.E")
   expect parse(each("set A.B.C = 1\n{other}", "{other}\nset A.B.C = 1")) fails HintError {
     line: 2,
     message: "line 1 also decides B.C",

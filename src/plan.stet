@@ -13,7 +13,7 @@ import ./routes { Route }
 import ./screens { Screens }
 import ./sharing
 
-pub data Fill { source: FieldPath, evidence: Evidence, conversion: Conversion }
+pub data Fill { source: FieldPath, evidence: Evidence, conversion: Conversion, fallback: Constant? }
 
 pub type Gap =
   | no_match
@@ -25,6 +25,15 @@ pub type Gap =
 
 pub type Outcome = filled(Fill) | set(Constant) | unfilled(Gap)
 pub data Entry { target: FieldPath, outcome: Outcome }
+
+// What a `set` or a `default` gives the field.
+pub fn Entry.hinted_value(self) -> Constant? {
+  match @outcome {
+    :set(value) => value
+    :filled(fill) => fill.fallback
+    :unfilled(_) => none
+  }
+}
 
 pub type Converter {
   pub readonly records: RecordPair,
@@ -161,7 +170,20 @@ pub fn plan(model: Model, hints: [Hint], roots: [RecordPair]) -> Plan {
     }
   }
 
+  check_defaults(hints, converters)
   Plan { converters, screens: checked }
+}
+
+fn check_defaults(hints: [Hint], converters: [Converter]) {
+  for hint in hints {
+    :fallback(name, _) = hint.advice else continue
+    if not converters.any(converter => converter.guide.defaults_needed.has(hint.line)) {
+      fail HintError {
+        line: hint.line,
+        message: "{name.dotted()} has no match whose source could be missing",
+      }
+    }
+  }
 }
 
 fn types_passed_on(converters: [Converter]) -> List<TypeId> {
@@ -205,9 +227,10 @@ spec fn is_only_filled_from(target: [Size], source: [Size], paired: Pairing) -> 
   }
 }
 
-// Whether the target, or a group around it, stays nil whenever a group around the source is nil.
+// Whether the target, or a group around it, stays nil whenever a group around the source is nil,
+// unless it has a default.
 spec fn keeps_absence(model: Model, source: FieldPath, target: FieldPath, paired: Pairing) -> Bool {
-  every size in 1..source.steps.size {
+  paired.guide.defaults.has(target.route) or every size in 1..source.steps.size {
     if paths.is_optional_group(model, source, size)
         and paired.guide.absence(source.route[..size]) == :must_be_kept {
       model.shape(target.type_id()) is :pointer(_) | :slice(_)
@@ -350,7 +373,12 @@ fn outcome_for(model: Model, target: FieldPath, choice: read Choice?, paired: Pa
         return :unfilled(:refused(source, :loses_absence))
       }
 
-      :filled(Fill { source, evidence, conversion })
+      :filled(Fill {
+        source,
+        evidence,
+        conversion,
+        fallback: paired.guide.defaults.get(target.route),
+      })
     }
   }
 }
@@ -373,10 +401,12 @@ fn renumbering(model: Model, target: FieldPath, source: FieldPath, how: Conversi
 }
 
 // Whether the source's group may be missing with nothing in the target to show it. The target shows
-// it by being nil, or by being in an optional group that only that source group fills.
+// it by its default, by being nil, or by being in an optional group that only that source group
+// fills.
 fn hides_absence(model: Model, source: FieldPath, target: FieldPath, paired: Pairing) -> Bool {
   claim result == not keeps_absence(model, source, target, paired)
 
+  if paired.guide.defaults.has(target.route) { return false }
   around = source.optional_groups(model)
   source_group =
     around.last_where(group => paired.guide.absence(group.route) == :must_be_kept) else return false

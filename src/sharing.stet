@@ -142,7 +142,7 @@ fn find_holders(model: Model) -> Holders {
 // The structs in which a hint would apply to a field, if both sides had them.
 fn hinted_structs(model: Model, hint: Hint) -> List<TypeId> {
   match hint.advice {
-    :skip(name) | :drop(name) | :set(name, _) => structs_with(model, name)
+    :skip(name) | :drop(name) | :set(name, _) | :fallback(name, _) => structs_with(model, name)
     :recode(recode) => structs_with(model, recode.target)
     :pair(pair) => structs_with(model, pair.target)
       .filter(record => guide.field_named(model, record, pair.source) is not none)

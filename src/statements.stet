@@ -119,6 +119,11 @@ pub fn Code.convert(
       @fail_if_any_missing(model, src, at)
       @convert(model, inner, dst, src, at)
     }
+    :unless_nil(inner) => {
+      blocks = @open_if(src.nilable_layers(model).map(layer => "{layer} != nil"))
+      @convert(model, inner, dst, src, at)
+      @close_blocks(blocks)
+    }
     :allocate(inner) => {
       @allocate(model, dst)
       @convert(model, inner, dst.pointee(model), src, at)
@@ -376,6 +381,15 @@ fn Place.address(self) -> Text {
 fn Place.pointee(self, model: Model) -> Place {
   :pointer(type_id) = model.shape(@type_id) else panic("only a pointer is followed")
   Place { code: "*{@code}", type_id }
+}
+
+// The value and what it points to in turn, as far as those can be nil.
+pub fn Place.nilable_layers(self, model: Model) -> List<Text> {
+  match model.shape(@type_id) {
+    :pointer(_) => [@code] + @pointee(model).nilable_layers(model)
+    :slice(_) => [@code]
+    else => []
+  }
 }
 
 fn Place.item(self, model: Model, index: Str) -> Place {

@@ -7,11 +7,21 @@ fn write_values(edit code: Code, model: Model, converter: Converter) {
 
   for made in converter.made { make_group(edit code, model, made) }
   for entry in converter.entries {
-    :set(value) = entry.outcome else continue
-    blocks = code.open_if(groups_are_there(model, "dst", entry.target))
+    value = entry.hinted_value() else continue
+    var tests = groups_are_there(model, "dst", entry.target)
+    if entry.outcome is :filled(fill) { tests.push(is_missing(model, fill.source) else continue) }
+    blocks = code.open_if(tests)
     code.give(model, place("dst", entry.target), value)
     code.close_blocks(blocks)
   }
+}
+
+// The test for a source that's nil or in a missing group, if it could be either.
+fn is_missing(model: Model, source: FieldPath) -> Text? {
+  nilable = source.optional_groups(model).map(group => place("src", group).code)
+    + place("src", source).nilable_layers(model)
+  if nilable.is_empty() { return none }
+  "({nilable.map(each => "{each} == nil").join(" || ")})"
 }
 
 fn make_group(edit code: Code, model: Model, made: Made) {

@@ -171,3 +171,42 @@ expect_results <<'CASES'
 {"Det":[{"F":0.1}]} => Det[0].F: 0.1 isn't listed
 {"Det":[{"K":999}]} => Det[0].K: 999 doesn't fit in int8
 CASES
+
+given 'type NFe struct { Serie, IndPag *int; Entrega *Local }; type Local struct { CEP string }' \
+  'type NFe struct { Serie int16; Forma, EntregaCEP string }'
+expect_run 'default NFe.Serie = 1
+default NFe.EntregaCEP = "00000000"
+pair NFe.Forma = NFe.IndPag
+recode NFe.Forma = 0 -> "vista", 1 -> "prazo"
+default NFe.Forma = "outros"' 0 'v3.NFe -> v4.NFe
+  inferred  NFe.EntregaCEP  from NFe.Entrega.CEP, by its joined name
+
+1 converter: 3 filled, 0 unfilled (0 too close to call, 0 refused), 0 dropped'
+expect_results <<'CASES'
+{} => {"Serie":1,"Forma":"outros","EntregaCEP":"00000000"}
+{"Serie":0,"IndPag":0,"Entrega":{}} => {"Serie":0,"Forma":"vista","EntregaCEP":""}
+{"Serie":70000} => Serie: 70000 doesn't fit in int16
+{"IndPag":2} => IndPag: 2 isn't listed
+CASES
+
+given 'type NFe struct { Serie *int; Nome string }' 'type NFe struct { Serie int; Nome string }'
+expect_run 'default NFe.Serie = 1
+default NFe.Nome = "CONSUMIDOR"' 2 '' \
+  'invconv: hint on line 2: NFe.Nome has no match whose source could be missing'
+
+# A has a partner with a group inside it, and B is filled from two groups.
+given 'type NFe struct { A *struct { In *struct { N int } }; P *struct { X int }; Q *struct { Y int } }' \
+  'type NFe struct { A *struct { N int }; B *struct { X, Y int } }'
+expect_run 'default NFe.A.N = 1
+pair NFe.B.X = NFe.P.X
+pair NFe.B.Y = NFe.Q.Y
+default NFe.B.X = 2
+default NFe.B.Y = 3' 0 'v3.NFe -> v4.NFe
+  inferred  NFe.A.N  from NFe.A.In.N, by name or tag, at another depth
+
+1 converter: 3 filled, 0 unfilled (0 too close to call, 0 refused), 0 dropped'
+expect_results <<'CASES'
+{} => {"A":null,"B":null}
+{"A":{},"P":{}} => {"A":{"N":1},"B":{"X":0,"Y":3}}
+{"A":{"In":{}},"Q":{"Y":4}} => {"A":{"N":0},"B":{"X":2,"Y":4}}
+CASES
