@@ -32,8 +32,8 @@ pub type Guide {
   pub readonly tables: Map<Route, Table> = Map(),       // by target
   pub readonly functions: List<Function> = [],
   pub readonly lines_used: Set<Int> = Set(),
-  // the lines of those whose source could be missing
-  pub readonly defaults_needed: Set<Int> = Set(),
+  // For the line of each `default` that has a match, whether some source of it could be missing.
+  pub readonly default_needs: Map<Int, Bool> = Map(),
 }
 
 pub fn Guide.new(

@@ -40,8 +40,9 @@ fn Guide.enter_values(edit self, model: Model, hints: [Hint], decisions: [Decisi
 
 fn Guide.enter_default(edit self, model: Model, literal: Literal, mark: Mark, choice: Choice) {
   _ = @defaults.get_or_insert(mark.path.route, new_value(model, mark, literal))
-  if choice.sources().any(source => could_be_missing(model, source)) {
-    @defaults_needed.add(mark.line)
+  for source in choice.sources() {
+    edit is_needed = @default_needs.get_or_insert(mark.line, false)
+    is_needed = is_needed or could_be_missing(model, source)
   }
 }
 

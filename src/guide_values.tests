@@ -174,3 +174,16 @@ test "a default on an outer struct overrules a default or a set on a nested one"
   expect got.contains(`if src.A.Country == nil { dst.A.Country = 2 }`)
   expect got.contains("dst.Country = 1") and not got.contains("dst.A.Country = 1")
 }
+
+test "a default for a required source is accepted just if its struct may be zeroed" {
+  hint = `default Place.CEP = "0"`
+  expect converted("A *Place", "A Place", "zero T.A\n{hint}")
+    .ends_with(`func zeroPlace(dst *v4.Place) { dst.CEP = "0" }`)
+  expect converted("A *Place", "A *Place", "{each("", "zero T.A", "require T.A")}\n{hint}")
+    == "2: Place.CEP has no match whose source could be missing"
+}
+
+test "a zeroed struct with no values gets no function" {
+  expect not converted("A *Place; N int", "A Place; N int", "zero T.A\nset T.N = 1")
+    .contains("zero")
+}

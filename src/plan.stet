@@ -12,6 +12,7 @@ import ./rounds { Choice, Decision }
 import ./routes { Route }
 import ./screens { Screens }
 import ./sharing
+import ./zeros
 
 pub data Fill { source: FieldPath, evidence: Evidence, conversion: Conversion, fallback: Constant? }
 
@@ -44,7 +45,7 @@ pub type Converter {
   paired: ProofOnly<Pairing>,  // what the entries were made from
 }
 
-pub data Plan { converters: List<Converter>, screens: Screens }
+pub data Plan { converters: List<Converter>, screens: Screens, zeroed: List<RecordPair> }
 
 // Whether an entry leaves the fields inside it to the converter for `nested`.
 spec fn leaves_to(model: Model, entry: Entry, nested: RecordPair) -> Bool {
@@ -170,14 +171,21 @@ pub fn plan(model: Model, hints: [Hint], roots: [RecordPair]) -> Plan {
     }
   }
 
-  check_defaults(hints, converters)
-  Plan { converters, screens: checked }
+  zeroed = zeros.find(model, converters)
+  check_defaults(hints, converters, zeroed.all)
+  Plan { converters, screens: checked, zeroed: zeroed.with_values }
 }
 
-fn check_defaults(hints: [Hint], converters: [Converter]) {
+// Every source of a struct that's zeroed could be missing.
+fn check_defaults(hints: [Hint], converters: [Converter], zeroed: Set<RecordPair>) {
   for hint in hints {
     :fallback(name, _) = hint.advice else continue
-    if not converters.any(converter => converter.guide.defaults_needed.has(hint.line)) {
+    is_needed = converters.any(converter => {
+      converter.guide.default_needs.get(hint.line) is some(could_be_missing)
+        and (could_be_missing or zeroed.has(converter.records))
+    })
+
+    if not is_needed {
       fail HintError {
         line: hint.line,
         message: "{name.dotted()} has no match whose source could be missing",

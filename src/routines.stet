@@ -5,12 +5,15 @@
 // guard.
 import graph
 import unicode
+import ./conversions { Conversion }
 import ./model { Model, RecordPair, TypeId }
 import ./plan { Plan }
 import ./screens { Screens }
+import ./zeros
 
-// What a function is for: converting a struct, or checking one that's passed on whole.
-pub type Task = fill(RecordPair) | check(TypeId)
+// What a function is for: converting a struct, checking one that's passed on whole, or giving the
+// hints' values to one that's zeroed.
+pub type Task = fill(RecordPair) | check(TypeId) | zero(RecordPair)
 
 pub data Routine {
   name: Text,
@@ -28,6 +31,7 @@ pub fn arrange(model: Model, planned: Plan, roots: [RecordPair], exported: [Text
   for task, callees in callees_by_task(model, planned) {
     wanted = match task {
       :fill(records) => "fill{capitalized(model.types[records.to].name)}"
+      :zero(records) => "zero{capitalized(model.types[records.to].name)}"
       :check(record) => "check{capitalized(model.types[record].name)}"
     }
 
@@ -69,6 +73,8 @@ fn callees_by_task(model: Model, planned: Plan) -> Map<Task, List<Task>> {
     }
   }
 
+  // These follow no pointer, so their calls can't be part of a ring.
+  for records in planned.zeroed { found[:zero(records)] = [] }
   found
 }
 
@@ -104,6 +110,13 @@ fn capitalized(name: Str) -> Text {
 pub fn Routines.callee(self, from: Size?, task: Task) -> Text {
   routine = @by_task[task]
   if from is not none and routine.ring == from { "{@guard}.{routine.name}" } else { routine.name }
+}
+
+// The function for a target that isn't converted from its source, if it has values to be given.
+pub fn Routines.zeroer(self, model: Model, how: Conversion, from: TypeId, to: TypeId) -> Text? {
+  if not zeros.is_in_place(model, to) or how.innermost() is not :record { return none }
+  records = RecordPair { from: try model.record_in(from), to: try model.record_in(to) }
+  @by_task.get(:zero(records))?.name
 }
 
 // The lines that begin a function whose parameters include src. A method's receiver is named after

@@ -109,6 +109,11 @@ pub fn Code.convert(
     :if_present(inner) => {
       @line("if {src.code} != nil \{")
       @convert(model, inner, dst, src.pointee(model), at)
+      if @routines.zeroer(model, inner, src.type_id, dst.type_id) is some(function) {
+        @line("} else \{")
+        @zero(model, function, dst, at)
+      }
+
       @line("}")
     }
     :required(inner) => {
@@ -148,6 +153,16 @@ pub fn Code.give(edit self, model: Model, dst: Place, value: Constant) {
 
   @imports.extend(value.imports)
   @line("{dst.code} = {value.spelling}")
+}
+
+// Calls a function on a struct, or on each one in an array.
+pub fn Code.zero(edit self, model: Model, function: Str, dst: Place, at: Position) {
+  claim extends(old @body, @body)
+
+  if model.shape(dst.type_id) is :record(_) { return @line("{function}({dst.address()})") }
+  (index, inside) = @open_loop(dst, at)
+  @zero(model, function, dst.item(model, index), inside)
+  @line("}")
 }
 
 // Begins a block that runs if all of the tests pass, and returns the number of blocks to close.

@@ -11,6 +11,7 @@ import ./statements { Code, Place, Position }
 import ./routes
 import ./routines
 import ./screens { Screens }
+import ./zeros
 
 // The first line of every file that this tool writes, in the form that Go's tools look for.
 pub const marker = "// Code generated by invconv. DO NOT EDIT."
@@ -100,6 +101,12 @@ pub fn write(model: Model, roots: [Root], planned: Plan) -> Text {
     invariant extends(filled, code.body)
 
     if model.types[record].is_nameable { write_checker(edit code, model, planned.screens, record) }
+  }
+
+  for converter in planned.converters {
+    invariant extends(filled, code.body)
+
+    write_zeroer(edit code, model, converter)
   }
 
   code.declare_guard(model)

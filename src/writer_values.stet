@@ -7,21 +7,60 @@ fn write_values(edit code: Code, model: Model, converter: Converter) {
 
   for made in converter.made { make_group(edit code, model, made) }
   for entry in converter.entries {
-    value = entry.hinted_value() else continue
-    var tests = groups_are_there(model, "dst", entry.target)
-    if entry.outcome is :filled(fill) { tests.push(is_missing(model, fill.source) else continue) }
-    blocks = code.open_if(tests)
-    code.give(model, place("dst", entry.target), value)
-    code.close_blocks(blocks)
+    match entry.outcome {
+      :set(_) => give(edit code, model, entry, [])
+      :filled(fill) => {
+        tests = missing_tests(model, converter.guide, fill)
+        if not tests.is_empty() { give(edit code, model, entry, ["({tests.join(" || ")})"]) }
+      }
+      :unfilled(_) => {}
+    }
   }
 }
 
-// The test for a source that's nil or in a missing group, if it could be either.
-fn is_missing(model: Model, source: FieldPath) -> Text? {
-  nilable = source.optional_groups(model).map(group => place("src", group).code)
-    + place("src", source).nilable_layers(model)
-  if nilable.is_empty() { return none }
-  "({nilable.map(each => "{each} == nil").join(" || ")})"
+// What a converter would give if all of its sources were missing.
+fn write_zeroer(edit code: Code, model: Model, converter: Converter) {
+  claim extends(old code.body, code.body)
+
+  routine = copy (code.routines.by_task.get(:zero(converter.records)) else return)
+  to = code.spell(model, converter.records.to)
+  code.line("\nfunc {routine.name}(dst *{to}) \{")
+  for made in converter.made {
+    if made.partner is none { make_group(edit code, model, made) }
+  }
+
+  for entry in converter.entries { give(edit code, model, entry, []) }
+  code.line("}")
+}
+
+// If one of these passes, the source is missing. A struct's own pointers are left to its
+// conversion.
+fn missing_tests(model: Model, guide: Guide, fill: Fill) -> List<Text> {
+  if fill.fallback is none and not zeros.is_in_zeroed_group(model, guide, fill.source) { return [] }
+  var nilable = fill.source.optional_groups(model).map(group => place("src", group).code)
+  if fill.fallback is not none {
+    nilable.append(place("src", fill.source).nilable_layers(model))
+  }
+
+  nilable.map(each => "{each} == nil")
+}
+
+// Gives a field its value, or a zeroed struct the values inside it, if its groups are there and the
+// tests pass.
+fn give(edit code: Code, model: Model, entry: Entry, tests: [Text]) {
+  claim extends(old code.body, code.body)
+
+  if entry.hinted_value() is some(value) {
+    blocks = code.open_if(groups_are_there(model, "dst", entry.target) + tests)
+    code.give(model, place("dst", entry.target), value)
+    code.close_blocks(blocks)
+  } else if entry.outcome is :filled(fill) {
+    (from, to) = (fill.source.type_id(), entry.target.type_id())
+    function = code.routines.zeroer(model, fill.conversion, from, to) else return
+    blocks = code.open_if(groups_are_there(model, "dst", entry.target) + tests)
+    code.zero(model, function, place("dst", entry.target), Position { format: "" })
+    code.close_blocks(blocks)
+  }
 }
 
 fn make_group(edit code: Code, model: Model, made: Made) {

@@ -210,3 +210,27 @@ expect_results <<'CASES'
 {"A":{},"P":{}} => {"A":{"N":1},"B":{"X":0,"Y":3}}
 {"A":{"In":{}},"Q":{"Y":4}} => {"A":{"N":0},"B":{"X":2,"Y":4}}
 CASES
+
+# A struct that a zero leaves empty still gets its values, wherever it is.
+parts='type Outer struct { Two [2]Local; Maybe *Local }; type Local struct { CEP string; Pais int'
+given "type NFe struct { A *Local; B []*Local; C *Outer; G *struct { D Local } }; $parts }" \
+  "type NFe struct { A Local; B []Local; C Outer; D Local }; $parts; X *struct { N int } }"
+expect_run 'zero NFe.A
+zero NFe.B
+zero NFe.C
+zero NFe.G
+pair NFe.D = NFe.G.D
+default Local.CEP = "0"
+set Local.Pais = 1
+set Local.X.N = 2' 0 'v3.Local -> v4.Local
+  set      Local.Pais  to 1
+  set      Local.X.N   to 2
+  dropped  Local.Pais  nothing reads this int
+
+3 converters: 9 filled, 0 unfilled (0 too close to call, 0 refused), 1 dropped'
+missing='{"CEP":"0","Pais":1,"X":{"N":2}}'
+empty='{"CEP":"","Pais":1,"X":{"N":2}}'
+expect_results <<CASES
+{"B":[null,{}]} => {"A":$missing,"B":[$missing,$empty],"C":{"Two":[$missing,$missing],"Maybe":null},"D":$missing}
+{"A":{},"C":{},"G":{}} => {"A":$empty,"B":null,"C":{"Two":[$empty,$empty],"Maybe":null},"D":$empty}
+CASES
