@@ -62,6 +62,8 @@ fn random_hint(edit rng: Rng, model: Model, words: [Str]) -> Text {
     match word {
       "use" => return "use exchange"
       "skip" => return "skip {target}"
+      "set" | "default" => return "{word} {target} = {rng.below(100)}"
+      "recode" => return "recode {target} = 0 -> {rng.below(100)}"
       "pair" => if new_group == old_group { return "pair {target} = {source}" }
       else => return "{word} {source}"
     }
@@ -209,6 +211,14 @@ fn all_matches(model: Model, lines: [Text]) -> List<Text>? {
 }
 
 test "a require or a zero changes no match" (seed: u64) {
+  check_no_match_changes(seed, ["require", "zero"])
+}
+
+test "a default or a recode changes no match" (seed: u64) {
+  check_no_match_changes(seed, ["default", "recode", "default", "recode", "zero"])
+}
+
+fn check_no_match_changes(seed: u64, words: [Str]) {
   var rng = random.new(seed)
   revision = random_revision(edit rng)
   var accepted = List<Text>()
@@ -219,9 +229,73 @@ test "a require or a zero changes no match" (seed: u64) {
 
   before = all_matches(revision, accepted) else panic("they were accepted")
   for _ in 0..20 {
-    lines = accepted + [random_hint(edit rng, revision, ["require", "zero"])]
+    lines = accepted + [random_hint(edit rng, revision, words)]
     after = all_matches(revision, lines) else continue
     expect after + lines == before + lines  // The hints are there to be shown if it fails.
+    accepted = lines
+  }
+}
+
+// The value in the outermost hint of one kind about a field, and how far in its struct is.
+fn outermost(lines: [Text], word: Str, targets: [Text]) -> (Size, Text)? {
+  for depth, target in targets {
+    line = lines.first_where(each => each.starts_with("{word} {target} = ")) else continue
+    return (depth, line.cut_last(' ').1 else panic("it has spaces"))
+  }
+
+  none
+}
+
+// Lists the fields that lack a value that a hint gives them, or have one that no hint does.
+fn wrong_values(model: Model, lines: [Text], converter: Converter) -> List<Text> {
+  converter.entries.filter_map(entry => {
+    targets = names_of(model, converter.records.to, entry.target)
+    fixed = outermost(lines, "set", targets)
+    (fallback, recoded) =
+      (outermost(lines, "default", targets), outermost(lines, "recode", targets))
+    is_right = match entry.outcome {
+      :set(value) => fixed is some((depth, written))
+        and written == value.written
+        and [fallback, recoded].all(other => other is none or other is some((at, _)) and at > depth)
+      :filled(fill) => {
+        given = if fill.conversion.innermost() is :recode(rows, _) {
+          rows[0].to.written
+        } else {
+          ""
+        }
+
+        is_set_overruled = fixed is some((depth, _))
+          and ["pair", "default", "recode"].any(
+            word => outermost(lines, word, targets[..depth]) is not none
+          )
+        (fixed is none or is_set_overruled)
+          and fill.fallback?.written == fallback?.1
+          and given == (recoded?.1 else "")
+      }
+      :unfilled(_) => true
+    }
+
+    // A field that's converted whole would take no hint from the structs around it.
+    is_passed_over = entry.outcome is :filled(fill)
+      and fill.evidence != :hint
+      and lines.any(line => {
+        line.words().list() is ["set" | "default" | "recode", name, ..]
+          and targets.any(target => name.starts_with("{target}."))
+      })
+
+    if is_right and not is_passed_over { none } else { "{targets[0]}, in {lines}" }
+  })
+}
+
+test "a field gets the value of the outermost hint about it, and no other" (seed: u64) {
+  var rng = random.new(seed), accepted = List<Text>()
+  revision = random_revision(edit rng)
+  for _ in 0..30 {
+    var lines = copy accepted
+    hint = random_hint(edit rng, revision, ["set", "default", "recode", "pair", "skip", "zero"])
+    lines.insert(rng.below(lines.size + 1), hint)
+    converters = planned(revision, lines) else continue
+    expect converters.flat_map(each => wrong_values(revision, lines, each)) == []
     accepted = lines
   }
 }

@@ -284,3 +284,21 @@ test "how a type is written, and which way comes first, makes no difference to w
     """
   expect not checked_file(samples.families(old_fields, new_fields, shared)).contains("unfilled")
 }
+
+test "the code for a zeroed struct's values passes type checking, for any two types" {
+  from = each(awkward_types + ["*[2]Item", "[2]*Item", "**Item", "*Box[Item]"])
+  var old_fields = "Sure *Item\n", new_fields = "Sure Item\n"
+  var hinted = "zero T.Sure\ndefault Item.N = 1\n"
+  for at, to in awkward_types + ["[2]Item", "*[2]Item", "Box[Item]"] {
+    old_fields.add("A{at} *{from}; B{at} *Group\n")
+    new_fields.add("A{at} {to}; C{at} {to}\n")
+    hinted.add("zero T.B{at}\npair T.C{at} = T.B{at}.C\n")
+
+    // A pointer to one of these is never taken apart, so it takes no hint.
+    if from is not "Tree" | "Loop" { hinted.add("zero T.A{at}\n") }
+  }
+
+  declarations = "{awkward_declarations}\ntype Group struct \{ C {from} }"
+  expect checked_file(samples.families(old_fields, new_fields, declarations), hinted)
+    .contains("zeroItem(&dst.Sure)")
+}

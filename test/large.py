@@ -64,3 +64,17 @@ levels = 'import "large/both"\n' + struct("T500", ["Leaf both.Leaf"])
 levels += "".join(struct(f"T{n}", ["Leaf both.Leaf", f"A, B *T{n + 1}"]) for n in range(500))
 hints = "".join(f"require T{n}.{path}.Leaf.Need\n" for n in range(499) for path in ["A.B", "B.A"])
 check("500 levels of paths into a shared struct", levels, levels, "501 converters: 1501 filled, 0 ", hints)
+
+hints = "".join(f'set T{n}.New = "{n}"\nrecode T{n}.F0 = {n} -> 0 else keep\ndefault T{n}.F1 = {n}\n' for n in range(2000))
+check("2,000 structs with values", chain("*int64", "Old"), chain("*int32", "New"), "2000 converters: 44000 filled, 0 ", hints)
+
+
+def cities(first):
+    constants = "".join(f"const C{n} City = {first + n}\n" for n in range(10000))
+    return f"type City int32\n{constants}" + struct("T0", [f"F{n} City" for n in range(1000)])
+
+
+check("1,000 fields with 10,000 codes", cities(0), cities(0), "1 converter: 1000 filled, 0 ")
+rows = ", ".join(f"C{n} -> C{n}" for n in range(10000))
+hints = f"recode T0.F0 = {rows}\n" + "".join(f"recode T0.F{n} = C1 -> C1\n" for n in range(1, 1000))
+check("a table of 10,000 codes", cities(0), cities(1), "1 converter: 1000 filled, 0 ", hints)

@@ -4,8 +4,8 @@
 Each family is converted twice, with the same hints and the same values: once with its structs in a
 package that both revisions import, and once with a copy of them in each, which can only be converted
 field by field. The results have to be the same, and a required nil has to fail with its path in both.
-Only the shared structs that have a field with a `use`, `pair`, `skip` or `drop` somewhere inside them
-may get a converter.
+Only the shared structs that have a field with a hint other than a `require` somewhere inside them may
+get a converter.
 
 A number on the command line is the seed.
 """
@@ -19,6 +19,8 @@ from pathlib import Path
 FAMILIES = 200
 TRIALS = 20  # for each family
 WRAPPERS = ["", "", "*", "[]", "[]*", "[2]"]
+OPENING_HINTS = ["skip @.A", "drop @.B", "pair @.A = @.B", "pair @.B = @.B via negate", "set @.A = -1"]
+OPENING_HINTS.append("recode @.B = " + ", ".join(f"{n} -> {-n}" for n in range(0, 1000, 2)) + " else keep")
 
 rng = random.Random(int(sys.argv[1]) if len(sys.argv) > 1 else 1)
 structs = {}  # For each name, a dict from each field's name to its wrapper and its type.
@@ -56,7 +58,8 @@ for family in range(FAMILIES):
         hinted |= priced
     for name in [name for name in names if name not in unnamed]:
         if rng.random() < 0.15:
-            hints.append(rng.choice(["skip @.A", "drop @.B", "pair @.A = @.B", "pair @.B = @.B via negate"]).replace("@", name))
+            defaults = ["default @.P = -1"] if structs[name]["P"][0] == "*" else []
+            hints.append(rng.choice(OPENING_HINTS + defaults).replace("@", name))
             hinted.add(name)
         if rng.random() < 0.2:
             hints.append(f"require {name}.P")
