@@ -151,6 +151,12 @@ spec fn breaks_up_no_list(how: Conversion, is_item: Bool) -> Bool {
   }
 }
 
+// Whether the last step of a conversion recodes by just this table, or by none if there's none.
+pub spec fn follows(last: Conversion, recoding: Table?) -> Bool {
+  :recode(rows, kept) = last else return recoding is none
+  recoding is some(given) and rows == given.rows and (kept is not none) == given.keeps_unlisted
+}
+
 spec fn has_no_layer(model: Model, id: TypeId) -> Bool {
   model.types.get(id)?.shape is not some(:pointer(_) | :slice(_) | :array(_))
 }
@@ -240,8 +246,8 @@ pub fn find(
   claim if succeeds and rules.absence == :is_error { fails_on_every_nil(model, from, result) }
   claim if succeeds { breaks_up_no_list(result, is_item) }
   claim if succeeds and rules.is_opened { not ends_in(result, :assign) }
-  claim if succeeds and rules.recoding is not none and rules.functions.is_empty() {
-    result.innermost() is :recode(_, _)
+  claim if succeeds and (rules.recoding is none or rules.functions.is_empty()) {
+    follows(result.innermost(), rules.recoding)
   }
 
   claim if must_convert(model, from, to, rules, is_item) { succeeds }

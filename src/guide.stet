@@ -186,6 +186,7 @@ pub fn Guide.enter_matches(edit self, model: Model, hints: [Hint], decisions: [D
   proved require @counts_only_marks(model, hints)
   claim if succeeds { @counts_fairly(model, hints, decisions) }
   claim if succeeds { @knows_absences(model, hints, decisions) }
+  claim if succeeds { @has_only_hinted_values(model, hints) }
 
   @enter_values(model, hints, decisions)
   @enter_absences(model, hints, decisions)

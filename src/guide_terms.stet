@@ -175,3 +175,52 @@ pub spec fn is_set_to(
       and values.stands_for(literal, model.to_constants, value)
   }
 }
+
+// Whether a `default` hint names this field and this value.
+pub spec fn is_default_of(
+  model: Model,
+  hints: [Hint],
+  top: TypeId,
+  target: [Size],
+  value: Constant,
+) -> Bool {
+  opaque
+  any hint in hints {
+    hint.advice is :fallback(name, literal)
+      and names(model, top, name, target)
+      and values.stands_for(literal, model.to_constants, value)
+  }
+}
+
+// Whether a `recode` hint names this field, lists just these rows, and keeps the rest just if
+// `keeps`.
+pub spec fn is_table_of(
+  model: Model,
+  hints: [Hint],
+  top: TypeId,
+  target: [Size],
+  rows: [Row],
+  keeps: Bool,
+) -> Bool {
+  opaque
+  any hint in hints {
+    hint.advice is :recode(recode)
+      and names(model, top, recode.target, target)
+      and recode.keeps_unlisted == keeps
+      and lists_rows(model, recode, rows)
+  }
+}
+
+spec fn lists_rows(model: Model, recode: Recode, rows: [Row]) -> Bool {
+  rows.size == recode.replacements.size and every at, row in rows {
+    values.stands_for(recode.replacements[at].from, model.from_constants, row.from)
+      and values.stands_for(recode.replacements[at].to, model.to_constants, row.to)
+  }
+}
+
+pub spec fn Guide.has_only_hinted_values(self, model: Model, hints: [Hint]) -> Bool {
+  (every target, value in @defaults { is_default_of(model, hints, @records.to, target, value) })
+    and every target, given in @tables {
+      is_table_of(model, hints, @records.to, target, given.rows, given.keeps_unlisted)
+    }
+}

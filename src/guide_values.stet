@@ -21,16 +21,25 @@ fn Guide.has_outer_hint(self, mark: Mark) -> Bool {
 fn Guide.enter_values(edit self, model: Model, hints: [Hint], decisions: [Decision]) {
   proved require @counts_fairly(model, hints, decisions)
   claim if succeeds { @counts_fairly(model, hints, decisions) }
+  claim if succeeds { @has_only_hinted_values(model, hints) }
 
+  @defaults = Map()
+  @tables = Map()
   choices = Map.of(decisions, decision => (decision.target.route, decision.choice))
   for group in groups_around(choices.keys()) {
+    invariant @counts_fairly(model, hints, decisions) and @has_only_hinted_values(model, hints)
+
     for hint in hints {
+      invariant @counts_fairly(model, hints, decisions) and @has_only_hinted_values(model, hints)
+
       if hint.advice is not :fallback(_, _) | :recode(_) { continue }
       name = hint.advice.target() else panic("both name a target")
       if not names_group(model, @records.to, group, name) { continue }
       mark = follow(model, @records.to, group, name, hint.line)
       choice = choices.get(mark.path.route) else continue
       if choice is :skipped | :set(_) and not @has_outer_hint(mark) { continue }
+      prove names(model, @records.to, name, mark.path.route)
+      prove names_decided(model, @records.to, hint, decisions)
       if hint.advice is :fallback(_, literal) { @enter_default(model, literal, mark, choice) }
       if hint.advice is :recode(recode) { @enter_recode(model, recode, mark, choice) }
       @lines_used.add(hint.line)
@@ -84,6 +93,10 @@ fn check_replacements(model: Model, recode: Recode, mark: Mark) {
 }
 
 fn table_for(model: Model, recode: Recode, mark: Mark, source: FieldPath) -> Table {
+  claim if succeeds {
+    lists_rows(model, recode, result.rows) and result.keeps_unlisted == recode.keeps_unlisted
+  }
+
   from = scalar_type(model, source, mark.line)
   to = scalar_type(model, mark.path, mark.line)
   rows = recode.replacements.map(each => Row {
@@ -106,6 +119,10 @@ fn table_for(model: Model, recode: Recode, mark: Mark, source: FieldPath) -> Tab
 // The value that a hint gives the target at `mark`.
 fn new_value(model: Model, mark: Mark, literal: Literal) -> Constant {
   claim if succeeds { values.stands_for(literal, model.to_constants, result) }
+  claim if succeeds {
+    values.scalar_in(model, mark.path.type_id()) is some(id)
+      and values.holds(model.shape(id), result.value)
+  }
 
   id = scalar_type(model, mark.path, mark.line)
   if id != mark.path.type_id() and not model.types[id].is_nameable {

@@ -61,6 +61,8 @@ pub fn pair_fields(
   // **No `require` is missed, and no nil becomes a zero without a `zero` that names its field.**
   claim if succeeds { result.guide.knows_absences(model, hints, result.decisions) }
 
+  claim if succeeds { result.guide.has_only_hinted_values(model, hints) }
+
   var pairing = Pairing { records, guide: Guide(model, hints, opened, records) }
   pairing.pair_alone(model, hints, FieldPath {}, FieldPath {})
   pairing.guide.check_obeyed(model, hints, pairing.decisions)

@@ -1,6 +1,6 @@
 // Settles what becomes of every field. The code and the report are both written from this plan.
 import ./codes { Change }
-import ./conversions { Conversion, Refusal }
+import ./conversions { Conversion, Refusal, Row }
 import ./evidence { Evidence }
 import ./groups { Made }
 import ./guide { Guide }
@@ -73,6 +73,32 @@ spec fn guesses_nothing(model: Model, hints: [Hint], converter: Converter) -> Bo
   }
 }
 
+// Whether each value, default and table is one that a hint gives for its field.
+spec fn invents_no_value(model: Model, hints: [Hint], converter: Converter) -> Bool {
+  opaque
+  every entry in converter.entries { has_hinted_values(model, hints, converter.records.to, entry) }
+}
+
+spec fn has_hinted_values(model: Model, hints: [Hint], top: TypeId, entry: Entry) -> Bool {
+  target = entry.target.route
+  match entry.outcome {
+    :set(value) => guide.is_set_to(model, hints, top, target, value)
+    :filled(fill) => (if fill.fallback is some(value) {
+      guide.is_default_of(model, hints, top, target, value)
+    } else {
+      true
+    })
+      and every rows: List<Row> {
+        every kept: Conversion? {
+          if conversions.ends_in(fill.conversion, :recode(rows, kept)) {
+            guide.is_table_of(model, hints, top, target, rows, keeps: kept is not none)
+          }
+        }
+      }
+    :unfilled(_) => true
+  }
+}
+
 // Plans a converter for each of `roots`, and then for each pair of structs that those need.
 pub fn plan(model: Model, hints: [Hint], roots: [RecordPair]) -> Plan {
   proved require hints.all_distinct(hint => hint.line)
@@ -89,6 +115,12 @@ pub fn plan(model: Model, hints: [Hint], roots: [RecordPair]) -> Plan {
   // **No tie is broken.**
   claim if succeeds {
     every converter in result.converters { guesses_nothing(model, hints, converter) }
+  }
+
+  // **A field gets a value only from a hint that names both, and keeps an unlisted code only if its
+  // hint says so.**
+  claim if succeeds {
+    every converter in result.converters { invents_no_value(model, hints, converter) }
   }
 
   // **Each struct that's asked for or nested has exactly one converter.**
@@ -125,6 +157,7 @@ pub fn plan(model: Model, hints: [Hint], roots: [RecordPair]) -> Plan {
     }
 
     invariant every converter in converters { guesses_nothing(model, hints, converter) }
+    invariant every converter in converters { invents_no_value(model, hints, converter) }
     invariant every root in roots { wanted.has(root) }
     invariant every at, converter in converters { converter.records == wanted[at] }
     invariant every converter in converters {
@@ -137,6 +170,7 @@ pub fn plan(model: Model, hints: [Hint], roots: [RecordPair]) -> Plan {
 
     next = wanted[converters.size]
     converter = plan_converter(model, next, pairing.pair_fields(model, hints, opened, next))
+    prove invents_no_value(model, hints, converter)
     spec earlier = wanted
     for at, entry in converter.entries {
       invariant earlier.is_prefix_of(wanted) and wanted.all_distinct(records => records)
@@ -320,6 +354,21 @@ fn plan_converter(model: Model, records: RecordPair, paired: Pairing) -> Convert
         decision.target.route == entry.target.route
           and decision.choice == :paired(fill.source, fill.evidence)
       }
+    }
+  }
+
+  // **A field has just the value, the default and the table that were found for it.**
+  claim every entry in result.entries {
+    match entry.outcome {
+      :set(value) => any decision in paired.decisions {
+        decision.target.route == entry.target.route and decision.choice == :set(value)
+      }
+      :filled(fill) => fill.fallback == paired.guide.defaults.get(entry.target.route)
+        and conversions.follows(
+          fill.conversion.innermost(),
+          paired.guide.tables.get(entry.target.route),
+        )
+      :unfilled(_) => true
     }
   }
 
