@@ -9,6 +9,9 @@
 - Does a `default` or a `recode` on an outer struct overrule a `set` on a nested one? It does, so the
   field is matched there, although those hints otherwise change no match. It doesn't overrule a
   `skip`, and is an error for having no match.
+- Is a source "in a missing group" if its target's group is nil whenever that happens? It is if a
+  path takes the group apart, so `default NFe.Entrega.CEP` is accepted though it may never be given.
+  It isn't in the group's own converter, so `default Local.CEP` is an error there.
 - Should an optional group stay nil when its partner is missing, if a `pair` also fills it from
   outside that partner? It's made, or the paired value would be lost.
 
@@ -99,11 +102,14 @@ there's no limit on the depth.
   by a path. It isn't applied to what a function of mine returns.
 - A `default` or a `recode` with a path takes the groups on that path apart, as a `zero` does.
 - A `default` looks at each pointer that leads to its source, and my function isn't called for a nil.
-- A struct that a `zero` leaves empty still gets what's set or defaulted in it. Otherwise a `default`
-  only counts the optional groups that are taken apart, and not one around its own converter.
-- An optional group with a value inside it is made when its partner is there, unless it has to stay
-  nil to show that some other group is missing. It never causes a group around it to be made.
+- A struct that a `zero` leaves empty still gets what's set or defaulted in it, so a `default` is
+  accepted for any matched field of that struct.
+- An optional group with a value inside it is made when its partner is there, unless it's also filled
+  from outside that partner, or has to stay nil to show that a group in the partner is missing. A
+  group that only `set` hints fill is still left out if an optional group around it is nil.
 - A `recode` and a `via` by different paths are no error, and the one on the outer struct wins.
+- A `recode` is accepted even if a `set` or a `skip` on an outer struct overrules it everywhere. A
+  `default` isn't, since it has no match.
 - A `recode` has to suit the source in every place where it isn't overruled, or one of the sources
   of a tie. A nil that a `zero` allows becomes a zero, and isn't recoded.
 - A package can't be named by one of its files, and the output's folder can't be a link to a family.

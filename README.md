@@ -59,7 +59,8 @@ chain takes some stack, so Go's limit on that allows a few million.
 **Renumbered codes are refused.** That's a match, also through pointers and lists, where an exported
 constant of the source's type has a namesake of the target's type with another value. The report
 gives the first by name, as in `Terceiros was 2 and is now 3`. A `recode` or a function of yours
-settles it. A code that has no constant, or whose constant was renamed, is still carried over by value.
+settles it, and a list needs the function. A code that has no constant, or whose constant was
+renamed, is still carried over by value.
 
 ## Hints
 Write one to a line, naming fields as the report does. `#` starts a comment. A path may go through
@@ -82,9 +83,10 @@ nested structs, as in `NFe.Ide.DEmi`. A hint that's mistaken or applies to nothi
 `f` is yours, in the output package: a `func(A) B` or a `func(A) (B, error)`. It may be for what
 the fields point to or list. A nil in a required field fails the conversion before `f` is called.
 
-A struct that's the same type on both sides is assigned whole, unless a `use`, `pair`, `skip` or
-`drop` would apply to a field in it, at any depth. Then it gets a converter like any other. If it
-has a field that the output package can't reach, that's an error, unless `f` takes the struct.
+A struct that's the same type on both sides is assigned whole, unless a hint other than a
+`require` or a `zero` would apply to a field in it, at any depth. Then it gets a converter like any
+other. If it has a field that the output package can't reach, that's an error, unless `f` takes the
+struct.
 
 A `require` is also checked inside whatever is assigned whole or given to `f`, at any depth of
 structs, pointers and lists. That comes first, takes nothing apart and changes nothing in the
@@ -102,12 +104,39 @@ It's also an error if a field would be filled without its hint. Say that you `us
 function for `Money`, and one `Money` has moved into a group, so that its fields are matched one by
 one. Then pair it yourself, as in `pair NFe.Total.Frete = NFe.Frete`.
 
+### Values
+    set NFe.Versao = "4.00"
+    default Ide.Serie = 1
+    recode Transp.ModFrete = 2 -> Terceiros, 3 -> 2 else keep
+
+Each of these names a new field that's a string, a number or a bool, or a pointer to one. A value is
+a string in double quotes with Go's escapes, a whole decimal number, `true`, `false`, or the name of
+an exported constant in that side's family. It's an error if its field can't hold it exactly on both
+32-bit and 64-bit machines, or if it's a constant of another type. No two results share a pointer to
+a value.
+
+- A `set` field counts as filled, and has a line in the report. Any other hint that names it by the
+  same path is an error.
+- A `default` lets an optional source fill a required field. An empty or zero source isn't missing.
+  It overrules a `zero`, but a `require` still fails. The field needs a match whose source could be
+  missing.
+- A `recode` replaces all values at once, so codes may be swapped. Its source may be any of the same
+  kinds, such as a number for a string. An unlisted value gives an error such as
+  `Transp.ModFrete: 7 isn't listed`. With `else keep` it's converted with the usual checks, so the
+  types have to convert. A `recode` overrules a `use`, and can't go with a `via`.
+
+A field may have a `pair`, a `default` and a `recode` together, and the default isn't recoded. A
+`default` or a `recode` changes no match and settles no tie.
+
+An optional group stays nil when its partner, or every group that it's filled from, is missing,
+whatever is set or defaulted inside it. One with no partner that only `set` hints fill is always made.
+
 ## What's proved
 The code and the report are both written from a plan, which has a part for each pair of structs.
 
 **Nothing is left out.** Each struct that you name gets exactly one part, and so does each nested
 pair of structs that's left to a converter. In each part, every destination field has exactly one
-entry, which is filled or unfilled, and every source field is read or listed as dropped.
+entry, which is filled, set or unfilled, and every source field is read or listed as dropped.
 
 **No tie is broken.** A field is filled only from a source that a `pair` hint names, or that won a
 round. A match wins only if every rival that scores as well has gone to a better match of its own,
@@ -117,15 +146,28 @@ and that the order of the fields makes no difference, are only tested.
 
 **Nothing is lost.** No planned conversion changes a number, leaves out items of a list or makes each
 item a list of its own. An integer is range-checked at just the ends that it could pass, on 32-bit
-and 64-bit machines. Your own functions are trusted. A nil pointer doesn't become a zero unless a
-`zero` hint names it. If a source is in an optional group that no hint settles, its target is a
-pointer or a list, or is in an optional group that's filled only from the source's. That the code
-leaves such a group nil when the source's is missing is only tested.
+and 64-bit machines. Your own functions and tables are trusted. A nil pointer doesn't become a zero
+unless a `zero` hint names it or its target has a default. If a source is in an optional group that
+no hint settles, its target has a default, is a pointer or a list, or is in an optional group that's
+filled only from the source's. No such group is made for a value's sake while the source's could be
+missing. That the code then leaves the group nil, or gives the default, is only tested.
+
+**No value is made up.** Each planned value, default and table is one that a hint gives for that very
+field, and a table keeps unlisted values just if its hint says `else keep`. An integer is accepted
+just if its type holds it on 32-bit and 64-bit machines, and a constant only if it has no type or
+that one. Only tested are: reading values, which ones a float holds, that no hint's value is passed
+over, which hint wins, which groups are made, and the Go code that gives a value, including that a
+default never replaces one that's there.
+
+**No renumbered code is carried over unasked.** A field whose source has one is only filled by a
+`recode` or a function of yours. Reading each type's constants from Go, which one the report names,
+and that this changes no pairing are only tested.
 
 **What's safe is converted.** A pair of fields is filled if its types are among those that convert, as
-listed above, if the output package can name them, and if no missing group would be lost. That
-assumes that the pairing decided the field once, and not a group around it too, which is only tested.
-So is working out which types the output package can name.
+listed above, if the output package can name them, if no missing group would be lost, and if no code
+is renumbered. That assumes that the pairing decided the field once, and not a group around it too,
+which is only tested. So is working out which types the output package can name, and that a `recode`
+or a function settles a renumbered code.
 
 **A required nil fails.** Each `require` and `zero` is found, for the pointer that it names, in every
 group that has a match inside it. A required field's planned conversion fails on a nil in any of its
@@ -133,22 +175,26 @@ layers, even if a function of yours takes it. Which hint wins, if a `require` an
 field, is only tested. So are the checks that are made inside a struct that's passed on whole, and
 that they change nothing in the report.
 
-**A shared struct isn't copied against a hint.** Once a `use`, `pair`, `skip` or `drop` is found to
-apply to a struct's own fields, every struct, pointer and list that holds it at any depth is marked,
-and nothing that's marked is assigned whole. Finding the structs that it applies to, handing the
-marks to each converter, and that no other struct is marked, are only tested.
+**A shared struct isn't copied against a hint.** Once a hint other than a `require` or a `zero` is
+found to apply to a struct's own fields, every struct, pointer and list that holds it at any depth is
+marked, and nothing that's marked is assigned whole. Finding the structs that it applies to, handing
+the marks to each converter, and that no other struct is marked, are only tested.
 
 **The planned checks are written.** Each converter's function has the text of its range checks and nil
 checks, and of the lines that pass on an error from a nested converter or a function of yours. That
 includes the checks on a required group that's taken apart, and on a required field inside a group
-that isn't. The proof is about the text. That each check stands in the right place and does in Go
-what it should, and the assignments between the checks, are only tested.
+that isn't. It also includes a case for each value in a table, and the error for any other. The proof
+is about the text. That each check stands in the right place and does in Go what it should, the
+assignments between the checks, and the test for a nil before a function whose field has a default,
+are only tested.
 
 **A hint that applies to nothing is an error.** If the hints are accepted, then in some converter
-each `skip`, `drop` and `pair` names a field that was set aside for a hint, each `require` and
-`zero` names a pointer that has a match or has one inside it, and each `use` names a function that
-could convert a match. A `require` may instead name a pointer that's inside a match, and that this
-match passes it on whole is only tested. That a good hint is accepted, and that a `skip`, `drop`,
+each `skip`, `set`, `drop` and `pair` names a field that was marked for a hint, each `default` and
+`recode` names one that has a match or is skipped or set, each `require` and `zero` names a pointer
+that has a match or has one inside it, and each `use` names a function that could convert a match. A
+`require` may instead name a pointer that's inside a match, and that this match passes it on whole is
+only tested. So is that a default's source could be missing, and that a skipped or set field only
+counts for a `recode` that's overruled. That a good hint is accepted, and that a `skip`, `drop`,
 `pair` or `use` is then obeyed, are only tested.
 
 **Your files are safe.** The tool saves only the plan's code, as Go formatted it, just after its type
@@ -165,7 +211,8 @@ The proofs are about runs that don't crash, and take the types as they were read
   test/output.sh compares the names that are accepted for the output with those that Go builds.
 - That no match goes against a hint about the structs around it is checked on every run.
   src/random_hints.tests tries that with random hints on structs that stay, move or hold themselves,
-  and tests that a `require` or a `zero` changes no match.
+  and tests that a `require`, a `zero`, a `default` or a `recode` changes no match, and that each
+  field gets the value of the outermost hint about it.
 - Reading types from Go, parsing hints and writing the report are only tested.
 - src/plan.tests plans random families with their fields in two orders, and with two fields that
   nothing tells apart.
@@ -173,6 +220,8 @@ The proofs are about runs that don't crash, and take the types as they were read
   with a nil in each kind of required place, and on random revisions. Those have `pair`, `require`
   and `zero` hints, values near every limit, and a mix of nil and set pointers. The report, the errors
   and the values that arrive are all compared with what the rules say.
+- test/values.py runs the code for random families with `set`, `default` and `recode` hints, by short
+  and long paths, and compares the results with a model of the rules.
 - test/shared.py converts random families with their structs shared and with a copy on each side,
   and compares the results under every kind of hint but `zero`.
 - That a cycle is an error, and that nothing else is taken for one, is only tested. test/graphs.py
