@@ -280,9 +280,7 @@ fn Code.list_cases(edit self, model: Model, rows: [Row], dst: Place, src: Place)
   claim every row in rows { adds(old @body, @body, checks.recodes(row)) }
 
   @line("switch {src.code} \{")
-  for at, row in rows {
-    invariant every done in rows[..at] { adds(old @body, @body, checks.recodes(done)) }
-
+  for row in rows {
     @imports.extend(row.from.imports)
     @line("case {row.from.spelling}:")
     @give(model, dst, row.to)
