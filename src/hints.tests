@@ -58,3 +58,12 @@ test "a recode clashes with a via, a set or another recode, but not with a plain
   expect parse(each("{recode}\n{other}", "{other}\n{recode}")) fails HintError { line: 2, .. }
   expect parse("{recode}\npair A.B = C.D").size == 2
 }
+
+const pieces: List<Text> = [
+  "\"", "\\", "é", "#", "=", ",", "->", "-", " ", "0", "u", "x", "A", "else", "keep", "\r",
+]
+
+test "any mix of signs, quotes and escapes is one hint or an error on its line" (picks: List<u8>) {
+  rest = picks.map(pick => pieces[pick % pieces.size]).join("")
+  expect (parse("{each("set", "recode")} A.B = {rest}").size catch e { e.line }) == 1
+}
