@@ -6,8 +6,8 @@
   type has a name of its own.
 - Is a nil slice missing, for a `default` on a field that a function of mine fills? It is, and an
   empty one isn't. A nil map or interface isn't, since no hint looks into those.
-- Does a `default` or a `recode` on an outer struct overrule a `set` on a nested one? It does, so the
-  field is matched there, although those hints otherwise change no match. It doesn't overrule a
+- Does a `default` or a `recode` on an outer struct overrule a `set` on a nested one? It does, so
+  the field is matched there, although those hints otherwise change no match. It doesn't overrule a
   `skip`, and is an error for having no match.
 - Is a source "in a missing group" if its target's group is nil whenever that happens? It is if a
   path takes the group apart, so `default NFe.Entrega.CEP` is accepted though it may never be given.
@@ -58,8 +58,8 @@ there's no limit on the depth.
 - A cycle's path ends where a converter or a check is called on a value that it's still in. So it
   can go past the pointer that closes the cycle, as when that leads to a group that a hint takes
   apart.
-- A cycle is an error even if only the check for a `require` follows it, inside a value that's passed
-  on whole.
+- A cycle is an error even if only the check for a `require` follows it, inside a value that's
+  passed on whole.
 - A `require` is an error inside a struct that holds itself and that the output package can't name,
   such as an unexported list node.
 - A nil list stays nil, and an empty one stays empty. A new optional group is always made if it's
@@ -101,12 +101,14 @@ there's no limit on the depth.
 - A `set` reaches into a new group with no partner as far as a moved field is looked for, or further
   by a path. It isn't applied to what a function of mine returns.
 - A `default` or a `recode` with a path takes the groups on that path apart, as a `zero` does.
-- A `default` looks at each pointer that leads to its source, and my function isn't called for a nil.
+- A `default` looks at each pointer that leads to its source, and my function isn't called for a
+  nil.
 - A struct that a `zero` leaves empty still gets what's set or defaulted in it, so a `default` is
   accepted for any matched field of that struct.
-- An optional group with a value inside it is made when its partner is there, unless it's also filled
-  from outside that partner, or has to stay nil to show that a group in the partner is missing. A
-  group that only `set` hints fill is still left out if an optional group around it is nil.
+- An optional group with a value inside it is made when its partner is there, unless it's also
+  filled from outside that partner, or has to stay nil to show that a group in the partner is
+  missing. A group that only `set` hints fill is still left out if an optional group around it is
+  nil.
 - A `recode` and a `via` by different paths are no error, and the one on the outer struct wins.
 - A `recode` is accepted even if a `set` or a `skip` on an outer struct overrules it everywhere. A
   `default` isn't, since it has no match.

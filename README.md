@@ -95,10 +95,10 @@ report. A `zero` doesn't apply there.
 **No hint looks into a map, an interface, a struct of the standard library or a field that the
 output package can't reach.** What's in those is carried over as it is.
 
-A `use` has to suit the types of some match. A `require` or a `zero` has to name a pointer, or a list
-with pointers among its layers, and that field or one inside it has to have a match. A match counts
-even if it's refused or too close to call, and one converter is enough. For a `require`, so is one
-place where it's checked inside something that's passed on whole.
+A `use` has to suit the types of some match. A `require` or a `zero` has to name a pointer, or a
+list with pointers among its layers, and that field or one inside it has to have a match. A match
+counts even if it's refused or too close to call, and one converter is enough. For a `require`, so
+is one place where it's checked inside something that's passed on whole.
 
 It's also an error if a field would be filled without its hint. Say that you `use` a
 function for `Money`, and one `Money` has moved into a group, so that its fields are matched one by
@@ -129,7 +129,8 @@ A field may have a `pair`, a `default` and a `recode` together, and the default 
 `default` or a `recode` changes no match and settles no tie.
 
 An optional group stays nil when its partner, or every group that it's filled from, is missing,
-whatever is set or defaulted inside it. One with no partner that only `set` hints fill is always made.
+whatever is set or defaulted inside it. One with no partner that only `set` hints fill is always
+made.
 
 ## What's proved
 The code and the report are both written from a plan, which has a part for each pair of structs.
@@ -144,62 +145,62 @@ and one that outscores all of its rivals always wins. The index that finds rival
 comparing every two fields would find. The scores themselves, which fields take part in each round,
 and that the order of the fields makes no difference, are only tested.
 
-**Nothing is lost.** No planned conversion changes a number, leaves out items of a list or makes each
-item a list of its own. An integer is range-checked at just the ends that it could pass, on 32-bit
-and 64-bit machines. Your own functions and tables are trusted. A nil pointer doesn't become a zero
-unless a `zero` hint names it or its target has a default. If a source is in an optional group that
-no hint settles, its target has a default, is a pointer or a list, or is in an optional group that's
-filled only from the source's. No such group is made for a value's sake while the source's could be
-missing. That the code then leaves the group nil, or gives the default, is only tested.
+**Nothing is lost.** No planned conversion changes a number, leaves out items of a list or makes
+each item a list of its own. An integer is range-checked at just the ends that it could pass, on
+32-bit and 64-bit machines. Your own functions and tables are trusted. A nil pointer doesn't become
+a zero unless a `zero` hint names it or its target has a default. If a source is in an optional
+group that no hint settles, its target has a default, is a pointer or a list, or is in an optional
+group that's filled only from the source's. No such group is made for a value's sake while the
+source's is missing. That the code then leaves the group nil, or gives the default, is only tested.
 
-**No value is made up.** Each planned value, default and table is one that a hint gives for that very
-field, and a table keeps unlisted values just if its hint says `else keep`. An integer is accepted
-just if its type holds it on 32-bit and 64-bit machines, and a constant only if it has no type or
-that one. Only tested are: reading values, which ones a float holds, that no hint's value is passed
-over, which hint wins, which groups are made, and the Go code that gives a value, including that a
-default never replaces one that's there.
+**No value is made up.** Each planned value, default and table is one that a hint gives for that
+very field, and a table keeps unlisted values just if its hint says `else keep`. An integer is
+accepted just if its type holds it on 32-bit and 64-bit machines, and a constant only if it has no
+type or that one. Only tested are: reading values, which ones a float holds, that no hint's value is
+passed over, which hint wins, which groups are made, and the Go code that gives a value, including
+that a default never replaces one that's there.
 
 **No renumbered code is carried over unasked.** A field whose source has one is only filled by a
 `recode` or a function of yours. Reading each type's constants from Go, which one the report names,
 and that this changes no pairing are only tested.
 
-**What's safe is converted.** A pair of fields is filled if its types are among those that convert, as
-listed above, if the output package can name them, if no missing group would be lost, and if no code
-is renumbered. That assumes that the pairing decided the field once, and not a group around it too,
-which is only tested. So is working out which types the output package can name, and that a `recode`
-or a function settles a renumbered code.
+**What's safe is converted.** A pair of fields is filled if its types are among those that convert,
+as listed above, if the output package can name them, if no missing group would be lost, and if no
+code is renumbered. That assumes that the pairing decided the field once, and not a group around it
+too, which is only tested. So is working out which types the output package can name, and that a
+`recode` or a function settles a renumbered code.
 
-**A required nil fails.** Each `require` and `zero` is found, for the pointer that it names, in every
-group that has a match inside it. A required field's planned conversion fails on a nil in any of its
-layers, even if a function of yours takes it. Which hint wins, if a `require` and a `zero` name one
-field, is only tested. So are the checks that are made inside a struct that's passed on whole, and
-that they change nothing in the report.
+**A required nil fails.** Each `require` and `zero` is found, for the pointer that it names, in
+every group that has a match inside it. A required field's planned conversion fails on a nil in any
+of its layers, even if a function of yours takes it. Which hint wins, if a `require` and a `zero`
+name one field, is only tested. So are the checks that are made inside a struct that's passed on
+whole, and that they change nothing in the report.
 
 **A shared struct isn't copied against a hint.** Once a hint other than a `require` or a `zero` is
-found to apply to a struct's own fields, every struct, pointer and list that holds it at any depth is
-marked, and nothing that's marked is assigned whole. Finding the structs that it applies to, handing
-the marks to each converter, and that no other struct is marked, are only tested.
+found to apply to a struct's own fields, every struct, pointer and list that holds it at any depth
+is marked, and nothing that's marked is assigned whole. Finding the structs that it applies to,
+handing the marks to each converter, and that no other struct is marked, are only tested.
 
-**The planned checks are written.** Each converter's function has the text of its range checks and nil
-checks, and of the lines that pass on an error from a nested converter or a function of yours. That
-includes the checks on a required group that's taken apart, and on a required field inside a group
-that isn't. It also includes a case for each value in a table, and the error for any other. The proof
-is about the text. That each check stands in the right place and does in Go what it should, the
-assignments between the checks, and the test for a nil before a function whose field has a default,
-are only tested.
+**The planned checks are written.** Each converter's function has the text of its range checks and
+nil checks, and of the lines that pass on an error from a nested converter or a function of yours.
+That includes the checks on a required group that's taken apart, and on a required field inside a
+group that isn't. It also includes a case for each value in a table, and the error for any other.
+The proof is about the text. That each check stands in the right place and does in Go what it
+should, the assignments between the checks, and the test for a nil before a function whose field has
+a default, are only tested.
 
 **A hint that applies to nothing is an error.** If the hints are accepted, then in some converter
 each `skip`, `set`, `drop` and `pair` names a field that was marked for a hint, each `default` and
 `recode` names one that has a match or is skipped or set, each `require` and `zero` names a pointer
 that has a match or has one inside it, and each `use` names a function that could convert a match. A
-`require` may instead name a pointer that's inside a match, and that this match passes it on whole is
-only tested. So is that a default's source could be missing, and that a skipped or set field only
+`require` may instead name a pointer that's inside a match, and that this match passes it on whole
+is only tested. So is that a default's source could be missing, and that a skipped or set field only
 counts for a `recode` that's overruled. That a good hint is accepted, and that a `skip`, `drop`,
 `pair` or `use` is then obeyed, are only tested.
 
-**Your files are safe.** The tool saves only the plan's code, as Go formatted it, just after its type
-check has passed. It saves only where it has just found no file, or one that starts with the tool's
-own "Code generated" line. The type check itself is only tested.
+**Your files are safe.** The tool saves only the plan's code, as Go formatted it, just after its
+type check has passed. It saves only where it has just found no file, or one that starts with the
+tool's own "Code generated" line. The type check itself is only tested.
 
 The proofs are about runs that don't crash, and take the types as they were read from Go.
 
@@ -218,15 +219,15 @@ The proofs are about runs that don't crash, and take the types as they were read
   nothing tells apart.
 - The scripts in test/ run the generated code: for every pair of integer types around every limit,
   with a nil in each kind of required place, and on random revisions. Those have `pair`, `require`
-  and `zero` hints, values near every limit, and a mix of nil and set pointers. The report, the errors
-  and the values that arrive are all compared with what the rules say.
-- test/values.py runs the code for random families with `set`, `default` and `recode` hints, by short
-  and long paths, and compares the results with a model of the rules.
+  and `zero` hints, values near every limit, and a mix of nil and set pointers. The report, the
+  errors and the values that arrive are all compared with what the rules say.
+- test/values.py runs the code for random families with `set`, `default` and `recode` hints, by
+  short and long paths, and compares the results with a model of the rules.
 - test/shared.py converts random families with their structs shared and with a copy on each side,
   and compares the results under every kind of hint but `zero`.
 - That a cycle is an error, and that nothing else is taken for one, is only tested. test/graphs.py
   runs the generated code on random graphs, and test/cycles.sh on 100,000 links and from several
   goroutines at once.
-- A family of 2,000 structs and 44,000 fields takes a few seconds. But a group that a hint takes apart
-  is written out in place, so hints with long paths on ten or more nested levels can take minutes.
-  So are the checks inside a struct that the output package can't name.
+- A family of 2,000 structs and 44,000 fields takes a few seconds. But a group that a hint takes
+  apart is written out in place, so hints with long paths on ten or more nested levels can take
+  minutes. So are the checks inside a struct that the output package can't name.

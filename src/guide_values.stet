@@ -108,7 +108,8 @@ fn table_for(model: Model, recode: Recode, mark: Mark, source: FieldPath) -> Tab
     _ = conversions.find(model, from, to, Rules {}) catch refusal {
       fail HintError {
         line: mark.line,
-        message: "else keep can't carry {model.label(from)} over to {model.label(to)}: {refusal.explanation}",
+        message: "else keep can't carry {model.label(from)} over to {model.label(to)}: "
+          + refusal.explanation,
       }
     }
   }

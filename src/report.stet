@@ -73,7 +73,8 @@ fn explain(model: Model, converter: Converter, target: FieldPath, gap: Gap) -> T
     :skipped => hinted
     :too_close(sources) => "too close to call: {explain_tie(model, converter, target, sources)}"
     :refused(source, refusal) => "{refused(model, from, target, source)}: {refusal.explanation}"
-    :renumbered(source, change) => "{refused(model, from, target, source)}: {change.name} was {change.before} and is now {change.after}"
+    :renumbered(source, change) => refused(model, from, target, source)
+      + ": {change.name} was {change.before} and is now {change.after}"
   }
 }
 
