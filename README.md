@@ -60,7 +60,7 @@ chain takes some stack, so Go's limit on that allows a few million.
 constant of the source's type has a namesake of the target's type with another value. The report
 gives the first by name, as in `Terceiros was 2 and is now 3`. A `recode` or a function of yours
 settles it, and a list needs the function. A code that has no constant, or whose constant was
-renamed, is still carried over by value.
+renamed, is still carried over by value. So is one between two plain types, such as `int` and `int`.
 
 ## Hints
 Write one to a line, naming fields as the report does. `#` starts a comment. A path may go through
