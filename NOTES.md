@@ -1,19 +1,13 @@
 # Notes
 
 ## Open questions about the spec
-- Do constants of a plain type, such as `const Versao string`, make codes of it? Not between two
-  plain types, or one such constant would have every string refused. They count if either field's
-  type has a name of its own.
-- Is a nil slice missing, for a `default` on a field that a function of mine fills? It is, and an
-  empty one isn't. A nil map or interface isn't, since no hint looks into those.
-- Does a `default` or a `recode` on an outer struct overrule a `set` on a nested one? It does, so
-  the field is matched there, although those hints otherwise change no match. It doesn't overrule a
-  `skip`, and is an error for having no match.
-- Is a source "in a missing group" if its target's group is nil whenever that happens? It is if a
-  path takes the group apart, so `default NFe.Entrega.CEP` is accepted though it may never be given.
-  It isn't in the group's own converter, so `default Local.CEP` is an error there.
-- Should an optional group stay nil when its partner is missing, if a `pair` also fills it from
-  outside that partner? It's made, or the paired value would be lost.
+- What if a list that fills an optional value has two or more items? The ticket doesn't say, and
+  keeping one would break rule 3. So the conversion fails, as in
+  `Det[2].Med: has 2 items, but only one fits`, even if the others are nil or equal.
+- Is a pointer to a list or to an array a single value? It isn't, so `[][]byte` still can't fill a
+  `*[]byte`.
+- May an old field's path go into a list that fills an optional group, as `drop NFe.Med.NLote` would?
+  It still can't, and `drop Med.NLote` names that field. A new field's path may go into the group.
 
 ## What must always hold
 1. Every field of my new structs is filled exactly once, or the report lists it as unfilled.
@@ -32,6 +26,8 @@
 10. A converter returns a result or an error, whatever cycles my data has.
 11. A value from a hint arrives exactly as I wrote it, and only where I asked: a default never
     replaces a value that's there, and an unlisted code never arrives without `else keep`.
+12. A list's item arrives in an optional value just as it would if the old field had held it
+    directly, and my hints about its fields are obeyed.
 
 Rules 8 and 9 stop at maps, interfaces, the standard library's structs and unreachable fields. Rule
 10 stops where Go's stack does: a chain or a cycle of many millions of links overflows it, and
@@ -43,7 +39,12 @@ there's no limit on the depth.
 - When a field's best match can't be converted, it's refused, and a weaker one doesn't replace it.
 - A moved field is looked for only in groups that found no partner, up to three groups down, and
   never in a list. It doesn't jump from one group to an unrelated one. A hint can go further, though
-  not into a list.
+  not into a list. So a list of structs needs a `pair` to fill an optional group at another depth.
+- A path into an optional group that a list fills, as in `set NFe.Med.CProdANVISA`, takes the item
+  apart like any optional group. The list may be empty whatever a `require` or a `zero` says of its
+  pointers, so its fields need targets that can show that.
+- If I have a function for a list and one for its item, the list's is called. It's called for an
+  empty list too, and may return the optional value or what that points to.
 - The fields of an embedded struct count as the outer struct's own when they're looked for as moved.
 - A group that's wholly unfilled or dropped gets one line in the report. Fields named `_` get none.
 - The report goes converter by converter. If a hint reads a field from inside a group that also has
@@ -98,11 +99,21 @@ there's no limit on the depth.
   package can't name.
 - A type's codes are the exported constants of that type in its own package and in the family's.
   Types that don't convert at all are refused for that, and not for being renumbered.
+- Constants of a plain type, such as `const Versao string`, are codes only if either field's type
+  has a name of its own.
 - A `set` reaches into a new group with no partner as far as a moved field is looked for, or further
   by a path. It isn't applied to what a function of mine returns.
 - A `default` or a `recode` with a path takes the groups on that path apart, as a `zero` does.
 - A `default` looks at each pointer that leads to its source, and my function isn't called for a
-  nil.
+  nil. If that function takes a whole slice, a nil one is missing and an empty one isn't. A nil map
+  or interface is never missing. If a list fills an optional value, an item that's nil is missing.
+- A `default` or a `recode` on an outer struct overrules a `set` on a nested one, so the field is
+  matched there. It doesn't overrule a `skip`, and is an error for having no match.
+- A source counts as in a missing group wherever a path takes that group apart, so
+  `default NFe.Entrega.CEP` is accepted even if its target's group is nil whenever it's missing. It
+  doesn't in the group's own converter, so `default Local.CEP` is an error there.
+- An optional group that a `pair` fills from outside its partner is made even if the partner is
+  missing.
 - A struct that a `zero` leaves empty still gets what's set or defaulted in it, so a `default` is
   accepted for any matched field of that struct.
 - An optional group with a value inside it is made when its partner is there, unless it's also
