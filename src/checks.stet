@@ -11,6 +11,8 @@ pub spec fn returns_error_if(condition: [u8]) -> [u8] { "if " + condition + erro
 pub spec fn error_branch() -> [u8] { " \{\nreturn fmt.Errorf(" }
 pub spec fn fails_if_nil(pointer: [u8]) -> [u8] { returns_error_if(pointer + " == nil") }
 pub spec fn skips_if_nil(pointer: [u8]) -> [u8] { "if " + pointer + " != nil \{\n" }
+pub spec fn fails_if_several(list: [u8]) -> [u8] { returns_error_if("len(" + list + ") > 1") }
+pub spec fn skips_if_empty(list: [u8]) -> [u8] { "if len(" + list + ") != 0 \{\n" }
 
 // test/integers.sh shows that Go gives these tests the meaning that numbers.stet assumes.
 pub spec fn fails_outside(check: RangeCheck, from: Integer, to: Integer, value: [u8]) -> [u8] {
@@ -51,10 +53,17 @@ pub spec fn pointee(model: Model, pointer: Value) -> Value {
   Value { ..pointer, code: "*" + pointer.code, type_id: inner_type(model, pointer.type_id) }
 }
 
+spec fn operand(code: [u8]) -> [u8] {
+  if code.starts_with("*") { "(" + code + ")" } else { code }
+}
+
+pub spec fn first_item(model: Model, list: Value) -> Value {
+  Value { ..list, code: operand(list.code) + "[0]", type_id: inner_type(model, list.type_id) }
+}
+
 pub spec fn item(model: Model, list: Value) -> Value {
-  operand = if list.code.starts_with("*") { "(" + list.code + ")" } else { list.code }
   Value {
-    code: operand + "[" + index_in(list.loops) + "]",
+    code: operand(list.code) + "[" + index_in(list.loops) + "]",
     type_id: inner_type(model, list.type_id),
     loops: list.loops + 1,
   }
@@ -97,6 +106,9 @@ pub spec fn is_check(model: Model, how: Conversion, src: Value, to: TypeId, line
     :allocate(inner) | :single(inner) => is_check(model, inner, src, inner_type(model, to), line)
     :each(inner) => line == loops_over(src)
       or is_check(model, inner, item(model, src), inner_type(model, to), line)
+    :only_item(inner) => line == fails_if_several(src.code)
+      or line == skips_if_empty(src.code)
+      or is_check(model, inner, first_item(model, src), to, line)
   }
 }
 

@@ -16,6 +16,7 @@ pub type Conversion =
   | allocate(Conversion)  // makes a pointer to the result
   | each(Conversion)  // converts a list's items, in order
   | single(Conversion)  // makes a list of the one result
+  | only_item(Conversion)  // converts a list's item, if it has one, and fails if it has more
 
 pub data Row { from: Constant, to: Constant }
 pub data Table { rows: List<Row>, keeps_unlisted: Bool }
@@ -27,7 +28,7 @@ pub fn Conversion.innermost(self) -> Conversion {
   match self {
     :if_present(inner) | :required(inner) | :screened(inner) | :unless_nil(inner) =>
       inner.innermost()
-    :allocate(inner) | :each(inner) | :single(inner) => inner.innermost()
+    :allocate(inner) | :each(inner) | :single(inner) | :only_item(inner) => inner.innermost()
     :assign | :cast | :checked(_) | :record | :call(_) | :recode(_, _) => self
   }
 }
@@ -42,7 +43,7 @@ pub spec fn ends_in(how: Conversion, last: Conversion) -> Bool {
   match how {
     :if_present(inner) | :required(inner) | :screened(inner) | :unless_nil(inner) =>
       ends_in(inner, last)
-    :allocate(inner) | :each(inner) | :single(inner) => ends_in(inner, last)
+    :allocate(inner) | :each(inner) | :single(inner) | :only_item(inner) => ends_in(inner, last)
     :assign | :cast | :checked(_) | :record | :call(_) | :recode(_, _) => how == last
   }
 }
@@ -134,6 +135,9 @@ pub spec fn loses_nothing(
       and item_of(target) is some(b)
       and loses_nothing(model, a, b, rules, inner)
     :single(inner) => target is :slice(item) and loses_nothing(model, from, item, rules, inner)
+    :only_item(inner) => source is :slice(item)
+      and target is :pointer(_)
+      and loses_nothing(model, item, to, rules, inner)
   }
 }
 
@@ -141,7 +145,7 @@ pub spec fn loses_nothing(
 spec fn breaks_up_no_list(how: Conversion, is_item: Bool) -> Bool {
   match how {
     :single(inner) => not is_item and breaks_up_no_list(inner, is_item)
-    :each(inner) => breaks_up_no_list(inner, true)
+    :each(inner) | :only_item(inner) => breaks_up_no_list(inner, true)
     :if_present(inner)
       | :required(inner)
       | :screened(inner)
@@ -222,7 +226,8 @@ spec fn fails_on_nil_at(how: Conversion, depth: Size) -> Bool {
     :screened(_) => true
     :unless_nil(_) => false
     :required(inner) => depth == 0 or fails_on_nil_at(inner, depth - 1)
-    :if_present(inner) | :each(inner) => depth > 0 and fails_on_nil_at(inner, depth - 1)
+    :if_present(inner) | :each(inner) | :only_item(inner) =>
+      depth > 0 and fails_on_nil_at(inner, depth - 1)
     :allocate(inner) | :single(inner) => fails_on_nil_at(inner, depth)
     :assign | :cast | :checked(_) | :record | :call(_) | :recode(_, _) => false
   }
@@ -272,6 +277,12 @@ pub fn find(
   may_be_assigned = from == to and not rules.is_opened and rules.recoding is none
   if may_be_assigned and not has_work_inside(model, from, rules) { return :assign }
 
+  if source.shape is :slice(item)
+      and target.shape is :pointer(_)
+      and takes_item(model, from, to, rules) {
+    return :only_item(find(model, item, to, rules, is_item: true))
+  }
+
   if not target.is_nameable { fail Refusal.unnameable }
   match (source.shape, target.shape) {
     (:pointer(item), _) => {
@@ -299,6 +310,16 @@ pub fn find(
     }
     (:record(_), :record(_)) => if source.is_nameable { :record } else { fail Refusal.unnameable }
     else => between_scalars(source.shape, target.shape)
+  }
+}
+
+// Whether `to` is a single value behind any pointers, which no function makes of the whole list.
+fn takes_item(model: Model, list: TypeId, to: TypeId, rules: Rules) -> Bool {
+  if rules.functions.any(each => each.from == list and each.to == to) { return false }
+  match model.shape(to) {
+    :pointer(item) => takes_item(model, list, item, rules)
+    :slice(_) | :array(_) => false
+    else => true
   }
 }
 

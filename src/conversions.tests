@@ -36,7 +36,7 @@ test "what could lose data is refused, with the reason" {
   expect between("[]float32", "[]int64") fails :loses_precision
   expect between("*string", "string") fails :loses_absence
   expect between("[]*Item", "[]Item") fails :loses_absence
-  expect between("[]Item", "*Item") fails :loses_items
+  expect between("[]Item", "Item") fails :loses_items
   expect between("[3]int", "[2]int") fails :loses_items
   expect between("[2]int", "[3]int") fails :invents_items
   expect between("int", "string") fails :unrelated
@@ -50,6 +50,27 @@ test "the user can say what a nil means" {
   expect between("*string", "string", :is_error) == :required(:assign)
   expect between("*string", "*string", :is_error) == :required(:allocate(:assign))
   expect between("[]*int", "[]*int", :is_error) == :each(:required(:allocate(:assign)))
+}
+
+test "a slice fills an optional value if its item could" {
+  expect between("[]Item", "*Item") == :only_item(:allocate(:record))
+  expect between("[]int", "**int") == :only_item(:allocate(:allocate(:assign)))
+  expect between("[]*int", "*int") == :only_item(:assign)
+  expect between("[]*int", "*int", :is_error) == :only_item(:required(:allocate(:assign)))
+  expect between("*[]int", "*int") == :if_present(:only_item(:allocate(:assign)))
+  expect between("[][]int", "*int") == :only_item(:only_item(:allocate(:assign)))
+  expect between("[2][]int", "[]*int") == :each(:only_item(:allocate(:assign)))
+  expect between("[]float64", "*float32") fails :loses_precision
+  expect between("[]int", "*string") fails :unrelated
+  expect between("[]int", "*hidden") fails :unnameable
+}
+
+test "an array fills no single value, and a pointer to a list isn't one" {
+  expect between(each("[1]int", "[][1]int"), "*int") fails :loses_items
+  expect between("[]*int", "int", :is_zero) fails :loses_items
+  expect between("[][]int", "*[]int") fails :loses_items
+  expect between("[][2]int", "*[2]int") fails :loses_items
+  expect between("[]int", "**[]int") == :allocate(:allocate(:assign))
 }
 
 test "a list isn't broken up to make a list of lists" {

@@ -139,6 +139,11 @@ pub fn Code.convert(
       @line("{dst.code} = make({list}, 1)")
       @convert(model, inner, dst.item(model, "0"), src, at)
     }
+    :only_item(inner) => {
+      @open_only_item(src.code, at)
+      @convert(model, inner, dst, src.item(model, "0"), at.followed_by("[0]"))
+      @line("}")
+    }
   }
 }
 
@@ -371,6 +376,16 @@ fn Code.convert_items(
   @convert(model, how, dst.item(model, index), src.item(model, index), inside)
   @line("}")
   if may_be_nil { @line("}") }
+}
+
+// Begins a block that runs if a list has an item. A second one would be lost, so that's an error.
+fn Code.open_only_item(edit self, list: Str, at: Position) {
+  claim extends(old @body, @body)
+  claim adds(old @body, @body, checks.fails_if_several(list))
+  claim adds(old @body, @body, checks.skips_if_empty(list))
+
+  @fail_if("len({list}) > 1", at, ": has %d items, but only one fits", ["len({list})"])
+  @line("if len({list}) != 0 \{")
 }
 
 // Begins a loop over a list, and returns its variable and the position of its item.

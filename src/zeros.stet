@@ -48,7 +48,8 @@ pub fn is_in_zeroed_group(model: Model, guide: Guide, source: FieldPath) -> Bool
 fn skips_struct(model: Model, how: Conversion, to: TypeId) -> Bool {
   match how {
     :if_present(inner) => is_in_place(model, to) or skips_struct(model, inner, to)
-    :required(inner) | :screened(inner) | :unless_nil(inner) => skips_struct(model, inner, to)
+    :required(inner) | :screened(inner) | :unless_nil(inner) | :only_item(inner) =>
+      skips_struct(model, inner, to)
     :allocate(inner) | :each(inner) | :single(inner) =>
       skips_struct(model, inner, model.item_of(to) else panic("it fills a pointer or a list"))
     :assign | :cast | :checked(_) | :record | :call(_) | :recode(_, _) => false

@@ -7,9 +7,9 @@ result exactly when its field is listed as dropped. No value may land in a field
 unless a hint put it there.
 
 That shows where each field goes. Then the converters are run on values near every limit, with some
-pointers nil and lists of several lengths. One has to fail exactly when a number doesn't fit or a
-required pointer is nil, and say where. Otherwise every number has to arrive, and no zero may appear
-unless a `zero` hint allows it.
+pointers nil and lists of several lengths. One has to fail exactly when a number doesn't fit, a
+required pointer is nil or a list has two items for one place, and say where. Otherwise every number
+has to arrive, and no zero may appear unless a `zero` hint allows it.
 
 A number on the command line is the seed.
 """
@@ -103,7 +103,7 @@ def is_within(path, group):
 # Makes a value as JSON has it. The three functions choose its numbers, nils and lists' lengths.
 def make(path, wrapper, kind, number, is_nil, length):
     if wrapper.startswith("[]"):
-        size = length()
+        size = length(path)
         return None if size is None else [make(path, wrapper[2:], kind, number, is_nil, length) for _ in range(size)]
     if wrapper == "*" and is_nil(path):
         return None
@@ -228,7 +228,7 @@ def own_number(path):
     return len(source_of)
 
 
-cases = [(root, make(root, "", old[root], own_number, lambda _: False, lambda: 1)) for root in old]
+cases = [(root, make(root, "", old[root], own_number, lambda _: False, lambda _: 1)) for root in old]
 for root, result in zip(old, convert(cases)):
     assert isinstance(result, dict), result
     filled.update((path, source_of[number]) for path, _, number in contents(root, "", result) if number)
@@ -262,6 +262,32 @@ assert len(filled) > len(source_of) / 3 and "too close to call: " in report
 unspecified = {path for path in required if not any(is_within(source, path) for source in filled.values())}
 
 
+def with_empty(root, emptied):
+    return root, make(root, "", old[root], lambda _: 1, lambda _: False, lambda path: int(path != emptied))
+
+
+def nil_pointers(root, result):
+    return {path for path, _, each in contents(root, "", result) if each is None and new_fields[path][0] == "*"}
+
+
+# A list fills an optional value if emptying it turns one to nil.
+lists = [(path.split(".")[0], path) for path, (wrapper, _) in old_fields.items() if "[]" in wrapper]
+full = dict(zip(old, convert([with_empty(root, None) for root in old])))
+emptied = zip(lists, convert([with_empty(*each) for each in lists]))
+narrowed = {path for (root, path), result in emptied if nil_pointers(root, result) - nil_pointers(root, full[root])}
+
+
+def long_lists(path, place, value):
+    if isinstance(value, dict):
+        for name, inner in value.items():
+            yield from long_lists(f"{path}.{name}", f"{place}.{name}".lstrip("."), inner)
+    elif isinstance(value, list):
+        if path in narrowed and len(value) > 1:
+            yield f"{place}: has {len(value)} items, but only one fits"
+        for at, item in enumerate(value):
+            yield from long_lists(path, f"{place}[{at}]", item)
+
+
 def misfits(path, number):
     return [kind for target in readers[path] if number not in RANGES[kind := new_fields[target][1]]]
 
@@ -277,7 +303,10 @@ def trial(root):
     def is_nil(path):
         return path not in unspecified and rng.random() < (fault_chance if path in required else nil_chance)
 
-    return root, make(root, "", old[root], number, is_nil, lambda: rng.choice([None, 0, 1, 1, 2]))
+    def length(path):
+        return rng.choice([None, 0, 1, 1, 2 if fault_chance or path not in narrowed else 1])
+
+    return root, make(root, "", old[root], number, is_nil, length)
 
 
 def is_nil_pointer(path, place, value):
@@ -294,9 +323,10 @@ def check_trial(root, value, result):
     nils = [(path, place) for path, place, each in given if is_nil_pointer(path, place, each)]
     errors = [f"{place}: is missing" for path, place in nils if path in required]
     errors += [f"{place}: {n} doesn't fit in {kind}" for path, place, n in given if n for kind in misfits(path, n)]
+    errors += long_lists(root, "", value)
     if errors:
         assert result in errors, (root, value, result, errors)
-        return "missing" if result.endswith("missing") else "too large"
+        return "missing" if result.endswith("missing") else "too long" if result.endswith("fits") else "too large"
 
     assert isinstance(result, dict), (root, value, result)
     got, outcome = list(contents(root, "", result)), "converted"
@@ -311,7 +341,7 @@ def check_trial(root, value, result):
 
 cases = [trial(root) for root in old for _ in range(TRIALS)]
 outcomes = Counter(check_trial(*case, result) for case, result in zip(cases, convert(cases)))
-assert len(outcomes) == 4 and min(outcomes.values()) > FAMILIES, outcomes
+assert len(outcomes) == 5 and min(outcomes.values()) > FAMILIES, outcomes
 
 # Nor may a converter panic on an empty struct, whose pointers are all nil.
 convert([(root, {}) for root in old])

@@ -1,0 +1,155 @@
+#!/bin/sh
+# Runs the built program on lists that fill optional values, and then runs the code that it writes.
+set -eu
+mkdir work && cd work  # Go ignores a go.mod at the top of the temporary folder.
+mkdir v3 v4 comum conv
+printf 'module notas\ngo 1.21\n' > go.mod
+echo 'package comum; type Med struct { NLote string; QLote *int }' > comum/comum.go
+echo 'package conv' > conv/conv.go
+
+# Takes the declarations of the two families.
+given() {
+  echo "package v3; $1" > v3/nota.go
+  echo "package v4; $2" > v4/nota.go
+}
+
+# Takes the hints, the exit code, the whole report and the whole message.
+expect_run() {
+  printf '%s\n' "$1" > hints.txt
+  code=0
+  "$PROGRAM" --from ./v3 --to ./v4 --hints hints.txt --out conv/gen.go NFe > out 2> err || code=$?
+  [ "$code" = "$2" ] && [ "$(cat out)" = "$3" ] && [ "$(cat err)" = "${4-}" ] ||
+    { echo "$1: exit code $code, with:"; cat out err; exit 1; }
+}
+
+cat > main.go <<'GO'
+package main
+
+import ("encoding/json"; "fmt"; "notas/conv"; "notas/v3"; "os")
+
+func main() {
+	for _, given := range os.Args[1:] {
+		var old v3.NFe
+		if err := json.Unmarshal([]byte(given), &old); err != nil {
+			panic(err)
+		}
+		if got, err := conv.ConvertNFe(&old); err != nil {
+			fmt.Println(err)
+		} else {
+			json.NewEncoder(os.Stdout).Encode(got)
+		}
+	}
+}
+GO
+
+# Reads lines of an old value as JSON, an arrow, and the new value or the error.
+expect_results() {
+  cat > cases
+  go build -o driver .
+  sed 's/ => .*//' cases | while read -r old; do echo "$old => $(./driver "$old")"; done > results
+  diff cases results
+}
+
+given 'type NFe struct { Det []Det }; type Det struct { XProd string; Med []Med }
+  type Med struct { NLote string; VPMC int64 }' \
+  'type NFe struct { Det []Det }; type Det struct { XProd string; Med *Med }
+  type Med struct { CProdANVISA string; VPMC int32 }'
+expect_run '' 0 'v3.Med -> v4.Med
+  unfilled  Med.CProdANVISA  no match for this string
+  dropped   Med.NLote        nothing reads this string
+
+3 converters: 4 filled, 1 unfilled (0 too close to call, 0 refused), 1 dropped'
+expect_results <<'CASES'
+{"Det":[{},{"Med":[]}]} => {"Det":[{"XProd":"","Med":null},{"XProd":"","Med":null}]}
+{"Det":[{"Med":[{"VPMC":7}]}]} => {"Det":[{"XProd":"","Med":{"CProdANVISA":"","VPMC":7}}]}
+{"Det":[{},{},{"Med":[{"VPMC":3000000000}]}]} => Det[2].Med[0].VPMC: 3000000000 doesn't fit in int32
+{"Det":[{},{},{"Med":[{},{}]}]} => Det[2].Med: has 2 items, but only one fits
+CASES
+
+given 'type NFe struct { Fone []string; Serie []int64; Email *[]string; Lacre []*string; Obs [][]string }' \
+  'type NFe struct { Fone *string; Serie *int16; Email, Lacre *string; Obs []*string }'
+expect_run '' 0 '1 converter: 5 filled, 0 unfilled (0 too close to call, 0 refused), 0 dropped'
+expect_results <<'CASES'
+{"Email":[],"Lacre":[null],"Obs":[null,[]]} => {"Fone":null,"Serie":null,"Email":null,"Lacre":null,"Obs":[null,null]}
+{"Fone":[""],"Serie":[0],"Email":["e"],"Lacre":["l"],"Obs":[["a"],["b"]]} => {"Fone":"","Serie":0,"Email":"e","Lacre":"l","Obs":["a","b"]}
+{"Serie":[70000]} => Serie[0]: 70000 doesn't fit in int16
+{"Email":["a","b","c"]} => Email: has 3 items, but only one fits
+{"Lacre":[null,"l"]} => Lacre: has 2 items, but only one fits
+{"Obs":[[],["a","a"]]} => Obs[1]: has 2 items, but only one fits
+CASES
+
+given 'type Frete int; const Terceiros Frete = 2
+  type NFe struct { Fone []string; Lacre [1]string; Peso []float64; ModFrete []Frete }' \
+  'type Frete int; const Terceiros Frete = 3
+  type NFe struct { Fone string; Lacre *string; Peso *float32; ModFrete *Frete }'
+expect_run 'default NFe.Fone = "0"' 1 'v3.NFe -> v4.NFe
+  unfilled  NFe.Fone      refused NFe.Fone, []string to string: some items could be left out
+  unfilled  NFe.Lacre     refused NFe.Lacre, [1]string to *string: some items could be left out
+  unfilled  NFe.Peso      refused NFe.Peso, []float64 to *float32: some values would be rounded
+  unfilled  NFe.ModFrete  refused NFe.ModFrete, []v3.Frete to *v4.Frete: Terceiros was 2 and is now 3
+  dropped   NFe.Fone      nothing reads this []string
+  dropped   NFe.Lacre     nothing reads this [1]string
+  dropped   NFe.Peso      nothing reads this []float64
+  dropped   NFe.ModFrete  nothing reads this []v3.Frete
+
+1 converter: 0 filled, 4 unfilled (0 too close to call, 4 refused), 4 dropped'
+
+given 'type NFe struct { Fones []string `xml:"fone"`; Tel *string `json:"fone"` }' \
+  'type NFe struct { Contato *string `xml:"fone"` }'
+expect_run '' 1 'v3.NFe -> v4.NFe
+  unfilled  NFe.Contato  too close to call: may be NFe.Fones or NFe.Tel
+  dropped   NFe.Fones    nothing reads this []string
+  dropped   NFe.Tel      nothing reads this *string
+
+1 converter: 0 filled, 1 unfilled (1 too close to call, 0 refused), 2 dropped'
+
+given 'type NFe struct { Med []Med }; type Med struct { NLote string; VPMC int64 }' \
+  'type NFe struct { Rastro []Rastro; Med *Med }; type Rastro struct { NLote string }
+  type Med struct { CProdANVISA string; VPMC int64 }'
+expect_run 'pair NFe.Rastro = NFe.Med
+pair NFe.Med = NFe.Med
+set Med.CProdANVISA = "ISENTO"' 0 'v3.Med -> v4.Rastro
+  dropped  Med.VPMC  nothing reads this int64
+
+v3.Med -> v4.Med
+  set      Med.CProdANVISA  to "ISENTO"
+  dropped  Med.NLote        nothing reads this string
+
+3 converters: 5 filled, 0 unfilled (0 too close to call, 0 refused), 2 dropped'
+expect_results <<'CASES'
+{"Med":[]} => {"Rastro":[],"Med":null}
+{"Med":[{"NLote":"a","VPMC":7}]} => {"Rastro":[{"NLote":"a"}],"Med":{"CProdANVISA":"ISENTO","VPMC":7}}
+CASES
+
+given 'type NFe struct { CST []int }' 'type NFe struct { CST *int }'
+expect_run 'recode NFe.CST = 1 -> 2 else keep' 2 '' \
+  "invconv: hint on line 1: CST has type []int, which isn't a string, a number, a bool or a pointer to one"
+
+# Hints are obeyed inside an item that both families share.
+given 'import "notas/comum"; type NFe struct { Med []*comum.Med }' \
+  'import "notas/comum"; type NFe struct { Med *comum.Med }'
+expect_run 'require Med.QLote
+require NFe.Med' 0 '1 converter: 1 filled, 0 unfilled (0 too close to call, 0 refused), 0 dropped'
+expect_results <<'CASES'
+{} => {"Med":null}
+{"Med":[null]} => Med[0]: is missing
+{"Med":[{}]} => Med[0].QLote: is missing
+CASES
+expect_run 'default Med.QLote = 1' 0 '2 converters: 3 filled, 0 unfilled (0 too close to call, 0 refused), 0 dropped'
+expect_results <<'CASES'
+{"Med":[{"NLote":"a"}]} => {"Med":{"NLote":"a","QLote":1}}
+CASES
+
+# A function for the whole list gets it whole, whichever layer of the target it returns.
+echo 'package conv; func size(s string) int { return len(s) }
+  func count(s []string) int { return len(s) }; func last(s []int8) *int { n := int(s[len(s)-1]); return &n }' > conv/conv.go
+given 'type NFe struct { A, B []string; C [][]string; D []int8 }' 'type NFe struct { A, B, C *int; D **int }'
+expect_run 'use size
+use count
+use last
+pair NFe.A = NFe.A via size' 0 '1 converter: 4 filled, 0 unfilled (0 too close to call, 0 refused), 0 dropped'
+expect_results <<'CASES'
+{"D":[1]} => {"A":null,"B":0,"C":null,"D":1}
+{"A":["abc"],"B":["a","b"],"C":[["a","b"]],"D":[1,5]} => {"A":3,"B":2,"C":2,"D":5}
+{"A":["a","b"]} => A: has 2 items, but only one fits
+CASES
