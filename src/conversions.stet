@@ -33,6 +33,15 @@ pub fn Conversion.innermost(self) -> Conversion {
   }
 }
 
+// How many of the source's outermost lists stand for their only items.
+pub fn Conversion.lists_unwrapped(self) -> Size {
+  match self {
+    :only_item(inner) => inner.lists_unwrapped() + 1
+    :if_present(inner) | :required(inner) => inner.lists_unwrapped()
+    else => 0
+  }
+}
+
 // Whether any struct in the source goes on as it is, with no converter to read its fields.
 pub fn Conversion.passes_on_whole(self) -> Bool { @innermost() is :assign | :call(_) }
 

@@ -14,6 +14,23 @@ pub data Place { code: Text, type_id: TypeId }
 // variables that fill it.
 pub data Position { format: Text, indexes: List<Text> = [] }
 
+// A pointer or a list on the way to a value, which is missing if this is nil or has no item.
+pub type Layer = nilable(Text) | list(Text)
+
+pub fn Layer.is_there(self) -> Text {
+  match self {
+    :nilable(code) => "{code} != nil"
+    :list(code) => "len({code}) != 0"
+  }
+}
+
+pub fn Layer.is_missing(self) -> Text {
+  match self {
+    :nilable(code) => "{code} == nil"
+    :list(code) => "len({code}) == 0"
+  }
+}
+
 pub spec fn value_at(place: Place, at: Position) -> Value {
   Value { code: place.code, type_id: place.type_id, loops: at.indexes.size }
 }
@@ -125,7 +142,7 @@ pub fn Code.convert(
       @convert(model, inner, dst, src, at)
     }
     :unless_nil(inner) => {
-      blocks = @open_if(src.nilable_layers(model).map(layer => "{layer} != nil"))
+      blocks = @open_if(src.layers(model, lists: 0).map(layer => layer.is_there()))
       @convert(model, inner, dst, src, at)
       @close_blocks(blocks)
     }
@@ -411,11 +428,13 @@ fn Place.pointee(self, model: Model) -> Place {
   Place { code: "*{@code}", type_id }
 }
 
-// The value and what it points to in turn, as far as those can be nil.
-pub fn Place.nilable_layers(self, model: Model) -> List<Text> {
+// The value and what it points to in turn, as far as those can be missing. The first `lists` slices
+// stand for their only items.
+pub fn Place.layers(self, model: Model, lists: Size) -> List<Layer> {
   match model.shape(@type_id) {
-    :pointer(_) => [@code] + @pointee(model).nilable_layers(model)
-    :slice(_) => [@code]
+    :pointer(_) => [Layer.nilable(@code)] + @pointee(model).layers(model, lists)
+    :slice(_) if lists > 0 => [Layer.list(@code)] + @item(model, "0").layers(model, lists - 1)
+    :slice(_) => [:nilable(@code)]
     else => []
   }
 }

@@ -7,7 +7,7 @@ import ./guide { Guide }
 import ./model { Model, RecordPair, TypeId }
 import ./paths { FieldPath, Step }
 import ./plan { Converter, Entry, Fill, Plan }
-import ./statements { Code, Place, Position }
+import ./statements { Code, Layer, Place, Position }
 import ./routes
 import ./routines
 import ./screens { Screens }

@@ -37,12 +37,13 @@ fn write_zeroer(edit code: Code, model: Model, converter: Converter) {
 // conversion.
 fn missing_tests(model: Model, guide: Guide, fill: Fill) -> List<Text> {
   if fill.fallback is none and not zeros.is_in_zeroed_group(model, guide, fill.source) { return [] }
-  var nilable = fill.source.optional_groups(model).map(group => place("src", group).code)
+  var layers =
+    fill.source.optional_groups(model).map(group => Layer.nilable(place("src", group).code))
   if fill.fallback is not none {
-    nilable.append(place("src", fill.source).nilable_layers(model))
+    layers.append(place("src", fill.source).layers(model, fill.conversion.lists_unwrapped()))
   }
 
-  nilable.map(each => "{each} == nil")
+  layers.map(layer => layer.is_missing())
 }
 
 // Gives a field its value, or a zeroed struct the values inside it, if its groups are there and the

@@ -103,6 +103,33 @@ expect_run '' 1 'v3.NFe -> v4.NFe
 
 1 converter: 0 filled, 1 unfilled (1 too close to call, 0 refused), 2 dropped'
 
+given 'type NFe struct { Fone []string; Remedios []Med }; type Med struct { VPMC int64 }' \
+  'type NFe struct { Fone *string; Medicamento *Med }; type Med struct { VPMC int64 }'
+expect_run 'default NFe.Fone = "0"' 0 'v3.NFe -> v4.NFe
+  inferred  NFe.Medicamento  from NFe.Remedios, by type alone
+
+2 converters: 3 filled, 0 unfilled (0 too close to call, 0 refused), 0 dropped'
+expect_results <<'CASES'
+{} => {"Fone":"0","Medicamento":null}
+{"Fone":[]} => {"Fone":"0","Medicamento":null}
+{"Fone":[""],"Remedios":[{}]} => {"Fone":"","Medicamento":{"VPMC":0}}
+{"Fone":["1","2"]} => Fone: has 2 items, but only one fits
+CASES
+
+# A default looks at every layer on the way to the item.
+given 'type NFe struct { A *[]*int; B [][]int; C []*int }' 'type NFe struct { A, B, C *int }'
+expect_run 'default NFe.A = 1
+default NFe.B = 2
+default NFe.C = 3
+require NFe.C' 0 '1 converter: 3 filled, 0 unfilled (0 too close to call, 0 refused), 0 dropped'
+expect_results <<'CASES'
+{} => {"A":1,"B":2,"C":3}
+{"A":[],"B":[],"C":[]} => {"A":1,"B":2,"C":3}
+{"A":[null],"B":[[]]} => {"A":1,"B":2,"C":3}
+{"A":[0],"B":[[0]],"C":[0]} => {"A":0,"B":0,"C":0}
+{"C":[null]} => C[0]: is missing
+CASES
+
 given 'type NFe struct { Med []Med }; type Med struct { NLote string; VPMC int64 }' \
   'type NFe struct { Rastro []Rastro; Med *Med }; type Rastro struct { NLote string }
   type Med struct { CProdANVISA string; VPMC int64 }'
@@ -152,4 +179,17 @@ expect_results <<'CASES'
 {"D":[1]} => {"A":null,"B":0,"C":null,"D":1}
 {"A":["abc"],"B":["a","b"],"C":[["a","b"]],"D":[1,5]} => {"A":3,"B":2,"C":2,"D":5}
 {"A":["a","b"]} => A: has 2 items, but only one fits
+CASES
+
+# An empty list is missing for a function that takes its item, and not for one that takes it whole.
+given 'type NFe struct { A, B []string; C [][]string }' 'type NFe struct { A, B, C *int }'
+expect_run 'use count
+pair NFe.A = NFe.A via size
+default NFe.A = 7
+default NFe.B = 8
+default NFe.C = 9' 0 '1 converter: 3 filled, 0 unfilled (0 too close to call, 0 refused), 0 dropped'
+expect_results <<'CASES'
+{"C":[null]} => {"A":7,"B":8,"C":9}
+{"A":[],"B":[],"C":[]} => {"A":7,"B":0,"C":9}
+{"A":[""],"C":[[]]} => {"A":0,"B":8,"C":0}
 CASES
