@@ -1,8 +1,9 @@
 // The lines of Go that the written code has to have, so that no planned check is left out. Only
 // claims use these. They're kept apart from the code that writes Go, so one slip can't change both.
 import ./conversions { Conversion, Row }
-import ./model { Model, TypeId, has_pointer_at }
+import ./model { Model, TypeId, Wrapper, has_pointer_at }
 import ./numbers { Integer, RangeCheck }
+import ./paths { Step }
 
 // A Go expression, its type, and the number of loops that it's in.
 pub spec data Value { code: List<u8>, type_id: TypeId, loops: Int }
@@ -66,6 +67,42 @@ pub spec fn item(model: Model, list: Value) -> Value {
     code: operand(list.code) + "[" + index_in(list.loops) + "]",
     type_id: inner_type(model, list.type_id),
     loops: list.loops + 1,
+  }
+}
+
+// What a group's fields are selected from. Go follows a pointer to a struct by itself.
+pub spec fn holder(code: [u8], wrappers: [Wrapper]) -> [u8] {
+  if not wrappers.has(:slice) { return code }
+  holder(if wrappers[0] == :slice { operand(code) + "[0]" } else { "*" + code }, wrappers[1..])
+}
+
+pub spec fn field_code(model: Model, variable: [u8], steps: [Step]) -> [u8] {
+  opaque
+  last = steps.last() else return variable
+  outer = steps[..steps.size - 1]
+  group = outer.last() else return variable + "." + last.field.name
+  holder(field_code(model, variable, outer), model.wrappers(group.field.type_id))
+    + "."
+    + last.field.name
+}
+
+// Whether `line` is needed to get through the first `layers` pointers and slices around a group.
+pub spec fn enters(
+  model: Model,
+  group: Value,
+  is_required: Bool,
+  layers: Size,
+  line: [u8],
+) -> Bool {
+  if layers == 0 { return false }
+  match model.types.get(group.type_id)?.shape {
+    some(:pointer(_)) => line
+        == (if is_required { fails_if_nil(group.code) } else { skips_if_nil(group.code) })
+      or enters(model, pointee(model, group), is_required, layers - 1, line)
+    some(:slice(_)) => line == fails_if_several(group.code)
+      or line == skips_if_empty(group.code)
+      or enters(model, first_item(model, group), is_required, layers - 1, line)
+    else => false
   }
 }
 

@@ -24,8 +24,7 @@ spec fn invents_no_zero(model: Model, guide: Guide, entry: Entry, made: Made) ->
     }
 
   not is_exposed or every size in 1..fill.source.steps.size {
-    if paths.is_optional_group(model, fill.source, size)
-        and guide.absence(fill.source.route[..size]) == :must_be_kept {
+    if guide.could_lack(model, fill.source, size) {
       made.partner is some(partner) and routes.holds(fill.source.route[..size], partner.route)
     }
   }
@@ -56,7 +55,7 @@ fn allows(model: Model, guide: Guide, entry: Entry, made: Made) -> Bool {
   if not made.group.encloses(entry.target) { return true }
   partner = made.partner else return false
   may_be_missing = fill.source.optional_groups(model)
-    .any(group => partner.encloses(group) and guide.absence(group.route) == :must_be_kept)
+    .any(group => partner.encloses(group) and guide.is_unsettled(model, group))
   shows_it = fill.fallback is not none
     or conversions.can_be_absent(model.shape(entry.target.type_id()))
     or entry.target.optional_groups(model).any(group => made.group.encloses(group))

@@ -312,7 +312,7 @@ pub fn Guide.why_unused(self, model: Model, hint: Hint) -> Text? {
     :use_function(name) => {
       function = try @functions.first_where(each => each.name == name)
       types = "{model.label(function.from)} to {model.label(function.to)}"
-      is_for_groups = routes.group_in(model, function.from) is not none
+      is_for_groups = routes.single_group_in(model, function.from) is not none
       "{name} converts {types}, which suits no pair of matched fields"
         + if is_for_groups { " (groups that a hint takes apart don't count)" } else { "" }
     }
@@ -375,6 +375,11 @@ pub fn Guide.absence(self, source: [Size]) -> Absence {
   }
 
   @absences.first_where(each => each.mark.path.route == source)?.absence else :must_be_kept
+}
+
+// Whether the target has to show that an optional group is missing. No hint settles an empty list.
+pub fn Guide.is_unsettled(self, model: Model, group: FieldPath) -> Bool {
+  @absence(group.route) == :must_be_kept or group.is_list(model)
 }
 
 pub spec fn Guide.requires(self, path: FieldPath) -> Bool {
@@ -596,7 +601,8 @@ fn follow(model: Model, top: TypeId, at: Route, name: FieldName, line: Int) -> M
   for done, part in name.path {
     invariant routes.by_names(model, top, at, name.path[..done]) == path.route
 
-    group = routes.find_group(model, top, path.route)
+    enters_list = done > 0 and path.is_list(model)
+    group = (if enters_list { none } else { routes.find_group(model, top, path.route) })
       else fail HintError { line, message: "{written} isn't a struct or a pointer to one" }
     fields = routes.fields_of(model, group)
     position = fields.find_where(field => field.name == part)

@@ -33,6 +33,14 @@ pub spec fn Guide.knows_absences(self, model: Model, hints: [Hint], decisions: [
     }
 }
 
+// Whether the first `size` steps of a source lead to a group that could be missing, with no hint to
+// say what that means. A list could always be empty.
+pub spec fn Guide.could_lack(self, model: Model, source: FieldPath, size: Size) -> Bool {
+  paths.is_optional_group(model, source, size)
+    and (@absence(source.route[..size]) == :must_be_kept
+      or model.listed_in(source.steps[size - 1].field.type_id) is not none)
+}
+
 spec fn encloses_match(decisions: [Decision], group: [Size]) -> Bool {
   opaque
   any decision in decisions {

@@ -84,6 +84,26 @@ pub fn Model.item_of(self, id: TypeId) -> TypeId? {
   }
 }
 
+// The item of the innermost slice, if a type is or points to a slice.
+pub fn Model.listed_in(self, id: TypeId) -> TypeId? {
+  match (try @types.get(id)).shape {
+    :pointer(item) => @listed_in(item)
+    :slice(item) => @listed_in(item) else item
+    else => none
+  }
+}
+
+pub type Wrapper = pointer | slice
+
+// The pointers and slices around a type, outermost first.
+pub fn Model.wrappers(self, id: TypeId) -> List<Wrapper> {
+  match @shape(id) {
+    :pointer(item) => [Wrapper.pointer] + @wrappers(item)
+    :slice(item) => [Wrapper.slice] + @wrappers(item)
+    else => []
+  }
+}
+
 // Whether a pointer is found after going into `depth` of a type's pointers and lists.
 pub spec fn has_pointer_at(model: Model, id: TypeId, depth: Int) -> Bool {
   if id >= model.types.size { return false }

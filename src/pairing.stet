@@ -145,9 +145,7 @@ fn Pairing.decide(edit self, model: Model, hints: [Hint], decision: Decision) {
 
   target = decision.target
   if decision.choice is :paired(source, _) {
-    can_take_apart = not @guide.has_via(target)
-      and target.group(model, @records.to) is not none
-      and source.group(model, @records.from) is not none
+    can_take_apart = not @guide.has_via(target) and are_groups(model, target, source)
     if can_take_apart
         and (@guide.reaches_into_target(target) or @guide.reaches_into_source(source)) {
       return @pair_groups(model, hints, target, source)
@@ -170,6 +168,13 @@ fn Pairing.decide(edit self, model: Model, hints: [Hint], decision: Decision) {
   } else {
     @decisions.push(decision)
   }
+}
+
+// A list counts as a group if its item would fill an optional one.
+fn are_groups(model: Model, target: FieldPath, source: FieldPath) -> Bool {
+  routes.single_group_in(model, target.type_id()) is not none
+    and routes.group_in(model, source.type_id()) is not none
+    and (model.shape(target.type_id()) is :pointer(_) or not source.is_list(model))
 }
 
 // Fails if a struct that both fields have would lose a field to its converter.
@@ -258,7 +263,7 @@ const max_groups_searched = 3
 
 fn is_searched(model: Model, top: TypeId, path: FieldPath, depth: Int) -> Bool {
   depth < max_groups_searched
-    and path.group(model, top) is not none
+    and routes.single_group_in(model, path.type_id()) is not none
     and not path.is_recursive(model, top, skipped: path.outer)
 }
 

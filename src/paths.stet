@@ -55,6 +55,11 @@ pub fn FieldPath.group(self, model: Model, top: TypeId) -> TypeId? {
   if @steps.is_empty() { top } else { routes.group_in(model, @type_id()) }
 }
 
+// Whether the field is or points to a slice.
+pub fn FieldPath.is_list(self, model: Model) -> Bool {
+  @steps.last() is some(step) and model.listed_in(step.field.type_id) is not none
+}
+
 // The same field, to be compared as if `group` were the whole struct.
 pub fn FieldPath.within(self, group: FieldPath) -> FieldPath {
   FieldPath { ..self, outer: group.steps.size }
@@ -104,11 +109,12 @@ pub fn FieldPath.encloses(self, inner: FieldPath) -> Bool {
   inner.route.size > @route.size and inner.route.first_items(@route.size) == @route
 }
 
-// Whether the first `size` steps of a path lead to a group around it that's reached by a pointer.
+// Whether the first `size` steps of a path lead to a group around it that's in a pointer or a
+// slice.
 pub spec fn is_optional_group(model: Model, path: FieldPath, size: Int) -> Bool {
   0 < size < path.steps.size
     and model.types.get(path.steps[size - 1].field.type_id) is some(described)
-    and described.shape is :pointer(_)
+    and described.shape is :pointer(_) | :slice(_)
 }
 
 pub spec fn leads_to(group: FieldPath, path: FieldPath) -> Bool {
@@ -117,7 +123,7 @@ pub spec fn leads_to(group: FieldPath, path: FieldPath) -> Bool {
     and group.steps == path.steps[..group.steps.size]
 }
 
-// The groups around this field that are reached by a pointer, outermost first.
+// The groups around this field that are in a pointer or a slice, outermost first.
 pub fn FieldPath.optional_groups(self, model: Model) -> List<FieldPath> {
   claim every group in result {
     leads_to(group, self) and is_optional_group(model, self, group.steps.size)
@@ -133,7 +139,7 @@ pub fn FieldPath.optional_groups(self, model: Model) -> List<FieldPath> {
 
   var groups = List<FieldPath>()
   for size in 1..@steps.size {
-    if model.shape(@steps[size - 1].field.type_id) is :pointer(_) {
+    if model.shape(@steps[size - 1].field.type_id) is :pointer(_) | :slice(_) {
       groups.push(FieldPath { route: copy @route[..size], steps: copy @steps[..size] })
     }
   }

@@ -273,8 +273,7 @@ spec fn is_only_filled_from(target: [Size], source: [Size], paired: Pairing) -> 
 // unless it has a default.
 spec fn keeps_absence(model: Model, source: FieldPath, target: FieldPath, paired: Pairing) -> Bool {
   paired.guide.defaults.has(target.route) or every size in 1..source.steps.size {
-    if paths.is_optional_group(model, source, size)
-        and paired.guide.absence(source.route[..size]) == :must_be_kept {
+    if paired.guide.could_lack(model, source, size) {
       model.shape(target.type_id()) is :pointer(_) | :slice(_)
         or any around in 1..target.steps.size {
           paths.is_optional_group(model, target, around)
@@ -466,7 +465,7 @@ fn hides_absence(model: Model, source: FieldPath, target: FieldPath, paired: Pai
   if paired.guide.defaults.has(target.route) { return false }
   around = source.optional_groups(model)
   source_group =
-    around.last_where(group => paired.guide.absence(group.route) == :must_be_kept) else return false
+    around.last_where(group => paired.guide.is_unsettled(model, group)) else return false
   if conversions.can_be_absent(model.shape(target.type_id())) { return false }
   target_group = target.optional_groups(model).pop() else return true
   paired.decisions.any(other => {

@@ -13,9 +13,15 @@ pub fn fields_of(model: Model, record: TypeId) -> [Field] {
   }
 }
 
-// If a field of this type is a group of other fields, returns the struct that has them. A group is
-// optional if it's reached by a pointer, and then the generated code has to be able to make one.
+// If a field of this type is a group of other fields, returns the struct that has them. A slice of
+// groups is one too, though it's only taken apart where it fills an optional group.
 pub fn group_in(model: Model, id: TypeId) -> TypeId? {
+  single_group_in(model, model.listed_in(id) else id)
+}
+
+// A group is optional if it's reached by a pointer, and then the generated code has to be able to
+// make one.
+pub fn single_group_in(model: Model, id: TypeId) -> TypeId? {
   if not fields_of(model, id).is_empty() { return id }
   :pointer(item) = (try model.types.get(id)).shape else return none
   if (try model.types.get(item)).is_nameable and not fields_of(model, item).is_empty() {

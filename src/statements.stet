@@ -1,9 +1,9 @@
 // Writes the Go statements that carry out one conversion. go/format indents them afterwards.
 import ./checks { Value, adds, extends }
 import ./conversions { Conversion, Row }
-import ./model { Constant, Model, RecordPair, TypeId }
+import ./model { Constant, Model, RecordPair, TypeId, Wrapper }
 import ./numbers { RangeCheck }
-import ./paths { FieldPath }
+import ./paths { FieldPath, Step }
 import ./routines { Routines, Task }
 import ./screens { Screens }
 
@@ -203,11 +203,45 @@ pub fn Code.allocate(edit self, model: Model, pointer: Place) {
   @line("{pointer.code} = new({item})")
 }
 
-pub fn Code.fail_if_missing(edit self, pointer: Str, at: Position) {
+fn Code.fail_if_missing(edit self, pointer: Str, at: Position) {
   claim extends(old @body, @body)
   claim adds(old @body, @body, checks.fails_if_nil(pointer))
 
   @fail_if("{pointer} == nil", at, ": is missing", [])
+}
+
+// Begins the blocks that run if a source's group is there, and returns how many there are.
+pub fn Code.open_group(
+  edit self,
+  model: Model,
+  group: Place,
+  at: Position,
+  is_required: Bool,
+) -> Int {
+  claim extends(old @body, @body)
+  claim every line: [u8] {
+    every layers: Size {
+      if checks.enters(model, value_at(group, at), is_required, layers, line) {
+        adds(old @body, @body, line)
+      }
+    }
+  }
+
+  match model.shape(group.type_id) {
+    :pointer(_) if is_required => {
+      @fail_if_missing(group.code, at)
+      @open_group(model, group.pointee(model), at, is_required)
+    }
+    :pointer(_) => {
+      @line("if {group.code} != nil \{")
+      1 + @open_group(model, group.pointee(model), at, is_required)
+    }
+    :slice(_) => {
+      @open_only_item(group.code, at)
+      1 + @open_group(model, group.item(model, "0"), at.followed_by("[0]"), is_required)
+    }
+    else => 0
+  }
 }
 
 // Tests the pointers in every layer of a value.
@@ -417,6 +451,41 @@ fn Code.open_loop(edit self, list: Place, at: Position) -> (Text, Position) {
   (index, Position { format: "{at.format}[%d]", indexes: at.indexes + [index] })
 }
 
+// A list on the way to a field stands for its only item, here and in `Place.of`.
+pub fn Position.of(model: Model, path: FieldPath) -> Position {
+  claim result.indexes.is_empty()
+
+  groups = path.steps[..path.steps.size - 1].map(step => {
+    lists = model.wrappers(step.field.type_id).count(wrapper => wrapper == :slice)
+    "{step.field.name}{"[0]".repeat(lists)}."
+  })
+
+  Position { format: groups.join("") + path.last().field.name }
+}
+
+pub fn Place.of(model: Model, variable: Str, path: FieldPath) -> Place {
+  Place { code: selector(model, variable, path.steps), type_id: path.type_id() }
+}
+
+fn selector(model: Model, variable: Str, steps: [Step]) -> Text {
+  claim result == checks.field_code(model, variable, steps)
+
+  name = steps[steps.size - 1].field.name
+  outer = steps[..steps.size - 1]
+  group = outer.last() else return "{variable}.{name}"
+  "{unwrapped(selector(model, variable, outer), model.wrappers(group.field.type_id))}.{name}"
+}
+
+fn unwrapped(code: Str, wrappers: [Wrapper]) -> Text {
+  claim result == checks.holder(code, wrappers)
+
+  if not wrappers.has(:slice) { return code }
+  match wrappers[0] {
+    :pointer => unwrapped("*{code}", wrappers[1..])
+    :slice => unwrapped("{operand(code)}[0]", wrappers[1..])
+  }
+}
+
 fn Position.followed_by(self, text: Str) -> Position { Position { ..self, format: @format + text } }
 
 fn Place.address(self) -> Text {
@@ -439,15 +508,20 @@ pub fn Place.layers(self, model: Model, lists: Size) -> List<Layer> {
   }
 }
 
+// Those of a group, whose slices all stand for their only items.
+pub fn Place.group_layers(self, model: Model) -> List<Layer> {
+  @layers(model, lists: model.wrappers(@type_id).count(wrapper => wrapper == :slice))
+}
+
 fn Place.item(self, model: Model, index: Str) -> Place {
   type_id = model.item_of(@type_id) else panic("only a list has items")
-  Place { code: "{@operand()}[{index}]", type_id }
+  Place { code: "{operand(@code)}[{index}]", type_id }
 }
 
 fn Place.field(self, path: FieldPath) -> Place {
-  Place { code: "{@operand()}.{path.dotted()}", type_id: path.type_id() }
+  Place { code: "{operand(@code)}.{path.dotted()}", type_id: path.type_id() }
 }
 
-fn Place.operand(self) -> Text {
-  if @code.starts_with("*") { "({@code})" } else { @code }
+fn operand(code: Str) -> Text {
+  if code.starts_with("*") { "({code})" } else { code }
 }

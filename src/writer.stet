@@ -19,8 +19,9 @@ pub const marker = "// Code generated by invconv. DO NOT EDIT."
 // A pair of structs that the user asked for, and the name of its exported function.
 pub data Root { records: RecordPair, function_name: Text }
 
-spec fn source_value(path: FieldPath) -> Value {
-  Value { code: "src." + paths.dotted_names(path.steps), type_id: paths.type_of(path), loops: 0 }
+spec fn source_value(model: Model, steps: [Step]) -> Value {
+  type_id = steps.last()?.field.type_id else 0
+  Value { code: checks.field_code(model, "src", steps), type_id, loops: 0 }
 }
 
 // Whether `line` is a check that an entry needs: for its own conversion, for an optional group
@@ -30,7 +31,7 @@ spec fn needs(model: Model, guide: Guide, entry: Entry, line: [u8]) -> Bool {
     and (checks.is_check(
       model,
       fill.conversion,
-      source_value(fill.source),
+      source_value(model, fill.source.steps),
       paths.type_of(entry.target),
       line,
     )
@@ -41,24 +42,28 @@ spec fn needs(model: Model, guide: Guide, entry: Entry, line: [u8]) -> Bool {
 spec fn guards_group(model: Model, guide: Guide, source: FieldPath, line: [u8]) -> Bool {
   any size in 1..source.steps.size {
     paths.is_optional_group(model, source, size)
-      and line == group_check(guide, source.route[..size], source.steps[..size])
+      and is_group_check(model, guide, source.route[..size], source.steps[..size], line)
   }
 }
 
-spec fn group_check(guide: Guide, route: [Size], steps: [Step]) -> [u8] {
-  group = "src." + paths.dotted_names(steps)
-  if guide.absence(route) == :is_error {
-    checks.fails_if_nil(group)
-  } else {
-    checks.skips_if_nil(group)
+spec fn is_group_check(
+  model: Model,
+  guide: Guide,
+  route: [Size],
+  steps: [Step],
+  line: [u8],
+) -> Bool {
+  is_required = guide.absence(route) == :is_error
+  any layers: Size {
+    checks.enters(model, source_value(model, steps), is_required, layers, line)
   }
 }
 
 spec fn screens_inside(model: Model, guide: Guide, source: FieldPath, line: [u8]) -> Bool {
   any path: FieldPath {
-    guide.requires(path)
-      and routes.is_inside(path.route, source.route)
-      and any depth: Size { checks.screens(model, source_value(path), depth, line) }
+    guide.requires(path) and routes.is_inside(path.route, source.route) and any depth: Size {
+      checks.screens(model, source_value(model, path.steps), depth, line)
+    }
   }
 }
 
@@ -226,15 +231,20 @@ fn write_run(edit code: Code, model: Model, screened: Screens, guide: Guide, run
     groups = fill.source.optional_groups(model)
     for at, group in groups {
       invariant every done in groups[..at] {
-        adds(old code.body, code.body, group_check(guide, done.route, done.steps))
+        every line: [u8] {
+          if is_group_check(model, guide, done.route, done.steps, line) {
+            adds(old code.body, code.body, line)
+          }
+        }
       }
 
-      if guide.absence(group.route) == :is_error {
-        code.fail_if_missing(place("src", group).code, Position { format: group.dotted() })
-      } else {
-        code.line("if src.{group.dotted()} != nil \{")
-        open_blocks += 1
-      }
+      is_required = guide.absence(group.route) == :is_error
+      open_blocks += code.open_group(
+        model,
+        Place.of(model, "src", group),
+        Position.of(model, group),
+        is_required,
+      )
     }
 
     spec guarded = code.body
@@ -242,7 +252,7 @@ fn write_run(edit code: Code, model: Model, screened: Screens, guide: Guide, run
       invariant extends(guarded, code.body)
 
       code.line("if dst.{group.dotted()} == nil \{")
-      code.allocate(model, place("dst", group))
+      code.allocate(model, Place.of(model, "dst", group))
       code.line("}")
     }
   }
@@ -275,7 +285,7 @@ fn write_fill(
     if checks.is_check(
       model,
       fill.conversion,
-      source_value(fill.source),
+      source_value(model, fill.source.steps),
       paths.type_of(target),
       line,
     ) or screens_inside(model, guide, fill.source, line) {
@@ -289,7 +299,7 @@ fn write_fill(
     invariant every earlier in required[..done] {
       every line: [u8] {
         every depth: Size {
-          if checks.screens(model, source_value(earlier), depth, line) {
+          if checks.screens(model, source_value(model, earlier.steps), depth, line) {
             adds(old code.body, code.body, line)
           }
         }
@@ -298,25 +308,28 @@ fn write_fill(
 
     groups = path.optional_groups(model).filter(group => not group.encloses(fill.source))
     spec before = code.body
-    for group in groups {
+    layers = groups.flat_map(group => Place.of(model, "src", group).group_layers(model))
+    for layer in layers {
       invariant extends(before, code.body)
 
-      code.line("if src.{group.dotted()} != nil \{")
+      code.line("if {layer.is_there()} \{")
     }
 
-    code.fail_if_any_missing(model, place("src", path), Position { format: path.dotted() })
-    code.close_blocks(groups.size)
+    code.fail_if_any_missing(model, Place.of(model, "src", path), Position.of(model, path))
+    code.close_blocks(layers.size)
   }
 
-  at = Position { format: fill.source.dotted() }
+  at = Position.of(model, fill.source)
   if fill.conversion.passes_on_whole()
       and screened.record_in(model, fill.source.type_id()) is not none {
-    code.screen(model, screened, place("src", fill.source), at)
+    code.screen(model, screened, Place.of(model, "src", fill.source), at)
   }
 
-  code.convert(model, fill.conversion, place("dst", target), place("src", fill.source), at)
-}
-
-fn place(variable: Str, path: FieldPath) -> Place {
-  Place { code: "{variable}.{path.dotted()}", type_id: path.type_id() }
+  code.convert(
+    model,
+    fill.conversion,
+    Place.of(model, "dst", target),
+    Place.of(model, "src", fill.source),
+    at,
+  )
 }

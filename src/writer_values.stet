@@ -37,10 +37,11 @@ fn write_zeroer(edit code: Code, model: Model, converter: Converter) {
 // conversion.
 fn missing_tests(model: Model, guide: Guide, fill: Fill) -> List<Text> {
   if fill.fallback is none and not zeros.is_in_zeroed_group(model, guide, fill.source) { return [] }
-  var layers =
-    fill.source.optional_groups(model).map(group => Layer.nilable(place("src", group).code))
+  var layers = layers_around(model, "src", fill.source)
   if fill.fallback is not none {
-    layers.append(place("src", fill.source).layers(model, fill.conversion.lists_unwrapped()))
+    layers.append(
+      Place.of(model, "src", fill.source).layers(model, fill.conversion.lists_unwrapped())
+    )
   }
 
   layers.map(layer => layer.is_missing())
@@ -53,13 +54,13 @@ fn give(edit code: Code, model: Model, entry: Entry, tests: [Text]) {
 
   if entry.hinted_value() is some(value) {
     blocks = code.open_if(groups_are_there(model, "dst", entry.target) + tests)
-    code.give(model, place("dst", entry.target), value)
+    code.give(model, Place.of(model, "dst", entry.target), value)
     code.close_blocks(blocks)
   } else if entry.outcome is :filled(fill) {
     (from, to) = (fill.source.type_id(), entry.target.type_id())
     function = code.routines.zeroer(model, fill.conversion, from, to) else return
     blocks = code.open_if(groups_are_there(model, "dst", entry.target) + tests)
-    code.zero(model, function, place("dst", entry.target), Position { format: "" })
+    code.zero(model, function, Place.of(model, "dst", entry.target), Position { format: "" })
     code.close_blocks(blocks)
   }
 }
@@ -70,16 +71,21 @@ fn make_group(edit code: Code, model: Model, made: Made) {
   var tests = List<Text>()
   if made.partner is some(partner) {
     tests = groups_are_there(model, "src", partner)
-    if model.shape(partner.type_id()) is :pointer(_) { tests.push("src.{partner.dotted()} != nil") }
+    tests.append(Place.of(model, "src", partner).group_layers(model).map(layer => layer.is_there()))
   }
 
   tests.append(groups_are_there(model, "dst", made.group))
   tests.push("dst.{made.group.dotted()} == nil")
   blocks = code.open_if(tests)
-  code.allocate(model, place("dst", made.group))
+  code.allocate(model, Place.of(model, "dst", made.group))
   code.close_blocks(blocks)
 }
 
 fn groups_are_there(model: Model, variable: Str, path: FieldPath) -> List<Text> {
-  path.optional_groups(model).map(group => "{variable}.{group.dotted()} != nil")
+  layers_around(model, variable, path).map(layer => layer.is_there())
+}
+
+fn layers_around(model: Model, variable: Str, path: FieldPath) -> List<Layer> {
+  path.optional_groups(model)
+    .flat_map(group => Place.of(model, variable, group).group_layers(model))
 }

@@ -167,6 +167,43 @@ expect_results <<'CASES'
 {"Med":[{"NLote":"a"}]} => {"Med":{"NLote":"a","QLote":1}}
 CASES
 
+# A path into the new group takes the item apart.
+given 'type NFe struct { Det []Det }; type Det struct { Med *[]*Med }
+  type Med struct { NLote string; VPMC int64; Tipo *int }' \
+  'type NFe struct { Det []Det }; type Det struct { Med *Med }
+  type Med struct { CProdANVISA string; VPMC int32; Tipo int }'
+expect_run 'set Det.Med.CProdANVISA = "ISENTO"
+default Det.Med.Tipo = 9
+recode Det.Med.Tipo = 1 -> 2
+drop Med.NLote' 0 'v3.Det -> v4.Det
+  set      Det.Med.CProdANVISA  to "ISENTO"
+  dropped  Det.Med.NLote        as a hint asks
+
+2 converters: 4 filled, 0 unfilled (0 too close to call, 0 refused), 1 dropped'
+expect_results <<'CASES'
+{"Det":[{},{"Med":[]},{"Med":[null]}]} => {"Det":[{"Med":null},{"Med":null},{"Med":null}]}
+{"Det":[{"Med":[{"VPMC":7}]}]} => {"Det":[{"Med":{"CProdANVISA":"ISENTO","VPMC":7,"Tipo":9}}]}
+{"Det":[{"Med":[{"Tipo":1}]}]} => {"Det":[{"Med":{"CProdANVISA":"ISENTO","VPMC":0,"Tipo":2}}]}
+{"Det":[{},{"Med":[{"VPMC":3000000000}]}]} => Det[1].Med[0].VPMC: 3000000000 doesn't fit in int32
+{"Det":[{"Med":[null,{}]}]} => Det[0].Med: has 2 items, but only one fits
+CASES
+expect_run 'drop Det.Med.NLote' 2 '' "invconv: hint on line 1: Det.Med isn't a struct or a pointer to one"
+
+# The group is made for the paired field, so an empty list would look like a zero.
+given 'type NFe struct { Cod int; Med []*Med }; type Med struct { A, B int }' \
+  'type NFe struct { Med *Med }; type Med struct { Cod, A int; B *int }'
+expect_run 'pair NFe.Med.Cod = NFe.Cod
+require NFe.Med' 1 'v3.NFe -> v4.NFe
+  unfilled  NFe.Med.A  refused NFe.Med.A, int to int: a missing value would look like a zero
+  dropped   NFe.Med.A  nothing reads this int
+
+1 converter: 2 filled, 1 unfilled (0 too close to call, 1 refused), 1 dropped'
+expect_results <<'CASES'
+{"Cod":1} => {"Med":{"Cod":1,"A":0,"B":null}}
+{"Cod":1,"Med":[{"B":2}]} => {"Med":{"Cod":1,"A":0,"B":2}}
+{"Med":[null]} => Med[0]: is missing
+CASES
+
 # A function for the whole list gets it whole, whichever layer of the target it returns.
 echo 'package conv; func size(s string) int { return len(s) }
   func count(s []string) int { return len(s) }; func last(s []int8) *int { n := int(s[len(s)-1]); return &n }' > conv/conv.go
