@@ -8,8 +8,9 @@ import ./plan { Converter, Fill }
 import ./routes
 import ./samples
 
+// Each ~ stands for a pointer or for a list, which fills an optional value just as well.
 const old_family = """
-  type T struct \{ N int; P *int; A Group; B *Group; M Money; Next *T }
+  type T struct \{ N int; P ~int; A Group; B ~Group; M Money; Next ~T }
   type Group struct \{ N, X int; P *int; M Money }
   type Money struct \{ N, X int; P *int }
   """
@@ -35,7 +36,7 @@ fn revision_with(top: Str, group: Str) -> Model {
     type Money struct \{ N, X int; P *int }
     """
   output = `import ("shop/v3"; "shop/v4"); func exchange(v3.Money) v4.Money`
-  Go.describe(samples.sources(old_family, new_family, output))
+  Go.describe(samples.sources(old_family.replace("~", each("*", "[]")), new_family, output))
 }
 
 fn random_revision(edit rng: Rng) -> Model {

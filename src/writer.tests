@@ -185,6 +185,7 @@ const awkward_types: List<Text> = [
   "[2]uint",
   "*[]int16",
   "[][]uint64",
+  "*[]Item",
   "Item",
   "*Item",
   "[]*Item",

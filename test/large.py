@@ -68,6 +68,9 @@ check("500 levels of paths into a shared struct", levels, levels, "501 converter
 hints = "".join(f'set T{n}.New = "{n}"\nrecode T{n}.F0 = {n} -> 0 else keep\ndefault T{n}.F1 = {n}\n' for n in range(2000))
 check("2,000 structs with values", chain("*int64", "Old"), chain("*int32", "New"), "2000 converters: 44000 filled, 0 ", hints)
 
+lists = chain("[]int64", "Old")
+check("2,000 structs of lists that fill pointers", lists, chain("*int32", "Old").replace("[]", "*"), "2000 converters: 44000 filled, 0 ")
+
 
 def cities(first):
     constants = "".join(f"const C{n} City = {first + n}\n" for n in range(10000))

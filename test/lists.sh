@@ -230,3 +230,19 @@ expect_results <<'CASES'
 {"A":[],"B":[],"C":[]} => {"A":7,"B":0,"C":9}
 {"A":[""],"C":[[]]} => {"A":0,"B":8,"C":0}
 CASES
+
+# A cycle may go through a list's item.
+given 'type NFe struct { N int; Next []NFe }' 'type NFe struct { N int; Next *NFe }'
+cat > main.go <<'GO'
+package main
+
+import ("fmt"; "notas/conv"; "notas/v3")
+
+func main() {
+	ring := make([]v3.NFe, 1)
+	ring[0].Next = ring
+	fmt.Println(conv.ConvertNFe(&ring[0]))
+}
+GO
+expect_run '' 0 '1 converter: 2 filled, 0 unfilled (0 too close to call, 0 refused), 0 dropped'
+[ "$(go run .)" = '<nil> Next[0]: closes a cycle' ]

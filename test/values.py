@@ -3,7 +3,7 @@
 
 The results are compared with a model that follows README.md and never looks at how a hint's path
 is written. So it makes no difference whether a path takes groups apart or leaves them to their own
-converters. No two results may share a pointer.
+converters, or whether an optional value comes from a list. No two results may share a pointer.
 
 A number on the command line is the seed.
 """
@@ -21,6 +21,9 @@ TRIALS = 30  # for each family
 
 # A group's wrapper in the old family and in the new. One with None has no partner.
 GROUPS = [("", ""), ("*", "*"), ("*", "*"), ("", "*"), ("*", ""), ("[]", "[]"), ("[]*", "[]"), (None, ""), (None, "*")]
+
+# The wrappers that may take the place of an old one, if the new one is a pointer.
+LISTS = ["[]", "[]*", "*[]", "[][]"]
 
 # Each type's values, with a hint's ways to write them. The first is its zero.
 VALUES = {
@@ -60,13 +63,13 @@ def written(kind, value):
     return rng.choice(VALUES[kind][value])
 
 
-# `names` has each way to name the field's struct in a hint.
-def new_leaf(name, names, has_source, may_be_zeroed):
+# `names` has each way to name the field's struct in a hint, and `old_names` those that enter no list.
+def new_leaf(name, names, old_names, has_source, may_be_zeroed):
     kind = rng.choice(list(VALUES))
     leaf = Field(rng.choice(["", "*"]) if has_source else None, rng.choice(["", "*"]), None, kind, kind)
 
     def hint(word, rest=""):
-        hints.append(f"{word} {rng.choice(names)}.{name} {rest}")
+        hints.append(f"{word} {rng.choice(old_names if word in ['zero', 'require'] else names)}.{name} {rest}")
 
     def give(word):
         leaf.given[word] = rng.choice(list(VALUES[kind]))
@@ -82,27 +85,32 @@ def new_leaf(name, names, has_source, may_be_zeroed):
         leaf.given["recode"] = table = {old: rng.choice(list(VALUES[kind])) for old in listed}
         rows = ", ".join(f"{written(leaf.old_type, old)} -> {written(kind, new)}" for old, new in table.items())
         hint("recode", f"= {rows}{' else keep' * leaf.keeps}")
+    elif leaf.new and rng.random() < 0.3:
+        leaf.old = rng.choice(LISTS)
     if (leaf.old or may_be_zeroed) and rng.random() < 0.6:
         give("default")
-    if leaf.old and (rng.random() < 0.2 or not leaf.new and "default" not in leaf.given):
+    if "*" in leaf.old and (rng.random() < 0.2 or not leaf.new and "default" not in leaf.given):
         word = rng.choice(["zero", "zero", "zero", "require"])
         leaf.given[word] = True
         hint(word)
     return leaf
 
 
-def new_struct(path, names, has_source=True, may_be_zeroed=False):
-    depth, names = path.count("_"), [path, *names]
+def new_struct(path, names, old_names, has_source=True, may_be_zeroed=False):
+    depth, names, old_names = path.count("_"), [path, *names], [path, *old_names]
     fields = {"Id": Field("", "")} if has_source else {}
     for name in [f"{path.replace('_', '')}F{at}" for at in range(2)]:
-        fields[name] = new_leaf(name, names, has_source, may_be_zeroed)
+        fields[name] = new_leaf(name, names, old_names, has_source, may_be_zeroed)
     for name in rng.sample("ABC", rng.randrange(3) if depth < 3 else 0):
         old, new = rng.choice(GROUPS if has_source else GROUPS[-2:])
+        if old is not None and new == "*" and rng.random() < 0.4:
+            old = rng.choice(LISTS)
         is_zeroed = "*" in (old or "") and "*" not in new
         if is_zeroed:
             hints.append(f"zero {path}.{name}")
         outer = [] if "[]" in new else [f"{each}.{name}" for each in names]
-        inside = new_struct(f"{path}_{name}", outer, old is not None, is_zeroed or may_be_zeroed and old == new == "")
+        old_outer = [] if "[]" in (old or "") else [f"{each}.{name}" for each in old_names]
+        inside = new_struct(f"{path}_{name}", outer, old_outer, old is not None, is_zeroed or may_be_zeroed and old == new == "")
         fields[name] = Field(old, new, inside)
     return fields
 
@@ -118,12 +126,24 @@ def declare(path, fields, side):
 
 def make(each, wrapper):
     if wrapper.startswith("[]"):
-        return [make(each, wrapper[2:]) for _ in range(rng.randrange(3))]
-    if wrapper == "*" and rng.random() < 0.3:
-        return None
+        size = rng.choices([0, 1, 2], [10, 30, 1])[0] if each.new == "*" else rng.randrange(3)
+        return [make(each, wrapper[2:]) for _ in range(size)]
+    if wrapper.startswith("*"):
+        return None if rng.random() < 0.3 else make(each, wrapper[1:])
     if each.fields:
         return {name: make(inner, inner.old) for name, inner in each.fields.items() if inner.old is not None}
     return rng.choice(list(VALUES[each.old_type]))
+
+
+# Returns the place and the value of a list's item, as if the old field had held that directly.
+def only_item(place, each, value, errors):
+    while isinstance(value, list) and each.new == "*" and "set" not in each.given:
+        if len(value) > 1:
+            errors.append(f"{place}: items, but only one fits")
+        if not value:
+            return None, None
+        place, value = f"{place}[0]", value[0]
+    return place, value
 
 
 # The next two return what a value becomes, and add to `errors`. `holder` is None if it's missing.
@@ -148,9 +168,9 @@ def convert_leaf(place, leaf, holder, value, errors):
 def convert_struct(prefix, fields, holder, errors):
     result = {}
     for name, each in fields.items():
-        place, value = prefix + name, (holder or {}).get(name)
+        place, value = only_item(prefix + name, each, (holder or {}).get(name), errors)
         if not each.fields:
-            result[name] = convert_leaf(place, each, holder, value, errors)
+            result[name] = convert_leaf(place, each, holder if place else None, value, errors)
         elif value is None and each.old is not None and each.new:
             result[name] = None
         elif each.new == "[]":
@@ -192,7 +212,7 @@ func main() {
 }
 """
 
-roots = {f"T{n}": Field("", "", new_struct(f"T{n}", [])) for n in range(FAMILIES)}
+roots = {f"T{n}": Field("", "", new_struct(f"T{n}", [], [])) for n in range(FAMILIES)}
 rng.shuffle(hints)
 
 # Go ignores a go.mod at the top of the temporary folder.
@@ -227,5 +247,5 @@ for (name, value), result in zip(cases, map(json.loads, results), strict=True):
     else:
         assert result == wanted, (name, value, result, wanted)
     outcomes[ending if errors else "converted"] += 1
-assert len(outcomes) == 4 and outcomes["converted"] > len(cases) / 2, outcomes
+assert len(outcomes) == 5 and outcomes["converted"] > len(cases) / 2, outcomes
 print(len(hints), "hints,", report[-2], dict(outcomes))
