@@ -1,5 +1,5 @@
 // Decides how a value of one type becomes a value of another, or why it mustn't.
-import ./model { Constant, Function, Model, Shape, TypeId, has_pointer_at }
+import ./model { Constant, Depth, Function, Model, Shape, TypeId, has_pointer_at }
 import ./numbers { RangeCheck }
 
 pub type Conversion =
@@ -174,6 +174,15 @@ spec fn has_no_layer(model: Model, id: TypeId) -> Bool {
   model.types.get(id)?.shape is not some(:pointer(_) | :slice(_) | :array(_))
 }
 
+// Whether `to` is a single value behind `depth` pointers, and no function makes any of those
+// types from the whole list.
+spec fn wants_item(model: Model, list: TypeId, to: TypeId, rules: Rules, depth: Int) -> Bool {
+  if to >= model.types.size { return false }
+  if rules.functions.any(each => each.from == list and each.to == to) { return false }
+  if depth <= 0 { return has_no_layer(model, to) }
+  model.types[to].shape is :pointer(item) and wants_item(model, list, item, rules, depth - 1)
+}
+
 // Whether README.md promises a conversion, for types that have at most `layers` pointers and lists
 // between them. Without this, refusing everything would lose nothing.
 pub spec fn is_promised(
@@ -193,10 +202,16 @@ pub spec fn is_promised(
 
   has_no_work = rules.absence != :is_error and rules.functions.is_empty() and not rules.is_opened
   if from == to and has_no_work and rules.recoding is none { return true }
-  if not model.types[from].is_nameable or not model.types[to].is_nameable { return false }
 
   source = model.types[from].shape
   target = model.types[to].shape
+  if source is :slice(item)
+      and target is :pointer(_)
+      and (any depth: Depth { wants_item(model, from, to, rules, depth.layers) }) {
+    return layers > 0 and is_promised(model, item, to, rules, true, layers - 1)
+  }
+
+  if not model.types[from].is_nameable or not model.types[to].is_nameable { return false }
   if source is :pointer(item) {
     (target is :pointer(_) | :slice(_) or rules.absence != :must_be_kept or rules.has_default)
       and layers > 0
@@ -324,6 +339,14 @@ pub fn find(
 
 // Whether `to` is a single value behind any pointers, which no function makes of the whole list.
 fn takes_item(model: Model, list: TypeId, to: TypeId, rules: Rules) -> Bool {
+  claim result == any depth: Depth { wants_item(model, list, to, rules, depth.layers) }
+
+  prove every depth: Depth {
+    if wants_item(model, list, to, rules, depth.layers + 1) {
+      any deeper: Depth { wants_item(model, list, to, rules, deeper.layers) }
+    }
+  }
+
   if rules.functions.any(each => each.from == list and each.to == to) { return false }
   match model.shape(to) {
     :pointer(item) => takes_item(model, list, item, rules)
