@@ -204,6 +204,25 @@ expect_results <<'CASES'
 {"Med":[null]} => Med[0]: is missing
 CASES
 
+# One list is both converted whole and taken apart, with a required field in its item.
+given 'type NFe struct { Med []Med }; type Med struct { Q *int }' \
+  'type NFe struct { Rastro []Rastro; Med *Med }; type Rastro struct { Q int }; type Med struct { N, Qtd int }'
+expect_run 'pair NFe.Rastro = NFe.Med
+pair NFe.Med = NFe.Med
+set NFe.Med.N = 1
+pair Med.Qtd = Med.Q
+require Med.Q' 0 'v3.NFe -> v4.NFe
+  set  NFe.Med.N  to 1
+
+2 converters: 4 filled, 0 unfilled (0 too close to call, 0 refused), 0 dropped'
+expect_results <<'CASES'
+{"Med":[]} => {"Rastro":[],"Med":null}
+{"Med":[{"Q":2}]} => {"Rastro":[{"Q":2}],"Med":{"N":1,"Qtd":2}}
+{"Med":[{}]} => Med[0].Q: is missing
+{"Med":[{"Q":2},{}]} => Med[1].Q: is missing
+{"Med":[{"Q":2},{"Q":2}]} => Med: has 2 items, but only one fits
+CASES
+
 # A function for the whole list gets it whole, whichever layer of the target it returns.
 echo 'package conv; func size(s string) int { return len(s) }
   func count(s []string) int { return len(s) }; func last(s []int8) *int { n := int(s[len(s)-1]); return &n }' > conv/conv.go

@@ -266,15 +266,15 @@ def with_empty(root, emptied):
     return root, make(root, "", old[root], lambda _: 1, lambda _: False, lambda path: int(path != emptied))
 
 
-def nil_pointers(root, result):
-    return {path for path, _, each in contents(root, "", result) if each is None and new_fields[path][0] == "*"}
+def nil_fields(root, result):
+    return {path for path, _, each in contents(root, "", result) if each is None}
 
 
-# A list fills an optional value if emptying it turns one to nil.
+# A list fills an optional value if emptying it turns something to nil, since a new list would be empty.
 lists = [(path.split(".")[0], path) for path, (wrapper, _) in old_fields.items() if "[]" in wrapper]
 full = dict(zip(old, convert([with_empty(root, None) for root in old])))
 emptied = zip(lists, convert([with_empty(*each) for each in lists]))
-narrowed = {path for (root, path), result in emptied if nil_pointers(root, result) - nil_pointers(root, full[root])}
+narrowed = {path for (root, path), result in emptied if nil_fields(root, result) - nil_fields(root, full[root])}
 
 
 def long_lists(path, place, value):
