@@ -6,7 +6,7 @@
   `Det[2].Med: has 2 items, but only one fits`, even if the others are nil or equal.
 - Is a pointer to a list or to an array a single value? It isn't, so `[][]byte` still can't fill a
   `*[]byte`.
-- May an old field's path go into a list that fills an optional group, as `drop NFe.Med.NLote` would?
+- May an old field's path go into a list that fills an optional group, as in `drop NFe.Med.NLote`?
   It still can't, and `drop Med.NLote` names that field. A new field's path may go into the group.
 
 ## What must always hold

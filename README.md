@@ -48,9 +48,14 @@ close to call. The report marks a match of kind 5 or 6 as `inferred`, for you to
 
 Structs, slices, arrays and pointers are converted at any depth, and a single value may become a
 list. A narrowed integer is checked as the converter runs, with an error such as
-`Det[1].CFOP: 70000 doesn't fit in uint16`. These are refused: rounding, a list to a single value,
-a list to a deeper list, an optional value to a required one, and unrelated types such as a string
-and a number.
+`Det[1].CFOP: 70000 doesn't fit in uint16`. These are refused: rounding, a slice to a single value
+that isn't optional, an array to any single value, a list to a deeper list, an optional value to a
+required one, and unrelated types such as a string and a number.
+
+**A slice fills an optional single value** if its item could, as `[]Med` fills a `*Med`. The value
+is nil if the slice is nil or empty, and an error in the item gives its index. Two or more items are
+an error too, such as `Det[2].Med: has 2 items, but only one fits`. To choose among them, write a
+function that takes the whole list.
 
 A cycle in the data is an error too, such as `Det[0].Nota: closes a cycle`, if the written code
 would follow it. Two pointers to one value are no cycle, and each gets its own copy. Each link of a
@@ -64,7 +69,9 @@ renamed, is still carried over by value. So is one between two plain types, such
 
 ## Hints
 Write one to a line, naming fields as the report does. `#` starts a comment. A path may go through
-nested structs, as in `NFe.Ide.DEmi`. A hint that's mistaken or applies to nothing is an error.
+nested structs, as in `NFe.Ide.DEmi`, but not into a list. So start from the item's struct for a
+field that the report calls `NFe.Med.NLote`, if `Med` is a list. A hint that's mistaken or applies
+to nothing is an error.
 
 | Hint | Effect |
 |-|-|
@@ -117,9 +124,9 @@ a value.
 
 - A `set` field counts as filled, and has a line in the report. Any other hint that names it by the
   same path is an error.
-- A `default` lets an optional source fill a required field. An empty or zero source isn't missing.
-  It overrules a `zero`, but a `require` still fails. The field needs a match whose source could be
-  missing.
+- A `default` lets an optional source fill a required field. An empty or zero source isn't missing,
+  except for a list whose item would fill the field. It overrules a `zero`, but a `require` still
+  fails. The field needs a match whose source could be missing.
 - A `recode` replaces all values at once, so codes may be swapped. Its source may be any of the same
   kinds, such as a number for a string. An unlisted value gives an error such as
   `Transp.ModFrete: 7 isn't listed`. With `else keep` it's converted with the usual checks, so the
@@ -146,12 +153,14 @@ comparing every two fields would find. The scores themselves, which fields take 
 and that the order of the fields makes no difference, are only tested.
 
 **Nothing is lost.** No planned conversion changes a number, leaves out items of a list or makes
-each item a list of its own. An integer is range-checked at just the ends that it could pass, on
-32-bit and 64-bit machines. Your own functions and tables are trusted. A nil pointer doesn't become
-a zero unless a `zero` hint names it or its target has a default. If a source is in an optional
-group that no hint settles, its target has a default, is a pointer or a list, or is in an optional
-group that's filled only from the source's. No such group is made for a value's sake while the
-source's is missing. That the code then leaves the group nil, or gives the default, is only tested.
+each item a list of its own. A slice's only item is taken just for a pointer, with a check that
+there's no second one. An integer is range-checked at just the ends that it could pass, on 32-bit
+and 64-bit machines. Your own functions and tables are trusted. A nil pointer doesn't become a zero
+unless a `zero` hint names it or its target has a default. If a source is in an optional group that
+no hint settles, or in a list's item that's taken apart, its target has a default, is a pointer or a
+list, or is in an optional group that's filled only from the source's. No such group is made for a
+value's sake while the source's is missing. That the code then leaves the group nil, or gives the
+default, is only tested. So is that a function for a whole list comes before its item's conversion.
 
 **No value is made up.** Each planned value, default and table is one that a hint gives for that
 very field, and a table keeps unlisted values just if its hint says `else keep`. An integer is
@@ -181,13 +190,13 @@ found to apply to a struct's own fields, every struct, pointer and list that hol
 is marked, and nothing that's marked is assigned whole. Finding the structs that it applies to,
 handing the marks to each converter, and that no other struct is marked, are only tested.
 
-**The planned checks are written.** Each converter's function has the text of its range checks and
-nil checks, and of the lines that pass on an error from a nested converter or a function of yours.
-That includes the checks on a required group that's taken apart, and on a required field inside a
-group that isn't. It also includes a case for each value in a table, and the error for any other.
-The proof is about the text. That each check stands in the right place and does in Go what it
-should, the assignments between the checks, and the test for a nil before a function whose field has
-a default, are only tested.
+**The planned checks are written.** Each converter's function has the text of its range checks, its
+nil checks and its checks for an empty list and for a second item, and of the lines that pass on an
+error from a nested converter or a function of yours. That includes the checks on a required group
+or a list that's taken apart, and on a required field inside a group that isn't. It also includes a
+case for each value in a table, and the error for any other. The proof is about the text. That each
+check stands in the right place and does in Go what it should, the assignments between the checks,
+and the test for a nil before a function whose field has a default, are only tested.
 
 **A hint that applies to nothing is an error.** If the hints are accepted, then in some converter
 each `skip`, `set`, `drop` and `pair` names a field that was marked for a hint, each `default` and
@@ -222,7 +231,9 @@ The proofs are about runs that don't crash, and take the types as they were read
   and `zero` hints, values near every limit, and a mix of nil and set pointers. The report, the
   errors and the values that arrive are all compared with what the rules say.
 - test/values.py runs the code for random families with `set`, `default` and `recode` hints, by
-  short and long paths, and compares the results with a model of the rules.
+  short and long paths, and compares the results with a model of the rules. Some of their optional
+  values come from lists, whose items have to arrive as if they were held directly. That's only
+  tested, there and in test/lists.sh.
 - test/shared.py converts random families with their structs shared and with a copy on each side,
   and compares the results under every kind of hint but `zero`.
 - That a cycle is an error, and that nothing else is taken for one, is only tested. test/graphs.py
