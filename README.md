@@ -140,78 +140,84 @@ whatever is set or defaulted inside it. One with no partner that only `set` hint
 made.
 
 ## What's proved
-The code and the report are both written from a plan, which has a part for each pair of structs.
+The tool first makes a *plan*, which says what becomes of each field, and then writes the Go code
+and the report from it. All but the last two rules below are proved of the plan. They share these
+gaps:
+- Reading your types, constants and hints, writing the report, and what the Go code does when it
+  runs are only tested.
+- So are that a good hint is accepted, which hint wins if two name one field, and that a hint is
+  obeyed, except as a rule says.
+- Your own functions and tables are trusted, and nothing is proved of a run that crashes.
 
-**Nothing is left out.** Each struct that you name gets exactly one part, and so does each nested
-pair of structs that's left to a converter. In each part, every destination field has exactly one
-entry, which is filled, set or unfilled, and every source field is read or listed as dropped.
+**Nothing is left out.** Each struct that you name has exactly one converter, and so does each
+nested pair of structs that's left to one. In each converter, every new field is filled, set or
+listed as unfilled, exactly once, and every old field is read or listed as dropped.
 
-**No tie is broken.** A field is filled only from a source that a `pair` hint names, or that won a
-round. A match wins only if every rival that scores as well has gone to a better match of its own,
-and one that outscores all of its rivals always wins. The index that finds rivals misses none that
-comparing every two fields would find. The scores themselves, which fields take part in each round,
-and that the order of the fields makes no difference, are only tested.
+**No tie is broken.** A field is filled only from a source that your `pair` names, or by a match
+whose rivals are all weaker or have better matches of their own. Only tested are how strong each
+match is, which fields compete, that a clear winner ends up in the plan, and that the order of the
+fields makes no difference.
 
-**Nothing is lost.** No planned conversion changes a number, leaves out items of a list or makes
-each item a list of its own. A slice's only item is taken just for a pointer, with a check that
-there's no second one. An integer is range-checked at just the ends that it could pass, on 32-bit
-and 64-bit machines. Your own functions and tables are trusted. A nil pointer doesn't become a zero
-unless a `zero` hint names it or its target has a default. If a source is in an optional group that
-no hint settles, or in a list's item that's taken apart, its target has a default, is a pointer or a
-list, or is in an optional group that's filled only from the source's. No such group is made for a
-value's sake while the source's is missing. That the code then leaves the group nil, or gives the
-default, is only tested. So is that a function for a whole list comes before its item's conversion.
+**No number or item is lost.** No conversion changes a number, leaves out items of a list or makes
+each item a list of its own. An integer is checked against just the limits that it could pass, on
+32-bit and 64-bit machines. A slice fills a single value only if that's optional, and with a check
+that there's no second item.
 
-**No value is made up.** Each planned value, default and table is one that a hint gives for that
-very field, and a table keeps unlisted values just if its hint says `else keep`. An integer is
-accepted just if its type holds it on 32-bit and 64-bit machines, and a constant only if it has no
-type or that one. Only tested are: reading values, which ones a float holds, that no hint's value is
-passed over, which hint wins, which groups are made, and the Go code that gives a value, including
-that a default never replaces one that's there.
+**A missing value doesn't become a zero,** unless you ask for that with a `zero`. A field that comes
+from an optional group, or from a list's only item, needs a hint or a way to show that its source is
+missing: it can be nil, or it's in an optional group that's filled only from the source's. A `set`
+or a `default` never makes that group while the source's is missing. For a pointer field itself,
+just part of the rule is proved: it fills a required field only under a `require`, a `zero` or a
+default, but that no field is taken to have a default when it has none is only tested.
 
-**No renumbered code is carried over unasked.** A field whose source has one is only filled by a
-`recode` or a function of yours. Reading each type's constants from Go, which one the report names,
-and that this changes no pairing are only tested.
+**No value is made up.** Each value, default and table is one that a hint gives for that very field,
+and a table keeps unlisted values just if its hint says `else keep`. An integer is accepted only if
+its type holds it on 32-bit and 64-bit machines, and a constant only if it has that type or none.
+Only tested are which values a float holds, which groups are made for a value, and that a default
+never replaces a value that's there.
 
-**What's safe is converted.** A pair of fields is filled if its types are among those that convert,
-as listed above, if the output package can name them, if no missing group would be lost, and if no
-code is renumbered. That assumes that the pairing decided the field once, and not a group around it
-too, which is only tested. So is working out which types the output package can name, and that a
-`recode` or a function settles a renumbered code.
+**A matched field with a renumbered code is only filled by a `recode` or a function of yours.** That
+covers the codes that "Renumbered codes are refused" describes above. It doesn't cover a code inside
+a map, or inside a struct that's assigned whole: today those are carried over with no warning.
 
-**A required nil fails.** Each `require` and `zero` is found, for the pointer that it names, in
-every group that has a match inside it. A required field's planned conversion fails on a nil in any
-of its layers, even if a function of yours takes it. Which hint wins, if a `require` and a `zero`
-name one field, is only tested. So are the checks that are made inside a struct that's passed on
-whole, and that they change nothing in the report.
+**What's safe is converted.** Once two fields are paired, the new one is filled if their types
+convert, as listed above, the output package can name them, no missing value would become a zero,
+and no code is renumbered. Only tested are which types the output package can name, that a field is
+never paired twice or along with a group around it, and that a `recode` or a function settles a
+renumbered code.
+
+**A required nil fails.** If a converter reads a field that you `require`, a nil pointer there fails
+the conversion, also in a list, and even if a function of yours takes the field. The checks inside a
+struct that's assigned whole or given to your function are only tested.
 
 **A shared struct isn't copied against a hint.** Once a hint other than a `require` or a `zero` is
-found to apply to a struct's own fields, every struct, pointer and list that holds it at any depth
-is marked, and nothing that's marked is assigned whole. Finding the structs that it applies to,
-handing the marks to each converter, and that no other struct is marked, are only tested.
+found to apply to a struct, neither that struct nor any struct, pointer or list that holds it is
+assigned whole. Finding those structs and no others, and telling each converter of them, are only
+tested.
 
-**The planned checks are written.** Each converter's function has the text of its range checks, its
-nil checks and its checks for an empty list and for a second item, and of the lines that pass on an
-error from a nested converter or a function of yours. That includes the checks on a required group
-or a list that's taken apart, and on a required field inside a group that isn't. It also includes a
-case for each value in a table, and the error for any other. The proof is about the text. That each
-check stands in the right place and does in Go what it should, the assignments between the checks,
-and the test for a nil before a function whose field has a default, are only tested.
+**A hint that applies to nothing is an error.** Each accepted hint names what this table says, in at
+least one converter.
 
-**A hint that applies to nothing is an error.** If the hints are accepted, then in some converter
-each `skip`, `set`, `drop` and `pair` names a field that was marked for a hint, each `default` and
-`recode` names one that has a match or is skipped or set, each `require` and `zero` names a pointer
-that has a match or has one inside it, and each `use` names a function that could convert a match. A
-`require` may instead name a pointer that's inside a match, and that this match passes it on whole
-is only tested. So is that a default's source could be missing, and that a skipped or set field only
-counts for a `recode` that's overruled. That a good hint is accepted, and that a `skip`, `drop`,
-`pair` or `use` is then obeyed, are only tested.
+| Hint | It's proved to name | Only tested |
+|-|-|-|
+| `pair`, `skip`, `set`, `drop` | A field of a struct that's converted | |
+| `use` | A function that could convert a match | |
+| `zero` | A pointer that has a match, or has one inside it | |
+| `require` | The same, or a pointer inside a matched field | That such a field is passed on whole |
+| `default` | A field that's matched, skipped or set | That it has a source that could be missing |
+| `recode` | The same | That it has a match, unless another hint overrules it |
+
+**The planned checks are written.** Each converter's Go function has the text of its checks for a
+range, a nil, an empty list and a second item, also for a group or a list that it takes apart. It
+has a case for each value in a table, the error for any other, and the lines that pass on an error
+from a nested converter or a function of yours. The proof is only that this text is there. Only
+tested are that each check stands in the right place, the assignments between the checks, and the
+test for a nil before a function whose field has a default.
 
 **Your files are safe.** The tool saves only the plan's code, as Go formatted it, just after its
 type check has passed. It saves only where it has just found no file, or one that starts with the
-tool's own "Code generated" line. The type check itself is only tested.
-
-The proofs are about runs that don't crash, and take the types as they were read from Go.
+tool's own "Code generated" line. So your edits to a generated file are lost. The type check itself
+is only tested.
 
 ## What's checked as it runs, or only tested
 - That the generated code passes type checking is checked on every run, along with the rest of its
