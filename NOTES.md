@@ -1,13 +1,7 @@
 # Notes
 
 ## Open questions about the spec
-- What if a list that fills an optional value has two or more items? The ticket doesn't say, and
-  keeping one would break rule 3. So the conversion fails, as in
-  `Det[2].Med: has 2 items, but only one fits`, even if the others are nil or equal.
-- Is a pointer to a list or to an array a single value? It isn't, so `[][]byte` still can't fill a
-  `*[]byte`.
-- May an old field's path go into a list that fills an optional group, as in `drop NFe.Med.NLote`?
-  It still can't, and `drop Med.NLote` names that field. A new field's path may go into the group.
+None.
 
 ## What must always hold
 1. Every field of my new structs is filled exactly once, or the report lists it as unfilled.
@@ -40,6 +34,10 @@ there's no limit on the depth.
 - A moved field is looked for only in groups that found no partner, up to three groups down, and
   never in a list. It doesn't jump from one group to an unrelated one. A hint can go further, though
   not into a list. So a list of structs needs a `pair` to fill an optional group at another depth.
+- A list with two or more items can't fill an optional value, even if the others are nil or equal.
+- A pointer to a list or to an array isn't a single value, so `[][]byte` can't fill a `*[]byte`.
+- An old field's path can't go into a list that fills an optional group, as `drop NFe.Med.NLote`
+  would. `drop Med.NLote` names that field. A new field's path may go into the group.
 - A path into an optional group that a list fills, as in `set NFe.Med.CProdANVISA`, takes the item
   apart like any optional group. The list may be empty whatever a `require` or a `zero` says of its
   pointers, so its fields need targets that can show that.
