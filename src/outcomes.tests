@@ -18,3 +18,10 @@ pub fn outcome(job: Sources, hinted: Str = "") -> Text {
   code = Go.format_and_check(job, "gen.go", writer.write(found, [], planned))
   (report.write(found, planned.converters) + code).words().list().join(" ")
 }
+
+// Just the report for T, as it's printed but for its last newline.
+pub fn report_of(job: Sources, hinted: Str = "") -> Text {
+  found = Go.describe(job)
+  records = RecordPair { from: found.from_types["T"], to: found.to_types["T"] }
+  report.write(found, plan.plan(found, hints.parse(hinted), [records]).converters).trim_end()
+}

@@ -1,4 +1,5 @@
 import ./golang { Go, Sources }
+import ./outcomes
 import ./samples
 
 // Lists each decision as Target=Source, or for a tie as Target?Source|Source.
@@ -141,4 +142,33 @@ test "a moved field has the same match if it or its group is in an embedded stru
   (in_from, in_to) = each((true, false), (false, true))
   expect pairs_in(samples.sources(family(from, in_from), family(to, in_to))).replace("Base.", "")
     == pairs_in(samples.sources(family(from, false), family(to, false)))
+}
+
+// The report for a new Entrega with one more field, where the old Retirada has only a street.
+fn addresses(old_fields: Str, new_fields: Str, hint: Str) -> Text {
+  job = samples.sources(
+    `type T struct { Entrega Local; Retirada Posto }; type Posto struct { Rua string }`
+      + "; type Local struct \{ {old_fields} string }",
+    `type T struct { Entrega Local }` + "; type Local struct \{ {new_fields} string }",
+  )
+  outcomes.report_of(job, "pair T.Entrega = T.Retirada\n{hint}")
+}
+
+test "a group that a pair fills takes nothing from the old group of its name, except by a hint" {
+  expect addresses("Rua, Nro", "Rua, Nro, Pais", `set T.Entrega.Pais = "BR"`) == """
+    v3.T -> v4.T
+      unfilled  T.Entrega.Nro   no match for this string
+      set       T.Entrega.Pais  to "BR"
+      dropped   T.Entrega       nothing reads this v3.Local
+
+    1 converter: 2 filled, 1 unfilled (0 too close to call, 0 refused), 1 dropped
+    """
+  expect addresses("Rua, Nro, CEP", "Rua, Nro, CEP", "pair T.Entrega.CEP = T.Entrega.CEP") == """
+    v3.T -> v4.T
+      unfilled  T.Entrega.Nro  no match for this string
+      dropped   T.Entrega.Rua  nothing reads this string
+      dropped   T.Entrega.Nro  nothing reads this string
+
+    1 converter: 2 filled, 1 unfilled (0 too close to call, 0 refused), 2 dropped
+    """
 }
