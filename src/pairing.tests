@@ -172,3 +172,60 @@ test "a group that a pair fills takes nothing from the old group of its name, ex
     1 converter: 2 filled, 1 unfilled (0 too close to call, 0 refused), 2 dropped
     """
 }
+
+// Each of these takes the new Entrega apart, or leaves it to a converter of its own.
+const entrega_hints: List<Text> = [
+  "set Local.Pais = \"BR\"",
+  "set T.Entrega.Pais = \"BR\"",
+  "set T.Entrega.End.UF = \"SP\"",
+  "skip T.Entrega.Pais",
+  "drop T.Retirada.Box",
+  "pair T.Entrega.Pais = T.Retirada.Box",
+  "pair T.Entrega.Pais = T.Pais",
+  "default T.Entrega.Obs = \"\"",
+  "recode T.Entrega.Rua = \"a\" -> \"b\"",
+  "zero T.Retirada.Obs",
+  "require T.Retirada.Obs",
+]
+
+// The report once Retirada fills Entrega. The types Entrega and Local are one.
+fn after_pickup(old_fields: Str, new_fields: Str, hint: Str) -> Text {
+  job = samples.sources(
+    `type Local struct { Rua, Nro string; End struct { CEP string } }; type Entrega = Local`
+      + `; type Posto struct { Rua, Box string; Obs *string; End struct { UF string } }`
+      + "; type T struct \{ Retirada Posto; Pais string; {old_fields} }".replace("'", "`"),
+    `type Local struct { Rua, Nro, Pais string; Obs *string; End struct { CEP, UF string } }`
+      + "; type Entrega = Local; type T struct \{ {new_fields} }",
+  )
+  outcomes.report_of(job, "pair T.Entrega = T.Retirada\n{hint}")
+}
+
+test "once a pair fills a group, it makes no difference whether an old one has its name or tag" {
+  old_fields = each(
+    "@ Local",
+    "@_ *Local",
+    `X Local 'xml:"@"'`,
+    `Dest struct { @ Local }`,
+    `@ struct { Dest Local }`,
+  )
+  new_fields = each("Entrega Local", "Entrega *Local; Nro string")
+  hint = each(entrega_hints)
+  expect after_pickup(old_fields.replace("@", "Entrega"), new_fields, hint)
+    == after_pickup(old_fields.replace("@", "Estoque"), new_fields, hint)
+      .replace("Estoque", "Entrega")
+}
+
+test "nor is the old group read if either is embedded" {
+  (old_fields, new_fields) =
+    each(("Entrega", "Entrega"), ("Entrega Local", "Entrega"), ("Entrega", "Entrega Local"))
+  got = after_pickup(old_fields, new_fields, each(entrega_hints))
+  expect got.words().list().join(" ").contains("dropped T.Entrega nothing reads")
+}
+
+test "a group that a pair fills still takes fields from anywhere in its source, or from outside" {
+  job = samples.families(
+    `Dest struct { Rua string; Home struct { Nro string } }; UF, HomeCEP string`,
+    `Home struct { Rua, Nro, UF, CEP string; N int }`,
+  )
+  expect outcomes.report_of(job, "pair T.Home = T.Dest\nset T.Home.N = 1").contains("5 filled, 0 ")
+}
