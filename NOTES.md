@@ -79,6 +79,9 @@ there's no limit on the depth.
   `pair` has already had the nested struct's fields decided, the other hint is an error.
 - When a `pair`, `skip`, `set` or `drop` takes a group apart, its leftover fields compete with the
   outer struct's. A `require` or a `zero` changes no match.
+- Once a `pair` fills a new group, only a hint gives it a field from another old group with its name
+  or tag, at any depth, embedded or not. What's inside the `pair`'s own source is never ruled out,
+  and nor is a field with a joined name, such as `EntregaCEP`.
 - A `pair`, `skip` or `drop` whose path leads back into its own struct, such as `skip T.Next.N`,
   can't be obeyed on every level. It's an error unless a hint settles the next one, as
   `skip T.Next.Next` does. After `pair T.Next.Next = T.Next.Next`, the hints start again from there.

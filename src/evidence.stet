@@ -1,6 +1,7 @@
 // The reasons to believe that two fields hold the same thing, and how strong each is.
 import ./model { Model, TypeId }
 import ./paths { FieldPath, Step }
+import ./routes { Route }
 
 // A name and a tag rank the same, so when they point at different fields the user has to choose.
 // An inferred match is one that the report asks the user to look over.
@@ -55,15 +56,37 @@ pub fn record_name(model: Model, id: TypeId) -> Text? {
   if inner.starts_with("#") and not described.name.is_empty() { described.name } else { inner }
 }
 
-pub type Comparison = side_by_side | across_groups
+// For each target group that a `pair` fills and that's taken apart, its source.
+pub type HintedGroups = Map<Route, FieldPath>
+
+pub type Comparison = side_by_side | across_groups(HintedGroups)
 
 pub fn compare(model: Model, how: Comparison, target: FieldPath, source: FieldPath) -> Evidence? {
   claim if result is not none { share_a_clue(model, target, source) }
 
   match how {
     :side_by_side => side_by_side(model, target, source)
-    :across_groups => across_groups(target, source)
+    :across_groups(hinted) => if is_ruled_out(hinted, target, source) {
+      none
+    } else {
+      across_groups(target, source)
+    }
   }
+}
+
+// Whether a `pair` fills a group around the target from elsewhere, and the source is in the group
+// that has its name or tag. Taking a field from there would mix the two.
+fn is_ruled_out(hinted: HintedGroups, target: FieldPath, source: FieldPath) -> Bool {
+  around_source = source.steps[source.outer..source.steps.size - 1]
+  for at in target.outer..target.steps.size - 1 {
+    chosen = hinted.get(target.route[..=at]) else continue
+    if not chosen.encloses(source)
+        and around_source.any(group => by_name_or_tag(target.steps[at], group) is not none) {
+      return true
+    }
+  }
+
+  false
 }
 
 // Compares a field of each of two structs that have been paired.

@@ -1,6 +1,6 @@
 // Decides which source field, if any, belongs with each field of a target struct.
 import ./conversions { Conversion, Rules }
-import ./evidence { Comparison }
+import ./evidence { Comparison, HintedGroups }
 import ./guide { Guide }
 import ./hints { Hint }
 import ./model { Model, RecordPair, TypeId }
@@ -15,6 +15,7 @@ pub type Pairing {
   pub readonly decisions: List<Decision> = [],  // a target that has none has no match
   // of the target groups that are taken apart
   pub readonly partners: Map<Route, FieldPath> = Map(),
+  hinted_groups: HintedGroups = Map(),
   spare: Fields = Fields {},
   held: ProofOnly<List<Held>> = proof_only([]),
 }
@@ -144,10 +145,11 @@ fn Pairing.decide(edit self, model: Model, hints: [Hint], decision: Decision) {
   claim if succeeds { @is_sound(model, hints) and (old @held).is_prefix_of(@held) }
 
   target = decision.target
-  if decision.choice is :paired(source, _) {
+  if decision.choice is :paired(source, found) {
     can_take_apart = not @guide.has_via(target) and are_groups(model, target, source)
     if can_take_apart
         and (@guide.reaches_into_target(target) or @guide.reaches_into_source(source)) {
+      if found == :hint { @hinted_groups[target.route] = copy source }
       return @pair_groups(model, hints, target, source)
     }
 
@@ -249,7 +251,7 @@ fn Pairing.pair_spares(edit self, model: Model, hints: [Hint], spare: Fields) {
 
   // Hints may have paired one group with several, which each left the same fields spare.
   leaves.sources = Map.of(leaves.sources, path => (path.route, path)).values()
-  round = @hold(model, leaves, :across_groups)
+  round = @hold(model, leaves, :across_groups(@hinted_groups))
   spec entered = @held
   for decision in round.decisions {
     invariant entered.is_prefix_of(@held)
