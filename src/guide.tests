@@ -197,3 +197,29 @@ test "a hint that leads back into its own struct isn't obeyed on every other lev
   expect outcome(job, "pair T.Next.N = T.Next.N via scale")
     .starts_with("1: Next.Next would be filled from Next.Next without this hint")
 }
+
+const amount = `type Money struct { Valor int64 }`
+const to_cents = `import "shop/v3"; func f(v3.Money) int64`
+const from_cents = `import "shop/v4"; func f(int64) v4.Money`
+
+test "a use between a struct and a number isn't passed over where the field has moved" {
+  job = samples.families("Frete, Seguro Money", "Frete, ValorSeguro int64", amount, to_cents)
+  expect outcome(job, "use f")
+    == "1: ValorSeguro would be filled from Seguro.Valor without this hint, "
+      + "so settle it or its group with a hint on T"
+  expect outcome(job, "use f\npair T.ValorSeguro = T.Seguro")
+    .contains("dst.ValorSeguro = f(src.Seguro)")
+  expect outcome(job, "use f\npair T.ValorSeguro = T.Seguro.Valor")
+    .contains("dst.ValorSeguro = src.Seguro.Valor")
+}
+
+test "nor is one from a number to a struct" {
+  job = samples.families(
+    "Frete, SeguroValor int64",
+    "Frete Money; Seguro *Money",
+    amount,
+    from_cents,
+  )
+  expect outcome(job, "use f")
+    .starts_with("1: Seguro.Valor would be filled from SeguroValor without this hint")
+}
