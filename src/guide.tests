@@ -223,3 +223,61 @@ test "nor is one from a number to a struct" {
   expect outcome(job, "use f")
     .starts_with("1: Seguro.Valor would be filled from SeguroValor without this hint")
 }
+
+// Ways for a Money to be taken apart for a field on the other side, whose type is N. M is the type
+// of the field that has the Money, and `whole` is its path.
+table Move  | nested: Str        | whole: Str | flat: Str              | leaf: Str {
+  joined    | `B M`              | "B"        | `ValorB N`             | "ValorB"
+  hoisted   | `B M`              | "B"        | `Valor N`              | "Valor"
+  tagged    | `B M`              | "B"        | `X N 'xml:"b>valor"'`  | "X"
+  deep      | `G struct { B M }` | "G.B"      | `Valor N`              | "Valor"
+  embedded  | `M`                | "M"        | `Valor N`              | "Valor"
+  regrouped | `G struct { B M }` | "G.B"      | `B struct { Valor N }` | "B.Valor"
+}
+
+test "a field that a use could fill is never filled from a part of its value, except by a pair" {
+  move = each(Move.all)
+  money_layers = if move == :embedded { "" } else { each("", "*") }
+  number_layers = each("", "*", "**")
+  (in_signature, is_to_money) = (each("", money_layers), each(false, true))
+  shared = "{amount}; type M = {money_layers}Money; type N = {number_layers}int64"
+  (nested, flat) = ("A {in_signature}Money; {move.nested}", "A int64; {move.flat}")
+  (whole, leaf) = ("T.{move.whole}", "T.{move.leaf}")
+  job = if is_to_money {
+    samples.families(flat, nested, shared, from_cents.replace("v4.", "{in_signature}v4."))
+  } else {
+    samples.families(nested, flat, shared, to_cents.replace("v3.", "{in_signature}v3."))
+  }
+
+  (filled, source) = if is_to_money {
+    ("{move.whole}.Valor", move.leaf)
+  } else {
+    (move.leaf, "{move.whole}.Valor")
+  }
+
+  expect outcome(job, "use f")
+    .starts_with("1: {filled} would be filled from {source} without this hint")
+  if in_signature == "" {
+    settled = if is_to_money { "{whole} = {leaf}" } else { "{leaf} = {whole}" }
+    expect is_accepted(outcome(job, "use f\npair {settled}"))
+    expect is_accepted(outcome(job, "use f\npair T.{filled} = T.{source}"))
+  }
+}
+
+test "a use for a struct and a number has no say where the field has another type" {
+  job = samples.families(
+    "A, B Money",
+    "A int64; ValorB {each("int32", "string")}",
+    amount,
+    to_cents,
+  )
+  expect is_accepted(outcome(job, "use f"))
+}
+
+test "nor where the struct has a partner, whichever hint takes the two apart" {
+  shared = `type Money struct { Valor int64; P *int }; type Inner struct { Valor int64 }`
+  partner = each("Valor int64; P *int", "B Inner; P *int")
+  job = samples.families("A, B Money", "A int64; B struct \{ {partner} }", shared, to_cents)
+  hint = each("", "zero T.B.P", "require T.B.P", "default T.B.P = 1", "skip T.B.P", "drop T.B.P")
+  expect outcome(job, "use f\n{hint}").contains(".Valor = src.")
+}
