@@ -75,6 +75,9 @@ there's no limit on the depth.
 - A hint that has a match is accepted, even if a more specific one overrules it everywhere.
 - A `pair` or a `use` doesn't follow its struct when that moves. It's an error until the moved
   struct is paired.
+- A `use` between a struct and a number is also an error where nesting matches a field of that
+  struct with a list of those numbers, if a `pair` would have the function called. It has no say in
+  the fields that go between the struct and its partner, even if a hint takes those two apart.
 - A hint on an outer struct overrules one on a nested struct, where it takes that struct apart. If a
   `pair` has already had the nested struct's fields decided, the other hint is an error.
 - When a `pair`, `skip`, `set` or `drop` takes a group apart, its leftover fields compete with the

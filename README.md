@@ -109,7 +109,10 @@ is one place where it's checked inside something that's passed on whole.
 
 It's also an error if a field would be filled without its hint. Say that you `use` a
 function for `Money`, and one `Money` has moved into a group, so that its fields are matched one by
-one. Then pair it yourself, as in `pair NFe.Total.Frete = NFe.Frete`.
+one. Then pair it yourself, as in `pair NFe.Total.Frete = NFe.Frete`. That also goes for a function
+between `Money` and a number, wherever a match by nesting takes a `Money` apart and the field on the
+other side is such a number, behind any pointers. `pair NFe.ValorSeguro = NFe.Seguro` calls the
+function, and `pair NFe.ValorSeguro = NFe.Seguro.Valor` copies the inner field as it is.
 
 ### Values
     set NFe.Versao = "4.00"

@@ -487,14 +487,62 @@ pub fn Guide.check_not_passed_over(self, model: Model, hints: [Hint], decisions:
     }
 
     for hint in hints {
-      found = @first_against(model, hint, groups, matches) else continue
-      fail HintError {
-        line: hint.line,
-        message: "{found.target.dotted()} would be filled from {found.source.dotted()} without this hint, "
-          + "so settle it or its group with a hint on {model.types[@records.to].name}",
+      fail @passed_over(model, hint, @first_against(model, hint, groups, matches) else continue)
+    }
+  }
+}
+
+fn Guide.passed_over(self, model: Model, hint: Hint, found: Match) -> HintError {
+  HintError {
+    line: hint.line,
+    message: "{found.target.dotted()} would be filled from {found.source.dotted()} without this hint, "
+      + "so settle it or its group with a hint on {model.types[@records.to].name}",
+  }
+}
+
+// Fails if a match by nesting takes apart a value that has one of the types of a `use`, and the
+// field on the other side has the other.
+pub fn Guide.check_none_split(
+  self,
+  model: Model,
+  hints: [Hint],
+  decisions: [Decision],
+  partners: Map<Route, FieldPath>,
+) {
+  for decision in decisions {
+    :paired(source, found) = decision.choice else continue
+    if found == :hint { continue }
+    for (from, to) in whole_types(partners, decision.target, source) {
+      for hint in hints {
+        :use_function(name) = hint.advice else continue
+        function = find_function(model, name, hint.line)
+        if suits(model, function, from, to, is_required: false)
+            or model.is_or_points_to(from, function.from)
+              and model.is_or_points_to(to, function.to) {
+          fail @passed_over(model, hint, Match { target: decision.target, source })
+        }
       }
     }
   }
+}
+
+// The type of each group that a match takes apart, along with that of the field on the other side.
+// Two groups that are partners were matched as wholes, so only those inside them count.
+fn whole_types(
+  partners: Map<Route, FieldPath>,
+  target: FieldPath,
+  source: FieldPath,
+) -> List<(TypeId, TypeId)> {
+  for size in reverse 0..target.steps.size {
+    partner = partners.get(target.route[..size]) else continue
+    if not partner.encloses(source) { continue }
+    old_groups = source.steps[partner.steps.size..source.steps.size - 1]
+    new_groups = target.steps[size..target.steps.size - 1]
+    return old_groups.map(group => (group.field.type_id, target.type_id()))
+      + new_groups.map(group => (source.type_id(), group.field.type_id))
+  }
+
+  panic("a converter's own two structs are partners")
 }
 
 // Files each match under every target group and source group around it. One that a hint made only

@@ -93,6 +93,10 @@ pub fn Model.listed_in(self, id: TypeId) -> TypeId? {
   }
 }
 
+pub fn Model.is_or_points_to(self, id: TypeId, wanted: TypeId) -> Bool {
+  id == wanted or @shape(id) is :pointer(item) and @is_or_points_to(item, wanted)
+}
+
 pub type Wrapper = pointer | slice
 
 // The pointers and slices around a type, outermost first.

@@ -68,6 +68,7 @@ pub fn pair_fields(
   pairing.pair_alone(model, hints, FieldPath {}, FieldPath {})
   pairing.guide.check_obeyed(model, hints, pairing.decisions)
   pairing.guide.check_not_passed_over(model, hints, pairing.decisions)
+  pairing.guide.check_none_split(model, hints, pairing.decisions, pairing.partners)
   pairing.guide.enter_matches(model, hints, pairing.decisions)
   pairing
 }
