@@ -1,5 +1,5 @@
 import ./golang { Sources }
-import ./outcomes { outcome }
+import ./outcomes { outcome, report_of }
 import ./samples
 
 const old_codes = `type Frete int; const (Emitente Frete = iota; Terceiros; Destinatario)`
@@ -71,4 +71,42 @@ test "a type's codes may be in its own package or in the family's" {
 test "types that don't convert are refused for that" {
   expect reason(`type C int; const X C = 1`, `type C string; const X C = "1"`)
     == "no conversion between these types is known to be safe"
+}
+
+const common = """
+  type Frete int
+  type Transp struct \{ ModFrete Frete; Obs string }
+  type Carga struct \{ Trechos []Transp; Peso int }
+  type Local struct \{ Rua string }
+  type Secret struct \{ ModFrete Frete; obs string }
+  """
+
+// Both families have these fields, of types from one package, but each has its own Terceiros.
+fn sharing(fields: Str, more_types: Str = "", output: Str = "") -> Sources {
+  [from, to] = [2, 3].map(
+    code => "import . \"shop/comum\"; const Terceiros Frete = {code}; type T struct \{ {fields} }"
+  ) else panic("two were given")
+  var job = samples.sources(from, to, "import . \"shop/comum\"; var _ Frete; {output}")
+  job.packages.push(samples.go_package("shop/comum", "{common}\n{more_types}"))
+  job
+}
+
+test "a shared struct gets a converter that refuses its renumbered code" {
+  expect report_of(sharing("Transp Transp; Carga *Carga; Local Local")) == """
+    comum.Transp -> comum.Transp
+      unfilled  Transp.ModFrete  refused Transp.ModFrete, comum.Frete to comum.Frete: Terceiros was 2 and is now 3
+      dropped   Transp.ModFrete  nothing reads this comum.Frete
+
+    3 converters: 6 filled, 1 unfilled (0 too close to call, 1 refused), 1 dropped
+    """
+}
+
+test "one that can't have a converter is refused whole" {
+  expect report_of(sharing("Transp Secret; Serie int")) == """
+    v3.T -> v4.T
+      unfilled  T.Transp  refused T.Transp, comum.Secret to comum.Secret: Terceiros was 2 and is now 3
+      dropped   T.Transp  nothing reads this comum.Secret
+
+    1 converter: 1 filled, 1 unfilled (0 too close to call, 1 refused), 1 dropped
+    """
 }
