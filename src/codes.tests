@@ -74,21 +74,31 @@ test "types that don't convert are refused for that" {
 }
 
 const common = """
-  type Frete int
+  import "database/sql"; var _ sql.NullString
+  type Frete int; type Modo int
+  type Fixo int; const Unico Fixo = 1
   type Transp struct \{ ModFrete Frete; Obs string }
   type Carga struct \{ Trechos []Transp; Peso int }
   type Local struct \{ Rua string }
   type Secret struct \{ ModFrete Frete; obs string }
+  type Sealed struct \{ modFrete Frete }; type Renamed Sealed
   """
 
-// Both families have these fields, of types from one package, but each has its own Terceiros.
-fn sharing(fields: Str, more_types: Str = "", output: Str = "") -> Sources {
-  [from, to] = [2, 3].map(
-    code => "import . \"shop/comum\"; const Terceiros Frete = {code}; type T struct \{ {fields} }"
-  ) else panic("two were given")
-  var job = samples.sources(from, to, "import . \"shop/comum\"; var _ Frete; {output}")
+// The fields' types are from one package, but each family has its own Terceiros and Avulso.
+fn revised(from: Str, to: Str, more_types: Str = "", output: Str = "") -> Sources {
+  [old_code, new_code] = [(from, 2), (to, 3)].map(((fields, code)) => """
+    import . "shop/comum"
+    const Terceiros Frete = {code}; const Avulso Modo = {code}
+    type T struct \{ {fields} }
+    """)
+    else panic("two were given")
+  var job = samples.sources(old_code, new_code, "import . \"shop/comum\"; var _ Frete; {output}")
   job.packages.push(samples.go_package("shop/comum", "{common}\n{more_types}"))
   job
+}
+
+fn sharing(fields: Str, more_types: Str = "", output: Str = "") -> Sources {
+  revised(fields, fields, more_types, output)
 }
 
 test "a shared struct gets a converter that refuses its renumbered code" {
@@ -109,4 +119,61 @@ test "one that can't have a converter is refused whole" {
 
     1 converter: 1 filled, 1 unfilled (0 too close to call, 1 refused), 1 dropped
     """
+}
+
+// The fields of a shared struct Box, with @ for a Frete in some pointers and lists. Each comes with
+// the field that's refused if T has an Outer, and that has a Box.
+const boxes: List<(Text, Text)> = [
+  (`Box struct { F @; N int }`, "Box.F"),
+  (`Box struct { Next *Box; In struct { F @ } }`, "Box_In.F"),
+  (`Box struct { inner }; type inner struct { F @ }`, "Box.F"),
+  (`Box = Of[@]; type Of[X any] struct { F X }`, "Of.F"),
+  (`Box struct { F @; n int }`, "Outer.Box"),
+  (`Box struct { f @; N int }`, "Outer.Box"),
+  (`Box struct { f @ }`, "Outer.Box"),
+  (`Box struct { *inner; N int }; type inner struct { F @ }`, "Outer.Box"),
+  (`Box = sql.Null[@]`, "Outer.Box"),
+  (`Box struct { In inner }; type inner struct { F @ }`, "Box.In"),
+  (`Box struct { In list }; type list []Item; type Item struct { F @ }`, "Box.In"),
+]
+
+test "a renumbered code is refused wherever it is in a shared struct, and nothing else is" {
+  (box, refused) = each(boxes)
+  (inner, outer) = each(("", ""), ("*", "[]"), ("[]*", "*"), ("[2]", "[][2]*"))
+  types = "type Outer struct \{ Box {outer}Box; Local Local }; type {box}"
+  got = outcome(sharing("A {outer}Outer", types.replace("@", "{inner}Frete")))
+  expect got.contains("unfilled {refused} refused {refused}, ")
+  expect got.contains(": Terceiros was 2 and is now 3 ")
+  expect got.contains(" 1 unfilled (0 too close to call, 1 refused)")
+  expect got.contains("dst.Local = src.Local")
+}
+
+test "so is one in a struct that's optional on just one side, or has another name there" {
+  (from, to) = each(("*Secret", "Secret"), ("Secret", "[]Secret"), ("Sealed", "Renamed"))
+  expect report_of(revised("A {from}", "A {to}")).contains("Terceiros was 2 and is now 3")
+}
+
+test "the reason for refusing a shared struct is its first code by name" {
+  job = sharing("A Box", "type Box struct \{ {each("f Frete; M Modo", "M Modo; f Frete")} }")
+  expect report_of(job).contains("Avulso was 2 and is now 3")
+}
+
+test "maps, interfaces and codes that are the same don't cost a shared struct its assignment" {
+  field = each("map[Frete]Transp", "[]map[int]Secret", `interface { F() Frete }`, "*Fixo")
+  got = outcome(sharing("A Box", "type Box struct \{ F {field}; n int }"))
+  expect got.starts_with("1 converter: 1 filled, 0 unfilled") and got.contains("dst.A = src.A")
+}
+
+test "a recode or a function settles a code in a shared struct" {
+  output = `func f(Frete) Frete; func whole(Secret) Secret; func load(Transp) Transp`
+  (fields, hint) = each(
+    ("A *Carga", "recode Transp.ModFrete = Terceiros -> Terceiros"),
+    ("A *Carga", "use f"),
+    ("A *Carga", "use load"),
+    ("A *Carga", "pair Transp.ModFrete = Transp.ModFrete via f"),
+    ("A Transp", "recode T.A.ModFrete = Terceiros -> Terceiros"),
+    ("A Secret", "recode T.A.ModFrete = Terceiros -> Terceiros"),
+    ("A []Secret", "use whole"),
+  )
+  expect report_of(sharing(fields, output: output), hint).contains(" 0 refused)")
 }

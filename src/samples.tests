@@ -20,11 +20,15 @@ fn standard_library() -> List<Package> {
       MinInt, MaxInt, MaxUint = MinInt64, MaxInt64, MaxUint64
     )
     """
+  nullable = """
+    type NullString struct \{ String string; Valid bool }
+    type Null[T any] struct \{ V T; Valid bool }
+    """
   packages = [
     go_package("fmt", "func Errorf(string, ...any) error"),
     go_package("math", limits),
     go_package("time", `type Time struct { wall uint64 }; type Duration int64`),
-    go_package("database/sql", `type NullString struct { String string; Valid bool }`),
+    go_package("database/sql", nullable),
   ]
   packages.map(each => Package { ..each, is_standard: true })
 }

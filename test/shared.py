@@ -4,8 +4,8 @@
 Each family is converted twice, with the same hints and the same values: once with its structs in a
 package that both revisions import, and once with a copy of them in each, which can only be converted
 field by field. The results have to be the same, and a required nil has to fail with its path in both.
-Only the shared structs that have a field with a hint other than a `require` somewhere inside them may
-get a converter.
+A renumbered code has to be refused in both. Only the shared structs that have such a code somewhere
+inside them, or a field with a hint other than a `require`, may get a converter.
 
 A number on the command line is the seed.
 """
@@ -32,6 +32,8 @@ def new_struct(family, name, depth):
     fields = structs[name] = {"A": ("", "int"), "B": ("", "int"), "P": (rng.choice(["*", "[]*"]), "int")}
     if rng.random() < 0.3:
         fields["Valor"] = (rng.choice(WRAPPERS), f"cents.C{family}")
+    if rng.random() < 0.05:
+        fields["Modo"] = (rng.choice(WRAPPERS), "cents.Modo")
     for at in range(rng.randrange(3) if depth < 3 else 0):
         fields[f"In{at}"] = (rng.choice(WRAPPERS), new_struct(family, f"{name}x{at}", depth + 1))
     if rng.random() < 0.15:
@@ -64,6 +66,7 @@ for family in range(FAMILIES):
         if rng.random() < 0.2:
             hints.append(f"require {name}.P")
             required.add(name)
+renumbered = {name for name in structs if "Modo" in structs[name]}
 
 
 def declarations(tag):
@@ -127,10 +130,13 @@ def for_families(pattern):
 
 # Returns the number of converters, and the result for each case.
 def convert(old, new, cases):
-    write_package("old", old)
-    write_package("next", new)
+    write_package("old", old + "const Terceiros cents.Modo = 2\n")
+    write_package("next", new + "const Terceiros cents.Modo = 3\n")
     options = "--from ./old --to ./next --hints hints --out conv/gen.go".split()
-    report = subprocess.check_output([os.environ["PROGRAM"], *options, *for_families("T@ ").split()], text=True)
+    run = subprocess.run([os.environ["PROGRAM"], *options, *for_families("T@ ").split()], stdout=subprocess.PIPE, text=True)
+    report = run.stdout
+    assert report.count("Terceiros was 2 and is now 3") == len(renumbered) > 0, "a renumbered code got through"
+    assert run.returncode == 1 and f"(0 too close to call, {len(renumbered)} refused)" in report
     given = "".join(f"{family} {json.dumps(value)}\n" for family, value in cases)
     results = subprocess.check_output(["go", "run", "./conv"], input=given, text=True).splitlines()
     assert len(results) == len(cases)
@@ -142,7 +148,7 @@ os.mkdir("work")
 os.chdir("work")
 Path("go.mod").write_text("module shared\ngo 1.21\n")
 Path("hints").write_text("\n".join(hints))
-write_package("cents", for_families("type C@ int\n"))
+write_package("cents", for_families("type C@ int\n") + "type Modo int\n")
 write_package("both", declarations(""))
 scales = for_families("func scale@(c cents.C@) cents.C@ { return c * 1000 }\n")
 write_package("conv", DRIVER.replace("CONVERTERS", for_families("ConvertT@, ")) + scales)
@@ -152,11 +158,11 @@ roots = for_families("type T@ struct { S S@ }\n")
 copied_count, expected = convert(declarations('`in:"old"`') + roots, declarations('`in:"new"`') + roots, cases)
 assert copied_count == FAMILIES + len(structs)
 
-roots = 'import "shared/both"\n' + for_families("type T@ struct { S both.S@ }\n")
+roots = 'import ("shared/both"; "shared/cents")\n' + for_families("type T@ struct { S both.S@ }\n")
 count, results = convert(roots, roots, cases)
 for (family, value), result, wanted in zip(cases, results, expected):
     errors = [json.dumps(error) for error in missing("S", f"S{family}", value["S"])]
     assert (result in errors and wanted in errors) if errors else result == wanted, (value, result, wanted)
 assert sum("is missing" in result for result in results) > FAMILIES
-assert count == FAMILIES + sum(bool(within(name) & hinted) for name in structs) < copied_count
+assert count == FAMILIES + sum(bool(within(name) & (hinted | renumbered)) for name in structs) < copied_count
 print(len(hints), "hints,", count, "of", copied_count, "converters")
