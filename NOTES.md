@@ -22,6 +22,8 @@ None.
     replaces a value that's there, and an unlisted code never arrives without `else keep`.
 12. A list's item arrives in an optional value just as it would if the old field had held it
     directly, and my hints about its fields are obeyed.
+13. A renumbered code is refused in a shared struct as in any other, unless it's in a map or an
+    interface.
 
 Rules 8 and 9 stop at maps, interfaces, the standard library's structs and unreachable fields. Rule
 10 stops where Go's stack does: a chain or a cycle of many millions of links overflows it, and
@@ -103,6 +105,9 @@ there's no limit on the depth.
   package can't name.
 - A type's codes are the exported constants of that type in its own package and in the family's.
   Types that don't convert at all are refused for that, and not for being renumbered.
+- A renumbered code also counts in a field that the output package can't reach, and as a type
+  argument of a standard struct, as in `sql.Null[Frete]`. Only a function for the struct settles it.
+  A struct that holds several codes and can't have a converter is refused for the first by name.
 - Constants of a plain type, such as `const Versao string`, are codes only if either field's type
   has a name of its own.
 - A `set` reaches into a new group with no partner as far as a moved field is looked for, or further

@@ -67,6 +67,11 @@ gives the first by name, as in `Terceiros was 2 and is now 3`. A `recode` or a f
 settles it, and a list needs the function. A code that has no constant, or whose constant was
 renamed, is still carried over by value. So is one between two plain types, such as `int` and `int`.
 
+A struct that both families share gets a converter of its own if it holds such a code, at any depth
+of structs, pointers and lists, and the field is refused there. If it can't have one, as when it has
+a field that the output package can't reach, the match that holds it is refused for that code. Maps
+and interfaces aren't looked into.
+
 ## Hints
 Write one to a line, naming fields as the report does. `#` starts a comment. A path may go through
 nested structs, as in `NFe.Ide.DEmi`, but not into a list. So start from the item's struct for a
@@ -90,10 +95,10 @@ to nothing is an error.
 `f` is yours, in the output package: a `func(A) B` or a `func(A) (B, error)`. It may be for what
 the fields point to or list. A nil in a required field fails the conversion before `f` is called.
 
-A struct that's the same type on both sides is assigned whole, unless a hint other than a
-`require` or a `zero` would apply to a field in it, at any depth. Then it gets a converter like any
-other. If it has a field that the output package can't reach, that's an error, unless `f` takes the
-struct.
+A struct that's the same type on both sides is assigned whole, unless it holds a renumbered code,
+or a hint other than a `require` or a `zero` would apply to a field in it, at any depth. For such a
+hint it gets a converter like any other. If it has a field that the output package can't reach,
+that's an error, unless `f` takes the struct.
 
 A `require` is also checked inside whatever is assigned whole or given to `f`, at any depth of
 structs, pointers and lists. That comes first, takes nothing apart and changes nothing in the

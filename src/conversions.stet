@@ -66,7 +66,8 @@ pub data Rules {
   functions: List<Function> = [],
   recoding: Table? = none,
   has_default: Bool = false,  // which the target gets afterwards, if the source is missing
-  is_opened: Bool = false,  // whether a hint applies inside the struct that the source is or holds
+  // whether the struct that the source is or holds can't be assigned whole
+  is_opened: Bool = false,
 }
 
 pub table Refusal | explanation: Str {

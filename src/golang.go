@@ -293,8 +293,8 @@ func (d *describer) describe(written types.Type, place string) Int {
 
 	// The entry is stored before its shape is known, since the shape may lead back to it.
 	d.described[id] = described
-	shape := d.shape(t, place)
-	d.described[id].Shape = shape
+	shape, sealed := d.shape(t, place)
+	d.described[id].Shape, d.described[id].Sealed = shape, sealed
 	return id
 }
 
@@ -313,45 +313,52 @@ func (d *describer) qualifier(imports *[]string) types.Qualifier {
 	}
 }
 
-func (d *describer) shape(t types.Type, place string) Shape {
+// shape also returns what t holds, if it's a struct that's never taken apart.
+func (d *describer) shape(t types.Type, place string) (shape Shape, sealed []Int) {
 	switch underlying := t.Underlying().(type) {
 	case *types.Basic:
 		name := types.Typ[underlying.Kind()].Name() // byte and rune become uint8 and int32
 		switch {
 		case name == "bool":
-			return ShapeBoolean{}
+			return ShapeBoolean{}, nil
 		case name == "string":
-			return ShapeString{}
+			return ShapeString{}, nil
 		case slices.Contains(IntegerCases(), Integer(name)):
-			return ShapeInteger{Value: Integer(name)}
+			return ShapeInteger{Value: Integer(name)}, nil
 		case slices.Contains(FloatCases(), Float(name)):
-			return ShapeFloat{Value: Float(name)}
+			return ShapeFloat{Value: Float(name)}, nil
 		}
 	case *types.Pointer:
 		if !isEndless(t) {
-			return ShapePointer{Value: d.describe(underlying.Elem(), place)}
+			return ShapePointer{Value: d.describe(underlying.Elem(), place)}, nil
 		}
 	case *types.Slice:
 		if !isEndless(t) {
-			return ShapeSlice{Value: d.describe(underlying.Elem(), place)}
+			return ShapeSlice{Value: d.describe(underlying.Elem(), place)}, nil
 		}
 	case *types.Array:
 		if !isEndless(t) {
 			item := d.describe(underlying.Elem(), place)
-			return ShapeArray{Value: Array{Size: Int(underlying.Len()), Item: item}}
+			return ShapeArray{Value: Array{Size: Int(underlying.Len()), Item: item}}, nil
 		}
 	case *types.Struct:
 		// The fields of a type such as sql.NullInt64 only mean something together.
 		if named, ok := t.(*types.Named); ok && d.standard[named.Obj().Pkg().Path()] {
+			for i := range named.TypeArgs().Len() {
+				sealed = append(sealed, d.describe(named.TypeArgs().At(i), place))
+			}
 			break
 		}
 		fields := d.fields(t, underlying, nil, place)
 		if len(fields) == 0 || slices.ContainsFunc(fields, func(f Field) bool { return f.IsAccessible }) {
-			return ShapeRecord{Value: fields}
+			return ShapeRecord{Value: fields}, nil
+		}
+		for _, field := range fields {
+			sealed = append(sealed, field.TypeID)
 		}
 	}
 	number, _ := d.underlyings.number(t.Underlying())
-	return ShapeOpaque{Value: number}
+	return ShapeOpaque{Value: number}, sealed
 }
 
 // isEndless reports whether t holds itself with no struct between, as `type Tree []Tree` does.

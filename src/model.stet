@@ -36,6 +36,8 @@ pub data GoType {
   imports: List<Text>,  // the import declarations that its spelling needs
   is_nameable: Bool,    // whether the output package may write it at all
   shape: Shape,
+  // What an opaque struct holds: its fields' types, or in the standard library its type arguments.
+  sealed: List<TypeId> = [],
 }
 
 // A function of the output package that takes one value and returns one, perhaps with an error.

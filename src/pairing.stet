@@ -231,7 +231,7 @@ pub fn converted_records(model: Model, target: FieldPath, source: FieldPath) -> 
 
 // What's done with each value in a source. Being optional doesn't count against it, since a hint
 // can settle that.
-pub fn handling(model: Model, guide: Guide, target: FieldPath, source: FieldPath) -> Conversion {
+fn handling(model: Model, guide: Guide, target: FieldPath, source: FieldPath) -> Conversion {
   rules = Rules { ..guide.rules(target, source), absence: :is_zero }
   conversions.find(model, source.type_id(), target.type_id(), rules).innermost()
 }

@@ -1,6 +1,6 @@
 // Settles what becomes of every field. The code and the report are both written from this plan.
-import ./codes { Change }
-import ./conversions { Conversion, Refusal, Row }
+import ./codes { Change, Held }
+import ./conversions { Conversion, Refusal, Row, Rules }
 import ./evidence { Evidence }
 import ./groups { Made }
 import ./guide { Guide }
@@ -146,7 +146,8 @@ pub fn plan(model: Model, hints: [Hint], roots: [RecordPair]) -> Plan {
     result.converters.all_distinct(converter => converter.records)
   }
 
-  opened = Frozen.of(sharing.find_opened(model, hints))
+  held = codes.find_held(model)
+  opened = Frozen.of(sharing.find_opened(model, hints).union(sharing.opened_for_codes(model, held)))
   var wanted = List<RecordPair>(), converters = List<Converter>()
   for root in roots { wanted.push_unique(root) }
   while converters.size < wanted.size {
@@ -169,7 +170,7 @@ pub fn plan(model: Model, hints: [Hint], roots: [RecordPair]) -> Plan {
     }
 
     next = wanted[converters.size]
-    converter = plan_converter(model, next, pairing.pair_fields(model, hints, opened, next))
+    converter = plan_converter(model, held, next, pairing.pair_fields(model, hints, opened, next))
     prove invents_no_value(model, hints, converter)
     spec earlier = wanted
     for at, entry in converter.entries {
@@ -283,14 +284,21 @@ spec fn keeps_absence(model: Model, source: FieldPath, target: FieldPath, paired
   }
 }
 
-spec fn must_fill(model: Model, source: FieldPath, target: FieldPath, paired: Pairing) -> Bool {
+spec fn must_fill(
+  model: Model,
+  held: Held,
+  source: FieldPath,
+  target: FieldPath,
+  paired: Pairing,
+) -> Bool {
   rules = paired.guide.rules(target, source)
   conversions.must_convert(model, source.type_id(), target.type_id(), rules, is_item: false)
     and keeps_absence(model, source, target, paired)
-    and codes.first_change(model, source.type_id(), target.type_id()) is none
+    and codes.first_change(model, held, source.type_id(), target.type_id()) is none
 }
 
-fn plan_converter(model: Model, records: RecordPair, paired: Pairing) -> Converter {
+fn plan_converter(model: Model, held: Held, records: RecordPair, paired: Pairing) -> Converter {
+  proved require codes.misses_none(model, held)
   claim result.records == records
   claim identical(result.guide, paired.guide) and identical(result.paired, paired)
 
@@ -339,7 +347,7 @@ fn plan_converter(model: Model, records: RecordPair, paired: Pairing) -> Convert
     }
   }
 
-  // **A struct that's opened for a hint is never assigned whole.**
+  // **A struct that's opened is never assigned whole.**
   claim every entry in result.entries {
     if entry.outcome is :filled(fill) and paired.guide.opened.has(fill.source.type_id()) {
       not conversions.ends_in(fill.conversion, :assign)
@@ -381,7 +389,8 @@ fn plan_converter(model: Model, records: RecordPair, paired: Pairing) -> Convert
     if decision.choice is :paired(source, _) and stands_alone(model, records, decision, paired) {
       any entry in result.entries {
         entry.target.route == decision.target.route
-          and (entry.outcome is :filled(_) or not must_fill(model, source, entry.target, paired))
+          and (entry.outcome is :filled(_)
+            or not must_fill(model, held, source, entry.target, paired))
       }
     }
   }
@@ -389,7 +398,7 @@ fn plan_converter(model: Model, records: RecordPair, paired: Pairing) -> Convert
   choices = Map.of(paired.decisions, decision => (decision.target.route, decision.choice))
   entries = routes.divide(model, records.to, choices.keys()).map(route => {
     target = FieldPath.at(model, records.to, route)
-    Entry { target, outcome: outcome_for(model, target, choices.get(route), paired) }
+    Entry { target, outcome: outcome_for(model, held, target, choices.get(route), paired) }
   })
 
   used = entries.filter_map(route_read)
@@ -408,7 +417,13 @@ fn route_read(entry: Entry) -> Route? {
   if entry.outcome is :filled(fill) { fill.source.route } else { none }
 }
 
-fn outcome_for(model: Model, target: FieldPath, choice: read Choice?, paired: Pairing) -> Outcome {
+fn outcome_for(
+  model: Model,
+  held: Held,
+  target: FieldPath,
+  choice: read Choice?,
+  paired: Pairing,
+) -> Outcome {
   match choice {
     none => :unfilled(if target.is_accessible() { :no_match } else { :hidden })
     some(:skipped) => :unfilled(:skipped)
@@ -421,10 +436,10 @@ fn outcome_for(model: Model, target: FieldPath, choice: read Choice?, paired: Pa
         target.type_id(),
         paired.guide.rules(target, source),
       ) catch refusal {
-        return :unfilled(gap_for(model, paired.guide, target, source, refusal))
+        return :unfilled(gap_for(model, held, paired.guide, target, source, refusal))
       }
 
-      if renumbering(model, target, source, conversion) is some(gap) { return :unfilled(gap) }
+      if renumbering(model, held, target, source, conversion) is some(gap) { return :unfilled(gap) }
       if hides_absence(model, source, target, paired) {
         return :unfilled(:refused(source, :loses_absence))
       }
@@ -439,21 +454,34 @@ fn outcome_for(model: Model, target: FieldPath, choice: read Choice?, paired: Pa
   }
 }
 
-// A renumbered code is the better reason, if being optional is the only other one.
+// A renumbered code is the better reason, if the only other one is being optional, or that a shared
+// struct is opened in a place that the output package can't name.
 fn gap_for(
   model: Model,
+  held: Held,
   guide: Guide,
   target: FieldPath,
   source: FieldPath,
   refusal: Refusal,
 ) -> Gap {
-  how = pairing.handling(model, guide, target, source) catch _ { return :refused(source, refusal) }
-  renumbering(model, target, source, how) else :refused(source, refusal)
+  var rules = Rules { ..guide.rules(target, source), absence: :is_zero }
+  if refusal == :unnameable { rules.is_opened = false }
+  how = conversions.find(model, source.type_id(), target.type_id(), rules) catch _ {
+    return :refused(source, refusal)
+  }
+
+  renumbering(model, held, target, source, how) else :refused(source, refusal)
 }
 
-fn renumbering(model: Model, target: FieldPath, source: FieldPath, how: Conversion) -> Gap? {
+fn renumbering(
+  model: Model,
+  held: Held,
+  target: FieldPath,
+  source: FieldPath,
+  how: Conversion,
+) -> Gap? {
   if not how.is_by_value() { return none }
-  :renumbered(source, try codes.first_change(model, source.type_id(), target.type_id()))
+  :renumbered(source, try codes.first_change(model, held, source.type_id(), target.type_id()))
 }
 
 // Whether the source's group may be missing with nothing in the target to show it. The target shows

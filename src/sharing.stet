@@ -1,12 +1,14 @@
 // Finds the structs that can't be assigned whole where both sides have them, because a hint other
-// than a `require` or a `zero` applies to a field somewhere inside. Those are *opened*.
+// than a `require` or a `zero` applies to a field somewhere inside, or a renumbered code is there.
+// Those are *opened*.
 import graph
+import ./codes { Held }
 import ./guide
 import ./hints { FieldName, Hint, HintError }
 import ./model { Depth, Model, TypeId }
 import ./routes
 
-// Returns the opened structs, and the pointers and lists that lead to them.
+// Returns the structs that are opened for a hint, and the pointers and lists that lead to them.
 pub fn find_opened(model: Model, hints: [Hint]) -> Set<TypeId> {
   // **A struct is opened for a hint about its own fields, and for one about any that it holds.**
   claim every hint in hints {
@@ -16,6 +18,16 @@ pub fn find_opened(model: Model, hints: [Hint]) -> Set<TypeId> {
   claim is_closed(model, result)
 
   with_holders(model, hints.flat_map(hint => hinted_structs(model, hint)))
+}
+
+// Returns the structs that are opened for a code, and the pointers and lists around them. Any other
+// that holds one can't have a converter, so its match is refused.
+pub fn opened_for_codes(model: Model, held: Held) -> Set<TypeId> {
+  Set.of(held.keys().filter(id => {
+    model.record_in(id) is some(record)
+      and model.types[record].is_nameable
+      and routes.fields_of(model, record).all(field => field.is_accessible)
+  }))
 }
 
 // What a type points to or lists, or the types of the fields that the output package can reach.
@@ -184,7 +196,7 @@ pub fn check_reachable(model: Model, hints: [Hint], record: TypeId) {
   hidden = routes.fields_of(model, record).first_where(field => not field.is_accessible) else return
   inside = with_parts(model, [record])
   cause = hints.first_where(hint => inside.has_any(Set.of(hinted_structs(model, hint))))
-    else panic("a struct is only opened for a hint")
+    else panic("only a hint opens a struct with a hidden field")
   fail HintError {
     line: cause.line,
     message: "{model.label(record)} needs a converter of its own for this hint, "

@@ -17,7 +17,7 @@ def struct(name, fields):
     return f"type {name} struct {{\n" + "".join(f"{field}\n" for field in fields) + "}\n"
 
 
-def check(title, old, new, totals, hints=""):
+def check(title, old, new, totals, hints="", exit_code=0):
     Path("old/types.go").write_text(f"package old\n{old}")
     Path("next/types.go").write_text(f"package next\n{new}")
     Path("hints").write_text(hints)
@@ -25,7 +25,7 @@ def check(title, old, new, totals, hints=""):
     start = time.monotonic()
     run = subprocess.run([os.environ["PROGRAM"], *options], capture_output=True, text=True, timeout=120)
     print(f"{title}: {time.monotonic() - start:.1f} s")
-    assert run.returncode == 0 and run.stdout.splitlines()[-1].startswith(totals), run.stderr + run.stdout[-200:]
+    assert run.returncode == exit_code and run.stdout.splitlines()[-1].startswith(totals), run.stderr + run.stdout[-200:]
 
 
 def chain(number, renamed):
@@ -59,6 +59,11 @@ holder = 'import "large/both"\n' + struct("T0", ["S both.S0"])
 check("2,000 shared structs that are opened", holder, holder, "2001 converters: 44000 filled, 1 ", "skip S1999.F0")
 hints = "".join(f"require S{n}.Need\n" for n in range(2000))
 check("2,000 shared structs that are checked", holder, holder, "1 converter: 1 filled, 0 ", hints)
+
+Path("both/types.go").write_text(f"package both\ntype Code int\n{shared.replace('F0 int', 'F0 Code')}{struct('Leaf', ['Need *int'])}")
+hints = "".join(f"recode S{n}.F0 = C -> C\n" for n in range(1000))
+old, new = (f"{holder}const C both.Code = {value}\n" for value in [1, 2])
+check("2,000 shared structs with a renumbered code", old, new, "2001 converters: 43001 filled, 1000 ", hints, exit_code=1)
 
 levels = 'import "large/both"\n' + struct("T500", ["Leaf both.Leaf"])
 levels += "".join(struct(f"T{n}", ["Leaf both.Leaf", f"A, B *T{n + 1}"]) for n in range(500))
