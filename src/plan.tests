@@ -1,5 +1,6 @@
 import random { Rng }
 import ./golang { Go }
+import ./outcomes
 import ./samples
 
 fn summary(entry: Entry) -> Text {
@@ -217,4 +218,25 @@ test "a field doesn't tie with itself when its group fills two others" {
   hinted = "pair T.X = T.G\npair T.Y = T.G\ndrop T.G.B"
   expect planned(`G struct { A, B, C int }`, `X, Y struct { A int }; C int`, hinted)
     == ["X.A=G.A Y.A=G.A C=G.C -G.B"]
+}
+
+// The report for two structs with these fields. Both base and doc's own base have an ID.
+fn embedding(from: Str, to: Str, hinted: Str = "") -> Text {
+  shared = `type base struct { ID int }; type doc struct { base; Serie int }`
+  outcomes.report_of(samples.families(from, to, shared), hinted)
+}
+
+test "a struct that's embedded at two depths has its outer field filled, and its inner one listed" {
+  expect embedding("doc; base", "doc; base", each("", "pair T.ID = T.ID")) == """
+    v3.T -> v4.T
+      unfilled  T.doc.base.ID  the output package can't reach it
+      dropped   T.doc.base.ID  the output package can't reach it
+
+    1 converter: 2 filled, 1 unfilled (0 too close to call, 0 refused), 1 dropped
+    """
+}
+
+test "a drop or a skip of that outer field is obeyed" {
+  expect embedding("doc; base", "ID, Serie int", "drop T.ID").contains(": 1 filled, 1 unfilled")
+  expect embedding("ID, Serie int", "doc; base", "skip T.ID").contains(": 1 filled, 2 unfilled")
 }
