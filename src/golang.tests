@@ -1,3 +1,4 @@
+import random
 import ./model { Field, GoType, Model }
 import ./samples { go_package, sources }
 
@@ -92,4 +93,61 @@ test "a family has to be sound, but the output package may still lack its conver
   expect Go.describe(sources("type T Missing", "")) fails GoError {
     message: "v3.go:2:8: undefined: Missing",
   }
+}
+
+// Declares a struct that has some of two fields, and embeds some of the structs after it. If
+// `is_copied`, each of those is declared anew, with a suffix that tells it from the others.
+fn declare(structs: [List<Text>], at: Size, name: Str, is_copied: Bool) -> Text {
+  var members = List<Text>(), copies = ""
+  for member in structs[at] {
+    inner = member.trim_prefix("*").strip_prefix("s")?.to_int()
+    if is_copied and inner is some(next) {
+      suffix = "_{name}"
+      members.push(member + suffix)
+      copies += declare(structs, next, "s{next}{suffix}", is_copied)
+    } else {
+      members.push(member)
+    }
+  }
+
+  "type {name} struct \{ {members.join("; ")} }\n{copies}"
+}
+
+// T's fields, without the suffixes of the copies in their names.
+fn reach_of(code: Str) -> List<(Text, Bool)> {
+  fields_in(Go.describe(sources(code, ""))).map(field => {
+    (field.name.split('.').map(part => "{part.cut('_').0}").join("."), field.is_accessible)
+  })
+}
+
+test "a struct that's embedded in many places has the fields that a copy in each would" (
+  seed: u64,
+) {
+  var rng = random.new(seed)
+  structs = List.filled_by(5, at => {
+    var members = List<Text>()
+    for field in ["A int", "B int"] {
+      if rng.chance(0.3) { members.push(field) }
+    }
+
+    for next in at + 1..5 {
+      if rng.chance(0.5) {
+        members.push("{if rng.chance(0.2) { "*" } else { "" }}s{next}")
+      }
+    }
+
+    if at == 0 { members + ["Own int"] } else { members }
+  })
+
+  var code = declare(structs, 0, "T", is_copied: false)
+  for at in 1..5 { code += declare(structs, at, "s{at}", is_copied: false) }
+  found = reach_of(code)
+  expect found == reach_of(declare(structs, 0, "T", is_copied: true))
+  expect Set.of(found.map(field => field.0)).size == found.size
+}
+
+test "an exported struct that's embedded at two depths is only reached at the outer one" {
+  base = `type Base struct { ID int }; type a struct { Base }; type doc struct { a }`
+  expect reach_of(base + `; type T struct { doc; a }`) == [("doc.a.Base.ID", false), ("Base", true)]
+  expect reach_of(base + `; type T struct { a; Base }`) == [("a.Base.ID", false), ("Base", true)]
 }
