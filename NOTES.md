@@ -46,6 +46,8 @@ there's no limit on the depth.
 - If I have a function for a list and one for its item, the list's is called. It's called for an
   empty list too, and may return the optional value or what that points to.
 - The fields of an embedded struct count as the outer struct's own when they're looked for as moved.
+- The name of a field in an unexported embedded struct means the one that Go would select. Any other
+  with that name is listed by its whole path as unreachable, even if one struct is embedded twice.
 - A group that's wholly unfilled or dropped gets one line in the report. Fields named `_` get none.
 - The report goes converter by converter. If a hint reads a field from inside a group that also has
   its own converter, that converter may still list the field as dropped.

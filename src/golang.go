@@ -349,7 +349,7 @@ func (d *describer) shape(t types.Type, place string) (shape Shape, sealed []Int
 			}
 			break
 		}
-		fields := d.fields(t, underlying, nil, place)
+		fields := d.fields(t, underlying, nil, nil, place)
 		if len(fields) == 0 || slices.ContainsFunc(fields, func(f Field) bool { return f.IsAccessible }) {
 			return ShapeRecord{Value: fields}, nil
 		}
@@ -376,19 +376,23 @@ func isEndless(t types.Type) bool {
 	}
 }
 
-// fields lists the fields of `in`, which `owner` embeds through the fields named in `through`. An
-// embedded struct that can't be named is replaced by its own fields, since Go promotes them.
-func (d *describer) fields(owner types.Type, in *types.Struct, through []string, place string) []Field {
+// fields lists the fields of `in`, which `owner` embeds through the fields with these names and
+// indexes. An embedded struct that can't be named is replaced by its own fields, since Go promotes
+// them.
+func (d *describer) fields(owner types.Type, in *types.Struct, names []string, indexes []int, place string) []Field {
 	var fields []Field
 	for i := range in.NumFields() {
 		field := in.Field(i)
 		if field.Name() == "_" {
 			continue
 		}
-		path := append(slices.Clone(through), field.Name())
-		found, _, _ := types.LookupFieldOrMethod(owner, true, d.output, field.Name())
-		if inner, ok := field.Type().Underlying().(*types.Struct); ok && field.Embedded() && found != field {
-			fields = append(fields, d.fields(owner, inner, path, place)...)
+		path, route := append(slices.Clone(names), field.Name()), append(slices.Clone(indexes), i)
+
+		// A struct that's embedded in several places has the same *types.Var in each.
+		found, foundAt, _ := types.LookupFieldOrMethod(owner, true, d.output, field.Name())
+		isAccessible := found == field && slices.Equal(foundAt, route)
+		if inner, ok := field.Type().Underlying().(*types.Struct); ok && field.Embedded() && !isAccessible {
+			fields = append(fields, d.fields(owner, inner, path, route, place)...)
 			continue
 		}
 
@@ -397,7 +401,7 @@ func (d *describer) fields(owner types.Type, in *types.Struct, through []string,
 			TypeID:       d.describe(field.Type(), place+"_"+field.Name()),
 			Tags:         tagNames(reflect.StructTag(in.Tag(i))),
 			IsEmbedded:   field.Embedded(),
-			IsAccessible: found == field,
+			IsAccessible: isAccessible,
 		}
 		if !described.IsAccessible {
 			described.Name = strings.Join(path, ".")
