@@ -17,13 +17,13 @@ def struct(name, fields):
     return f"type {name} struct {{\n" + "".join(f"{field}\n" for field in fields) + "}\n"
 
 
-def check(title, old, new, totals, hints="", exit_code=0):
+def check(title, old, new, totals, hints="", exit_code=0, seconds=120):
     Path("old/types.go").write_text(f"package old\n{old}")
     Path("next/types.go").write_text(f"package next\n{new}")
     Path("hints").write_text(hints)
     options = "--from ./old --to ./next --hints hints --out conv/gen.go T0".split()
     start = time.monotonic()
-    run = subprocess.run([os.environ["PROGRAM"], *options], capture_output=True, text=True, timeout=120)
+    run = subprocess.run([os.environ["PROGRAM"], *options], capture_output=True, text=True, timeout=seconds)
     print(f"{title}: {time.monotonic() - start:.1f} s")
     assert run.returncode == exit_code and run.stdout.splitlines()[-1].startswith(totals), run.stderr + run.stdout[-200:]
 
@@ -86,3 +86,17 @@ check("1,000 fields with 10,000 codes", cities(0), cities(0), "1 converter: 1000
 rows = ", ".join(f"C{n} -> C{n}" for n in range(10000))
 hints = f"recode T0.F0 = {rows}\n" + "".join(f"recode T0.F{n} = C1 -> C1\n" for n in range(1, 1000))
 check("a table of 10,000 codes", cities(0), cities(1), "1 converter: 1000 filled, 0 ", hints)
+
+
+# 60 structs that reuse one another, as those from an XML schema do, and wrap each value in a Text.
+def reused(fields, neighbors=lambda n: [(n + step) % 60 for step in range(1, 16)]):
+    types = struct("Text", ["Value, Scheme, Agency, Version, Lang string"])
+    for n in range(60):
+        types += struct(f"A{n}", [f"F{n}x{m} *Text" for m in range(20)] + [f"A{m} *A{m}" for m in neighbors(n)])
+    return types + struct("T0", fields)
+
+
+old_groups = [f"Velho{n} *A{n}" for n in range(4)]
+new_groups = [f"Novo{n} *A{10 + n}" for n in range(4)]
+unmatched = "1 converter: 0 filled, 4 unfilled (0 too close to call, 0 refused), 4 dropped"
+check("four reused groups with no partner", reused(old_groups), reused(new_groups), unmatched, seconds=30)
