@@ -1,6 +1,7 @@
 #!/usr/bin/env python3
 """Runs the program on families far larger than any invoice layout: many, wide and deep."""
 import os
+import random
 import subprocess
 import time
 from pathlib import Path
@@ -100,3 +101,21 @@ old_groups = [f"Velho{n} *A{n}" for n in range(4)]
 new_groups = [f"Novo{n} *A{10 + n}" for n in range(4)]
 unmatched = "1 converter: 0 filled, 4 unfilled (0 too close to call, 0 refused), 4 dropped"
 check("four reused groups with no partner", reused(old_groups), reused(new_groups), unmatched, seconds=30)
+
+# The same, with the groups around the fields alike or different in each way that could mislead a
+# search. Only the fields that really could match should cost any time.
+rng = random.Random(1)
+chosen = [rng.sample(range(60), 15) for _ in range(60)]
+check("reused at random", reused(old_groups, chosen.__getitem__), reused(new_groups, chosen.__getitem__), unmatched, seconds=30)
+
+old, new = (reused(["Inf Inf"]) + struct("Inf", groups + ["N int"]) for groups in [old_groups, new_groups])
+check("reused in a group that's taken apart", old, new, "1 converter: 1 filled, 4 unfilled", "set T0.Inf.N = 1", seconds=30)
+
+lists = [f"List{n} []Text" for n in range(1000)]
+check("reused beside lists of their type", reused(old_groups), reused(lists), "1 converter: 0 filled, 1000 unfilled", seconds=30)
+
+moved = reused(new_groups + ["Velho0F0x0Value *string", "A45 *A45"])
+check("reused, with fields that have moved", reused(old_groups), moved, "1 converter: 1 filled, 5 unfilled (0 too close to call, 0 refused), 41 dropped", seconds=30)
+
+wrapped = reused(["All All"]) + struct("All", old_groups)
+check("reused groups that have all moved", reused(old_groups), wrapped, "1 converter: 400 filled, 60 unfilled (0 too close to call, 0 refused), 60 dropped", seconds=30)
