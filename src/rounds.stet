@@ -3,7 +3,7 @@ part rounds_terms
 
 import ./contest { Match, Verdict }
 import ./conversions { Rules }
-import ./evidence { Comparison, Evidence, is_clue }
+import ./evidence { Clue, Comparison, Evidence, could_match, is_clue, leads_to }
 import ./model { Constant, Function, Model }
 import ./paths { FieldPath }
 
@@ -189,7 +189,7 @@ fn weigh(
   target: FieldPath,
   source: FieldPath,
 ) -> Weight? {
-  claim if result is not none { evidence.share_a_clue(model, target, source) }
+  claim if result is not none { could_match(model, how, target, source) }
 
   found = try evidence.compare(model, how, target, source)
 
@@ -217,7 +217,7 @@ fn find_candidates(
     }
   }
 
-  sources_by_clue = index_by_clue(model, fields.sources)
+  likely_sources = find_likely(model, fields, how)
   var candidates = List<Candidate>()
   for target_at, target in fields.targets {
     invariant every candidate in candidates { is_real(lineup, candidate) }
@@ -228,7 +228,7 @@ fn find_candidates(
       }
     }
 
-    likely = sharing_a_clue(model, sources_by_clue, target)
+    likely = likely_sources[target_at].keys().sorted()
     prove every source in 0..fields.sources.size {
       if lineup.weight(target_at, source) is not none { likely.has(source) }
     }
@@ -256,33 +256,78 @@ fn find_candidates(
   candidates
 }
 
-// For each clue, the positions of the fields that have it.
-type Index = Map<Text, List<Size>>
-
-spec fn is_filed(index: Index, clue: Text, at: Int) -> Bool {
-  index.get(clue) is some(sharing) and sharing.any(each => each == at)
-}
-
-fn index_by_clue(model: Model, sources: [FieldPath]) -> Index {
-  claim every at, source in sources {
-    every clue: Text {
-      if is_clue(model, source, clue) { is_filed(result, clue, at) }
+// For each target, the sources that are worth comparing with it.
+fn find_likely(model: Model, fields: Fields, how: Comparison) -> List<Set<Size>> {
+  claim result.size == fields.targets.size
+  claim every target_at, target in fields.targets {
+    every source_at, source in fields.sources {
+      if could_match(model, how, target, source) { result[target_at].has(source_at) }
     }
   }
 
-  var index = Map<Text, List<Size>>()
-  for at, source in sources {
-    invariant every done in 0..at {
-      every clue: Text {
-        if is_clue(model, sources[done], clue) { is_filed(index, clue, done) }
+  by_clue = index_by_clue(model, how, fields.sources)
+  var likely = fields.targets.map(target => follow_a_lead(model, how, by_clue, target))
+  if how is :side_by_side { return likely }
+
+  // A source that's in fewer groups than its target is found from the other end.
+  targets_by_clue = index_by_clue(model, how, fields.targets)
+  for source_at, source in fields.sources {
+    invariant likely.size == fields.targets.size
+    invariant every target_at, target in fields.targets {
+      every at, each in fields.sources {
+        if leads_to(model, how, target, each)
+            or at < source_at and leads_to(model, how, each, target) {
+          likely[target_at].has(at)
+        }
       }
     }
 
-    clues = evidence.clues(model, source)
+    spec before = likely
+    found = follow_a_lead(model, how, targets_by_clue, source).keys()
+    for count, target_at in found {
+      invariant likely.size == before.size
+      invariant every at, sources in before {
+        every each in sources { likely[at].has(each) }
+      }
+
+      invariant every done in found[..count] { done < likely.size and likely[done].has(source_at) }
+
+      likely[target_at].add(source_at)
+    }
+  }
+
+  likely
+}
+
+// For each clue, the positions of the fields that have it.
+type Index = Map<Clue, List<Size>>
+
+spec fn is_filed(index: Index, clue: Clue, at: Int) -> Bool {
+  index.get(clue) is some(sharing) and sharing.any(each => each == at)
+}
+
+spec fn is_indexed(model: Model, how: Comparison, index: Index, field: FieldPath, at: Int) -> Bool {
+  every clue: Clue {
+    if is_clue(model, how, field, clue) { is_filed(index, clue, at) }
+  }
+}
+
+fn index_by_clue(model: Model, how: Comparison, fields: [FieldPath]) -> Index {
+  claim every at, field in fields { is_indexed(model, how, result, field, at) }
+
+  var index = Map<Clue, List<Size>>()
+  for at, field in fields {
+    invariant every done in 0..at {
+      every clue: Clue {
+        if is_clue(model, how, fields[done], clue) { is_filed(index, clue, done) }
+      }
+    }
+
+    clues = evidence.clues(model, how, field)
     for count, clue in clues {
       invariant every done in 0..at {
-        every other: Text {
-          if is_clue(model, sources[done], other) { is_filed(index, other, done) }
+        every other: Clue {
+          if is_clue(model, how, fields[done], other) { is_filed(index, other, done) }
         }
       }
 
@@ -295,27 +340,31 @@ fn index_by_clue(model: Model, sources: [FieldPath]) -> Index {
   index
 }
 
-fn sharing_a_clue(model: Model, index: Index, target: FieldPath) -> List<Size> {
-  claim result.all_distinct(at => at)
-  claim every clue: Text {
+// Finds the fields that this one may lead to, by the lead that brings up the fewest.
+fn follow_a_lead(model: Model, how: Comparison, index: Index, path: FieldPath) -> Set<Size> {
+  claim every other: FieldPath {
     every at: Size {
-      if is_clue(model, target, clue) and is_filed(index, clue, at) { result.has(at) }
+      if leads_to(model, how, path, other) and is_indexed(model, how, index, other, at) {
+        result.has(at)
+      }
     }
   }
 
-  var likely = Set<Size>()
-  clues = evidence.clues(model, target)
+  leads = evidence.leads(model, how, path)
+  clues = leads.min_by(lead => lead.sum(clue => index.get(clue)?.size else 0))
+    else panic("every field has a lead")
+  var found = Set<Size>()
   for count, clue in clues {
     invariant every done in clues[..count] {
       every at: Size {
-        if is_filed(index, done, at) { likely.has(at) }
+        if is_filed(index, done, at) { found.has(at) }
       }
     }
 
-    if index.get(clue) is some(sharing) { likely.extend(sharing) }
+    if index.get(clue) is some(sharing) { found.extend(sharing) }
   }
 
-  likely.keys().sorted()
+  found
 }
 
 // Being optional doesn't count against a source, since a hint can settle that.
