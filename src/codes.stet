@@ -1,6 +1,7 @@
 // Finds the codes that a revision has renumbered, which would change their meaning if they were
 // carried over by value.
 import graph
+import ./holders { Holders }
 import ./model { Depth, Model, TypeId, has_core_at }
 
 pub data Change { name: Text, before: Text, after: Text }
@@ -88,32 +89,77 @@ pub fn first_change(model: Model, held: Held, from: TypeId, to: TypeId) -> Chang
 pub fn find_held(model: Model) -> Held {
   claim misses_none(model, result)
 
-  var changed = List<(TypeId, Change)>()
-  for id, _ in model.from_codes {
-    if changes(model, id, id).min_by(change => change.name[..]) is some(first) {
-      changed.push((id, first))
+  around = find_holders(model)
+  changed = changed_types(model)
+  var held = Map<TypeId, Change>()
+  for at, (id, change) in changed {
+    invariant every inner, _ in held { has_holders(model, held, inner) }
+    invariant every done in changed[..at] { has_holders(model, held, done.0) }
+
+    found = graph.reachable(around.get(id) else [], inner => around.get(inner) else [])
+    prove every inner in found {
+      every outer: TypeId {
+        if has_content(model, outer, inner) { found.has(outer) }
+      }
     }
+
+    spec before = held
+    for holder in found { _ = held.get_or_insert(holder, change) }
+    prove every each: TypeId { held.has(each) == (before.has(each) or found.has(each)) }
   }
 
-  changed.sort_by(((_, change)) => change.name[..])
-  holders = find_holders(model)
-  var held = Map<TypeId, Change>()
-  for (id, change) in changed {
-    for holder in graph.reachable(holders.get(id) else [], inner => holders.get(inner) else []) {
-      _ = held.get_or_insert(holder, change)
+  prove every id: TypeId {
+    every depth: Depth {
+      if depth.layers > 0 and has_change_at(model, id, depth.layers) { held.has(id) }
     }
+  } by {
+    holds_at_any_depth(model, held, id, depth.layers)
   }
 
   held
 }
 
-fn find_holders(model: Model) -> Map<TypeId, List<TypeId>> {
-  var holders = Map<TypeId, List<TypeId>>()
-  for id in 0..model.types.size {
-    for inner in contents_of(model, id) { holders.get_or_insert(inner, []).push(id) }
+spec fn has_holders(model: Model, held: Held, inner: TypeId) -> Bool {
+  every outer: TypeId {
+    if has_content(model, outer, inner) { held.has(outer) }
+  }
+}
+
+proof fn holds_at_any_depth(model: Model, held: Held, id: TypeId, depth: Int) {
+  require every inner: TypeId {
+    if held.has(inner) or has_change_at(model, inner, 0) { has_holders(model, held, inner) }
   }
 
-  holders
+  claim if depth > 0 and has_change_at(model, id, depth) { held.has(id) }
+
+  if depth > 1 {
+    prove every inner: TypeId {
+      if has_change_at(model, inner, depth - 1) { held.has(inner) }
+    } by {
+      holds_at_any_depth(model, held, inner, depth - 1)
+    }
+  }
+}
+
+// The types whose codes differ between the families, each with its first change, in order by name.
+fn changed_types(model: Model) -> List<(TypeId, Change)> {
+  claim every id: TypeId {
+    if has_change_at(model, id, 0) { result.any(each => each.0 == id) }
+  }
+
+  model.from_codes.keys()
+    .filter_map(id => (id, try changes(model, id, id).min_by(change => change.name[..])))
+    .sorted_by(((_, change)) => change.name[..])
+}
+
+fn find_holders(model: Model) -> Holders {
+  claim every outer: TypeId {
+    every inner: TypeId {
+      if has_content(model, outer, inner) { holders.is_filed(result, outer, inner) }
+    }
+  }
+
+  holders.find(List.filled_by(model.types.size, id => contents_of(model, id)))
 }
 
 fn contents_of(model: Model, id: TypeId) -> List<TypeId> {

@@ -291,6 +291,7 @@ spec fn must_fill(
   target: FieldPath,
   paired: Pairing,
 ) -> Bool {
+  opaque
   rules = paired.guide.rules(target, source)
   conversions.must_convert(model, source.type_id(), target.type_id(), rules, is_item: false)
     and keeps_absence(model, source, target, paired)
@@ -396,7 +397,14 @@ fn plan_converter(model: Model, held: Held, records: RecordPair, paired: Pairing
   }
 
   choices = Map.of(paired.decisions, decision => (decision.target.route, decision.choice))
-  entries = routes.divide(model, records.to, choices.keys()).map(route => {
+  parts = routes.divide(model, records.to, choices.keys())
+  prove every decision in paired.decisions {
+    if stands_alone(model, records, decision, paired) {
+      parts.has(decision.target.route) and choices.get(decision.target.route) == decision.choice
+    }
+  }
+
+  entries = parts.map(route => {
     target = FieldPath.at(model, records.to, route)
     Entry { target, outcome: outcome_for(model, held, target, choices.get(route), paired) }
   })
@@ -424,6 +432,10 @@ fn outcome_for(
   choice: read Choice?,
   paired: Pairing,
 ) -> Outcome {
+  claim if choice is some(:paired(source, _)) and must_fill(model, held, source, target, paired) {
+    result is :filled(_)
+  }
+
   match choice {
     none => :unfilled(if target.is_accessible() { :no_match } else { :hidden })
     some(:skipped) => :unfilled(:skipped)

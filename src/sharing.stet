@@ -5,6 +5,7 @@ import graph
 import ./codes { Held }
 import ./guide
 import ./hints { FieldName, Hint, HintError }
+import ./holders { Holders }
 import ./model { Depth, Model, TypeId }
 import ./routes
 
@@ -108,47 +109,18 @@ pub fn with_holders(model: Model, held: [TypeId]) -> Set<TypeId> {
   claim every id in held { result.has(id) }
   claim is_closed(model, result)
 
-  holders = find_holders(model)
-  graph.reachable(held, id => holders.get(id) else [])
-}
-
-// For each type that's a part of others, those others.
-type Holders = Map<TypeId, List<TypeId>>
-
-spec fn is_filed(holders: Holders, outer: TypeId, inner: TypeId) -> Bool {
-  holders.get(inner) is some(ids) and ids.has(outer)
+  around = find_holders(model)
+  graph.reachable(held, id => around.get(id) else [])
 }
 
 fn find_holders(model: Model) -> Holders {
   claim every outer: TypeId {
     every inner: TypeId {
-      if has_part(model, outer, inner) { is_filed(result, outer, inner) }
+      if has_part(model, outer, inner) { holders.is_filed(result, outer, inner) }
     }
   }
 
-  var holders = Map<TypeId, List<TypeId>>()
-  for id in 0..model.types.size {
-    invariant every outer in 0..id {
-      every inner: TypeId {
-        if has_part(model, outer, inner) { is_filed(holders, outer, inner) }
-      }
-    }
-
-    parts = parts_of(model, id)
-    for at, part in parts {
-      invariant every outer in 0..id {
-        every inner: TypeId {
-          if has_part(model, outer, inner) { is_filed(holders, outer, inner) }
-        }
-      }
-
-      invariant every done in parts[..at] { is_filed(holders, id, done) }
-
-      holders.get_or_insert(part, []).push(id)
-    }
-  }
-
-  holders
+  holders.find(List.filled_by(model.types.size, id => parts_of(model, id)))
 }
 
 // The structs in which a hint would apply to a field, if both sides had them.
