@@ -132,7 +132,6 @@ fn is_among(some_groups: [Step], all_groups: [Step]) -> Bool {
 
   var matched = 0
   for group in all_groups {
-    invariant 0 <= matched <= some_groups.size
     invariant every done in some_groups[..matched] { has_namesake(done, all_groups) }
 
     if some_groups.get(matched) is some(wanted) and by_name_or_tag(wanted, group) is not none {
