@@ -1,7 +1,10 @@
 # Notes
 
 ## Open questions about the spec
-None.
+- Should a hint about an unexported struct apply where that struct is embedded? Today it's only
+  obeyed where the struct is a named field, so `drop base.ID` or `require base.ID` can be accepted
+  while the promoted `NFe.ID` is copied unchecked. That falls short of rules 8 and 9, but no ticket
+  has said whether to obey the hint there or refuse it. A hint on `NFe.ID` works.
 
 ## What must always hold
 1. Every field of my new structs is filled exactly once, or the report lists it as unfilled.

@@ -185,14 +185,16 @@ Only tested are which values a float holds, which groups are made for a value, a
 never replaces a value that's there.
 
 **A matched field with a renumbered code is only filled by a `recode` or a function of yours.** That
-covers the codes that "Renumbered codes are refused" describes above. It doesn't cover a code inside
-a map, or inside a struct that's assigned whole: today those are carried over with no warning.
+covers the codes that "Renumbered codes are refused" describes above, and a shared struct that holds
+one at any depth is never assigned whole. Only tested is whether that struct gets a converter or is
+refused. A code inside a map or an interface is carried over with no warning.
 
 **What's safe is converted.** Once two fields are paired, the new one is filled if their types
 convert, as listed above, the output package can name them, no missing value would become a zero,
-and no code is renumbered. Only tested are which types the output package can name, that a field is
-never paired twice or along with a group around it, and that a `recode` or a function settles a
-renumbered code.
+and no code is renumbered, in the field or in a shared struct that it holds. Only tested are which
+types the output package can name, that a field is never paired twice or along with a group around
+it, that no other shared struct is taken to hold such a code, and that a `recode` or a function
+settles one.
 
 **A required nil fails.** If a converter reads a field that you `require`, a nil pointer there fails
 the conversion, also in a list, and even if a function of yours takes the field. The checks inside a
@@ -237,7 +239,10 @@ is only tested.
   src/random_hints.tests tries that with random hints on structs that stay, move or hold themselves,
   and tests that a `require`, a `zero`, a `default` or a `recode` changes no match, and that each
   field gets the value of the outermost hint about it.
-- Reading types from Go, parsing hints and writing the report are only tested.
+- That no match by nesting takes apart a value that a `use` would convert is checked on every run
+  too. That a group that a `pair` fills takes nothing from the old one of its name is only tested.
+- Reading types from Go, parsing hints and writing the report are only tested. src/golang.tests
+  compares random structs that are embedded in many places with a copy of them in each.
 - src/plan.tests plans random families with their fields in two orders, and with two fields that
   nothing tells apart.
 - The scripts in test/ run the generated code: for every pair of integer types around every limit,
@@ -249,10 +254,11 @@ is only tested.
   values come from lists, whose items have to arrive as if they were held directly. That's only
   tested, there and in test/lists.sh.
 - test/shared.py converts random families with their structs shared and with a copy on each side,
-  and compares the results under every kind of hint but `zero`.
+  and compares the results under every kind of hint but `zero`, and with renumbered codes.
 - That a cycle is an error, and that nothing else is taken for one, is only tested. test/graphs.py
   runs the generated code on random graphs, and test/cycles.sh on 100,000 links and from several
   goroutines at once.
-- A family of 2,000 structs and 44,000 fields takes a few seconds. But a group that a hint takes
-  apart is written out in place, so hints with long paths on ten or more nested levels can take
-  minutes. So are the checks inside a struct that the output package can't name.
+- A family of 2,000 structs and 44,000 fields takes a few seconds, and searching 38,000 nested
+  fields on each side for moved ones takes about one. But a group that a hint takes apart is written
+  out in place, so hints with long paths on ten or more nested levels can take minutes. So are the
+  checks inside a struct that the output package can't name.
