@@ -1,11 +1,5 @@
 # Notes
 
-## Open questions about the spec
-- Should a hint about an unexported struct apply where that struct is embedded? Today it's only
-  obeyed where the struct is a named field, so `drop base.ID` or `require base.ID` can be accepted
-  while the promoted `NFe.ID` is copied unchecked. That falls short of rules 8 and 9, but no ticket
-  has said whether to obey the hint there or refuse it. A hint on `NFe.ID` works.
-
 ## What must always hold
 1. Every field of my new structs is filled exactly once, or the report lists it as unfilled.
 2. When two matches are equally good, the tool never picks one for me. Nor does the order of the
@@ -51,6 +45,8 @@ there's no limit on the depth.
 - The fields of an embedded struct count as the outer struct's own when they're looked for as moved.
 - The name of a field in an unexported embedded struct means the one that Go would select. Any other
   with that name is listed by its whole path as unreachable, even if one struct is embedded twice.
+- A hint that starts with an unexported struct's name doesn't reach the fields that are promoted
+  from it. The user names those from the outer struct, as in `NFe.ID`.
 - A group that's wholly unfilled or dropped gets one line in the report. Fields named `_` get none.
 - The report goes converter by converter. If a hint reads a field from inside a group that also has
   its own converter, that converter may still list the field as dropped.
