@@ -108,6 +108,7 @@ test "a shared struct gets a converter that refuses its renumbered code" {
       dropped   Transp.ModFrete  nothing reads this comum.Frete
 
     3 converters: 6 filled, 1 unfilled (0 too close to call, 1 refused), 1 dropped
+
     """
 }
 
@@ -118,6 +119,7 @@ test "one that can't have a converter is refused whole" {
       dropped   T.Transp  nothing reads this comum.Secret
 
     1 converter: 1 filled, 1 unfilled (0 too close to call, 1 refused), 1 dropped
+
     """
 }
 

@@ -1,20 +1,8 @@
-import ./golang { Go, Sources }
-import ./plan
+import ./outcomes { outcome }
 import ./samples
 import ./writer
 
-// The generated code, or else the hint error's line and message.
-fn outcome(job: Sources, hinted: Str) -> Text {
-  found = Go.describe(job)
-  records = RecordPair { from: found.from_types["T"], to: found.to_types["T"] }
-  planned = plan.plan(found, hints.parse(hinted), [records]) catch HintError(e) {
-    return "{e.line}: {e.message}"
-  }
-
-  writer.write(found, [], planned)
-}
-
-fn is_accepted(outcome: Str) -> Bool { outcome.starts_with(writer.marker) }
+fn is_accepted(got: Str) -> Bool { got.contains(writer.marker) }
 
 // What can become of the old field G.Ab, whose type is Y on each side.
 table Fate   | has_match: Bool | from: Str    | to: Str                  | hint: Str {
@@ -30,12 +18,12 @@ table Fate   | has_match: Bool | from: Str    | to: Str                  | hint:
 }
 
 // Gives Y as `old_type` and `new_type`, and puts `hint` on line 1. Each side has its own Code.
-fn Fate.outcome(self, old_type: Str, new_type: Str, hint: Str, output: Str = "") -> Text {
+fn Fate.try_with(self, old_type: Str, new_type: Str, hint: Str, output: Str = "") -> Text {
   shared = `type Code int; type Group struct { N int; Ab Y }; type Rest struct { N int }`
   job = samples.sources(
     "{shared}; type Y = {old_type}; type T struct \{ {@from} }",
     "{shared}; type Y = {new_type}; type T struct \{ {@to} }",
-    `import ("shop/v3"; "shop/v4"); ` + output,
+    `import ("shop/v3"; "shop/v4"); var (_ v3.T; _ v4.T); ` + output,
   )
   outcome(job, "{hint}\n{@hint}")
 }
@@ -45,7 +33,7 @@ test "a require or a zero is accepted just where a pointer has a match" {
   old_type = each("string", "[]string", "map[int]*int", "*int", "[][2]*int")
   is_refused = each(false, true)
   word = each("require", "zero")
-  got = fate.outcome(old_type, if is_refused { "bool" } else { old_type }, "{word} Group.Ab")
+  got = fate.try_with(old_type, if is_refused { "bool" } else { old_type }, "{word} Group.Ab")
   if fate.has_match and old_type is "*int" | "[][2]*int" {
     expect is_accepted(got)
     expect got.contains(": is missing") == (word == "require" and not is_refused and fate != :tied)
@@ -60,7 +48,7 @@ test "a use is accepted just where its function suits a match" {
     each(("Code", "Code"), ("*Code", "[]Code"), ("[]*Code", "[]Code"), ("[]Code", "Code"))
   is_refused = old_type == "[]*Code"  // until a hint says what a nil means
   signature = each("(v3.Code) v4.Code", "(v4.Code) v3.Code", "(int) v4.Code")
-  got = fate.outcome(old_type, new_type, "use f", "func f{signature}")
+  got = fate.try_with(old_type, new_type, "use f", "func f{signature}")
   if fate.has_match and signature == "(v3.Code) v4.Code" and old_type != "[]Code" {
     expect is_accepted(got)
     expect got.contains(" = f(") == (not is_refused and fate != :tied)
@@ -159,7 +147,7 @@ test "a struct's pair or use isn't passed over where that struct has moved" {
 test "a require or a zero doesn't turn off a use" {
   job = samples.families("A, B Money", "A, B Money", money, money_functions)
   expect outcome(job, "use exchange\nrequire T.B.P")
-    .contains("\"B.P: is missing\")\n}\ndst.B = exchange(src.B)")
+    .contains(`"B.P: is missing") } dst.B = exchange(src.B)`)
   expect outcome(job, "use exchange\nzero T.B.P")
     .starts_with("1: B.N would be filled from B.N without this hint")
 }

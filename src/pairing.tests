@@ -10,7 +10,7 @@ fn pairs(from: Str, to: Str) -> Text {
 
 fn pairs_in(job: Sources) -> Text {
   found = Go.describe(job)
-  records = RecordPair { from: found.from_types["T"], to: found.to_types["T"] }
+  records = outcomes.records_named(found, "T")
   pair_fields(found, [], Frozen.of(Set()), records).decisions
     .map(decision => match decision.choice {
       :paired(source, _) => "{decision.target.dotted()}={source.dotted()}"
@@ -162,6 +162,7 @@ test "a group that a pair fills takes nothing from the old group of its name, ex
       dropped   T.Entrega       nothing reads this v3.Local
 
     1 converter: 2 filled, 1 unfilled (0 too close to call, 0 refused), 1 dropped
+
     """
   expect addresses("Rua, Nro, CEP", "Rua, Nro, CEP", "pair T.Entrega.CEP = T.Entrega.CEP") == """
     v3.T -> v4.T
@@ -170,6 +171,7 @@ test "a group that a pair fills takes nothing from the old group of its name, ex
       dropped   T.Entrega.Nro  nothing reads this string
 
     1 converter: 2 filled, 1 unfilled (0 too close to call, 0 refused), 2 dropped
+
     """
 }
 

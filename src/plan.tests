@@ -14,14 +14,11 @@ fn summary(entry: Entry) -> Text {
   }
 }
 
+const place = `type Place struct { CEP string; n int }`
+
 // A line for each converter, with its entries and then, after a minus, what it drops.
 fn planned(from: Str, to: Str, hinted: Str = "") -> List<Text> {
-  shared = `type Place struct { CEP string; n int }`
-  found = Go.describe(samples.families(from, to, shared))
-  converters = plan(found, hints.parse(hinted), [
-    RecordPair { from: found.from_types["T"], to: found.to_types["T"] },
-  ]).converters
-  converters.map(
+  outcomes.plan_of(Go.describe(samples.families(from, to, place)), hinted).converters.map(
     each => (each.entries.map(summary) + each.dropped.map(path => "-{path.dotted()}")).join(" ")
   )
 }
@@ -108,15 +105,8 @@ test "a hint settles the absence of just the field or group that it names" {
 }
 
 fn hint_problem(hinted: Str) -> Text {
-  _ = planned(
-    "A, b int; P Place; L []Place",
-    "A int; P []Place; Q Place",
-    hinted,
-  ) catch HintError(e) {
-    return "{e.line}: {e.message}"
-  }
-
-  ""
+  job = samples.families("A, b int; P Place; L []Place", "A int; P []Place; Q Place", place)
+  outcomes.outcome(job, hinted)
 }
 
 test hint_problem {
@@ -233,6 +223,7 @@ test "a struct that's embedded at two depths has its outer field filled, and its
       dropped   T.doc.base.ID  the output package can't reach it
 
     1 converter: 2 filled, 1 unfilled (0 too close to call, 0 refused), 1 dropped
+
     """
 }
 

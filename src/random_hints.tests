@@ -3,6 +3,7 @@ import random { Rng }
 import ./golang { Go }
 import ./hints { HintError }
 import ./model { Model, RecordPair, TypeId }
+import ./outcomes
 import ./paths { FieldPath }
 import ./plan { Converter, Fill }
 import ./routes
@@ -73,11 +74,7 @@ fn random_hint(edit rng: Rng, model: Model, words: [Str]) -> Text {
 
 // Returns none if the hints are refused.
 fn planned(model: Model, lines: [Text]) -> List<Converter>? {
-  roots = ["T", "Group", "Money"].map(name => RecordPair {
-    from: model.from_types[name],
-    to: model.to_types[name],
-  })
-
+  roots = ["T", "Group", "Money"].map(name => outcomes.records_named(model, name))
   plan.plan(model, hints.parse(lines.join("\n")), roots).converters catch HintError(_) {
     return none
   }

@@ -1,18 +1,8 @@
-import ./golang { Go }
-import ./hints
-import ./model { RecordPair }
+import ./outcomes { report_of }
 import ./samples
 
 fn reported(from: Str, to: Str) -> Text {
-  found = Go.describe(samples.families(from, to, `type Place struct{}`))
-  write(
-    found,
-    plan.plan(
-      found,
-      [],
-      [RecordPair { from: found.from_types["T"], to: found.to_types["T"] }],
-    ).converters,
-  )
+  report_of(samples.families(from, to, `type Place struct{}`))
 }
 
 test "a clean conversion has only its totals" {
@@ -55,9 +45,7 @@ test "a struct with no name is shown by its place" {
 }
 
 test "a set's value is shown as it was written" {
-  found = Go.describe(samples.families("", "A string"))
-  records = RecordPair { from: found.from_types["T"], to: found.to_types["T"] }
   value = "\"a\t\\t\u{200e}  \""
-  expect write(found, plan.plan(found, hints.parse("set T.A = {value}"), [records]).converters)
+  expect report_of(samples.families("", "A string"), "set T.A = {value}")
     .contains("\n  set  T.A  to {value}\n")
 }

@@ -1,16 +1,6 @@
-import ./golang { Go, Sources }
 import ./hints
+import ./outcomes { code_of }
 import ./samples
-
-// The file for T, which has passed type checking.
-fn checked_file(job: Sources, hinted: Str = "") -> Text {
-  found = Go.describe(job)
-  records = RecordPair { from: found.from_types["T"], to: found.to_types["T"] }
-  roots = [Root { records, function_name: "ConvertT" }]
-  Go.format_and_check(job, "gen.go", write(found, roots, plan.plan(found, hints.parse(hinted), [
-    records,
-  ])))
-}
 
 test "nested records, lists and optional groups" {
   job = samples.families(
@@ -19,7 +9,7 @@ test "nested records, lists and optional groups" {
     shared: `type Item struct { N int }`,
   )
 
-  expect checked_file(job).replace("\t", "  ").ends_with("""
+  expect code_of(job).replace("\t", "  ").ends_with("""
     func fillT(dst *v4.T, src *v3.T) (err error) \{
       if src.Items != nil \{
         dst.Items = make([]*v4.Item, len(src.Items))
@@ -53,38 +43,38 @@ test "nested records, lists and optional groups" {
 }
 
 test "a function's name gives way to the package's own" {
-  file = checked_file(samples.families("A int", "A int", output: "var fillT, fillT2 int"))
+  file = code_of(samples.families("A int", "A int", output: "var fillT, fillT2 int"))
   expect file.contains("func fillT3(")
 }
 
 test "only the structs that can hold themselves have a guard" {
   links = `type Link struct { Next *Link; Leaf Leaf }; type Leaf struct { N int }`
-  file = checked_file(samples.families("A Link", "A Link", links))
+  file = code_of(samples.families("A Link", "A Link", links))
   expect file.contains("func fillT(dst *v4.T, src *v3.T) (err error) \{\n\tif err = fillLink(")
   expect file.contains("func fillLeaf(dst *v4.Leaf, src *v3.Leaf) (err error) \{\n\tdst.N = ")
   expect file.contains("err = cycleGuard.fillLink(dst.Next, src.Next)")
-  expect not checked_file(samples.families("A Link", "A Link", links), "skip Link.Next")
+  expect not code_of(samples.families("A Link", "A Link", links), "skip Link.Next")
     .contains("cycle")
 }
 
 test "the guard clashes with no name of the package's" {
   name = each("cycleGuard", "guard", "g", "delete", "enter", "text")
   job = samples.families("N int; Next *T", "N int; Next *T", output: "func {name}(int) int")
-  expect checked_file(job, "use {name}").contains("dst.N = {name}(src.N)")
+  expect code_of(job, "use {name}").contains("dst.N = {name}(src.N)")
 }
 
 test "the converters can go in either family's own package, where hidden fields can be reached" {
   var job = samples.families("Code, Secret int", "Code, secret int")
   job.output = "shop/v4"
-  expect checked_file(job).contains("func fillT(dst *T, src *v3.T)")
-  expect checked_file(job).contains("dst.secret = src.Secret")
+  expect code_of(job).contains("func fillT(dst *T, src *v3.T)")
+  expect code_of(job).contains("dst.secret = src.Secret")
   job.output = "shop/v3"
-  expect checked_file(job).contains("// dst.secret is left unfilled.")
+  expect code_of(job).contains("// dst.secret is left unfilled.")
 }
 
 test "a required value or group fails if it's missing, and a zeroed one doesn't" {
   job = samples.families(`A, B *int; G *struct { C int }`, "A, B, C int")
-  expect checked_file(job, "require T.A\nzero T.B\nrequire T.G").replace("\t", "  ").ends_with("""
+  expect code_of(job, "require T.A\nzero T.B\nrequire T.G").replace("\t", "  ").ends_with("""
       if src.A == nil \{
         return fmt.Errorf("A: is missing")
       }
@@ -115,7 +105,7 @@ test "the user's functions are called wherever they fit, and a via comes first" 
     "A, C int; B *int; D []string",
     output: own_functions,
   )
-  file = checked_file(job, "use parse\npair T.C = T.C via count\npair T.D = T.D via trim")
+  file = code_of(job, "use parse\npair T.C = T.C via count\npair T.D = T.D via trim")
   expect file.contains(
     "if dst.A, err = parse(src.A); err != nil \{\n\t\treturn fmt.Errorf(\"A: %w\", err)"
   )
@@ -126,7 +116,7 @@ test "the user's functions are called wherever they fit, and a via comes first" 
 
 test "every layer of a required field is tested before a function gets it whole" {
   job = samples.families("A, B *[]*int", "A, B int", output: `func sum(*[]*int) int { return 0 }`)
-  expect checked_file(job, "use sum\nrequire T.A").replace("\t", "  ").ends_with("""
+  expect code_of(job, "use sum\nrequire T.A").replace("\t", "  ").ends_with("""
       if src.A == nil \{
         return fmt.Errorf("A: is missing")
       }
@@ -145,13 +135,13 @@ test "every layer of a required field is tested before a function gets it whole"
 
 test "a function that's missing, doesn't fit or has a rival is refused" {
   job = samples.families("A int8", "A int", output: own_functions)
-  expect checked_file(job, each("use absent", "use both")) fails hints.HintError { line: 1, .. }
-  expect checked_file(job, "pair T.A = T.A via count") fails hints.HintError {
+  expect code_of(job, each("use absent", "use both")) fails hints.HintError { line: 1, .. }
+  expect code_of(job, "pair T.A = T.A via count") fails hints.HintError {
     line: 1,
     message: "count doesn't convert int8 to int",
   }
 
-  expect checked_file(job, "use parse\nuse count") fails hints.HintError {
+  expect code_of(job, "use parse\nuse count") fails hints.HintError {
     line: 2,
     message: "parse already converts the same types",
   }
@@ -223,8 +213,7 @@ test "the code for any two types passes type checking, side by side or in a grou
     new_fields.add("A{at} {to}; C{at} {to}; E{at} *struct \{ D{at} {to} }\n")
   }
 
-  expect checked_file(samples.families(old_fields, new_fields, awkward_declarations))
-    .starts_with(marker)
+  expect code_of(samples.families(old_fields, new_fields, awkward_declarations)).starts_with(marker)
 }
 
 test "the code for hints inside shared structs passes type checking, for any two types" {
@@ -245,12 +234,12 @@ test "the code for hints inside shared structs passes type checking, for any two
   job.packages.push(samples.go_package("shop/v2", `import "shop/v3"; type T = v3.Old`))
   job.from = "shop/v2"
   hinted = each("require Item.Next\nrequire Box.V", "skip Item.N")
-  expect checked_file(job, hinted).starts_with(marker)
+  expect code_of(job, hinted).starts_with(marker)
 }
 
 test "a type that the output package can name isn't refused for the alias that it was written with" {
   job = samples.families("A []cents; B []int32", "A []cents; B []int64", `type cents = int64`)
-  expect checked_file(job).contains("dst.B = make([]int64, len(src.B))")
+  expect code_of(job).contains("dst.B = make([]int64, len(src.B))")
 }
 
 test "a struct of an internal package is converted under the alias that its family exports" {
@@ -259,7 +248,7 @@ test "a struct of an internal package is converted under the alias that its fami
     `import "shop/v4/internal/parts"; type Item = parts.Item; type T struct { A *Item }`,
   )
   job.packages.push(samples.go_package("shop/v4/internal/parts", `type Item struct { N int }`))
-  expect checked_file(job).contains("dst.A = new(v4.Item)")
+  expect code_of(job).contains("dst.A = new(v4.Item)")
 }
 
 // Ways to write one type. Each list starts with one that the output package can use.
@@ -283,7 +272,7 @@ test "how a type is written, and which way comes first, makes no difference to w
     type Box[X any] struct \{ V X }; type hidden int64
     type (Cents = int64; cents = int64; alsoCents = Cents; Shown = hidden; alsoShown = Shown)
     """
-  expect not checked_file(samples.families(old_fields, new_fields, shared)).contains("unfilled")
+  expect not code_of(samples.families(old_fields, new_fields, shared)).contains("unfilled")
 }
 
 test "the code for a zeroed struct's values passes type checking, for any two types" {
@@ -300,6 +289,6 @@ test "the code for a zeroed struct's values passes type checking, for any two ty
   }
 
   declarations = "{awkward_declarations}\ntype Group struct \{ C {from} }"
-  expect checked_file(samples.families(old_fields, new_fields, declarations), hinted)
+  expect code_of(samples.families(old_fields, new_fields, declarations), hinted)
     .contains("zeroItem(&dst.Sure)")
 }
