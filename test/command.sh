@@ -1,23 +1,9 @@
 #!/bin/sh
 # Runs the built program on a real module: its exit codes, and what it leaves on disk.
-set -eu
-mkdir work && cd work  # Go ignores a go.mod at the top of the temporary folder.
-
-# Runs the program, saves what it prints in out and err, and checks its exit code.
-expect_exit() {
-  expected=$1
-  shift
-  code=0
-  "$PROGRAM" "$@" > out 2> err || code=$?
-  [ "$code" = "$expected" ] || { echo "$*: exit code $code, not $expected"; cat out err; exit 1; }
-}
-
-expect_text() {
-  grep -qF -- "$2" "$1" || { echo "expected '$2' in $1, but got:"; cat "$1"; exit 1; }
-}
+. "$(dirname "$0")/helpers.sh"
 
 # Both families are called nfe, and use a type from another module.
-mkdir -p old/nfe new/nfe conv money
+mkdir -p old/nfe new/nfe money
 printf 'module shop\ngo 1.21\nrequire money v0.0.0\nreplace money => ./money\n' > go.mod
 echo 'module money' > money/go.mod
 echo 'package money; type Amount struct { cents int64 }' > money/money.go
@@ -30,7 +16,6 @@ type Code string
 GO
 sed 's/int64/int16/; s/float64/float32/; s/Nota/Invoice/' old/nfe/nfe.go > new/nfe/nfe.go
 printf '//go:build ignore\n\npackage main\n' > old/nfe/ignored.go
-echo 'package conv' > conv/doc.go
 job='--from ./old/nfe --to shop/new/nfe --out conv/gen.go'
 
 expect_exit 0 $job Nota=Invoice
@@ -46,7 +31,7 @@ expect_exit 0 $job Nota=Invoice Nota=Invoice
 # A second run gives the same file, even if the old one is damaged and is all that the package has.
 cp conv/gen.go first
 echo 'func broken(' >> conv/gen.go
-rm conv/doc.go
+rm conv/conv.go
 expect_exit 0 $job Nota=Invoice
 cmp first conv/gen.go
 

@@ -1,8 +1,6 @@
 #!/bin/sh
 # Runs the generated code on an invoice whose items point back to it, and on long chains.
-set -eu
-mkdir work && cd work  # Go ignores a go.mod at the top of the temporary folder.
-mkdir v3 v4 conv
+. "$(dirname "$0")/helpers.sh"
 printf 'module notas\ngo 1.16\n' > go.mod
 cat > v3/nota.go <<'GO'
 package v3
@@ -79,6 +77,6 @@ func TestManyAtOnce(t *testing.T) {
 }
 GO
 echo 'use number' > hints
-"$PROGRAM" --from ./v3 --to ./v4 --hints hints --out conv/gen.go Nota Link > report
+expect_exit 0 --from ./v3 --to ./v4 --hints hints --out conv/gen.go Nota Link
 go vet ./conv
 go test ./conv

@@ -1,24 +1,12 @@
 #!/bin/sh
 # Runs the built program with hints that do nothing, and with some that only just apply.
-set -eu
-mkdir work && cd work  # Go ignores a go.mod at the top of the temporary folder.
-mkdir v3 v4 conv
-printf 'module notas\ngo 1.21\n' > go.mod
+. "$(dirname "$0")/helpers.sh"
+root=Nota
 
 # Takes the old Nota's fields, the new one's, and the output package's own code.
-given() {
-  echo "package v3; type Frete int; type Nota struct { $1 }" > v3/nota.go
-  echo "package v4; type Frete int; type Nota struct { $2 }" > v4/nota.go
+given_fields() {
+  given "type Frete int; type Nota struct { $1 }" "type Frete int; type Nota struct { $2 }"
   echo "package conv; ${3-}" > conv/conv.go
-}
-
-# Takes the hints, the exit code, the whole report and the whole message.
-expect_run() {
-  printf "$1\n" > hints.txt
-  code=0
-  "$PROGRAM" --from ./v3 --to ./v4 --hints hints.txt --out conv/gen.go Nota > out 2> err || code=$?
-  [ "$code" = "$2" ] && [ "$(cat out)" = "$3" ] && [ "$(cat err)" = "${4-}" ] ||
-    { echo "$1: exit code $code, with:"; cat out err; exit 1; }
 }
 
 expect_error() {
@@ -28,28 +16,29 @@ expect_error() {
 }
 
 fields='ModFrete Frete; Nome string'
-given "$fields" "$fields" 'import ("notas/v3"; "notas/v4")
+given_fields "$fields" "$fields" 'import ("notas/v3"; "notas/v4")
   func mapFrete(code v3.Frete) v4.Frete { return v4.Frete(code + 1) }'
 expect_run 'use mapFrete' 0 '1 converter: 2 filled, 0 unfilled (0 too close to call, 0 refused), 0 dropped'
-given "$fields" "$fields" 'func mapFrete(code int) int { return code + 1 }'
+given_fields "$fields" "$fields" 'func mapFrete(code int) int { return code + 1 }'
 expect_error 'use mapFrete' '1: mapFrete converts int to int, which suits no pair of matched fields'
 
 fields='Nome string; Serie *int; Obs []string'
-given "$fields" "$fields"
-expect_error 'require Nota.Serie\nrequire Nota.Nome' "2: Nota.Nome has type string, which isn't a pointer or a list of pointers"
+given_fields "$fields" "$fields"
+expect_error 'require Nota.Serie
+require Nota.Nome' "2: Nota.Nome has type string, which isn't a pointer or a list of pointers"
 expect_error 'zero Nota.Obs' "1: Nota.Obs has type []string, which isn't a pointer or a list of pointers"
-given "$fields" 'Nome string; Obs []string'
+given_fields "$fields" 'Nome string; Obs []string'
 expect_error 'require Nota.Serie' '1: Nota.Serie has no match, and nor has any field inside it'
 
 # A match that's refused or too close to call counts, so that the report can settle it.
-given "$fields" 'Nome string; Serie string; Obs []string' 'import "strconv"
+given_fields "$fields" 'Nome string; Serie string; Obs []string' 'import "strconv"
   func digits(n int) string { return strconv.Itoa(n) }'
 expect_run 'use digits' 1 'v3.Nota -> v4.Nota
   unfilled  Nota.Serie  refused Nota.Serie, *int to string: a missing value would look like a zero
   dropped   Nota.Serie  nothing reads this *int
 
 1 converter: 2 filled, 1 unfilled (0 too close to call, 1 refused), 1 dropped'
-given 'CEP, C_ep *int' 'Cep int'
+given_fields 'CEP, C_ep *int' 'Cep int'
 expect_run 'require Nota.CEP' 1 'v3.Nota -> v4.Nota
   unfilled  Nota.Cep   too close to call: may be Nota.CEP or Nota.C_ep
   dropped   Nota.CEP   nothing reads this *int
@@ -58,7 +47,7 @@ expect_run 'require Nota.CEP' 1 'v3.Nota -> v4.Nota
 1 converter: 0 filled, 1 unfilled (1 too close to call, 0 refused), 2 dropped'
 
 # A required nil fails before it reaches a function that takes the pointer, which would panic.
-given "$fields" 'Nome string; Serie string; Obs []string' 'import "strconv"
+given_fields "$fields" 'Nome string; Serie string; Obs []string' 'import "strconv"
   func serieText(n *int) string { return strconv.Itoa(*n) }'
 cat > conv/conv_test.go <<'GO'
 package conv
@@ -76,14 +65,14 @@ func TestSerie(t *testing.T) {
 }
 GO
 for hint in 'pair Nota.Serie = Nota.Serie via serieText' 'use serieText'; do
-  expect_run "require Nota.Serie\n$hint" 0 '1 converter: 3 filled, 0 unfilled (0 too close to call, 0 refused), 0 dropped'
+  expect_run "require Nota.Serie
+$hint" 0 '1 converter: 3 filled, 0 unfilled (0 too close to call, 0 refused), 0 dropped'
   go test ./conv
 done
 rm conv/conv_test.go
 
 # Hints hold inside the structs that both revisions import. This takes the fields of both Notas, the
 # output package's code, and the body of a test.
-mkdir comum
 cat > comum/comum.go <<'GO'
 package comum
 type Centavos int64
@@ -93,9 +82,8 @@ type Local struct { CEP *string; Rua string }
 type Cartao struct { Numero, Bandeira string }
 GO
 given_shared() {
-  for package in v3 v4; do
-    echo "package $package; import \"notas/comum\"; type Nota struct { $1 }" > $package/nota.go
-  done
+  family="import \"notas/comum\"; type Nota struct { $1 }"
+  given "$family" "$family"
   echo "package conv; ${2-}" > conv/conv.go
 }
 
@@ -131,12 +119,13 @@ expect_run 'require Local.CEP' 0 '2 converters: 4 filled, 0 unfilled (0 too clos
 expect_go '_, err := ConvertNota(&v3.Nota{Entrega: comum.Local{CEP: new(string)}})
   if err == nil || err.Error() != "Retirada.CEP: is missing" { t.Error(err) }'
 
-echo 'package v3; type Local struct { CEP *string; Rua string }; type Nota struct { Nome string; Entrega Local }' > v3/nota.go
-echo 'package v4; type Local struct { Linha string }; type Nota struct { Nome string; Entrega Local }' > v4/nota.go
+given 'type Local struct { CEP *string; Rua string }; type Nota struct { Nome string; Entrega Local }' \
+  'type Local struct { Linha string }; type Nota struct { Nome string; Entrega Local }'
 echo 'package conv; import ("notas/v3"; "notas/v4")
   func linha(l v3.Local) v4.Local { return v4.Local{Linha: l.Rua + ", " + *l.CEP} }' > conv/conv.go
 for name in Nota.Entrega.CEP Local.CEP; do
-  expect_run "use linha\nrequire $name" 0 '1 converter: 2 filled, 0 unfilled (0 too close to call, 0 refused), 0 dropped'
+  expect_run "use linha
+require $name" 0 '1 converter: 2 filled, 0 unfilled (0 too close to call, 0 refused), 0 dropped'
   expect_go 'var _ comum.Local
     if _, err := ConvertNota(&v3.Nota{}); err == nil || err.Error() != "Entrega.CEP: is missing" { t.Error(err) }'
 done

@@ -1,26 +1,22 @@
 #!/bin/sh
 # Runs the generated conversion between every two integer types, on the values around every limit.
 # A value has to arrive unchanged if the target can hold it, and be an error if it can't.
-set -eu
-mkdir work && cd work  # Go ignores a go.mod at the top of the temporary folder.
-mkdir old new conv
-printf 'module numbers\ngo 1.21\n' > go.mod
+. "$(dirname "$0")/helpers.sh"
 
 integers='int8 int16 int32 int64 int uint8 uint16 uint32 uint64 uint'
-echo 'package old' > old/old.go
-echo 'package new' > new/new.go
+given '' ''
 roots=''
 converters=''
 for from in $integers; do
   for to in $integers; do
-    echo "type N${from}_$to struct { V $from }" >> old/old.go
-    echo "type N${from}_$to struct { V $to }" >> new/new.go
+    echo "type N${from}_$to struct { V $from }" >> v3/nota.go
+    echo "type N${from}_$to struct { V $to }" >> v4/nota.go
     roots="$roots N${from}_$to"
     converters="$converters ConvertN${from}_$to,"
   done
 done
 
-cat > conv/main.go <<GO
+cat > conv/conv.go <<GO
 package main
 
 import (
@@ -66,8 +62,8 @@ func main() {
 }
 GO
 
-"$PROGRAM" --from ./old --to ./new --out conv/gen.go $roots > report
-grep -q '^100 converters: 100 filled' report
+expect_exit 0 --from ./v3 --to ./v4 --out conv/gen.go $roots
+grep -q '^100 converters: 100 filled' out
 go run ./conv
 
 # The same file has to be right where an int has 32 bits. Not every machine can run such a program.

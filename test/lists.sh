@@ -1,54 +1,7 @@
 #!/bin/sh
 # Runs the built program on lists that fill optional values, and then runs the code that it writes.
-set -eu
-mkdir work && cd work  # Go ignores a go.mod at the top of the temporary folder.
-mkdir v3 v4 comum conv
-printf 'module notas\ngo 1.21\n' > go.mod
+. "$(dirname "$0")/helpers.sh"
 echo 'package comum; type Med struct { NLote string; QLote *int }' > comum/comum.go
-echo 'package conv' > conv/conv.go
-
-# Takes the declarations of the two families.
-given() {
-  echo "package v3; $1" > v3/nota.go
-  echo "package v4; $2" > v4/nota.go
-}
-
-# Takes the hints, the exit code, the whole report and the whole message.
-expect_run() {
-  printf '%s\n' "$1" > hints.txt
-  code=0
-  "$PROGRAM" --from ./v3 --to ./v4 --hints hints.txt --out conv/gen.go NFe > out 2> err || code=$?
-  [ "$code" = "$2" ] && [ "$(cat out)" = "$3" ] && [ "$(cat err)" = "${4-}" ] ||
-    { echo "$1: exit code $code, with:"; cat out err; exit 1; }
-}
-
-cat > main.go <<'GO'
-package main
-
-import ("encoding/json"; "fmt"; "notas/conv"; "notas/v3"; "os")
-
-func main() {
-	for _, given := range os.Args[1:] {
-		var old v3.NFe
-		if err := json.Unmarshal([]byte(given), &old); err != nil {
-			panic(err)
-		}
-		if got, err := conv.ConvertNFe(&old); err != nil {
-			fmt.Println(err)
-		} else {
-			json.NewEncoder(os.Stdout).Encode(got)
-		}
-	}
-}
-GO
-
-# Reads lines of an old value as JSON, an arrow, and the new value or the error.
-expect_results() {
-  cat > cases
-  go build -o driver .
-  sed 's/ => .*//' cases | while read -r old; do echo "$old => $(./driver "$old")"; done > results
-  diff cases results
-}
 
 given 'type NFe struct { Det []Det }; type Det struct { XProd string; Med []Med }
   type Med struct { NLote string; VPMC int64 }' \

@@ -1,21 +1,15 @@
 #!/bin/sh
 # Names the packages in every way that the go command takes. If the program writes a file, the go
 # command itself has to build it, since the program's own type check believes what it was told.
-set -eu
-mkdir work && cd work  # Go ignores a go.mod at the top of the temporary folder.
-mkdir v3 v4 conv links
-printf 'module notas\ngo 1.21\n' > go.mod
-echo 'package v3; type Nota struct { Old int }' > v3/nota.go
-echo 'package v4; type Nota struct { New int }' > v4/nota.go
-echo 'package conv' > conv/doc.go
+. "$(dirname "$0")/helpers.sh"
+given 'type Nota struct { Old int }' 'type Nota struct { New int }'
+mkdir links
 ln -s ../v3 ../v4 ../conv links
 
 # Takes the exit code that's expected, and the three names.
 check() {
-  code=0
-  "$PROGRAM" --from "$2" --to "$3" --out "$4" Nota > out 2> err || code=$?
-  [ "$code" = "$1" ] || { echo "$*: exit code $code"; cat out err; go build ./...; exit 1; }
-  if [ "$code" = 0 ]; then
+  expect_exit "$1" --from "$2" --to "$3" --out "$4" Nota
+  if [ "$1" = 0 ]; then
     grep -q 'dropped  *Nota.Old' out
     grep -q 'unfilled  *Nota.New' out
     go build ./...

@@ -1,19 +1,12 @@
 #!/bin/sh
 # Runs the built program with outputs that would be of no use, and with some that only look so.
-set -eu
-mkdir work && cd work  # Go ignores a go.mod at the top of the temporary folder.
-mkdir v3 v4 conv
-printf 'module notas\ngo 1.21\n' > go.mod
-echo 'package v3; type Nota struct { N int }' > v3/nota.go
-echo 'package v4; type Nota struct { N int8 }' > v4/nota.go
-echo 'package conv' > conv/conv.go
+. "$(dirname "$0")/helpers.sh"
+given 'type Nota struct { N int }' 'type Nota struct { N int8 }'
 
 # Takes the exit code that's expected, the output, and any text that the message has to have.
 check() {
-  code=0
-  timeout 30 "$PROGRAM" --from ./v3 --to ./v4 --out "$2" Nota > out 2> err || code=$?
-  [ "$code" = "$1" ] && { [ $# = 2 ] || grep -qF -- "$3" err; } ||
-    { echo "$*: exit code $code"; cat out err; exit 1; }
+  expect_exit "$1" --from ./v3 --to ./v4 --out "$2" Nota
+  [ $# = 2 ] || expect_text err "$3"
 }
 
 check 2 conv/v3_to_js.go v3_to_js.go
@@ -102,5 +95,5 @@ check 2 conv/gen.go ConvertNota
 # The converters are built without the tests, so they can't call a function from one.
 echo 'package conv; func small(int) int8 { return 0 }' > conv/a_test.go
 echo 'use small' > hints
-"$PROGRAM" --from ./v3 --to ./v4 --hints hints --out conv/gen.go Nota 2> err && exit 1
-grep -q 'has no func small' err
+expect_exit 2 --from ./v3 --to ./v4 --hints hints --out conv/gen.go Nota
+expect_text err 'has no func small'
