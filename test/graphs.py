@@ -4,9 +4,7 @@
 A plain walk says what's right. If it comes back to a struct that it's still in, the converter has to
 fail with that path. Otherwise the whole value has to arrive, however many pointers share a part.
 """
-import os
-import subprocess
-from pathlib import Path
+from helpers import enter_module, generate, go, write_package
 
 WRAPPERS = ["*", "**", "[]", "[]*", "[2]*", "*[]", "[][]"]
 
@@ -21,21 +19,21 @@ CASES = [
     ("type T@ struct { G U@ }; type U@ struct { N int; Back ~T@ }", "pair T@.G.N = T@.G.N"),
     ("type T@ struct { A ~struct { N int; Back *T@ } }", ""),
     # The revisions share these structs, but the code follows them to check or to obey a hint.
-    ("type T@ struct { A both.U@ }", "require U@.Need"),
-    ("type T@ struct { A both.U@; Next *T@ }", "require hidden@.Need"),
-    ("type T@ struct { A both.V@ }", "pair V@.N = V@.N"),
+    ("type T@ struct { A comum.U@ }", "require U@.Need"),
+    ("type T@ struct { A comum.U@; Next *T@ }", "require hidden@.Need"),
+    ("type T@ struct { A comum.V@ }", "pair V@.N = V@.N"),
 ]
 SHARED = """type U@ struct { N int; Need *Set; In hidden@ }; type hidden@ struct { Need *Set; Next ~U@ }
 type V@ struct { N int; Next ~V@ }"""
 
-DRIVER = """package main
-import ("encoding/json"; "fmt"; "graphs/both"; "log"; "math/rand"; "reflect"; "slices")
+WALK = """
+import ("encoding/json"; "fmt"; "notas/comum"; "log"; "math/rand"; "reflect"; "slices")
 var rng = rand.New(rand.NewSource(1))
 // A pointer or a slice is nil, new or one that was made before, but a *Set is never nil. A budget
 // keeps the graph small.
 type maker struct { made map[reflect.Type][]reflect.Value; budget int }
 func (m *maker) fill(v reflect.Value) {
-	if v.Type() == reflect.TypeOf(new(both.Set)) { v.Set(reflect.ValueOf(new(both.Set))); return }
+	if v.Type() == reflect.TypeOf(new(comum.Set)) { v.Set(reflect.ValueOf(new(comum.Set))); return }
 	switch t := v.Type(); t.Kind() {
 	case reflect.Int:
 		v.SetInt(rng.Int63n(1000))
@@ -96,27 +94,20 @@ func try(converter any) {
 }
 """
 
-family, shared, hints, roots = 'import "graphs/both"\n', "type Set bool\n", "", []
+family, shared, hints, roots = 'import "notas/comum"\n', "type Set bool\n", [], []
 for structs, hinted in CASES:
     for wrapper in WRAPPERS:
         number = str(len(roots))
         family += structs.replace("~", wrapper).replace("@", number) + "\n"
         shared += SHARED.replace("~", wrapper).replace("@", number) + "\n"
-        hints += hinted.replace("@", number) + "\n"
+        hints.append(hinted.replace("@", number))
         roots.append(f"T{number}")
 
-# Go ignores a go.mod at the top of the temporary folder.
-for folder in ["old", "next", "both", "conv"]:
-    os.makedirs(f"work/{folder}")
-os.chdir("work")
-Path("go.mod").write_text("module graphs\ngo 1.21\n")
-for package in ["old", "next"]:
-    Path(f"{package}/types.go").write_text(f"package {package}\n{family}")
-Path("both/types.go").write_text(f"package both\n{shared}")
+enter_module()
+write_package("v3", family)
+write_package("v4", family)
+write_package("comum", shared)
 calls = "".join(f"try(Convert{root})\n" for root in roots)
-Path("conv/main.go").write_text(f"{DRIVER}func main() {{\n{calls}}}\n")
-Path("hints").write_text(hints)
-
-options = "--from ./old --to ./next --hints hints --out conv/gen.go".split()
-subprocess.run([os.environ["PROGRAM"], *options, *roots], check=True)
-subprocess.run(["go", "run", "./conv"], check=True)
+write_package("conv", f"{WALK}func main() {{\n{calls}}}\n", name="main")
+generate(roots, hints)
+go("run", "./conv")

@@ -1,17 +1,11 @@
 #!/usr/bin/env python3
 """Runs the program on families far larger than any invoice layout: many, wide and deep."""
-import os
 import random
-import subprocess
 import time
-from pathlib import Path
 
-# Go ignores a go.mod at the top of the temporary folder.
-for folder in ["old", "next", "both", "conv"]:
-    os.makedirs(f"work/{folder}")
-os.chdir("work")
-Path("go.mod").write_text("module large\ngo 1.21\n")
-Path("conv/doc.go").write_text("package conv\n")
+from helpers import enter_module, generate, write_package
+
+enter_module()
 
 
 def struct(name, fields):
@@ -19,14 +13,12 @@ def struct(name, fields):
 
 
 def check(title, old, new, totals, hints="", exit_code=0, seconds=120):
-    Path("old/types.go").write_text(f"package old\n{old}")
-    Path("next/types.go").write_text(f"package next\n{new}")
-    Path("hints").write_text(hints)
-    options = "--from ./old --to ./next --hints hints --out conv/gen.go T0".split()
+    write_package("v3", old)
+    write_package("v4", new)
     start = time.monotonic()
-    run = subprocess.run([os.environ["PROGRAM"], *options], capture_output=True, text=True, timeout=seconds)
+    report = generate(["T0"], hints.splitlines(), [exit_code], seconds).stdout
     print(f"{title}: {time.monotonic() - start:.1f} s")
-    assert run.returncode == exit_code and run.stdout.splitlines()[-1].startswith(totals), run.stderr + run.stdout[-200:]
+    assert report.splitlines()[-1].startswith(totals), report[-200:]
 
 
 def chain(number, renamed):
@@ -55,19 +47,19 @@ check("8^30 paths that don't match", bushy("A"), bushy("B"), "1 converter: 0 fil
 
 fields = [f"F{n} int" for n in range(20)] + ["Need *int"]
 shared = "".join(struct(f"S{n}", fields + [f"Next []S{(n + 1) % 2000}"]) for n in range(2000))
-Path("both/types.go").write_text(f"package both\n{shared}{struct('Leaf', ['Need *int'])}")
-holder = 'import "large/both"\n' + struct("T0", ["S both.S0"])
+write_package("comum", f"{shared}{struct('Leaf', ['Need *int'])}")
+holder = 'import "notas/comum"\n' + struct("T0", ["S comum.S0"])
 check("2,000 shared structs that are opened", holder, holder, "2001 converters: 44000 filled, 1 ", "skip S1999.F0")
 hints = "".join(f"require S{n}.Need\n" for n in range(2000))
 check("2,000 shared structs that are checked", holder, holder, "1 converter: 1 filled, 0 ", hints)
 
-Path("both/types.go").write_text(f"package both\ntype Code int\n{shared.replace('F0 int', 'F0 Code')}{struct('Leaf', ['Need *int'])}")
+write_package("comum", f"type Code int\n{shared.replace('F0 int', 'F0 Code')}{struct('Leaf', ['Need *int'])}")
 hints = "".join(f"recode S{n}.F0 = C -> C\n" for n in range(1000))
-old, new = (f"{holder}const C both.Code = {value}\n" for value in [1, 2])
+old, new = (f"{holder}const C comum.Code = {value}\n" for value in [1, 2])
 check("2,000 shared structs with a renumbered code", old, new, "2001 converters: 43001 filled, 1000 ", hints, exit_code=1)
 
-levels = 'import "large/both"\n' + struct("T500", ["Leaf both.Leaf"])
-levels += "".join(struct(f"T{n}", ["Leaf both.Leaf", f"A, B *T{n + 1}"]) for n in range(500))
+levels = 'import "notas/comum"\n' + struct("T500", ["Leaf comum.Leaf"])
+levels += "".join(struct(f"T{n}", ["Leaf comum.Leaf", f"A, B *T{n + 1}"]) for n in range(500))
 hints = "".join(f"require T{n}.{path}.Leaf.Need\n" for n in range(499) for path in ["A.B", "B.A"])
 check("500 levels of paths into a shared struct", levels, levels, "501 converters: 1501 filled, 0 ", hints)
 

@@ -5,9 +5,7 @@ The cases cross where the field is, the layers of its type, and which of those l
 the user's takes, if it doesn't take a whole struct around the field. A full value has to convert. A
 nil has to fail with its path, and no function may see it.
 """
-import os
-import subprocess
-from pathlib import Path
+from helpers import enter_module, generate, go, write_package
 
 LAYERS = [["*"], ["*", "*"], ["[]", "*"], ["*", "[]"], ["*", "[2]", "[]", "*"]]
 
@@ -45,8 +43,8 @@ WHOLE_PLACES = [
     ("G *struct { Need ~Y@ }", None, "require T@_G.Need", "Need"),
 ]
 
-DRIVER = """package main
-import ("fmt"; "log"; "reflect"; "regexp"; "strings"; "required/next"; "required/old")
+WALK = """
+import ("fmt"; "log"; "reflect"; "regexp"; "strings"; "notas/v3"; "notas/v4")
 // walk calls visit for each pointer, before it follows it. A chain ends after five links.
 func walk(path string, v reflect.Value, visit func(string, reflect.Value)) {
 	if strings.Count(path, "Next") > 5 { return }
@@ -92,7 +90,7 @@ type Chain@ struct {{ G Group@; Next *Chain@ }}
 type Hiding@ struct {{ H []*hidden@ }}; type hidden@ struct {{ Need Y@; G *Group@ }}\n"""
 
 
-old, new, driver, hints, calls = "package old\n", 'package next\nimport "required/old"\n', DRIVER, "", []
+old, new, output, hints, calls = "", 'import "notas/v3"\n', WALK, [], []
 for old_fields, new_fields, hinted, ending in PLACES:
     for layers in LAYERS:
         for kept in [None, *range(len(layers) + 1)]:  # the layers that a function doesn't take
@@ -100,35 +98,27 @@ for old_fields, new_fields, hinted, ending in PLACES:
             old += family(old_fields, layers).replace("@", number)
             new_layers = layers if kept is None else [layer for layer in layers[:kept] if layer != "*"]
             new += family(new_fields or old_fields, new_layers).replace("@", number)
-            hints += hinted.replace("; ", "\n").replace("@", number) + "\n"
+            hints += hinted.replace("@", number).split("; ")
             calls.append(f'try(ConvertT{number}, "{ending}")')
             if kept is not None:
                 taken = "".join(layers[kept:])
-                driver += f"func f{number}(v {taken}old.Leaf{number}) next.Leaf{number} {{ refuseNil(v); return 1 }}\n"
-                hints += f"use f{number}\n"
+                output += f"func f{number}(v {taken}v3.Leaf{number}) v4.Leaf{number} {{ refuseNil(v); return 1 }}\n"
+                hints.append(f"use f{number}")
 
 for old_fields, new_fields, hinted, ending in WHOLE_PLACES:
     for layers in LAYERS:
         number = str(len(calls))
         old += family(old_fields.replace("~", ""), layers).replace("@", number)
-        new += family((new_fields or old_fields).replace("~", "old."), layers).replace("@", number)
-        hints += hinted.replace("; ", "\n").replace("@", number) + "\n"
+        new += family((new_fields or old_fields).replace("~", "v3."), layers).replace("@", number)
+        hints += hinted.replace("@", number).split("; ")
         calls.append(f"try(ConvertT{number}, `{ending}`)")
-        driver += "func take@(v old.Group@) next.Group@ { refuseNil(v); return next.Group@{} }\n".replace("@", number)
+        output += "func take@(v v3.Group@) v4.Group@ { refuseNil(v); return v4.Group@{} }\n".replace("@", number)
 
-# Go ignores a go.mod at the top of the temporary folder.
-for folder in ["old", "next", "conv"]:
-    os.makedirs(f"work/{folder}")
-os.chdir("work")
-Path("go.mod").write_text("module required\ngo 1.21\n")
-Path("old/types.go").write_text(old)
-Path("next/types.go").write_text(new)
-Path("conv/main.go").write_text(driver + "func main() {\n" + "\n".join(calls) + "\n}\n")
-Path("hints").write_text(hints)
-
-options = "--from ./old --to ./next --hints hints --out conv/gen.go".split()
+enter_module()
+write_package("v3", old)
+write_package("v4", new)
+write_package("conv", output + "func main() {\n" + "\n".join(calls) + "\n}\n", name="main")
 roots = [f"T{number}" for number in range(len(calls))]
-run = subprocess.run([os.environ["PROGRAM"], *options, *roots], capture_output=True, text=True)
-assert run.returncode == 1, run.stderr  # Some pairs are meant to be refused.
-subprocess.run(["go", "run", "./conv"], check=True)
-print(run.stdout.splitlines()[-1])
+report = generate(roots, hints, exit_codes=[1]).stdout  # Some pairs are meant to be refused.
+go("run", "./conv")
+print(report.splitlines()[-1])

@@ -13,14 +13,10 @@ has to arrive, and no zero may appear unless a `zero` hint allows it.
 
 A number on the command line is the seed.
 """
-import json
-import os
-import random
 import re
-import subprocess
-import sys
 from collections import Counter
-from pathlib import Path
+
+from helpers import build_driver, convert, enter_module, generate, seeded_rng, write_package
 
 FAMILIES = 150
 TRIALS = 100  # for each family
@@ -40,7 +36,7 @@ RANGES = {
 NUMBERS = list(RANGES)
 LIMITS = sorted({end + step for held in RANGES.values() for end in [held.start, held.stop] for step in [-1, 0]} - {0})
 
-rng = random.Random(int(sys.argv[1]) if len(sys.argv) > 1 else 1)
+rng = seeded_rng()
 
 
 # A struct is a dict from each field's name to its wrapper and its type, which may be a struct too.
@@ -124,46 +120,14 @@ def contents(path, place, value):
         yield path, place, value
 
 
-DRIVER = """package main
-import ("encoding/json"; "io"; "log"; "os"; "reflect")
-func main() {
-	converters := map[string]any{CONVERTERS}
-	in, out := json.NewDecoder(os.Stdin), json.NewEncoder(os.Stdout)
-	for {
-		var root string
-		if in.Decode(&root) == io.EOF { return }
-		convert := reflect.ValueOf(converters[root])
-		src := reflect.New(convert.Type().In(0).Elem())
-		if err := in.Decode(src.Interface()); err != nil { log.Fatal(err) }
-		got := convert.Call([]reflect.Value{src})
-		if err, ok := got[1].Interface().(error); ok { out.Encode(err.Error()) } else { out.Encode(got[0].Interface()) }
-	}
-}
-"""
-
-
-# Takes pairs of a root and a value, and returns for each the new value or the error's message.
-def convert(cases):
-    given = "".join(f"{json.dumps(root)} {json.dumps(value)}\n" for root, value in cases)
-    results = [json.loads(line) for line in subprocess.check_output(["./driver"], input=given, text=True).splitlines()]
-    assert len(results) == len(cases)
-    return results
-
-
 old = {f"F{n}": new_struct(0) for n in range(FAMILIES)}
 new = {root: revised(struct) for root, struct in old.items()}
 old_fields = {path: field for root in old for path, field in all_fields(root, old[root])}
 new_fields = {path: field for root in new for path, field in all_fields(root, new[root])}
 
-# Go ignores a go.mod at the top of the temporary folder.
-for folder in ["old", "next", "conv"]:
-    os.makedirs(f"work/{folder}")
-os.chdir("work")
-Path("go.mod").write_text("module revisions\ngo 1.21\n")
-for package, family in [("old", old), ("next", new)]:
-    declarations = "".join(declare(root, struct) for root, struct in family.items())
-    Path(f"{package}/types.go").write_text(f"package {package}\n{declarations}")
-Path("conv/main.go").write_text(DRIVER.replace("CONVERTERS", ",".join(f'"{root}": Convert{root}' for root in old)))
+enter_module()
+for package, family in [("v3", old), ("v4", new)]:
+    write_package(package, "".join(declare(root, struct) for root, struct in family.items()))
 
 hints = {}  # Each line gives the whole path of the field that it decides, and its source or its word.
 for root in list(old)[::2]:
@@ -174,11 +138,9 @@ for root in list(old)[::2]:
 
 
 # Returns the report, without the hints about a group that's too close to call or converted whole.
-def generate():
+def settled_report():
     while True:
-        Path("hints").write_text("".join(f"{line}\n" for line in hints))
-        options = "--from ./old --to ./next --hints hints --out conv/gen.go".split()
-        run = subprocess.run([os.environ["PROGRAM"], *options, *old], capture_output=True, text=True)
+        run = generate(old, hints, exit_codes=[1, 2])
         if run.returncode == 1:
             return run.stdout
         refused = re.match(r"invconv: hint on line (\d+): .* is inside ", run.stderr)
@@ -211,10 +173,10 @@ def add_nil_hints(report):
 
 
 # A group that a hint has settled has matches inside it, so there are two rounds.
-add_nil_hints(generate())
-add_nil_hints(generate())
-report = generate()
-subprocess.run(["go", "build", "-o", "driver", "./conv"], check=True)
+add_nil_hints(settled_report())
+add_nil_hints(settled_report())
+report = settled_report()
+build_driver(old)
 paired = dict(hint for line, hint in hints.items() if line.startswith("pair"))
 required = {path for path, word in hints.values() if word == "require"}
 zeroed = {path for path, word in hints.values() if word == "zero"}

@@ -9,12 +9,7 @@ inside them, or a field with a hint other than a `require`, may get a converter.
 
 A number on the command line is the seed.
 """
-import json
-import os
-import random
-import subprocess
-import sys
-from pathlib import Path
+from helpers import build_driver, convert, enter_module, generate, seeded_rng, write_package
 
 FAMILIES = 200
 TRIALS = 20  # for each family
@@ -22,7 +17,7 @@ WRAPPERS = ["", "", "*", "[]", "[]*", "[2]"]
 OPENING_HINTS = ["skip @.A", "drop @.B", "pair @.A = @.B", "pair @.B = @.B via negate", "set @.A = -1"]
 OPENING_HINTS.append("recode @.B = " + ", ".join(f"{n} -> {-n}" for n in range(0, 1000, 2)) + " else keep")
 
-rng = random.Random(int(sys.argv[1]) if len(sys.argv) > 1 else 1)
+rng = seeded_rng()
 structs = {}  # For each name, a dict from each field's name to its wrapper and its type.
 unnamed = set()  # These are written as aliases, so Go knows them by their fields alone.
 hints, hinted, required = [], set(), set()
@@ -74,7 +69,7 @@ def declarations(tag):
         return "; ".join(f"{field} {wrapper}{kind} {tag}" for field, (wrapper, kind) in structs[name].items())
 
     types = "".join(f"type {name} {'=' if name in unnamed else ''} struct {{ {members(name)} }}\n" for name in structs)
-    return f'import "shared/cents"\n{types}'
+    return f'import "notas/cents"\n{types}'
 
 
 def make(wrapper, kind, depth):
@@ -100,68 +95,37 @@ def missing(path, kind, value, is_required=False):
         yield f"{path}: is missing"
 
 
-DRIVER = """package main
-import ("encoding/json"; "io"; "log"; "os"; "reflect"; "shared/cents")
-func negate(n int) int { return -n }
-func main() {
-	converters := []any{CONVERTERS}
-	in, out := json.NewDecoder(os.Stdin), json.NewEncoder(os.Stdout)
-	for {
-		var family int
-		if in.Decode(&family) == io.EOF { return }
-		convert := reflect.ValueOf(converters[family])
-		src := reflect.New(convert.Type().In(0).Elem())
-		if err := in.Decode(src.Interface()); err != nil { log.Fatal(err) }
-		got := convert.Call([]reflect.Value{src})
-		if err, ok := got[1].Interface().(error); ok { out.Encode(err.Error()) } else { out.Encode(got[0].Interface()) }
-	}
-}
-"""
-
-
-def write_package(name, code):
-    os.makedirs(name, exist_ok=True)
-    Path(f"{name}/{name}.go").write_text(code if code.startswith("package") else f"package {name}\n{code}")
-
-
 def for_families(pattern):
     return "".join(pattern.replace("@", str(family)) for family in range(FAMILIES))
 
 
 # Returns the number of converters, and the result for each case.
-def convert(old, new, cases):
-    write_package("old", old + "const Terceiros cents.Modo = 2\n")
-    write_package("next", new + "const Terceiros cents.Modo = 3\n")
-    options = "--from ./old --to ./next --hints hints --out conv/gen.go".split()
-    run = subprocess.run([os.environ["PROGRAM"], *options, *for_families("T@ ").split()], stdout=subprocess.PIPE, text=True)
-    report = run.stdout
+def try_revision(old, new, cases):
+    write_package("v3", old + "const Terceiros cents.Modo = 2\n")
+    write_package("v4", new + "const Terceiros cents.Modo = 3\n")
+    names = for_families("T@ ").split()
+    report = generate(names, hints, exit_codes=[1]).stdout
     assert report.count("Terceiros was 2 and is now 3") == len(renumbered) > 0, "a renumbered code got through"
-    assert run.returncode == 1 and f"(0 too close to call, {len(renumbered)} refused)" in report
-    given = "".join(f"{family} {json.dumps(value)}\n" for family, value in cases)
-    results = subprocess.check_output(["go", "run", "./conv"], input=given, text=True).splitlines()
-    assert len(results) == len(cases)
-    return int(report.splitlines()[-1].split()[0]), results
+    assert f"(0 too close to call, {len(renumbered)} refused)" in report
+    build_driver(names)
+    return int(report.splitlines()[-1].split()[0]), convert([(f"T{family}", value) for family, value in cases])
 
 
-# Go ignores a go.mod at the top of the temporary folder.
-os.mkdir("work")
-os.chdir("work")
-Path("go.mod").write_text("module shared\ngo 1.21\n")
-Path("hints").write_text("\n".join(hints))
+enter_module()
 write_package("cents", for_families("type C@ int\n") + "type Modo int\n")
-write_package("both", declarations(""))
+write_package("comum", declarations(""))
 scales = for_families("func scale@(c cents.C@) cents.C@ { return c * 1000 }\n")
-write_package("conv", DRIVER.replace("CONVERTERS", for_families("ConvertT@, ")) + scales)
+write_package("conv", 'import "notas/cents"\nfunc negate(n int) int { return -n }\n' + scales)
 
 cases = [(family, {"S": make("", f"S{family}", 0)}) for family in range(FAMILIES) for _ in range(TRIALS)]
 roots = for_families("type T@ struct { S S@ }\n")
-copied_count, expected = convert(declarations('`in:"old"`') + roots, declarations('`in:"new"`') + roots, cases)
+copied_count, expected = try_revision(declarations('`in:"old"`') + roots, declarations('`in:"new"`') + roots, cases)
 assert copied_count == FAMILIES + len(structs)
 
-roots = 'import ("shared/both"; "shared/cents")\n' + for_families("type T@ struct { S both.S@ }\n")
-count, results = convert(roots, roots, cases)
+roots = 'import ("notas/comum"; "notas/cents")\n' + for_families("type T@ struct { S comum.S@ }\n")
+count, results = try_revision(roots, roots, cases)
 for (family, value), result, wanted in zip(cases, results, expected):
-    errors = [json.dumps(error) for error in missing("S", f"S{family}", value["S"])]
+    errors = list(missing("S", f"S{family}", value["S"]))
     assert (result in errors and wanted in errors) if errors else result == wanted, (value, result, wanted)
 assert sum("is missing" in result for result in results) > FAMILIES
 assert count == FAMILIES + sum(bool(within(name) & (hinted | renumbered)) for name in structs) < copied_count

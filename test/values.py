@@ -7,14 +7,10 @@ converters, or whether an optional value comes from a list. No two results may s
 
 A number on the command line is the seed.
 """
-import json
-import os
-import random
-import subprocess
-import sys
 from collections import Counter
 from dataclasses import dataclass, field
-from pathlib import Path
+
+from helpers import build_driver, convert, enter_module, generate, go, seeded_rng, write_package
 
 FAMILIES = 200
 TRIALS = 30  # for each family
@@ -40,7 +36,7 @@ VALUES = {
 }
 CONSTANTS = "const (Ten = 10; Half = 0.5; Yes = true)\n"
 
-rng = random.Random(int(sys.argv[1]) if len(sys.argv) > 1 else 1)
+rng = seeded_rng()
 hints = []
 
 
@@ -180,8 +176,9 @@ def convert_struct(prefix, fields, holder, errors):
     return result
 
 
-DRIVER = """package main
-import ("encoding/json"; "io"; "log"; "os"; "reflect")
+UNSHARED = """
+import ("log"; "reflect")
+func init() { inspect = checkUnshared }
 var seen = map[any]bool{}
 func checkUnshared(value reflect.Value) {
 	switch value.Kind() {
@@ -196,48 +193,25 @@ func checkUnshared(value reflect.Value) {
 		for i := 0; i < value.NumField(); i++ { checkUnshared(value.Field(i)) }
 	}
 }
-func main() {
-	converters := map[string]any{CONVERTERS}
-	in, out := json.NewDecoder(os.Stdin), json.NewEncoder(os.Stdout)
-	for {
-		var root string
-		if in.Decode(&root) == io.EOF { return }
-		convert := reflect.ValueOf(converters[root])
-		src := reflect.New(convert.Type().In(0).Elem())
-		if err := in.Decode(src.Interface()); err != nil { log.Fatal(err) }
-		got := convert.Call([]reflect.Value{src})
-		checkUnshared(got[0])
-		if err, ok := got[1].Interface().(error); ok { out.Encode(err.Error()) } else { out.Encode(got[0].Interface()) }
-	}
-}
 """
 
 roots = {f"T{n}": Field("", "", new_struct(f"T{n}", [], [])) for n in range(FAMILIES)}
 rng.shuffle(hints)
 
-# Go ignores a go.mod at the top of the temporary folder.
-for folder in ["old", "next", "conv"]:
-    os.makedirs(f"work/{folder}")
-os.chdir("work")
-Path("go.mod").write_text("module values\ngo 1.21\n")
-Path("hints").write_bytes("\n".join(hints).encode())
-for package, side in [("old", "old"), ("next", "new")]:
-    declarations = "".join(declare(name, root.fields, side) for name, root in roots.items())
-    Path(f"{package}/types.go").write_text(f"package {package}\n{CONSTANTS}{declarations}")
-Path("conv/main.go").write_text(DRIVER.replace("CONVERTERS", ",".join(f'"{name}": Convert{name}' for name in roots)))
+enter_module()
+for package, side in [("v3", "old"), ("v4", "new")]:
+    write_package(package, CONSTANTS + "".join(declare(name, root.fields, side) for name, root in roots.items()))
 
-options = "--from ./old --to ./next --hints hints --out conv/gen.go".split()
-report = subprocess.check_output([os.environ["PROGRAM"], *options, *roots]).decode().split("\n")
+report = generate(roots, hints).stdout.split("\n")
 sets = sum(hint.startswith("set") for hint in hints)
 assert " 0 unfilled " in report[-2] and sum(line.startswith("  set ") for line in report) == sets, report[-2]
 assert not any(line.startswith("  inferred ") for line in report)
-subprocess.run(["go", "vet", "./conv"], check=True)
+go("vet", "./conv")
+build_driver(roots, inspector=UNSHARED)
 
 cases = [(name, make(root, "")) for name, root in roots.items() for _ in range(TRIALS)]
-given = "".join(f"{json.dumps(name)} {json.dumps(value)}\n" for name, value in cases)
-results = subprocess.check_output(["go", "run", "./conv"], input=given.encode()).splitlines()
 outcomes = Counter()
-for (name, value), result in zip(cases, map(json.loads, results), strict=True):
+for (name, value), result in zip(cases, convert(cases)):
     errors = []
     wanted = convert_struct("", roots[name].fields, value, errors)
     if errors:
