@@ -1,21 +1,6 @@
 // What a hint names and when it applies, as claims say it. None of this is built.
 part of guide
 
-// Whether a hint's name starts with the struct of the group at `group`.
-spec fn is_about(model: Model, top: TypeId, name: FieldName, group: [Size]) -> Bool {
-  routes.group_at(model, top, group) is some(record)
-    and model.types.get(record) is some(described)
-    and described.name == name.record
-}
-
-// Whether a name in a hint stands for the field at `route`.
-pub spec fn names(model: Model, top: TypeId, name: FieldName, route: [Size]) -> Bool {
-  opaque
-  any group: [Size] {
-    is_about(model, top, name, group) and routes.by_names(model, top, group, name.path) == route
-  }
-}
-
 spec fn can_be_nil(model: Model, top: TypeId, route: [Size]) -> Bool {
   routes.field_at(model, top, route) is some(field)
     and any depth: Size { has_pointer_at(model, field.type_id, depth) }

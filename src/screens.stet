@@ -2,8 +2,8 @@
 // is to say assigned, or given to a function of the user's. No converter reads those structs'
 // fields.
 import graph
-import ./guide
 import ./hints { Hint, HintError }
+import ./lookup
 import ./model { Model, TypeId, has_pointer }
 import ./paths { FieldPath }
 import ./sharing
@@ -23,7 +23,7 @@ pub spec fn applies(model: Model, hint: Hint, tops: [TypeId]) -> Bool {
   opaque
   hint.advice is :absent(name, :is_error) and any record: TypeId {
     sharing.lies_in(model, tops, record) and any path: FieldPath {
-      guide.names(model, record, name, path.route)
+      lookup.names(model, record, name, path.route)
         and paths.is_real(model, record, path)
         and has_pointer(model, paths.type_of(path))
     }
@@ -54,7 +54,7 @@ pub fn plan(model: Model, hints: [Hint], passed_on: [TypeId]) -> Screens {
       invariant counts_fairly(model, hints, passed_on, screens.required_by)
 
       if model.types[record].name != name.record { continue }
-      path = guide.field_named(model, record, name) else continue
+      path = lookup.field_named(model, record, name) else continue
       if not model.holds_pointer(path.type_id()) { continue }
       screens.checks.get_or_insert(record, []).push_unique(Check { path, is_required: true })
       screens.required_by.get_or_insert(hint.line, []).push(record)

@@ -3,9 +3,9 @@
 // Those are *opened*.
 import graph
 import ./codes { Held }
-import ./guide
 import ./hints { FieldName, Hint, HintError }
 import ./holders { Holders }
+import ./lookup
 import ./model { Depth, Model, TypeId }
 import ./routes
 
@@ -129,7 +129,7 @@ fn hinted_structs(model: Model, hint: Hint) -> List<TypeId> {
     :skip(name) | :drop(name) | :set(name, _) | :fallback(name, _) => structs_with(model, name)
     :recode(recode) => structs_with(model, recode.target)
     :pair(pair) => structs_with(model, pair.target)
-      .filter(record => guide.field_named(model, record, pair.source) is not none)
+      .filter(record => lookup.field_named(model, record, pair.source) is not none)
     :use_function(name) => {
       function = model.functions.first_where(each => each.name == name and each.from == each.to)
         else return []
@@ -145,7 +145,7 @@ fn hinted_structs(model: Model, hint: Hint) -> List<TypeId> {
 // Structs may share a name, and a hint has no say in one that lacks its field.
 fn structs_with(model: Model, name: FieldName) -> List<TypeId> {
   types_where(model, id => {
-    model.types[id].name == name.record and guide.field_named(model, id, name) is not none
+    model.types[id].name == name.record and lookup.field_named(model, id, name) is not none
   })
 }
 
