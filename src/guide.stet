@@ -2,6 +2,7 @@
 // A hint about a struct also counts where that struct is a group that's taken apart.
 part guide_terms, guide_values
 
+import ./context { Context }
 import ./conversions { Absence, Conversion, Row, Rules, Table }
 import ./hints { FieldName, Hint, HintError, Pair, Recode }
 import ./lookup { Mark, find_mark, follow, is_about, names, names_group, resolve }
@@ -12,14 +13,15 @@ import ./pairing
 import ./paths { FieldPath }
 import ./rounds { Choice, Decision }
 import ./routes { Route }
+import ./user_functions { can_serve, suits }
 import ./values { Literal, ValueError }
 
 data Absent { mark: Mark, absence: Absence }
 
 pub type Guide {
   pub readonly records: RecordPair,
-  pub readonly opened: Frozen<Set<TypeId>>,  // as sharing.stet finds them
-  targets: List<Mark> = [],                  // paired, skipped or set
+  pub readonly context: Frozen<Context>,
+  targets: List<Mark> = [],  // paired, skipped or set
   paired_sources: List<Mark> = [],
   dropped: List<Mark> = [],
   nil_marks: List<Absent> = [],  // required or zeroed, by the hints of groups that are taken apart
@@ -29,58 +31,13 @@ pub type Guide {
   value_marks: List<Mark> = [],
   pub readonly defaults: Map<Route, Constant> = Map(),  // by target
   pub readonly tables: Map<Route, Table> = Map(),       // by target
-  pub readonly functions: List<Function> = [],
   pub readonly lines_used: Set<Int> = Set(),
   // For the line of each `default` that has a match, whether some source of it could be missing.
   pub readonly default_needs: Map<Int, Bool> = Map(),
 }
 
-pub fn Guide.new(
-  model: Model,
-  hints: [Hint],
-  opened: Frozen<Set<TypeId>>,
-  records: RecordPair,
-) -> Guide {
-  claim if succeeds { result.records == records and result.lines_used.is_empty() }
-
-  var guide = Guide { records, opened }
-  for hint in hints {
-    :use_function(name) = hint.advice else continue
-    function = find_function(model, name, hint.line)
-    if guide.functions.first_where(each => each.from == function.from and each.to == function.to)
-        is some(other) {
-      fail HintError { line: hint.line, message: "{other.name} already converts the same types" }
-    }
-
-    guide.functions.push(function)
-  }
-
-  guide
-}
-
-fn find_function(model: Model, name: Str, line: Int) -> Function {
-  model.functions.first_where(function => function.name == name) else fail HintError {
-    line,
-    message: "package {model.output_name} has no func {name}(A) B or func {name}(A) (B, error)",
-  }
-}
-
-// A function may be for the fields' own types, or for what they point to or list. Being optional
-// doesn't count against a source, since a hint can settle that.
-fn suits(model: Model, function: Function, from: TypeId, to: TypeId, is_required: Bool) -> Bool {
-  claim if result { can_serve(model, function, from, to) }
-
-  rules = Rules { absence: if is_required { :is_error } else { :is_zero }, functions: [function] }
-  (conversions.find(model, from, to, rules).innermost() == :call(function)) catch _ { false }
-}
-
-fn check_fit(model: Model, function: Function, from: TypeId, to: TypeId, line: Int) {
-  if not suits(model, function, from, to, is_required: false) {
-    fail HintError {
-      line,
-      message: "{function.name} doesn't convert {model.label(from)} to {model.label(to)}",
-    }
-  }
+pub fn Guide.new(context: Frozen<Context>, records: RecordPair) -> Guide {
+  Guide { records, context }
 }
 
 // Takes in the hints about the target group at `at`, and returns the fields that they skip or set.
@@ -166,8 +123,8 @@ pub fn Guide.enter_pair(
     from = resolve(model, @records.from, source, pair.source, hint.line) else continue
     if not @claim_target(to) { continue }
     if pair.via is some(name) {
-      function = find_function(model, name, hint.line)
-      check_fit(model, function, from.path.type_id(), to.path.type_id(), hint.line)
+      function = user_functions.find(model, name, hint.line)
+      user_functions.check_fit(model, function, from.path.type_id(), to.path.type_id(), hint.line)
       @vias[to.path.route] = function
     }
 
@@ -183,7 +140,10 @@ pub fn Guide.enter_pair(
 // to settle it.
 pub fn Guide.enter_matches(edit self, model: Model, hints: [Hint], decisions: [Decision]) {
   proved require @counts_only_marks(model, hints)
-  claim if succeeds { @counts_fairly(model, hints, decisions) }
+  claim if succeeds and user_functions.are_named(model, hints, @context.used) {
+    @counts_fairly(model, hints, decisions)
+  }
+
   claim if succeeds { @knows_absences(model, hints, decisions) }
   claim if succeeds { @has_only_hinted_values(model, hints) }
 
@@ -272,14 +232,14 @@ fn groups_around(fields: [Route]) -> Set<Route> {
 
 fn Guide.enter_uses(edit self, model: Model, hints: [Hint], decisions: [Decision]) {
   proved require @counts_fairly(model, hints, decisions)
-  claim if succeeds { @counts_fairly(model, hints, decisions) }
+  claim if user_functions.are_named(model, hints, @context.used) {
+    @counts_fairly(model, hints, decisions)
+  }
 
   types = @matched_types(decisions)
-  for hint in hints {
-    :use_function(name) = hint.advice else continue
-    function = find_function(model, name, hint.line)
+  for line, function in @context.used {
     if types.any(((from, to, is_required)) => suits(model, function, from, to, is_required)) {
-      @lines_used.add(hint.line)
+      @lines_used.add(line)
     }
   }
 }
@@ -309,7 +269,7 @@ fn Guide.matched_types(self, decisions: [Decision]) -> Set<(TypeId, TypeId, Bool
 pub fn Guide.why_unused(self, model: Model, hint: Hint) -> Text? {
   match hint.advice {
     :use_function(name) => {
-      function = try @functions.first_where(each => each.name == name)
+      function = @context.used[hint.line]
       types = "{model.label(function.from)} to {model.label(function.to)}"
       is_for_groups = routes.single_group_in(model, function.from) is not none
       "{name} converts {types}, which suits no pair of matched fields"
@@ -401,22 +361,15 @@ pub fn Guide.has_via(self, target: FieldPath) -> Bool { @vias.has(target.route) 
 pub fn Guide.rules(self, target: FieldPath, source: FieldPath) -> Rules {
   claim result.absence == @absence(source.route)
 
-  recoding = copy @tables.get(target.route)
-  functions: List<Function> = if recoding is not none {
-    []
-  } else if @vias.get(target.route) is some(via) {
-    [via]
-  } else {
-    @functions
+  var rules = @context.rules(source.type_id(), @vias.get(target.route))
+  rules.absence = @absence(source.route)
+  rules.has_default = @defaults.has(target.route)
+  if @tables.get(target.route) is some(given) {
+    rules.recoding = given
+    rules.functions = []  // A `recode` overrules them.
   }
 
-  Rules {
-    absence: @absence(source.route),
-    functions,
-    recoding,
-    has_default: @defaults.has(target.route),
-    is_opened: @opened.has(source.type_id()),
-  }
+  rules
 }
 
 pub fn Guide.reaches_into_target(self, group: FieldPath) -> Bool {
@@ -486,14 +439,18 @@ pub fn Guide.check_not_passed_over(self, model: Model, hints: [Hint], decisions:
     }
 
     for hint in hints {
-      fail @passed_over(model, hint, @first_against(model, hint, groups, matches) else continue)
+      fail @passed_over(
+        model,
+        hint.line,
+        @first_against(model, hint, groups, matches) else continue,
+      )
     }
   }
 }
 
-fn Guide.passed_over(self, model: Model, hint: Hint, found: Match) -> HintError {
+fn Guide.passed_over(self, model: Model, line: Int, found: Match) -> HintError {
   HintError {
-    line: hint.line,
+    line,
     message: "{found.target.dotted()} would be filled from {found.source.dotted()} without this hint, "
       + "so settle it or its group with a hint on {model.types[@records.to].name}",
   }
@@ -504,7 +461,6 @@ fn Guide.passed_over(self, model: Model, hint: Hint, found: Match) -> HintError 
 pub fn Guide.check_none_split(
   self,
   model: Model,
-  hints: [Hint],
   decisions: [Decision],
   partners: Map<Route, FieldPath>,
 ) {
@@ -512,13 +468,11 @@ pub fn Guide.check_none_split(
     :paired(source, found) = decision.choice else continue
     if found == :hint { continue }
     for (from, to) in whole_types(partners, decision.target, source) {
-      for hint in hints {
-        :use_function(name) = hint.advice else continue
-        function = find_function(model, name, hint.line)
+      for line, function in @context.used {
         if suits(model, function, from, to, is_required: false)
             or model.is_or_points_to(from, function.from)
               and model.is_or_points_to(to, function.to) {
-          fail @passed_over(model, hint, Match { target: decision.target, source })
+          fail @passed_over(model, line, Match { target: decision.target, source })
         }
       }
     }
@@ -583,13 +537,12 @@ fn Guide.first_against(self, model: Model, hint: Hint, groups: Match, matches: [
         each => not each.is_by_hint and mark.path.route.starts_with(each.source.route)
       )
     }
-    :use_function(name) => {
+    :use_function(_) => {
       // The converter's own two structs aren't a pair of fields.
       if groups.target.steps.is_empty() and groups.source.steps.is_empty() { return none }
       from = groups.source.steps.last()?.field.type_id else @records.from
       to = groups.target.steps.last()?.field.type_id else @records.to
-      function = find_function(model, name, hint.line)
-      if not suits(model, function, from, to, is_required: false) { return none }
+      if not suits(model, @context.used[hint.line], from, to, is_required: false) { return none }
       matches.first_where(each => not each.is_by_hint)
     }
     :absent(_, _) => none

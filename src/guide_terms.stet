@@ -74,17 +74,6 @@ spec fn Guide.is_marked(self, model: Model, hint: Hint) -> Bool {
   }
 }
 
-// Whether a function can do the last part of a conversion that loses nothing.
-spec fn can_serve(model: Model, function: Function, from: TypeId, to: TypeId) -> Bool {
-  opaque
-  any how: Conversion {
-    any rules: Rules {
-      conversions.ends_in(how, :call(function))
-        and conversions.loses_nothing(model, from, to, rules, how)
-    }
-  }
-}
-
 // Whether a `require` or a `zero` names a pointer that has a match or has one inside it, a
 // `require` names one inside a match, or a `use` names a function that suits a match.
 spec fn bears_on(model: Model, top: TypeId, hint: Hint, decisions: [Decision]) -> Bool {

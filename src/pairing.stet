@@ -1,4 +1,5 @@
 // Decides which source field, if any, belongs with each field of a target struct.
+import ./context { Context }
 import ./conversions { Conversion, Rules }
 import ./evidence { Comparison, HintedGroups }
 import ./guide { Guide }
@@ -8,6 +9,7 @@ import ./paths { FieldPath }
 import ./rounds { Decision, Fields, Lineup, Round }
 import ./routes { Route }
 import ./sharing
+import ./user_functions
 
 pub type Pairing {
   records: RecordPair,
@@ -48,11 +50,12 @@ spec fn Pairing.is_sound(self, model: Model, hints: [Hint]) -> Bool {
 pub fn pair_fields(
   model: Model,
   hints: [Hint],
-  opened: Frozen<Set<TypeId>>,
+  context: Frozen<Context>,
   records: RecordPair,
 ) -> Pairing {
-  claim if succeeds {
-    result.guide.records == records and result.guide.counts_fairly(model, hints, result.decisions)
+  claim if succeeds { result.guide.records == records }
+  claim if succeeds and user_functions.are_named(model, hints, context.used) {
+    result.guide.counts_fairly(model, hints, result.decisions)
   }
 
   claim if succeeds {
@@ -64,11 +67,11 @@ pub fn pair_fields(
 
   claim if succeeds { result.guide.has_only_hinted_values(model, hints) }
 
-  var pairing = Pairing { records, guide: Guide(model, hints, opened, records) }
+  var pairing = Pairing { records, guide: Guide(context, records) }
   pairing.pair_alone(model, hints, FieldPath {}, FieldPath {})
   pairing.guide.check_obeyed(model, hints, pairing.decisions)
   pairing.guide.check_not_passed_over(model, hints, pairing.decisions)
-  pairing.guide.check_none_split(model, hints, pairing.decisions, pairing.partners)
+  pairing.guide.check_none_split(model, pairing.decisions, pairing.partners)
   pairing.guide.enter_matches(model, hints, pairing.decisions)
   pairing
 }
@@ -78,8 +81,9 @@ fn Pairing.hold(edit self, model: Model, fields: Fields, how: Comparison) -> Rou
   // No source is its own rival.
   proved require fields.sources.all_distinct(path => path.route)
 
-  round = rounds.hold(model, @guide.functions, fields, how)
-  spec lineup = Lineup { model, functions: @guide.functions, fields, how }
+  functions = @guide.context.used.values()
+  round = rounds.hold(model, functions, fields, how)
+  spec lineup = Lineup { model, functions, fields, how }
   @held = proof_only(@held + [Held { lineup, decisions: round.decisions }])
   round
 }
@@ -182,7 +186,7 @@ fn are_groups(model: Model, target: FieldPath, source: FieldPath) -> Bool {
 
 // Fails if a struct that both fields have would lose a field to its converter.
 fn check_opened(model: Model, hints: [Hint], guide: Guide, target: FieldPath, source: FieldPath) {
-  if not guide.opened.has(source.type_id()) { return }
+  if not guide.context.opened.has(source.type_id()) { return }
   record = model.record_in(source.type_id()) else panic("only structs are opened")
   if model.record_in(target.type_id()) != record { return }
 
@@ -191,7 +195,9 @@ fn check_opened(model: Model, hints: [Hint], guide: Guide, target: FieldPath, so
     refusal == :unnameable and not model.types[record].is_nameable
   }
 
-  if needs_converter { sharing.check_reachable(model, hints, record) }
+  if needs_converter {
+    sharing.check_reachable(model, hints, guide.context.used, record)
+  }
 }
 
 // Whether the source field at `route` only arrives as a part of something that's assigned or given
@@ -212,7 +218,7 @@ pub fn passes_on_whole(
   if rest.size == 1 { return false }  // It's one of the nested converter's own fields.
   others = hints.filter(hint => hint.advice is not :absent(_, :is_error))
   records = converted_records(model, decision.target, source)
-  nested = pair_fields(model, others, guide.opened, records) catch _ { return false }
+  nested = pair_fields(model, others, guide.context, records) catch _ { return false }
   readers = nested.decisions.filter(each => {
     each.choice.sources().any(from => rest.starts_with(from.route) or from.route.starts_with(rest))
   })

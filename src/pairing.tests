@@ -11,7 +11,7 @@ fn pairs(from: Str, to: Str) -> Text {
 fn pairs_in(job: Sources) -> Text {
   found = Go.describe(job)
   records = outcomes.records_named(found, "T")
-  pair_fields(found, [], Frozen.of(Set()), records).decisions
+  pair_fields(found, [], Frozen.of(Context(found, [], Map())), records).decisions
     .map(decision => match decision.choice {
       :paired(source, _) => "{decision.target.dotted()}={source.dotted()}"
       :skipped | :set(_) => panic("there are no hints")

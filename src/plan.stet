@@ -1,5 +1,6 @@
 // Settles what becomes of every field. The code and the report are both written from this plan.
 import ./codes { Change, Held }
+import ./context { Context }
 import ./conversions { Conversion, Refusal, Row, Rules }
 import ./evidence { Evidence }
 import ./groups { Made }
@@ -11,7 +12,6 @@ import ./paths { FieldPath }
 import ./rounds { Choice, Decision }
 import ./routes { Route }
 import ./screens { Screens }
-import ./sharing
 import ./zeros
 
 pub data Fill { source: FieldPath, evidence: Evidence, conversion: Conversion, fallback: Constant? }
@@ -147,7 +147,7 @@ pub fn plan(model: Model, hints: [Hint], roots: [RecordPair]) -> Plan {
   }
 
   held = codes.find_held(model)
-  opened = Frozen.of(sharing.find_opened(model, hints).union(sharing.opened_for_codes(model, held)))
+  context = Frozen.of(Context(model, hints, held))
   var wanted = List<RecordPair>(), converters = List<Converter>()
   for root in roots { wanted.push_unique(root) }
   while converters.size < wanted.size {
@@ -170,7 +170,7 @@ pub fn plan(model: Model, hints: [Hint], roots: [RecordPair]) -> Plan {
     }
 
     next = wanted[converters.size]
-    converter = plan_converter(model, held, next, pairing.pair_fields(model, hints, opened, next))
+    converter = plan_converter(model, held, next, pairing.pair_fields(model, hints, context, next))
     prove invents_no_value(model, hints, converter)
     spec earlier = wanted
     for at, entry in converter.entries {
@@ -350,7 +350,7 @@ fn plan_converter(model: Model, held: Held, records: RecordPair, paired: Pairing
 
   // **A struct that's opened is never assigned whole.**
   claim every entry in result.entries {
-    if entry.outcome is :filled(fill) and paired.guide.opened.has(fill.source.type_id()) {
+    if entry.outcome is :filled(fill) and paired.guide.context.opened.has(fill.source.type_id()) {
       not conversions.ends_in(fill.conversion, :assign)
     }
   }

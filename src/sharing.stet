@@ -8,17 +8,18 @@ import ./holders { Holders }
 import ./lookup
 import ./model { Depth, Model, TypeId }
 import ./routes
+import ./user_functions { Used }
 
 // Returns the structs that are opened for a hint, and the pointers and lists that lead to them.
-pub fn find_opened(model: Model, hints: [Hint]) -> Set<TypeId> {
+pub fn find_opened(model: Model, hints: [Hint], used: Used) -> Set<TypeId> {
   // **A struct is opened for a hint about its own fields, and for one about any that it holds.**
   claim every hint in hints {
-    every record in hinted_structs(model, hint) { result.has(record) }
+    every record in hinted_structs(model, used, hint) { result.has(record) }
   }
 
   claim is_closed(model, result)
 
-  with_holders(model, hints.flat_map(hint => hinted_structs(model, hint)))
+  with_holders(model, hints.flat_map(hint => hinted_structs(model, used, hint)))
 }
 
 // Returns the structs that are opened for a code, and the pointers and lists around them. Any other
@@ -124,15 +125,15 @@ fn find_holders(model: Model) -> Holders {
 }
 
 // The structs in which a hint would apply to a field, if both sides had them.
-fn hinted_structs(model: Model, hint: Hint) -> List<TypeId> {
+fn hinted_structs(model: Model, used: Used, hint: Hint) -> List<TypeId> {
   match hint.advice {
     :skip(name) | :drop(name) | :set(name, _) | :fallback(name, _) => structs_with(model, name)
     :recode(recode) => structs_with(model, recode.target)
     :pair(pair) => structs_with(model, pair.target)
       .filter(record => lookup.field_named(model, record, pair.source) is not none)
-    :use_function(name) => {
-      function = model.functions.first_where(each => each.name == name and each.from == each.to)
-        else return []
+    :use_function(_) => {
+      function = used[hint.line]
+      if function.from != function.to { return [] }
       types_where(model, id => {
         routes.fields_of(model, id)
           .any(field => field.is_accessible and has_layer(model, field.type_id, function.from))
@@ -164,10 +165,10 @@ fn has_layer(model: Model, id: TypeId, layer: TypeId) -> Bool {
 }
 
 // Fails if an opened struct would lose a field by not being assigned whole.
-pub fn check_reachable(model: Model, hints: [Hint], record: TypeId) {
+pub fn check_reachable(model: Model, hints: [Hint], used: Used, record: TypeId) {
   hidden = routes.fields_of(model, record).first_where(field => not field.is_accessible) else return
   inside = with_parts(model, [record])
-  cause = hints.first_where(hint => inside.has_any(Set.of(hinted_structs(model, hint))))
+  cause = hints.first_where(hint => inside.has_any(Set.of(hinted_structs(model, used, hint))))
     else panic("only a hint opens a struct with a hidden field")
   fail HintError {
     line: cause.line,

@@ -83,7 +83,7 @@ test "a hint has no say in a shared struct that has its name but not its field" 
   )
   job.packages.push(samples.go_package("shop/common", `type Own struct { N int }`))
   found = Go.describe(job)
-  expect not find_opened(found, hints.parse(each("drop Own.X", "pair Own.N = Own.X")))
+  expect not find_opened(found, hints.parse(each("drop Own.X", "pair Own.N = Own.X")), Map())
     .any(id => found.types[id].spelling == "common.Own")
 }
 
