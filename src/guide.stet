@@ -16,19 +16,20 @@ import ./routes { Route }
 import ./user_functions { can_serve, suits }
 import ./values { Literal, ValueError }
 
-data Absent { mark: Mark, absence: Absence }
+pub data Absent { mark: Mark, absence: Absence }
 
 pub type Guide {
   pub readonly records: RecordPair,
   pub readonly context: Frozen<Context>,
-  targets: List<Mark> = [],  // paired, skipped or set
+  pub readonly targets: List<Mark> = [],  // paired, skipped or set
   paired_sources: List<Mark> = [],
-  dropped: List<Mark> = [],
-  nil_marks: List<Absent> = [],  // required or zeroed, by the hints of groups that are taken apart
-  absences: List<Absent> = [],  // by the hints of every group that has a match inside it
+  pub readonly dropped: List<Mark> = [],
+  // required or zeroed, by the hints of groups that are taken apart
+  pub readonly nil_marks: List<Absent> = [],
+  absences: List<Absent> = [],         // by the hints of every group that has a match inside it
   vias: Map<Route, Function> = Map(),  // by target
   // defaulted or recoded, by the hints of groups that are taken apart
-  value_marks: List<Mark> = [],
+  pub readonly value_marks: List<Mark> = [],
   pub readonly defaults: Map<Route, Constant> = Map(),  // by target
   pub readonly tables: Map<Route, Table> = Map(),       // by target
   pub readonly lines_used: Set<Int> = Set(),
@@ -390,7 +391,7 @@ pub fn Guide.settles_nil_inside(self, model: Model, hints: [Hint], decision: Dec
 }
 
 // Whether this is a `require` for a field inside something that a match passes on whole.
-fn Guide.checks_whole(
+pub fn Guide.checks_whole(
   self,
   model: Model,
   hints: [Hint],
@@ -401,150 +402,4 @@ fn Guide.checks_whole(
     and decision.choice is :paired(source, _)
     and source.encloses(absent.mark.path)
     and pairing.passes_on_whole(model, hints, self, decision, absent.mark.path.route)
-}
-
-// Fails if a hint about a field would be ignored, because the group around it is dealt with whole.
-pub fn Guide.check_obeyed(self, model: Model, hints: [Hint], decisions: [Decision]) {
-  // A field that a hint pairs is read by itself, even if its group is converted as well.
-  unread = @nil_marks.filter(each => not @has_source(each.mark.path))
-  for decision in decisions {
-    fail_if_inside(decision.target, @targets)
-    fail_if_inside(decision.target, @value_marks)
-    :paired(source, _) = decision.choice else continue
-    for each in unread {
-      if not @checks_whole(model, hints, decision, each) { fail_if_inside(source, [each.mark]) }
-    }
-
-    fail_if_inside(source, @dropped)
-  }
-}
-
-fn fail_if_inside(group: FieldPath, marks: [Mark]) {
-  mark = marks.first_where(each => group.encloses(each.path)) else return
-  fail HintError {
-    line: mark.line,
-    message: "{mark.path.dotted()} is inside {group.dotted()}, which is skipped, too close to call or converted as a whole",
-  }
-}
-
-data Match { target: FieldPath, source: FieldPath, is_by_hint: Bool = false }
-
-// Fails if two fields are paired although a hint about the groups around them says otherwise. Those
-// groups may have moved, or another hint may have had the fields paired before this one was read.
-pub fn Guide.check_not_passed_over(self, model: Model, hints: [Hint], decisions: [Decision]) {
-  for (target, source), matches in @matches_between_groups(decisions) {
-    groups = Match {
-      target: FieldPath.at(model, @records.to, target),
-      source: FieldPath.at(model, @records.from, source),
-    }
-
-    for hint in hints {
-      fail @passed_over(
-        model,
-        hint.line,
-        @first_against(model, hint, groups, matches) else continue,
-      )
-    }
-  }
-}
-
-fn Guide.passed_over(self, model: Model, line: Int, found: Match) -> HintError {
-  HintError {
-    line,
-    message: "{found.target.dotted()} would be filled from {found.source.dotted()} without this hint, "
-      + "so settle it or its group with a hint on {model.types[@records.to].name}",
-  }
-}
-
-// Fails if a match by nesting takes apart a value that has one of the types of a `use`, and the
-// field on the other side has the other.
-pub fn Guide.check_none_split(
-  self,
-  model: Model,
-  decisions: [Decision],
-  partners: Map<Route, FieldPath>,
-) {
-  for decision in decisions {
-    :paired(source, found) = decision.choice else continue
-    if found == :hint { continue }
-    for (from, to) in whole_types(partners, decision.target, source) {
-      for line, function in @context.used {
-        if suits(model, function, from, to, is_required: false)
-            or model.is_or_points_to(from, function.from)
-              and model.is_or_points_to(to, function.to) {
-          fail @passed_over(model, line, Match { target: decision.target, source })
-        }
-      }
-    }
-  }
-}
-
-// The type of each group that a match takes apart, along with that of the field on the other side.
-// Two groups that are partners were matched as wholes, so only those inside them count.
-fn whole_types(
-  partners: Map<Route, FieldPath>,
-  target: FieldPath,
-  source: FieldPath,
-) -> List<(TypeId, TypeId)> {
-  for size in reverse 0..target.steps.size {
-    partner = partners.get(target.route[..size]) else continue
-    if not partner.encloses(source) { continue }
-    old_groups = source.steps[partner.steps.size..source.steps.size - 1]
-    new_groups = target.steps[size..target.steps.size - 1]
-    return old_groups.map(group => (group.field.type_id, target.type_id()))
-      + new_groups.map(group => (source.type_id(), group.field.type_id))
-  }
-
-  panic("a converter's own two structs are partners")
-}
-
-// Files each match under every target group and source group around it. One that a hint made only
-// answers to the target groups outside that hint's own.
-fn Guide.matches_between_groups(self, decisions: [Decision]) -> Map<(Route, Route), List<Match>> {
-  hint_depths = Map.of(@targets, mark => (mark.path.route, mark.depth))
-  var between = Map<(Route, Route), List<Match>>()
-  for decision in decisions {
-    :paired(source, found) = decision.choice else continue
-    target = decision.target
-    is_by_hint = found == :hint
-    for target_size in 0..if is_by_hint { hint_depths[target.route] } else { target.route.size } {
-      for source_size in 0..source.route.size {
-        groups = (copy target.route[..target_size], copy source.route[..source_size])
-        between.get_or_insert(groups, []).push(Match { target, source, is_by_hint })
-      }
-    }
-  }
-
-  between
-}
-
-// Finds one that a hint has a say in, among the matches between the fields of two groups.
-fn Guide.first_against(self, model: Model, hint: Hint, groups: Match, matches: [Match]) -> Match? {
-  match hint.advice {
-    :pair(pair) if not names_group(model, @records.from, groups.source.route, pair.source) => none
-    :pair(Pair { target: name, .. }) | :skip(name) | :set(name, _) => {
-      mark = try find_mark(model, @records.to, groups.target, name, hint.line)
-      if hint.advice is :set(_, _) and @overrules_set(mark) { return none }
-      matches.first_where(each => mark.path.route.starts_with(each.target.route))
-    }
-    :fallback(name, _) | :recode(Recode { target: name, .. }) => {
-      mark = try find_mark(model, @records.to, groups.target, name, hint.line)
-      matches.first_where(each => each.target.encloses(mark.path))
-    }
-    :drop(name) => {
-      mark = try find_mark(model, @records.from, groups.source, name, hint.line)
-      matches.first_where(
-        each => not each.is_by_hint and mark.path.route.starts_with(each.source.route)
-      )
-    }
-    :use_function(_) => {
-      // The converter's own two structs aren't a pair of fields.
-      if groups.target.steps.is_empty() and groups.source.steps.is_empty() { return none }
-      from = groups.source.steps.last()?.field.type_id else @records.from
-      to = groups.target.steps.last()?.field.type_id else @records.to
-      if not suits(model, @context.used[hint.line], from, to, is_required: false) { return none }
-      matches.first_where(each => not each.is_by_hint)
-    }
-    :absent(_, _) => none
-  }
 }

@@ -8,7 +8,7 @@ pub fn Guide.gives_value_inside(self, group: FieldPath) -> Bool {
 }
 
 // Whether a hint on an outer struct needs a match for the field that a `set` names.
-fn Guide.overrules_set(self, mark: Mark) -> Bool {
+pub fn Guide.overrules_set(self, mark: Mark) -> Bool {
   @value_marks.any(other => other.path.route == mark.path.route and other.depth < mark.depth)
 }
 

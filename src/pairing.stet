@@ -5,6 +5,7 @@ import ./evidence { Comparison, HintedGroups }
 import ./guide { Guide }
 import ./hints { Hint }
 import ./model { Model, RecordPair, TypeId }
+import ./obedience
 import ./paths { FieldPath }
 import ./rounds { Decision, Fields, Lineup, Round }
 import ./routes { Route }
@@ -69,9 +70,7 @@ pub fn pair_fields(
 
   var pairing = Pairing { records, guide: Guide(context, records) }
   pairing.pair_alone(model, hints, FieldPath {}, FieldPath {})
-  pairing.guide.check_obeyed(model, hints, pairing.decisions)
-  pairing.guide.check_not_passed_over(model, hints, pairing.decisions)
-  pairing.guide.check_none_split(model, pairing.decisions, pairing.partners)
+  obedience.check(model, hints, pairing)
   pairing.guide.enter_matches(model, hints, pairing.decisions)
   pairing
 }
