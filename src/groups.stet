@@ -31,10 +31,15 @@ spec fn invents_no_zero(model: Model, guide: Guide, entry: Entry, made: Made) ->
 }
 
 // A group comes before those inside it.
-pub fn made_for_values(model: Model, entries: [Entry], paired: Pairing) -> List<Made> {
+pub fn made_for_values(
+  model: Model,
+  entries: [Entry],
+  paired: Pairing,
+  guide: Guide,
+) -> List<Made> {
   // **A value never turns a missing group into zeros.**
   claim every made in result {
-    every entry in entries { invents_no_zero(model, paired.guide, entry, made) }
+    every entry in entries { invents_no_zero(model, guide, entry, made) }
   }
 
   holders = entries
@@ -43,7 +48,7 @@ pub fn made_for_values(model: Model, entries: [Entry], paired: Pairing) -> List<
   Map
     .of(holders, group => (group.route, group))
     .map((route, group) => Made { group, partner: paired.partners.get(route) })
-    .filter(made => entries.all(entry => allows(model, paired.guide, entry, made)))
+    .filter(made => entries.all(entry => allows(model, guide, entry, made)))
 }
 
 // A field that's filled from outside the partner has its own say in when its group is made. So has

@@ -10,12 +10,11 @@ spec fn can_be_nil(model: Model, top: TypeId, route: [Size]) -> Bool {
 // missed in a group that has a match inside it.
 pub spec fn Guide.knows_absences(self, model: Model, hints: [Hint], decisions: [Decision]) -> Bool {
   opaque
-  (every each in @absences { is_hinted(model, @records.from, hints, each) })
-    and every group: [Size] {
-      if encloses_match(decisions, group) {
-        every hint in hints { is_entered(model, @records.from, @absences, group, hint) }
-      }
+  @has_only_hinted_absences(model, hints) and every group: [Size] {
+    if encloses_match(decisions, group) {
+      every hint in hints { is_entered(model, @records.from, @absences, group, hint) }
     }
+  }
 }
 
 // Whether the first `size` steps of a source lead to a group that could be missing, with no hint to
@@ -35,11 +34,13 @@ spec fn encloses_match(decisions: [Decision], group: [Size]) -> Bool {
   }
 }
 
-spec fn is_hinted(model: Model, top: TypeId, hints: [Hint], absent: Absent) -> Bool {
-  any hint in hints {
-    hint.advice is :absent(name, absence)
-      and absence == absent.absence
-      and names(model, top, name, absent.mark.path.route)
+spec fn Guide.has_only_hinted_absences(self, model: Model, hints: [Hint]) -> Bool {
+  every route, absence in @absences {
+    any hint in hints {
+      hint.advice is :absent(name, given)
+        and given == absence
+        and names(model, @records.from, name, route)
+    }
   }
 }
 
@@ -47,7 +48,7 @@ spec fn is_hinted(model: Model, top: TypeId, hints: [Hint], absent: Absent) -> B
 spec fn is_entered(
   model: Model,
   top: TypeId,
-  absences: [Absent],
+  absences: Map<Route, Absence>,
   group: [Size],
   hint: Hint,
 ) -> Bool {
@@ -55,22 +56,9 @@ spec fn is_entered(
       and is_about(model, top, name, group)
       and routes.by_names(model, top, group, name.path) is some(route)
       and can_be_nil(model, top, route) {
-    absences.any(each => each.mark.path.route == route)
+    absences.has(route)
   } else {
     true
-  }
-}
-
-// Whether a `skip`, `set`, `pair` or `drop` names a field that this converter has set aside.
-spec fn Guide.is_marked(self, model: Model, hint: Hint) -> Bool {
-  match hint.advice {
-    :skip(name) => @targets.any(mark => names(model, @records.to, name, mark.path.route))
-    :set(name, _) => @targets.any(mark => names(model, @records.to, name, mark.path.route))
-      or @value_marks.any(mark => names(model, @records.to, name, mark.path.route))
-    :pair(pair) => @targets.any(mark => names(model, @records.to, pair.target, mark.path.route))
-      and any source: [Size] { names(model, @records.from, pair.source, source) }
-    :drop(name) => @dropped.any(mark => names(model, @records.from, name, mark.path.route))
-    :absent(_, _) | :use_function(_) | :fallback(_, _) | :recode(_) => false
   }
 }
 
@@ -107,8 +95,7 @@ spec fn names_decided(model: Model, top: TypeId, hint: Hint, decisions: [Decisio
 }
 
 pub spec fn Guide.applies(self, model: Model, hint: Hint, decisions: [Decision]) -> Bool {
-  @is_marked(model, hint)
-    or bears_on(model, @records.from, hint, decisions)
+  bears_on(model, @records.from, hint, decisions)
     or names_decided(model, @records.to, hint, decisions)
 }
 
@@ -116,45 +103,6 @@ pub spec fn Guide.applies(self, model: Model, hint: Hint, decisions: [Decision])
 pub spec fn Guide.counts_fairly(self, model: Model, hints: [Hint], decisions: [Decision]) -> Bool {
   every line in @lines_used {
     any hint in hints { hint.line == line and @applies(model, hint, decisions) }
-  }
-}
-
-// The same, while the fields are still being paired.
-pub spec fn Guide.counts_only_marks(self, model: Model, hints: [Hint]) -> Bool {
-  every line in @lines_used {
-    any hint in hints { hint.line == line and @is_marked(model, hint) }
-  }
-}
-
-// Whether a `pair` hint names both of these fields.
-pub spec fn asks_for(
-  model: Model,
-  hints: [Hint],
-  records: RecordPair,
-  target: [Size],
-  source: [Size],
-) -> Bool {
-  opaque
-  any hint in hints {
-    hint.advice is :pair(pair)
-      and names(model, records.to, pair.target, target)
-      and names(model, records.from, pair.source, source)
-  }
-}
-
-// Whether a `set` hint names this field and this value.
-pub spec fn is_set_to(
-  model: Model,
-  hints: [Hint],
-  top: TypeId,
-  target: [Size],
-  value: Constant,
-) -> Bool {
-  opaque
-  any hint in hints {
-    hint.advice is :set(name, literal)
-      and names(model, top, name, target)
-      and values.stands_for(literal, model.to_constants, value)
   }
 }
 
@@ -189,14 +137,7 @@ pub spec fn is_table_of(
     hint.advice is :recode(recode)
       and names(model, top, recode.target, target)
       and recode.keeps_unlisted == keeps
-      and lists_rows(model, recode, rows)
-  }
-}
-
-spec fn lists_rows(model: Model, recode: Recode, rows: [Row]) -> Bool {
-  rows.size == recode.replacements.size and every at, row in rows {
-    values.stands_for(recode.replacements[at].from, model.from_constants, row.from)
-      and values.stands_for(recode.replacements[at].to, model.to_constants, row.to)
+      and hint_values.lists_rows(model, recode, rows)
   }
 }
 

@@ -1,7 +1,7 @@
 // Stops the run if a converter's fields have been paired in a way that passes a hint over.
-import ./guide { Guide }
 import ./hints { Hint, HintError, Pair, Recode }
 import ./lookup { Mark, find_mark, names_group }
+import ./marks { Marks }
 import ./model { Model, TypeId }
 import ./pairing { Pairing }
 import ./paths { FieldPath }
@@ -21,21 +21,21 @@ pub fn check(model: Model, hints: [Hint], paired: Pairing) {
 }
 
 fn check_named_fields_are_reached(model: Model, hints: [Hint], paired: Pairing) {
-  guide = paired.guide
+  marks = paired.marks
 
   // A field that a hint pairs is read by itself, even if its group is converted as well.
-  unread = guide.nil_marks.filter(each => not guide.has_source(each.mark.path))
+  unread = marks.nils.filter(each => not marks.has_source(each.mark.path))
   for decision in paired.decisions {
-    fail_if_inside(decision.target, guide.targets)
-    fail_if_inside(decision.target, guide.value_marks)
+    fail_if_inside(decision.target, marks.targets)
+    fail_if_inside(decision.target, marks.valued)
     :paired(source, _) = decision.choice else continue
     for each in unread {
-      if not guide.checks_whole(model, hints, decision, each) {
+      if not marks.checks_whole(model, hints, decision, each) {
         fail_if_inside(source, [each.mark])
       }
     }
 
-    fail_if_inside(source, guide.dropped)
+    fail_if_inside(source, marks.dropped)
   }
 }
 
@@ -52,13 +52,13 @@ data PairedFields { target: FieldPath, source: FieldPath, is_by_hint: Bool }
 // A hint about two groups isn't read if they have moved apart, and is read too late if another hint
 // has had their fields paired already.
 fn check_no_match_contradicts_a_hint(model: Model, hints: [Hint], paired: Pairing) {
-  guide = paired.guide
+  marks = paired.marks
   for (target_route, source_route), inside in pairs_by_groups(paired) {
-    target_group = FieldPath.at(model, guide.records.to, target_route)
-    source_group = FieldPath.at(model, guide.records.from, source_route)
+    target_group = FieldPath.at(model, marks.records.to, target_route)
+    source_group = FieldPath.at(model, marks.records.from, source_route)
     for hint in hints {
-      found = first_against(model, guide, hint, target_group, source_group, inside) else continue
-      fail passed_over(model, guide, hint.line, found.target, found.source)
+      found = first_against(model, marks, hint, target_group, source_group, inside) else continue
+      fail passed_over(model, marks, hint.line, found.target, found.source)
     }
   }
 }
@@ -66,7 +66,7 @@ fn check_no_match_contradicts_a_hint(model: Model, hints: [Hint], paired: Pairin
 // Files each pair of fields under every target group and source group around it. One that a hint
 // made only answers to the target groups outside that hint's own.
 fn pairs_by_groups(paired: Pairing) -> Map<(Route, Route), List<PairedFields>> {
-  hint_depths = Map.of(paired.guide.targets, mark => (mark.path.route, mark.depth))
+  hint_depths = Map.of(paired.marks.targets, mark => (mark.path.route, mark.depth))
   var between = Map<(Route, Route), List<PairedFields>>()
   for decision in paired.decisions {
     :paired(source, found) = decision.choice else continue
@@ -86,18 +86,18 @@ fn pairs_by_groups(paired: Pairing) -> Map<(Route, Route), List<PairedFields>> {
 // Finds a pair that a hint has a say in, among those that are `inside` two groups.
 fn first_against(
   model: Model,
-  guide: Guide,
+  marks: Marks,
   hint: Hint,
   target_group: FieldPath,
   source_group: FieldPath,
   inside: [PairedFields],
 ) -> PairedFields? {
-  records = guide.records
+  records = marks.records
   match hint.advice {
     :pair(pair) if not names_group(model, records.from, source_group.route, pair.source) => none
     :pair(Pair { target: name, .. }) | :skip(name) | :set(name, _) => {
       mark = try find_mark(model, records.to, target_group, name, hint.line)
-      if hint.advice is :set(_, _) and guide.overrules_set(mark) { return none }
+      if hint.advice is :set(_, _) and marks.overrules_set(mark) { return none }
       inside.first_where(each => mark.path.route.starts_with(each.target.route))
     }
     :fallback(name, _) | :recode(Recode { target: name, .. }) => {
@@ -115,7 +115,7 @@ fn first_against(
       if target_group.steps.is_empty() and source_group.steps.is_empty() { return none }
       from = source_group.steps.last()?.field.type_id else records.from
       to = target_group.steps.last()?.field.type_id else records.to
-      if not suits(model, guide.context.used[hint.line], from, to, is_required: false) {
+      if not suits(model, marks.context.used[hint.line], from, to, is_required: false) {
         return none
       }
 
@@ -132,11 +132,11 @@ fn check_no_used_struct_is_split(model: Model, paired: Pairing) {
     :paired(source, found) = decision.choice else continue
     if found == :hint { continue }
     for (from, to) in whole_types(paired.partners, decision.target, source) {
-      for line, function in paired.guide.context.used {
+      for line, function in paired.marks.context.used {
         if suits(model, function, from, to, is_required: false)
             or model.is_or_points_to(from, function.from)
               and model.is_or_points_to(to, function.to) {
-          fail passed_over(model, paired.guide, line, decision.target, source)
+          fail passed_over(model, paired.marks, line, decision.target, source)
         }
       }
     }
@@ -164,7 +164,7 @@ fn whole_types(
 
 fn passed_over(
   model: Model,
-  guide: Guide,
+  marks: Marks,
   line: Int,
   target: FieldPath,
   source: FieldPath,
@@ -172,6 +172,6 @@ fn passed_over(
   HintError {
     line,
     message: "{target.dotted()} would be filled from {source.dotted()} without this hint, "
-      + "so settle it or its group with a hint on {model.types[guide.records.to].name}",
+      + "so settle it or its group with a hint on {model.types[marks.records.to].name}",
   }
 }

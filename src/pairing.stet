@@ -4,6 +4,7 @@ import ./conversions { Conversion, Rules }
 import ./evidence { Comparison, HintedGroups }
 import ./guide { Guide }
 import ./hints { Hint }
+import ./marks { Marks }
 import ./model { Model, RecordPair, TypeId }
 import ./obedience
 import ./paths { FieldPath }
@@ -13,8 +14,7 @@ import ./sharing
 import ./user_functions
 
 pub type Pairing {
-  records: RecordPair,
-  pub readonly guide: Guide,
+  pub readonly marks: Marks,
   pub readonly decisions: List<Decision> = [],  // a target that has none has no match
   // of the target groups that are taken apart
   pub readonly partners: Map<Route, FieldPath> = Map(),
@@ -30,11 +30,11 @@ spec data Held { lineup: Lineup, decisions: List<Decision> }
 // and sets one only as a hint asks.
 pub spec fn Pairing.is_no_guess(self, model: Model, hints: [Hint], decision: Decision) -> Bool {
   if decision.choice is :set(value) {
-    return guide.is_set_to(model, hints, @records.to, decision.target.route, value)
+    return marks.is_set_to(model, hints, @marks.records.to, decision.target.route, value)
   }
 
   :paired(source, _) = decision.choice else return true
-  guide.asks_for(model, hints, @records, decision.target.route, source.route)
+  marks.asks_for(model, hints, @marks.records, decision.target.route, source.route)
     or any round in @held {
       round.decisions.has(decision)
         and identical(round.lineup.model, model)
@@ -42,9 +42,8 @@ pub spec fn Pairing.is_no_guess(self, model: Model, hints: [Hint], decision: Dec
     }
 }
 
-spec fn Pairing.is_sound(self, model: Model, hints: [Hint]) -> Bool {
-  @guide.records == @records
-    and @guide.counts_only_marks(model, hints)
+pub spec fn Pairing.is_sound(self, model: Model, hints: [Hint]) -> Bool {
+  @marks.counts_fairly(model, hints)
     and every decision in @decisions { @is_no_guess(model, hints, decision) }
 }
 
@@ -54,24 +53,15 @@ pub fn pair_fields(
   context: Frozen<Context>,
   records: RecordPair,
 ) -> Pairing {
-  claim if succeeds { result.guide.records == records }
-  claim if succeeds and user_functions.are_named(model, hints, context.used) {
-    result.guide.counts_fairly(model, hints, result.decisions)
-  }
-
   claim if succeeds {
-    every decision in result.decisions { result.is_no_guess(model, hints, decision) }
+    result.is_sound(model, hints) and result.marks.records == records
   }
 
-  // **No `require` is missed, and no nil becomes a zero without a `zero` that names its field.**
-  claim if succeeds { result.guide.knows_absences(model, hints, result.decisions) }
+  claim if succeeds { identical(result.marks.context, context) }
 
-  claim if succeeds { result.guide.has_only_hinted_values(model, hints) }
-
-  var pairing = Pairing { records, guide: Guide(context, records) }
+  var pairing = Pairing { marks: Marks(context, records) }
   pairing.pair_alone(model, hints, FieldPath {}, FieldPath {})
   obedience.check(model, hints, pairing)
-  pairing.guide.enter_matches(model, hints, pairing.decisions)
   pairing
 }
 
@@ -80,7 +70,7 @@ fn Pairing.hold(edit self, model: Model, fields: Fields, how: Comparison) -> Rou
   // No source is its own rival.
   proved require fields.sources.all_distinct(path => path.route)
 
-  functions = @guide.context.used.values()
+  functions = @marks.context.used.values()
   round = rounds.hold(model, functions, fields, how)
   spec lineup = Lineup { model, functions, fields, how }
   @held = proof_only(@held + [Held { lineup, decisions: round.decisions }])
@@ -119,7 +109,7 @@ fn Pairing.pair_groups(
   claim if succeeds { @is_sound(model, hints) and (old @held).is_prefix_of(@held) }
 
   @partners[target.route] = copy source
-  hinted = @guide.enter_pair(model, hints, target, source)
+  hinted = @marks.enter_pair(model, hints, target, source)
   fields = Fields {
     targets: @open_target(model, hints, target),
     sources: @open_source(model, hints, source),
@@ -130,8 +120,8 @@ fn Pairing.pair_groups(
   @spare.sources.extend(round.spare.sources)
 
   groups = RecordPair {
-    from: source.group(model, @records.from) else panic("only groups are paired"),
-    to: target.group(model, @records.to) else panic("only groups are paired"),
+    from: source.group(model, @marks.records.from) else panic("only groups are paired"),
+    to: target.group(model, @marks.records.to) else panic("only groups are paired"),
   }
 
   spec entered = @held
@@ -150,26 +140,26 @@ fn Pairing.decide(edit self, model: Model, hints: [Hint], decision: Decision) {
 
   target = decision.target
   if decision.choice is :paired(source, found) {
-    can_take_apart = not @guide.has_via(target) and are_groups(model, target, source)
+    can_take_apart = not @marks.has_via(target) and are_groups(model, target, source)
     if can_take_apart
-        and (@guide.reaches_into_target(target) or @guide.reaches_into_source(source)) {
+        and (@marks.reaches_into_target(target) or @marks.reaches_into_source(source)) {
       if found == :hint { @hinted_groups[target.route] = copy source }
       return @pair_groups(model, hints, target, source)
     }
 
-    if can_take_apart and @guide.gives_value_inside(target) {
+    if can_take_apart and @marks.gives_value_inside(target) {
       return @pair_alone(model, hints, target, source)
     }
 
-    check_opened(model, hints, @guide, target, source)
-    if can_take_apart and @guide.settles_nil_inside(model, hints, decision) {
+    check_opened(model, hints, @marks, target, source)
+    if can_take_apart and @marks.settles_nil_inside(model, hints, decision) {
       return @pair_alone(model, hints, target, source)
     }
   }
 
   if decision.choice is :paired(_, found)
       and found != :hint
-      and @guide.reaches_into_target(target) {
+      and @marks.reaches_into_target(target) {
     @spare.targets.push(target)  // Its match isn't a group, and the hint overrules it.
   } else {
     @decisions.push(decision)
@@ -184,18 +174,18 @@ fn are_groups(model: Model, target: FieldPath, source: FieldPath) -> Bool {
 }
 
 // Fails if a struct that both fields have would lose a field to its converter.
-fn check_opened(model: Model, hints: [Hint], guide: Guide, target: FieldPath, source: FieldPath) {
-  if not guide.context.opened.has(source.type_id()) { return }
+fn check_opened(model: Model, hints: [Hint], marks: Marks, target: FieldPath, source: FieldPath) {
+  if not marks.context.opened.has(source.type_id()) { return }
   record = model.record_in(source.type_id()) else panic("only structs are opened")
   if model.record_in(target.type_id()) != record { return }
 
   // The field's name says more than the refusal of a type that can't be named.
-  needs_converter = (handling(model, guide, target, source) == :record) catch refusal {
+  needs_converter = (handling(model, marks, target, source) == :record) catch refusal {
     refusal == :unnameable and not model.types[record].is_nameable
   }
 
   if needs_converter {
-    sharing.check_reachable(model, hints, guide.context.used, record)
+    sharing.check_reachable(model, hints, marks.context.used, record)
   }
 }
 
@@ -204,26 +194,27 @@ fn check_opened(model: Model, hints: [Hint], guide: Guide, target: FieldPath, so
 pub fn passes_on_whole(
   model: Model,
   hints: [Hint],
-  guide: Guide,
+  marks: Marks,
   decision: Decision,
   route: [Size],
 ) -> Bool {
   :paired(source, _) = decision.choice else return false
   if route.size <= source.route.size { return false }
-  how = handling(model, guide, decision.target, source) catch _ { return false }
+  how = handling(model, marks, decision.target, source) catch _ { return false }
   if how != :record { return how.passes_on_whole() }
 
   rest = route[source.route.size..]
   if rest.size == 1 { return false }  // It's one of the nested converter's own fields.
   others = hints.filter(hint => hint.advice is not :absent(_, :is_error))
   records = converted_records(model, decision.target, source)
-  nested = pair_fields(model, others, guide.context, records) catch _ { return false }
+  nested = pair_fields(model, others, marks.context, records) catch _ { return false }
+  _ = Guide(model, others, nested) catch _ { return false }
   readers = nested.decisions.filter(each => {
     each.choice.sources().any(from => rest.starts_with(from.route) or from.route.starts_with(rest))
   })
 
   not readers.is_empty()
-    and readers.all(each => passes_on_whole(model, others, nested.guide, each, rest))
+    and readers.all(each => passes_on_whole(model, others, nested.marks, each, rest))
 }
 
 // The structs of two fields that are left to a converter.
@@ -236,8 +227,8 @@ pub fn converted_records(model: Model, target: FieldPath, source: FieldPath) -> 
 
 // What's done with each value in a source. Being optional doesn't count against it, since a hint
 // can settle that.
-fn handling(model: Model, guide: Guide, target: FieldPath, source: FieldPath) -> Conversion {
-  rules = Rules { ..guide.rules(target, source), absence: :is_zero }
+fn handling(model: Model, marks: Marks, target: FieldPath, source: FieldPath) -> Conversion {
+  rules = Rules { ..marks.rules(target, source), absence: :is_zero }
   conversions.find(model, source.type_id(), target.type_id(), rules).innermost()
 }
 
@@ -286,7 +277,8 @@ fn Pairing.add_target_leaves(
   proved require @is_sound(model, hints)
   claim if succeeds { @is_sound(model, hints) and (old @held).is_prefix_of(@held) }
 
-  if not is_searched(model, @records.to, path, depth) and not @guide.reaches_into_target(path) {
+  if not is_searched(model, @marks.records.to, path, depth)
+      and not @marks.reaches_into_target(path) {
     return leaves.push(path)
   }
 
@@ -306,7 +298,8 @@ fn Pairing.add_source_leaves(
   proved require @is_sound(model, hints)
   claim if succeeds { @is_sound(model, hints) and (old @held).is_prefix_of(@held) }
 
-  if not is_searched(model, @records.from, path, depth) and not @guide.reaches_into_source(path) {
+  if not is_searched(model, @marks.records.from, path, depth)
+      and not @marks.reaches_into_source(path) {
     return leaves.push(path)
   }
 
@@ -325,10 +318,10 @@ fn Pairing.open_target(
   proved require @is_sound(model, hints)
   claim if succeeds { @is_sound(model, hints) and (old @held).is_prefix_of(@held) }
 
-  settled = @guide.enter_target(model, hints, group)
+  settled = @marks.enter_target(model, hints, group)
   @decisions.append(settled)
-  group.children(model, @records.to)
-    .filter(path => path.is_accessible() and not @guide.has_target(path))
+  group.children(model, @marks.records.to)
+    .filter(path => path.is_accessible() and not @marks.has_target(path))
 }
 
 fn Pairing.open_source(
@@ -340,9 +333,9 @@ fn Pairing.open_source(
   proved require @is_sound(model, hints)
   claim if succeeds { @is_sound(model, hints) and (old @held).is_prefix_of(@held) }
 
-  @guide.enter_source(model, hints, group)
-  group.children(model, @records.from)
-    .filter(path => path.is_accessible() and not @guide.has_source(path))
+  @marks.enter_source(model, hints, group)
+  group.children(model, @marks.records.from)
+    .filter(path => path.is_accessible() and not @marks.has_source(path))
 }
 
 // A type only identifies a field if it's the one field of that type. Otherwise a pickup address

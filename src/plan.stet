@@ -6,6 +6,7 @@ import ./evidence { Evidence }
 import ./groups { Made }
 import ./guide { Guide }
 import ./hints { Hint, HintError }
+import ./marks { Marks }
 import ./model { Constant, Model, RecordPair, TypeId, has_record_at }
 import ./pairing { Pairing }
 import ./paths { FieldPath }
@@ -41,8 +42,13 @@ pub type Converter {
   pub readonly entries: List<Entry>,
   pub readonly dropped: List<FieldPath>,
   pub readonly made: List<Made>,
+  pub readonly marks: Marks,
   pub readonly guide: Guide,
   paired: ProofOnly<Pairing>,  // what the entries were made from
+}
+
+fn Converter.has_used(self, hint: Hint) -> Bool {
+  @marks.lines_used.has(hint.line) or @guide.lines_used.has(hint.line)
 }
 
 pub data Plan { converters: List<Converter>, screens: Screens, zeroed: List<RecordPair> }
@@ -82,7 +88,7 @@ spec fn invents_no_value(model: Model, hints: [Hint], converter: Converter) -> B
 spec fn has_hinted_values(model: Model, hints: [Hint], top: TypeId, entry: Entry) -> Bool {
   target = entry.target.route
   match entry.outcome {
-    :set(value) => guide.is_set_to(model, hints, top, target, value)
+    :set(value) => marks.is_set_to(model, hints, top, target, value)
     :filled(fill) => (if fill.fallback is some(value) {
       guide.is_default_of(model, hints, top, target, value)
     } else {
@@ -107,7 +113,8 @@ pub fn plan(model: Model, hints: [Hint], roots: [RecordPair]) -> Plan {
   claim if succeeds {
     every hint in hints {
       result.converters.any(
-        converter => converter.guide.applies(model, hint, converter.paired.decisions)
+        converter => converter.marks.is_marked(model, hint)
+          or converter.guide.applies(model, hint, converter.paired.decisions)
       ) or screens.applies(model, hint, types_passed_on(result.converters))
     }
   }
@@ -154,7 +161,8 @@ pub fn plan(model: Model, hints: [Hint], roots: [RecordPair]) -> Plan {
     invariant converters.size <= wanted.size
     invariant wanted.all_distinct(records => records)
     invariant every converter in converters {
-      converter.guide.counts_fairly(model, hints, converter.paired.decisions)
+      converter.marks.counts_fairly(model, hints)
+        and converter.guide.counts_fairly(model, hints, converter.paired.decisions)
     }
 
     invariant every converter in converters { guesses_nothing(model, hints, converter) }
@@ -170,7 +178,8 @@ pub fn plan(model: Model, hints: [Hint], roots: [RecordPair]) -> Plan {
     }
 
     next = wanted[converters.size]
-    converter = plan_converter(model, held, next, pairing.pair_fields(model, hints, context, next))
+    paired = pairing.pair_fields(model, hints, context, next)
+    converter = plan_converter(model, held, next, paired, Guide(model, hints, paired))
     prove invents_no_value(model, hints, converter)
     spec earlier = wanted
     for at, entry in converter.entries {
@@ -192,13 +201,12 @@ pub fn plan(model: Model, hints: [Hint], roots: [RecordPair]) -> Plan {
   // A hint that does nothing is probably misspelled, or left over from an earlier revision.
   for at, hint in hints {
     invariant every done in hints[..at] {
-      checked.required_by.has(done.line)
-        or converters.any(converter => converter.guide.lines_used.has(done.line))
+      checked.required_by.has(done.line) or converters.any(converter => converter.has_used(done))
     }
 
     if checked.required_by.has(hint.line) { continue }
-    if not converters.any(converter => converter.guide.lines_used.has(hint.line)) {
-      reasons = converters.filter_map(converter => converter.guide.why_unused(model, hint))
+    if not converters.any(converter => converter.has_used(hint)) {
+      reasons = converters.filter_map(converter => converter.marks.why_unused(model, hint))
       fail HintError {
         line: hint.line,
         message: reasons.first() else "this hint doesn't apply to anything that's converted",
@@ -272,9 +280,15 @@ spec fn is_only_filled_from(target: [Size], source: [Size], paired: Pairing) -> 
 
 // Whether the target, or a group around it, stays nil whenever a group around the source is nil,
 // unless it has a default.
-spec fn keeps_absence(model: Model, source: FieldPath, target: FieldPath, paired: Pairing) -> Bool {
-  paired.guide.defaults.has(target.route) or every size in 1..source.steps.size {
-    if paired.guide.could_lack(model, source, size) {
+spec fn keeps_absence(
+  model: Model,
+  source: FieldPath,
+  target: FieldPath,
+  paired: Pairing,
+  guide: Guide,
+) -> Bool {
+  guide.defaults.has(target.route) or every size in 1..source.steps.size {
+    if guide.could_lack(model, source, size) {
       model.shape(target.type_id()) is :pointer(_) | :slice(_)
         or any around in 1..target.steps.size {
           paths.is_optional_group(model, target, around)
@@ -290,18 +304,26 @@ spec fn must_fill(
   source: FieldPath,
   target: FieldPath,
   paired: Pairing,
+  guide: Guide,
 ) -> Bool {
   opaque
-  rules = paired.guide.rules(target, source)
+  rules = guide.rules(target, source)
   conversions.must_convert(model, source.type_id(), target.type_id(), rules, is_item: false)
-    and keeps_absence(model, source, target, paired)
+    and keeps_absence(model, source, target, paired, guide)
     and codes.first_change(model, held, source.type_id(), target.type_id()) is none
 }
 
-fn plan_converter(model: Model, held: Held, records: RecordPair, paired: Pairing) -> Converter {
+fn plan_converter(
+  model: Model,
+  held: Held,
+  records: RecordPair,
+  paired: Pairing,
+  guide: Guide,
+) -> Converter {
   proved require codes.misses_none(model, held)
   claim result.records == records
-  claim identical(result.guide, paired.guide) and identical(result.paired, paired)
+  claim identical(result.guide, guide) and identical(result.paired, paired)
+  claim identical(result.marks, paired.marks)
 
   // **Every target field has exactly one entry,** its own or that of a group that it's in.
   claim routes.leaves_nothing_out(
@@ -327,7 +349,7 @@ fn plan_converter(model: Model, held: Held, records: RecordPair, paired: Pairing
         model,
         fill.source.type_id(),
         entry.target.type_id(),
-        paired.guide.rules(entry.target, fill.source),
+        guide.rules(entry.target, fill.source),
         fill.conversion,
       )
     }
@@ -343,14 +365,14 @@ fn plan_converter(model: Model, held: Held, records: RecordPair, paired: Pairing
 
   // **A nil pointer in a required field always fails the conversion that reads it.**
   claim every entry in result.entries {
-    if entry.outcome is :filled(fill) and paired.guide.absence(fill.source.route) == :is_error {
+    if entry.outcome is :filled(fill) and guide.absence(fill.source.route) == :is_error {
       conversions.fails_on_every_nil(model, fill.source.type_id(), fill.conversion)
     }
   }
 
   // **A struct that's opened is never assigned whole.**
   claim every entry in result.entries {
-    if entry.outcome is :filled(fill) and paired.guide.context.opened.has(fill.source.type_id()) {
+    if entry.outcome is :filled(fill) and guide.context.opened.has(fill.source.type_id()) {
       not conversions.ends_in(fill.conversion, :assign)
     }
   }
@@ -371,18 +393,17 @@ fn plan_converter(model: Model, held: Held, records: RecordPair, paired: Pairing
       :set(value) => any decision in paired.decisions {
         decision.target.route == entry.target.route and decision.choice == :set(value)
       }
-      :filled(fill) => fill.fallback == paired.guide.defaults.get(entry.target.route)
-        and conversions.follows(
-          fill.conversion.innermost(),
-          paired.guide.tables.get(entry.target.route),
-        )
+      :filled(fill) => fill.fallback == guide.defaults.get(entry.target.route)
+        and conversions.follows(fill.conversion.innermost(), guide.tables.get(entry.target.route))
       :unfilled(_) => true
     }
   }
 
   // **A missing group never becomes zeros,** unless a hint says what its nil means.
   claim every entry in result.entries {
-    if entry.outcome is :filled(fill) { keeps_absence(model, fill.source, entry.target, paired) }
+    if entry.outcome is :filled(fill) {
+      keeps_absence(model, fill.source, entry.target, paired, guide)
+    }
   }
 
   // **A pair is never refused without cause.**
@@ -391,7 +412,7 @@ fn plan_converter(model: Model, held: Held, records: RecordPair, paired: Pairing
       any entry in result.entries {
         entry.target.route == decision.target.route
           and (entry.outcome is :filled(_)
-            or not must_fill(model, held, source, entry.target, paired))
+            or not must_fill(model, held, source, entry.target, paired, guide))
       }
     }
   }
@@ -406,7 +427,7 @@ fn plan_converter(model: Model, held: Held, records: RecordPair, paired: Pairing
 
   entries = parts.map(route => {
     target = FieldPath.at(model, records.to, route)
-    Entry { target, outcome: outcome_for(model, held, target, choices.get(route), paired) }
+    Entry { target, outcome: outcome_for(model, held, target, choices.get(route), paired, guide) }
   })
 
   used = entries.filter_map(route_read)
@@ -415,8 +436,9 @@ fn plan_converter(model: Model, held: Held, records: RecordPair, paired: Pairing
     records,
     entries,
     dropped: unread.map(route => FieldPath.at(model, records.from, route)),
-    made: groups.made_for_values(model, entries, paired),
-    guide: paired.guide,
+    made: groups.made_for_values(model, entries, paired, guide),
+    marks: paired.marks,
+    guide,
     paired: proof_only(paired),
   }
 }
@@ -431,8 +453,10 @@ fn outcome_for(
   target: FieldPath,
   choice: read Choice?,
   paired: Pairing,
+  guide: Guide,
 ) -> Outcome {
-  claim if choice is some(:paired(source, _)) and must_fill(model, held, source, target, paired) {
+  claim if choice is some(:paired(source, _))
+      and must_fill(model, held, source, target, paired, guide) {
     result is :filled(_)
   }
 
@@ -446,22 +470,17 @@ fn outcome_for(
         model,
         source.type_id(),
         target.type_id(),
-        paired.guide.rules(target, source),
+        guide.rules(target, source),
       ) catch refusal {
-        return :unfilled(gap_for(model, held, paired.guide, target, source, refusal))
+        return :unfilled(gap_for(model, held, guide, target, source, refusal))
       }
 
       if renumbering(model, held, target, source, conversion) is some(gap) { return :unfilled(gap) }
-      if hides_absence(model, source, target, paired) {
+      if hides_absence(model, source, target, paired, guide) {
         return :unfilled(:refused(source, :loses_absence))
       }
 
-      :filled(Fill {
-        source,
-        evidence,
-        conversion,
-        fallback: paired.guide.defaults.get(target.route),
-      })
+      :filled(Fill { source, evidence, conversion, fallback: guide.defaults.get(target.route) })
     }
   }
 }
@@ -499,13 +518,18 @@ fn renumbering(
 // Whether the source's group may be missing with nothing in the target to show it. The target shows
 // it by its default, by being nil, or by being in an optional group that only that source group
 // fills.
-fn hides_absence(model: Model, source: FieldPath, target: FieldPath, paired: Pairing) -> Bool {
-  claim result == not keeps_absence(model, source, target, paired)
+fn hides_absence(
+  model: Model,
+  source: FieldPath,
+  target: FieldPath,
+  paired: Pairing,
+  guide: Guide,
+) -> Bool {
+  claim result == not keeps_absence(model, source, target, paired, guide)
 
-  if paired.guide.defaults.has(target.route) { return false }
+  if guide.defaults.has(target.route) { return false }
   around = source.optional_groups(model)
-  source_group =
-    around.last_where(group => paired.guide.is_unsettled(model, group)) else return false
+  source_group = around.last_where(group => guide.is_unsettled(model, group)) else return false
   if conversions.can_be_absent(model.shape(target.type_id())) { return false }
   target_group = target.optional_groups(model).pop() else return true
   paired.decisions.any(other => {

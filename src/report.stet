@@ -55,7 +55,7 @@ fn rows_for(model: Model, converter: Converter) -> List<List<Text>> {
 
 fn explain_drop(model: Model, converter: Converter, path: FieldPath) -> Text {
   if not path.is_accessible() { return hidden }
-  if converter.guide.drops(path) {
+  if converter.marks.drops(path) {
     hinted
   } else {
     "nothing reads this {model.label(path.type_id())}"

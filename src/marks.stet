@@ -1,0 +1,234 @@
+// Notes the fields that hints name, group by group, while a converter's fields are being paired.
+// The marks say which fields are spoken for and which groups have to be taken apart. What a hint
+// means for a field's conversion is only settled afterwards, in guide.stet.
+part marks_terms
+
+import ./context { Context }
+import ./conversions { Rules }
+import ./hint_values
+import ./hints { Hint, Recode }
+import ./lookup { Mark, names, names_group, resolve }
+import ./model { Constant, Function, Model, RecordPair, TypeId }
+import ./pairing
+import ./paths { FieldPath }
+import ./rounds { Decision }
+import ./routes { Route }
+import ./user_functions
+import ./values
+
+// The mark of a `require`, or else of a `zero`.
+pub data NilMark { mark: Mark, is_required: Bool }
+
+pub type Marks {
+  pub readonly records: RecordPair,
+  pub readonly context: Frozen<Context>,
+  pub readonly targets: List<Mark> = [],  // paired, skipped or set
+  pub readonly valued: List<Mark> = [],   // defaulted or recoded
+  paired_sources: List<Mark> = [],
+  pub readonly dropped: List<Mark> = [],
+  pub readonly nils: List<NilMark> = [],
+  pub readonly vias: Map<Route, Function> = Map(),  // by target
+  pub readonly lines_used: Set<Int> = Set(),        // by a `pair`, a `skip`, a `set` or a `drop`
+}
+
+pub fn Marks.new(context: Frozen<Context>, records: RecordPair) -> Marks {
+  Marks { records, context }
+}
+
+// Takes in the hints about the target group at `at`, and returns the fields that they skip or set.
+pub fn Marks.enter_target(edit self, model: Model, hints: [Hint], at: FieldPath) -> List<Decision> {
+  proved require @counts_fairly(model, hints)
+  claim if succeeds { @counts_fairly(model, hints) }
+  claim if succeeds {
+    every decision in result {
+      decision.choice is :skipped
+        or decision.choice is :set(value)
+          and is_set_to(model, hints, @records.to, decision.target.route, value)
+    }
+  }
+
+  var decisions = List<Decision>()
+  for hint in hints {
+    match hint.advice {
+      :skip(name) => {
+        mark = resolve(model, @records.to, at, name, hint.line) else continue
+        if @claim_target(mark) {
+          decisions.push(Decision { target: mark.path, choice: :skipped })
+        }
+      }
+      :set(name, literal) => {
+        mark = resolve(model, @records.to, at, name, hint.line) else continue
+        value = hint_values.for_target(model, mark, literal)
+        if @overrules_set(mark) {
+          @lines_used.add(hint.line)
+        } else if @claim_target(mark) {
+          decisions.push(Decision { target: mark.path, choice: :set(value) })
+        }
+      }
+      :fallback(name, _) | :recode(Recode { target: name, .. }) =>
+        @valued.push(resolve(model, @records.to, at, name, hint.line) else continue)
+      :pair(_) | :drop(_) | :absent(_, _) | :use_function(_) => {}
+    }
+  }
+
+  decisions
+}
+
+pub fn Marks.enter_source(edit self, model: Model, hints: [Hint], at: FieldPath) {
+  proved require @counts_fairly(model, hints)
+  claim if succeeds { @counts_fairly(model, hints) }
+
+  for hint in hints {
+    match hint.advice {
+      :drop(name) => {
+        @dropped.push(resolve(model, @records.from, at, name, hint.line) else continue)
+        @lines_used.add(hint.line)
+      }
+      :absent(name, absence) => {
+        mark = resolve(model, @records.from, at, name, hint.line) else continue
+        @nils.push(NilMark { mark, is_required: absence == :is_error })
+      }
+      :pair(_) | :skip(_) | :use_function(_) | :set(_, _) | :fallback(_, _) | :recode(_) => {}
+    }
+  }
+}
+
+// Takes in the hints about two groups that are paired, and returns the pairs that they make.
+pub fn Marks.enter_pair(
+  edit self,
+  model: Model,
+  hints: [Hint],
+  target: FieldPath,
+  source: FieldPath,
+) -> List<Decision> {
+  proved require @counts_fairly(model, hints)
+  claim if succeeds { @counts_fairly(model, hints) }
+  claim if succeeds {
+    every decision in result {
+      decision.choice is :paired(from, _)
+        and asks_for(model, hints, @records, decision.target.route, from.route)
+    }
+  }
+
+  var decisions = List<Decision>()
+  for hint in hints {
+    :pair(pair) = hint.advice else continue
+    if not names_group(model, @records.from, source.route, pair.source) { continue }
+    to = resolve(model, @records.to, target, pair.target, hint.line) else continue
+    from = resolve(model, @records.from, source, pair.source, hint.line) else continue
+    if not @claim_target(to) { continue }
+    if pair.via is some(name) {
+      function = user_functions.find(model, name, hint.line)
+      user_functions.check_fit(model, function, from.path.type_id(), to.path.type_id(), hint.line)
+      @vias[to.path.route] = function
+    }
+
+    decisions.push(Decision { target: to.path, choice: :paired(from.path, :hint) })
+    @paired_sources.push(from)
+  }
+
+  decisions
+}
+
+fn Marks.claim_target(edit self, mark: Mark) -> Bool {
+  @lines_used.add(mark.line)
+  if not lookup.is_first(@targets, mark) { return false }
+  @targets.push(mark)
+  true
+}
+
+pub fn Marks.has_target(self, path: FieldPath) -> Bool {
+  @targets.any(mark => mark.path.route == path.route)
+}
+
+pub fn Marks.has_source(self, path: FieldPath) -> Bool {
+  @drops(path) or @paired_sources.any(mark => mark.path.route == path.route)
+}
+
+pub fn Marks.drops(self, path: FieldPath) -> Bool {
+  @dropped.any(mark => mark.path.route == path.route)
+}
+
+pub fn Marks.has_via(self, target: FieldPath) -> Bool { @vias.has(target.route) }
+
+// All that's known of a conversion before the fields are paired.
+pub fn Marks.rules(self, target: FieldPath, source: FieldPath) -> Rules {
+  @context.rules(source.type_id(), @vias.get(target.route))
+}
+
+// Whether a `default` or a `recode` needs this group taken apart. Those have no say in which fields
+// are paired.
+pub fn Marks.gives_value_inside(self, group: FieldPath) -> Bool {
+  @valued.any(mark => group.encloses(mark.path))
+}
+
+// Whether a hint on an outer struct needs a match for the field that a `set` names.
+pub fn Marks.overrules_set(self, mark: Mark) -> Bool {
+  @valued.any(other => other.path.route == mark.path.route and other.depth < mark.depth)
+}
+
+// Whether a hint on an outer struct pairs, skips or sets this field.
+pub fn Marks.has_outer_hint(self, mark: Mark) -> Bool {
+  @targets.any(other => other.path.route == mark.path.route and other.depth < mark.depth)
+}
+
+pub fn Marks.reaches_into_target(self, group: FieldPath) -> Bool {
+  @targets.any(mark => group.encloses(mark.path))
+}
+
+// A `require` or a `zero` doesn't count, since it has no say in which fields are paired.
+pub fn Marks.reaches_into_source(self, group: FieldPath) -> Bool {
+  [@paired_sources, @dropped].any(named => named.any(mark => group.encloses(mark.path)))
+}
+
+// Whether a `require` or a `zero` needs a match's source taken apart.
+pub fn Marks.settles_nil_inside(self, model: Model, hints: [Hint], decision: Decision) -> Bool {
+  :paired(source, _) = decision.choice else return false
+  @nils.any(each => {
+    source.encloses(each.mark.path) and not @checks_whole(model, hints, decision, each)
+  })
+}
+
+// Whether this is a `require` for a field inside something that a match passes on whole.
+pub fn Marks.checks_whole(
+  self,
+  model: Model,
+  hints: [Hint],
+  decision: Decision,
+  nil: NilMark,
+) -> Bool {
+  nil.is_required
+    and decision.choice is :paired(source, _)
+    and source.encloses(nil.mark.path)
+    and pairing.passes_on_whole(model, hints, self, decision, nil.mark.path.route)
+}
+
+// Says why an unused hint does nothing here, if its function or field was at least found.
+pub fn Marks.why_unused(self, model: Model, hint: Hint) -> Text? {
+  match hint.advice {
+    :use_function(name) => {
+      function = @context.used[hint.line]
+      types = "{model.label(function.from)} to {model.label(function.to)}"
+      is_for_groups = routes.single_group_in(model, function.from) is not none
+      "{name} converts {types}, which suits no pair of matched fields"
+        + if is_for_groups { " (groups that a hint takes apart don't count)" } else { "" }
+    }
+    :absent(name, _) => {
+      type_id = (try @nils.first_where(each => each.mark.line == hint.line)).mark.path.type_id()
+      field = name.dotted()
+      if model.holds_pointer(type_id) {
+        "{field} has no match, and nor has any field inside it"
+      } else {
+        "{field} has type {model.label(type_id)}, which isn't a pointer or a list of pointers"
+      }
+    }
+    :fallback(name, _) | :recode(Recode { target: name, .. }) => if @valued.any(
+      mark => mark.line == hint.line
+    ) {
+      "{name.dotted()} has no match"
+    } else {
+      none
+    }
+    :pair(_) | :skip(_) | :drop(_) | :set(_, _) => none
+  }
+}
