@@ -338,6 +338,14 @@ pub fn find(
   }
 }
 
+// What would be done with each value, if being optional didn't count against the source. A hint can
+// always settle that, so it has no say in which fields are paired or which function suits them.
+pub fn step_for_values(model: Model, from: TypeId, to: TypeId, take rules: Rules) -> Conversion
+    fails Refusal {
+  rules.absence = :is_zero
+  find(model, from, to, rules).innermost()
+}
+
 // Whether `to` is a single value behind any pointers, which no function makes of the whole list.
 fn takes_item(model: Model, list: TypeId, to: TypeId, rules: Rules) -> Bool {
   claim result == any depth: Depth { wants_item(model, list, to, rules, depth.layers) }

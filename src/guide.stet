@@ -13,7 +13,7 @@ import ./pairing { Pairing }
 import ./paths { FieldPath }
 import ./rounds { Choice, Decision }
 import ./routes { Route }
-import ./user_functions { can_serve, suits }
+import ./user_functions { can_serve, suits, suits_required }
 import ./values { Literal }
 
 pub type Guide {
@@ -139,9 +139,15 @@ fn Guide.enter_uses(edit self, model: Model, hints: [Hint], decisions: [Decision
 
   types = @matched_types(decisions)
   for line, function in @context.used {
-    if types.any(((from, to, is_required)) => suits(model, function, from, to, is_required)) {
-      @lines_used.add(line)
-    }
+    is_used = types.any(((from, to, is_required)) => {
+      if is_required {
+        suits_required(model, function, from, to)
+      } else {
+        suits(model, function, from, to)
+      }
+    })
+
+    if is_used { @lines_used.add(line) }
   }
 }
 

@@ -115,9 +115,7 @@ fn first_against(
       if target_group.steps.is_empty() and source_group.steps.is_empty() { return none }
       from = source_group.steps.last()?.field.type_id else records.from
       to = target_group.steps.last()?.field.type_id else records.to
-      if not suits(model, marks.context.used[hint.line], from, to, is_required: false) {
-        return none
-      }
+      if not suits(model, marks.context.used[hint.line], from, to) { return none }
 
       inside.first_where(each => not each.is_by_hint)
     }
@@ -133,7 +131,7 @@ fn check_no_used_struct_is_split(model: Model, paired: Pairing) {
     if found == :hint { continue }
     for (from, to) in whole_types(paired.partners, decision.target, source) {
       for line, function in paired.marks.context.used {
-        if suits(model, function, from, to, is_required: false)
+        if suits(model, function, from, to)
             or model.is_or_points_to(from, function.from)
               and model.is_or_points_to(to, function.to) {
           fail passed_over(model, paired.marks, line, decision.target, source)

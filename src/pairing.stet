@@ -225,11 +225,13 @@ pub fn converted_records(model: Model, target: FieldPath, source: FieldPath) -> 
   }
 }
 
-// What's done with each value in a source. Being optional doesn't count against it, since a hint
-// can settle that.
 fn handling(model: Model, marks: Marks, target: FieldPath, source: FieldPath) -> Conversion {
-  rules = Rules { ..marks.rules(target, source), absence: :is_zero }
-  conversions.find(model, source.type_id(), target.type_id(), rules).innermost()
+  conversions.step_for_values(
+    model,
+    source.type_id(),
+    target.type_id(),
+    marks.rules(target, source),
+  )
 }
 
 // Only the groups that found no partner are searched for fields that have moved.

@@ -495,9 +495,9 @@ fn gap_for(
   source: FieldPath,
   refusal: Refusal,
 ) -> Gap {
-  var rules = Rules { ..guide.rules(target, source), absence: :is_zero }
+  var rules = guide.rules(target, source)
   if refusal == :unnameable { rules.is_opened = false }
-  how = conversions.find(model, source.type_id(), target.type_id(), rules) catch _ {
+  how = conversions.step_for_values(model, source.type_id(), target.type_id(), rules) catch _ {
     return :refused(source, refusal)
   }
 

@@ -367,9 +367,11 @@ fn follow_a_lead(model: Model, how: Comparison, index: Index, path: FieldPath) -
   found
 }
 
-// Being optional doesn't count against a source, since a hint can settle that.
 fn converts(model: Model, functions: [Function], source: FieldPath, target: FieldPath) -> Bool {
-  rules = Rules { absence: :is_zero, functions: copy functions }
-  _ = conversions.find(model, source.type_id(), target.type_id(), rules) catch _ { return false }
+  rules = Rules { functions: copy functions }
+  _ = conversions.step_for_values(model, source.type_id(), target.type_id(), rules) catch _ {
+    return false
+  }
+
   true
 }

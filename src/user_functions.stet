@@ -52,23 +52,28 @@ pub spec fn can_serve(model: Model, function: Function, from: TypeId, to: TypeId
   }
 }
 
-// A function may be for the fields' own types, or for what they point to or list. Being optional
-// doesn't count against a source, since a hint can settle that.
-pub fn suits(
-  model: Model,
-  function: Function,
-  from: TypeId,
-  to: TypeId,
-  is_required: Bool,
-) -> Bool {
+// A function may be for the fields' own types, or for what they point to or list.
+pub fn suits(model: Model, function: Function, from: TypeId, to: TypeId) -> Bool {
   claim if result { can_serve(model, function, from, to) }
 
-  rules = Rules { absence: if is_required { :is_error } else { :is_zero }, functions: [function] }
+  step = conversions.step_for_values(model, from, to, Rules { functions: [function] }) catch _ {
+    return false
+  }
+
+  step == :call(function)
+}
+
+// The same, for a source that's required. Its pointers are always followed, so a `func(int) *int`
+// suits two fields of type `*int`, which would otherwise be assigned.
+pub fn suits_required(model: Model, function: Function, from: TypeId, to: TypeId) -> Bool {
+  claim if result { can_serve(model, function, from, to) }
+
+  rules = Rules { absence: :is_error, functions: [function] }
   (conversions.find(model, from, to, rules).innermost() == :call(function)) catch _ { false }
 }
 
 pub fn check_fit(model: Model, function: Function, from: TypeId, to: TypeId, line: Int) {
-  if not suits(model, function, from, to, is_required: false) {
+  if not suits(model, function, from, to) {
     fail HintError {
       line,
       message: "{function.name} doesn't convert {model.label(from)} to {model.label(to)}",
