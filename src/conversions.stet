@@ -1,4 +1,5 @@
 // Decides how a value of one type becomes a value of another, or why it mustn't.
+import ./codes { Change }
 import ./model { Constant, Depth, Function, Model, Shape, TypeId, has_pointer_at }
 import ./numbers { RangeCheck }
 
@@ -70,14 +71,28 @@ pub data Rules {
   is_opened: Bool = false,
 }
 
-pub table Refusal | explanation: Str {
-  loses_precision | "some values would be rounded"
-  loses_absence   | "a missing value would look like a zero"
-  loses_items     | "some items could be left out"
-  invents_items   | "the list would be padded with zeros"
-  splits_list     | "either the whole list or each item could become an inner list"
-  unnameable      | "the output package can't name the type"
-  unrelated       | "no conversion between these types is known to be safe"
+// Why two fields that match aren't converted.
+pub type Refusal =
+  | loses_precision
+  | loses_absence
+  | loses_items
+  | invents_items
+  | splits_list
+  | unnameable
+  | unrelated
+  | renumbered(Change)  // The types convert, so only refusals.stet finds this one.
+
+pub fn Refusal.explanation(self) -> Text {
+  match self {
+    :loses_precision => "some values would be rounded"
+    :loses_absence => "a missing value would look like a zero"
+    :loses_items => "some items could be left out"
+    :invents_items => "the list would be padded with zeros"
+    :splits_list => "either the whole list or each item could become an inner list"
+    :unnameable => "the output package can't name the type"
+    :unrelated => "no conversion between these types is known to be safe"
+    :renumbered(change) => "{change.name} was {change.before} and is now {change.after}"
+  }
 }
 
 // Whether a type has a nil, which can stand for a missing value.

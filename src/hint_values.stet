@@ -45,7 +45,7 @@ pub fn table_for(model: Model, recode: Recode, mark: Mark, source: FieldPath) ->
       fail HintError {
         line: mark.line,
         message: "else keep can't carry {model.label(from)} over to {model.label(to)}: "
-          + refusal.explanation,
+          + refusal.explanation(),
       }
     }
   }

@@ -1,5 +1,5 @@
 // Settles what becomes of every field. The code and the report are both written from this plan.
-import ./codes { Change, Held }
+import ./codes { Held }
 import ./context { Context }
 import ./conversions { Conversion, Refusal, Row, Rules }
 import ./evidence { Evidence }
@@ -10,6 +10,7 @@ import ./marks { Marks }
 import ./model { Constant, Model, RecordPair, TypeId, has_record_at }
 import ./pairing { Pairing }
 import ./paths { FieldPath }
+import ./refusals { keeps_absence, must_fill }
 import ./rounds { Choice, Decision }
 import ./routes { Route }
 import ./screens { Screens }
@@ -23,7 +24,6 @@ pub type Gap =
   | skipped  // by a hint
   | too_close(List<FieldPath>)
   | refused(FieldPath, Refusal)
-  | renumbered(FieldPath, Change)  // also refused, though the types convert
 
 pub type Outcome = filled(Fill) | set(Constant) | unfilled(Gap)
 pub data Entry { target: FieldPath, outcome: Outcome }
@@ -269,50 +269,6 @@ spec fn stands_alone(
   }
 }
 
-// Whether nothing in the target group is paired with a field outside the source group.
-spec fn is_only_filled_from(target: [Size], source: [Size], paired: Pairing) -> Bool {
-  every other in paired.decisions {
-    if other.choice is :paired(from, _) and routes.is_inside(other.target.route, target) {
-      routes.is_inside(from.route, source)
-    }
-  }
-}
-
-// Whether the target, or a group around it, stays nil whenever a group around the source is nil,
-// unless it has a default.
-spec fn keeps_absence(
-  model: Model,
-  source: FieldPath,
-  target: FieldPath,
-  paired: Pairing,
-  guide: Guide,
-) -> Bool {
-  guide.defaults.has(target.route) or every size in 1..source.steps.size {
-    if guide.could_lack(model, source, size) {
-      model.shape(target.type_id()) is :pointer(_) | :slice(_)
-        or any around in 1..target.steps.size {
-          paths.is_optional_group(model, target, around)
-            and is_only_filled_from(target.route[..around], source.route[..size], paired)
-        }
-    }
-  }
-}
-
-spec fn must_fill(
-  model: Model,
-  held: Held,
-  source: FieldPath,
-  target: FieldPath,
-  paired: Pairing,
-  guide: Guide,
-) -> Bool {
-  opaque
-  rules = guide.rules(target, source)
-  conversions.must_convert(model, source.type_id(), target.type_id(), rules, is_item: false)
-    and keeps_absence(model, source, target, paired, guide)
-    and codes.first_change(model, held, source.type_id(), target.type_id()) is none
-}
-
 fn plan_converter(
   model: Model,
   held: Held,
@@ -466,75 +422,11 @@ fn outcome_for(
     some(:set(value)) => :set(value)
     some(:too_close(rivals)) => :unfilled(:too_close(rivals))
     some(:paired(source, evidence)) => {
-      conversion = conversions.find(
-        model,
-        source.type_id(),
-        target.type_id(),
-        guide.rules(target, source),
-      ) catch refusal {
-        return :unfilled(gap_for(model, held, guide, target, source, refusal))
-      }
-
-      if renumbering(model, held, target, source, conversion) is some(gap) { return :unfilled(gap) }
-      if hides_absence(model, source, target, paired, guide) {
-        return :unfilled(:refused(source, :loses_absence))
+      conversion = refusals.convert(model, held, source, target, paired, guide) catch refusal {
+        return :unfilled(:refused(source, refusal))
       }
 
       :filled(Fill { source, evidence, conversion, fallback: guide.defaults.get(target.route) })
     }
   }
-}
-
-// A renumbered code is the better reason, if the only other one is being optional, or that a shared
-// struct is opened in a place that the output package can't name.
-fn gap_for(
-  model: Model,
-  held: Held,
-  guide: Guide,
-  target: FieldPath,
-  source: FieldPath,
-  refusal: Refusal,
-) -> Gap {
-  var rules = guide.rules(target, source)
-  if refusal == :unnameable { rules.is_opened = false }
-  how = conversions.step_for_values(model, source.type_id(), target.type_id(), rules) catch _ {
-    return :refused(source, refusal)
-  }
-
-  renumbering(model, held, target, source, how) else :refused(source, refusal)
-}
-
-fn renumbering(
-  model: Model,
-  held: Held,
-  target: FieldPath,
-  source: FieldPath,
-  how: Conversion,
-) -> Gap? {
-  if not how.is_by_value() { return none }
-  :renumbered(source, try codes.first_change(model, held, source.type_id(), target.type_id()))
-}
-
-// Whether the source's group may be missing with nothing in the target to show it. The target shows
-// it by its default, by being nil, or by being in an optional group that only that source group
-// fills.
-fn hides_absence(
-  model: Model,
-  source: FieldPath,
-  target: FieldPath,
-  paired: Pairing,
-  guide: Guide,
-) -> Bool {
-  claim result == not keeps_absence(model, source, target, paired, guide)
-
-  if guide.defaults.has(target.route) { return false }
-  around = source.optional_groups(model)
-  source_group = around.last_where(group => guide.is_unsettled(model, group)) else return false
-  if conversions.can_be_absent(model.shape(target.type_id())) { return false }
-  target_group = target.optional_groups(model).pop() else return true
-  paired.decisions.any(other => {
-    other.choice is :paired(other_source, _)
-      and target_group.encloses(other.target)
-      and not source_group.encloses(other_source)
-  })
 }

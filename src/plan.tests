@@ -7,9 +7,8 @@ fn summary(entry: Entry) -> Text {
   entry.target.dotted() + match entry.outcome {
     :filled(fill) => "={fill.source.dotted()}"
     :set(value) => "={value.written}"
-    :unfilled(:refused(_, refusal)) => ":{refusal.name}"
+    :unfilled(:refused(_, refusal)) => ":{refusal}"
     :unfilled(:too_close(_)) => ":too_close"
-    :unfilled(:renumbered(_, _)) => ":renumbered"
     :unfilled(gap) => ":{gap}"
   }
 }

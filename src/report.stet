@@ -6,7 +6,7 @@ import ./plan { Converter, Entry, Gap }
 
 // Whether the tool found a match that it wouldn't act on, which a hint has to settle.
 pub fn needs_a_hint(entry: Entry) -> Bool {
-  entry.outcome is :unfilled(:too_close(_) | :refused(_, _) | :renumbered(_, _))
+  entry.outcome is :unfilled(:too_close(_) | :refused(_, _))
 }
 
 pub fn write(model: Model, converters: [Converter]) -> Text {
@@ -72,15 +72,11 @@ fn explain(model: Model, converter: Converter, target: FieldPath, gap: Gap) -> T
     :hidden => hidden
     :skipped => hinted
     :too_close(sources) => "too close to call: {explain_tie(model, converter, target, sources)}"
-    :refused(source, refusal) => "{refused(model, from, target, source)}: {refusal.explanation}"
-    :renumbered(source, change) => refused(model, from, target, source)
-      + ": {change.name} was {change.before} and is now {change.after}"
+    :refused(source, refusal) => {
+      types = "{model.label(source.type_id())} to {model.label(target.type_id())}"
+      "refused {from}.{source.dotted()}, {types}: {refusal.explanation()}"
+    }
   }
-}
-
-fn refused(model: Model, from: Str, target: FieldPath, source: FieldPath) -> Text {
-  types = "{model.label(source.type_id())} to {model.label(target.type_id())}"
-  "refused {from}.{source.dotted()}, {types}"
 }
 
 fn explain_tie(
@@ -107,7 +103,7 @@ fn totals(converters: [Converter]) -> Text {
   outcomes = converters.flat_map(converter => converter.entries.map(entry => entry.outcome))
   filled = outcomes.count(outcome => outcome is :filled(_) | :set(_))
   too_close = outcomes.count(outcome => outcome is :unfilled(:too_close(_)))
-  refused = outcomes.count(outcome => outcome is :unfilled(:refused(_, _) | :renumbered(_, _)))
+  refused = outcomes.count(outcome => outcome is :unfilled(:refused(_, _)))
   dropped = converters.sum(converter => converter.dropped.size)
   noun = if converters.size == 1 { "converter" } else { "converters" }
   "{converters.size} {noun}: {filled} filled, {outcomes.size - filled} unfilled "
