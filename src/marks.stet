@@ -202,33 +202,3 @@ pub fn Marks.checks_whole(
     and source.encloses(nil.mark.path)
     and pairing.passes_on_whole(model, hints, self, decision, nil.mark.path.route)
 }
-
-// Says why an unused hint does nothing here, if its function or field was at least found.
-pub fn Marks.why_unused(self, model: Model, hint: Hint) -> Text? {
-  match hint.advice {
-    :use_function(name) => {
-      function = @context.used[hint.line]
-      types = "{model.label(function.from)} to {model.label(function.to)}"
-      is_for_groups = routes.single_group_in(model, function.from) is not none
-      "{name} converts {types}, which suits no pair of matched fields"
-        + if is_for_groups { " (groups that a hint takes apart don't count)" } else { "" }
-    }
-    :absent(name, _) => {
-      type_id = (try @nils.first_where(each => each.mark.line == hint.line)).mark.path.type_id()
-      field = name.dotted()
-      if model.holds_pointer(type_id) {
-        "{field} has no match, and nor has any field inside it"
-      } else {
-        "{field} has type {model.label(type_id)}, which isn't a pointer or a list of pointers"
-      }
-    }
-    :fallback(name, _) | :recode(Recode { target: name, .. }) => if @valued.any(
-      mark => mark.line == hint.line
-    ) {
-      "{name.dotted()} has no match"
-    } else {
-      none
-    }
-    :pair(_) | :skip(_) | :drop(_) | :set(_, _) => none
-  }
-}

@@ -6,6 +6,7 @@ import ./evidence { Evidence }
 import ./groups { Made }
 import ./guide { Guide }
 import ./hints { Hint, HintError }
+import ./idle_hints
 import ./marks { Marks }
 import ./model { Constant, Model, RecordPair, TypeId, has_record_at }
 import ./pairing { Pairing }
@@ -47,10 +48,6 @@ pub type Converter {
   paired: ProofOnly<Pairing>,  // what the entries were made from
 }
 
-fn Converter.has_used(self, hint: Hint) -> Bool {
-  @marks.lines_used.has(hint.line) or @guide.lines_used.has(hint.line)
-}
-
 pub data Plan { converters: List<Converter>, screens: Screens, zeroed: List<RecordPair> }
 
 // Whether an entry leaves the fields inside it to the converter for `nested`.
@@ -63,6 +60,12 @@ spec fn leaves_to(model: Model, entry: Entry, nested: RecordPair) -> Bool {
     and any depth: Size {
       has_record_at(model, entry.target.type_id(), depth, nested.to)
     }
+}
+
+// Whether each line that a converter counts as used has a hint that applies to it.
+spec fn counts_fairly(model: Model, hints: [Hint], converter: Converter) -> Bool {
+  converter.marks.counts_fairly(model, hints)
+    and converter.guide.counts_fairly(model, hints, converter.paired.decisions)
 }
 
 // Whether each field is filled from a source that a hint names, or that won a round with no tie.
@@ -105,7 +108,6 @@ spec fn has_hinted_values(model: Model, hints: [Hint], top: TypeId, entry: Entry
   }
 }
 
-// Plans a converter for each of `roots`, and then for each pair of structs that those need.
 pub fn plan(model: Model, hints: [Hint], roots: [RecordPair]) -> Plan {
   proved require hints.all_distinct(hint => hint.line)
 
@@ -153,6 +155,43 @@ pub fn plan(model: Model, hints: [Hint], roots: [RecordPair]) -> Plan {
     result.converters.all_distinct(converter => converter.records)
   }
 
+  converters = plan_converters(model, hints, roots)
+  checked = screens.plan(model, hints, types_passed_on(converters))
+  zeroed = zeros.find(model, converters)
+  idle_hints.check(model, hints, converters, checked, zeroed.all)
+  Plan { converters, screens: checked, zeroed: zeroed.with_values }
+}
+
+// Plans a converter for each of `roots`, and then for each pair of structs that those need.
+fn plan_converters(model: Model, hints: [Hint], roots: [RecordPair]) -> List<Converter> {
+  claim if succeeds {
+    every converter in result { counts_fairly(model, hints, converter) }
+  }
+
+  claim if succeeds {
+    every converter in result { guesses_nothing(model, hints, converter) }
+  }
+
+  claim if succeeds {
+    every converter in result { invents_no_value(model, hints, converter) }
+  }
+
+  claim if succeeds {
+    every root in roots { result.any(converter => converter.records == root) }
+  }
+
+  claim if succeeds {
+    every converter in result {
+      every entry in converter.entries {
+        every nested: RecordPair {
+          if leaves_to(model, entry, nested) { result.any(other => other.records == nested) }
+        }
+      }
+    }
+  }
+
+  claim if succeeds { result.all_distinct(converter => converter.records) }
+
   held = codes.find_held(model)
   context = Frozen.of(Context(model, hints, held))
   var wanted = List<RecordPair>(), converters = List<Converter>()
@@ -160,11 +199,7 @@ pub fn plan(model: Model, hints: [Hint], roots: [RecordPair]) -> Plan {
   while converters.size < wanted.size {
     invariant converters.size <= wanted.size
     invariant wanted.all_distinct(records => records)
-    invariant every converter in converters {
-      converter.marks.counts_fairly(model, hints)
-        and converter.guide.counts_fairly(model, hints, converter.paired.decisions)
-    }
-
+    invariant every converter in converters { counts_fairly(model, hints, converter) }
     invariant every converter in converters { guesses_nothing(model, hints, converter) }
     invariant every converter in converters { invents_no_value(model, hints, converter) }
     invariant every root in roots { wanted.has(root) }
@@ -196,45 +231,7 @@ pub fn plan(model: Model, hints: [Hint], roots: [RecordPair]) -> Plan {
     converters.push(converter)
   }
 
-  checked = screens.plan(model, hints, types_passed_on(converters))
-
-  // A hint that does nothing is probably misspelled, or left over from an earlier revision.
-  for at, hint in hints {
-    invariant every done in hints[..at] {
-      checked.required_by.has(done.line) or converters.any(converter => converter.has_used(done))
-    }
-
-    if checked.required_by.has(hint.line) { continue }
-    if not converters.any(converter => converter.has_used(hint)) {
-      reasons = converters.filter_map(converter => converter.marks.why_unused(model, hint))
-      fail HintError {
-        line: hint.line,
-        message: reasons.first() else "this hint doesn't apply to anything that's converted",
-      }
-    }
-  }
-
-  zeroed = zeros.find(model, converters)
-  check_defaults(hints, converters, zeroed.all)
-  Plan { converters, screens: checked, zeroed: zeroed.with_values }
-}
-
-// Every source of a struct that's zeroed could be missing.
-fn check_defaults(hints: [Hint], converters: [Converter], zeroed: Set<RecordPair>) {
-  for hint in hints {
-    :fallback(name, _) = hint.advice else continue
-    is_needed = converters.any(converter => {
-      converter.guide.default_needs.get(hint.line) is some(could_be_missing)
-        and (could_be_missing or zeroed.has(converter.records))
-    })
-
-    if not is_needed {
-      fail HintError {
-        line: hint.line,
-        message: "{name.dotted()} has no match whose source could be missing",
-      }
-    }
-  }
+  converters
 }
 
 fn types_passed_on(converters: [Converter]) -> List<TypeId> {
