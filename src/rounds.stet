@@ -3,7 +3,8 @@ part rounds_terms
 
 import ./contest { Match, Verdict }
 import ./conversions { Rules }
-import ./evidence { Clue, Comparison, Evidence, could_match, is_clue, leads_to }
+import ./evidence { Comparison, Evidence, could_match }
+import ./index
 import ./model { Constant, Function, Model }
 import ./paths { FieldPath }
 
@@ -217,7 +218,7 @@ fn find_candidates(
     }
   }
 
-  likely_sources = find_likely(model, fields, how)
+  likely_sources = index.find_likely(model, fields, how)
   var candidates = List<Candidate>()
   for target_at, target in fields.targets {
     invariant every candidate in candidates { is_real(lineup, candidate) }
@@ -254,117 +255,6 @@ fn find_candidates(
   }
 
   candidates
-}
-
-// For each target, the sources that are worth comparing with it.
-fn find_likely(model: Model, fields: Fields, how: Comparison) -> List<Set<Size>> {
-  claim result.size == fields.targets.size
-  claim every target_at, target in fields.targets {
-    every source_at, source in fields.sources {
-      if could_match(model, how, target, source) { result[target_at].has(source_at) }
-    }
-  }
-
-  by_clue = index_by_clue(model, how, fields.sources)
-  var likely = fields.targets.map(target => follow_a_lead(model, how, by_clue, target))
-  if how is :side_by_side { return likely }
-
-  // A source that's in fewer groups than its target is found from the other end.
-  targets_by_clue = index_by_clue(model, how, fields.targets)
-  for source_at, source in fields.sources {
-    invariant likely.size == fields.targets.size
-    invariant every target_at, target in fields.targets {
-      every at, each in fields.sources {
-        if leads_to(model, how, target, each)
-            or at < source_at and leads_to(model, how, each, target) {
-          likely[target_at].has(at)
-        }
-      }
-    }
-
-    spec before = likely
-    found = follow_a_lead(model, how, targets_by_clue, source).keys()
-    for count, target_at in found {
-      invariant likely.size == before.size
-      invariant every at, sources in before {
-        every each in sources { likely[at].has(each) }
-      }
-
-      invariant every done in found[..count] { done < likely.size and likely[done].has(source_at) }
-
-      likely[target_at].add(source_at)
-    }
-  }
-
-  likely
-}
-
-// For each clue, the positions of the fields that have it.
-type Index = Map<Clue, List<Size>>
-
-spec fn is_filed(index: Index, clue: Clue, at: Int) -> Bool {
-  index.get(clue) is some(sharing) and sharing.any(each => each == at)
-}
-
-spec fn is_indexed(model: Model, how: Comparison, index: Index, field: FieldPath, at: Int) -> Bool {
-  every clue: Clue {
-    if is_clue(model, how, field, clue) { is_filed(index, clue, at) }
-  }
-}
-
-fn index_by_clue(model: Model, how: Comparison, fields: [FieldPath]) -> Index {
-  claim every at, field in fields { is_indexed(model, how, result, field, at) }
-
-  var index = Map<Clue, List<Size>>()
-  for at, field in fields {
-    invariant every done in 0..at {
-      every clue: Clue {
-        if is_clue(model, how, fields[done], clue) { is_filed(index, clue, done) }
-      }
-    }
-
-    clues = evidence.clues(model, how, field)
-    for count, clue in clues {
-      invariant every done in 0..at {
-        every other: Clue {
-          if is_clue(model, how, fields[done], other) { is_filed(index, other, done) }
-        }
-      }
-
-      invariant every other in clues[..count] { is_filed(index, other, at) }
-
-      index.get_or_insert(clue, []).push(at)
-    }
-  }
-
-  index
-}
-
-// Finds the fields that this one may lead to, by the lead that brings up the fewest.
-fn follow_a_lead(model: Model, how: Comparison, index: Index, path: FieldPath) -> Set<Size> {
-  claim every other: FieldPath {
-    every at: Size {
-      if leads_to(model, how, path, other) and is_indexed(model, how, index, other, at) {
-        result.has(at)
-      }
-    }
-  }
-
-  leads = evidence.leads(model, how, path)
-  clues = leads.min_by(lead => lead.sum(clue => index.get(clue)?.size else 0))
-    else panic("every field has a lead")
-  var found = Set<Size>()
-  for count, clue in clues {
-    invariant every done in clues[..count] {
-      every at: Size {
-        if is_filed(index, done, at) { found.has(at) }
-      }
-    }
-
-    if index.get(clue) is some(sharing) { found.extend(sharing) }
-  }
-
-  found
 }
 
 fn converts(model: Model, functions: [Function], source: FieldPath, target: FieldPath) -> Bool {
