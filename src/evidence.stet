@@ -41,17 +41,28 @@ table strength(is_same_name: Bool, is_similar_name: Bool, shares_tag: Bool) -> E
   false | false | false => none
 }
 
+// What two fields have to share, to match by type. A struct with no name matches only itself. The
+// place that it's called after won't do, since which is found first depends on the fields' order.
+pub type RecordKey = named(Text) | unnamed(TypeId)
+
 // Only a struct counts. A number or a text says too little about a field's meaning. A struct with
-// no name goes by a named list or pointer around it, or else matches only itself. The place that
-// it's called after won't do, since which place is found first depends on the order of the fields.
-pub fn record_name(model: Model, id: TypeId) -> Text? {
+// no name goes by a named list or pointer around it, if there is one.
+pub fn record_key(model: Model, id: TypeId) -> RecordKey? {
   described = model.types[id]
   if described.shape is :record(_) {
-    return if described.spelling.starts_with("struct\{") { "#{id}" } else { described.name }
+    return if described.spelling.starts_with("struct\{") {
+      :unnamed(id)
+    } else {
+      :named(described.name)
+    }
   }
 
-  inner = try record_name(model, try model.item_of(id))
-  if inner.starts_with("#") and not described.name.is_empty() { described.name } else { inner }
+  inner = try record_key(model, try model.item_of(id))
+  if inner is :unnamed(_) and not described.name.is_empty() {
+    :named(described.name)
+  } else {
+    inner
+  }
 }
 
 // For each target group that a `pair` fills and that's taken apart, its source.
@@ -92,8 +103,8 @@ fn side_by_side(model: Model, target: FieldPath, source: FieldPath) -> Evidence?
   claim if result is not none { brings_up(model, :side_by_side, target, source) }
 
   if by_name_or_tag(target.last(), source.last()) is some(found) { return found }
-  name = try record_name(model, target.type_id())
-  if record_name(model, source.type_id()) == name { :record_type } else { none }
+  key = try record_key(model, target.type_id())
+  if record_key(model, source.type_id()) == key { :record_type } else { none }
 }
 
 // Compares fields that may be nested to different depths. Groups may have been added or removed,

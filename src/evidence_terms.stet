@@ -46,8 +46,8 @@ spec fn brings_up_across(path: FieldPath, other: FieldPath) -> Bool {
 pub spec fn brings_up(model: Model, how: Comparison, path: FieldPath, other: FieldPath) -> Bool {
   if how is :across_groups(_) { return brings_up_across(path, other) }
   (any name: Text { is_name_of(path, name) and is_name_of(other, name) })
-    or record_name(model, paths.type_of(path)) is some(name)
-      and record_name(model, paths.type_of(other)) == name
+    or record_key(model, paths.type_of(path)) is some(key)
+      and record_key(model, paths.type_of(other)) == key
 }
 
 // Two fields have no evidence between them unless this holds, so others needn't be compared.

@@ -2,24 +2,28 @@
 // This is only for speed. It may offer too many pairs, but it's proved never to leave out one that
 // evidence.stet would match.
 import ./evidence {
-  Comparison, brings_up, could_match, has_key, is_joined_name, is_name_of, joined_names,
-  named_groups, record_name,
+  Comparison, RecordKey, brings_up, could_match, has_key, is_joined_name, is_name_of, joined_names,
+  named_groups, record_key,
 }
 import ./model { Model }
 import ./paths { FieldPath, Step }
 import ./rounds { Fields }
 
-// What a field is indexed by: a name, and perhaps the name of a group around it.
-data Clue { name: Text, group: Text? = none }
+// What a field is indexed by.
+type Clue =
+  | bare(Text)  // a name of its own, or a joined one
+  | in_group(group: Text, name: Text)
+  | record(RecordKey)
 
 spec fn is_clue(model: Model, how: Comparison, path: FieldPath, clue: Clue) -> Bool {
-  key = clue.group
-    else return is_name_of(path, clue.name)
-      or how is :side_by_side and record_name(model, paths.type_of(path)) == clue.name
-  how is :across_groups(_)
-    and path.steps.last() is some(step)
-    and has_key(step, clue.name)
-    and named_groups(path).any(group => has_key(group, key))
+  match clue {
+    :bare(name) => is_name_of(path, name)
+    :in_group(key, name) => how is :across_groups(_)
+      and path.steps.last() is some(step)
+      and has_key(step, name)
+      and named_groups(path).any(group => has_key(group, key))
+    :record(key) => how is :side_by_side and record_key(model, paths.type_of(path)) == key
+  }
 }
 
 // For each target, the sources that are worth comparing with it.
@@ -138,14 +142,13 @@ fn clues_of(model: Model, how: Comparison, path: FieldPath) -> List<Clue> {
     if is_clue(model, how, path, clue) { result.has(clue) }
   }
 
-  var names = keys_of(path.last()) + joined_names(path)
+  var clues = bare_clues(keys_of(path.last()) + joined_names(path))
   if how is :across_groups(_) {
-    return bare_clues(names)
-      + named_groups(path).flat_map(group => clues_in_group(group, path.last()))
+    return clues + named_groups(path).flat_map(group => clues_in_group(group, path.last()))
   }
 
-  if record_name(model, path.type_id()) is some(name) { names.push(name) }
-  bare_clues(names)
+  if record_key(model, path.type_id()) is some(key) { clues.push(:record(key)) }
+  clues
 }
 
 // Each lead is a list of clues. Any field that this one brings up has a clue from each, so it's
@@ -166,14 +169,12 @@ fn leads_from(model: Model, how: Comparison, path: FieldPath) -> List<List<Clue>
 
 fn lead_through(group: Step, path: FieldPath) -> List<Clue> {
   claim every name: Text {
-    if is_joined_name(path, name) { result.has(Clue { name }) }
+    if is_joined_name(path, name) { result.has(Clue.bare(name)) }
   }
 
   claim every key: Text {
     every name: Text {
-      if has_key(group, key) and has_key(path.last(), name) {
-        result.has(Clue { name, group: key })
-      }
+      if has_key(group, key) and has_key(path.last(), name) { result.has(Clue.in_group(key, name)) }
     }
   }
 
@@ -189,17 +190,17 @@ fn keys_of(step: Step) -> List<Text> {
 }
 
 fn bare_clues(names: [Text]) -> List<Clue> {
-  claim every name in names { result.has(Clue { name }) }
+  claim every name in names { result.has(Clue.bare(name)) }
 
-  names.map(name => Clue { name })
+  names.map(name => Clue.bare(name))
 }
 
 fn clues_in_group(group: Step, field: Step) -> List<Clue> {
   claim every key: Text {
     every name: Text {
-      if has_key(group, key) and has_key(field, name) { result.has(Clue { name, group: key }) }
+      if has_key(group, key) and has_key(field, name) { result.has(Clue.in_group(key, name)) }
     }
   }
 
-  keys_of(group).flat_map(key => keys_of(field).map(name => Clue { name, group: key }))
+  keys_of(group).flat_map(key => keys_of(field).map(name => Clue.in_group(key, name)))
 }

@@ -344,10 +344,10 @@ fn Pairing.open_source(
 // that was removed could be taken for a delivery address that was added.
 fn doubt_common_type(model: Model, records: RecordPair, decision: Decision) -> Decision {
   :paired(source, :record_type) = decision.choice else return decision
-  name = evidence.record_name(model, source.type_id())
+  key = evidence.record_key(model, source.type_id())
   is_common = [records.from, records.to].any(record => {
     fields = routes.fields_of(model, record)
-    fields.count(field => evidence.record_name(model, field.type_id) == name) > 1
+    fields.count(field => evidence.record_key(model, field.type_id) == key) > 1
   })
 
   if is_common { Decision { ..decision, choice: :too_close([source]) } } else { decision }
