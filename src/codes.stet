@@ -1,7 +1,7 @@
 // Finds the codes that a revision has renumbered, which would change their meaning if they were
 // carried over by value.
 import graph
-import ./holders { Holders }
+import ./holders { has_content }
 import ./model { Depth, Model, TypeId, has_core_at }
 
 pub data Change { name: Text, before: Text, after: Text }
@@ -15,18 +15,6 @@ pub spec fn is_changed(model: Model, from: TypeId, to: TypeId, name: Text) -> Bo
     and new_codes.get(name) is some(after)
     and before != after
     and [from, to].any(id => model.types.get(id) is some(described) and described.name != "")
-}
-
-// Whether `outer` has `inner` as its item or as a field, even one that can't be reached.
-spec fn has_content(model: Model, outer: TypeId, inner: TypeId) -> Bool {
-  opaque
-  described = model.types.get(outer) else return false
-  match described.shape {
-    :pointer(item) | :slice(item) => item == inner
-    :array(array) => array.item == inner
-    :record(fields) => fields.any(field => field.type_id == inner)
-    else => described.sealed.has(inner)
-  }
 }
 
 // Whether going `depth` levels into a type finds one whose codes differ between the families.
@@ -89,7 +77,7 @@ pub fn first_change(model: Model, held: Held, from: TypeId, to: TypeId) -> Chang
 pub fn find_held(model: Model) -> Held {
   claim misses_none(model, result)
 
-  around = find_holders(model)
+  around = holders.find(model, :contents)
   changed = changed_types(model)
   var held = Map<TypeId, Change>()
   for at, (id, change) in changed {
@@ -150,24 +138,6 @@ fn changed_types(model: Model) -> List<(TypeId, Change)> {
   model.from_codes.keys()
     .filter_map(id => (id, try changes(model, id, id).min_by(change => change.name[..])))
     .sorted_by(((_, change)) => change.name[..])
-}
-
-fn find_holders(model: Model) -> Holders {
-  claim every outer: TypeId {
-    every inner: TypeId {
-      if has_content(model, outer, inner) { holders.is_filed(result, outer, inner) }
-    }
-  }
-
-  holders.find(List.filled_by(model.types.size, id => contents_of(model, id)))
-}
-
-fn contents_of(model: Model, id: TypeId) -> List<TypeId> {
-  claim every inner: TypeId { result.has(inner) == has_content(model, id, inner) }
-
-  if model.item_of(id) is some(item) { return [item] }
-  :record(fields) = model.shape(id) else return model.types[id].sealed
-  fields.map(field => field.type_id)
 }
 
 fn changes(model: Model, from: TypeId, to: TypeId) -> List<Change> {

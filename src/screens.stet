@@ -3,10 +3,10 @@
 // fields.
 import graph
 import ./hints { Hint, HintError }
+import ./holders
 import ./lookup
 import ./model { Model, TypeId, has_pointer }
 import ./paths { FieldPath }
-import ./sharing
 
 pub data Check {
   path: FieldPath,
@@ -22,7 +22,7 @@ pub data Screens {
 pub spec fn applies(model: Model, hint: Hint, tops: [TypeId]) -> Bool {
   opaque
   hint.advice is :absent(name, :is_error) and any record: TypeId {
-    sharing.lies_in(model, tops, record) and any path: FieldPath {
+    holders.lies_in(model, tops, record) and any path: FieldPath {
       lookup.names(model, record, name, path.route)
         and paths.is_real(model, record, path)
         and has_pointer(model, paths.type_of(path))
@@ -44,7 +44,7 @@ pub spec fn counts_fairly(
 pub fn plan(model: Model, hints: [Hint], passed_on: [TypeId]) -> Screens {
   claim if succeeds { counts_fairly(model, hints, passed_on, result.required_by) }
 
-  inside = sharing.with_parts(model, passed_on)
+  inside = holders.with_parts(model, passed_on)
   var screens = Screens {}
   for hint in hints {
     invariant counts_fairly(model, hints, passed_on, screens.required_by)
@@ -61,7 +61,7 @@ pub fn plan(model: Model, hints: [Hint], passed_on: [TypeId]) -> Screens {
     }
   }
 
-  screened = sharing.with_holders(model, screens.checks.keys()).intersection(inside)
+  screened = holders.with_holders(model, screens.checks.keys()).intersection(inside)
   for record in screened {
     if model.shape(record) is not :record(_) { continue }
     edit checks = screens.checks.get_or_insert(record, [])
