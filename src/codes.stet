@@ -55,34 +55,34 @@ pub spec fn is_renumbered(model: Model, from: TypeId, to: TypeId) -> Bool {
 }
 
 // For each type that holds a renumbered code at any depth, the first such code by name.
-pub type Held = Map<TypeId, Change>
+pub type ChangesInside = Map<TypeId, Change>
 
-pub spec fn misses_none(model: Model, held: Held) -> Bool {
+pub spec fn misses_none(model: Model, inside: ChangesInside) -> Bool {
   opaque
   every id: TypeId {
-    if holds_change(model, id) { held.has(id) }
+    if holds_change(model, id) { inside.has(id) }
   }
 }
 
-pub fn first_change(model: Model, held: Held, from: TypeId, to: TypeId) -> Change? {
-  claim if misses_none(model, held) and is_renumbered(model, from, to) { result is not none }
+pub fn first_change(model: Model, inside: ChangesInside, from: TypeId, to: TypeId) -> Change? {
+  claim if misses_none(model, inside) and is_renumbered(model, from, to) { result is not none }
 
   (old_core, new_core) = (model.core_of(from), model.core_of(to))
   is_shared = old_core == new_core
     or model.shape(old_core) is :opaque(_) and model.shape(old_core) == model.shape(new_core)
-  if is_shared and held.get(old_core) is some(change) { return change }
+  if is_shared and inside.get(old_core) is some(change) { return change }
   changes(model, old_core, new_core).min_by(change => change.name[..])
 }
 
-pub fn find_held(model: Model) -> Held {
+pub fn find_changes_inside(model: Model) -> ChangesInside {
   claim misses_none(model, result)
 
   around = holders.find(model, :contents)
   changed = changed_types(model)
-  var held = Map<TypeId, Change>()
+  var inside = Map<TypeId, Change>()
   for at, (id, change) in changed {
-    invariant every inner, _ in held { has_holders(model, held, inner) }
-    invariant every done in changed[..at] { has_holders(model, held, done.0) }
+    invariant every inner, _ in inside { has_holders(model, inside, inner) }
+    invariant every done in changed[..at] { has_holders(model, inside, done.0) }
 
     found = graph.reachable(around.get(id) else [], inner => around.get(inner) else [])
     prove every inner in found {
@@ -91,40 +91,40 @@ pub fn find_held(model: Model) -> Held {
       }
     }
 
-    spec before = held
-    for holder in found { _ = held.get_or_insert(holder, change) }
-    prove every each: TypeId { held.has(each) == (before.has(each) or found.has(each)) }
+    spec before = inside
+    for holder in found { _ = inside.get_or_insert(holder, change) }
+    prove every each: TypeId { inside.has(each) == (before.has(each) or found.has(each)) }
   }
 
   prove every id: TypeId {
     every depth: Depth {
-      if depth.layers > 0 and has_change_at(model, id, depth.layers) { held.has(id) }
+      if depth.layers > 0 and has_change_at(model, id, depth.layers) { inside.has(id) }
     }
   } by {
-    holds_at_any_depth(model, held, id, depth.layers)
+    holds_at_any_depth(model, inside, id, depth.layers)
   }
 
-  held
+  inside
 }
 
-spec fn has_holders(model: Model, held: Held, inner: TypeId) -> Bool {
+spec fn has_holders(model: Model, inside: ChangesInside, inner: TypeId) -> Bool {
   every outer: TypeId {
-    if has_content(model, outer, inner) { held.has(outer) }
+    if has_content(model, outer, inner) { inside.has(outer) }
   }
 }
 
-proof fn holds_at_any_depth(model: Model, held: Held, id: TypeId, depth: Int) {
+proof fn holds_at_any_depth(model: Model, inside: ChangesInside, id: TypeId, depth: Int) {
   require every inner: TypeId {
-    if held.has(inner) or has_change_at(model, inner, 0) { has_holders(model, held, inner) }
+    if inside.has(inner) or has_change_at(model, inner, 0) { has_holders(model, inside, inner) }
   }
 
-  claim if depth > 0 and has_change_at(model, id, depth) { held.has(id) }
+  claim if depth > 0 and has_change_at(model, id, depth) { inside.has(id) }
 
   if depth > 1 {
     prove every inner: TypeId {
-      if has_change_at(model, inner, depth - 1) { held.has(inner) }
+      if has_change_at(model, inner, depth - 1) { inside.has(inner) }
     } by {
-      holds_at_any_depth(model, held, inner, depth - 1)
+      holds_at_any_depth(model, inside, inner, depth - 1)
     }
   }
 }

@@ -1,5 +1,5 @@
 // What's worked out once for a whole run, before any fields are paired.
-import ./codes { Held }
+import ./codes { ChangesInside }
 import ./conversions { Rules }
 import ./hints { Hint }
 import ./model { Function, Model, TypeId }
@@ -11,11 +11,12 @@ pub data Context {
   opened: Set<TypeId>,  // the types that can't be assigned whole
 }
 
-pub fn Context.new(model: Model, hints: [Hint], held: Held) -> Context {
+pub fn Context.new(model: Model, hints: [Hint], changes_inside: ChangesInside) -> Context {
   claim if succeeds { user_functions.are_named(model, hints, result.used) }
 
   used = user_functions.find_used(model, hints)
-  opened = sharing.find_opened(model, hints, used).union(sharing.opened_for_codes(model, held))
+  opened =
+    sharing.find_opened(model, hints, used).union(sharing.opened_for_codes(model, changes_inside))
   Context { used, opened }
 }
 

@@ -20,11 +20,11 @@ pub type Pairing {
   pub readonly partners: Map<Route, FieldPath> = Map(),
   hinted_groups: HintedGroups = Map(),
   spare: Fields = Fields {},
-  held: ProofOnly<List<Held>> = proof_only([]),
+  past_rounds: ProofOnly<List<PastRound>> = proof_only([]),
 }
 
 // A round that was held: who took part, and what came of it.
-spec data Held { lineup: Lineup, decisions: List<Decision> }
+spec data PastRound { lineup: Lineup, decisions: List<Decision> }
 
 // Whether a decision pairs two fields only as a hint asks, or as a round that broke no tie did,
 // and sets one only as a hint asks.
@@ -35,7 +35,7 @@ pub spec fn Pairing.is_no_guess(self, model: Model, hints: [Hint], decision: Dec
 
   :paired(source, _) = decision.choice else return true
   marks.asks_for(model, hints, @marks.records, decision.target.route, source.route)
-    or any round in @held {
+    or any round in @past_rounds {
       round.decisions.has(decision)
         and identical(round.lineup.model, model)
         and round.lineup.breaks_no_tie(round.decisions)
@@ -73,7 +73,7 @@ fn Pairing.hold(edit self, model: Model, fields: Fields, how: Comparison) -> Rou
   functions = @marks.context.used.values()
   round = rounds.hold(model, functions, fields, how)
   spec lineup = Lineup { model, functions, fields, how }
-  @held = proof_only(@held + [Held { lineup, decisions: round.decisions }])
+  @past_rounds = proof_only(@past_rounds + [PastRound { lineup, decisions: round.decisions }])
   round
 }
 
@@ -86,7 +86,9 @@ fn Pairing.pair_alone(
   source: FieldPath,
 ) {
   proved require @is_sound(model, hints)
-  claim if succeeds { @is_sound(model, hints) and (old @held).is_prefix_of(@held) }
+  claim if succeeds {
+    @is_sound(model, hints) and (old @past_rounds).is_prefix_of(@past_rounds)
+  }
 
   outside = replace(edit @spare, Fields {})
   @pair_groups(model, hints, target, source)
@@ -106,7 +108,9 @@ fn Pairing.pair_groups(
   source: FieldPath,
 ) {
   proved require @is_sound(model, hints)
-  claim if succeeds { @is_sound(model, hints) and (old @held).is_prefix_of(@held) }
+  claim if succeeds {
+    @is_sound(model, hints) and (old @past_rounds).is_prefix_of(@past_rounds)
+  }
 
   @partners[target.route] = copy source
   hinted = @marks.enter_pair(model, hints, target, source)
@@ -124,9 +128,9 @@ fn Pairing.pair_groups(
     to: target.group(model, @marks.records.to) else panic("only groups are paired"),
   }
 
-  spec entered = @held
+  spec entered = @past_rounds
   for decision in hinted + round.decisions {
-    invariant entered.is_prefix_of(@held)
+    invariant entered.is_prefix_of(@past_rounds)
 
     @decide(model, hints, doubt_common_type(model, groups, decision))
   }
@@ -136,7 +140,9 @@ fn Pairing.pair_groups(
 // are taken apart here, so that no field is filled first by that converter and again by the hint.
 fn Pairing.decide(edit self, model: Model, hints: [Hint], decision: Decision) {
   proved require @is_sound(model, hints) and @is_no_guess(model, hints, decision)
-  claim if succeeds { @is_sound(model, hints) and (old @held).is_prefix_of(@held) }
+  claim if succeeds {
+    @is_sound(model, hints) and (old @past_rounds).is_prefix_of(@past_rounds)
+  }
 
   target = decision.target
   if decision.choice is :paired(source, found) {
@@ -237,7 +243,9 @@ fn handling(model: Model, marks: Marks, target: FieldPath, source: FieldPath) ->
 // Only the groups that found no partner are searched for fields that have moved.
 fn Pairing.pair_spares(edit self, model: Model, hints: [Hint], spare: Fields) {
   proved require @is_sound(model, hints)
-  claim if succeeds { @is_sound(model, hints) and (old @held).is_prefix_of(@held) }
+  claim if succeeds {
+    @is_sound(model, hints) and (old @past_rounds).is_prefix_of(@past_rounds)
+  }
 
   var leaves = Fields {}
   for path in spare.targets {
@@ -251,9 +259,9 @@ fn Pairing.pair_spares(edit self, model: Model, hints: [Hint], spare: Fields) {
   // Hints may have paired one group with several, which each left the same fields spare.
   leaves.sources = Map.of(leaves.sources, path => (path.route, path)).values()
   round = @hold(model, leaves, :across_groups(@hinted_groups))
-  spec entered = @held
+  spec entered = @past_rounds
   for decision in round.decisions {
-    invariant entered.is_prefix_of(@held)
+    invariant entered.is_prefix_of(@past_rounds)
 
     @decide(model, hints, decision)
   }
@@ -277,7 +285,9 @@ fn Pairing.add_target_leaves(
   edit leaves: List<FieldPath>,
 ) {
   proved require @is_sound(model, hints)
-  claim if succeeds { @is_sound(model, hints) and (old @held).is_prefix_of(@held) }
+  claim if succeeds {
+    @is_sound(model, hints) and (old @past_rounds).is_prefix_of(@past_rounds)
+  }
 
   if not is_searched(model, @marks.records.to, path, depth)
       and not @marks.reaches_into_target(path) {
@@ -298,7 +308,9 @@ fn Pairing.add_source_leaves(
   edit leaves: List<FieldPath>,
 ) {
   proved require @is_sound(model, hints)
-  claim if succeeds { @is_sound(model, hints) and (old @held).is_prefix_of(@held) }
+  claim if succeeds {
+    @is_sound(model, hints) and (old @past_rounds).is_prefix_of(@past_rounds)
+  }
 
   if not is_searched(model, @marks.records.from, path, depth)
       and not @marks.reaches_into_source(path) {
@@ -318,7 +330,9 @@ fn Pairing.open_target(
   group: FieldPath,
 ) -> List<FieldPath> {
   proved require @is_sound(model, hints)
-  claim if succeeds { @is_sound(model, hints) and (old @held).is_prefix_of(@held) }
+  claim if succeeds {
+    @is_sound(model, hints) and (old @past_rounds).is_prefix_of(@past_rounds)
+  }
 
   settled = @marks.enter_target(model, hints, group)
   @decisions.append(settled)
@@ -333,7 +347,9 @@ fn Pairing.open_source(
   group: FieldPath,
 ) -> List<FieldPath> {
   proved require @is_sound(model, hints)
-  claim if succeeds { @is_sound(model, hints) and (old @held).is_prefix_of(@held) }
+  claim if succeeds {
+    @is_sound(model, hints) and (old @past_rounds).is_prefix_of(@past_rounds)
+  }
 
   @marks.enter_source(model, hints, group)
   group.children(model, @marks.records.from)

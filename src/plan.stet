@@ -1,5 +1,5 @@
 // Settles what becomes of every field. The code and the report are both written from this plan.
-import ./codes { Held }
+import ./codes { ChangesInside }
 import ./context { Context }
 import ./conversions { Conversion, Refusal, Row, Rules }
 import ./evidence { Evidence }
@@ -192,8 +192,8 @@ fn plan_converters(model: Model, hints: [Hint], roots: [RecordPair]) -> List<Con
 
   claim if succeeds { result.all_distinct(converter => converter.records) }
 
-  held = codes.find_held(model)
-  context = Frozen.of(Context(model, hints, held))
+  changes_inside = codes.find_changes_inside(model)
+  context = Frozen.of(Context(model, hints, changes_inside))
   var wanted = List<RecordPair>(), converters = List<Converter>()
   for root in roots { wanted.push_unique(root) }
   while converters.size < wanted.size {
@@ -214,7 +214,7 @@ fn plan_converters(model: Model, hints: [Hint], roots: [RecordPair]) -> List<Con
 
     next = wanted[converters.size]
     paired = pairing.pair_fields(model, hints, context, next)
-    converter = plan_converter(model, held, next, paired, Guide(model, hints, paired))
+    converter = plan_converter(model, changes_inside, next, paired, Guide(model, hints, paired))
     prove invents_no_value(model, hints, converter)
     spec earlier = wanted
     for at, entry in converter.entries {
@@ -268,12 +268,12 @@ spec fn stands_alone(
 
 fn plan_converter(
   model: Model,
-  held: Held,
+  changes_inside: ChangesInside,
   records: RecordPair,
   paired: Pairing,
   guide: Guide,
 ) -> Converter {
-  proved require codes.misses_none(model, held)
+  proved require codes.misses_none(model, changes_inside)
   claim result.records == records
   claim identical(result.guide, guide) and identical(result.paired, paired)
   claim identical(result.marks, paired.marks)
@@ -365,7 +365,7 @@ fn plan_converter(
       any entry in result.entries {
         entry.target.route == decision.target.route
           and (entry.outcome is :filled(_)
-            or not must_fill(model, held, source, entry.target, paired, guide))
+            or not must_fill(model, changes_inside, source, entry.target, paired, guide))
       }
     }
   }
@@ -380,7 +380,10 @@ fn plan_converter(
 
   entries = parts.map(route => {
     target = FieldPath.at(model, records.to, route)
-    Entry { target, outcome: outcome_for(model, held, target, choices.get(route), paired, guide) }
+    Entry {
+      target,
+      outcome: outcome_for(model, changes_inside, target, choices.get(route), paired, guide),
+    }
   })
 
   used = entries.filter_map(route_read)
@@ -402,14 +405,14 @@ fn route_read(entry: Entry) -> Route? {
 
 fn outcome_for(
   model: Model,
-  held: Held,
+  changes_inside: ChangesInside,
   target: FieldPath,
   choice: read Choice?,
   paired: Pairing,
   guide: Guide,
 ) -> Outcome {
   claim if choice is some(:paired(source, _))
-      and must_fill(model, held, source, target, paired, guide) {
+      and must_fill(model, changes_inside, source, target, paired, guide) {
     result is :filled(_)
   }
 
@@ -419,7 +422,9 @@ fn outcome_for(
     some(:set(value)) => :set(value)
     some(:too_close(rivals)) => :unfilled(:too_close(rivals))
     some(:paired(source, evidence)) => {
-      conversion = refusals.convert(model, held, source, target, paired, guide) catch refusal {
+      conversion = refusals.convert(
+        model, changes_inside, source, target, paired, guide,
+      ) catch refusal {
         return :unfilled(:refused(source, refusal))
       }
 

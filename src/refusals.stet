@@ -1,6 +1,6 @@
 // Decides how a field is filled from its match, or why it isn't. conversions.stet only sees the two
 // types, so this adds what depends on the codes and on the groups around the fields.
-import ./codes { Held }
+import ./codes { ChangesInside }
 import ./conversions { Conversion, Refusal, Rules }
 import ./guide { Guide }
 import ./model { Model, TypeId }
@@ -39,7 +39,7 @@ pub spec fn keeps_absence(
 
 pub spec fn must_fill(
   model: Model,
-  held: Held,
+  changes_inside: ChangesInside,
   source: FieldPath,
   target: FieldPath,
   paired: Pairing,
@@ -49,33 +49,38 @@ pub spec fn must_fill(
   rules = guide.rules(target, source)
   conversions.must_convert(model, source.type_id(), target.type_id(), rules, is_item: false)
     and keeps_absence(model, source, target, paired, guide)
-    and codes.first_change(model, held, source.type_id(), target.type_id()) is none
+    and codes.first_change(model, changes_inside, source.type_id(), target.type_id()) is none
 }
 
 pub fn convert(
   model: Model,
-  held: Held,
+  changes_inside: ChangesInside,
   source: FieldPath,
   target: FieldPath,
   paired: Pairing,
   guide: Guide,
 ) -> Conversion fails Refusal {
-  claim if must_fill(model, held, source, target, paired, guide) { succeeds }
+  claim if must_fill(model, changes_inside, source, target, paired, guide) { succeeds }
 
   (from, to) = (source.type_id(), target.type_id())
   rules = guide.rules(target, source)
   how = conversions.find(model, from, to, rules) catch refusal {
-    if is_otherwise_by_value(model, from, to, rules, refusal) { check_codes(model, held, from, to) }
+    if is_otherwise_by_value(model, from, to, rules, refusal) {
+      check_codes(model, changes_inside, from, to)
+    }
+
     fail refusal
   }
 
-  if how.is_by_value() { check_codes(model, held, from, to) }
+  if how.is_by_value() { check_codes(model, changes_inside, from, to) }
   if hides_absence(model, source, target, paired, guide) { fail Refusal.loses_absence }
   how
 }
 
-fn check_codes(model: Model, held: Held, from: TypeId, to: TypeId) {
-  if codes.first_change(model, held, from, to) is some(change) { fail Refusal.renumbered(change) }
+fn check_codes(model: Model, changes_inside: ChangesInside, from: TypeId, to: TypeId) {
+  if codes.first_change(model, changes_inside, from, to) is some(change) {
+    fail Refusal.renumbered(change)
+  }
 }
 
 // Whether only this refusal keeps the values from being carried over as they are. Just two can hide

@@ -102,10 +102,10 @@ pub spec fn is_outermost(route: [Size], routes: [Route]) -> Bool {
   every size in 1..route.size { not routes.has(route[..size]) }
 }
 
-// Whether the groups on the way from `above` down `route` are opened, and its own field isn't.
-spec fn is_reached(above: [Size], route: [Size], opened: Set<Route>) -> Bool {
-  not opened.has(above + route)
-    and every size in 1..route.size { opened.has(above + route[..size]) }
+// Whether the groups on the way from `above` down `route` are divided, and its own field isn't.
+spec fn is_reached(above: [Size], route: [Size], divided: Set<Route>) -> Bool {
+  not divided.has(above + route)
+    and every size in 1..route.size { divided.has(above + route[..size]) }
 }
 
 // Returns the struct's fields in order. A group is replaced by its own fields if one of `wanted`
@@ -117,39 +117,39 @@ pub fn divide(model: Model, record: TypeId, wanted: [Route]) -> List<Route> {
     if is_field(model, record, route) and is_outermost(route, wanted) { result.has(route) }
   }
 
-  var opened = Set<Route>()
+  var divided = Set<Route>()
   for at, route in wanted {
     invariant every done in wanted[..at] {
-      every size in 1..done.size { opened.has(done[..size]) }
+      every size in 1..done.size { divided.has(done[..size]) }
     }
 
     for size in 1..route.size {
       invariant every done in wanted[..at] {
-        every shorter in 1..done.size { opened.has(done[..shorter]) }
+        every shorter in 1..done.size { divided.has(done[..shorter]) }
       }
 
-      opened.add(copy route[..size])
+      divided.add(copy route[..size])
     }
   }
 
   for at, route in wanted {
-    invariant every done in wanted[..at] { not opened.has(done) }
+    invariant every done in wanted[..at] { not divided.has(done) }
     invariant every each in wanted {
-      every size in 1..each.size { opened.has(each[..size]) or wanted.has(each[..size]) }
+      every size in 1..each.size { divided.has(each[..size]) or wanted.has(each[..size]) }
     }
 
-    _ = opened.swap_remove(route)
+    _ = divided.swap_remove(route)
   }
 
-  divide_below(model, record, [], opened)
+  divide_below(model, record, [], divided)
 }
 
 // The parts that it returns start at `record`, which is the group at `above`.
-fn divide_below(model: Model, record: TypeId, above: Route, opened: Set<Route>) -> List<Route> {
+fn divide_below(model: Model, record: TypeId, above: Route, divided: Set<Route>) -> List<Route> {
   claim leaves_nothing_out(model, record, result)
   claim holds_nothing_twice(result)
   claim every wanted: [Size] {
-    if is_field(model, record, wanted) and is_reached(above, wanted, opened) { result.has(wanted) }
+    if is_field(model, record, wanted) and is_reached(above, wanted, divided) { result.has(wanted) }
   }
 
   var parts = List<Route>()
@@ -162,22 +162,22 @@ fn divide_below(model: Model, record: TypeId, above: Route, opened: Set<Route>) 
     }
 
     invariant every wanted: [Size] {
-      if is_field(model, record, wanted) and is_reached(above, wanted, opened) and wanted[0] < at {
+      if is_field(model, record, wanted) and is_reached(above, wanted, divided) and wanted[0] < at {
         parts.has(wanted)
       }
     }
 
     route = copy above + [at]
-    if opened.has(route) and group_in(model, field.type_id) is some(inner) {
-      below = divide_below(model, inner, route, opened)
+    if divided.has(route) and group_in(model, field.type_id) is some(inner) {
+      below = divide_below(model, inner, route, divided)
       prove every wanted: [Size] {
         if is_field(model, record, wanted)
-            and is_reached(above, wanted, opened)
+            and is_reached(above, wanted, divided)
             and wanted[0] == at {
           below.has(wanted[1..]) and wanted == [at] + wanted[1..]
         }
       } by {
-        is_reached_below(above, wanted, opened)
+        is_reached_below(above, wanted, divided)
       }
 
       parts.append(below.map(rest => [at] + rest))
@@ -189,8 +189,8 @@ fn divide_below(model: Model, record: TypeId, above: Route, opened: Set<Route>) 
   parts
 }
 
-proof fn is_reached_below(above: [Size], route: [Size], opened: Set<Route>) {
-  require route.size > 0, is_reached(above, route, opened)
-  claim opened.has(above + [route[0]]) == (route.size > 1)
-  claim is_reached(above + [route[0]], route[1..], opened)
+proof fn is_reached_below(above: [Size], route: [Size], divided: Set<Route>) {
+  require route.size > 0, is_reached(above, route, divided)
+  claim divided.has(above + [route[0]]) == (route.size > 1)
+  claim is_reached(above + [route[0]], route[1..], divided)
 }

@@ -1,7 +1,7 @@
 // Finds the structs that can't be assigned whole where both sides have them, because a hint other
 // than a `require` or a `zero` applies to a field somewhere inside, or a renumbered code is there.
 // Those are *opened*.
-import ./codes { Held }
+import ./codes { ChangesInside }
 import ./hints { FieldName, Hint, HintError }
 import ./holders
 import ./lookup
@@ -23,8 +23,8 @@ pub fn find_opened(model: Model, hints: [Hint], used: Used) -> Set<TypeId> {
 
 // Returns the structs that are opened for a code, and the pointers and lists around them. Any other
 // that holds one can't have a converter, so its match is refused.
-pub fn opened_for_codes(model: Model, held: Held) -> Set<TypeId> {
-  Set.of(held.keys().filter(id => {
+pub fn opened_for_codes(model: Model, changes_inside: ChangesInside) -> Set<TypeId> {
+  Set.of(changes_inside.keys().filter(id => {
     model.record_in(id) is some(record)
       and model.types[record].is_nameable
       and routes.fields_of(model, record).all(field => field.is_accessible)
