@@ -15,6 +15,7 @@ import ./rounds { Choice, Decision }
 import ./routes { Route }
 import ./user_functions { can_serve, suits, suits_required }
 import ./values { Literal }
+import ./wholes
 
 pub type Guide {
   pub readonly records: RecordPair,
@@ -84,7 +85,9 @@ fn Guide.enter_absences(edit self, model: Model, hints: [Hint], paired: Pairing)
       nil = NilMark { mark, is_required: absence == :is_error }
       if sources.has(mark.path.route)
           or groups.has(mark.path.route)
-          or decisions.any(decision => paired.marks.checks_whole(model, hints, decision, nil)) {
+          or decisions.any(
+            decision => wholes.is_checked_whole(model, hints, paired.marks, decision, nil)
+          ) {
         prove names(model, @records.from, name, mark.path.route)
         prove bears_on(model, @records.from, hint, decisions)
         @lines_used.add(hint.line)

@@ -4,12 +4,11 @@
 part marks_terms
 
 import ./context { Context }
-import ./conversions { Rules }
+import ./conversions { Conversion }
 import ./hint_values
 import ./hints { Hint, Recode }
 import ./lookup { Mark, names, names_group, resolve }
 import ./model { Constant, Function, Model, RecordPair, TypeId }
-import ./pairing
 import ./paths { FieldPath }
 import ./rounds { Decision }
 import ./routes { Route }
@@ -151,9 +150,15 @@ pub fn Marks.drops(self, path: FieldPath) -> Bool {
 
 pub fn Marks.has_via(self, target: FieldPath) -> Bool { @vias.has(target.route) }
 
-// All that's known of a conversion before the fields are paired.
-pub fn Marks.rules(self, target: FieldPath, source: FieldPath) -> Rules {
-  @context.rules(source.type_id(), @vias.get(target.route))
+// What would be done with each value of a source, as far as that's known while fields are paired.
+pub fn Marks.step_for_values(
+  self,
+  model: Model,
+  target: FieldPath,
+  source: FieldPath,
+) -> Conversion {
+  rules = @context.rules(source.type_id(), @vias.get(target.route))
+  conversions.step_for_values(model, source.type_id(), target.type_id(), rules)
 }
 
 // Whether a `default` or a `recode` needs this group taken apart. Those have no say in which fields
@@ -179,26 +184,4 @@ pub fn Marks.reaches_into_target(self, group: FieldPath) -> Bool {
 // A `require` or a `zero` doesn't count, since it has no say in which fields are paired.
 pub fn Marks.reaches_into_source(self, group: FieldPath) -> Bool {
   [@paired_sources, @dropped].any(named => named.any(mark => group.encloses(mark.path)))
-}
-
-// Whether a `require` or a `zero` needs a match's source taken apart.
-pub fn Marks.settles_nil_inside(self, model: Model, hints: [Hint], decision: Decision) -> Bool {
-  :paired(source, _) = decision.choice else return false
-  @nils.any(each => {
-    source.encloses(each.mark.path) and not @checks_whole(model, hints, decision, each)
-  })
-}
-
-// Whether this is a `require` for a field inside something that a match passes on whole.
-pub fn Marks.checks_whole(
-  self,
-  model: Model,
-  hints: [Hint],
-  decision: Decision,
-  nil: NilMark,
-) -> Bool {
-  nil.is_required
-    and decision.choice is :paired(source, _)
-    and source.encloses(nil.mark.path)
-    and pairing.passes_on_whole(model, hints, self, decision, nil.mark.path.route)
 }

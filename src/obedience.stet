@@ -7,6 +7,7 @@ import ./pairing { Pairing }
 import ./paths { FieldPath }
 import ./routes { Route }
 import ./user_functions { suits }
+import ./wholes
 
 // A hint can be passed over in three ways.
 pub fn check(model: Model, hints: [Hint], paired: Pairing) {
@@ -30,7 +31,7 @@ fn check_named_fields_are_reached(model: Model, hints: [Hint], paired: Pairing) 
     fail_if_inside(decision.target, marks.valued)
     :paired(source, _) = decision.choice else continue
     for each in unread {
-      if not marks.checks_whole(model, hints, decision, each) {
+      if not wholes.is_checked_whole(model, hints, marks, decision, each) {
         fail_if_inside(source, [each.mark])
       }
     }

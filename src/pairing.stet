@@ -1,8 +1,6 @@
 // Decides which source field, if any, belongs with each field of a target struct.
 import ./context { Context }
-import ./conversions { Conversion, Rules }
 import ./evidence { Comparison, HintedGroups }
-import ./guide { Guide }
 import ./hints { Hint }
 import ./marks { Marks }
 import ./model { Model, RecordPair, TypeId }
@@ -11,7 +9,7 @@ import ./paths { FieldPath }
 import ./rounds { Decision, Fields, Lineup, Round }
 import ./routes { Route }
 import ./sharing
-import ./user_functions
+import ./wholes
 
 pub type Pairing {
   pub readonly marks: Marks,
@@ -158,7 +156,7 @@ fn Pairing.decide(edit self, model: Model, hints: [Hint], decision: Decision) {
     }
 
     check_opened(model, hints, @marks, target, source)
-    if can_take_apart and @marks.settles_nil_inside(model, hints, decision) {
+    if can_take_apart and settles_nil_inside(model, hints, @marks, decision) {
       return @pair_alone(model, hints, target, source)
     }
   }
@@ -170,6 +168,15 @@ fn Pairing.decide(edit self, model: Model, hints: [Hint], decision: Decision) {
   } else {
     @decisions.push(decision)
   }
+}
+
+// Whether a `require` or a `zero` needs a match's source taken apart.
+fn settles_nil_inside(model: Model, hints: [Hint], marks: Marks, decision: Decision) -> Bool {
+  :paired(source, _) = decision.choice else return false
+  marks.nils.any(nil => {
+    source.encloses(nil.mark.path)
+      and not wholes.is_checked_whole(model, hints, marks, decision, nil)
+  })
 }
 
 // A list counts as a group if its item would fill an optional one.
@@ -186,7 +193,7 @@ fn check_opened(model: Model, hints: [Hint], marks: Marks, target: FieldPath, so
   if model.record_in(target.type_id()) != record { return }
 
   // The field's name says more than the refusal of a type that can't be named.
-  needs_converter = (handling(model, marks, target, source) == :record) catch refusal {
+  needs_converter = (marks.step_for_values(model, target, source) == :record) catch refusal {
     refusal == :unnameable and not model.types[record].is_nameable
   }
 
@@ -195,49 +202,12 @@ fn check_opened(model: Model, hints: [Hint], marks: Marks, target: FieldPath, so
   }
 }
 
-// Whether the source field at `route` only arrives as a part of something that's assigned or given
-// to a function of the user's, here or in a nested converter, when no field is required.
-pub fn passes_on_whole(
-  model: Model,
-  hints: [Hint],
-  marks: Marks,
-  decision: Decision,
-  route: [Size],
-) -> Bool {
-  :paired(source, _) = decision.choice else return false
-  if route.size <= source.route.size { return false }
-  how = handling(model, marks, decision.target, source) catch _ { return false }
-  if how != :record { return how.passes_on_whole() }
-
-  rest = route[source.route.size..]
-  if rest.size == 1 { return false }  // It's one of the nested converter's own fields.
-  others = hints.filter(hint => hint.advice is not :absent(_, :is_error))
-  records = converted_records(model, decision.target, source)
-  nested = pair_fields(model, others, marks.context, records) catch _ { return false }
-  _ = Guide(model, others, nested) catch _ { return false }
-  readers = nested.decisions.filter(each => {
-    each.choice.sources().any(from => rest.starts_with(from.route) or from.route.starts_with(rest))
-  })
-
-  not readers.is_empty()
-    and readers.all(each => passes_on_whole(model, others, nested.marks, each, rest))
-}
-
 // The structs of two fields that are left to a converter.
 pub fn converted_records(model: Model, target: FieldPath, source: FieldPath) -> RecordPair {
   RecordPair {
     from: model.record_in(source.type_id()) else panic("a struct is converted"),
     to: model.record_in(target.type_id()) else panic("a struct is converted"),
   }
-}
-
-fn handling(model: Model, marks: Marks, target: FieldPath, source: FieldPath) -> Conversion {
-  conversions.step_for_values(
-    model,
-    source.type_id(),
-    target.type_id(),
-    marks.rules(target, source),
-  )
 }
 
 // Only the groups that found no partner are searched for fields that have moved.
