@@ -8,7 +8,7 @@ import ./conversions { Conversion }
 import ./hint_values
 import ./hints { Hint, Recode }
 import ./lookup { Mark, names, names_group, resolve }
-import ./model { Constant, Function, Model, RecordPair, TypeId }
+import ./model { Constant, Function, Model, RecordPair, Side, TypeId }
 import ./paths { FieldPath }
 import ./rounds { Decision }
 import ./routes { Route }
@@ -136,12 +136,23 @@ fn Marks.claim_target(edit self, mark: Mark) -> Bool {
   true
 }
 
-pub fn Marks.has_target(self, path: FieldPath) -> Bool {
-  @targets.any(mark => mark.path.route == path.route)
+// Whether a hint has decided this field, so that no match is looked for.
+pub fn Marks.has_decided(self, side: Side, path: FieldPath) -> Bool {
+  @any_decided(side, field => field.route == path.route)
 }
 
-pub fn Marks.has_source(self, path: FieldPath) -> Bool {
-  @drops(path) or @paired_sources.any(mark => mark.path.route == path.route)
+// Whether a hint has decided a field inside this group.
+pub fn Marks.reaches_into(self, side: Side, group: FieldPath) -> Bool {
+  @any_decided(side, field => group.encloses(field))
+}
+
+// Only a `pair`, a `skip`, a `set` and a `drop` have a say in which fields are paired.
+fn Marks.any_decided(self, side: Side, is_wanted: fn(FieldPath) -> Bool) -> Bool {
+  match side {
+    :target => @targets.any(mark => is_wanted(mark.path))
+    :source => @paired_sources.any(mark => is_wanted(mark.path))
+      or @dropped.any(mark => is_wanted(mark.path))
+  }
 }
 
 pub fn Marks.drops(self, path: FieldPath) -> Bool {
@@ -175,13 +186,4 @@ pub fn Marks.overrules_set(self, mark: Mark) -> Bool {
 // Whether a hint on an outer struct pairs, skips or sets this field.
 pub fn Marks.has_outer_hint(self, mark: Mark) -> Bool {
   @targets.any(other => other.path.route == mark.path.route and other.depth < mark.depth)
-}
-
-pub fn Marks.reaches_into_target(self, group: FieldPath) -> Bool {
-  @targets.any(mark => group.encloses(mark.path))
-}
-
-// A `require` or a `zero` doesn't count, since it has no say in which fields are paired.
-pub fn Marks.reaches_into_source(self, group: FieldPath) -> Bool {
-  [@paired_sources, @dropped].any(named => named.any(mark => group.encloses(mark.path)))
 }

@@ -6,6 +6,16 @@ pub type TypeId = Size
 
 pub data RecordPair { from: TypeId, to: TypeId }
 
+// A source is a field of the old family, and a target is one of the new.
+pub type Side = source | target
+
+pub fn RecordPair.on(self, side: Side) -> TypeId {
+  match side {
+    :source => @from
+    :target => @to
+  }
+}
+
 // What a type is made of, whatever it's called.
 pub type Shape =
   | boolean

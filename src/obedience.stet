@@ -25,7 +25,7 @@ fn check_named_fields_are_reached(model: Model, hints: [Hint], paired: Pairing) 
   marks = paired.marks
 
   // A field that a hint pairs is read by itself, even if its group is converted as well.
-  unread = marks.nils.filter(each => not marks.has_source(each.mark.path))
+  unread = marks.nils.filter(each => not marks.has_decided(:source, each.mark.path))
   for decision in paired.decisions {
     fail_if_inside(decision.target, marks.targets)
     fail_if_inside(decision.target, marks.valued)

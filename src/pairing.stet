@@ -3,7 +3,7 @@ import ./context { Context }
 import ./evidence { Comparison, HintedGroups }
 import ./hints { Hint }
 import ./marks { Marks }
-import ./model { Model, RecordPair, TypeId }
+import ./model { Model, RecordPair, Side, TypeId }
 import ./obedience
 import ./paths { FieldPath }
 import ./rounds { Decision, Fields, Lineup, Round }
@@ -18,7 +18,7 @@ pub type Pairing {
   pub readonly partners: Map<Route, FieldPath> = Map(),
   hinted_groups: HintedGroups = Map(),
   spare: Fields = Fields {},
-  past_rounds: ProofOnly<List<PastRound>> = proof_only([]),
+  history: ProofOnly<List<PastRound>> = proof_only([]),
 }
 
 // A round that was held: who took part, and what came of it.
@@ -33,7 +33,7 @@ pub spec fn Pairing.is_no_guess(self, model: Model, hints: [Hint], decision: Dec
 
   :paired(source, _) = decision.choice else return true
   marks.asks_for(model, hints, @marks.records, decision.target.route, source.route)
-    or any round in @past_rounds {
+    or any round in @history {
       round.decisions.has(decision)
         and identical(round.lineup.model, model)
         and round.lineup.breaks_no_tie(round.decisions)
@@ -71,7 +71,7 @@ fn Pairing.hold(edit self, model: Model, fields: Fields, how: Comparison) -> Rou
   functions = @marks.context.used.values()
   round = rounds.hold(model, functions, fields, how)
   spec lineup = Lineup { model, functions, fields, how }
-  @past_rounds = proof_only(@past_rounds + [PastRound { lineup, decisions: round.decisions }])
+  @history = proof_only(@history + [PastRound { lineup, decisions: round.decisions }])
   round
 }
 
@@ -85,7 +85,7 @@ fn Pairing.pair_alone(
 ) {
   proved require @is_sound(model, hints)
   claim if succeeds {
-    @is_sound(model, hints) and (old @past_rounds).is_prefix_of(@past_rounds)
+    @is_sound(model, hints) and (old @history).is_prefix_of(@history)
   }
 
   outside = replace(edit @spare, Fields {})
@@ -107,14 +107,14 @@ fn Pairing.pair_groups(
 ) {
   proved require @is_sound(model, hints)
   claim if succeeds {
-    @is_sound(model, hints) and (old @past_rounds).is_prefix_of(@past_rounds)
+    @is_sound(model, hints) and (old @history).is_prefix_of(@history)
   }
 
   @partners[target.route] = copy source
   hinted = @marks.enter_pair(model, hints, target, source)
   fields = Fields {
-    targets: @open_target(model, hints, target),
-    sources: @open_source(model, hints, source),
+    targets: @enter(model, hints, :target, target),
+    sources: @enter(model, hints, :source, source),
   }
 
   round = @hold(model, fields, :side_by_side)
@@ -126,9 +126,9 @@ fn Pairing.pair_groups(
     to: target.group(model, @marks.records.to) else panic("only groups are paired"),
   }
 
-  spec entered = @past_rounds
+  spec entered = @history
   for decision in hinted + round.decisions {
-    invariant entered.is_prefix_of(@past_rounds)
+    invariant entered.is_prefix_of(@history)
 
     @decide(model, hints, doubt_common_type(model, groups, decision))
   }
@@ -139,14 +139,14 @@ fn Pairing.pair_groups(
 fn Pairing.decide(edit self, model: Model, hints: [Hint], decision: Decision) {
   proved require @is_sound(model, hints) and @is_no_guess(model, hints, decision)
   claim if succeeds {
-    @is_sound(model, hints) and (old @past_rounds).is_prefix_of(@past_rounds)
+    @is_sound(model, hints) and (old @history).is_prefix_of(@history)
   }
 
   target = decision.target
   if decision.choice is :paired(source, found) {
     can_take_apart = not @marks.has_via(target) and are_groups(model, target, source)
     if can_take_apart
-        and (@marks.reaches_into_target(target) or @marks.reaches_into_source(source)) {
+        and (@marks.reaches_into(:target, target) or @marks.reaches_into(:source, source)) {
       if found == :hint { @hinted_groups[target.route] = copy source }
       return @pair_groups(model, hints, target, source)
     }
@@ -163,7 +163,7 @@ fn Pairing.decide(edit self, model: Model, hints: [Hint], decision: Decision) {
 
   if decision.choice is :paired(_, found)
       and found != :hint
-      and @marks.reaches_into_target(target) {
+      and @marks.reaches_into(:target, target) {
     @spare.targets.push(target)  // Its match isn't a group, and the hint overrules it.
   } else {
     @decisions.push(decision)
@@ -214,24 +214,24 @@ pub fn converted_records(model: Model, target: FieldPath, source: FieldPath) -> 
 fn Pairing.pair_spares(edit self, model: Model, hints: [Hint], spare: Fields) {
   proved require @is_sound(model, hints)
   claim if succeeds {
-    @is_sound(model, hints) and (old @past_rounds).is_prefix_of(@past_rounds)
+    @is_sound(model, hints) and (old @history).is_prefix_of(@history)
   }
 
   var leaves = Fields {}
   for path in spare.targets {
-    @add_target_leaves(model, hints, path, 0, edit leaves.targets)
+    @add_leaves(model, hints, :target, path, 0, edit leaves.targets)
   }
 
   for path in spare.sources {
-    @add_source_leaves(model, hints, path, 0, edit leaves.sources)
+    @add_leaves(model, hints, :source, path, 0, edit leaves.sources)
   }
 
   // Hints may have paired one group with several, which each left the same fields spare.
   leaves.sources = Map.of(leaves.sources, path => (path.route, path)).values()
   round = @hold(model, leaves, :across_groups(@hinted_groups))
-  spec entered = @past_rounds
+  spec entered = @history
   for decision in round.decisions {
-    invariant entered.is_prefix_of(@past_rounds)
+    invariant entered.is_prefix_of(@history)
 
     @decide(model, hints, decision)
   }
@@ -246,84 +246,54 @@ fn is_searched(model: Model, top: TypeId, path: FieldPath, depth: Int) -> Bool {
     and not path.is_recursive(model, top, skipped: path.outer)
 }
 
-fn Pairing.add_target_leaves(
+// Adds a field to `leaves`, or else those inside it, if it's a group that's searched.
+fn Pairing.add_leaves(
   edit self,
   model: Model,
   hints: [Hint],
+  side: Side,
   path: FieldPath,
   depth: Int,
   edit leaves: List<FieldPath>,
 ) {
   proved require @is_sound(model, hints)
   claim if succeeds {
-    @is_sound(model, hints) and (old @past_rounds).is_prefix_of(@past_rounds)
+    @is_sound(model, hints) and (old @history).is_prefix_of(@history)
   }
 
-  if not is_searched(model, @marks.records.to, path, depth)
-      and not @marks.reaches_into_target(path) {
+  if not is_searched(model, @marks.records.on(side), path, depth)
+      and not @marks.reaches_into(side, path) {
     return leaves.push(path)
   }
 
-  for child in @open_target(model, hints, path) {
-    @add_target_leaves(model, hints, child, depth + 1, edit leaves)
+  for child in @enter(model, hints, side, path) {
+    @add_leaves(model, hints, side, child, depth + 1, edit leaves)
   }
 }
 
-fn Pairing.add_source_leaves(
+// Takes in the hints about a group, and returns its fields that are still to be matched.
+fn Pairing.enter(
   edit self,
   model: Model,
   hints: [Hint],
-  path: FieldPath,
-  depth: Int,
-  edit leaves: List<FieldPath>,
-) {
-  proved require @is_sound(model, hints)
-  claim if succeeds {
-    @is_sound(model, hints) and (old @past_rounds).is_prefix_of(@past_rounds)
-  }
-
-  if not is_searched(model, @marks.records.from, path, depth)
-      and not @marks.reaches_into_source(path) {
-    return leaves.push(path)
-  }
-
-  for child in @open_source(model, hints, path) {
-    @add_source_leaves(model, hints, child, depth + 1, edit leaves)
-  }
-}
-
-// These two take in the hints about a group, and return its fields that are still to be matched.
-fn Pairing.open_target(
-  edit self,
-  model: Model,
-  hints: [Hint],
+  side: Side,
   group: FieldPath,
 ) -> List<FieldPath> {
   proved require @is_sound(model, hints)
   claim if succeeds {
-    @is_sound(model, hints) and (old @past_rounds).is_prefix_of(@past_rounds)
+    @is_sound(model, hints) and (old @history).is_prefix_of(@history)
   }
 
-  settled = @marks.enter_target(model, hints, group)
-  @decisions.append(settled)
-  group.children(model, @marks.records.to)
-    .filter(path => path.is_accessible() and not @marks.has_target(path))
-}
-
-fn Pairing.open_source(
-  edit self,
-  model: Model,
-  hints: [Hint],
-  group: FieldPath,
-) -> List<FieldPath> {
-  proved require @is_sound(model, hints)
-  claim if succeeds {
-    @is_sound(model, hints) and (old @past_rounds).is_prefix_of(@past_rounds)
+  match side {
+    :source => @marks.enter_source(model, hints, group)
+    :target => {
+      settled = @marks.enter_target(model, hints, group)
+      @decisions.append(settled)
+    }
   }
 
-  @marks.enter_source(model, hints, group)
-  group.children(model, @marks.records.from)
-    .filter(path => path.is_accessible() and not @marks.has_source(path))
+  group.children(model, @marks.records.on(side))
+    .filter(path => path.is_accessible() and not @marks.has_decided(side, path))
 }
 
 // A type only identifies a field if it's the one field of that type. Otherwise a pickup address
