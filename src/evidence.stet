@@ -66,16 +66,16 @@ pub fn record_key(model: Model, id: TypeId) -> RecordKey? {
 }
 
 // For each target group that a `pair` fills and that's taken apart, its source.
-pub type HintedGroups = Map<Route, FieldPath>
+pub type PinnedSources = Map<Route, FieldPath>
 
-pub type Comparison = side_by_side | across_groups(HintedGroups)
+pub type Comparison = side_by_side | across_groups(PinnedSources)
 
 pub fn compare(model: Model, how: Comparison, target: FieldPath, source: FieldPath) -> Evidence? {
   claim if result is not none { could_match(model, how, target, source) }
 
   match how {
     :side_by_side => side_by_side(model, target, source)
-    :across_groups(hinted) => if is_ruled_out(hinted, target, source) {
+    :across_groups(pinned) => if is_ruled_out(pinned, target, source) {
       none
     } else {
       across_groups(target, source)
@@ -85,10 +85,10 @@ pub fn compare(model: Model, how: Comparison, target: FieldPath, source: FieldPa
 
 // Whether a `pair` fills a group around the target from elsewhere, and the source is in the group
 // that has its name or tag. Taking a field from there would mix the two.
-fn is_ruled_out(hinted: HintedGroups, target: FieldPath, source: FieldPath) -> Bool {
+fn is_ruled_out(pinned: PinnedSources, target: FieldPath, source: FieldPath) -> Bool {
   around_source = source.steps[source.outer..source.steps.size - 1]
   for at in target.outer..target.steps.size - 1 {
-    chosen = hinted.get(target.route[..=at]) else continue
+    chosen = pinned.get(target.route[..=at]) else continue
     if not chosen.encloses(source)
         and around_source.any(group => by_name_or_tag(target.steps[at], group) is not none) {
       return true

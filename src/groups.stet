@@ -47,7 +47,7 @@ pub fn made_for_values(
     .flat_map(entry => entry.target.optional_groups(model))
   Map
     .of(holders, group => (group.route, group))
-    .map((route, group) => Made { group, partner: paired.partners.get(route) })
+    .map((route, group) => Made { group, partner: paired.partners.get(route)?.source })
     .filter(made => entries.all(entry => allows(model, guide, entry, made)))
 }
 

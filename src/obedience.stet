@@ -3,7 +3,7 @@ import ./hints { Hint, HintError, Pair, Recode }
 import ./lookup { Mark, find_mark, names_group }
 import ./marks { Marks }
 import ./model { Model, TypeId }
-import ./pairing { Pairing }
+import ./pairing { Pairing, Partner }
 import ./paths { FieldPath }
 import ./routes { Route }
 import ./user_functions { suits }
@@ -145,12 +145,12 @@ fn check_no_used_struct_is_split(model: Model, paired: Pairing) {
 // The type of each group that a match takes apart, along with that of the field on the other side.
 // Two groups that are partners were matched as wholes, so only those inside them count.
 fn whole_types(
-  partners: Map<Route, FieldPath>,
+  partners: Map<Route, Partner>,
   target: FieldPath,
   source: FieldPath,
 ) -> List<(TypeId, TypeId)> {
   for size in reverse 0..target.steps.size {
-    partner = partners.get(target.route[..size]) else continue
+    partner = partners.get(target.route[..size])?.source else continue
     if not partner.encloses(source) { continue }
     old_groups = source.steps[partner.steps.size..source.steps.size - 1]
     new_groups = target.steps[size..target.steps.size - 1]

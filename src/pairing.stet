@@ -1,6 +1,6 @@
 // Decides which source field, if any, belongs with each field of a target struct.
 import ./context { Context }
-import ./evidence { Comparison, HintedGroups }
+import ./evidence { Comparison, PinnedSources }
 import ./hints { Hint }
 import ./marks { Marks }
 import ./model { Model, RecordPair, Side, TypeId }
@@ -13,13 +13,15 @@ import ./wholes
 
 pub type Pairing {
   pub readonly marks: Marks,
-  pub readonly decisions: List<Decision> = [],  // a target that has none has no match
-  // of the target groups that are taken apart
-  pub readonly partners: Map<Route, FieldPath> = Map(),
-  hinted_groups: HintedGroups = Map(),
+  pub readonly decisions: List<Decision> = [],         // a target that has none has no match
+  pub readonly partners: Map<Route, Partner> = Map(),  // of the target groups that are taken apart
   spare: Fields = Fields {},
   history: ProofOnly<List<PastRound>> = proof_only([]),
 }
+
+// A partner is pinned if a `pair` chose it, and the group's leftover fields go on to compete with
+// the outer struct's. They then have to be kept from the old group that has the same name.
+pub data Partner { source: FieldPath, is_pinned: Bool = false }
 
 // A round that was held: who took part, and what came of it.
 spec data PastRound { lineup: Lineup, decisions: List<Decision> }
@@ -89,7 +91,7 @@ fn Pairing.pair_alone(
   }
 
   outside = replace(edit @spare, Fields {})
-  @pair_groups(model, hints, target, source)
+  @pair_groups(model, hints, target, Partner { source })
   spare = replace(edit @spare, outside)
   @pair_spares(model, hints, Fields {
     targets: spare.targets.map(path => path.within(target)),
@@ -103,14 +105,15 @@ fn Pairing.pair_groups(
   model: Model,
   hints: [Hint],
   target: FieldPath,
-  source: FieldPath,
+  partner: Partner,
 ) {
   proved require @is_sound(model, hints)
   claim if succeeds {
     @is_sound(model, hints) and (old @history).is_prefix_of(@history)
   }
 
-  @partners[target.route] = copy source
+  @partners[target.route] = copy partner
+  source = partner.source
   hinted = @marks.enter_pair(model, hints, target, source)
   fields = Fields {
     targets: @enter(model, hints, :target, target),
@@ -143,40 +146,47 @@ fn Pairing.decide(edit self, model: Model, hints: [Hint], decision: Decision) {
   }
 
   target = decision.target
-  if decision.choice is :paired(source, found) {
-    can_take_apart = not @marks.has_via(target) and are_groups(model, target, source)
-    if can_take_apart
-        and (@marks.reaches_into(:target, target) or @marks.reaches_into(:source, source)) {
-      if found == :hint { @hinted_groups[target.route] = copy source }
-      return @pair_groups(model, hints, target, source)
-    }
+  :paired(source, found) = decision.choice else return @decisions.push(decision)
+  reach = furthest_reach(model, hints, @marks, decision)
 
-    if can_take_apart and @marks.gives_value_inside(target) {
-      return @pair_alone(model, hints, target, source)
-    }
+  // A shared struct only loses its unreachable fields if the user asks to change what's in it.
+  if reach is :nothing | :nils { check_opened(model, hints, @marks, target, source) }
 
-    check_opened(model, hints, @marks, target, source)
-    if can_take_apart and settles_nil_inside(model, hints, @marks, decision) {
-      return @pair_alone(model, hints, target, source)
+  match reach {
+    :matches => @pair_groups(model, hints, target, Partner { source, is_pinned: found == :hint })
+    :values | :nils => @pair_alone(model, hints, target, source)
+    :nothing => if found != :hint and @marks.reaches_into(:target, target) {
+      @spare.targets.push(target)  // Its match isn't a group, and the hint overrules it.
+    } else {
+      @decisions.push(decision)
     }
-  }
-
-  if decision.choice is :paired(_, found)
-      and found != :hint
-      and @marks.reaches_into(:target, target) {
-    @spare.targets.push(target)  // Its match isn't a group, and the hint overrules it.
-  } else {
-    @decisions.push(decision)
   }
 }
 
-// Whether a `require` or a `zero` needs a match's source taken apart.
-fn settles_nil_inside(model: Model, hints: [Hint], marks: Marks, decision: Decision) -> Bool {
-  :paired(source, _) = decision.choice else return false
-  marks.nils.any(nil => {
+// What hints change inside two paired groups. Each of these allows all that the later ones do, so
+// the first that applies decides.
+type Reach =
+  // A `pair`, `skip`, `set` or `drop`. The fields that are left over compete with the outer
+  // struct's.
+  | matches
+  // A `default` or a `recode`. Neither may change a match, so the groups are paired alone.
+  | values
+  // A `require` or a `zero`. The same goes for these, and they may not cost the result a field.
+  | nils
+  | nothing
+
+fn furthest_reach(model: Model, hints: [Hint], marks: Marks, decision: Decision) -> Reach {
+  target = decision.target
+  :paired(source, _) = decision.choice else return :nothing
+  if marks.has_via(target) or not are_groups(model, target, source) { return :nothing }
+  if marks.reaches_into(:target, target) or marks.reaches_into(:source, source) { return :matches }
+  if marks.gives_value_inside(target) { return :values }
+  settles_nil = marks.nils.any(nil => {
     source.encloses(nil.mark.path)
       and not wholes.is_checked_whole(model, hints, marks, decision, nil)
   })
+
+  if settles_nil { :nils } else { :nothing }
 }
 
 // A list counts as a group if its item would fill an optional one.
@@ -228,13 +238,22 @@ fn Pairing.pair_spares(edit self, model: Model, hints: [Hint], spare: Fields) {
 
   // Hints may have paired one group with several, which each left the same fields spare.
   leaves.sources = Map.of(leaves.sources, path => (path.route, path)).values()
-  round = @hold(model, leaves, :across_groups(@hinted_groups))
+  round = @hold(model, leaves, :across_groups(@pinned_sources()))
   spec entered = @history
   for decision in round.decisions {
     invariant entered.is_prefix_of(@history)
 
     @decide(model, hints, decision)
   }
+}
+
+fn Pairing.pinned_sources(self) -> PinnedSources {
+  var pinned = Map<Route, FieldPath>()
+  for target, partner in @partners {
+    if partner.is_pinned { pinned[target] = partner.source }
+  }
+
+  pinned
 }
 
 // The number of paths can grow exponentially with their length, and a field seldom moves far.
