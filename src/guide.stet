@@ -20,7 +20,7 @@ import ./wholes
 pub type Guide {
   pub readonly records: RecordPair,
   pub readonly context: Frozen<Context>,
-  absences: Map<Route, Absence> = Map(),  // by source
+  absences: Map<Route, NilMark> = Map(),  // by source
   vias: Map<Route, Function>,             // by target, as are the next two
   pub readonly defaults: Map<Route, Constant> = Map(),
   pub readonly tables: Map<Route, Table> = Map(),
@@ -42,8 +42,8 @@ pub fn Guide.new(model: Model, hints: [Hint], paired: Pairing) -> Guide {
 
   claim if succeeds { result.has_only_hinted_values(model, hints) }
 
-  marked = paired.marks
-  var guide = Guide { records: marked.records, context: marked.context, vias: marked.vias }
+  marks = paired.marks
+  var guide = Guide { records: marks.records, context: marks.context, vias: marks.vias }
   guide.enter_values(model, hints, paired)
   guide.enter_absences(model, hints, paired)
   guide.enter_uses(model, hints, paired.decisions)
@@ -61,7 +61,6 @@ fn Guide.enter_absences(edit self, model: Model, hints: [Hint], paired: Pairing)
   sources = matched_sources(decisions)
   groups = groups_around(sources.keys())
   ordered = groups.keys()
-  var entered = List<Mark>()
   for done, group in ordered {
     invariant @counts_fairly(model, hints, decisions)
     invariant @has_only_hinted_absences(model, hints)
@@ -82,7 +81,7 @@ fn Guide.enter_absences(edit self, model: Model, hints: [Hint], paired: Pairing)
       if not names_group(model, @records.from, group, name) { continue }
       mark = follow(model, @records.from, group, name, hint.line)
       if not model.holds_pointer(mark.path.type_id()) { continue }
-      nil = NilMark { mark, is_required: absence == :is_error }
+      nil = NilMark { mark, absence }
       if sources.has(mark.path.route)
           or groups.has(mark.path.route)
           or decisions.any(
@@ -93,10 +92,8 @@ fn Guide.enter_absences(edit self, model: Model, hints: [Hint], paired: Pairing)
         @lines_used.add(hint.line)
       }
 
-      // The first hint about a field is the most specific, and two that are as specific are an
-      // error.
-      _ = @absences.get_or_insert(mark.path.route, absence)
-      if lookup.is_first(entered, mark) { entered.push(mark) }
+      route = mark.path.route
+      if lookup.is_first(mark, @absences.get(route)?.mark) { @absences[route] = nil }
     }
   }
 }
@@ -176,13 +173,13 @@ fn Guide.matched_types(self, decisions: [Decision]) -> Set<(TypeId, TypeId, Bool
 }
 
 pub fn Guide.absence(self, source: [Size]) -> Absence {
-  claim if @absences.get(source) is some(absence) {
-    result == absence
+  claim if @absences.get(source) is some(nil) {
+    result == nil.absence
   } else {
     result == :must_be_kept
   }
 
-  @absences.get(source) else :must_be_kept
+  @absences.get(source)?.absence else :must_be_kept
 }
 
 // Whether the target has to show that an optional group is missing. No hint settles an empty list.
@@ -190,24 +187,19 @@ pub fn Guide.is_unsettled(self, model: Model, group: FieldPath) -> Bool {
   @absence(group.route) == :must_be_kept or group.is_list(model)
 }
 
-pub spec fn Guide.requires(self, model: Model, path: FieldPath) -> Bool {
-  @absences.get(path.route) == :is_error and path == FieldPath.at(model, @records.from, path.route)
+pub spec fn Guide.requires(self, path: FieldPath) -> Bool {
+  any _, nil in @absences { nil.absence == :is_error and nil.mark.path == path }
 }
 
 // The required fields inside a group. The group's own conversion may know nothing of them.
-pub fn Guide.required_inside(self, model: Model, group: FieldPath) -> List<FieldPath> {
+pub fn Guide.required_inside(self, group: FieldPath) -> List<FieldPath> {
   claim every path: FieldPath {
-    if @requires(model, path) and routes.is_inside(path.route, group.route) { result.has(path) }
+    if @requires(path) and routes.is_inside(path.route, group.route) { result.has(path) }
   }
 
-  var required = List<FieldPath>()
-  for route, absence in @absences {
-    if absence == :is_error and route.size > group.route.size and route.starts_with(group.route) {
-      required.push(FieldPath.at(model, @records.from, route))
-    }
-  }
-
-  required
+  @absences.filter_map((_, nil) => {
+    if nil.absence == :is_error and group.encloses(nil.mark.path) { nil.mark.path } else { none }
+  })
 }
 
 pub fn Guide.rules(self, target: FieldPath, source: FieldPath) -> Rules {

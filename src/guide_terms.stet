@@ -35,10 +35,10 @@ spec fn encloses_match(decisions: [Decision], group: [Size]) -> Bool {
 }
 
 spec fn Guide.has_only_hinted_absences(self, model: Model, hints: [Hint]) -> Bool {
-  every route, absence in @absences {
-    any hint in hints {
+  every route, nil in @absences {
+    nil.mark.path.route == route and any hint in hints {
       hint.advice is :absent(name, given)
-        and given == absence
+        and given == nil.absence
         and names(model, @records.from, name, route)
     }
   }
@@ -48,7 +48,7 @@ spec fn Guide.has_only_hinted_absences(self, model: Model, hints: [Hint]) -> Boo
 spec fn is_entered(
   model: Model,
   top: TypeId,
-  absences: Map<Route, Absence>,
+  absences: Map<Route, NilMark>,
   group: [Size],
   hint: Hint,
 ) -> Bool {

@@ -48,14 +48,14 @@ fn could_be_missing(model: Model, source: FieldPath) -> Bool {
 fn Guide.enter_recode(
   edit self,
   model: Model,
-  marked: Marks,
+  marks: Marks,
   recode: Recode,
   mark: Mark,
   choice: Choice,
 ) {
   hint_values.check_replacements(model, recode, mark)
   route = mark.path.route
-  if @tables.has(route) or @vias.has(route) and marked.has_outer_hint(mark) { return }
+  if @tables.has(route) or @vias.has(route) and marks.has_outer_hint(mark) { return }
 
   // In a tie, it's enough that the user has a choice that would work.
   sources = choice.sources()

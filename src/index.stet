@@ -143,8 +143,19 @@ fn clues_of(model: Model, how: Comparison, path: FieldPath) -> List<Clue> {
   }
 
   var clues = bare_clues(keys_of(path.last()) + joined_names(path))
+  prove every name: Text {
+    if is_name_of(path, name) { clues.has(Clue.bare(name)) }
+  }
+
   if how is :across_groups(_) {
-    return clues + named_groups(path).flat_map(group => clues_in_group(group, path.last()))
+    grouped = named_groups(path).flat_map(group => clues_in_group(group, path.last()))
+    prove every key: Text {
+      every name: Text {
+        if is_clue(model, how, path, :in_group(key, name)) { grouped.has(Clue.in_group(key, name)) }
+      }
+    }
+
+    return clues + grouped
   }
 
   if record_key(model, path.type_id()) is some(key) { clues.push(:record(key)) }

@@ -93,8 +93,8 @@ pub fn follow(model: Model, top: TypeId, at: Route, name: FieldName, line: Int) 
 
 // Returns false if a hint on an outer struct, which is more specific, has decided this field. One
 // on an inner struct only comes first if a `pair` reached into its group, and it can't be undone.
-pub fn is_first(earlier_marks: [Mark], mark: Mark) -> Bool {
-  earlier = earlier_marks.first_where(other => other.path.route == mark.path.route) else return true
+pub fn is_first(mark: Mark, on_same_field: read Mark?) -> Bool {
+  earlier = on_same_field else return true
   if earlier.depth < mark.depth { return false }
   fail HintError {
     line: mark.line,

@@ -4,7 +4,7 @@
 part marks_terms
 
 import ./context { Context }
-import ./conversions { Conversion }
+import ./conversions { Absence, Conversion }
 import ./hint_values
 import ./hints { Hint, Recode }
 import ./lookup { Mark, names, names_group, resolve }
@@ -15,8 +15,8 @@ import ./routes { Route }
 import ./user_functions
 import ./values
 
-// The mark of a `require`, or else of a `zero`.
-pub data NilMark { mark: Mark, is_required: Bool }
+// The mark of a `require` or a `zero`.
+pub data NilMark { mark: Mark, absence: Absence }
 
 pub type Marks {
   pub readonly records: RecordPair,
@@ -85,7 +85,7 @@ pub fn Marks.enter_source(edit self, model: Model, hints: [Hint], at: FieldPath)
       }
       :absent(name, absence) => {
         mark = resolve(model, @records.from, at, name, hint.line) else continue
-        @nils.push(NilMark { mark, is_required: absence == :is_error })
+        @nils.push(NilMark { mark, absence })
       }
       :pair(_) | :skip(_) | :use_function(_) | :set(_, _) | :fallback(_, _) | :recode(_) => {}
     }
@@ -131,7 +131,8 @@ pub fn Marks.enter_pair(
 
 fn Marks.claim_target(edit self, mark: Mark) -> Bool {
   @lines_used.add(mark.line)
-  if not lookup.is_first(@targets, mark) { return false }
+  earlier: read Mark? = @targets.first_where(other => other.path.route == mark.path.route)
+  if not lookup.is_first(mark, earlier) { return false }
   @targets.push(mark)
   true
 }

@@ -17,7 +17,7 @@ pub fn is_checked_whole(
   decision: Decision,
   nil: NilMark,
 ) -> Bool {
-  nil.is_required
+  nil.absence == :is_error
     and decision.choice is :paired(source, _)
     and source.encloses(nil.mark.path)
     and arrives_in_a_whole(model, hints, marks, decision, nil.mark.path.route)

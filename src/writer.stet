@@ -61,7 +61,7 @@ spec fn is_group_check(
 
 spec fn screens_inside(model: Model, guide: Guide, source: FieldPath, line: [u8]) -> Bool {
   any path: FieldPath {
-    guide.requires(model, path) and routes.is_inside(path.route, source.route) and any depth: Size {
+    guide.requires(path) and routes.is_inside(path.route, source.route) and any depth: Size {
       checks.screens(model, source_value(model, path.steps), depth, line)
     }
   }
@@ -293,7 +293,7 @@ fn write_fill(
     }
   }
 
-  required = guide.required_inside(model, fill.source)
+  required = guide.required_inside(fill.source)
   for done, path in required {
     invariant extends(old code.body, code.body)
     invariant every earlier in required[..done] {
