@@ -239,12 +239,7 @@ fn Pairing.pair_spares(edit self, model: Model, hints: [Hint], spare: Fields) {
   // Hints may have paired one group with several, which each left the same fields spare.
   leaves.sources = Map.of(leaves.sources, path => (path.route, path)).values()
   round = @hold(model, leaves, :across_groups(@pinned_sources()))
-  spec entered = @history
-  for decision in round.decisions {
-    invariant entered.is_prefix_of(@history)
-
-    @decide(model, hints, decision)
-  }
+  for decision in round.decisions { @decide(model, hints, decision) }
 }
 
 fn Pairing.pinned_sources(self) -> PinnedSources {

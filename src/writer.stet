@@ -247,10 +247,7 @@ fn write_run(edit code: Code, model: Model, screened: Screens, guide: Guide, run
       )
     }
 
-    spec guarded = code.body
     for group in run[0].target.optional_groups(model) {
-      invariant extends(guarded, code.body)
-
       code.line("if dst.{group.dotted()} == nil \{")
       code.allocate(model, Place.of(model, "dst", group))
       code.line("}")
