@@ -22,8 +22,9 @@
 13. A renumbered code is refused in a shared struct as in any other, unless it's in a map or an
     interface.
 
-README.md's "Known limits" says where rules 8, 9 and 10 stop, and where the program falls short of
-rules 2 and 5.
+Rules 8 and 9 stop at maps, interfaces, the standard library's structs and unreachable fields, and
+at the fields that are promoted from an unexported struct that a hint starts with. Rule 10 stops
+where Go's stack does. README.md's "Known limits" has those, and where rules 2 and 5 aren't yet met.
 
 ## Other rules
 README.md gives the main ones, and they aren't repeated here.

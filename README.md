@@ -158,7 +158,7 @@ limits came up as bugs. The others can give you a result that you didn't mean, o
 | With cgo, two structs with no name that differ only in their C types are taken for one, and the code doesn't compile. **This falls short of rule 5.** | `skip` that field, and fill it by hand. |
 | Without modules, the written imports might not build. **This falls short of rule 5.** | Work in a module. |
 | A map that holds itself, as `type M map[string]M` does, is refused where it gains or loses a pointer or a list. That's safe to convert, but no numbered rule is broken. | `use` a function for the fields' own types. |
-| No hint looks into a map, an interface, a struct of the standard library or a field that the output package can't reach, which includes those of an embedded, unexported pointer. Nor are codes found in a map or an interface. So an interface may still hold a v3 value. | `use` a function for the whole map, interface or struct. |
+| No hint looks into a map, an interface, a struct of the standard library or a field that the output package can't reach, which includes those of an embedded, unexported pointer. What's in those is carried over as it is, so an interface may still hold a v3 value, and a map a renumbered code. | `use` a function for the whole map, interface or struct. |
 | A `use` is passed over where its types only nearly fit. A `func(*A) B` isn't called for a `*B`, and one for `[]A` isn't called for a `type List []A`. | Write it for the innermost types, as `func(A) B`. |
 | Units aren't known, so 5 `Centavos` become 5 `Milesimos`. Bytes are a list of numbers, so the `json.RawMessage` `7` becomes 55 in a `*int`. | Convert those with a function. |
 | A code is carried over by value if it has no constant, if its constant was renamed or has no type, or if a table with `else keep` forgets it. | List every code in a `recode`, without `else keep`. |
@@ -344,7 +344,7 @@ through these modules in src/, starting from main.stet:
 |-|-|
 | Reading the packages and the hints | `packages`, `golang`, `hints` |
 | Finding what holds for the whole run | `context`, `user_functions`, `sharing`, `codes`, `holders` |
-| Pairing one converter's fields | `pairing`, with `marks` for the hints, `evidence` for the rules, `rounds` and `contest` to choose, and `obedience` to check the result |
+| Pairing one converter's fields | `pairing`, with `marks` for the hints, `evidence` for the rules, `index` for speed, `rounds` and `contest` to choose, and `obedience` to check the result |
 | Deciding each conversion | `guide`, `conversions`, `refusals` |
 | Putting the plan together | `plan`, `screens`, `zeros`, `idle_hints` |
 | Writing the code and the report | `writer`, `statements`, `routines`, `report` |

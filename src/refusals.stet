@@ -83,9 +83,9 @@ fn check_codes(model: Model, changes_inside: ChangesInside, from: TypeId, to: Ty
   }
 }
 
-// Whether only this refusal keeps the values from being carried over as they are. Just two can hide
-// a code in that way. A user who settled the first with a hint would only be refused again, and the
-// second may come from opening a shared struct for that very code.
+// Whether only this refusal keeps the values from being carried over as they are. If so, a code is
+// the better reason to give. A user who settled a lost absence with a hint would only be refused
+// again, and a type may need a name only because a shared struct was opened for that very code.
 fn is_otherwise_by_value(
   model: Model,
   from: TypeId,
